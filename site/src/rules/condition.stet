@@ -1,0 +1,93 @@
+// Who should be asked a question, as a condition on what has been recorded so far.
+
+// The number that an interviewer circles.
+pub type Code = Int
+
+// What's recorded for one question. It's none if the question wasn't asked. A *sheet* is a list of
+// these, with one for each question in order.
+pub type Mark = Code?
+
+pub fn mark_at(sheet: [Mark], question: Size) -> Mark {
+  if question < sheet.size { sheet[question] } else { none }
+}
+
+// Says that a question was answered with one of the codes or, if `is_excluding`, with any other.
+// A question that wasn't asked passes no test.
+pub data Test { question: Size, codes: List<Code>, is_excluding: Bool = false }
+
+pub fn Test.passes(self, mark: Mark) -> Bool {
+  mark is some(code) and @codes.has(code) != @is_excluding
+}
+
+pub type Condition =
+  | settled(Bool)
+  | answer(Test)
+  | opposite(Condition)
+  | both(Condition, Condition)
+  | either(Condition, Condition)
+
+pub const everyone: Condition = :settled(true)
+pub const nobody: Condition = :settled(false)
+
+// This is what a condition means. All that's proved about a form is in terms of it.
+pub fn Condition.holds(self, sheet: [Mark]) -> Bool {
+  match self {
+    :settled(is_true) => is_true
+    :answer(test) => test.passes(mark_at(sheet, test.question))
+    :opposite(inner) => not inner.holds(sheet)
+    :both(left, right) => left.holds(sheet) and right.holds(sheet)
+    :either(left, right) => left.holds(sheet) or right.holds(sheet)
+  }
+}
+
+pub fn answered(question: Size, take codes: List<Code>) -> Condition {
+  :answer(Test { question, codes })
+}
+
+pub fn asked(question: Size) -> Condition {
+  :answer(Test { question, codes: [], is_excluding: true })
+}
+
+// The next three build a condition, and leave out any part of it that's settled.
+
+pub fn opposite(take inner: Condition) -> Condition {
+  claim every sheet: List<Mark> { result.holds(sheet) == not inner.holds(sheet) }
+
+  match inner {
+    :settled(is_true) => :settled(not is_true)
+    :opposite(original) => original
+    else => :opposite(inner)
+  }
+}
+
+pub fn both(take left: Condition, take right: Condition) -> Condition {
+  claim every sheet: List<Mark> {
+    result.holds(sheet) == (left.holds(sheet) and right.holds(sheet))
+  }
+
+  if left is :settled(is_true) {
+    return if is_true { right } else { nobody }
+  }
+
+  if right is :settled(is_true) {
+    return if is_true { left } else { nobody }
+  }
+
+  :both(left, right)
+}
+
+pub fn either(take left: Condition, take right: Condition) -> Condition {
+  claim every sheet: List<Mark> {
+    result.holds(sheet) == (left.holds(sheet) or right.holds(sheet))
+  }
+
+  if left is :settled(is_true) {
+    return if is_true { everyone } else { right }
+  }
+
+  if right is :settled(is_true) {
+    return if is_true { everyone } else { left }
+  }
+
+  :either(left, right)
+}

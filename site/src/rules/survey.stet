@@ -1,0 +1,71 @@
+// The logic of a questionnaire without its words, and the conditions that are refused.
+import ./condition { Code, Condition, Mark, Test, everyone, mark_at }
+
+pub data Question { codes: List<Code>, ask_if: Condition = everyone } where codes.size > 0
+
+// Why a test is refused.
+pub type Flaw = not_earlier | not_offered(Code)
+
+// Whether the question at `at` may rely on this test.
+pub spec fn is_allowed(test: Test, questions: [Question], at: Size) -> Bool {
+  test.question < min(at, questions.size)
+    and every code in test.codes { questions[test.question].codes.has(code) }
+}
+
+pub spec fn are_all_allowed(condition: Condition, questions: [Question], at: Size) -> Bool {
+  match condition {
+    :settled(_) => true
+    :answer(test) => is_allowed(test, questions, at)
+    :opposite(inner) => are_all_allowed(inner, questions, at)
+    :both(left, right) | :either(left, right) =>
+      are_all_allowed(left, questions, at) and are_all_allowed(right, questions, at)
+  }
+}
+
+pub fn find_flaw(test: Test, questions: [Question], at: Size) -> Flaw? {
+  claim (result is none) == is_allowed(test, questions, at)
+
+  if test.question >= min(at, questions.size) { return :not_earlier }
+  offered = questions[test.question].codes
+  :not_offered(try test.codes.first_where(code => not offered.has(code)))
+}
+
+fn is_flawless(condition: Condition, questions: [Question], at: Size) -> Bool {
+  claim result == are_all_allowed(condition, questions, at)
+
+  match condition {
+    :settled(_) => true
+    :answer(test) => find_flaw(test, questions, at) is none
+    :opposite(inner) => is_flawless(inner, questions, at)
+    :both(left, right) | :either(left, right) =>
+      is_flawless(left, questions, at) and is_flawless(right, questions, at)
+  }
+}
+
+// No condition relies on a later question, on its own, or on a code that isn't offered.
+pub type Survey { pub readonly questions: List<Question> }
+  claim every at, question in @questions { are_all_allowed(question.ask_if, @questions, at) }
+
+// Returns none if a condition is refused.
+pub fn Survey.from(take questions: List<Question>) -> Survey? {
+  claim (result is not none)
+    == every at, question in questions { are_all_allowed(question.ask_if, questions, at) }
+  claim if result is some(survey) { survey.questions == questions }
+
+  for at, question in questions {
+    if not is_flawless(question.ask_if, questions, at) { return none }
+  }
+
+  Survey { questions }
+}
+
+// Whether a sheet records a whole interview as the author meant it: each question whose condition
+// holds has one of its codes, and the others are blank.
+pub spec fn Survey.is_interview(self, sheet: [Mark]) -> Bool {
+  sheet.size == @questions.size and every at, question in @questions {
+    match sheet[at] {
+      some(code) => question.ask_if.holds(sheet) and question.codes.has(code)
+      none => not question.ask_if.holds(sheet)
+    }
+  }
+}
