@@ -40,6 +40,16 @@ pub fn Condition.holds(self, sheet: [Mark]) -> Bool {
   }
 }
 
+// Whether a condition only looks at questions before the one at `at`.
+pub spec fn Condition.is_before(self, at: Size) -> Bool {
+  match self {
+    :settled(_) => true
+    :answer(test) => test.question < at
+    :opposite(inner) => inner.is_before(at)
+    :both(left, right) | :either(left, right) => left.is_before(at) and right.is_before(at)
+  }
+}
+
 pub fn answered(question: Size, take codes: List<Code>) -> Condition {
   :answer(Test { question, codes })
 }

@@ -1,0 +1,154 @@
+// Decides whether anyone could ever meet a condition. The routing asks this to learn what an answer
+// settles. Someone who was asked how old their net is, for example, must have said they have one.
+//
+// It supposes one test at a time to be true and then false, and looks for a contradiction.
+import ./condition { Condition, Mark, Test, both, either, everyone, mark_at, opposite }
+import ./survey { Survey }
+
+// The search can take exponential time, so it gives up after this many suppositions. That can cost
+// a check box that wasn't needed, but it can't make a skip wrong.
+const max_suppositions = 1000
+
+// The marks that are still possible for each question about which something has been supposed.
+type Facts = Map<Size, List<Mark>>
+
+spec fn agrees(facts: Facts, sheet: [Mark]) -> Bool {
+  every question, marks in facts { marks.has(mark_at(sheet, question)) }
+}
+
+// Returns false only if no interview meets the goal.
+pub fn can_happen(survey: Survey, goal: Condition) -> Bool {
+  claim every sheet: List<Mark> {
+    if survey.is_interview(sheet) and goal.holds(sheet) { result }
+  }
+
+  var budget = max_suppositions
+  search(survey, goal, Facts(), edit budget)
+}
+
+// Returns true only if every interview that meets `known` also meets `conclusion`.
+pub fn implies(survey: Survey, known: Condition, conclusion: Condition) -> Bool {
+  claim every sheet: List<Mark> {
+    if result and survey.is_interview(sheet) and known.holds(sheet) { conclusion.holds(sheet) }
+  }
+
+  not can_happen(survey, both(opposite(conclusion), known))
+}
+
+fn search(survey: Survey, goal: Condition, facts: Facts, edit budget: Int) -> Bool {
+  claim every sheet: List<Mark> {
+    if survey.is_interview(sheet) and agrees(facts, sheet) and goal.holds(sheet) { result }
+  }
+
+  rest = still_open(goal, facts)
+  test = (forced_test(rest, true) else first_test(rest)) else return rest is not :settled(false)
+  if budget <= 0 { return true }
+  budget -= 1
+
+  (if_passed, passing) = suppose(survey, facts, test, true)
+  if search(survey, both(if_passed, rest), passing, edit budget) { return true }
+
+  (if_failed, failing) = suppose(survey, facts, test, false)
+  search(survey, both(if_failed, rest), failing, edit budget)
+}
+
+// Finds a test whose outcome is forced if the goal is to come out as wanted. Supposing those first
+// keeps the search from branching.
+fn forced_test(goal: Condition, wanted: Bool) -> Test? {
+  match goal {
+    :answer(test) => test
+    :opposite(inner) => forced_test(inner, not wanted)
+    :both(left, right) if wanted => forced_test(left, wanted) else forced_test(right, wanted)
+    :either(left, right) if not wanted => forced_test(left, wanted) else forced_test(right, wanted)
+    else => none
+  }
+}
+
+fn first_test(goal: Condition) -> Test? {
+  match goal {
+    :settled(_) => none
+    :answer(test) => test
+    :opposite(inner) => first_test(inner)
+    :both(left, right) | :either(left, right) => first_test(left) else first_test(right)
+  }
+}
+
+// What's left of a condition once the tests that the facts decide have been taken out.
+fn still_open(goal: Condition, facts: Facts) -> Condition {
+  claim every sheet: List<Mark> {
+    if agrees(facts, sheet) { result.holds(sheet) == goal.holds(sheet) }
+  }
+
+  match goal {
+    :settled(_) => goal
+    :answer(test) => {
+      marks = facts.get(test.question) else return goal
+      if marks.all(mark => test.passes(mark)) { return :settled(true) }
+      if marks.any(mark => test.passes(mark)) { goal } else { :settled(false) }
+    }
+    :opposite(inner) => opposite(still_open(inner, facts))
+    :both(left, right) => both(still_open(left, facts), still_open(right, facts))
+    :either(left, right) => either(still_open(left, facts), still_open(right, facts))
+  }
+}
+
+// Returns what follows from a test's outcome, and the facts with that outcome added. Once it's
+// known whether a question was asked, it's also known whether its condition held.
+fn suppose(survey: Survey, facts: Facts, test: Test, passes: Bool) -> (Condition, Facts) {
+  claim every sheet: List<Mark> {
+    if survey.is_interview(sheet)
+        and agrees(facts, sheet)
+        and test.passes(mark_at(sheet, test.question)) == passes {
+      result.0.holds(sheet) and agrees(result.1, sheet)
+    }
+  }
+
+  question = survey.questions[test.question]
+  before = facts.get(test.question) else all_marks(question.codes)
+  after = before.filter(mark => test.passes(mark) == passes)
+  var narrowed = copy facts
+  narrowed[test.question] = after
+
+  if after.is_empty() { return (:settled(false), narrowed) }
+  if after.all(mark => mark is none) { return (opposite(question.ask_if), narrowed) }
+  if before.has(none) and not after.has(none) { return (question.ask_if, narrowed) }
+  (everyone, narrowed)
+}
+
+fn all_marks(codes: [condition.Code]) -> List<Mark> {
+  claim result.has(none) and every code in codes { result.has(some(code)) }
+
+  var marks: List<Mark> = [none]
+  for code in codes { marks.push(code) }
+  marks
+}
+
+// Shortens a condition for an interviewer who only reads it when `known` holds.
+pub fn shortened(survey: Survey, whole: Condition, known: Condition) -> Condition {
+  claim every sheet: List<Mark> {
+    if survey.is_interview(sheet) and known.holds(sheet) {
+      result.holds(sheet) == whole.holds(sheet)
+    }
+  }
+
+  claim every at: Size {
+    if whole.is_before(at) { result.is_before(at) }
+  }
+
+  if implies(survey, known, whole) { return :settled(true) }
+  if implies(survey, known, opposite(whole)) { return :settled(false) }
+
+  // One side only matters when the other hasn't already decided the outcome.
+  match whole {
+    :settled(_) | :answer(_) => whole
+    :opposite(inner) => opposite(shortened(survey, inner, known))
+    :both(left, right) => {
+      first = shortened(survey, left, both(copy right, copy known))
+      both(first, shortened(survey, right, both(first, copy known)))
+    }
+    :either(left, right) => {
+      first = shortened(survey, left, both(opposite(copy right), copy known))
+      either(first, shortened(survey, right, both(opposite(first), copy known)))
+    }
+  }
+}
