@@ -45,13 +45,23 @@ fn is_flawless(condition: Condition, questions: [Question], at: Size) -> Bool {
 // No condition relies on a later question, on its own, or on a code that isn't offered.
 pub type Survey { pub readonly questions: List<Question> }
   claim every at, question in @questions { are_all_allowed(question.ask_if, @questions, at) }
+  // An interviewer starts at the top, so nothing can skip the first question.
+  claim opens_for_everyone(@questions)
+
+pub fn opens_for_everyone(questions: [Question]) -> Bool {
+  questions.is_empty() or questions[0].ask_if is :settled(true)
+}
 
 // Returns none if a condition is refused.
-pub fn Survey.from(take questions: List<Question>) -> Survey? {
-  claim (result is not none)
-    == every at, question in questions { are_all_allowed(question.ask_if, questions, at) }
+pub fn Survey.from(questions: [Question]) -> Survey? {
+  spec are_allowed = every at, question in questions {
+    are_all_allowed(question.ask_if, questions, at)
+  }
+
+  claim (result is not none) == (are_allowed and opens_for_everyone(questions))
   claim if result is some(survey) { survey.questions == questions }
 
+  if not opens_for_everyone(questions) { return none }
   for at, question in questions {
     if not is_flawless(question.ask_if, questions, at) { return none }
   }
@@ -68,4 +78,15 @@ pub spec fn Survey.is_interview(self, sheet: [Mark]) -> Bool {
       none => not question.ask_if.holds(sheet)
     }
   }
+}
+
+pub proof fn Survey.looks_back(self, at: Size) {
+  require at < @questions.size
+  claim @questions[at].ask_if.is_before(at)
+
+  allowed_is_before(@questions[at].ask_if, @questions, at)
+}
+
+proof fn allowed_is_before(condition: Condition, questions: [Question], at: Size) {
+  claim if are_all_allowed(condition, questions, at) { condition.is_before(at) }
 }

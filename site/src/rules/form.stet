@@ -1,0 +1,158 @@
+// The skips and check boxes that stand for a survey's conditions on paper.
+import ./condition { Code, Condition, Mark, answered, both, either, nobody, opposite }
+import ./reasoning { implies, shortened }
+import ./survey { Survey }
+
+part routing
+
+// A place to which an interviewer can be sent. `:check(at)` is printed just above `:question(at)`.
+pub type Stop = question(Size) | check(Size) | end
+
+pub data Exit { code: Code, to: Stop }
+
+// A box in which the interviewer looks back at earlier answers. They go on to its question if
+// `looks_for` holds. `reached_by` isn't printed, and describes the interviews that get this far.
+pub data Check { looks_for: Condition, otherwise: Stop, reached_by: Condition }
+
+// The routing of one question.
+pub data Row { check: Check?, exits: List<Exit> }
+
+pub type Form { pub readonly survey: Survey, pub readonly rows: List<Row> }
+  claim @rows.size == @survey.questions.size
+  claim every at, row in @rows { is_routed(@survey, at, row) }
+  claim every at, row in @rows {
+    every earlier in 0..at { receives(row, at, @rows[earlier], earlier) }
+  }
+
+// Every survey has a form.
+pub fn Form.new(take survey: Survey) -> Form {
+  claim result.survey == survey
+
+  var rows = List<Row>()
+  for at in 0..survey.questions.size {
+    invariant rows.size == at
+    invariant every i, row in rows { is_routed(survey, i, row) }
+    invariant every i, row in rows {
+      every earlier in 0..i { receives(row, i, rows[earlier], earlier) }
+    }
+
+    rows.push(next_row(survey, rows))
+  }
+
+  Form { survey, rows }
+}
+
+pub fn Form.first_stop(self) -> Stop {
+  if @rows.is_empty() { :end } else { :question(0) }
+}
+
+// How many questions are printed above a stop.
+pub fn Form.position(self, stop: Stop) -> Size {
+  match stop {
+    :question(at) | :check(at) => at
+    :end => @rows.size
+  }
+}
+
+// What comes next on the paper after a question.
+pub fn Form.printed_below(self, at: Size) -> Stop {
+  if at + 1 >= @rows.size { return :end }
+  if @rows[at + 1].check is none { :question(at + 1) } else { :check(at + 1) }
+}
+
+// The go-to instruction beside an answer. There's none if the interviewer just carries on.
+pub fn Form.printed_skip(self, at: Size, code: Code) -> Stop? {
+  require at < @rows.size
+
+  exit = try @rows[at].exits.first_where(exit => exit.code == code)
+  if exit.to == @printed_below(at) { none } else { exit.to }
+}
+
+// Every jump goes forward, to a question or a check box that's on the form, or else to its end.
+pub proof fn Form.jumps_go_forward(self, from: Size, to: Stop) {
+  require from < @rows.size and @rows[from].leads_to(to)
+  claim match to {
+    :question(at) => from < at < @survey.questions.size
+    :check(at) => from < at < @rows.size and @rows[at].check is not none
+    :end => true
+  }
+}
+
+// Whether any of a row's answers, or its check box, leads to a stop.
+pub fn Row.leads_to(self, stop: Stop) -> Bool {
+  @exits.any(exit => exit.to == stop) or (@check is some(check) and check.otherwise == stop)
+}
+
+// The rest of this file says what makes a row right. route.stet proves from it that the whole form
+// asks the right questions.
+
+pub spec fn is_routed(survey: Survey, at: Size, row: Row) -> Bool {
+  at < survey.questions.size
+    and are_exits_right(survey, at, row.exits)
+    and if row.check is some(check) { is_check_right(survey, at, check) }
+}
+
+pub spec fn are_exits_right(survey: Survey, at: Size, exits: [Exit]) -> Bool {
+  require at < survey.questions.size
+
+  codes = survey.questions[at].codes
+  exits.size == codes.size and every i, exit in exits {
+    exit.code == codes[i] and is_ahead(survey, at, exit.to) and every sheet: List<Mark> {
+      if survey.is_interview(sheet) and sheet[at] == exit.code { is_right_jump(sheet, at, exit.to) }
+    }
+  }
+}
+
+pub spec fn is_check_right(survey: Survey, at: Size, check: Check) -> Bool {
+  require at < survey.questions.size
+
+  check.looks_for.is_before(at)
+    and is_ahead(survey, at, check.otherwise)
+    and every sheet: List<Mark> {
+      if survey.is_interview(sheet) and check.reached_by.holds(sheet) {
+        check.looks_for.holds(sheet) == (sheet[at] is not none)
+          and if sheet[at] is none { is_right_jump(sheet, at, check.otherwise) }
+      }
+    }
+}
+
+pub spec fn is_ahead(survey: Survey, from: Size, to: Stop) -> Bool {
+  match to {
+    :question(at) | :check(at) => from < at < survey.questions.size
+    :end => true
+  }
+}
+
+// A jump passes over no question that should be asked, and lands on none that shouldn't.
+pub spec fn is_right_jump(sheet: [Mark], from: Size, to: Stop) -> Bool {
+  match to {
+    :question(at) => is_blank_between(sheet, from, at) and at < sheet.size and sheet[at] is not none
+    :check(at) => is_blank_between(sheet, from, at)
+    :end => is_blank_between(sheet, from, sheet.size)
+  }
+}
+
+pub spec fn is_blank_between(sheet: [Mark], after: Size, before: Size) -> Bool {
+  every at, mark in sheet {
+    if after < at < before { mark is none }
+  }
+}
+
+// If an earlier row leads to this row's check box, the box exists and expects whoever is sent.
+pub spec fn receives(row: Row, at: Size, earlier: Row, earlier_at: Size) -> Bool {
+  if earlier.leads_to(:check(at)) {
+    row.check is some(check) and every sheet: List<Mark> {
+      if earlier.sends(earlier_at, sheet, :check(at)) { check.reached_by.holds(sheet) }
+    }
+  }
+}
+
+pub spec fn Row.sends(self, at: Size, sheet: [Mark], stop: Stop) -> Bool {
+  (any exit in @exits {
+    exit.to == stop and condition.mark_at(sheet, at) == exit.code
+  })
+    or (@check is some(check)
+      and check.otherwise == stop
+      and check.reached_by.holds(sheet)
+      and not check.looks_for.holds(sheet))
+}

@@ -1,0 +1,56 @@
+// The proof that `follow` asks the right questions. It compares the interviewer's sheet with the
+// one that the conditions would give.
+part of route
+
+// The interview that the author intends. It takes a question's first code where there's no reply.
+fn interview_for(survey: Survey, replies: [Mark]) -> List<Mark> {
+  claim survey.is_interview(result)
+  claim every at, mark in result {
+    if mark is not none and usable_reply(survey, replies, at) is some(code) { mark == code }
+  }
+
+  var sheet = List<Mark>()
+  for at, question in survey.questions {
+    invariant sheet.size == at
+    invariant every i, mark in sheet {
+      (mark is not none) == survey.questions[i].ask_if.holds(sheet[..i])
+    }
+
+    invariant every i, mark in sheet {
+      mark is none or mark == (usable_reply(survey, replies, i) else survey.questions[i].codes[0])
+    }
+
+    code = usable_reply(survey, replies, at) else question.codes[0]
+    sheet.push(if question.ask_if.holds(sheet) { code } else { none })
+  }
+
+  prove every at, question in survey.questions {
+    question.ask_if.holds(sheet[..at]) == question.ask_if.holds(sheet)
+  } by {
+    survey.looks_back(at)
+    ignores_the_rest(question.ask_if, sheet[..at], sheet, at)
+  }
+
+  sheet
+}
+
+// An interviewer who has dealt with `done` questions has been sent to a stop that's right for them.
+spec fn is_on_course(form: Form, intended: [Mark], done: Size, stop: Stop) -> Bool {
+  done <= form.position(stop) <= intended.size
+    and (every at, mark in intended {
+      if done <= at < form.position(stop) { mark is none }
+    })
+    and match stop {
+      :question(at) => mark_at(intended, at) is not none
+      :check(at) => at < form.rows.size
+        and form.rows[at].check is some(check)
+        and check.reached_by.holds(intended)
+      :end => true
+    }
+}
+
+proof fn ignores_the_rest(condition: Condition, start: [Mark], whole: [Mark], at: Size) {
+  require condition.is_before(at) and at <= start.size <= whole.size
+  require start == whole[..start.size]
+  claim condition.holds(start) == condition.holds(whole)
+}

@@ -1,0 +1,82 @@
+// Follows a form as an interviewer would, who sees its skips and check boxes but no conditions.
+import ./condition { Code, Condition, Mark, mark_at }
+import ./form { Form, Stop, is_blank_between }
+import ./survey { Survey }
+
+part proofs/route
+
+// `stops` ends with the question that's waiting for an answer, or with `:end`. `sheet` has a mark
+// for each question before that.
+pub data Route { stops: List<Stop>, sheet: List<Mark> }
+
+// `replies` has what the respondent would say to each question. The interview goes on until it
+// comes to a question that has no reply, or one that isn't offered.
+pub fn follow(form: Form, replies: [Mark]) -> Route {
+  spec questions = form.survey.questions
+  claim result.sheet.size <= questions.size
+
+  // As far as the interview has got, it asks exactly the questions whose conditions hold.
+  claim every at, question in questions {
+    result.stops.has(:question(at))
+      == (at <= result.sheet.size and question.ask_if.holds(result.sheet))
+  }
+
+  // It records the reply to each of those, and nothing for the others.
+  claim every at, mark in result.sheet {
+    if result.stops.has(:question(at)) {
+      mark is not none and mark == mark_at(replies, at)
+    } else {
+      mark is none
+    }
+  }
+
+  // It only stops short of the end for want of a reply.
+  claim if result.sheet.size < questions.size {
+    result.stops.has(:question(result.sheet.size))
+      and usable_reply(form.survey, replies, result.sheet.size) is none
+  }
+
+  spec intended = interview_for(form.survey, replies)
+  var stops = List<Stop>(), sheet = List<Mark>()
+  var stop = form.first_stop()
+  loop {
+    invariant is_on_course(form, intended, sheet.size, stop)
+    invariant sheet == intended[..sheet.size]
+    invariant every at: Size { stops.has(:question(at)) == (mark_at(sheet, at) is not none) }
+    invariant every at, mark in sheet { mark is none or mark == mark_at(replies, at) }
+
+    stops.push(stop)
+    sheet.grow_by(form.position(stop) - sheet.size, none)
+    match stop {
+      :end => break
+      :check(at) => {
+        check = form.rows[at].check else panic("a form only leads to check boxes that it has")
+        proof ignores_the_rest(check.looks_for, sheet, intended, at)
+        stop = if check.looks_for.holds(sheet) { :question(at) } else { check.otherwise }
+      }
+      :question(at) => {
+        code = usable_reply(form.survey, replies, at) else break
+        sheet.push(code)
+        stop = form.printed_skip(at, code) else form.printed_below(at)
+      }
+    }
+  }
+
+  prove every at, question in questions {
+    if at <= sheet.size {
+      question.ask_if.holds(sheet) == question.ask_if.holds(intended)
+    }
+  } by {
+    form.survey.looks_back(at)
+    ignores_the_rest(question.ask_if, sheet, intended, at)
+  }
+
+  Route { stops, sheet }
+}
+
+pub fn usable_reply(survey: Survey, replies: [Mark], at: Size) -> Code? {
+  require at < survey.questions.size
+
+  code = try mark_at(replies, at)
+  if survey.questions[at].codes.has(code) { code } else { none }
+}

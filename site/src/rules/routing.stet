@@ -1,0 +1,95 @@
+// Works out each row's skips and its check box, from the top of the form down.
+part of form
+
+fn next_row(survey: Survey, rows: [Row]) -> Row {
+  require rows.size < survey.questions.size
+  claim is_routed(survey, rows.size, result)
+  claim every earlier, row in rows { receives(result, rows.size, row, earlier) }
+
+  at = rows.size
+  needs_check = rows.any(row => row.leads_to(:check(at)))
+  check = if needs_check { some(plan_check(survey, at, arrivals(rows, :check(at)))) } else { none }
+  Row { check, exits: plan_exits(survey, at) }
+}
+
+fn plan_exits(survey: Survey, at: Size) -> List<Exit> {
+  require at < survey.questions.size
+  claim are_exits_right(survey, at, result)
+
+  survey.questions[at].codes.map(code => Exit {
+    code,
+    to: next_stop(survey, at, answered(at, [code])),
+  })
+}
+
+fn plan_check(survey: Survey, at: Size, take reached_by: Condition) -> Check {
+  require at < survey.questions.size
+  claim is_check_right(survey, at, result) and result.reached_by == reached_by
+
+  ask_if = survey.questions[at].ask_if
+  proof survey.looks_back(at)
+  Check {
+    looks_for: shortened(survey, ask_if, reached_by),
+    otherwise: next_stop(survey, at, both(opposite(ask_if), reached_by)),
+    reached_by,
+  }
+}
+
+// Passes over the questions that `known` rules out. It stops at one that's sure to be asked, or at
+// the check box of one that's still in doubt.
+fn next_stop(survey: Survey, from: Size, known: Condition) -> Stop {
+  require from < survey.questions.size
+  claim is_ahead(survey, from, result)
+  claim every sheet: List<Mark> {
+    if survey.is_interview(sheet) and known.holds(sheet) { is_right_jump(sheet, from, result) }
+  }
+
+  for at in from + 1..survey.questions.size {
+    invariant every sheet: List<Mark> {
+      if survey.is_interview(sheet) and known.holds(sheet) { is_blank_between(sheet, from, at) }
+    }
+
+    ask_if = survey.questions[at].ask_if
+    if implies(survey, known, ask_if) { return :question(at) }
+    if not implies(survey, known, opposite(ask_if)) { return :check(at) }
+  }
+
+  :end
+}
+
+// The interviews that these rows send to a stop. The latest rows come first, since they're the
+// quickest to reason about.
+fn arrivals(rows: [Row], stop: Stop) -> Condition {
+  claim every sheet: List<Mark> {
+    every at, row in rows {
+      if row.sends(at, sheet, stop) { result.holds(sheet) }
+    }
+  }
+
+  var arriving = nobody
+  for at, row in rows {
+    invariant every sheet: List<Mark> {
+      every done in 0..at {
+        if rows[done].sends(done, sheet, stop) { arriving.holds(sheet) }
+      }
+    }
+
+    arriving = either(row.departures(at, stop), arriving)
+  }
+
+  arriving
+}
+
+fn Row.departures(self, at: Size, stop: Stop) -> Condition {
+  claim every sheet: List<Mark> {
+    if @sends(at, sheet, stop) { result.holds(sheet) }
+  }
+
+  codes = @exits.filter(exit => exit.to == stop).map(exit => exit.code)
+  by_answer = if codes.is_empty() { nobody } else { answered(at, codes) }
+  if @check is some(check) and check.otherwise == stop {
+    return either(by_answer, both(opposite(check.looks_for), check.reached_by))
+  }
+
+  by_answer
+}
