@@ -1,0 +1,53 @@
+// What one line of the author's text is. Each line can be told by itself.
+
+pub type Line =
+  | empty
+  | comment
+  | title(Text)
+  | heading(Text)
+  | note(Text)
+  | question(name: Text, wording: Text)
+  | ask_if(Text)
+  | answer(digits: Text, label: Text)
+  | write_in(Text)
+  | unknown
+
+pub const digits = ascii_set("0123456789")
+
+// Names may have letters from any alphabet, such as Luganda's ŋ.
+pub fn is_name_letter(letter: Char) -> Bool {
+  letter is 'a'..='z' | 'A'..='Z' | '0'..='9' | '_'
+    or (letter >= 'À' and letter is not '\u{2000}'..='\u{2bff}')
+}
+
+pub fn read_line(typed: Str) -> Line {
+  // Text that's pasted from a word processor often has spaces that don't break.
+  spaced = typed.replace("\u{a0}", " ")
+  text = spaced.trim()
+  if text.is_empty() { return :empty }
+  if text.starts_with("//") { return :comment }
+  if text.strip_prefix("##") is some(rest) { return :heading(rest.trim()) }
+  if text.strip_prefix("#") is some(rest) { return :title(rest.trim()) }
+  if text.strip_prefix(">") is some(rest) { return :note(rest.trim()) }
+  if text.lower_ascii().starts_with("ask if") { return :ask_if(text["ask if".size..].trim()) }
+  if read_answer(text) is some(answer) { return answer }
+
+  // "Village: ___" is a blank to fill in, though it begins as a question does.
+  if read_question(text) is some(question) { return question }
+  if text.contains("___") or text.contains("[_") { :write_in(text) } else { :unknown }
+}
+
+fn read_answer(text: Str) -> Line? {
+  first_word = try text.words().list().first()
+  length = text.bytes.skip(0, digits)
+  if length == 0 or text[length..first_word.size] is not "" | "." | ")" | ":" { return none }
+  :answer(text[..length], text[first_word.size..].trim())
+}
+
+fn read_question(text: Str) -> Line? {
+  (before, some(after)) = text.cut(':') else return none
+  (name, wording) = (before.trim(), after.trim())
+  if name.is_empty() or digits.has(name[0]) or not name.chars.all(is_name_letter) { return none }
+  if wording.starts_with("___") or wording.starts_with("[_") { return none }
+  :question(name, wording)
+}

@@ -1,0 +1,13 @@
+expect read_line("  ") == :empty
+expect read_line("# Water") == :title("Water")
+expect read_line("## Nets: use") == :heading("Nets: use")
+expect read_line("  > Probe: which one?") == :note("Probe: which one?")
+expect read_line("eŋŋoma_2: Which: this or that?") == :question("eŋŋoma_2", "Which: this or that?")
+expect read_line("\u{a0} Ask if nets = 1") == :ask_if("nets = 1")
+expect read_line("  01.\tPiped") == :answer("01", "Piped")
+expect read_line("96 Other: ___") == :answer("96", "Other: ___")
+expect read_line("5") == :answer("5", "")
+expect read_line("Village: ___") == :write_in("Village: ___")
+expect read_line("  [__] nets") == :write_in("[__] nets")
+expect read_line("5-9 years") == :unknown
+expect read_line("What is this: a net?") == :unknown
