@@ -1,0 +1,145 @@
+// Reads the words after "ask if", such as `nets = 1 and (source != 1, 3-5 or treat skipped)`.
+import ./draft { Draft, Entry, Refusal, refusal }
+import ./line { is_name_letter }
+import ../rules/condition { Code, Condition, Test }
+import ../rules/survey { Question, find_flaw }
+
+// No interviewer could work through more, and the limit keeps the reasoning about it shallow.
+const max_tests = 50
+
+// `at` is the position of the first question that the condition is for.
+type Reader {
+  draft: read Draft,
+  questions: [Question],
+  at: Size,
+  words: List<Text>,
+  next: Size = 0,
+  tests: Int = 0,
+}
+
+pub fn read_condition(text: Str, draft: Draft, questions: [Question], at: Size) -> Condition
+    fails Refusal {
+  var reader = Reader { draft, questions, at, words: split_words(text) }
+  whole = reader.any_of() catch TooDeep(_) { fail refusal("This condition is nested too deeply.") }
+  if reader.next < reader.words.size { fail reader.expected("“and” or “or”") }
+  whole
+}
+
+// A word is a name, a number or one sign.
+pub fn split_words(text: Str) -> List<Text> {
+  var spaced = ""
+  for letter in text.replace("!=", "≠").replace("<>", "≠").replace("==", "=").chars {
+    spaced.add(if is_name_letter(letter) { "{letter}" } else { " {letter} " })
+  }
+
+  spaced.words().list().map(word => Text(word))
+}
+
+fn Reader.any_of(edit self) -> Condition {
+  var whole = @all_of()
+  while @accept("or") { whole = :either(whole, @all_of()) }
+  whole
+}
+
+fn Reader.all_of(edit self) -> Condition {
+  var whole = @term()
+  while @accept("and") { whole = :both(whole, @term()) }
+  whole
+}
+
+fn Reader.term(edit self) -> Condition {
+  max_depth 30
+
+  if @accept("not") { return :opposite(@term()) }
+  if not @accept("(") { return @comparison() }
+  inner = @any_of()
+  if not @accept(")") { fail @expected("a closing bracket") }
+  inner
+}
+
+fn Reader.comparison(edit self) -> Condition {
+  @tests += 1
+  if @tests > max_tests {
+    fail refusal("A condition can have at most {max_tests} parts.")
+  }
+
+  question = @question_name()
+  any_answer = @allowed(Test { question, codes: [], is_excluding: true })
+  if @accept("asked") { return any_answer }
+  if @accept("skipped") { return :opposite(any_answer) }
+
+  is_excluding = @accept("≠")
+  if not is_excluding and not @accept("=") { fail @expected("=, !=, “asked” or “skipped”") }
+  codes = @codes(question)
+  @allowed(Test { question, codes, is_excluding })
+}
+
+fn Reader.question_name(edit self) -> Size {
+  name = Text(@peek())
+  if not name.chars.any(is_name_letter) { fail @expected("the name of a question") }
+  @next += 1
+  @draft.find(name) else fail refusal("No question is named “{name}”.")
+}
+
+// Reads a list such as "1, 3-5 or 9". A range has its two ends, and whatever is offered between
+// them.
+fn Reader.codes(edit self, question: Size) -> List<Code> {
+  var codes = List<Code>()
+  loop {
+    first = @code()
+    codes.push(first)
+    if @accept("-") or @accept("–") {
+      last = @code()
+      if last <= first {
+        fail refusal("Write a range with its lower code first, as in 1-3.")
+      }
+
+      codes.extend(@questions[question].codes.filter(code => first < code < last))
+      codes.push(last)
+    }
+
+    has_more = @accept(",") or (@peek(ahead: 1).to_int() is not none and @accept("or"))
+    if not has_more { return codes }
+  }
+}
+
+fn Reader.code(edit self) -> Code {
+  code = @peek().to_int() else fail @expected("an answer’s code")
+  @next += 1
+  code
+}
+
+// The survey's own rule decides whether a test is refused. This only puts its reason into words.
+fn Reader.allowed(self, take test: Test) -> Condition {
+  entry = @draft.entries[test.question]
+  match find_flaw(test, @questions, @at) {
+    none => :answer(test)
+    some(:not_earlier) => fail refusal(
+      "“{entry.name}” is question {test.question + 1}, which hasn’t been answered yet. A condition can only rely on an earlier question."
+    )
+    some(:not_offered(code)) =>
+      fail refusal("“{entry.name}” doesn’t offer the code {code}. {describe_codes(entry)}")
+  }
+}
+
+fn describe_codes(entry: Entry) -> Text {
+  if entry.is_written_in() { return "Its answer is written in, so it has no codes." }
+  "It offers {entry.answers.map(answer => answer.digits).join(", ")}."
+}
+
+// Returns an empty word past the end.
+fn Reader.peek(self, ahead: Size = 0) -> Str { @words.get(@next + ahead) else "" }
+
+fn Reader.accept(edit self, word: Str) -> Bool {
+  if not @peek().equals_no_case_ascii(word) { return false }
+  @next += 1
+  true
+}
+
+fn Reader.expected(self, wanted: Str) -> Refusal {
+  if @peek().is_empty() {
+    return refusal("This condition isn’t finished. Next comes {wanted}.")
+  }
+
+  refusal("In place of “{@peek()}”, this needs {wanted}.")
+}

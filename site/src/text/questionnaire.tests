@@ -1,0 +1,76 @@
+import ./example
+import ../rules/condition { Test, answered }
+
+pub fn accepted(text: Str) -> Questionnaire {
+  match read_questionnaire(text) {
+    :accepted(questionnaire) => questionnaire
+    :refused(problems) => panic("{problems[0].message}")
+  }
+}
+
+// The condition is on c, the third of four questions.
+fn text_with(ask_if: Str) -> Text {
+  "a: A?\n1\n2\n5\n9\nb: B?\nc: C?\nask if {ask_if}\n1\nd: D?\n1"
+}
+
+fn meaning_of(ask_if: Str) -> Condition {
+  accepted(text_with(ask_if)).form.survey.questions[2].ask_if
+}
+
+fn refusal_of(ask_if: Str) -> Text {
+  :refused([problem]) = read_questionnaire(text_with(ask_if)) else return "accepted"
+  problem.message
+}
+
+test "codes can be listed, given as a range or ruled out" {
+  expect meaning_of(each("a = 1, 2, 5", "A=1-5", "a == 1 or 02 OR 5")) == answered(0, [1, 2, 5])
+  expect meaning_of("a != 9") == :answer(Test { question: 0, codes: [9], is_excluding: true })
+  expect meaning_of("b skipped") == :opposite(asked(1))
+}
+
+test "not binds tighter than and, which binds tighter than or" {
+  (one, two) = (answered(0, [1]), answered(0, [2]))
+  expect meaning_of("a = 1 or not a = 2 and b asked")
+    == :either(one, :both(:opposite(two), asked(1)))
+  expect meaning_of("(a = 1 or a = 2) and b asked") == :both(:either(one, two), asked(1))
+}
+
+test "a condition on a later question, or on its own, is refused" {
+  expect refusal_of(each("d = 1", "d skipped")).starts_with("“d” is question 4, which hasn’t")
+  expect refusal_of("a = 1 or c = 1").starts_with("“c” is question 3, which hasn’t")
+}
+
+test "a code that isn't offered is refused" {
+  expect refusal_of(each("a = 3", "a != 1, 3", "a = 1-3", "a = 3-5"))
+    == "“a” doesn’t offer the code 3. It offers 1, 2, 5, 9."
+  expect refusal_of("b = 1").ends_with("so it has no codes.")
+  expect refusal_of("b = -1") == "In place of “-”, this needs an answer’s code."
+}
+
+test "a condition that can't be read says what it needs" {
+  expect refusal_of("") == "This condition isn’t finished. Next comes the name of a question."
+  expect refusal_of("(a = 1") == "This condition isn’t finished. Next comes a closing bracket."
+  expect refusal_of("e = 1") == "No question is named “e”."
+  expect refusal_of("a = yes") == "In place of “yes”, this needs an answer’s code."
+  expect refusal_of("a = 1 2") == "In place of “2”, this needs “and” or “or”."
+  expect refusal_of("a = 5-1").starts_with("Write a range")
+  expect refusal_of("(".repeat(5000)) == "This condition is nested too deeply."
+  expect refusal_of("a = 1 and ".repeat(5000)) == "A condition can have at most 50 parts."
+}
+
+test "a section's condition applies to its own questions, and can't rely on them" {
+  text = "a: A?\n1\n2\n## S\nask if a = 1\nb: B?\n1\n2\nc: C?\nask if b = 2\n## T\nd: D?"
+  expect accepted(text).form.survey.questions.map(question => question.ask_if)
+    == [everyone, answered(0, [1]), :both(answered(0, [1]), answered(1, [2])), everyone]
+  expect read_questionnaire(text.replace("a = 1", "b = 1")) is :refused([Problem { line: 4, .. }])
+}
+
+test "a question that nobody can reach gets a warning" {
+  expect accepted(text_with("a = 1 and a = 2")).warnings().map(warning => warning.line) == [7]
+  expect accepted(example.water_and_nets).warnings() == []
+}
+
+test "no jumble of words makes the reader panic" (picks: List<u8>) {
+  words = ["a", "b", "d", "=", "!=", "1", "5", ",", "-", "(", ")", "and", "or", "not", "asked", "é"]
+  _ = refusal_of(picks.map(pick => words[pick % 16]).join(" "))
+}
