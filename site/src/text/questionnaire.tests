@@ -1,12 +1,6 @@
 import ./example
+import ./fixtures { accepted }
 import ../rules/condition { Test, answered }
-
-pub fn accepted(text: Str) -> Questionnaire {
-  match read_questionnaire(text) {
-    :accepted(questionnaire) => questionnaire
-    :refused(problems) => panic("{problems[0].message}")
-  }
-}
 
 // The condition is on c, the third of four questions.
 fn text_with(ask_if: Str) -> Text {

@@ -1,0 +1,100 @@
+// The proofs begin after the text is read, and end before the form is put into words. So here a
+// survey is typed out, and an interviewer follows nothing but the numbers and words that are
+// printed.
+import ../rules/condition { Condition, Mark }
+import ../rules/samples { all_interviews, random_survey }
+import ../rules/survey { Survey }
+import ../text/fixtures { accepted }
+
+fn typed_condition(ask_if: Condition) -> Text {
+  match ask_if {
+    :settled(_) => panic("a settled condition isn't typed")
+    :answer(test) if test.codes.is_empty() => "q{test.question} asked"
+    :answer(test) => {
+      codes = test.codes.map(code => "{code}").join(",")
+      "q{test.question} {if test.is_excluding { "!=" } else { "=" }} {codes}"
+    }
+    :opposite(inner) => "not {typed_condition(inner)}"
+    :both(left, right) => "({typed_condition(left)} and {typed_condition(right)})"
+    :either(left, right) => "({typed_condition(left)} or {typed_condition(right)})"
+  }
+}
+
+fn typed_survey(survey: Survey) -> Text {
+  var text = ""
+  for at, question in survey.questions {
+    text.add("q{at}: Well?\n")
+    if question.ask_if is not :settled(_) {
+      text.add("ask if {typed_condition(question.ask_if)}\n")
+    }
+
+    for code in question.codes { text.add("{code}\n") }
+  }
+
+  text
+}
+
+// Judges the first line, which may head a list of deeper ones.
+fn is_true(lines: [Clause], sheet: [Mark]) -> Bool {
+  first = lines[0]
+  if not first.text.ends_with(":") { return is_statement_true(first.text, sheet) }
+
+  var parts = List<Bool>()
+  for at in 1..lines.size {
+    if lines[at].depth <= first.depth { break }
+    if lines[at].depth == first.depth + 1 { parts.push(is_true(lines[at..], sheet)) }
+  }
+
+  if first.text.starts_with("All") { not parts.has(false) } else { parts.has(true) }
+}
+
+fn is_statement_true(text: Str, sheet: [Mark]) -> Bool {
+  var numbers =
+    text.replace(",", "").replace(".", "").words().list().filter_map(word => word.to_int())
+  mark = sheet[(numbers.pop() else panic("it names no question")) - 1]
+  if text.ends_with("was asked.") { return mark is not none }
+  if text.ends_with("was skipped.") { return mark is none }
+  is_circled = mark is some(code) and numbers.has(code) != text.contains("other than")
+  is_circled != (text.starts_with("No") or text.contains("is not"))
+}
+
+fn line_chosen(block: Block, replies: [Mark], edit sheet: List<Mark>) -> Strip {
+  lines =
+    block.strips.filter_map(strip => if strip.content is :clause(line) { some(line) } else { none })
+  for strip in block.strips {
+    if strip.content is :outcome(_, is_yes) and is_yes == is_true(lines, sheet) { return strip }
+    if strip.content is :answer(at, answer) and answer.code == (replies[at] else 1) {
+      sheet[at] = answer.code
+      return strip
+    }
+  }
+
+  panic("nothing applies")
+}
+
+fn interview(blocks: [Block], replies: [Mark]) -> List<Mark> {
+  var sheet: List<Mark> = replies.map(_ => none)
+  var at = 0
+  while number(blocks[at].stop) != "End" {
+    said = line_chosen(blocks[at], replies, edit sheet).skip.map(instruction)
+    if said == "End interview" { break }
+
+    // The interviewer only leafs forward.
+    at += 1
+    while said is some(words) and words != "Go to {number(blocks[at].stop)}" { at += 1 }
+  }
+
+  sheet
+}
+
+test "the printed words lead to every interview that the conditions allow" {
+  survey = random_survey(each(0..400))
+  blocks = lay_out(accepted(typed_survey(survey)))
+  for sheet in all_interviews(survey) { expect interview(blocks, sheet) == sheet }
+}
+
+test "a section's heading goes above its check box" {
+  blocks = lay_out(accepted("a: A?\n1\n2\nb: B?\n## Nets\nask if a = 1\nc: C?"))
+  expect blocks.map(block => number(block.stop)) == ["1", "2", "2a", "3", "End"]
+  expect blocks[2].strips[0].content == :heading("Nets")
+}
