@@ -1,0 +1,91 @@
+// The paper form, as it's previewed and printed.
+import ../paper/blanks { pieces }
+import ../paper/layout { Strip, instruction, lay_out, number }
+import ../rules/form { Stop }
+import ../text/draft { Answer, Draft, written_in }
+import ../text/questionnaire { Questionnaire }
+
+pub view Sheet(questionnaire: Questionnaire) {
+  live blocks = lay_out(questionnaire)
+
+  <article class="sheet light" aria-label="The paper form">
+    <Cover draft={questionnaire.draft}/>
+    for block in @blocks key block.stop {
+      <div class="block" id="stop-{number(block.stop)}">
+        for i, strip in block.strips key i { <StripLine stop={block.stop} strip={strip}/> }
+      </div>
+    }
+  </article>
+}
+
+view Cover(draft: Draft) {
+  <header class="cover">
+    <h2>{draft.title else "Untitled questionnaire"}</h2>
+    for i, text in draft.cover key i { <p class="fill"><WithBlanks text={text}/></p> }
+    <p class="directions">
+      "Circle one code for each question. If there is an instruction beside it, follow that. "
+      "Otherwise carry on down the page."
+    </p>
+  </header>
+}
+
+view StripLine(stop: Stop, strip: Strip) {
+  <div class="strip">
+    match strip.content {
+      :heading(title) => <h3>{title}</h3>
+      :question(wording) => <p class="lead">
+        <b class="numeral">{number(stop)}</b><span>{wording}</span>
+      </p>
+      :note(text) => <p class="note fill"><WithBlanks text={text}/></p>
+      :answer(_, answer) => <AnswerLine answer={answer} skip={strip.skip}/>
+      :check => {
+        <p class="lead boxed">
+          <b class="numeral">{number(stop)}</b>
+          <span><strong>"Interviewer’s check."</strong>" Don’t read it aloud. Is this true?"</span>
+        </p>
+      }
+      :clause(clause) => {
+        <p class="clause boxed" class.listed={clause.depth > 0}>
+          <span style.margin-left="{clause.depth * 1}rem">{clause.text}</span>
+        </p>
+      }
+      :outcome(_, is_yes) => {
+        <p class="outcome boxed" class.last={not is_yes}>
+          <span class="tick"></span>
+          <span>
+            if is_yes { "Yes" } else { "No" }
+          </span>
+          <Instruction skip={strip.skip}/>
+        </p>
+      }
+      :end => <p class="closing">"End of interview. Thank the respondent."</p>
+    }
+  </div>
+}
+
+view AnswerLine(answer: Answer, skip: Stop?) {
+  <div class="answer">
+    if answer.code != written_in { <span class="code">{answer.digits}</span> }
+    <span class="fill"><WithBlanks text={answer.label}/></span>
+    <Instruction skip={skip}/>
+  </div>
+}
+
+view Instruction(skip: Stop?) {
+  if skip is some(stop) {
+    <span class="leader"></span>
+    <span class="skip">{instruction(stop)}</span>
+  }
+}
+
+view WithBlanks(text: Str) {
+  for i, piece in pieces(text) key i {
+    match piece {
+      :words(words) => <span>{words}</span>
+      :line => <span class="blank"></span>
+      :boxes(count) => <span class="digits">
+        for _ in 0..count { <span></span> }
+      </span>
+    }
+  }
+}
