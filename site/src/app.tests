@@ -30,3 +30,10 @@ test "the example's skips are those that were worked out by hand" {
     "16a: End interview", "17: Go to 18a", "18: Go to 19", "18a: End interview",
   ]
 }
+
+test "an arrowhead points at each place that a skip names" {
+  tab = open_tab("/")
+  pointed_at = tab.texts(css(".numeral")).filter(at => tab.count(css("#stop-{at} .landing")) == 1)
+  expect pointed_at.join(" ") == "4 6 8 9 14 16 16a 17 18a 19"
+  expect tab.count(css(".leaving")) == 17
+}

@@ -38,8 +38,10 @@ pub fn lay_out(questionnaire: Questionnaire) -> List<Block> {
   for at in 0..=questionnaire.form.rows.size {
     var here = blocks_at(questionnaire, at)
     sections = questionnaire.draft.sections.filter(section => section.start == at)
-    headings = sections.map(section => Strip { content: :heading(section.title) })
-    here[0].strips = headings + here[0].strips
+    for i, section in sections {
+      here[0].strips.insert(i, Strip { content: :heading(section.title) })
+    }
+
     blocks.append(here)
   }
 

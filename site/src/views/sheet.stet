@@ -1,4 +1,6 @@
 // The paper form, as it's previewed and printed.
+import ./margin { Margin }
+import ../paper/arrows { arrows, segments }
 import ../paper/blanks { pieces }
 import ../paper/layout { Strip, instruction, lay_out, number }
 import ../rules/form { Stop }
@@ -7,12 +9,19 @@ import ../text/questionnaire { Questionnaire }
 
 pub view Sheet(questionnaire: Questionnaire) {
   live blocks = lay_out(questionnaire)
+  live all_arrows = arrows(@blocks)
+  live lanes = @all_arrows.map(arrow => arrow.lane + 1).max() else 0
 
   <article class="sheet light" aria-label="The paper form">
     <Cover draft={questionnaire.draft}/>
-    for block in @blocks key block.stop {
+    for i, block in @blocks key block.stop {
       <div class="block" id="stop-{number(block.stop)}">
-        for i, strip in block.strips key i { <StripLine stop={block.stop} strip={strip}/> }
+        for j, strip in block.strips key j {
+          <div class="strip">
+            <StripLine stop={block.stop} strip={strip}/>
+            <Margin segments={segments(@all_arrows, (i, j), strip.skip)} lanes={@lanes}/>
+          </div>
+        }
       </div>
     }
   </article>
@@ -30,37 +39,35 @@ view Cover(draft: Draft) {
 }
 
 view StripLine(stop: Stop, strip: Strip) {
-  <div class="strip">
-    match strip.content {
-      :heading(title) => <h3>{title}</h3>
-      :question(wording) => <p class="lead">
-        <b class="numeral">{number(stop)}</b><span>{wording}</span>
+  match strip.content {
+    :heading(title) => <h3>{title}</h3>
+    :question(wording) => <p class="lead">
+      <b class="numeral">{number(stop)}</b><span>{wording}</span>
+    </p>
+    :note(text) => <p class="note fill"><WithBlanks text={text}/></p>
+    :answer(_, answer) => <AnswerLine answer={answer} skip={strip.skip}/>
+    :check => {
+      <p class="lead boxed">
+        <b class="numeral">{number(stop)}</b>
+        <span><strong>"Interviewer’s check."</strong>" Don’t read it aloud. Is this true?"</span>
       </p>
-      :note(text) => <p class="note fill"><WithBlanks text={text}/></p>
-      :answer(_, answer) => <AnswerLine answer={answer} skip={strip.skip}/>
-      :check => {
-        <p class="lead boxed">
-          <b class="numeral">{number(stop)}</b>
-          <span><strong>"Interviewer’s check."</strong>" Don’t read it aloud. Is this true?"</span>
-        </p>
-      }
-      :clause(clause) => {
-        <p class="clause boxed" class.listed={clause.depth > 0}>
-          <span style.margin-left="{clause.depth * 1}rem">{clause.text}</span>
-        </p>
-      }
-      :outcome(_, is_yes) => {
-        <p class="outcome boxed" class.last={not is_yes}>
-          <span class="tick"></span>
-          <span>
-            if is_yes { "Yes" } else { "No" }
-          </span>
-          <Instruction skip={strip.skip}/>
-        </p>
-      }
-      :end => <p class="closing">"End of interview. Thank the respondent."</p>
     }
-  </div>
+    :clause(clause) => {
+      <p class="clause boxed" class.listed={clause.depth > 0}>
+        <span style.margin-left="{clause.depth * 1}rem">{clause.text}</span>
+      </p>
+    }
+    :outcome(_, is_yes) => {
+      <p class="outcome boxed" class.last={not is_yes}>
+        <span class="tick"></span>
+        <span>
+          if is_yes { "Yes" } else { "No" }
+        </span>
+        <Instruction skip={strip.skip}/>
+      </p>
+    }
+    :end => <p class="closing">"End of interview. Thank the respondent."</p>
+  }
 }
 
 view AnswerLine(answer: Answer, skip: Stop?) {

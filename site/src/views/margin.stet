@@ -1,0 +1,13 @@
+// The part of the margin beside one line of the form, with its segments of the skip arrows.
+import ../paper/arrows { Segment }
+
+pub view Margin(segments: [Segment], lanes: Size) {
+  <div class="margin" style.width="{min(lanes, 8) * 12 + 12}px" aria-hidden="true">
+    for i, segment in segments key i {
+      <span
+        class="{segment.shape.name}"
+        style.width="{(segment.lane + 2) * 100 / (lanes + 1)}%"
+      ></span>
+    }
+  </div>
+}
