@@ -4,6 +4,11 @@
 
 :root {
   --font-paper: Charter, "Bitstream Charter", Cambria, Georgia, "Liberation Serif", serif;
+  --font-script: ui-monospace, Menlo, Consolas, "DejaVu Sans Mono", monospace;
+  --name-color: light-dark(#0d6b53, #62d2b0);
+  --code-color: light-dark(#a8480b, #f2a766);
+  --condition-color: light-dark(#8a2d8f, #e2a3e8);
+  --bar-height: 3rem;
   --desk: light-dark(#ddd6c8, #272522);
 }
 

@@ -1,0 +1,55 @@
+// The author's text as the editor shows it, line by line.
+import ./line { Line, read_line }
+
+pub type Style = plain | comment | heading | note | question | condition | answer
+
+// `start` is the line's name, code or "ask if", and `rest` is all that follows it. `question` is a
+// question's position, and is only given on its first line.
+pub data Listed { style: Style, start: Text, rest: Text, question: Size? }
+
+pub fn listing(text: Str) -> List<Listed> {
+  var listed = List<Listed>(), questions = 0
+  for typed in text.split('\n') {
+    line = read_line(typed)
+    cut = start_size(typed, line)
+    question = if line is :question(_, _) { some(questions) } else { none }
+    if question is not none { questions += 1 }
+    listed.push(Listed { style: style_of(line), start: typed[..cut], rest: typed[cut..], question })
+  }
+
+  listed
+}
+
+fn style_of(line: Line) -> Style {
+  match line {
+    :comment => :comment
+    :title(_) | :heading(_) => :heading
+    :note(_) => :note
+    :question(_, _) => :question
+    :ask_if(_) => :condition
+    :answer(_, _) => :answer
+    :empty | :write_in(_) | :unknown => :plain
+  }
+}
+
+fn start_size(typed: Str, line: Line) -> Size {
+  ending: Str = match line {
+    :question(_, _) => ":"
+    :ask_if(_) => "ask if"
+    :answer(digits, _) => digits
+    else => return 0
+  }
+
+  (typed.lower_ascii().find_bytes(ending) else panic("the line was told by this")) + ending.size
+}
+
+// All of a text up to the end of a line, which is how a caret is placed there.
+pub fn text_through(text: Str, line: Size) -> Text {
+  lines = text.split('\n').list()
+  lines[..min(line + 1, lines.size)].join("\n")
+}
+
+test "the listing has every character, so that it lines up with the field above it" (rest: Text) {
+  text = "a: {rest}\n  Ask if {rest}\n\n 1. {rest}\n{rest}"
+  expect listing(text).map(line => line.start + line.rest).join("\n") == text
+}

@@ -1,0 +1,64 @@
+.editor { display: grid; grid-template: minmax(0, 1fr) auto / minmax(0, 1fr); height: 100%; }
+.scroller { overflow-y: auto; }
+.layers { position: relative; min-height: 100%; --gutter: 3.1rem; }
+
+/* The field and the lines beneath it have to wrap at exactly the same places. */
+.lines, textarea {
+  font: var(--script-size, 0.84rem)/1.45rem var(--font-script);
+  font-variant-ligatures: none;
+  letter-spacing: normal;
+  white-space: pre-wrap;
+  overflow-wrap: break-word;
+  tab-size: 2;
+}
+
+.lines { padding-block: 1rem 8rem; }
+.line { position: relative; min-height: 1.45rem; padding-inline: var(--gutter) 1rem; scroll-margin: 5rem 0 9rem; }
+
+textarea {
+  position: absolute;
+  inset: 0;
+  width: 100%;
+  height: 100%;
+  max-height: none;
+  padding: 1rem 1rem 0 var(--gutter);
+  border: 0;
+  border-radius: 0;
+  outline: 0;
+  box-shadow: none;
+  overflow: hidden;
+  resize: none;
+  field-sizing: fixed;
+  background: none;
+  color: transparent;
+  caret-color: var(--foreground);
+}
+
+textarea::selection { color: transparent; background: #3b82f640; }
+
+.gutter {
+  position: absolute;
+  top: 0.1rem;
+  left: 0.7rem;
+  min-width: 1.7rem;
+  border-radius: 1rem;
+  background: var(--muted);
+  color: var(--muted-foreground);
+  font: 600 0.72rem/1.25rem var(--font-sans);
+  text-align: center;
+}
+
+.as-heading { font-weight: 700; }
+.as-question b { color: var(--name-color); }
+.as-answer b { color: var(--code-color); }
+.as-condition { color: var(--condition-color); }
+.as-note, .as-comment { color: var(--muted-foreground); }
+
+.refused { --flag: var(--destructive); }
+.doubtful { --flag: #c98a04; }
+.refused, .doubtful { background: color-mix(in srgb, var(--flag) 12%, transparent); box-shadow: inset 4px 0 var(--flag); }
+
+.problems { max-height: 11rem; overflow-y: auto; background: light-dark(#fdf4d8, #3a3012); color: var(--foreground); }
+.problems.danger { background: light-dark(#fde9e6, #42201d); }
+.problem { display: flex; gap: 0.6rem; align-items: start; width: 100%; padding: 0.6rem 1rem; border-top: 1px solid var(--border); border-radius: 0; text-align: start; }
+.problem :global(svg) { flex: none; margin-top: 0.15rem; }

@@ -1,0 +1,58 @@
+// Where the author types. It's a clear textarea, over a copy of its lines that has the colors.
+import icons { Icon }
+import ../state/script
+import ../text/listing { Listed, listing, text_through }
+
+pub view Editor() {
+  live lines = listing(script.text)
+
+  <div class="editor">
+    <div class="scroller">
+      <div class="layers">
+        <div class="lines" aria-hidden="true">
+          for number, line in @lines key number { <ListedLine number={number} line={line}/> }
+        </div>
+        <textarea
+          id="script"
+          aria-label="Questionnaire text"
+          spellcheck="false"
+          autocapitalize="off"
+          value={script.text}
+          on.input={script.type_text(value)}
+        ></textarea>
+      </div>
+    </div>
+    <Problems/>
+  </div>
+}
+
+view ListedLine(number: Size, line: Listed) {
+  live has_problem = script.problems.any(problem => problem.line == number)
+
+  <div
+    id="line-{number}"
+    class="line as-{line.style.name}"
+    class.refused={@has_problem and script.is_refused}
+    class.doubtful={@has_problem and not script.is_refused}
+  >
+    if line.question is some(at) { <span class="gutter">{at + 1}</span> }
+    <span class="typed"><b>{line.start}</b>{line.rest}</span>
+  </div>
+}
+
+view Problems() {
+  <div class="problems" role="status" class.danger={script.is_refused}>
+    for i, problem in script.problems key i {
+      <button class="plain problem" on.click={go_to_line(problem.line)}>
+        <Icon name={if script.is_refused { icons.circle_x } else { icons.triangle_alert }}/>
+        <span><b>"Line {problem.line + 1}. "</b>{problem.message}</span>
+      </button>
+    }
+  </div>
+}
+
+fn go_to_line(number: Size) {
+  Window.focus("script")
+  Window.place_caret("script", text_through(script.text, number))
+  Window.scroll_into_view("line-{number}")
+}

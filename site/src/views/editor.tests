@@ -1,0 +1,53 @@
+import test_tabs { css, open_tab, wait }
+
+with test_tabs
+
+const nets = "has: Any nets?\n1 Yes\n2 No\nage: How old?\nask if has = 1\nname: Your name?"
+
+test "what's typed becomes a form, and is still there after a reload" {
+  tab = open_tab("/")
+  tab.type("Questionnaire text", nets)
+  expect tab.texts(css(".gutter")) == ["1", "2", "3"]
+  tab.reload()
+  expect tab.value("Questionnaire text") == nets
+  expect tab.texts(css(".skip")) == ["Go to 3"]
+}
+
+test "a refused condition is marked and explained, and the form fades until it's mended" {
+  tab = open_tab("/")
+  tab.type("Questionnaire text", nets.replace("= 1", "= 3"))
+  expect tab.texts(css(".problem")) == ["Line 5. “has” doesn’t offer the code 3. It offers 1, 2."]
+  expect tab.texts(css(".line.refused")) == ["ask if has = 3"]
+  expect tab.is_visible(css(".refusal"))
+
+  // The text was last accepted just before its condition was typed.
+  expect tab.texts(css(".stale .lead")) == ["1 Any nets?", "2 How old?"]
+
+  tab.click(css(".problem"))
+  expect tab.is_focused("Questionnaire text")
+  tab.type("Questionnaire text", nets)
+  expect tab.count(css(".problem, .stale, .refusal, .line.refused")) == 0
+}
+
+test "a refused text has no form when the page opens" {
+  tab = open_tab("/")
+  tab.type("Questionnaire text", nets.replace("has = 1", "name asked"))
+  tab.reload()
+  expect tab.has_text(css(".problem"), "“name” is question 3, which hasn’t been answered yet.")
+  expect tab.count(css(".sheet")) == 0
+}
+
+test "a question that nobody will be asked gets a warning, and is still on the form" {
+  tab = open_tab("/")
+  tab.type("Questionnaire text", nets.replace("= 1", "skipped"))
+  expect tab.texts(css(".line.doubtful")) == ["ask if has skipped"]
+  expect tab.texts(css(".skip")) == ["Go to 3", "Go to 3"] and tab.count(css(".stale")) == 0
+}
+
+test "typing goes on when the browser's storage is full" {
+  tab = open_tab("/")
+  tab.set_storage_full(true)
+  tab.type("Questionnaire text", nets)
+  wait(1s)
+  expect tab.value("Questionnaire text") == nets and tab.texts(css(".skip")) == ["Go to 3"]
+}
