@@ -8,7 +8,9 @@
   --name-color: light-dark(#0d6b53, #62d2b0);
   --code-color: light-dark(#a8480b, #f2a766);
   --condition-color: light-dark(#8a2d8f, #e2a3e8);
-  --bar-height: 3rem;
+  --pen: #2553d4;
+  --highlighter: #ffe97a;
+  --route-bar-height: 5rem;
   --desk: light-dark(#ddd6c8, #272522);
 }
 

@@ -26,6 +26,13 @@ pub fn can_happen(survey: Survey, goal: Condition) -> Bool {
   search(survey, goal, Facts(), edit budget)
 }
 
+// The same, for an interview that has begun with these marks.
+pub fn can_happen_after(survey: Survey, start: [Mark], goal: Condition) -> Bool {
+  var facts = Facts(), budget = max_suppositions
+  for at, mark in start { facts[at] = [mark] }
+  search(survey, goal, facts, edit budget)
+}
+
 // Returns true only if every interview that meets `known` also meets `conclusion`.
 pub fn implies(survey: Survey, known: Condition, conclusion: Condition) -> Bool {
   claim every sheet: List<Mark> {

@@ -54,11 +54,19 @@ textarea::selection { color: transparent; background: #3b82f640; }
 .as-condition { color: var(--condition-color); }
 .as-note, .as-comment { color: var(--muted-foreground); }
 
+.visited { background: light-dark(#1d4ed80d, #6b93ff14); box-shadow: inset 3px 0 var(--pen); }
+.visited .gutter { background: var(--pen); color: white; }
+.chosen { background: light-dark(#1d4ed829, #6b93ff3d); }
+.current { background: light-dark(#ffe97a55, #ffe97a1f); box-shadow: inset 3px 0 #e0b000; }
+.current .gutter { background: var(--highlighter); color: black; }
+.skipped { opacity: 0.5; }
+.skipped.as-condition .typed, .skipped .gutter { text-decoration: line-through; }
+
 .refused { --flag: var(--destructive); }
 .doubtful { --flag: #c98a04; }
 .refused, .doubtful { background: color-mix(in srgb, var(--flag) 12%, transparent); box-shadow: inset 4px 0 var(--flag); }
 
 .problems { max-height: 11rem; overflow-y: auto; background: light-dark(#fdf4d8, #3a3012); color: var(--foreground); }
 .problems.danger { background: light-dark(#fde9e6, #42201d); }
-.problem { display: flex; gap: 0.6rem; align-items: start; width: 100%; padding: 0.6rem 1rem; border-top: 1px solid var(--border); border-radius: 0; text-align: start; }
+.problem { display: flex; gap: 0.6rem; align-items: start; justify-content: start; width: 100%; padding: 0.6rem 1rem; border-top: 1px solid var(--border); border-radius: 0; text-align: start; }
 .problem :global(svg) { flex: none; margin-top: 0.15rem; }

@@ -1,16 +1,25 @@
 // Where the author types. It's a clear textarea, over a copy of its lines that has the colors.
 import icons { Icon }
+import ../state/sample
 import ../state/script
+import ../trace/standing { TracedLine, traced_lines }
 import ../text/listing { Listed, listing, text_through }
 
 pub view Editor() {
   live lines = listing(script.text)
+  live traced = script.accepted.map(it => traced_lines(sample.route, it.draft)) else Map()
 
   <div class="editor">
     <div class="scroller">
       <div class="layers">
         <div class="lines" aria-hidden="true">
-          for number, line in @lines key number { <ListedLine number={number} line={line}/> }
+          for number, line in @lines key number {
+            <ListedLine
+              number={number}
+              line={line}
+              traced={@traced.get(number) else TracedLine {}}
+            />
+          }
         </div>
         <textarea
           id="script"
@@ -26,12 +35,13 @@ pub view Editor() {
   </div>
 }
 
-view ListedLine(number: Size, line: Listed) {
+view ListedLine(number: Size, line: Listed, traced: TracedLine) {
   live has_problem = script.problems.any(problem => problem.line == number)
 
   <div
     id="line-{number}"
-    class="line as-{line.style.name}"
+    class="line as-{line.style.name} {traced.standing.name}"
+    class.chosen={traced.is_chosen}
     class.refused={@has_problem and script.is_refused}
     class.doubtful={@has_problem and not script.is_refused}
   >

@@ -31,3 +31,7 @@ span {
   background: currentColor;
   clip-path: polygon(0 50%, 100% 0, 100% 100%);
 }
+
+@media screen {
+  .followed { z-index: 1; color: var(--pen); --stroke: 3px; }
+}

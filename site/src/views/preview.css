@@ -1,6 +1,6 @@
 .refusal {
   align-content: center;
-  min-height: var(--bar-height);
+  min-height: var(--route-bar-height);
   margin: 0;
   padding: 0.4rem 1rem;
   border-bottom: 1px solid var(--border);
@@ -15,4 +15,8 @@
 
 @media print {
   .stale { display: none; }
+}
+
+@media (prefers-reduced-motion: no-preference) {
+  .desk { scroll-behavior: smooth; }
 }

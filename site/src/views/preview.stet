@@ -1,4 +1,5 @@
 // The form on its desk.
+import ./route_bar { RouteBar }
 import ./sheet { Sheet }
 import ../state/script
 import ../text/questionnaire { Questionnaire }
@@ -15,7 +16,9 @@ pub view Preview() {
   }
 
   <div class="preview">
-    if script.is_refused {
+    if script.accepted is some(questionnaire) {
+      <RouteBar questionnaire={questionnaire}/>
+    } else {
       <p class="refusal">
         <strong>"This text is refused. "</strong>
         "Fix {script.problems.size.with_noun("problem", "problems")} in it to get a form that you can print."

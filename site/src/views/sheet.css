@@ -51,6 +51,8 @@ h3 {
   padding: 0.05rem 0 0.05rem var(--indent);
 }
 
+.answer { justify-content: start; width: 100%; border-radius: 4px; font: inherit; color: inherit; text-align: start; }
+
 .code {
   flex: none;
   min-width: 1.5rem;
@@ -99,6 +101,23 @@ h3 {
     padding: clamp(0.8rem, 5%, 2.5rem);
     box-shadow: 0 1px 2px #0003, 0 8px 28px #0002;
   }
+
+  /* A sample interview is drawn as if in ballpoint, and is never printed. */
+  .block { scroll-margin-block: 1.5rem 3rem; }
+  .answer:hover { background: #1d4ed80f; }
+  .code { border-radius: 52% 48% 55% 45% / 48% 55% 45% 52%; }
+  .answer:hover .code { border-color: #1d4ed855; }
+  .visited .lead { background: #dfe8fd; }
+  .current .lead, .current .closing { background: var(--highlighter); }
+  .skipped :is(p, .answer) { opacity: 0.38; transition: opacity 0.25s; }
+  .chosen .answer, .chosen .outcome { color: var(--pen); }
+  .chosen .answer .code { border-color: var(--pen); }
+  .chosen .leader { border-top: 3px solid; }
+  .chosen .skip { border-color: var(--pen); background: var(--pen); color: white; }
+  .chosen .tick::after, .chosen .digits span::after { display: block; font: 700 1.3rem/0.6 var(--font-sans); }
+  .chosen .tick::after { content: "✓"; }
+  .chosen .digits span::after { content: "~"; line-height: 1.4rem; text-align: center; }
+  .chosen .blank { border-bottom-width: 3px; }
 }
 
 @media print {

@@ -1,9 +1,11 @@
 // The paper form, as it's previewed and printed.
 import ./margin { Margin }
 import ../paper/arrows { arrows, segments }
-import ../paper/blanks { pieces }
+import ../paper/blanks { pieces, without_blanks }
 import ../paper/layout { Strip, instruction, lay_out, number }
 import ../rules/form { Stop }
+import ../state/sample
+import ../trace/standing { is_chosen, skips_taken, standing_of }
 import ../text/draft { Answer, Draft, written_in }
 import ../text/questionnaire { Questionnaire }
 
@@ -11,15 +13,24 @@ pub view Sheet(questionnaire: Questionnaire) {
   live blocks = lay_out(questionnaire)
   live all_arrows = arrows(@blocks)
   live lanes = @all_arrows.map(arrow => arrow.lane + 1).max() else 0
+  live taken = skips_taken(sample.route, @blocks)
 
   <article class="sheet light" aria-label="The paper form">
     <Cover draft={questionnaire.draft}/>
     for i, block in @blocks key block.stop {
-      <div class="block" id="stop-{number(block.stop)}">
+      <div
+        class="block {standing_of(sample.route, block.stop).name}"
+        id="stop-{number(block.stop)}"
+      >
         for j, strip in block.strips key j {
-          <div class="strip">
+          <div class="strip" class.chosen={is_chosen(sample.route, strip.content)}>
             <StripLine stop={block.stop} strip={strip}/>
-            <Margin segments={segments(@all_arrows, (i, j), strip.skip)} lanes={@lanes}/>
+            <Margin
+              segments={segments(@all_arrows, (i, j), strip.skip)}
+              lanes={@lanes}
+              place={(i, j)}
+              taken={@taken}
+            />
           </div>
         }
       </div>
@@ -45,7 +56,7 @@ view StripLine(stop: Stop, strip: Strip) {
       <b class="numeral">{number(stop)}</b><span>{wording}</span>
     </p>
     :note(text) => <p class="note fill"><WithBlanks text={text}/></p>
-    :answer(_, answer) => <AnswerLine answer={answer} skip={strip.skip}/>
+    :answer(at, answer) => <AnswerLine at={at} answer={answer} skip={strip.skip}/>
     :check => {
       <p class="lead boxed">
         <b class="numeral">{number(stop)}</b>
@@ -70,12 +81,24 @@ view StripLine(stop: Stop, strip: Strip) {
   }
 }
 
-view AnswerLine(answer: Answer, skip: Stop?) {
-  <div class="answer">
+view AnswerLine(at: Size, answer: Answer, skip: Stop?) {
+  live name = if answer.code == written_in {
+    "write in"
+  } else {
+    "{answer.digits} {without_blanks(answer.label)}"
+  }
+
+  <button
+    class="plain answer"
+    aria-label="Question {at + 1}: {@name}"
+    aria-description={skip.map(instruction)}
+    aria-pressed={is_chosen(sample.route, :answer(at, answer))}
+    on.click={sample.choose(at, answer.code)}
+  >
     if answer.code != written_in { <span class="code">{answer.digits}</span> }
     <span class="fill"><WithBlanks text={answer.label}/></span>
     <Instruction skip={skip}/>
-  </div>
+  </button>
 }
 
 view Instruction(skip: Stop?) {

@@ -1,0 +1,72 @@
+import test_tabs { BrowserTab, css, open_tab }
+
+with test_tabs
+
+fn answer(tab: BrowserTab, answers: [Str]) {
+  for answer in answers { tab.click("Question {answer}") }
+}
+
+const with_a_tap = ["1: 1 Yes", "2: 1 Tap in the home or yard", "4: write in"]
+
+test "clicked answers trace a route through the form" {
+  tab = open_tab("/")
+  answer(tab, with_a_tap)
+  expect tab.texts(css(".progress")) == ["Now ask question 6. 3 answered, 2 skipped."]
+  expect tab.texts(css(".visited .numeral")) == ["1", "2", "4", "4a"]
+  expect tab.texts(css(".station.visited")) == ["1", "2", "4", "4a"]
+  expect tab.texts(css(".skipped .numeral")) == ["3", "5"]
+  expect tab.texts(css(".current .numeral")) == ["6"]
+  expect tab.texts(css(".chosen .outcome")) == ["No Go to 6"]
+}
+
+test "the same route shows in the text" {
+  tab = open_tab("/")
+  answer(tab, with_a_tap)
+  expect tab.texts(css(".visited.as-question b")) == ["consent:", "source:", "jerrycans:"]
+  expect tab.texts(css(".skipped.as-condition")) == ["ask if source != 1", "ask if source = 3, 4"]
+  expect tab.texts(css(".current.as-question b")) == ["treat:"]
+  expect tab.texts(css(".line.chosen"))
+    == ["1 Yes", "1 Tap in the home or yard", "[__] jerrycans of 20 litres"]
+}
+
+test "a shared arrow is only lit from the answer that was given" {
+  tab = open_tab("/")
+  answer(tab, ["7: 3 Filter it"])
+  expect tab.count(css("#stop-7 .leaving.followed")) == 1
+  expect tab.count(css("#stop-7 .passing.followed")) == 1
+  expect tab.count(css("#stop-8 .landing.followed")) == 0
+  expect tab.count(css("#stop-9 .landing.followed")) == 1
+}
+
+test "clicking a skipped question changes the answer that was in the way, and says so" {
+  tab = open_tab("/")
+  answer(tab, with_a_tap)
+  expect tab.count(css(".toast")) == 0
+  answer(tab, ["5: 2 No"])
+  expect tab.texts(css(".chosen .code")) == ["1", "3", "2"]
+  expect tab.texts(css(".chosen .outcome")) == ["Yes"]
+  expect tab.is_visible("Earlier answers were chosen for you, to reach question 5.")
+}
+
+test "an interview can end at once, and be cleared" {
+  tab = open_tab("/")
+  answer(tab, ["1: 2 No", "1: 2 No"])
+  expect tab.texts(css(".progress")) == ["Finished. 1 answered, 18 skipped."]
+  tab.click("Clear")
+  expect tab.count(css(".visited, .skipped, .current, .chosen")) == 0 and tab.is_disabled("Clear")
+}
+
+test "a random interview runs to the end" {
+  tab = open_tab("/")
+  tab.click("Random")
+  expect tab.texts(css(".station.current")) == ["End"]
+}
+
+test "an answer that's no longer offered is asked for again" {
+  tab = open_tab("/")
+  answer(tab, ["1: 2 No"])
+  tab.type("Questionnaire text", "consent: May I?\n1 Yes\nb: B?\nask if consent skipped")
+  expect tab.texts(css(".progress")) == ["Now ask question 1. 0 answered, 0 skipped."]
+  answer(tab, ["2: write in"])
+  expect tab.is_visible("No interview reaches question 2.")
+}

@@ -1,0 +1,72 @@
+// How a sample interview's route shows on the form and in the text.
+import ../paper/arrows { Place, Segment }
+import ../paper/layout { Block, Content, number }
+import ../rules/condition { mark_at }
+import ../rules/form { Stop }
+import ../rules/route { Route }
+import ../text/draft { Draft }
+
+pub type Standing = ahead | current | visited | skipped
+
+// No interview is being traced.
+pub const no_route = Route { stops: [], sheet: [] }
+
+pub fn standing_of(route: Route, stop: Stop) -> Standing {
+  if route.stops.last() == stop { return :current }
+  if route.stops.has(stop) { return :visited }
+  if stop is :question(at) | :check(at) and not route.stops.is_empty() and at <= route.sheet.size {
+    return :skipped
+  }
+
+  :ahead
+}
+
+// Whether the interviewer has circled or ticked this line of the form.
+pub fn is_chosen(route: Route, content: Content) -> Bool {
+  match content {
+    :answer(at, answer) => mark_at(route.sheet, at) == answer.code
+    :outcome(at, is_yes) => route.stops.has(:check(at)) and route.stops.has(:question(at)) == is_yes
+    else => false
+  }
+}
+
+// For each skip that was taken, where it leads and the line that it's on.
+pub fn skips_taken(route: Route, blocks: [Block]) -> Map<Stop, Place> {
+  var taken = Map<Stop, Place>()
+  for i, block in blocks {
+    for j, strip in block.strips {
+      if strip.skip is some(to) and is_chosen(route, strip.content) { taken[to] = (i, j) }
+    }
+  }
+
+  taken
+}
+
+// Skips share arrows, so only the part from the skip that was taken is followed.
+pub fn is_followed(segment: Segment, place: Place, taken: Map<Stop, Place>) -> Bool {
+  from = taken.get(segment.to) else return false
+  if segment.shape == :leaving { from == place } else { from < place }
+}
+
+pub data TracedLine { standing: Standing = :ahead, is_chosen: Bool = false }
+
+// The route through the author's text, by line number.
+pub fn traced_lines(route: Route, draft: Draft) -> Map<Size, TracedLine> {
+  var lines = Map<Size, TracedLine>()
+  for at, entry in draft.entries {
+    standing = standing_of(route, :question(at))
+    chosen = entry.answers.first_where(answer => mark_at(route.sheet, at) == answer.code)
+    for line in entry.line..=entry.last_line {
+      lines[line] = TracedLine { standing, is_chosen: chosen?.line == line }
+    }
+  }
+
+  lines
+}
+
+pub fn progress(route: Route) -> Text {
+  now = route.stops.last() else return "Click any answer to trace an interview."
+  answered = route.sheet.count(mark => mark is not none)
+  tally = "{answered} answered, {route.sheet.size - answered} skipped."
+  if now is :end { "Finished. {tally}" } else { "Now ask question {number(now)}. {tally}" }
+}
