@@ -18,3 +18,6 @@
   margin: 16mm;
   @bottom-center { content: "Page " counter(page) " of " counter(pages); font: 9pt sans-serif; }
 }
+
+/* On the right, a toast would cover the skips. */
+.toasts { --toasts-inset: auto auto 1rem 1rem; }

@@ -25,3 +25,5 @@ pub live problems: List<Problem> = match @reading {
 }
 
 pub fn type_text(typed: Str) { @saved.set(typed) }
+
+pub fn replace_text(new_text: Str) { @saved.set(new_text) }

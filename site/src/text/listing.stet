@@ -43,6 +43,10 @@ fn start_size(typed: Str, line: Line) -> Size {
   (typed.lower_ascii().find_bytes(ending) else panic("the line was told by this")) + ending.size
 }
 
+pub fn line_at(text: Str, caret: Size) -> Size {
+  text.first_bytes(caret).bytes.count(byte => byte == '\n')
+}
+
 // All of a text up to the end of a line, which is how a caret is placed there.
 pub fn text_through(text: Str, line: Size) -> Text {
   lines = text.split('\n').list()

@@ -1,9 +1,11 @@
 // Where the author types. It's a clear textarea, over a copy of its lines that has the colors.
 import icons { Icon }
+import widgets/shortcuts
+import ../state/moving
 import ../state/sample
 import ../state/script
 import ../trace/standing { TracedLine, traced_lines }
-import ../text/listing { Listed, listing, text_through }
+import ../text/listing { Listed, line_at, listing, text_through }
 
 pub view Editor() {
   live lines = listing(script.text)
@@ -28,6 +30,8 @@ pub view Editor() {
           autocapitalize="off"
           value={script.text}
           on.input={script.type_text(value)}
+          on.keydown={press(event)}
+          on.keyup={follow_caret(event)}
         ></textarea>
       </div>
     </div>
@@ -65,4 +69,19 @@ fn go_to_line(number: Size) {
   Window.focus("script")
   Window.place_caret("script", text_through(script.text, number))
   Window.scroll_into_view("line-{number}")
+}
+
+fn press(key: KeyEvent) {
+  caret = key.selection?.0 else return
+  match shortcuts.keys_of(key) else "" {
+    "alt+up" => moving.nudge(caret, -1)
+    "alt+down" => moving.nudge(caret, 1)
+    else => return
+  }
+
+  key.prevent_default()
+}
+
+fn follow_caret(key: KeyEvent) {
+  if key.selection is some((caret, _)) { moving.show_on_form(line_at(script.text, caret)) }
 }

@@ -1,0 +1,54 @@
+import test_tabs { BrowserTab, css, open_tab }
+
+with test_tabs
+
+const nets = "has: Any nets?\n1 Yes\n2 No\nage: How old?\nask if has = 1\nname: Your name?"
+
+fn open_nets() -> BrowserTab {
+  tab = open_tab("/")
+  tab.type("Questionnaire text", nets)
+  tab
+}
+
+test "a skip becomes a check box when a question is moved in between" {
+  tab = open_nets()
+  tab.press("alt+up")
+  expect tab.texts(css(".numeral")) == ["1", "2", "2a", "3"]
+  expect tab.texts(css(".clause")) == ["Code 1 (Yes) is circled at question 1."]
+  expect tab.texts(css(".skip")) == ["End interview"]
+  expect tab.is_visible("“name” is now question 2.")
+
+  // The caret has gone with the question, which stops at the top.
+  for _ in 0..2 { tab.press("alt+up") }
+  expect tab.texts(css(".lead")) == ["1 Your name?", "2 Any nets?", "3 How old?"]
+}
+
+test "a dragged question is renumbered, and keeps its sample answer" {
+  set_time_limit(120s)
+  tab = open_nets()
+  tab.click("Question 1: 2 No")
+  tab.click("Question 3: write in")
+  tab.click("Reorder")
+  tab.drag(css(".name", text: "name"), css(".name", text: "has"))
+  expect tab.texts(css(".item"))
+    == ["1 name Your name?", "2 has Any nets?", "3 age How old? if has = 1"]
+  expect tab.texts(css("#stop-2 .chosen")) == ["2 No End interview"]
+}
+
+test "a question can't be dragged above one that it relies on" {
+  set_time_limit(120s)
+  tab = open_nets()
+  tab.click("Reorder")
+  tab.drag(css(".name", text: "age"), css(".name", text: "has"))
+  expect tab.has_text(css(".toast"), "“age” relies on “has”, so it has to come after it.")
+  expect tab.texts(css(".name")) == ["has", "age", "name"]
+}
+
+test "nothing moves while the text is refused" {
+  tab = open_tab("/")
+  tab.type("Questionnaire text", "a: A?\nb: B?\nask if")
+  tab.press("alt+up")
+  expect tab.value("Questionnaire text") == "a: A?\nb: B?\nask if"
+  tab.click("Reorder")
+  expect tab.is_visible("Fix the problems under Write, and then you can move the questions.")
+}
