@@ -1,13 +1,20 @@
-import icons { Icon }
+import widgets/shortcuts
 import widgets/toasts
+import widgets/tooltips
+import ./state/commands
+import ./views/toolbar { Toolbar }
 import ./views/workbench { Workbench }
 
 view Page() {
-  <div class="app">
-    <header class="masthead">
-      <h1><Icon name={icons.clipboard_list}/>"Paper Questionnaire Writer"</h1>
-    </header>
+  var listener = shortcuts.Listener()
+
+  <div
+    class="app"
+    on.keydown={if @listener.press(event, commands.all) is some(id) { commands.run(id) }}
+  >
+    <Toolbar/>
     <Workbench/>
     <toasts.ToastList/>
+    <tooltips.Tooltips/>
   </div>
 }

@@ -53,6 +53,21 @@ pub fn text_through(text: Str, line: Size) -> Text {
   lines[..min(line + 1, lines.size)].join("\n")
 }
 
+// All of `after` up to the end of the last place where it differs from `before`.
+pub fn text_through_change(before: Str, after: Str) -> Text {
+  shorter = min(before.size, after.size)
+  var head = 0, tail = 0
+  while head < shorter and before[head] == after[head] { head += 1 }
+  while head + tail < shorter and before[before.size - 1 - tail] == after[after.size - 1 - tail] {
+    tail += 1
+  }
+
+  after.first_bytes(after.size - tail)
+}
+
+expect text_through_change("1 Yes\n2 No", "1 Yes, é\n2 No") == "1 Yes, é"
+expect text_through_change("1 Yes, é\n2 No", "1 Yes\n2 No") == "1 Yes"
+
 test "the listing has every character, so that it lines up with the field above it" (rest: Text) {
   text = "a: {rest}\n  Ask if {rest}\n\n 1. {rest}\n{rest}"
   expect listing(text).map(line => line.start + line.rest).join("\n") == text

@@ -1,11 +1,12 @@
 // Where the author types. It's a clear textarea, over a copy of its lines that has the colors.
 import icons { Icon }
 import widgets/shortcuts
+import ../state/commands
 import ../state/moving
 import ../state/sample
 import ../state/script
 import ../trace/standing { TracedLine, traced_lines }
-import ../text/listing { Listed, line_at, listing, text_through }
+import ../text/listing { Listed, line_at, listing, text_through, text_through_change }
 
 pub view Editor() {
   live lines = listing(script.text)
@@ -76,10 +77,23 @@ fn press(key: KeyEvent) {
   match shortcuts.keys_of(key) else "" {
     "alt+up" => moving.nudge(caret, -1)
     "alt+down" => moving.nudge(caret, 1)
+    "mod+z" => step_through_history(:undo)
+    "mod+shift+z" | "mod+y" => step_through_history(:redo)
     else => return
   }
 
   key.prevent_default()
+}
+
+// The browser's own history knows nothing of moves, so the field uses the page's.
+fn step_through_history(step: commands.Action) {
+  before = copy script.text
+  commands.run(step)
+  if script.text == before { return }
+
+  changed = text_through_change(before, script.text)
+  Window.place_caret("script", changed)
+  Window.scroll_into_view("line-{line_at(script.text, changed.size)}")
 }
 
 fn follow_caret(key: KeyEvent) {

@@ -1,0 +1,10 @@
+.masthead { display: flex; align-items: center; gap: 0.25rem; padding: 0.5rem 1rem; background: #143d34; }
+h1 { display: flex; align-items: center; gap: 0.6rem; margin: 0 auto 0 0; font: 700 1.15rem/1.1 var(--font-paper); }
+h1, .ghost { color: white; }
+.ghost:hover, .ghost[aria-expanded="true"] { background: #fff2; }
+button:focus-visible { outline-color: white; }
+
+@media (width < 34rem) {
+  h1 { font-size: 0.95rem; }
+  h1 :global(svg) { display: none; }
+}
