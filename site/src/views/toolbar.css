@@ -5,6 +5,8 @@ h1, .ghost { color: white; }
 button:focus-visible { outline-color: white; }
 
 @media (width < 34rem) {
-  h1 { font-size: 0.95rem; }
+  .masthead { gap: 0; padding-inline: 0.7rem; }
+  .masthead > :global(button) { min-width: 0; width: 2.3rem; padding-inline: 0; }
+  h1 { font-size: 0.85rem; }
   h1 :global(svg) { display: none; }
 }
