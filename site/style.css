@@ -21,3 +21,11 @@
 
 /* On the right, a toast would cover the skips. */
 .toasts { --toasts-inset: auto auto 1rem 1rem; }
+
+/* Only the preview is printed, and nothing around it may clip it to the size of the window. */
+@media print {
+  :root { font-size: 14px; }
+  :root, body { background: white; }
+  body :not(:has(.preview), .preview, .preview *) { display: none !important; }
+  body :has(.preview) { display: contents !important; }
+}

@@ -2,6 +2,7 @@
 h1 { display: flex; align-items: center; gap: 0.6rem; margin: 0 auto 0 0; font: 700 1.15rem/1.1 var(--font-paper); }
 h1, .ghost { color: white; }
 .ghost:hover, .ghost[aria-expanded="true"] { background: #fff2; }
+.print { margin-left: 0.4rem; border-color: transparent; background: var(--highlighter); color: #143d34; font-weight: 700; }
 button:focus-visible { outline-color: white; }
 
 @media (width < 34rem) {

@@ -29,6 +29,10 @@ pub view Toolbar() {
       <Icon name={icons.redo_2}/>
     </button>
     <FileButtons/>
+    <button class="print" aria-label="Print" disabled={script.is_refused} on.click={Window.print()}>
+      <Icon name={icons.printer}/>
+      <span class="wide-only">"Print"</span>
+    </button>
   </header>
 }
 

@@ -54,10 +54,10 @@ view Tools() {
       view label(tab) { {tab.label} }
     </tabs.Tabs>
     <tabs.Panel id="tools">
-      // The text and the form are only hidden, so that each keeps its place.
-      <div class="tool" hidden={@selected != :write}><Editor/></div>
+      // The text and the form are only hidden, so that each keeps its place and the form can print.
+      <div class="tool" class.away={@selected != :write}><Editor/></div>
       if @is_narrow {
-        <div class="tool" hidden={@selected != :form}><Preview/></div>
+        <div class="tool" class.away={@selected != :form}><Preview/></div>
       }
       if @selected == :reorder { <Reorder/> }
     </tabs.Panel>
