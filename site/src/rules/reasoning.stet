@@ -2,7 +2,9 @@
 // settles. Someone who was asked how old their net is, for example, must have said they have one.
 //
 // It supposes one test at a time to be true and then false, and looks for a contradiction.
-import ./condition { Condition, Mark, Test, both, either, everyone, mark_at, opposite }
+import ./condition {
+  Code, Condition, Mark, Test, both, either, everyone, mark_at, nobody, opposite,
+}
 import ./survey { Survey }
 
 // The search can take exponential time, so it gives up after this many suppositions. That can cost
@@ -42,31 +44,44 @@ pub fn implies(survey: Survey, known: Condition, conclusion: Condition) -> Bool 
   not can_happen(survey, both(opposite(conclusion), known))
 }
 
-fn search(survey: Survey, goal: Condition, facts: Facts, edit budget: Int) -> Bool {
+fn search(survey: Survey, goal: Condition, take facts: Facts, edit budget: Int) -> Bool {
   claim every sheet: List<Mark> {
-    if survey.is_interview(sheet) and agrees(facts, sheet) and goal.holds(sheet) { result }
+    if survey.is_interview(sheet) and agrees(old facts, sheet) and goal.holds(sheet) { result }
   }
 
   rest = still_open(goal, facts)
-  test = (forced_test(rest, true) else first_test(rest)) else return rest is not :settled(false)
+  first = first_test(rest) else return rest is not :settled(false)
   if budget <= 0 { return true }
   budget -= 1
 
-  (if_passed, passing) = suppose(survey, facts, test, true)
-  if search(survey, both(if_passed, rest), passing, edit budget) { return true }
+  if forced_outcome(rest, true) is some((test, passes)) {
+    consequence = suppose(survey, edit facts, test, passes)
+    return search(survey, both(consequence, rest), facts, edit budget)
+  }
 
-  (if_failed, failing) = suppose(survey, facts, test, false)
-  search(survey, both(if_failed, rest), failing, edit budget)
+  var passing = copy facts
+  if_passed = suppose(survey, edit passing, first, true)
+  if search(survey, both(if_passed, copy rest), passing, edit budget) { return true }
+
+  if_failed = suppose(survey, edit facts, first, false)
+  search(survey, both(if_failed, rest), facts, edit budget)
 }
 
-// Finds a test whose outcome is forced if the goal is to come out as wanted. Supposing those first
-// keeps the search from branching.
-fn forced_test(goal: Condition, wanted: Bool) -> Test? {
+// Finds a test that has to pass, or has to fail, if the goal is to come out as wanted. Supposing
+// those first keeps the search from branching.
+fn forced_outcome(goal: Condition, wanted: Bool) -> (Test, Bool)? {
+  claim every sheet: List<Mark> {
+    if result is some((test, passes)) and goal.holds(sheet) == wanted {
+      test.passes(mark_at(sheet, test.question)) == passes
+    }
+  }
+
   match goal {
-    :answer(test) => test
-    :opposite(inner) => forced_test(inner, not wanted)
-    :both(left, right) if wanted => forced_test(left, wanted) else forced_test(right, wanted)
-    :either(left, right) if not wanted => forced_test(left, wanted) else forced_test(right, wanted)
+    :answer(test) => (test, wanted)
+    :opposite(inner) => forced_outcome(inner, not wanted)
+    :both(left, right) if wanted => forced_outcome(left, true) else forced_outcome(right, true)
+    :either(left, right) if not wanted =>
+      forced_outcome(left, false) else forced_outcome(right, false)
     else => none
   }
 }
@@ -99,30 +114,29 @@ fn still_open(goal: Condition, facts: Facts) -> Condition {
   }
 }
 
-// Returns what follows from a test's outcome, and the facts with that outcome added. Once it's
-// known whether a question was asked, it's also known whether its condition held.
-fn suppose(survey: Survey, facts: Facts, test: Test, passes: Bool) -> (Condition, Facts) {
+// Adds a test's outcome to the facts, and returns what follows from it. Once it's known whether a
+// question was asked, it's also known whether its condition held.
+fn suppose(survey: Survey, edit facts: Facts, test: Test, passes: Bool) -> Condition {
   claim every sheet: List<Mark> {
     if survey.is_interview(sheet)
-        and agrees(facts, sheet)
+        and agrees(old facts, sheet)
         and test.passes(mark_at(sheet, test.question)) == passes {
-      result.0.holds(sheet) and agrees(result.1, sheet)
+      result.holds(sheet) and agrees(facts, sheet)
     }
   }
 
   question = survey.questions[test.question]
   before = facts.get(test.question) else all_marks(question.codes)
+  was_in_doubt = before.has(none)
   after = before.filter(mark => test.passes(mark) == passes)
-  var narrowed = copy facts
-  narrowed[test.question] = after
+  facts[test.question] = after
 
-  if after.is_empty() { return (:settled(false), narrowed) }
-  if after.all(mark => mark is none) { return (opposite(question.ask_if), narrowed) }
-  if before.has(none) and not after.has(none) { return (question.ask_if, narrowed) }
-  (everyone, narrowed)
+  if after.is_empty() { return nobody }
+  if after.all(mark => mark is none) { return opposite(question.ask_if) }
+  if was_in_doubt and not after.has(none) { question.ask_if } else { everyone }
 }
 
-fn all_marks(codes: [condition.Code]) -> List<Mark> {
+fn all_marks(codes: [Code]) -> List<Mark> {
   claim result.has(none) and every code in codes { result.has(some(code)) }
 
   var marks: List<Mark> = [none]

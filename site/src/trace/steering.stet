@@ -15,8 +15,9 @@ pub fn steer(survey: Survey, replies: [Mark], target: Size, code: Code) -> List<
     }
 
     preferred_first = question.codes.sorted_by(offered => mark_at(replies, at) != offered)
-    chosen =
-      try preferred_first.first_where(next => can_happen_after(survey, sheet + [some(next)], goal))
+    chosen = try preferred_first.first_where(
+      next => can_happen_after(survey, (copy sheet) + [some(next)], goal)
+    )
     sheet.push(chosen)
   }
 
