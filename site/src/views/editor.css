@@ -4,7 +4,7 @@
 
 /* The field and the lines beneath it have to wrap at exactly the same places. */
 .lines, textarea {
-  font: var(--script-size, 0.84rem)/1.45rem var(--font-script);
+  font: 0.84rem/1.45rem var(--font-script);
   font-variant-ligatures: none;
   letter-spacing: normal;
   white-space: pre-wrap;
@@ -70,3 +70,8 @@ textarea::selection { color: transparent; background: #3b82f640; }
 .problems.danger { background: light-dark(#fde9e6, #42201d); }
 .problem { display: flex; gap: 0.6rem; align-items: start; justify-content: start; width: 100%; padding: 0.6rem 1rem; border-top: 1px solid var(--border); border-radius: 0; text-align: start; }
 .problem :global(svg) { flex: none; margin-top: 0.15rem; }
+
+/* A phone zooms in on any field whose letters are smaller than this. */
+@media (pointer: coarse) {
+  .lines, textarea { font-size: 16px; }
+}

@@ -27,6 +27,7 @@ pub view Editor() {
         <textarea
           id="script"
           aria-label="Questionnaire text"
+          placeholder={"nets: Do you have a net?\n  1 Yes\n  2 No"}
           spellcheck="false"
           autocapitalize="off"
           value={script.text}

@@ -17,6 +17,11 @@ pub view Sheet(questionnaire: Questionnaire) {
 
   <article class="sheet light" aria-label="The paper form">
     <Cover draft={questionnaire.draft}/>
+    if questionnaire.draft.entries.is_empty() {
+      <p class="empty">
+        "There are no questions yet. Type one, such as “nets: Do you have a net?”"
+      </p>
+    }
     for i, block in @blocks key block.stop {
       <div
         class="block {standing_of(sample.route, block.stop).name}"

@@ -2,6 +2,7 @@
 import extra/panes { Pane, Panes }
 import widgets/tabs
 import ./editor { Editor }
+import ./guide { Guide }
 import ./preview { Preview }
 import ./reorder { Reorder }
 
@@ -9,6 +10,7 @@ table Tab | label: Str {
   write   | "Write"
   reorder | "Reorder"
   form    | "Form"
+  guide   | "Guide"
 }
 
 const side_by_side = [Pane { label: "Text", least: 320 }, Pane { label: "Paper", least: 400 }]
@@ -60,6 +62,7 @@ view Tools() {
         <div class="tool" class.away={@selected != :form}><Preview/></div>
       }
       if @selected == :reorder { <Reorder/> }
+      if @selected == :guide { <Guide/> }
     </tabs.Panel>
   </div>
 }

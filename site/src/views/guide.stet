@@ -1,0 +1,55 @@
+// How to type a questionnaire.
+import widgets/shortcuts { KeyCaps }
+
+pub view Guide() {
+  <div class="guide">
+    <h2>"Questions"</h2>
+    <dl>
+      <Tip typed={"nets: Do you have a net?\n  1 Yes\n  2 No"}>
+        "Give each question a short name, which isn’t printed, and each answer a code. "
+        "You never type a question’s number or a skip."
+      </Tip>
+      <Tip typed={"  > Ask to see it."}>"A note for the interviewer, under its question."</Tip>
+      <Tip typed={"  6 Other ___"}>"Three underscores make a line to write on."</Tip>
+      <Tip typed={"age: How old is it?\n  [__] months"}>
+        "With no codes, the answer is written in. Brackets make a box for each digit."
+      </Tip>
+    </dl>
+    <h2>"Who is asked"</h2>
+    <dl>
+      <Tip typed="ask if nets = 1">
+        "Put this under a question. It can rely on any earlier question, and the codes that it offers."
+      </Tip>
+      <Tip typed="ask if source = 1, 3-4">"Any of several codes."</Tip>
+      <Tip typed="ask if source != 1">"They were asked, and gave some other answer."</Tip>
+      <Tip typed={"ask if price asked\nask if price skipped"}>
+        "Whether a question came up at all."
+      </Tip>
+      <Tip typed="ask if nets = 2 or (children = 1 and not hung = 1)">
+        "Combine them with “and”, “or”, “not” and brackets. "
+        "Unlike !=, “not” includes people who skipped the question."
+      </Tip>
+    </dl>
+    <h2>"The whole form"</h2>
+    <dl>
+      <Tip typed={"# Water survey\nVillage ___ Date ___"}>
+        "The title, and blanks to fill in at the top."
+      </Tip>
+      <Tip typed={"## Mosquito nets\n  ask if consent = 1"}>
+        "A section. Its condition applies to every question in it, along with the question’s own."
+      </Tip>
+      <Tip typed="// Ask Grace about this">"A comment, which isn’t printed."</Tip>
+    </dl>
+    <p>
+      "To move the question that you’re typing in, press "
+      <KeyCaps keys="alt+up"/>
+      " or "
+      <KeyCaps keys="alt+down"/>
+      ". Your text is kept in this browser, and is never sent anywhere."
+    </p>
+  </div>
+}
+
+view Tip(typed: Str, children: view()) {
+  <div class="tip"><dt>{typed}</dt><dd>children()</dd></div>
+}
