@@ -41,11 +41,14 @@ pub data Refusal { message: Text }
 pub fn refusal(message: Str) -> Refusal { Refusal { message } }
 
 pub fn Draft.new(text: Str) -> Draft {
-  var draft = Draft {}
+  var draft = Draft {}, is_after_gap = false
   for number, typed in text.split('\n').list() {
-    draft.add(number, read_line(typed)) catch refused {
+    line = read_line(typed)
+    draft.add(number, line, is_after_gap) catch refused {
       draft.problems.push(Problem { line: number, message: refused.message })
     }
+
+    if line is not :comment { is_after_gap = line is :empty }
   }
 
   for edit entry in draft.entries {
@@ -65,7 +68,7 @@ fn blank_answer(line: Size, label: Str) -> Answer {
   Answer { line, code: written_in, digits: "", label }
 }
 
-fn Draft.add(edit self, number: Size, line: Line) {
+fn Draft.add(edit self, number: Size, line: Line, is_after_gap: Bool) {
   is_on_cover = @entries.is_empty() and @sections.is_empty()
   match line {
     :empty | :comment => {}
@@ -74,6 +77,9 @@ fn Draft.add(edit self, number: Size, line: Line) {
     :heading(title) =>
       @sections.push(Section { line: number, last_line: number, title, start: @entries.size })
     :question(name, wording) => @add_question(number, name, wording)
+    // Its author may have meant it for the question below, and a guess could ask the wrong people.
+    :ask_if(_) if is_after_gap =>
+      fail refusal("Put “ask if” under its question or heading, with no blank line between.")
     :ask_if(text) => @add_condition(AskIf { line: number, text })
     :note(text) | :write_in(text) if is_on_cover => @cover.push(text)
     :note(text) => @entries[@extend_question(number)].notes.push(text)

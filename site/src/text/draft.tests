@@ -50,3 +50,8 @@ test "any text can be read, and each of its questions can be answered" (lines: L
   expect Draft(lines.join("\nq: ")).entries.all(entry => not entry.answers.is_empty())
   _ = Draft(lines.join("\n"))
 }
+
+test "a condition that's typed above its question isn't given to the one before" {
+  expect problems_in("a: A?\n1\nb: B?\n\nask if a = 1\nc: C?")
+    == ["4: Put “ask if” under its question or heading, with no blank line between."]
+}
