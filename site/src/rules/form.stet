@@ -63,6 +63,7 @@ pub fn Form.printed_below(self, at: Size) -> Stop {
 // The go-to instruction beside an answer. There's none if the interviewer just carries on.
 pub fn Form.printed_skip(self, at: Size, code: Code) -> Stop? {
   require at < @rows.size
+  claim if result is some(to) { @rows[at].leads_to(to) }
 
   exit = try @rows[at].exits.first_where(exit => exit.code == code)
   if exit.to == @printed_below(at) { none } else { exit.to }

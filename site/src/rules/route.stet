@@ -15,6 +15,10 @@ pub fn follow(form: Form, replies: [Mark]) -> Route {
   spec questions = form.survey.questions
   claim result.sheet.size <= questions.size
 
+  // An interviewer is never sent round in circles, or to a place that isn't on the paper.
+  claim terminates
+  claim never panics except ["deep recursion"]
+
   // As far as the interview has got, it asks exactly the questions whose conditions hold.
   claim every at, question in questions {
     result.stops.has(:question(at))
@@ -40,6 +44,7 @@ pub fn follow(form: Form, replies: [Mark]) -> Route {
   var stops = List<Stop>(), sheet = List<Mark>()
   var stop = form.first_stop()
   loop {
+    decreases (form.rows.size - form.position(stop), if stop is :check(_) { 1 } else { 0 })
     invariant is_on_course(form, intended, sheet.size, stop)
     invariant sheet == intended[..sheet.size]
     invariant every at: Size { stops.has(:question(at)) == (mark_at(sheet, at) is not none) }
