@@ -1,3 +1,4 @@
+import site
 import widgets/dialog
 import widgets/shortcuts
 import widgets/toasts
@@ -5,6 +6,9 @@ import widgets/tooltips
 import ./state/commands
 import ./views/toolbar { Toolbar }
 import ./views/workbench { Workbench }
+
+// The built site works from any folder of any host.
+const config = site.Config { base: "./" }
 
 view Page() {
   var listener = shortcuts.Listener()

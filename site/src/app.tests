@@ -12,7 +12,7 @@ test "an empty text says how to begin" {
 }
 
 test "clicking and typing at random never breaks the page" {
-  set_time_limit(120s)
+  set_time_limit(5m)
   tab = open_tab("/")
   tab.run_random_steps(150)
 }

@@ -11,7 +11,7 @@ const with_a_tap = ["1: 1 Yes", "2: 1 Tap in the home or yard", "4: write in"]
 test "clicked answers trace a route through the form" {
   tab = open_tab("/")
   answer(tab, with_a_tap)
-  expect tab.texts(css(".progress")) == ["Now ask question 6. 3 answered, 2 skipped."]
+  expect tab.texts(css(".progress")) == ["Now ask question 6 (3 answered, 2 skipped)"]
   expect tab.texts(css(".visited .numeral")) == ["1", "2", "4", "4a"]
   expect tab.texts(css(".station.visited")) == ["1", "2", "4", "4a"]
   expect tab.texts(css(".skipped .numeral")) == ["3", "5"]
@@ -51,7 +51,7 @@ test "clicking a skipped question changes the answer that was in the way, and sa
 test "an interview can end at once, and be cleared" {
   tab = open_tab("/")
   answer(tab, ["1: 2 No", "1: 2 No"])
-  expect tab.texts(css(".progress")) == ["Finished. 1 answered, 18 skipped."]
+  expect tab.texts(css(".progress")) == ["Finished (1 answered, 18 skipped)"]
   tab.click("Clear")
   expect tab.count(css(".visited, .skipped, .current, .chosen")) == 0 and tab.is_disabled("Clear")
 }
@@ -66,7 +66,7 @@ test "an answer that's no longer offered is asked for again" {
   tab = open_tab("/")
   answer(tab, ["1: 2 No"])
   tab.type("Questionnaire text", "consent: May I?\n1 Yes\nb: B?\nask if consent skipped")
-  expect tab.texts(css(".progress")) == ["Now ask question 1. 0 answered, 0 skipped."]
+  expect tab.texts(css(".progress")) == ["Now ask question 1 (0 answered, 0 skipped)"]
   answer(tab, ["2: write in"])
   expect tab.is_visible("No interview reaches question 2.")
 }

@@ -67,6 +67,6 @@ pub fn traced_lines(route: Route, draft: Draft) -> Map<Size, TracedLine> {
 pub fn progress(route: Route) -> Text {
   now = route.stops.last() else return "Click any answer to trace an interview."
   answered = route.sheet.count(mark => mark is not none)
-  tally = "{answered} answered, {route.sheet.size - answered} skipped."
-  if now is :end { "Finished. {tally}" } else { "Now ask question {number(now)}. {tally}" }
+  tally = "({answered} answered, {route.sheet.size - answered} skipped)"
+  if now is :end { "Finished {tally}" } else { "Now ask question {number(now)} {tally}" }
 }

@@ -1,4 +1,5 @@
 // Where the author types. It's a clear textarea, over a copy of its lines that has the colors.
+import browser
 import icons { Icon }
 import widgets/shortcuts
 import ../state/commands
@@ -34,6 +35,7 @@ pub view Editor() {
           on.input={script.type_text(value)}
           on.keydown={press(event)}
           on.keyup={follow_caret(event)}
+          on.click={follow_click()}
         ></textarea>
       </div>
     </div>
@@ -99,4 +101,11 @@ fn step_through_history(step: commands.Action) {
 
 fn follow_caret(key: KeyEvent) {
   if key.selection is some((caret, _)) { moving.show_on_form(line_at(script.text, caret)) }
+}
+
+// A click doesn't report the caret, so this asks the browser, which counts in UTF-16.
+fn follow_click() {
+  field = document.get_element_by_id("script")?.as<HTMLTextAreaElement>() else return
+  caret = String.slice(script.text, 0, field.selection_start).size
+  moving.show_on_form(line_at(script.text, caret))
 }

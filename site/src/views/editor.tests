@@ -51,3 +51,19 @@ test "typing goes on when the browser's storage is full" {
   wait(1s)
   expect tab.value("Questionnaire text") == nets and tab.texts(css(".skip")) == ["Go to 3"]
 }
+
+test "clicking in a question's text brings it into view on the form" {
+  set_time_limit(120s)
+  tab = open_tab("/")
+  tab.set_reduced_motion(true)
+  tab.resize(1200, 800)
+  expect tab.bounding_box(css("#stop-5")).y > 800.0
+
+  line = tab.bounding_box(css("#line-24"))
+  field = tab.bounding_box("Questionnaire text")
+  tab.point_at(css(".scroller"), 200.0, line.y - field.y + 5.0)
+  tab.pointer_down()
+  tab.pointer_up()
+  wait(1s)
+  expect 0.0 < tab.bounding_box(css("#stop-5")).y < 750.0
+}

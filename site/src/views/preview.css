@@ -4,7 +4,6 @@
   margin: 0;
   padding: 0.4rem 1rem;
   border-bottom: 1px solid var(--border);
-  background: light-dark(#fde9e6, #42201d);
 }
 
 @media screen {

@@ -20,7 +20,7 @@ pub view Preview() {
       <RouteBar questionnaire={questionnaire}/>
     } else {
       <p class="refusal">
-        <strong>"This text is refused. "</strong>
+        <strong class="danger">"This text is refused. "</strong>
         "Fix {script.problems.size.with_noun("problem", "problems")} in it to get a form that you can print."
       </p>
     }

@@ -48,7 +48,7 @@ view Cover(draft: Draft) {
     <h2>{draft.title else "Untitled questionnaire"}</h2>
     for i, text in draft.cover key i { <p class="fill"><WithBlanks text={text}/></p> }
     <p class="directions">
-      "Circle one code for each question. If there is an instruction beside it, follow that. "
+      "Circle one code, or write in the answer. If there is an instruction beside it, follow that. "
       "Otherwise carry on down the page."
     </p>
   </header>
