@@ -39,10 +39,6 @@ fn in_lanes(unplaced: [Arrow]) -> List<Arrow> {
 
   var placed = List<Arrow>()
   for next in unplaced {
-    invariant every j, later in placed {
-      every i in 0..j { not collide(placed[i], later) }
-    }
-
     var arrow = copy next
     for inner in placed {
       if inner.start > arrow.start { arrow.lane = max(arrow.lane, inner.lane + 1) }

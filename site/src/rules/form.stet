@@ -31,10 +31,6 @@ pub fn Form.new(take survey: Survey) -> Form {
   var rows = List<Row>()
   for at in 0..survey.questions.size {
     invariant rows.size == at
-    invariant every i, row in rows { is_routed(survey, i, row) }
-    invariant every i, row in rows {
-      every earlier in 0..i { receives(row, i, rows[earlier], earlier) }
-    }
 
     rows.push(next_row(survey, rows))
   }

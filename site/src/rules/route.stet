@@ -67,6 +67,7 @@ pub fn follow(form: Form, replies: [Mark]) -> Route {
     }
   }
 
+  // A condition only looks back, so the part of the sheet that's filled in is enough to decide it.
   prove every at, question in questions {
     if at <= sheet.size {
       question.ask_if.holds(sheet) == question.ask_if.holds(intended)

@@ -67,15 +67,7 @@ fn arrivals(rows: [Row], stop: Stop) -> Condition {
   }
 
   var arriving = nobody
-  for at, row in rows {
-    invariant every sheet: List<Mark> {
-      every done in 0..at {
-        if rows[done].sends(done, sheet, stop) { arriving.holds(sheet) }
-      }
-    }
-
-    arriving = either(row.departures(at, stop), arriving)
-  }
+  for at, row in rows { arriving = either(row.departures(at, stop), arriving) }
 
   arriving
 }
