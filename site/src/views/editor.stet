@@ -35,7 +35,7 @@ pub view Editor() {
           on.input={script.type_text(value)}
           on.keydown={press(event)}
           on.keyup={follow_caret(event)}
-          on.click={follow_click()}
+          on.pointerup={follow_click()}
         ></textarea>
       </div>
     </div>
