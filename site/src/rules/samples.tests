@@ -6,26 +6,32 @@ import ./survey { Question, Survey }
 pub fn random_survey(seed: Int) -> Survey {
   var rng = random.new(seed)
   var questions = List<Question>()
-  for _ in 0..2 + rng.below(6) {
-    ask_if = if questions.is_empty() or rng.below(4) == 0 {
+
+  // Without a few questions for everyone, most conditions would be settled before they're reached.
+  openers = 1 + rng.below(4)
+  for at in 0..openers + 1 + rng.below(6) {
+    ask_if = if at < openers or rng.below(4) == 0 {
       everyone
     } else {
       random_condition(edit rng, questions, 2)
     }
 
-    questions.push(Question { codes: List.filled_by(1 + rng.below(3), i => i + 1), ask_if })
+    questions.push(Question {
+      codes: List.filled_by([1, 2, 2, 2, 3, 3][rng.below(6)], i => i + 1),
+      ask_if,
+    })
   }
 
   Survey.from(questions) else panic("a generated condition only looks back")
 }
 
 pub fn random_condition(edit rng: random.Rng, earlier: [Question], depth: Int) -> Condition {
-  kind = if depth == 0 { 3 } else { rng.below(6) }
+  kind = if depth == 0 { 3 } else { rng.below(5) }
   if kind >= 3 {
     question = rng.below(earlier.size)
     offered = earlier[question].codes
     is_excluding = rng.below(3) == 0
-    count = min(rng.below(2) + if is_excluding { 0 } else { 1 }, offered.size)
+    count = min([if is_excluding { 0 } else { 2 }, 1, 1, 1][rng.below(4)], offered.size)
     return :answer(Test { question, codes: rng.sample(offered, count), is_excluding })
   }
 

@@ -70,3 +70,18 @@ test "an answer that's no longer offered is asked for again" {
   answer(tab, ["2: write in"])
   expect tab.is_visible("No interview reaches question 2.")
 }
+
+test "a check box that an answer goes round is skipped, and isn't ticked" {
+  tab = open_tab("/")
+  answer(tab, ["18: 2 No"])
+  expect tab.count(css("#stop-18a.skipped")) == 1 and tab.count(css("#stop-18a .chosen")) == 0
+  expect tab.texts(css(".current .numeral")) == ["19"]
+}
+
+test "a new questionnaire starts with no sample answers" {
+  tab = open_tab("/")
+  tab.click("Random")
+  tab.click("New")
+  tab.click("The water and nets example")
+  expect tab.texts(css(".progress")) == ["Click any answer to trace an interview."]
+}

@@ -37,3 +37,22 @@ test "an arrowhead points at each place that a skip names" {
   expect pointed_at.join(" ") == "4 6 8 9 14 16 16a 17 18a 19"
   expect tab.count(css(".leaving")) == 17
 }
+
+test "there's a box for each digit" {
+  tab = open_tab("/")
+  expect ["3", "4", "13"].map(at => tab.count(css("#stop-{at} .digits span"))) == [3, 2, 6]
+}
+
+test "a check box's lists are indented, and arrows that overlap are drawn apart" {
+  set_time_limit(120s)
+  tab = open_tab("/")
+  lefts = [
+    "At least one of these:",
+    "All of these:",
+    "Code 2 (No) or 8 (Don’t know) is circled at question 6.",
+  ].map(text => tab.bounding_box(css(".clause span", text: text)).x)
+  expect lefts[0] + 10.0 < lefts[1] and lefts[1] + 10.0 < lefts[2]
+
+  widths = ["16", "16a", "17"].map(at => tab.bounding_box(css("#stop-{at} .landing")).width)
+  expect widths[0] + 8.0 < widths[1] and widths[1] + 8.0 < widths[2]
+}
