@@ -9,17 +9,17 @@
 }
 
 .progress { margin: 0; font-weight: 600; line-height: 1.15; }
-nav { grid-column: 1 / -1; display: flex; gap: 4px; padding: 0.4rem 3px 0.5rem; overflow-x: auto; scrollbar-width: thin; }
+nav { grid-column: 1 / -1; display: flex; gap: 2px; padding: 0.4rem 3px 0.5rem; overflow-x: auto; scrollbar-width: thin; scrollbar-color: var(--border) transparent; }
 
 .station {
   flex: none;
-  min-width: 1.5rem;
+  min-width: 1.4rem;
   min-height: 0;
-  padding: 0 0.2rem;
+  padding: 0 0.1rem;
   border: 1px solid var(--border);
   border-radius: 1rem;
   color: var(--muted-foreground);
-  font: 600 0.7rem/1.4rem var(--font-sans);
+  font: 600 0.7rem/1.3rem var(--font-sans);
   text-align: center;
   transition: background 0.2s;
 }
