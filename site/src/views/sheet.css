@@ -122,4 +122,7 @@ h3 {
 
 @media print {
   .sheet { max-width: none; }
+
+  /* An answer that was traced with the keyboard still has the focus, and would be ringed. */
+  .answer:focus-visible { outline: none; }
 }
