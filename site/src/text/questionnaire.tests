@@ -1,6 +1,8 @@
+import ./author { random_plan }
 import ./example
 import ./fixtures { accepted }
 import ../rules/condition { Test, answered }
+import ../rules/samples { all_interviews }
 
 // The condition is on c, the third of four questions.
 fn text_with(ask_if: Str) -> Text {
@@ -67,4 +69,16 @@ test "a question that nobody can reach gets a warning" {
 test "no jumble of words makes the reader panic" (picks: List<u8>) {
   words = ["a", "b", "d", "=", "!=", "1", "5", ",", "-", "(", ")", "and", "or", "not", "asked", "é"]
   _ = refusal_of(picks.map(pick => words[pick % 16]).join(" "))
+}
+
+test "a typed plan is read as allowing just the interviews that its author meant" {
+  seed = each(0..300)
+  plan = random_plan(seed, 2 + seed % 6)
+  names = plan.questions().map(question => question.name)
+  meant = plan.every_interview().map(
+    answers => names.map(
+      name => answers.get(name).map(it => it.digits.to_int() else draft.written_in)
+    )
+  )
+  expect all_interviews(accepted(plan.text()).form.survey) == meant
 }

@@ -1,0 +1,142 @@
+// Makes up plans that have all that a real form has, and types them in the ways that people do.
+import random { Rng }
+import ./plans { Choice, Part, Plan, Rule, Span }
+
+// Some of these are words of a condition, or begin with one.
+const names: List<Text> = [
+  "nets", "Source", "eŋŋoma", "under_5", "asked", "skipped", "ask", "if", "origin", "notes", "andro",
+]
+
+// The empty list is for a question that's written in.
+const code_lists: List<List<Text>> = [
+  [], ["1", "2"], ["1", "2"], ["1", "0"], ["1", "2", "8"], ["3", "1", "2"], ["7"],
+  ["01", "02", "96"], ["00", "10", "1", "11"], ["01", "02", "03", "11", "96", "98"],
+]
+
+// Each is as it's typed, and then without its blanks. Some could be taken for a list of codes.
+const labels: List<(Text, Text)> = [
+  ("Yes", "Yes"), ("", ""), ("Don’t know", "Don’t know"), ("2 or 3 times", "2 or 3 times"),
+  ("Well (open), 1", "Well (open), 1"), ("Other: ___", "Other:"), ("[__] days ago", "days ago"),
+]
+
+const write_ins: List<(Text, Text)> = [("", ""), ("[___] litres", "litres"), ("Who: ___", "Who:")]
+
+pub fn random_plan(seed: Int, questions: Size) -> Plan {
+  var rng = random.new(seed), parts = List<Part>(), earlier = List<Part>()
+  first_names = rng.sample(names, names.size)
+  for at in 0..=questions {
+    // A section may be empty, and may come first or last.
+    while rng.below(if questions > 20 { 10 } else { 5 }) == 0 {
+      parts.push(random_heading(edit rng, earlier))
+    }
+
+    if at == questions { break }
+    question = random_question(edit rng, first_names.get(at) else "q{at}", earlier)
+    parts.push(question)
+    earlier.push(question)
+  }
+
+  cover = pick(edit rng, ["", "# Nets\n", "// Draft 2\n# Nets\nVillage: ___\n> Greet them.\n\n"])
+  var gaps = parts.map(_ => Text(pick(edit rng, ["\n", "\n\n", "\n \n\n"])))
+  if rng.below(2) == 0 { gaps[gaps.size - 1] = "" }
+  Plan { cover, parts, gaps }
+}
+
+fn pick<T: Copy>(edit rng: Rng, options: [T]) -> T { options[rng.below(options.size)] }
+
+fn random_heading(edit rng: Rng, earlier: [Part]) -> Part {
+  title = pick(edit rng, ["Water", "Nets: use", "Child health"])
+  rule = sometimes_a_rule(edit rng, earlier)
+  var lines: List<Text> = ["## {title}"]
+  if rule is some(it) { lines.push(typed_ask_if(edit rng, it)) }
+  Part { name: title, wording: title, rule, choices: [], typed: with_comment(edit rng, lines) }
+}
+
+fn random_question(edit rng: Rng, name: Str, earlier: [Part]) -> Part {
+  wording = "What about {name}: 1 or 2?"
+  var lines: List<Text> = ["{name}: {wording}"], choices = List<Choice>()
+  if rng.below(4) == 0 { lines.push("  > Probe about {name}.") }
+  for digits in pick(edit rng, code_lists) {
+    (label, words) = pick(edit rng, labels)
+    lines.push("  {digits}{pick(edit rng, ["", "", ".", ")", ":"])} {label}")
+    choices.push(Choice { digits, words })
+  }
+
+  if choices.is_empty() {
+    (blank, words) = pick(edit rng, write_ins)
+    if blank != "" { lines.push("  {blank}") }
+    choices.push(Choice { digits: "", words })
+  }
+
+  rule = sometimes_a_rule(edit rng, earlier)
+  if rule is some(it) { lines.insert(pick(edit rng, [1, lines.size]), typed_ask_if(edit rng, it)) }
+  Part { name, wording, rule, choices, typed: with_comment(edit rng, lines) }
+}
+
+fn with_comment(edit rng: Rng, take lines: List<Text>) -> Text {
+  if rng.below(4) == 0 { lines.insert(rng.below(min(lines.size, 2)), "// See {rng.below(999)}") }
+  lines.join("\n")
+}
+
+fn sometimes_a_rule(edit rng: Rng, earlier: [Part]) -> Rule? {
+  if earlier.is_empty() or rng.below(5) < 2 { return none }
+  random_rule(edit rng, earlier, rng.below(4))
+}
+
+fn random_rule(edit rng: Rng, earlier: [Part], depth: Int) -> Rule {
+  kind = if depth == 0 { 3 } else { rng.below(5) }
+  if kind == 0 { return :negation(random_rule(edit rng, earlier, depth - 1)) }
+  if kind <= 2 {
+    rules = List.filled_by(2 + rng.below(2), _ => random_rule(edit rng, earlier, depth - 1))
+    return if kind == 1 { :all_of(rules) } else { :any_of(rules) }
+  }
+
+  // Most conditions are about a question just above.
+  reach = min(earlier.size, pick(edit rng, [1, 4, earlier.size]))
+  question = earlier[earlier.size - 1 - rng.below(reach)]
+  if question.choices[0].digits == "" or rng.below(8) == 0 {
+    return if rng.below(3) == 0 { :skipped(question.name) } else { :asked(question.name) }
+  }
+
+  spans = random_spans(edit rng, question.choices.map(choice => choice.code()))
+  if rng.below(3) == 0 { :other_than(question.name, spans) } else { :one_of(question.name, spans) }
+}
+
+fn random_spans(edit rng: Rng, codes: [Int]) -> List<Span> {
+  List.filled_by(if codes.size > 2 { 1 + rng.below(2) } else { 1 }, _ => {
+    ends = rng.sample(codes, if codes.size > 2 { 1 + rng.below(2) } else { 1 }).sorted()
+    Span { low: ends[0], high: ends[ends.size - 1] }
+  })
+}
+
+fn typed_ask_if(edit rng: Rng, rule: Rule) -> Text {
+  "{pick(edit rng, ["  ask if", "Ask if", "\u{a0}\task if"])} {typed_rule(edit rng, rule, 0)}"
+}
+
+// A rule needs brackets if it binds less tightly than what it's in. It seldom gets them otherwise.
+fn typed_rule(edit rng: Rng, rule: Rule, outer_binding: Int) -> Text {
+  (binding, text) = match rule {
+    :any_of(rules) =>
+      (1, rules.map(it => typed_rule(edit rng, it, 1)).join(pick(edit rng, [" or ", " OR "])))
+    :all_of(rules) =>
+      (2, rules.map(it => typed_rule(edit rng, it, 2)).join(pick(edit rng, [" and ", " And "])))
+    :negation(inner) => (3, "not {typed_rule(edit rng, inner, 3)}")
+    :asked(name) => (3, "{name} asked")
+    :skipped(name) => (3, "{name.upper_ascii()} skipped")
+    :one_of(name, spans) =>
+      (3, "{name}{pick(edit rng, [" = ", "=", " == "])}{typed_spans(edit rng, spans)}")
+    :other_than(name, spans) =>
+      (3, "{name}{pick(edit rng, [" != ", "<>", " ≠ "])}{typed_spans(edit rng, spans)}")
+  }
+
+  if binding < outer_binding or rng.below(10) == 0 { "({text})" } else { text }
+}
+
+fn typed_spans(edit rng: Rng, spans: [Span]) -> Text {
+  typed = spans.map(span => {
+    low = span.low.zero_pad(1 + rng.below(2))
+    if span.low == span.high { low } else { "{low}{pick(edit rng, ["-", " – "])}{span.high}" }
+  })
+
+  typed.join(pick(edit rng, [", ", ",", " or "]))
+}

@@ -1,0 +1,94 @@
+// A plan is a questionnaire as its author has it in mind. This says who a plan asks, from the
+// README alone. It shares no code with the page, so that one slip can't be in both.
+import random
+
+// A single code is a span whose ends are the same.
+pub data Span { low: Int, high: Int }
+
+pub type Rule =
+  | one_of(name: Text, spans: List<Span>)
+  | other_than(name: Text, spans: List<Span>)
+  | asked(Text)
+  | skipped(Text)
+  | negation(Rule)
+  | all_of(List<Rule>)
+  | any_of(List<Rule>)
+
+// An answer that's written in has no digits. `words` is the label without its blanks.
+pub data Choice { digits: Text, words: Text }
+
+pub fn Choice.code(self) -> Int { @digits.to_int() else panic("it's written in") }
+
+// A question, or a heading if it has no choices. `typed` is all of its lines.
+pub data Part { name: Text, wording: Text, rule: Rule?, choices: List<Choice>, typed: Text }
+
+pub fn Part.is_heading(self) -> Bool { @choices.is_empty() }
+
+// Each of the gaps is the line breaks that follow a place in the text.
+pub data Plan { cover: Text, parts: List<Part>, gaps: List<Text> }
+
+pub fn Plan.text(self) -> Text {
+  var text = copy @cover
+  for at, part in @parts { text.add(part.typed + @gaps[at]) }
+  text
+}
+
+pub fn Plan.questions(self) -> List<Part> { @parts.filter(part => not part.is_heading()) }
+
+// The questions that were asked, in order and by their names, with the answer to each.
+pub type Interview = Map<Text, Choice>
+
+fn Rule.is_met(self, so_far: Interview) -> Bool {
+  match self {
+    :one_of(name, spans) => so_far.get(name) is some(given) and is_among(given, spans)
+    :other_than(name, spans) => so_far.get(name) is some(given) and not is_among(given, spans)
+    :asked(name) => so_far.has(name)
+    :skipped(name) => not so_far.has(name)
+    :negation(rule) => not rule.is_met(so_far)
+    :all_of(rules) => rules.all(rule => rule.is_met(so_far))
+    :any_of(rules) => rules.any(rule => rule.is_met(so_far))
+  }
+}
+
+fn is_among(given: Choice, spans: [Span]) -> Bool {
+  spans.any(span => span.low <= given.code() <= span.high)
+}
+
+fn Plan.asks(self, at: Size, so_far: Interview) -> Bool {
+  heading = @parts[..at].last_where(part => part.is_heading())
+  if heading?.rule is some(rule) and not rule.is_met(so_far) { return false }
+  if @parts[at].rule is some(rule) and not rule.is_met(so_far) { return false }
+  not @parts[at].is_heading()
+}
+
+pub fn Plan.every_interview(self) -> List<Interview> {
+  var interviews: List<Interview> = [Interview()]
+  for at, part in @parts {
+    var longer = List<Interview>()
+    for so_far in take interviews {
+      if not @asks(at, so_far) {
+        longer.push(so_far)
+        continue
+      }
+
+      for choice in part.choices {
+        var answered = copy so_far
+        answered[part.name] = choice
+        longer.push(answered)
+      }
+    }
+
+    interviews = longer
+  }
+
+  interviews
+}
+
+pub fn Plan.random_interview(self, seed: Int) -> Interview {
+  var rng = random.new(seed), so_far = Interview()
+  for at, part in @parts {
+    if @asks(at, so_far) { so_far[part.name] = part.choices[rng.below(part.choices.size)] }
+  }
+
+  so_far
+}
