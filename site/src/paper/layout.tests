@@ -1,9 +1,12 @@
 // The proofs begin after the text is read, and end before the form is put into words. So here a
 // survey is typed out, and an interviewer follows nothing but the numbers and words that are
 // printed.
+import ./blanks { without_blanks }
+import ./interviewer { expect_interview, printed }
 import ../rules/condition { Condition, Mark }
 import ../rules/samples { all_interviews, random_survey }
 import ../rules/survey { Survey }
+import ../text/author { random_plan }
 import ../text/fixtures { accepted }
 
 fn typed_condition(ask_if: Condition) -> Text {
@@ -91,6 +94,60 @@ test "the printed words lead to every interview that the conditions allow" {
   survey = random_survey(each(0..400))
   blocks = lay_out(accepted(typed_survey(survey)))
   for sheet in all_interviews(survey) { expect interview(blocks, sheet) == sheet }
+}
+
+test "the same goes for a survey with sections, ranges, labels and any codes" {
+  seed = each(0..400)
+  plan = random_plan(seed, 2 + seed % 6)
+  paper = printed(lay_out(accepted(plan.text())))
+  for meant in plan.every_interview() { _ = expect_interview(paper, plan, meant) }
+}
+
+test "the printed words of a full-sized form ask the right questions" {
+  set_time_limit(120s)
+  (seed, size) = (each(0..4), each(100, 150, 300))
+  plan = random_plan(seed + size, size)
+  paper = printed(lay_out(accepted(plan.text())))
+  for respondent in 0..50 {
+    _ = expect_interview(paper, plan, plan.random_interview(respondent))
+  }
+}
+
+test "the generated forms have every kind of sentence that a check box uses" {
+  sentences = List
+    .filled_by(400, seed => random_plan(seed, 2 + seed % 6))
+    .flat_map(plan => printed(lay_out(accepted(plan.text()))))
+    .flat_map(item => item.clauses.map(clause => clause.text))
+  kinds = [
+    "All of", "At least", "was asked", "was skipped", "is not circled", "None of", "A code other",
+    "No code other", "Code 0 ", "Code 01", " or 96",
+  ]
+  expect kinds.filter(kind => not sentences.any(sentence => sentence.contains(kind))) == []
+}
+
+test "each heading, question, note and answer is printed once, in the order typed" {
+  plan = random_plan(each(0..100), 12)
+  var meant = List<Text>(), count = 0
+  for part in plan.parts {
+    if not part.is_heading() { count += 1 }
+    meant.push(if part.is_heading() { part.wording } else { "{count}. {part.wording}" })
+    if part.typed.contains("> Probe") { meant.push("Probe about {part.name}.") }
+    for choice in part.choices { meant.push("{choice.digits} {choice.words}") }
+  }
+
+  var lines = List<Text>()
+  for block in lay_out(accepted(plan.text())) {
+    for strip in block.strips {
+      match strip.content {
+        :heading(text) | :note(text) => lines.push(text)
+        :question(wording) => lines.push("{number(block.stop)}. {wording}")
+        :answer(_, answer) => lines.push("{answer.digits} {without_blanks(answer.label)}")
+        else => {}
+      }
+    }
+  }
+
+  expect lines == meant
 }
 
 test "a section's heading goes above its check box" {

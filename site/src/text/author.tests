@@ -1,6 +1,6 @@
 // Makes up plans that have all that a real form has, and types them in the ways that people do.
 import random { Rng }
-import ./plans { Choice, Part, Plan, Rule, Span }
+import ./plans { Choice, Interview, Part, Plan, Rule, Span }
 
 // Some of these are words of a condition, or begin with one.
 const names: List<Text> = [
@@ -11,6 +11,7 @@ const names: List<Text> = [
 const code_lists: List<List<Text>> = [
   [], ["1", "2"], ["1", "2"], ["1", "0"], ["1", "2", "8"], ["3", "1", "2"], ["7"],
   ["01", "02", "96"], ["00", "10", "1", "11"], ["01", "02", "03", "11", "96", "98"],
+  ["0", "1", "2", "3", "4", "5"],
 ]
 
 // Each is as it's typed, and then without its blanks. Some could be taken for a list of codes.
@@ -24,16 +25,28 @@ const write_ins: List<(Text, Text)> = [("", ""), ("[___] litres", "litres"), ("W
 pub fn random_plan(seed: Int, questions: Size) -> Plan {
   var rng = random.new(seed), parts = List<Part>(), earlier = List<Part>()
   first_names = rng.sample(names, names.size)
-  for at in 0..=questions {
+
+  // Half of a long form would be for nobody, so a part is seldom kept unless it's for one of these.
+  var respondents = List.filled(20, Interview())
+  loop {
     // A section may be empty, and may come first or last.
-    while rng.below(if questions > 20 { 10 } else { 5 }) == 0 {
-      parts.push(random_heading(edit rng, earlier))
+    is_heading = rng.below(if questions > 20 { 10 } else { 5 }) == 0
+    if not is_heading and earlier.size == questions { break }
+    part = if is_heading {
+      random_heading(edit rng, earlier)
+    } else {
+      random_question(edit rng, first_names.get(earlier.size) else "q{earlier.size}", earlier)
     }
 
-    if at == questions { break }
-    question = random_question(edit rng, first_names.get(at) else "q{at}", earlier)
-    parts.push(question)
-    earlier.push(question)
+    if not respondents.any(so_far => part.is_for(parts, so_far)) and rng.below(5) > 0 { continue }
+    if not is_heading {
+      earlier.push(part)
+      for edit so_far in respondents {
+        if part.is_for(parts, so_far) { so_far[part.name] = pick(edit rng, part.choices) }
+      }
+    }
+
+    parts.push(part)
   }
 
   cover = pick(edit rng, ["", "# Nets\n", "// Draft 2\n# Nets\nVillage: ___\n> Greet them.\n\n"])
@@ -99,7 +112,7 @@ fn random_rule(edit rng: Rng, earlier: [Part], depth: Int) -> Rule {
   }
 
   spans = random_spans(edit rng, question.choices.map(choice => choice.code()))
-  if rng.below(3) == 0 { :other_than(question.name, spans) } else { :one_of(question.name, spans) }
+  if rng.below(5) < 2 { :other_than(question.name, spans) } else { :one_of(question.name, spans) }
 }
 
 fn random_spans(edit rng: Rng, codes: [Int]) -> List<Span> {

@@ -54,11 +54,15 @@ fn is_among(given: Choice, spans: [Span]) -> Bool {
   spans.any(span => span.low <= given.code() <= span.high)
 }
 
+// A question is for those who meet both its own rule and that of the heading above it.
+pub fn Part.is_for(self, above: [Part], so_far: Interview) -> Bool {
+  if @rule is some(rule) and not rule.is_met(so_far) { return false }
+  heading = above.last_where(part => part.is_heading()) else return true
+  @is_heading() or heading.is_for([], so_far)
+}
+
 fn Plan.asks(self, at: Size, so_far: Interview) -> Bool {
-  heading = @parts[..at].last_where(part => part.is_heading())
-  if heading?.rule is some(rule) and not rule.is_met(so_far) { return false }
-  if @parts[at].rule is some(rule) and not rule.is_met(so_far) { return false }
-  not @parts[at].is_heading()
+  not @parts[at].is_heading() and @parts[at].is_for(@parts[..at], so_far)
 }
 
 pub fn Plan.every_interview(self) -> List<Interview> {

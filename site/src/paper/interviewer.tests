@@ -1,0 +1,127 @@
+// An interviewer who has nothing but the words on the paper, and takes each one literally.
+import ./blanks { without_blanks }
+import ./layout { Block, instruction, number }
+import ./wording { Clause }
+import ../text/plans { Choice, Interview, Plan }
+
+// An answer, or a check box's Yes or No, with any instruction that's beside it.
+pub data Option { choice: Choice, instruction: Text? }
+
+// A question, or a check box if it has clauses.
+pub data Printed {
+  number: Text,
+  wording: Text = "",
+  clauses: List<Clause> = [],
+  options: List<Option> = [],
+}
+
+pub fn printed(blocks: [Block]) -> List<Printed> {
+  blocks.filter(block => block.stop is not :end).map(block => {
+    var item = Printed { number: number(block.stop) }
+    for strip in block.strips {
+      if strip.content is :question(wording) { item.wording = wording }
+      if strip.content is :clause(clause) { item.clauses.push(clause) }
+      choice = match strip.content {
+        :answer(_, answer) => Choice { digits: answer.digits, words: without_blanks(answer.label) }
+        :outcome(_, is_yes) => Choice { digits: "", words: if is_yes { "Yes" } else { "No" } }
+        else => continue
+      }
+
+      item.options.push(Option { choice, instruction: strip.skip.map(instruction) })
+    }
+
+    item
+  })
+}
+
+// What has been circled, written in or ticked, by the number that's printed above it.
+pub type Marks = Map<Text, Option>
+
+// The respondent knows a question only by its wording. They have to be asked all of those that the
+// author meant them to be, and no other.
+pub fn expect_interview(paper: [Printed], plan: Plan, meant: Interview) -> Marks {
+  names = Map.of(plan.parts, part => (part.wording, part.name))
+  var marks = Marks(), asked = List<Text>(), looking_for: Text? = none
+
+  // The interviewer only leafs forward.
+  for item in paper {
+    if looking_for is some(words) and words != "Go to {item.number}" { continue }
+    reply = if item.clauses.is_empty() {
+      asked.push(names[item.wording])
+      meant.get(names[item.wording]) else panic("question {item.number} isn't for them")
+    } else {
+      Choice { digits: "", words: if is_ticked(item.clauses, paper, marks) { "Yes" } else { "No" } }
+    }
+
+    option = item.options.first_where(it => it.choice == reply) else panic("it isn't offered")
+    marks[item.number] = option
+    looking_for = option.instruction
+  }
+
+  expect looking_for is none | some("End interview")
+  expect asked == meant.keys()
+  marks
+}
+
+fn is_ticked(lines: [Clause], paper: [Printed], marks: Marks) -> Bool {
+  [outcome] = judge(lines, 0, paper, marks) else panic("a check box asks one thing")
+  outcome
+}
+
+// Whether each line of a list is true. A line may head a list of deeper ones.
+fn judge(lines: [Clause], depth: Int, paper: [Printed], marks: Marks) -> List<Bool> {
+  var outcomes = List<Bool>()
+  for at, line in lines {
+    if line.depth < depth { break }
+    if line.depth > depth { continue }
+    outcomes.push(match line.text {
+      "All of these:" => not judge(lines[at + 1..], depth + 1, paper, marks).has(false)
+      "At least one of these:" => judge(lines[at + 1..], depth + 1, paper, marks).has(true)
+      else => is_true(line.text, paper, marks)
+    })
+  }
+
+  expect depth == 0 or outcomes.size >= 2
+  outcomes
+}
+
+fn is_true(sentence: Str, paper: [Printed], marks: Marks) -> Bool {
+  if between("Question ", sentence, " was asked.") is some(it) { return marks.has(it) }
+  if between("Question ", sentence, " was skipped.") is some(it) { return not marks.has(it) }
+
+  (subject, some(ending)) = sentence.cut_text(" circled at question ") else panic("{sentence}")
+  question = paper.first_where(it => between("", ending, ".") == it.number) else panic("{sentence}")
+  circled = marks.get(question.number)?.choice
+  for (start, end, is_listed, is_circled) in phrases {
+    list = between(start, subject, end) else continue
+    listed = choices_named(list, question)
+    return is_circled == (circled is some(it) and it.digits != "" and listed.has(it) == is_listed)
+  }
+
+  panic("{sentence}")
+}
+
+// The words around a list, whether they're about its codes or the others, and whether they say that
+// one of those is circled.
+const phrases: List<(Text, Text, Bool, Bool)> = [
+  ("Code ", " is", true, true),
+  ("Code ", " is not", true, false),
+  ("None of the codes ", " is", true, false),
+  ("A code other than ", " is", false, true),
+  ("No code other than ", " is", false, false),
+]
+
+fn between(start: Str, text: Str, end: Str) -> Text? {
+  Text(try (try text.strip_prefix(start)).strip_suffix(end))
+}
+
+// Reads "01 (Tap), 02 or 96 (Other)". Each code and label has to be just as the question has it.
+fn choices_named(list: Str, question: Printed) -> List<Choice> {
+  digits = list[..list.bytes.find_where(byte => not byte.is_digit()) else list.size]
+  choice = question.options.first_where(it => it.choice.digits == digits)?.choice else panic("{list}")
+  label = if choice.words == "" { "" } else { " ({choice.words})" }
+  rest = between("{digits}{label}", list, "") else panic("{list}")
+  if rest == "" { return [choice] }
+  others = rest.strip_prefix(", ") else rest.strip_prefix(" or ") else panic("{list}")
+  [choice] + choices_named(others, question)
+}
