@@ -118,7 +118,8 @@ fn between(start: Str, text: Str, end: Str) -> Text? {
 // Reads "01 (Tap), 02 or 96 (Other)". Each code and label has to be just as the question has it.
 fn choices_named(list: Str, question: Printed) -> List<Choice> {
   digits = list[..list.bytes.find_where(byte => not byte.is_digit()) else list.size]
-  choice = question.options.first_where(it => it.choice.digits == digits)?.choice else panic("{list}")
+  choice =
+    question.options.first_where(it => it.choice.digits == digits)?.choice else panic("{list}")
   label = if choice.words == "" { "" } else { " ({choice.words})" }
   rest = between("{digits}{label}", list, "") else panic("{list}")
   if rest == "" { return [choice] }

@@ -25,8 +25,19 @@ pub fn read_condition(text: Str, draft: Draft, questions: [Question], at: Size) 
   whole
 }
 
+// The questions that a condition names. One may be named "asked", so each is told by its next word.
+pub fn names_in(text: Str) -> List<Text> {
+  words = split_words(text)
+  var names = List<Text>()
+  for at in 1..words.size {
+    if words[at].lower_ascii() is "=" | "≠" | "asked" | "skipped" { names.push(words[at - 1]) }
+  }
+
+  names
+}
+
 // A word is a name, a number or one sign.
-pub fn split_words(text: Str) -> List<Text> {
+fn split_words(text: Str) -> List<Text> {
   var spaced = ""
   for letter in text.replace("!=", "≠").replace("<>", "≠").replace("==", "=").chars {
     spaced.add(if is_name_letter(letter) { "{letter}" } else { " {letter} " })

@@ -4,7 +4,8 @@ import ./plans { Choice, Interview, Part, Plan, Rule, Span }
 
 // Some of these are words of a condition, or begin with one.
 const names: List<Text> = [
-  "nets", "Source", "eŋŋoma", "under_5", "asked", "skipped", "ask", "if", "origin", "notes", "andro",
+  "nets", "Source", "eŋŋoma", "under_5", "asked", "skipped", "ask", "if", "origin", "notes",
+  "andro",
 ]
 
 // The empty list is for a question that's written in.
@@ -82,12 +83,18 @@ fn random_question(edit rng: Rng, name: Str, earlier: [Part]) -> Part {
   }
 
   rule = sometimes_a_rule(edit rng, earlier)
-  if rule is some(it) { lines.insert(pick(edit rng, [1, lines.size]), typed_ask_if(edit rng, it)) }
+  if rule is some(it) {
+    lines.insert(pick(edit rng, [1, lines.size]), typed_ask_if(edit rng, it))
+  }
+
   Part { name, wording, rule, choices, typed: with_comment(edit rng, lines) }
 }
 
 fn with_comment(edit rng: Rng, take lines: List<Text>) -> Text {
-  if rng.below(4) == 0 { lines.insert(rng.below(min(lines.size, 2)), "// See {rng.below(999)}") }
+  if rng.below(4) == 0 {
+    lines.insert(rng.below(min(lines.size, 2)), "// See {rng.below(999)}")
+  }
+
   lines.join("\n")
 }
 

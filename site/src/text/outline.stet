@@ -1,5 +1,5 @@
 // Moves a question or a section, by moving its lines in the author's text.
-import ./ask_if { split_words }
+import ./ask_if { names_in }
 import ./draft { Draft, Refusal, refusal }
 import ./line { read_line }
 import ./questionnaire { read_questionnaire }
@@ -107,7 +107,7 @@ fn back_over(lines: [Str], from: Size, kind: line.Line) -> Size {
 // All that a move can break is the order of a condition and a question that it names.
 fn explain(after: Draft, refused_line: Size) -> Refusal {
   owner = outline(after).last_where(item => item.line < refused_line) else panic("it has an owner")
-  named = split_words(owner.ask_if else "").filter_map(word => after.find(word))
+  named = names_in(owner.ask_if else "").filter_map(name => after.find(name))
   needed = after.entries[named.max() else panic("a condition names a question")]
   refusal("“{owner.name}” relies on “{needed.name}”, so it has to come after it.")
 }

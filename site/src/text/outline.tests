@@ -1,4 +1,10 @@
+import random
+import ./author { random_plan }
 import ./example
+import ./fixtures { accepted }
+import ./plans { Part, Plan }
+import ../paper/interviewer { expect_interview, printed }
+import ../paper/layout { lay_out }
 
 fn names(text: Str) -> Text { outline(Draft(text)).map(item => item.name).join(" ") }
 
@@ -17,6 +23,12 @@ test "a move is refused if it puts a condition before what it relies on" {
 
   expect move(sections, 0, 6) fails Refusal {
     message: "“S” relies on “a”, so it has to come after it.",
+  }
+}
+
+test "a refusal doesn't blame a question for being named like a word of the condition" {
+  expect move("a: A?\nb: B?\nask if a skipped\nskipped: Did you skip a meal?", 1, 0) fails Refusal {
+    message: "“b” relies on “a”, so it has to come after it.",
   }
 }
 
@@ -43,4 +55,90 @@ test "no move loses a line, and a question lands where it's dropped" {
   if item.question is none { return }
   expect outline(Draft(moved.text))[to].id == item.id
   expect move(moved.text, to, from).text == text
+}
+
+// The plan that a move should give, and where the part lands. It's none if a section stays put.
+fn after_moving(plan: Plan, from: Size, to: Size) -> (Plan, Size)? {
+  if not plan.parts[from].is_heading() {
+    var parts = copy plan.parts
+    parts.insert(to, parts.remove(from))
+    return (Plan { ..plan, parts }, to)
+  }
+
+  // The first group has the questions above every heading, and stays at the top.
+  var groups: List<List<Part>> = [[]]
+  for part in plan.parts {
+    if part.is_heading() { groups.push([]) }
+    groups[groups.size - 1].push(part)
+  }
+
+  own = plan.parts[..from + 1].count(part => part.is_heading())
+  other = max(plan.parts[..to + 1].count(part => part.is_heading()), 1)
+  if own == other { return none }
+  groups.insert(other, groups.remove(own))
+  (Plan { ..plan, parts: groups.flat_map(group => group) }, groups[..other].sum(it => it.size))
+}
+
+fn section_ask_if(plan: Plan, at: Size) -> Text? {
+  heading = try plan.parts[..at].last_where(part => part.is_heading())
+  Text(try heading.typed.cut_text("sk if ").1)
+}
+
+// Makes a move in both the text and the plan, and returns the plan as it then is.
+fn expect_move(plan: Plan, from: Size, to: Size) -> Plan {
+  (meant, landed) = after_moving(plan, from, to) else {
+    expect move(plan.text(), from, to) fails Refusal {
+      message: "A section moves as a whole, so take it past another heading.",
+    }
+
+    return plan
+  }
+
+  reasons = meant.out_of_order()
+    .map(((owner, needed)) => "“{owner}” relies on “{needed}”, so it has to come after it.")
+  moved = move(plan.text(), from, to) catch refused {
+    expect reasons.has(refused.message)
+    return plan
+  }
+
+  expect reasons == []
+  expect moved.text == meant.text()
+
+  part = plan.parts[from]
+  above = Plan { ..meant, parts: meant.parts[..landed] }.text()
+  comments = if part.typed.starts_with("//") { 1 } else { 0 }
+  expect moved.line == above.bytes.count(byte => byte == '\n') + comments
+  if part.is_heading() { return meant }
+
+  number = meant.parts[..landed + 1].count(it => not it.is_heading())
+  warning = match section_ask_if(meant, landed) {
+    now if now == section_ask_if(plan, from) => ""
+    some(now) => " Its new section is only asked if {now}."
+    none => " Its old section’s condition no longer applies."
+  }
+
+  expect moved.report == "“{part.name}” is now question {number}.{warning}"
+  meant
+}
+
+test "a move keeps each question whole, and is refused just when it would break a condition" {
+  seed = each(0..120)
+  plan = random_plan(seed, 2 + seed % 7)
+  for from in 0..plan.parts.size {
+    for to in 0..plan.parts.size { _ = expect_move(plan, from, to) }
+  }
+}
+
+test "the printed form still asks the right questions after each of many moves" {
+  set_time_limit(120s)
+  seed = each(0..20)
+  var rng = random.new(-seed), plan = random_plan(seed, if seed == 0 { 120 } else { 20 })
+  for _ in 0..25 {
+    from = rng.below(plan.parts.size)
+    plan = expect_move(plan, from, (from + rng.below(13) - 6).floor_mod(plan.parts.size))
+    paper = printed(lay_out(accepted(plan.text())))
+    for respondent in 0..10 {
+      _ = expect_interview(paper, plan, plan.random_interview(respondent))
+    }
+  }
 }

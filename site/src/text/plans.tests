@@ -91,8 +91,32 @@ pub fn Plan.every_interview(self) -> List<Interview> {
 pub fn Plan.random_interview(self, seed: Int) -> Interview {
   var rng = random.new(seed), so_far = Interview()
   for at, part in @parts {
-    if @asks(at, so_far) { so_far[part.name] = part.choices[rng.below(part.choices.size)] }
+    if @asks(at, so_far) {
+      so_far[part.name] = part.choices[rng.below(part.choices.size)]
+    }
   }
 
   so_far
+}
+
+fn Rule.relies_on(self) -> List<Text> {
+  match self {
+    :one_of(name, _) | :other_than(name, _) | :asked(name) | :skipped(name) => [name]
+    :negation(rule) => rule.relies_on()
+    :all_of(rules) | :any_of(rules) => rules.flat_map(rule => rule.relies_on())
+  }
+}
+
+// The name of each part that relies on a question that isn't above it, with that question's.
+pub fn Plan.out_of_order(self) -> List<(Text, Text)> {
+  var above = Set<Text>(), found = List<(Text, Text)>()
+  for part in @parts {
+    for needed in part.rule?.relies_on() else [] {
+      if not above.has(needed) { found.push((part.name, needed)) }
+    }
+
+    if not part.is_heading() { above.add(part.name) }
+  }
+
+  found
 }
