@@ -82,3 +82,29 @@ test "a typed plan is read as allowing just the interviews that its author meant
   )
   expect all_interviews(accepted(plan.text()).form.survey) == meant
 }
+
+test "wherever a test is put, it's refused just if its question isn't above or lacks its code" {
+  plan = random_plan(each(0..25), 5)
+  shapes = ["TEST", "not (TEST)", "FINE or FINE and TEST", "(TEST or FINE) and FINE"]
+  fine = "{plan.questions()[0].name} asked"
+  for at, part in plan.parts {
+    lines = part.typed.lines().filter(line => not line.contains("sk if ")).join("\n")
+    var changed = copy plan
+    for named, question in plan.parts {
+      if question.is_heading() { continue }
+      for i, code in [0, 1, 2, 9, 10, 96] {
+        test = "{question.name} {if (at + i) % 2 == 0 { "=" } else { "!=" }} {code}"
+        ask_if = shapes[(named + i) % 4].replace("FINE", fine).replace("TEST", test)
+        changed.parts[at].typed = "{lines}\nASK IF {ask_if}"
+        text = changed.text()
+        refused_lines = match read_questionnaire(text) {
+          :accepted(_) => List<Text>()
+          :refused(problems) => problems.map(problem => Text(text.lines()[problem.line]))
+        }
+
+        is_allowed = named < at and question.choices.any(choice => choice.digits.to_int() == code)
+        expect refused_lines == if is_allowed { [] } else { ["ASK IF {ask_if}"] }
+      }
+    }
+  }
+}
