@@ -1,13 +1,15 @@
 // The proofs begin after the text is read, and end before the form is put into words. So here a
 // survey is typed out, and an interviewer follows nothing but the numbers and words that are
 // printed.
+import random
 import ./blanks { without_blanks }
 import ./interviewer { expect_interview, printed }
 import ../rules/condition { Condition, Mark }
 import ../rules/samples { all_interviews, random_survey }
 import ../rules/survey { Survey }
-import ../text/author { random_plan }
+import ../text/author { gave, plain_plan, random_plan }
 import ../text/fixtures { accepted }
+import ../text/plans { Plan, Rule }
 
 fn typed_condition(ask_if: Condition) -> Text {
   match ask_if {
@@ -111,6 +113,46 @@ test "the printed words of a full-sized form ask the right questions" {
   for respondent in 0..50 {
     _ = expect_interview(paper, plan, plan.random_interview(respondent))
   }
+}
+
+fn expect_some_interviews(plan: Plan) {
+  paper = printed(lay_out(accepted(plan.text())))
+  for respondent in 0..100 {
+    _ = expect_interview(paper, plan, plan.random_interview(respondent))
+  }
+}
+
+test "a hundred questions that each hang on the last need no check box" {
+  set_time_limit(120s)
+  plan = plain_plan([none] + List.filled_by(100, at => some(gave(at, 1))) + [none], 2)
+  paper = printed(lay_out(accepted(plan.text())))
+  expect paper.size == 102
+  for meant in plan.every_interview() { _ = expect_interview(paper, plan, meant) }
+}
+
+test "two hundred check boxes in a row can be followed" {
+  set_time_limit(120s)
+  rules = List.filled_by(400, at => if at < 200 { none } else { some(gave(at - 200, 1)) })
+  expect_some_interviews(plain_plan(rules, 2))
+}
+
+test "a question can have a code for each of Uganda's districts" {
+  set_time_limit(120s)
+  northern: Rule = :any_of(List.filled_by(50, i => gave(0, 2 * i + 1)))
+  expect_some_interviews(plain_plan([none, northern, none, some(:negation(northern))], 146))
+}
+
+test "conditions that are tangled enough for the search to give up are still followed" {
+  set_time_limit(120s)
+  var rng = random.new(each(0..2))
+  rules = List.filled_by(34, at => {
+    if at < 24 { return none }
+    some(Rule.any_of(List.filled_by(16, _ => {
+      Rule.all_of(List.filled_by(3, _ => gave(rng.below(at), 1 + rng.below(3))))
+    })))
+  })
+
+  expect_some_interviews(plain_plan(rules, 3))
 }
 
 test "the generated forms have every kind of sentence that a check box uses" {

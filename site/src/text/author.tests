@@ -56,6 +56,24 @@ pub fn random_plan(seed: Int, questions: Size) -> Plan {
   Plan { cover, parts, gaps }
 }
 
+// The questions q0, q1 and so on, which have these rules, and the codes from 1 to `codes`.
+pub fn plain_plan(rules: [Rule?], codes: Size) -> Plan {
+  var rng = random.new(0), parts = List<Part>()
+  choices = List.filled_by(codes, i => Choice { digits: "{i + 1}", words: "" })
+  for at, rule in rules {
+    var lines = choices.map(choice => choice.digits)
+    if rule is some(it) { lines.push(typed_ask_if(edit rng, it)) }
+    typed = "q{at}: And {at}?\n{lines.join("\n")}"
+    parts.push(Part { name: "q{at}", wording: "And {at}?", rule, choices, typed })
+  }
+
+  Plan { cover: "", parts, gaps: List.filled(parts.size, "\n") }
+}
+
+pub fn gave(question: Size, code: Int) -> Rule {
+  :one_of("q{question}", [Span { low: code, high: code }])
+}
+
 fn pick<T: Copy>(edit rng: Rng, options: [T]) -> T { options[rng.below(options.size)] }
 
 fn random_heading(edit rng: Rng, earlier: [Part]) -> Part {
