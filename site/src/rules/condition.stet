@@ -62,6 +62,7 @@ pub fn asked(question: Size) -> Condition {
 
 pub fn opposite(take inner: Condition) -> Condition {
   claim every sheet: List<Mark> { result.holds(sheet) == not inner.holds(sheet) }
+  claim every at: Size { result.is_before(at) == inner.is_before(at) }
 
   match inner {
     :settled(is_true) => :settled(not is_true)
@@ -73,6 +74,10 @@ pub fn opposite(take inner: Condition) -> Condition {
 pub fn both(take left: Condition, take right: Condition) -> Condition {
   claim every sheet: List<Mark> {
     result.holds(sheet) == (left.holds(sheet) and right.holds(sheet))
+  }
+
+  claim every at: Size {
+    if left.is_before(at) and right.is_before(at) { result.is_before(at) }
   }
 
   if left is :settled(is_true) {
@@ -89,6 +94,10 @@ pub fn both(take left: Condition, take right: Condition) -> Condition {
 pub fn either(take left: Condition, take right: Condition) -> Condition {
   claim every sheet: List<Mark> {
     result.holds(sheet) == (left.holds(sheet) or right.holds(sheet))
+  }
+
+  claim every at: Size {
+    if left.is_before(at) and right.is_before(at) { result.is_before(at) }
   }
 
   if left is :settled(is_true) {

@@ -27,6 +27,8 @@ pub type Form { pub readonly survey: Survey, pub readonly rows: List<Row> }
 // Every survey has a form.
 pub fn Form.new(take survey: Survey) -> Form {
   claim result.survey == survey
+  claim terminates
+  claim never panics except ["deep recursion"]
 
   var rows = List<Row>()
   for at in 0..survey.questions.size {
@@ -85,8 +87,16 @@ pub fn Row.leads_to(self, stop: Stop) -> Bool {
 
 pub spec fn is_routed(survey: Survey, at: Size, row: Row) -> Bool {
   at < survey.questions.size
+    and row.is_before(survey.questions.size)
     and are_exits_right(survey, at, row.exits)
     and if row.check is some(check) { is_check_right(survey, at, check) }
+}
+
+// Whether a row's check box only looks at questions before the one at `end`.
+pub spec fn Row.is_before(self, end: Size) -> Bool {
+  if @check is some(check) {
+    check.looks_for.is_before(end) and check.reached_by.is_before(end)
+  }
 }
 
 pub spec fn are_exits_right(survey: Survey, at: Size, exits: [Exit]) -> Bool {

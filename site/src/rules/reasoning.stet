@@ -20,6 +20,7 @@ spec fn agrees(facts: Facts, sheet: [Mark]) -> Bool {
 
 // Returns false only if no interview meets the goal.
 pub fn can_happen(survey: Survey, goal: Condition) -> Bool {
+  proved require survey.covers(goal)
   claim every sheet: List<Mark> {
     if survey.is_interview(sheet) and goal.holds(sheet) { result }
   }
@@ -30,6 +31,8 @@ pub fn can_happen(survey: Survey, goal: Condition) -> Bool {
 
 // The same, for an interview that has begun with these marks.
 pub fn can_happen_after(survey: Survey, start: [Mark], goal: Condition) -> Bool {
+  proved require survey.covers(goal)
+
   var facts = Facts(), budget = max_suppositions
   for at, mark in start { facts[at] = [mark] }
   search(survey, goal, facts, edit budget)
@@ -37,6 +40,7 @@ pub fn can_happen_after(survey: Survey, start: [Mark], goal: Condition) -> Bool 
 
 // Returns true only if every interview that meets `known` also meets `conclusion`.
 pub fn implies(survey: Survey, known: Condition, conclusion: Condition) -> Bool {
+  proved require survey.covers(known) and survey.covers(conclusion)
   claim every sheet: List<Mark> {
     if result and survey.is_interview(sheet) and known.holds(sheet) { conclusion.holds(sheet) }
   }
@@ -45,6 +49,9 @@ pub fn implies(survey: Survey, known: Condition, conclusion: Condition) -> Bool 
 }
 
 fn search(survey: Survey, goal: Condition, take facts: Facts, edit budget: Int) -> Bool {
+  proved require survey.covers(goal)
+  decreases max(budget, 0)
+  claim budget <= old budget
   claim every sheet: List<Mark> {
     if survey.is_interview(sheet) and agrees(old facts, sheet) and goal.holds(sheet) { result }
   }
@@ -70,6 +77,10 @@ fn search(survey: Survey, goal: Condition, take facts: Facts, edit budget: Int) 
 // Finds a test that has to pass, or has to fail, if the goal is to come out as wanted. Supposing
 // those first keeps the search from branching.
 fn forced_outcome(goal: Condition, wanted: Bool) -> (Test, Bool)? {
+  claim every at: Size {
+    if result is some((test, _)) and goal.is_before(at) { test.question < at }
+  }
+
   claim every sheet: List<Mark> {
     if result is some((test, passes)) and goal.holds(sheet) == wanted {
       test.passes(mark_at(sheet, test.question)) == passes
@@ -87,6 +98,10 @@ fn forced_outcome(goal: Condition, wanted: Bool) -> (Test, Bool)? {
 }
 
 fn first_test(goal: Condition) -> Test? {
+  claim every at: Size {
+    if result is some(test) and goal.is_before(at) { test.question < at }
+  }
+
   match goal {
     :settled(_) => none
     :answer(test) => test
@@ -97,6 +112,10 @@ fn first_test(goal: Condition) -> Test? {
 
 // What's left of a condition once the tests that the facts decide have been taken out.
 fn still_open(goal: Condition, facts: Facts) -> Condition {
+  claim every at: Size {
+    if goal.is_before(at) { result.is_before(at) }
+  }
+
   claim every sheet: List<Mark> {
     if agrees(facts, sheet) { result.holds(sheet) == goal.holds(sheet) }
   }
@@ -117,6 +136,8 @@ fn still_open(goal: Condition, facts: Facts) -> Condition {
 // Adds a test's outcome to the facts, and returns what follows from it. Once it's known whether a
 // question was asked, it's also known whether its condition held.
 fn suppose(survey: Survey, edit facts: Facts, test: Test, passes: Bool) -> Condition {
+  proved require test.question < survey.questions.size
+  claim survey.covers(result)
   claim every sheet: List<Mark> {
     if survey.is_interview(sheet)
         and agrees(old facts, sheet)
@@ -126,6 +147,7 @@ fn suppose(survey: Survey, edit facts: Facts, test: Test, passes: Bool) -> Condi
   }
 
   question = survey.questions[test.question]
+  proof survey.looks_back(test.question)
   before = facts.get(test.question) else all_marks(question.codes)
   was_in_doubt = before.has(none)
   after = before.filter(mark => test.passes(mark) == passes)
@@ -146,6 +168,7 @@ fn all_marks(codes: [Code]) -> List<Mark> {
 
 // Shortens a condition for an interviewer who only reads it when `known` holds.
 pub fn shortened(survey: Survey, whole: Condition, known: Condition) -> Condition {
+  proved require survey.covers(whole) and survey.covers(known)
   claim every sheet: List<Mark> {
     if survey.is_interview(sheet) and known.holds(sheet) {
       result.holds(sheet) == whole.holds(sheet)

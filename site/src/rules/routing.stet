@@ -3,6 +3,7 @@ part of form
 
 fn next_row(survey: Survey, rows: [Row]) -> Row {
   require rows.size < survey.questions.size
+  proved require every at, row in rows { is_routed(survey, at, row) }
   claim is_routed(survey, rows.size, result)
   claim every earlier, row in rows { receives(result, rows.size, row, earlier) }
 
@@ -24,7 +25,9 @@ fn plan_exits(survey: Survey, at: Size) -> List<Exit> {
 
 fn plan_check(survey: Survey, at: Size, take reached_by: Condition) -> Check {
   require at < survey.questions.size
+  proved require survey.covers(reached_by)
   claim is_check_right(survey, at, result) and result.reached_by == reached_by
+  claim survey.covers(result.looks_for)
 
   ask_if = survey.questions[at].ask_if
   proof survey.looks_back(at)
@@ -39,6 +42,7 @@ fn plan_check(survey: Survey, at: Size, take reached_by: Condition) -> Check {
 // the check box of one that's still in doubt.
 fn next_stop(survey: Survey, from: Size, known: Condition) -> Stop {
   require from < survey.questions.size
+  proved require survey.covers(known)
   claim is_ahead(survey, from, result)
   claim every sheet: List<Mark> {
     if survey.is_interview(sheet) and known.holds(sheet) { is_right_jump(sheet, from, result) }
@@ -50,6 +54,7 @@ fn next_stop(survey: Survey, from: Size, known: Condition) -> Stop {
     }
 
     ask_if = survey.questions[at].ask_if
+    proof survey.looks_back(at)
     if implies(survey, known, ask_if) { return :question(at) }
     if not implies(survey, known, opposite(ask_if)) { return :check(at) }
   }
@@ -60,6 +65,10 @@ fn next_stop(survey: Survey, from: Size, known: Condition) -> Stop {
 // The interviews that these rows send to a stop. The latest rows come first, since they're the
 // quickest to reason about.
 fn arrivals(rows: [Row], stop: Stop) -> Condition {
+  claim every end: Size {
+    if rows.size <= end and every row in rows { row.is_before(end) } { result.is_before(end) }
+  }
+
   claim every sheet: List<Mark> {
     every at, row in rows {
       if row.sends(at, sheet, stop) { result.holds(sheet) }
@@ -73,6 +82,10 @@ fn arrivals(rows: [Row], stop: Stop) -> Condition {
 }
 
 fn Row.departures(self, at: Size, stop: Stop) -> Condition {
+  claim every end: Size {
+    if at < end and @is_before(end) { result.is_before(end) }
+  }
+
   claim every sheet: List<Mark> {
     if @sends(at, sheet, stop) { result.holds(sheet) }
   }

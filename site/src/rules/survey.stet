@@ -80,13 +80,20 @@ pub spec fn Survey.is_interview(self, sheet: [Mark]) -> Bool {
   }
 }
 
+// Whether all the questions that a condition looks at are in the survey.
+pub spec fn Survey.covers(self, condition: Condition) -> Bool {
+  condition.is_before(@questions.size)
+}
+
 pub proof fn Survey.looks_back(self, at: Size) {
   require at < @questions.size
   claim @questions[at].ask_if.is_before(at)
+  claim @covers(@questions[at].ask_if)
 
   allowed_is_before(@questions[at].ask_if, @questions, at)
 }
 
 proof fn allowed_is_before(condition: Condition, questions: [Question], at: Size) {
-  claim if are_all_allowed(condition, questions, at) { condition.is_before(at) }
+  require are_all_allowed(condition, questions, at)
+  claim condition.is_before(at) and condition.is_before(questions.size)
 }
