@@ -93,6 +93,19 @@ pub proof fn Survey.looks_back(self, at: Size) {
   allowed_is_before(@questions[at].ask_if, @questions, at)
 }
 
+// What's allowed is also allowed further down, whatever the questions' own conditions are.
+pub proof fn stays_allowed(
+  condition: Condition,
+  questions: [Question],
+  at: Size,
+  others: [Question],
+  later: Size,
+) {
+  require at <= later and others.size == questions.size
+  require every i, question in questions { others[i].codes == question.codes }
+  claim if are_all_allowed(condition, questions, at) { are_all_allowed(condition, others, later) }
+}
+
 proof fn allowed_is_before(condition: Condition, questions: [Question], at: Size) {
   require are_all_allowed(condition, questions, at)
   claim condition.is_before(at) and condition.is_before(questions.size)

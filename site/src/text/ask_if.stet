@@ -2,7 +2,7 @@
 import ./draft { Draft, Entry, Refusal, refusal }
 import ./line { is_name_letter }
 import ../rules/condition { Code, Condition, Test }
-import ../rules/survey { Question, find_flaw }
+import ../rules/survey { Question, are_all_allowed, find_flaw }
 
 // No interviewer could work through more, and the limit keeps the reasoning about it shallow.
 const max_tests = 50
@@ -16,9 +16,26 @@ type Reader {
   next: Size = 0,
   tests: Int = 0,
 }
+  claim @questions.size == @draft.entries.size and @next <= @words.size
+
+// Whether this is the same reader, no further back in its words.
+spec fn Reader.follows(self, earlier: Reader) -> Bool {
+  @questions == earlier.questions
+    and @at == earlier.at
+    and @words == earlier.words
+    and @next >= earlier.next
+}
+
+// Every condition has a test, so the first question can have none.
+spec fn Reader.allows(self, condition: Condition) -> Bool {
+  @at > 0 and are_all_allowed(condition, @questions, @at)
+}
 
 pub fn read_condition(text: Str, draft: Draft, questions: [Question], at: Size) -> Condition
     fails Refusal {
+  proved require questions.size == draft.entries.size
+  claim if succeeds { at > 0 and are_all_allowed(result, questions, at) }
+
   var reader = Reader { draft, questions, at, words: split_words(text) }
   whole = reader.any_of() catch TooDeep(_) { fail refusal("This condition is nested too deeply.") }
   if reader.next < reader.words.size { fail reader.expected("“and” or “or”") }
@@ -47,19 +64,36 @@ fn split_words(text: Str) -> List<Text> {
 }
 
 fn Reader.any_of(edit self) -> Condition {
+  claim @follows(old self) and if succeeds { @allows(result) }
+
   var whole = @all_of()
-  while @accept("or") { whole = :either(whole, @all_of()) }
+  while @accept("or") {
+    decreases @words.size - @next
+    invariant @follows(old self) and @allows(whole)
+
+    whole = :either(whole, @all_of())
+  }
+
   whole
 }
 
 fn Reader.all_of(edit self) -> Condition {
+  claim @follows(old self) and if succeeds { @allows(result) }
+
   var whole = @term()
-  while @accept("and") { whole = :both(whole, @term()) }
+  while @accept("and") {
+    decreases @words.size - @next
+    invariant @follows(old self) and @allows(whole)
+
+    whole = :both(whole, @term())
+  }
+
   whole
 }
 
 fn Reader.term(edit self) -> Condition {
   max_depth 30
+  claim @follows(old self) and if succeeds { @allows(result) }
 
   if @accept("not") { return :opposite(@term()) }
   if not @accept("(") { return @comparison() }
@@ -69,11 +103,13 @@ fn Reader.term(edit self) -> Condition {
 }
 
 fn Reader.comparison(edit self) -> Condition {
-  @tests += 1
-  if @tests > max_tests {
+  claim @follows(old self) and if succeeds { @allows(result) }
+
+  if @tests >= max_tests {
     fail refusal("A condition can have at most {max_tests} parts.")
   }
 
+  @tests += 1
   question = @question_name()
   any_answer = @allowed(Test { question, codes: [], is_excluding: true })
   if @accept("asked") { return any_answer }
@@ -95,8 +131,14 @@ fn Reader.question_name(edit self) -> Size {
 // Reads a list such as "1, 3-5 or 9". A range has its two ends, and whatever is offered between
 // them.
 fn Reader.codes(edit self, question: Size) -> List<Code> {
+  require question < @questions.size
+  claim @follows(old self)
+
   var codes = List<Code>()
   loop {
+    decreases @words.size - @next
+    invariant @follows(old self)
+
     first = @code()
     codes.push(first)
     if @accept("-") or @accept("–") {
@@ -142,6 +184,8 @@ fn describe_codes(entry: Entry) -> Text {
 fn Reader.peek(self, ahead: Size = 0) -> Str { @words.get(@next + ahead) else "" }
 
 fn Reader.accept(edit self, word: Str) -> Bool {
+  proved require not word.is_empty()
+
   if not @peek().equals_no_case_ascii(word) { return false }
   @next += 1
   true

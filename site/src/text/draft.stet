@@ -27,13 +27,20 @@ pub data Entry {
 // `start` is the number of questions above the heading.
 pub data Section { line: Size, last_line: Size, title: Text, start: Size, ask_if: AskIf? = none }
 
-pub data Draft {
-  title: Text? = none,
-  cover: List<Text> = [],
-  sections: List<Section> = [],
-  entries: List<Entry> = [],
-  problems: List<Problem> = [],
+pub type Draft {
+  pub readonly title: Text? = none,
+  pub readonly cover: List<Text> = [],
+  pub readonly sections: List<Section> = [],
+  pub readonly entries: List<Entry> = [],
+  pub readonly problems: List<Problem> = [],
 }
+  // A question's section is one that begins above it.
+  claim every at, entry in @entries {
+    if entry.section is some(section) {
+      section < @sections.size and @sections[section].start <= at
+    }
+  }
+  claim every section in @sections { section.start <= @entries.size }
 
 // Why a line can't be accepted, in words for its author.
 pub data Refusal { message: Text }
@@ -41,6 +48,8 @@ pub data Refusal { message: Text }
 pub fn refusal(message: Str) -> Refusal { Refusal { message } }
 
 pub fn Draft.new(text: Str) -> Draft {
+  claim every entry in result.entries { not entry.answers.is_empty() }
+
   var draft = Draft {}, is_after_gap = false
   for number, typed in text.split('\n').list() {
     line = read_line(typed)

@@ -4,17 +4,24 @@ import ./draft { AskIf, Draft, Problem }
 import ../rules/condition { Condition, asked, both, everyone }
 import ../rules/form { Form }
 import ../rules/reasoning { can_happen }
-import ../rules/survey { Question, Survey }
+import ../rules/survey { Question, Survey, are_all_allowed, opens_for_everyone, stays_allowed }
 
 // The draft's entries and the form's rows are the same questions, in the same order.
 pub type Questionnaire { pub readonly draft: Draft, pub readonly form: Form }
   claim @draft.entries.size == @form.rows.size
   claim @draft.problems.is_empty()
+  // The codes that a condition may rely on, and that are routed, are those that are printed.
+  claim every at, entry in @draft.entries {
+    @form.survey.questions[at].codes == entry.answers.map(answer => answer.code)
+  }
 
 // A text with any problem is refused as a whole, so that no form is printed from a guess.
 pub type Reading = accepted(Questionnaire) | refused(List<Problem>)
 
 pub fn read_questionnaire(text: Str) -> Reading {
+  claim terminates
+  claim never panics except ["deep recursion"]
+
   draft = Draft(text)
   var problems = copy draft.problems
   questions = read_questions(draft, edit problems)
@@ -26,19 +33,51 @@ pub fn read_questionnaire(text: Str) -> Reading {
 
 // A question is asked if both its section's condition and its own hold.
 fn read_questions(draft: Draft, edit problems: List<Problem>) -> List<Question> {
+  claim result.size == draft.entries.size and opens_for_everyone(result)
+  claim every at, question in result {
+    question.codes == draft.entries[at].answers.map(answer => answer.code)
+      and are_all_allowed(question.ask_if, result, at)
+  }
+
   offered = draft.entries.map(entry => Question { codes: entry.answers.map(answer => answer.code) })
-  by_section = draft.sections.map(
-    section => read_or_report(section.ask_if, draft, offered, section.start, edit problems)
-  )
+  var by_section = List<Condition>()
+  for at, section in draft.sections {
+    invariant by_section.size == at
+    invariant every i, condition in by_section {
+      suits(condition, offered, draft.sections[i].start)
+    }
+
+    by_section.push(read_or_report(section.ask_if, draft, offered, section.start, edit problems))
+  }
 
   var questions = copy offered
   for at, entry in draft.entries {
+    invariant questions.size == offered.size and opens_for_everyone(questions)
+    invariant every i, question in questions {
+      question.codes == offered[i].codes and are_all_allowed(question.ask_if, offered, i)
+    }
+
     inherited = entry.section.map(section => by_section[section]) else everyone
+    prove suits(inherited, offered, at) by {
+      if entry.section is some(section) {
+        stays_allowed(inherited, offered, draft.sections[section].start, offered, at)
+      }
+    }
+
     questions[at].ask_if =
       both(inherited, read_or_report(entry.ask_if, draft, offered, at, edit problems))
   }
 
+  prove every at, question in questions { are_all_allowed(question.ask_if, questions, at) } by {
+    stays_allowed(question.ask_if, offered, at, questions, at)
+  }
+
   questions
+}
+
+// Whether a survey would accept this condition on the question at `at`.
+spec fn suits(condition: Condition, offered: [Question], at: Size) -> Bool {
+  are_all_allowed(condition, offered, at) and (at > 0 or condition is :settled(true))
 }
 
 fn read_or_report(
@@ -48,6 +87,9 @@ fn read_or_report(
   at: Size,
   edit problems: List<Problem>,
 ) -> Condition {
+  proved require offered.size == draft.entries.size
+  claim suits(result, offered, at)
+
   typed = ask_if else return everyone
   read_condition(typed.text, draft, offered, at) catch refused {
     problems.push(Problem { line: typed.line, message: refused.message })
