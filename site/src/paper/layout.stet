@@ -1,6 +1,6 @@
 // Lays a questionnaire out as the numbered lines of a paper form.
 import ./wording { Clause, clauses }
-import ../rules/form { Check, Stop }
+import ../rules/form { Check, Form, Stop }
 import ../text/draft { Answer }
 import ../text/questionnaire { Questionnaire }
 
@@ -16,6 +16,9 @@ pub type Content =
 
 // One line of the form, with the go-to instruction that's printed at its end.
 pub data Strip { content: Content, skip: Stop? = none }
+
+// Whether this is the line that has a question's or a check box's number.
+pub fn Strip.is_numbered(self) -> Bool { @content is :question(_) | :check }
 
 // The lines of a question or a check box, with any heading above it. They're kept on one page.
 pub data Block { stop: Stop, strips: List<Strip> }
@@ -34,14 +37,24 @@ pub fn instruction(skip: Stop) -> Text {
 }
 
 pub fn lay_out(questionnaire: Questionnaire) -> List<Block> {
+  spec form = questionnaire.form
+  claim terminates
+  claim never panics except ["deep recursion"]
+  claim is_layout_of(form, result)
+
   var blocks = List<Block>()
-  for at in 0..=questionnaire.form.rows.size {
-    var here = blocks_at(questionnaire, at)
-    sections = questionnaire.draft.sections.filter(section => section.start == at)
-    for i, section in sections {
-      here[0].strips.insert(i, Strip { content: :heading(section.title) })
+  for at in 0..questionnaire.form.rows.size + 1 {
+    invariant every stop: Stop {
+      has_block(blocks, stop) == (is_on(form, stop) and form.position(stop) < at)
     }
 
+    invariant are_in_order(form, blocks)
+    invariant every block in blocks { is_faithful(form, block) and form.position(block.stop) < at }
+
+    var here = blocks_at(questionnaire, at)
+    sections = questionnaire.draft.sections.filter(section => section.start == at)
+    headings = sections.map(section => Strip { content: :heading(section.title) })
+    here[0].strips = headings + (copy here[0].strips)
     blocks.append(here)
   }
 
@@ -49,6 +62,15 @@ pub fn lay_out(questionnaire: Questionnaire) -> List<Block> {
 }
 
 fn blocks_at(questionnaire: Questionnaire, at: Size) -> List<Block> {
+  spec form = questionnaire.form
+  require at <= questionnaire.form.rows.size
+  claim every stop: Stop {
+    has_block(result, stop) == (is_on(form, stop) and form.position(stop) == at)
+  }
+
+  claim are_in_order(form, result) and not result.is_empty()
+  claim every block in result { is_faithful(form, block) and form.position(block.stop) == at }
+
   row = questionnaire.form.rows.get(at)
     else return [Block { stop: :end, strips: [Strip { content: :end }] }]
   question = question_block(questionnaire, at)
@@ -60,6 +82,9 @@ fn blocks_at(questionnaire: Questionnaire, at: Size) -> List<Block> {
 }
 
 fn question_block(questionnaire: Questionnaire, at: Size) -> Block {
+  require at < questionnaire.form.rows.size
+  claim result.stop == :question(at) and is_faithful(questionnaire.form, result)
+
   entry = questionnaire.draft.entries[at]
   var strips: List<Strip> = [Strip { content: :question(entry.wording) }]
   for note in entry.notes { strips.push(Strip { content: :note(note) }) }
@@ -72,6 +97,9 @@ fn question_block(questionnaire: Questionnaire, at: Size) -> Block {
 }
 
 fn check_block(questionnaire: Questionnaire, at: Size, check: Check) -> Block {
+  proved require at < questionnaire.form.rows.size and questionnaire.form.rows[at].check == check
+  claim result.stop == :check(at) and is_faithful(questionnaire.form, result)
+
   var strips: List<Strip> = [Strip { content: :check }]
   for clause in clauses(questionnaire.draft, check.looks_for) {
     strips.push(Strip { content: :clause(clause) })
@@ -80,4 +108,79 @@ fn check_block(questionnaire: Questionnaire, at: Size, check: Check) -> Block {
   strips.push(Strip { content: :outcome(at, true) })
   strips.push(Strip { content: :outcome(at, false), skip: check.otherwise })
   Block { stop: :check(at), strips }
+}
+
+// An interviewer who carries on down the page comes to the stop that `follow` takes them to.
+pub proof fn carries_on(form: Form, blocks: [Block], i: Size) {
+  require is_layout_of(form, blocks) and i < blocks.size and blocks[i].stop is not :end
+  claim i + 1 < blocks.size and blocks[i + 1].stop == stop_below(form, blocks[i].stop)
+
+  prove has_block(blocks, stop_below(form, blocks[i].stop))
+  prove i + 1 < blocks.size and has_block(blocks, blocks[i + 1].stop)
+}
+
+pub spec fn stop_below(form: Form, stop: Stop) -> Stop {
+  match stop {
+    :question(at) => form.printed_below(at)
+    :check(at) => :question(at)
+    :end => :end
+  }
+}
+
+// The rest of this file says what makes a layout right.
+
+// Each question and check box is printed once, in order, with the skips that were worked out.
+pub spec fn is_layout_of(form: Form, blocks: [Block]) -> Bool {
+  (every stop: Stop { has_block(blocks, stop) == is_on(form, stop) })
+    and are_in_order(form, blocks)
+    and every block in blocks { is_faithful(form, block) }
+}
+
+pub spec fn has_block(blocks: [Block], stop: Stop) -> Bool {
+  any block in blocks { block.stop == stop }
+}
+
+pub spec fn is_on(form: Form, stop: Stop) -> Bool {
+  match stop {
+    :question(at) => at < form.rows.size
+    :check(at) => at < form.rows.size and form.rows[at].check is not none
+    :end => true
+  }
+}
+
+pub spec fn are_in_order(form: Form, blocks: [Block]) -> Bool {
+  every j, later in blocks {
+    every i in 0..j { rank(form, blocks[i].stop) < rank(form, later.stop) }
+  }
+}
+
+// A check box comes just above its question.
+pub spec fn rank(form: Form, stop: Stop) -> Int {
+  2 * form.position(stop) + if stop is :question(_) { 1 } else { 0 }
+}
+
+// A block has its number and a line for each way out, and each line has just the form's skip.
+pub spec fn is_faithful(form: Form, block: Block) -> Bool {
+  (block.stop is :end or any strip in block.strips { strip.is_numbered() })
+    and (every strip in block.strips { has_right_skip(form, block.stop, strip) })
+    and match block.stop {
+      :question(at) => at < form.rows.size and every code in form.survey.questions[at].codes {
+        any strip in block.strips { strip.content is :answer(_, answer) and answer.code == code }
+      }
+      :check(at) => every is_yes: Bool {
+        any strip in block.strips { strip.content == :outcome(at, is_yes) }
+      }
+      :end => true
+    }
+}
+
+pub spec fn has_right_skip(form: Form, stop: Stop, strip: Strip) -> Bool {
+  match strip.content {
+    :answer(at, answer) => stop == :question(at)
+      and at < form.rows.size
+      and strip.skip == form.printed_skip(at, answer.code)
+    :outcome(at, false) =>
+      stop == :check(at) and at < form.rows.size and strip.skip == form.rows[at].check?.otherwise
+    else => strip.skip is none
+  }
 }

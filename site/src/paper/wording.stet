@@ -13,37 +13,34 @@ table Join | text: Str {
 }
 
 pub fn clauses(draft: Draft, looks_for: Condition) -> List<Clause> {
-  spell_out(draft, looks_for, true, 0, none)
+  proved require looks_for.is_before(draft.entries.size)
+
+  spell_out(draft, looks_for, true, none)
 }
 
 // An opposite is pushed down to the tests, so that nobody has to negate a whole list in their head.
-fn spell_out(
-  draft: Draft,
-  part: Condition,
-  is_wanted: Bool,
-  depth: Int,
-  within: Join?,
-) -> List<Clause> {
+fn spell_out(draft: Draft, part: Condition, is_wanted: Bool, within: Join?) -> List<Clause> {
+  proved require part.is_before(draft.entries.size)
+  claim every line in result { line.depth < result.size }
+
   match part {
     :settled(is_true) => [
-      Clause { depth, text: if is_true == is_wanted { "Always." } else { "Never." } },
+      Clause { depth: 0, text: if is_true == is_wanted { "Always." } else { "Never." } },
     ]
-    :answer(test) => [Clause { depth, text: statement(draft, test, is_wanted) }]
-    :opposite(inner) => spell_out(draft, inner, not is_wanted, depth, within)
+    :answer(test) => [Clause { depth: 0, text: statement(draft, test, is_wanted) }]
+    :opposite(inner) => spell_out(draft, inner, not is_wanted, within)
     :both(left, right) | :either(left, right) => {
       join: Join = if (part is :both(_, _)) == is_wanted { :all_of } else { :any_of }
-      if within != join {
-        return [Clause { depth, text: join.text }]
-          + spell_out(draft, part, is_wanted, depth + 1, join)
-      }
-
-      spell_out(draft, left, is_wanted, depth, join)
-        + spell_out(draft, right, is_wanted, depth, join)
+      lines = spell_out(draft, left, is_wanted, join) + spell_out(draft, right, is_wanted, join)
+      if within == join { return lines }
+      [Clause { depth: 0, text: join.text }] + lines.map(it => Clause { ..it, depth: it.depth + 1 })
     }
   }
 }
 
 fn statement(draft: Draft, test: Test, is_wanted: Bool) -> Text {
+  require test.question < draft.entries.size
+
   number = test.question + 1
   answers = draft.entries[test.question].answers
   passing = answers.filter(answer => test.passes(answer.code))
