@@ -1,4 +1,9 @@
-import test_tabs { css, open_tab }
+import test_tabs { BrowserTab, css, open_tab }
+import ./fixtures { open_with }
+import ../paper/interviewer { Option, Printed, expect_interview }
+import ../paper/wording { Clause }
+import ../text/author { random_plan }
+import ../text/plans { Choice }
 
 with test_tabs
 
@@ -55,4 +60,36 @@ test "a check box's lists are indented, and arrows that overlap are drawn apart"
 
   widths = ["16", "16a", "17"].map(at => tab.bounding_box(css("#stop-{at} .landing")).width)
   expect widths[0] + 8.0 < widths[1] and widths[1] + 8.0 < widths[2]
+}
+
+// Reads a question or a check box back from the page.
+fn read_block(tab: BrowserTab, number: Str) -> Printed {
+  var item = Printed { number, wording: tab.texts(css("#stop-{number} .lead > span"))[0] }
+  for i in 1..=tab.count(css("#stop-{number} .strip")) {
+    strip = "#stop-{number} .strip:nth-child({i})"
+    if tab.texts(css("{strip} .clause")) is [text] {
+      style = tab.attribute(css("{strip} .clause span"), "style") else ""
+      depth = style.bytes.filter(it => it.is_digit()).to_int() else panic("it has no indent")
+      item.clauses.push(Clause { depth, text })
+    } else if tab.count(css("{strip} .answer, {strip} .outcome")) == 1 {
+      words = tab.texts(css("{strip} .fill, {strip} .tick + span")).join("")
+      item.options.push(Option {
+        choice: Choice { digits: tab.texts(css("{strip} .code")).join(""), words },
+        instruction: tab.texts(css("{strip} .skip")).first(),
+      })
+    }
+  }
+
+  item
+}
+
+test "the words on the page itself ask the right questions" {
+  set_time_limit(5m)
+  size = each(20, 40)
+  plan = random_plan(size, size)
+  tab = open_with(plan.text())
+  paper = tab.texts(css(".numeral")).map(number => read_block(tab, number))
+  for respondent in 0..100 {
+    _ = expect_interview(paper, plan, plan.random_interview(respondent))
+  }
 }
