@@ -1,4 +1,6 @@
 import test_tabs { css, open_tab }
+import ./text/author { gave, plain_plan, random_plan }
+import ./views/fixtures { open_with }
 
 with test_tabs
 
@@ -15,4 +17,19 @@ test "clicking and typing at random never breaks the page" {
   set_time_limit(5m)
   tab = open_tab("/")
   tab.run_random_steps(150)
+}
+
+// The proofs don't cover running out of stack, and a browser has less of it than other tests do.
+test "Chromium makes, traces and prints a form of hundreds of questions" {
+  set_time_limit(5m)
+  plan = each(
+    random_plan(0, 300),
+    plain_plan(List.filled_by(400, at => if at < 200 { none } else { some(gave(at - 200, 1)) }), 2),
+    plain_plan([none] + List.filled_by(100, at => some(gave(at, 1))), 2),
+  )
+  tab = open_with(plan.text())
+  tab.click(css(".route-bar > button", text: "Random"))
+  expect tab.texts(css(".station.current")) == ["End"]
+  tab.set_printing(true)
+  expect tab.texts(css(".lead:not(.boxed) > span")) == plan.questions().map(it => it.wording)
 }

@@ -1,6 +1,6 @@
 import ./author { random_plan }
 import ./example
-import ./fixtures { accepted }
+import ./fixtures { accepted, sheet_of }
 import ../rules/condition { Test, answered }
 import ../rules/samples { all_interviews }
 
@@ -74,12 +74,7 @@ test "no jumble of words makes the reader panic" (picks: List<u8>) {
 test "a typed plan is read as allowing just the interviews that its author meant" {
   seed = each(0..300)
   plan = random_plan(seed, 2 + seed % 6)
-  names = plan.questions().map(question => question.name)
-  meant = plan.every_interview().map(
-    answers => names.map(
-      name => answers.get(name).map(it => it.digits.to_int() else draft.written_in)
-    )
-  )
+  meant = plan.every_interview().map(interview => sheet_of(plan, interview))
   expect all_interviews(accepted(plan.text()).form.survey) == meant
 }
 

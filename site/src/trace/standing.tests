@@ -1,0 +1,50 @@
+import ../paper/arrows { arrows, segments }
+import ../paper/interviewer { expect_interview, printed }
+import ../paper/layout { lay_out }
+import ../rules/route { follow }
+import ../text/author { random_plan }
+import ../text/fixtures { accepted, sheet_of }
+
+test "a trace marks just what an interviewer would, on the form and in the text" {
+  (seed, respondent) = (each(0..40), each(0..5))
+  plan = random_plan(seed, 15)
+  (text, meant) = (plan.text(), plan.random_interview(respondent))
+  questionnaire = accepted(text)
+  blocks = lay_out(questionnaire)
+  marks = expect_interview(printed(blocks), plan, meant)
+  route = follow(questionnaire.form, sheet_of(plan, meant))
+
+  for i, item in printed(blocks) {
+    mark = marks.get(item.number)
+    expect standing_of(route, blocks[i].stop) == if mark is none { :skipped } else { :visited }
+    strips = blocks[i].strips.filter(strip => is_chosen(route, strip.content))
+    expect printed([Block { stop: blocks[i].stop, strips }])[0].options
+      == item.options.filter(option => mark == option)
+  }
+
+  // An arrow is lit from the skip that's taken down to the next number that's visited.
+  (all, taken) = (arrows(blocks), skips_taken(route, blocks))
+  var heading_for: Stop? = none
+  for i, block in blocks {
+    for j, strip in block.strips {
+      if is_chosen(route, strip.content) and strip.skip != :end { heading_for = strip.skip }
+      lit = segments(all, (i, j), strip.skip).filter(segment => is_followed(segment, (i, j), taken))
+      expect lit.size <= 1 and lit.first()?.to == heading_for
+      if strip.is_numbered() and marks.has(number(block.stop)) { heading_for = none }
+    }
+  }
+
+  traced = traced_lines(route, questionnaire.draft)
+  for question in plan.questions() {
+    above = text.cut_text(question.typed).0.bytes.count(byte => byte == '\n')
+    given = meant.get(question.name)
+    for i, line in question.typed.lines() {
+      if line.starts_with("//") { continue }
+      expect traced[above + i].standing == if given is none { :skipped } else { :visited }
+      if given?.digits == "" { continue }
+      is_given = given is some(it)
+        and [" ", ".", ")", ":"].any(end => line.starts_with("  {it.digits}{end}"))
+      expect traced[above + i].is_chosen == is_given
+    }
+  }
+}
