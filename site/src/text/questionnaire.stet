@@ -99,6 +99,9 @@ fn read_or_report(
 
 // A condition that nobody meets breaks no rule, but is sure to be a slip.
 pub fn Questionnaire.warnings(self) -> List<Problem> {
+  claim terminates
+  claim never panics except ["deep recursion"]
+
   var warnings = List<Problem>()
   for at, entry in @draft.entries {
     if can_happen(@form.survey, asked(at)) { continue }
