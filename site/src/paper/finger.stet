@@ -18,6 +18,8 @@ pub proof fn each_skip_has_its_arrow(
   j = blocks[k].strips.find_where(strip => strip.is_numbered()) else return
   prove number_at(blocks, (k, j)) == to and from.0 < k
   own = all.find_where(arrow => arrow.to == to and arrow.start <= from) else return
+
+  // No number is printed twice, so this is where the arrow lands.
   prove all[own].end.0 == k
   is_unbroken(form, blocks, all, from, own)
 }
@@ -60,6 +62,7 @@ proof fn skip_is_forward(form: Form, blocks: [Block], from: Place, to: Stop) {
   require is_layout_of(form, blocks) and skip_at(blocks, from) == to
   claim has_block(blocks, to) and rank(form, blocks[from.0].stop) < rank(form, to)
 
+  // Each printed skip is one of the form's jumps.
   form.jumps_go_forward(form.position(blocks[from.0].stop), to)
 }
 
@@ -67,10 +70,6 @@ proof fn is_unbroken(form: Form, blocks: [Block], all: [Arrow], from: Place, own
   require is_layout_of(form, blocks) and are_arrows_of(blocks, all) and own < all.size
   require skip_at(blocks, from) == all[own].to and all[own].start <= from < all[own].end
   claim leads(blocks, all, from, all[own].to, all[own].lane, all[own].end)
-
-  prove every i, arrow in all {
-    if arrow.to == all[own].to { i == own }
-  }
 
   // A skip never joins an arrow's lane above its start or below its end.
   prove every arrow in all {
@@ -88,8 +87,4 @@ proof fn is_alongside(form: Form, blocks: [Block], all: [Arrow], arrow: Arrow, p
   claim arrow.start <= place < arrow.end
 
   skip_is_forward(form, blocks, place, arrow.to)
-  prove number_at(blocks, arrow.end) == arrow.to and place.0 < arrow.end.0
-  prove every other in all {
-    if other.to == arrow.to { other == arrow }
-  }
 }

@@ -116,7 +116,6 @@ pub proof fn carries_on(form: Form, blocks: [Block], i: Size) {
   claim i + 1 < blocks.size and blocks[i + 1].stop == stop_below(form, blocks[i].stop)
 
   prove has_block(blocks, stop_below(form, blocks[i].stop))
-  prove i + 1 < blocks.size and has_block(blocks, blocks[i + 1].stop)
 }
 
 pub spec fn stop_below(form: Form, stop: Stop) -> Stop {

@@ -69,7 +69,6 @@ fn Reader.any_of(edit self) -> Condition {
   var whole = @all_of()
   while @accept("or") {
     decreases @words.size - @next
-    invariant @follows(old self) and @allows(whole)
 
     whole = :either(whole, @all_of())
   }
@@ -83,7 +82,6 @@ fn Reader.all_of(edit self) -> Condition {
   var whole = @term()
   while @accept("and") {
     decreases @words.size - @next
-    invariant @follows(old self) and @allows(whole)
 
     whole = :both(whole, @term())
   }
@@ -137,7 +135,6 @@ fn Reader.codes(edit self, question: Size) -> List<Code> {
   var codes = List<Code>()
   loop {
     decreases @words.size - @next
-    invariant @follows(old self)
 
     first = @code()
     codes.push(first)

@@ -12,5 +12,6 @@ pub fn accepted(text: Str) -> Questionnaire {
 
 // An interview as the rules record it.
 pub fn sheet_of(plan: Plan, interview: Interview) -> List<Mark> {
-  plan.questions().map(question => interview.get(question.name).map(it => it.digits.to_int() else written_in))
+  plan.questions()
+    .map(question => interview.get(question.name).map(it => it.digits.to_int() else written_in))
 }
