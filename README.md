@@ -18,27 +18,37 @@ Type a survey's questions, their coded answers and who should be asked each one.
 It's written in Stet, whose pages are experimental, and has only been tried in Chromium. It has no server.
 
     stet run --watch    # serves it locally, with Node 22.15 or later
-    stet prove --thorough && stet test --thorough --scripts
+    stet prove --thorough && stet test --thorough --scripts    # needs Chromium and Python 3.10
     stet release        # writes the site to site/dist
 
 ## The rules, and what's proved
 
-These are proved for every survey, from its conditions once they've been read to its skips and check boxes before they're put into words. The code is in site/src/rules.
+These are proved for every survey, of any size. They begin with its conditions once they've been read, and end with the form's lines and the pieces of its arrows, before those are put into words or drawn.
 
-1. **Following the skips asks exactly the questions whose conditions hold,** whatever the answers are. An interviewer who gets an answer to each of them always reaches the end (`follow` in route.stet).
-2. **Every jump goes forward,** to a question or a check box that's on the form, or to the end of the interview (`jumps_go_forward` in form.stet).
-3. **A condition is refused if it relies on a later question, on its own question, or on a code that isn't offered.** A survey with no such condition is accepted, if its first question is for everyone (`Survey.from` in survey.stet).
+1. **Following the skips asks exactly the questions whose conditions hold,** whatever the answers are. An interviewer who gets an answer to each of them always reaches the end (`follow` in rules/route.stet).
+2. **Every jump goes forward,** to a question or a check box that's on the form, or to the end of the interview (`jumps_go_forward` in rules/form.stet).
+3. **A condition is refused if it relies on a later question, on its own question, or on a code that isn't offered.** A survey with no such condition is accepted, if its first question is for everyone (`Survey.from` in rules/survey.stet).
+4. **The form has each question and check box once, in order.** Each code, and each check box's Yes and No, has a line with just the skip that was worked out for it (`lay_out` and `carries_on` in paper/layout.stet).
+5. **Each "Go to" has an arrow that runs unbroken to the question or check box that it names.** No other arrow shares its lane on the way, and each arrow starts at a "Go to" (paper/finger.stet, and `arrows` in paper/arrows.stet).
+6. **Any text is either refused or made into a form.** Reading it, working out its skips, looking for warnings, and laying out its lines and arrows all finish without a panic.
 
-It's also proved that two arrows that overlap are given different lanes of the margin (site/src/paper/arrows.stet).
-
-The proofs are about any form that gets made. That making one always finishes, without a panic, is only tested.
+Rule 6 doesn't say how long that takes, or that the browser has enough stack and memory for it. The proofs take `Condition.holds` as what a condition means, and `stet prove` notes that it assumes that the code in two of `Form`'s claims returns.
 
 ## What's only tested
 
-- **Reading the text, numbering, and the words of the check boxes.** For 400 generated surveys, a test types the survey out, follows nothing but the printed numbers and words through every possible interview, and compares that with the conditions.
-- **That an answer only leads to a check box when it leaves the question in doubt,** on generated surveys. The search behind this gives up on a very tangled condition. That can add a needless box, or wrongly say that a clicked answer can't be reached, but the rules above still hold.
-- **Moving.** A move rearranges the text, and the form is made afresh from that, so the rules above cover its skips. That the move loses no line is tested on the example.
-- **All that's drawn and done on the page:** the arrows, the trace, Undo, saving, files, and what is printed. Page breaks, and that the trace stays off the paper, were checked by eye in one PDF.
+Most of these tests use generated surveys that are typed as a person would (text/author.tests). They have sections, ranges, "skipped", written-in answers, labels, codes such as 0, 01 and 96 in any order, and few brackets. Who should be asked comes from a model that shares no code with the page (text/plans.tests).
+
+- **Reading the text:** that names, codes, ranges and sections mean what their author meant, that a good text is accepted, and that a refusal points at the right line.
+- **The printed numbers, and the words of the check boxes.** A test follows nothing but those, through every possible interview of 800 small surveys, and through 100 interviews each of a dozen that have 100 to 300 questions. It also tries very deep and very tangled conditions, and two forms that it reads back from the page itself.
+- **That an answer only leads to a check box when it leaves the question in doubt,** on small surveys. The search behind this gives up on very tangled conditions, as it sometimes does on long generated forms. That can add a needless box, even one that only says "Always." or "Never.", or wrongly say that a clicked answer can't be reached. The rules above still hold.
+- **Moving.** A move rearranges the text, and the form is made afresh from that, so the rules above cover its skips. Every possible move in 120 small surveys is tested, and runs of moves in longer ones. Each question has to keep its own answers and condition, and a move has to be refused exactly when it would put a condition before what it relies on, or leave a section where it is.
+- **The arrows as they're drawn.** A test follows each line that Chromium lays out for printing, from its "Go to" to the number, on five forms of up to 120 questions.
+- **The trace:** that it marks just what an interviewer would, in the form and the text.
+- **That the trace stays off the paper.** test/printing.py prints the example to PDF, blank and then traced by pointer, by keyboard and at random, and the files have to be the same.
+- **That Chromium copes with a long form:** 300 varied questions, 200 check boxes in a row, and 100 questions that each hang on the last.
+- **The rest of the page:** Undo, saving, files, and that only an accepted form is printed.
+
+Page breaks were only checked by eye, in one PDF.
 
 ## What the brief left open
 
@@ -52,7 +62,7 @@ The proofs are about any form that gets made. That making one always finishes, w
 - A condition has at most 50 parts, and no blank line may come between it and its question.
 - The browser keeps one questionnaire at a time.
 
-The form is worked out at each keystroke. That took about 25 ms for the example's 19 questions, 75 ms for 95 and 170 ms for 304, and longer where conditions were nested dozens deep.
+The form is worked out at each keystroke. That took about 25 ms for the example's 19 questions, 75 ms for 95 and 170 ms for 304, and longer where conditions were nested dozens deep. A chain of questions that each hang on the last takes eight times the work at twice the length.
 
 ## The code
 
@@ -60,7 +70,7 @@ The form is worked out at each keystroke. That took about 25 ms for the example'
 |-|-|
 | rules/ | Conditions, the reasoning about them, and the form's routing, with their proofs |
 | text/ | Reading the author's text, and moving its questions |
-| paper/ | The form's lines, words and arrows |
+| paper/ | The form's lines, words and arrows, with their proofs |
 | trace/ | Finding a sample interview, and marking its route |
 | state/, views/ | The page |
 
