@@ -55,3 +55,9 @@ test "a condition that's typed above its question isn't given to the one before"
   expect problems_in("a: A?\n1\nb: B?\n\nask if a = 1\nc: C?")
     == ["4: Put “ask if” under its question or heading, with no blank line between."]
 }
+
+test "a condition under a line that only looks like a question isn't given to the one before" {
+  rest = each("\nage: [__] years", "1 Yes\n2 No\n\n3. How many nets?")
+  text = "consent: May I?\n1\n2\nb: B?\n{rest}\nask if consent = 1"
+  expect Draft(text).problems.map(problem => problem.line) == [text.lines().size - 1]
+}
