@@ -1,6 +1,7 @@
 import ./author { random_plan }
 import ./example
 import ./fixtures { accepted, sheet_of }
+import ./plans { Plan }
 import ../rules/condition { Test, answered }
 import ../rules/samples { all_interviews }
 
@@ -99,6 +100,27 @@ test "wherever a test is put, it's refused just if its question isn't above or l
 
         is_allowed = named < at and question.choices.any(choice => choice.digits.to_int() == code)
         expect refused_lines == if is_allowed { [] } else { ["ASK IF {ask_if}"] }
+      }
+    }
+  }
+}
+
+test "whatever a blank line cuts off from its question is pointed out, and a condition is refused" {
+  plan = random_plan(each(0..60), 6)
+  for at, part in plan.parts {
+    lines = part.typed.lines()
+    start = Plan { ..plan, parts: plan.parts[..at] }.text().bytes.count(byte => byte == '\n')
+    meaningful = List.filled_by(lines.size, i => i).filter(i => not lines[i].starts_with("//"))
+    for gap in meaningful[0] + 1..lines.size {
+      var changed = copy plan
+      changed.parts[at].typed = "{lines[..gap].join("\n")}\n\n{lines[gap..].join("\n")}"
+      cut_off = meaningful.filter(i => i >= gap)
+      if cut_off.first_where(i => lines[i].contains("sk if ")) is some(i) {
+        :refused(problems) = read_questionnaire(changed.text()) else panic("it was accepted")
+        expect problems.map(problem => problem.line) == [start + i + 1]
+      } else {
+        warned = accepted(changed.text()).warnings().filter(it => it.message.contains("blank line"))
+        expect warned.size <= 1 and warned.first()?.line == cut_off.first().map(i => start + i + 1)
       }
     }
   }
