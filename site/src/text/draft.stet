@@ -13,6 +13,7 @@ pub data AskIf { line: Size, text: Text }
 // `digits` is the code as it was typed, so that "01" prints as "01".
 pub data Answer { line: Size, code: Code, digits: Text, label: Text }
 
+// `stray_line` is the first note or answer that a blank line cuts off from the question.
 pub data Entry {
   line: Size,
   last_line: Size,
@@ -22,6 +23,7 @@ pub data Entry {
   ask_if: AskIf? = none,
   notes: List<Text> = [],
   answers: List<Answer> = [],
+  stray_line: Size? = none,
 }
 
 // `start` is the number of questions above the heading.
@@ -50,14 +52,15 @@ pub fn refusal(message: Str) -> Refusal { Refusal { message } }
 pub fn Draft.new(text: Str) -> Draft {
   claim every entry in result.entries { not entry.answers.is_empty() }
 
-  var draft = Draft {}, is_after_gap = false
+  var draft = Draft {}
+  var is_after_gap = false  // Whether there's been a blank line since the last question or heading.
   for number, typed in text.split('\n').list() {
     line = read_line(typed)
+    if line is :empty { is_after_gap = true }
+    if line is :question(_, _) | :heading(_) { is_after_gap = false }
     draft.add(number, line, is_after_gap) catch refused {
       draft.problems.push(Problem { line: number, message: refused.message })
     }
-
-    if line is not :comment { is_after_gap = line is :empty }
   }
 
   for edit entry in draft.entries {
@@ -87,8 +90,7 @@ fn Draft.add(edit self, number: Size, line: Line, is_after_gap: Bool) {
       @sections.push(Section { line: number, last_line: number, title, start: @entries.size })
     :question(name, wording) => @add_question(number, name, wording)
     // Its author may have meant it for the question below, and a guess could ask the wrong people.
-    :ask_if(_) if is_after_gap =>
-      fail refusal("Put “ask if” under its question or heading, with no blank line between.")
+    :ask_if(_) if is_after_gap => fail @cut_off_condition()
     :ask_if(text) => @add_condition(AskIf { line: number, text })
     :note(text) | :write_in(text) if is_on_cover => @cover.push(text)
     :note(text) => @entries[@extend_question(number)].notes.push(text)
@@ -101,6 +103,19 @@ fn Draft.add(edit self, number: Size, line: Line, is_after_gap: Bool) {
       "Begin a question with a short name, as in “age: How old are you?”, and an answer with its code, as in “1 Yes”."
     )
   }
+
+  if is_after_gap and edit @entries.last() is some(entry) and entry.last_line == number {
+    entry.stray_line = entry.stray_line else number
+  }
+}
+
+fn Draft.cut_off_condition(self) -> Refusal {
+  advice = "Put “ask if” under its question or heading, with no blank line between."
+  if not @is_under_heading() and @entries.last()?.stray_line is some(line) {
+    return refusal("{advice} Line {line + 1} isn’t a question such as “age: How old are you?”.")
+  }
+
+  refusal(advice)
 }
 
 // A question is kept even if it's refused, so that its answers aren't given to the one above.

@@ -60,4 +60,5 @@ test "a condition under a line that only looks like a question isn't given to th
   rest = each("\nage: [__] years", "1 Yes\n2 No\n\n3. How many nets?")
   text = "consent: May I?\n1\n2\nb: B?\n{rest}\nask if consent = 1"
   expect Draft(text).problems.map(problem => problem.line) == [text.lines().size - 1]
+  expect problems_in(text)[0].contains("Line {text.lines().size - 1} isn’t a question")
 }

@@ -97,16 +97,22 @@ fn read_or_report(
   }
 }
 
-// A condition that nobody meets breaks no rule, but is sure to be a slip.
+// These break no rule, but are likely to be slips.
 pub fn Questionnaire.warnings(self) -> List<Problem> {
   claim terminates
   claim never panics except ["deep recursion"]
 
   var warnings = List<Problem>()
   for at, entry in @draft.entries {
-    if can_happen(@form.survey, asked(at)) { continue }
-    message = "Nobody will be asked “{entry.name}”, because its condition can never hold."
-    warnings.push(Problem { line: entry.ask_if?.line else entry.line, message })
+    if not can_happen(@form.survey, asked(at)) {
+      message = "Nobody will be asked “{entry.name}”, because its condition can never hold."
+      warnings.push(Problem { line: entry.ask_if?.line else entry.line, message })
+    }
+
+    if entry.stray_line is some(line) {
+      message = "This is printed as part of “{entry.name}”. If that’s right, remove the blank line."
+      warnings.push(Problem { line, message })
+    }
   }
 
   warnings
