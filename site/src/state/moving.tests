@@ -52,3 +52,12 @@ test "nothing moves while the text is refused" {
   tab.click("Reorder")
   expect tab.is_visible("Fix the problems under Write, and then you can move the questions.")
 }
+
+test "with the caret in the comment above a question, it's that question that moves" {
+  set_time_limit(120s)
+  tab = open_tab("/")
+  tab.type("Questionnaire text", "a: A?\nb: B?\n\n// About c\nc: C?")
+  for _ in 0..8 { tab.press("left") }
+  tab.press("alt+up")
+  expect tab.value("Questionnaire text") == "a: A?\n// About c\nc: C?\n\nb: B?"
+}
