@@ -1,4 +1,6 @@
+import random
 import test_tabs { BrowserTab, css, open_tab }
+import ../views/fixtures { open_with }
 
 with test_tabs
 
@@ -60,4 +62,27 @@ test "with the caret in the comment above a question, it's that question that mo
   for _ in 0..8 { tab.press("left") }
   tab.press("alt+up")
   expect tab.value("Questionnaire text") == "a: A?\n// About c\nc: C?\n\nb: B?"
+}
+
+test "from any line of a question or of its comments, it's that question that moves" {
+  set_time_limit(120s)
+  var rng = random.new(each(0..4)), lines: List<Text> = ["first: Well?"], owners = List<Size>()
+  for at in 1..=3 {
+    own = List.filled(rng.below(3), Text("// Above"))
+      + [Text("q{at}: Eŋŋoma?")]
+      + rng.sample(["1 Yes", "> Probe.", "// Below\n"].map(it => Text(it)), rng.below(3))
+    for line in own.join("\n").split('\n') {
+      lines.push(line)
+      owners.push(at)
+    }
+  }
+
+  tab = open_with(lines.join("\n"))
+  for i, at in owners {
+    tab.press_in("Questionnaire text", "ctrl+end")
+    for _ in 0..lines[i + 1..].join("\n").char_count() { tab.press("left") }
+    tab.press("alt+up")
+    expect tab.texts(css(".as-question b"))[at - 1] == "q{at}:"
+    tab.click("Undo")
+  }
 }
