@@ -3,7 +3,7 @@ import widgets/toasts
 import ./script
 import ../paper/layout { number }
 import ../text/listing { line_at, text_through }
-import ../text/outline { Item, move, outline }
+import ../text/outline { Item, item_at, move, outline }
 
 pub live items: List<Item> = script.accepted.map(it => outline(it.draft)) else []
 
@@ -23,7 +23,7 @@ pub fn move_item(from: Size, to: Size) -> Size? {
 
 // Moves the question that the caret is in by one place, and keeps the caret with it.
 pub fn nudge(caret: Size, step: Int) {
-  from = @items.find_last_where(item => item.line <= line_at(script.text, caret)) else return
+  from = item_at(script.text, @items, line_at(script.text, caret)) else return
   if @items[from].question is none or not (0 <= from + step < @items.size) { return }
   line = move_item(from, from + step) else return
   Window.place_caret("script", text_through(script.text, line))
@@ -32,6 +32,7 @@ pub fn nudge(caret: Size, step: Int) {
 
 // Scrolls the form to the question that a line of the text belongs to.
 pub fn show_on_form(line: Size) {
-  at = @items.last_where(item => item.line <= line)?.question else return
+  item = item_at(script.text, @items, line) else return
+  at = @items[item].question else return
   Window.scroll_into_view("stop-{number(:question(at))}")
 }

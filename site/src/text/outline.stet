@@ -35,6 +35,16 @@ pub fn outline(draft: Draft) -> List<Item> {
   items.sorted_by(item => item.line)
 }
 
+// The position of the item that a line of the text belongs to.
+pub fn item_at(text: Str, items: [Item], line: Size) -> Size? {
+  first_lines(text.split('\n').list(), items).find_last_where(first => first <= line)
+}
+
+// An item begins with any comment that's just above it.
+fn first_lines(lines: [Str], items: [Item]) -> List<Size> {
+  items.map(item => back_over(lines, item.line, :comment))
+}
+
 // `line` is where the item now begins, and `report` tells the author what the move did.
 pub data Moved { text: Text, line: Size, report: Text }
 
@@ -83,10 +93,10 @@ fn shifted(count: Size, start: Size, end: Size, gap: Size) -> List<Int> {
   all[..start] + all[end..gap] + all[start..end] + all[gap..]
 }
 
-// An item takes its own lines and any comment just above it. The blank lines stay where they were.
+// An item takes its own lines, and the blank lines after it stay where they were.
 fn rearrange(text: Str, items: [Item], order: [Int]) -> Text {
   lines = text.split('\n').list()
-  starts = items.map(item => back_over(lines, item.line, :comment)) + [lines.size]
+  starts = first_lines(lines, items) + [lines.size]
   ends = starts[1..].map(next => back_over(lines, next, :empty))
 
   var rearranged = List<Str>()
