@@ -79,8 +79,8 @@ test "from any line of a question or of its comments, it's that question that mo
 
   tab = open_with(lines.join("\n"))
   for i, at in owners {
-    tab.press_in("Questionnaire text", "ctrl+end")
-    for _ in 0..lines[i + 1..].join("\n").char_count() { tab.press("left") }
+    tab.press_in("Questionnaire text", "ctrl+home")
+    for _ in 0..=i { tab.press("down") }
     tab.press("alt+up")
     expect tab.texts(css(".as-question b"))[at - 1] == "q{at}:"
     tab.click("Undo")
