@@ -203,3 +203,16 @@ test "a section's heading goes above its check box" {
   expect blocks.map(block => number(block.stop)) == ["1", "2", "2a", "3", "End"]
   expect blocks[2].strips[0].content == :heading("Nets")
 }
+
+fn check_boxes(plan: Plan) -> List<Text> {
+  printed(lay_out(accepted(plan.text())))
+    .filter(it => not it.clauses.is_empty())
+    .map(it => it.number)
+}
+
+// Each of ten people is asked whether they're under five, and whether they slept under a net.
+test "a run of questions for homes where any child had no net gets one check box" {
+  no_net: Rule = :any_of(List.filled_by(10, i => Rule.all_of([gave(2 * i, 1), gave(2 * i + 1, 2)])))
+  rules = List.filled_by(24, at => if at < 20 { none } else { some(no_net) })
+  expect check_boxes(plain_plan(rules, 2)) == ["20a"]
+}
