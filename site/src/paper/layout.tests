@@ -216,3 +216,44 @@ test "a run of questions for homes where any child had no net gets one check box
   rules = List.filled_by(24, at => if at < 20 { none } else { some(no_net) })
   expect check_boxes(plain_plan(rules, 2)) == ["20a"]
 }
+
+// Has 48 questions for `shared` to rely on, one that it doesn't, and then some that make use of it.
+fn plan_around(shared: Rule, seed: Int) -> Plan {
+  var rng = random.new(seed), rules = List<Rule?>.filled(49, none) + [some(shared)]
+  for at in 50..58 {
+    recent = gave(at - 1 - rng.below(2), 1)
+    uses: List<Rule> = [
+      shared,
+      :negation(shared),
+      recent,
+      :all_of([shared, recent]),
+      :any_of([recent, shared]),
+    ]
+    rules.push(uses[rng.below(uses.size)])
+  }
+
+  plain_plan(rules, 2)
+}
+
+test "a long condition is routed just as a short one in its place would be" {
+  set_time_limit(120s)
+  seed = each(0..40)
+  var rng = random.new(-seed)
+  width = 2 + rng.below(3)
+  groups = List.filled_by(48 / width, i => {
+    List.filled_by(width, j => gave(i * width + j, 1 + rng.below(2)))
+  })
+
+  long: Rule = if seed % 2 == 0 {
+    :any_of(groups.map(group => Rule.all_of(group)))
+  } else {
+    :all_of(groups.map(group => Rule.any_of(group)))
+  }
+
+  routings = [long, gave(0, 1)].map(shared => {
+    printed(lay_out(accepted(plan_around(shared, seed).text())))[48..]
+      .map(item => (item.number, item.options.map(option => option.instruction)))
+  })
+
+  expect routings[0] == routings[1]
+}
