@@ -155,10 +155,10 @@ test "conditions that are tangled enough for the search to give up are still fol
   expect_some_interviews(plain_plan(rules, 3))
 }
 
-// The search gives up on this one, and adds a check box that only says "Always."
+// These are hard for the search, which gives up on the second.
 test "a needless check box sends nobody astray" {
   set_time_limit(120s)
-  expect_some_interviews(random_plan(332, 300))
+  expect_some_interviews(random_plan(each(332, 184), 300))
 }
 
 test "the generated forms have every kind of sentence that a check box uses" {

@@ -57,7 +57,7 @@ fn search(survey: Survey, goal: Condition, take facts: Facts, edit budget: Int) 
   }
 
   rest = still_open(goal, facts)
-  first = first_test(rest) else return rest is not :settled(false)
+  latest = latest_test(rest) else return rest is not :settled(false)
   if budget <= 0 { return true }
   budget -= 1
 
@@ -66,11 +66,13 @@ fn search(survey: Survey, goal: Condition, take facts: Facts, edit budget: Int) 
     return search(survey, both(consequence, rest), facts, edit budget)
   }
 
+  if rules_out(rest, rest, true) { return false }
+
   var passing = copy facts
-  if_passed = suppose(survey, edit passing, first, true)
+  if_passed = suppose(survey, edit passing, latest, true)
   if search(survey, both(if_passed, copy rest), passing, edit budget) { return true }
 
-  if_failed = suppose(survey, edit facts, first, false)
+  if_failed = suppose(survey, edit facts, latest, false)
   search(survey, both(if_failed, rest), facts, edit budget)
 }
 
@@ -97,7 +99,40 @@ fn forced_outcome(goal: Condition, wanted: Bool) -> (Test, Bool)? {
   }
 }
 
-fn first_test(goal: Condition) -> Test? {
+// Whether the shape of `goal` keeps a part from having an outcome. The questions of a section share
+// a condition, and going through a long one test by test would never show that it implies itself.
+fn rules_out(goal: Condition, part: Condition, outcome: Bool) -> Bool {
+  claim every sheet: List<Mark> {
+    if result and goal.holds(sheet) { part.holds(sheet) != outcome }
+  }
+
+  demands(goal, true, part, not outcome) or match part {
+    :settled(_) | :answer(_) => false
+    :opposite(inner) => rules_out(goal, inner, not outcome)
+    :both(left, right) | :either(left, right) if (part is :both(_, _)) == outcome =>
+      rules_out(goal, left, outcome) or rules_out(goal, right, outcome)
+    :both(left, right) | :either(left, right) =>
+      rules_out(goal, left, outcome) and rules_out(goal, right, outcome)
+  }
+}
+
+// Whether the goal has this very part, and only comes out as wanted if the part has this outcome.
+fn demands(goal: Condition, wanted: Bool, part: Condition, outcome: Bool) -> Bool {
+  claim every sheet: List<Mark> {
+    if result and goal.holds(sheet) == wanted { part.holds(sheet) == outcome }
+  }
+
+  (wanted == outcome and goal == part) or match goal {
+    :opposite(inner) => demands(inner, not wanted, part, outcome)
+    :both(left, right) | :either(left, right) if (goal is :both(_, _)) == wanted =>
+      demands(left, wanted, part, outcome) or demands(right, wanted, part, outcome)
+    else => false
+  }
+}
+
+// The search works back up the form, so that it meets a contradiction among recent answers before
+// it tries all the ways of getting to them.
+fn latest_test(goal: Condition) -> Test? {
   claim every at: Size {
     if result is some(test) and goal.is_before(at) { test.question < at }
   }
@@ -105,8 +140,15 @@ fn first_test(goal: Condition) -> Test? {
   match goal {
     :settled(_) => none
     :answer(test) => test
-    :opposite(inner) => first_test(inner)
-    :both(left, right) | :either(left, right) => first_test(left) else first_test(right)
+    :opposite(inner) => latest_test(inner)
+    :both(left, right) | :either(left, right) => {
+      test = latest_test(left) else return latest_test(right)
+      if latest_test(right) is some(other) and other.question > test.question {
+        other
+      } else {
+        test
+      }
+    }
   }
 }
 
