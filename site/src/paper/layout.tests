@@ -257,3 +257,12 @@ test "a long condition is routed just as a short one in its place would be" {
 
   expect routings[0] == routings[1]
 }
+
+test "no check box only says “Always.” or “Never.”, even where the search gives up" {
+  set_time_limit(120s)
+  plan = random_plan(each(184, 501, 1217, 1943), 300)
+  sentences =
+    printed(lay_out(accepted(plan.text()))).flat_map(item => item.clauses.map(it => it.text))
+  expect sentences.filter(it => it is "Always." | "Never.") == []
+  expect_some_interviews(plan)
+}
