@@ -23,6 +23,7 @@ pub type Form { pub readonly survey: Survey, pub readonly rows: List<Row> }
   claim every at, row in @rows {
     every earlier in 0..at { receives(row, at, @rows[earlier], earlier) }
   }
+  claim every row in @rows { not row.has_idle_check() }
 
 // Every survey has a form.
 pub fn Form.new(take survey: Survey) -> Form {
@@ -91,6 +92,9 @@ pub spec fn is_routed(survey: Survey, at: Size, row: Row) -> Bool {
     and are_exits_right(survey, at, row.exits)
     and if row.check is some(check) { is_check_right(survey, at, check) }
 }
+
+// Whether a row has a check box with no answer to look back at.
+pub spec fn Row.has_idle_check(self) -> Bool { @check?.looks_for is some(:settled(_)) }
 
 // Whether a row's check box only looks at questions before the one at `end`.
 pub spec fn Row.is_before(self, end: Size) -> Bool {
