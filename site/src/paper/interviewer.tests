@@ -77,8 +77,6 @@ fn judge(lines: [Clause], depth: Int, paper: [Printed], marks: Marks) -> List<Bo
     outcomes.push(match line.text {
       "All of these:" => not judge(lines[at + 1..], depth + 1, paper, marks).has(false)
       "At least one of these:" => judge(lines[at + 1..], depth + 1, paper, marks).has(true)
-      "Always." => true
-      "Never." => false
       else => is_true(line.text, paper, marks)
     })
   }

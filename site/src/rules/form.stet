@@ -35,7 +35,13 @@ pub fn Form.new(take survey: Survey) -> Form {
   for at in 0..survey.questions.size {
     invariant rows.size == at
 
-    rows.push(next_row(survey, rows))
+    var row = next_row(survey, rows)
+    if row.check is some(check) and check.looks_for is :settled(_) {
+      rows = sent_round(survey, rows, row)
+      row.check = none
+    }
+
+    rows.push(row)
   }
 
   Form { survey, rows }

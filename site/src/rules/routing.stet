@@ -38,6 +38,43 @@ fn plan_check(survey: Survey, at: Size, take reached_by: Condition) -> Check {
   }
 }
 
+// The search may give up on an answer, and then settle the question for all who reach its check box.
+// That box would have nothing to ask, so the rows above lead straight to where it would send them.
+fn sent_round(survey: Survey, rows: [Row], next: Row) -> List<Row> {
+  proved require next.has_idle_check() and is_routed(survey, rows.size, next)
+  proved require every at, row in rows {
+    is_routed(survey, at, row) and receives(next, rows.size, row, at)
+  }
+
+  claim result.size == rows.size
+  claim every at, row in result {
+    is_routed(survey, at, row) and row.is_like(rows[at], at, rows.size)
+  }
+
+  check = next.check else panic("it has an idle one")
+  to = if check.looks_for is :settled(true) { Stop.question(rows.size) } else { check.otherwise }
+  List.filled_by(rows.size, at => rows[at].redirected(:check(rows.size), to))
+}
+
+fn Row.redirected(self, from: Stop, to: Stop) -> Row {
+  Row {
+    check: @check.map(it => Check { ..it, otherwise: if it.otherwise == from { to } else { it.otherwise } }),
+    exits: @exits.map(it => Exit { ..it, to: if it.to == from { to } else { it.to } }),
+  }
+}
+
+// Whether a row goes round the check box at `dropped`, and is as it was for the boxes above that.
+spec fn Row.is_like(self, original: Row, at: Size, dropped: Size) -> Bool {
+  not @leads_to(:check(dropped))
+    and @check?.looks_for == original.check?.looks_for
+    and @check?.reached_by == original.check?.reached_by
+    and every above in 0..dropped {
+      @leads_to(:check(above)) == original.leads_to(:check(above)) and every sheet: List<Mark> {
+        @sends(at, sheet, :check(above)) == original.sends(at, sheet, :check(above))
+      }
+    }
+}
+
 // Passes over the questions that `known` rules out. It stops at one that's sure to be asked, or at
 // the check box of one that's still in doubt.
 fn next_stop(survey: Survey, from: Size, known: Condition) -> Stop {
