@@ -110,6 +110,14 @@ fn check_block(questionnaire: Questionnaire, at: Size, check: Check) -> Block {
   Block { stop: :check(at), strips }
 }
 
+// The paper begins where `follow` does.
+pub proof fn starts_at_the_top(form: Form, blocks: [Block]) {
+  require is_layout_of(form, blocks)
+  claim not blocks.is_empty() and blocks[0].stop == form.first_stop()
+
+  prove has_block(blocks, form.first_stop())
+}
+
 // An interviewer who carries on down the page comes to the stop that `follow` takes them to.
 pub proof fn carries_on(form: Form, blocks: [Block], i: Size) {
   require is_layout_of(form, blocks) and i < blocks.size and blocks[i].stop is not :end

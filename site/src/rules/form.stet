@@ -24,6 +24,8 @@ pub type Form { pub readonly survey: Survey, pub readonly rows: List<Row> }
     every earlier in 0..at { receives(row, at, @rows[earlier], earlier) }
   }
   claim every row in @rows { not row.has_idle_check() }
+  // Everyone starts at the top, so a check box there would get people that it didn't expect.
+  claim @rows.is_empty() or @rows[0].check is none
 
 // Every survey has a form.
 pub fn Form.new(take survey: Survey) -> Form {

@@ -38,8 +38,9 @@ fn plan_check(survey: Survey, at: Size, take reached_by: Condition) -> Check {
   }
 }
 
-// The search may give up on an answer, and then settle the question for all who reach its check box.
-// That box would have nothing to ask, so the rows above lead straight to where it would send them.
+// The search may give up on an answer, and then settle the question for all who reach its check
+// box. That box would have nothing to ask, so the rows above lead straight to where it would send
+// them.
 fn sent_round(survey: Survey, rows: [Row], next: Row) -> List<Row> {
   proved require next.has_idle_check() and is_routed(survey, rows.size, next)
   proved require every at, row in rows {
@@ -58,7 +59,10 @@ fn sent_round(survey: Survey, rows: [Row], next: Row) -> List<Row> {
 
 fn Row.redirected(self, from: Stop, to: Stop) -> Row {
   Row {
-    check: @check.map(it => Check { ..it, otherwise: if it.otherwise == from { to } else { it.otherwise } }),
+    check: @check.map(it => Check {
+      ..it,
+      otherwise: if it.otherwise == from { to } else { it.otherwise },
+    }),
     exits: @exits.map(it => Exit { ..it, to: if it.to == from { to } else { it.to } }),
   }
 }
