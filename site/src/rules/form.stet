@@ -102,7 +102,9 @@ pub spec fn is_routed(survey: Survey, at: Size, row: Row) -> Bool {
 }
 
 // Whether a row has a check box with no answer to look back at.
-pub spec fn Row.has_idle_check(self) -> Bool { @check?.looks_for is some(:settled(_)) }
+pub spec fn Row.has_idle_check(self) -> Bool {
+  @check is some(check) and check.looks_for.is_before(0)
+}
 
 // Whether a row's check box only looks at questions before the one at `end`.
 pub spec fn Row.is_before(self, end: Size) -> Bool {

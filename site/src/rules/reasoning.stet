@@ -221,6 +221,9 @@ pub fn shortened(survey: Survey, whole: Condition, known: Condition) -> Conditio
     if whole.is_before(at) { result.is_before(at) }
   }
 
+  // What isn't settled still looks at some question.
+  claim result is :settled(_) or not result.is_before(0)
+
   if implies(survey, known, whole) { return :settled(true) }
   if implies(survey, known, opposite(whole)) { return :settled(false) }
 

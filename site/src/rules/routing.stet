@@ -6,6 +6,7 @@ fn next_row(survey: Survey, rows: [Row]) -> Row {
   proved require every at, row in rows { is_routed(survey, at, row) }
   claim is_routed(survey, rows.size, result)
   claim every earlier, row in rows { receives(result, rows.size, row, earlier) }
+  claim if result.has_idle_check() { result.check?.looks_for is some(:settled(_)) }
 
   at = rows.size
   needs_check = rows.any(row => row.leads_to(:check(at)))
@@ -28,6 +29,7 @@ fn plan_check(survey: Survey, at: Size, take reached_by: Condition) -> Check {
   proved require survey.covers(reached_by)
   claim is_check_right(survey, at, result) and result.reached_by == reached_by
   claim survey.covers(result.looks_for)
+  claim result.looks_for is :settled(_) or not result.looks_for.is_before(0)
 
   ask_if = survey.questions[at].ask_if
   proof survey.looks_back(at)
@@ -42,7 +44,7 @@ fn plan_check(survey: Survey, at: Size, take reached_by: Condition) -> Check {
 // box. That box would have nothing to ask, so the rows above lead straight to where it would send
 // them.
 fn sent_round(survey: Survey, rows: [Row], next: Row) -> List<Row> {
-  proved require next.has_idle_check() and is_routed(survey, rows.size, next)
+  proved require next.check?.looks_for is some(:settled(_)) and is_routed(survey, rows.size, next)
   proved require every at, row in rows {
     is_routed(survey, at, row) and receives(next, rows.size, row, at)
   }
