@@ -125,3 +125,16 @@ test "whatever a blank line cuts off from its question is pointed out, and a con
     }
   }
 }
+
+// Each reason that a text is refused, after its line's number as the author sees it.
+fn refusals(text: Str) -> List<(Int, Text)> {
+  :refused(problems) = read_questionnaire(text) else return []
+  problems.map(problem => (problem.line + 1, problem.message))
+}
+
+const no_subsections = "There are no subsections. Begin a new section with ##, or remove this line."
+
+test "a subsection is refused, and doesn't end the section above" {
+  text = "consent: May I?\n1\n2\n## Nets\nask if consent = 1\n### Old nets\ncount: How many?"
+  expect refusals(text) == [(6, no_subsections)]
+}
