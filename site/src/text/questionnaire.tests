@@ -138,3 +138,16 @@ test "a subsection is refused, and doesn't end the section above" {
   text = "consent: May I?\n1\n2\n## Nets\nask if consent = 1\n### Old nets\ncount: How many?"
   expect refusals(text) == [(6, no_subsections)]
 }
+
+test "wherever it is, a line of two # begins a section, and one with more is refused" {
+  plan = random_plan(each(0..10), 5)
+  (indent, rest) = (each("", "\u{a0}\t"), each("", "Old", " Old: #2", " Old ###"))
+  for at in 0..plan.parts.size {
+    line = Plan { ..plan, parts: plan.parts[..at] }.text().count("\n") + 1
+    for marks in 2..=6 {
+      var changed = copy plan
+      changed.parts[at].typed = "{indent}{"#".repeat(marks)}{rest}\n{plan.parts[at].typed}"
+      expect refusals(changed.text()).map(it => it.0) == if marks == 2 { [] } else { [line] }
+    }
+  }
+}
