@@ -70,6 +70,7 @@ Page breaks were only checked by eye, in PDFs of the example and of a question w
 - A jump may also lead to a check box, or end the interview.
 - `nets != 1` means that they were asked and gave another answer. `not nets = 1` also includes those who weren't asked.
 - A section's condition applies to every question in it. So moving a question to another section can change who is asked it, and the page says so when it does.
+- There are no subsections. A line that begins with three or more # is refused.
 - A move that would put a condition before what it relies on is refused.
 - A text with any problem is refused as a whole, and can't be printed. A question that nobody could be asked only gets a warning.
 - A question takes one code, or else is written in. There's no "circle all that apply", and a condition can't compare a number that's written in.

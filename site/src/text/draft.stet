@@ -88,6 +88,8 @@ fn Draft.add(edit self, number: Size, line: Line, is_after_gap: Bool) {
     :title(_) => fail refusal("A form has one title, at the top. Begin a section with ## instead.")
     :heading(title) =>
       @sections.push(Section { line: number, last_line: number, title, start: @entries.size })
+    :subheading =>
+      fail refusal("There are no subsections. Begin a new section with ##, or remove this line.")
     :question(name, wording) => @add_question(number, name, wording)
     // Its author may have meant it for the question below, and a guess could ask the wrong people.
     :ask_if(_) if is_after_gap => fail @cut_off_condition()

@@ -5,6 +5,7 @@ pub type Line =
   | comment
   | title(Text)
   | heading(Text)
+  | subheading
   | note(Text)
   | question(name: Text, wording: Text)
   | ask_if(Text)
@@ -26,6 +27,7 @@ pub fn read_line(typed: Str) -> Line {
   text = spaced.trim()
   if text.is_empty() { return :empty }
   if text.starts_with("//") { return :comment }
+  if text.starts_with("###") { return :subheading }
   if text.strip_prefix("##") is some(rest) { return :heading(rest.trim()) }
   if text.strip_prefix("#") is some(rest) { return :title(rest.trim()) }
   if text.strip_prefix(">") is some(rest) { return :note(rest.trim()) }

@@ -1,6 +1,7 @@
 expect read_line("  ") == :empty
 expect read_line("# Water") == :title("Water")
 expect read_line("## Nets: use") == :heading("Nets: use")
+expect read_line("### Nets") == :subheading
 expect read_line("  > Probe: which one?") == :note("Probe: which one?")
 expect read_line("eŋŋoma_2: Which: this or that?") == :question("eŋŋoma_2", "Which: this or that?")
 expect read_line("\u{a0} Ask if nets = 1") == :ask_if("nets = 1")

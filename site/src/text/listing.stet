@@ -23,7 +23,7 @@ pub fn listing(text: Str) -> List<Listed> {
 fn style_of(line: Line) -> Style {
   match line {
     :comment => :comment
-    :title(_) | :heading(_) => :heading
+    :title(_) | :heading(_) | :subheading => :heading
     :note(_) => :note
     :question(_, _) => :question
     :ask_if(_) => :condition

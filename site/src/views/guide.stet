@@ -36,7 +36,8 @@ pub view Guide() {
         "The title, and blanks to fill in at the top."
       </Tip>
       <Tip typed={"## Mosquito nets\n  ask if consent = 1"}>
-        "A section. Its condition applies to every question in it, along with the question’s own."
+        "A section. Its condition applies to every question in it, along with the question’s own. "
+        "It ends at the next heading. There are no subsections, so ### is refused."
       </Tip>
       <Tip typed="// Ask Grace about this">"A comment, which isn’t printed."</Tip>
     </dl>
