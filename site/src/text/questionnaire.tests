@@ -151,3 +151,16 @@ test "wherever it is, a line of two # begins a section, and one with more is ref
     }
   }
 }
+
+const above_answers = "Put “ask if” just under the question that it’s for, above any answers."
+
+test "with no blank lines, a condition above its question isn't given to the one before" {
+  text = "nets: Any nets?\n1 Yes\n2 No\nfever: Any fever?\n1 Yes\n2 No\nask if nets = 1"
+  expect refusals("{text}\ncount: How many?") == [(7, above_answers)]
+}
+
+test "a condition may follow a note, but not a blank to write in" {
+  start = "nets: Any nets?\n1 Yes\n2 No\ncount: How many?\n> Ask to see them."
+  expect accepted("{start}\nask if nets = 1\n[__] nets").form.printed_skip(0, 2) == :end
+  expect refusals("{start}\n[__] nets\nask if nets = 1") == [(7, above_answers)]
+}
