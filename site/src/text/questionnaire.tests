@@ -164,3 +164,25 @@ test "a condition may follow a note, but not a blank to write in" {
   expect accepted("{start}\nask if nets = 1\n[__] nets").form.printed_skip(0, 2) == :end
   expect refusals("{start}\n[__] nets\nask if nets = 1") == [(7, above_answers)]
 }
+
+test "a condition is its question's on any line above the answers, and is refused below one" {
+  plan = random_plan(each(0..60), 6)
+  ask_if = "{plan.questions()[0].name} asked"
+  for at, part in plan.parts {
+    above = Plan { ..plan, parts: plan.parts[..at] }
+    if part.is_heading() or above.questions().is_empty() { continue }
+    lines = part.typed.lines().filter(line => not line.contains("sk if "))
+    meaningful = List.filled_by(lines.size, i => i).filter(i => not lines[i].starts_with("//"))
+    answers = meaningful[1..].filter(i => not lines[i].starts_with("  >"))
+    for place in meaningful[0] + 1..=lines.size {
+      var changed = copy plan, typed = lines.map(line => Text(line))
+      typed.insert(place, "ask if {ask_if}")
+      changed.parts[at].typed = typed.join("\n")
+      if answers.any(i => i < place) {
+        expect refusals(changed.text()) == [(above.text().count("\n") + place + 1, above_answers)]
+      } else {
+        expect accepted(changed.text()).draft.entries[above.questions().size].ask_if?.text == ask_if
+      }
+    }
+  }
+}
