@@ -75,6 +75,7 @@ Page breaks were only checked by eye, in PDFs of the example and of a question w
 - A text with any problem is refused as a whole, and can't be printed. A question that nobody could be asked only gets a warning.
 - A question takes one code, or else is written in. There's no "circle all that apply", and a condition can't compare a number that's written in.
 - A condition has at most 50 parts, and no blank line may come between it and its question. An answer or a note that comes after a blank line is part of the question above, and gets a warning.
+- An "ask if" that comes after one of its question's answers, coded or written in, is refused. It may follow a note.
 - The browser keeps one questionnaire at a time.
 
 The form is worked out at each keystroke. That took about 25 ms for the example's 19 questions, 75 ms for 95 and 170 ms for 304, and longer where conditions were nested dozens deep.

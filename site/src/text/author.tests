@@ -62,7 +62,7 @@ pub fn plain_plan(rules: [Rule?], codes: Size) -> Plan {
   choices = List.filled_by(codes, i => Choice { digits: "{i + 1}", words: "" })
   for at, rule in rules {
     var lines = choices.map(choice => choice.digits)
-    if rule is some(it) { lines.push(typed_ask_if(edit rng, it)) }
+    if rule is some(it) { lines.insert(0, typed_ask_if(edit rng, it)) }
     typed = "q{at}: And {at}?\n{lines.join("\n")}"
     parts.push(Part { name: "q{at}", wording: "And {at}?", rule, choices, typed })
   }
@@ -88,6 +88,7 @@ fn random_question(edit rng: Rng, name: Str, earlier: [Part]) -> Part {
   wording = "What about {name}: 1 or 2?"
   var lines: List<Text> = ["{name}: {wording}"], choices = List<Choice>()
   if rng.below(4) == 0 { lines.push("  > Probe about {name}.") }
+  first_answer = lines.size
   for digits in pick(edit rng, code_lists) {
     (label, words) = pick(edit rng, labels)
     lines.push("  {digits}{pick(edit rng, ["", "", ".", ")", ":"])} {label}")
@@ -102,7 +103,7 @@ fn random_question(edit rng: Rng, name: Str, earlier: [Part]) -> Part {
 
   rule = sometimes_a_rule(edit rng, earlier)
   if rule is some(it) {
-    lines.insert(pick(edit rng, [1, lines.size]), typed_ask_if(edit rng, it))
+    lines.insert(pick(edit rng, [1, first_answer]), typed_ask_if(edit rng, it))
   }
 
   Part { name, wording, rule, choices, typed: with_comment(edit rng, lines) }

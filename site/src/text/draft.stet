@@ -92,7 +92,7 @@ fn Draft.add(edit self, number: Size, line: Line, is_after_gap: Bool) {
       fail refusal("There are no subsections. Begin a new section with ##, or remove this line.")
     :question(name, wording) => @add_question(number, name, wording)
     // Its author may have meant it for the question below, and a guess could ask the wrong people.
-    :ask_if(_) if is_after_gap => fail @cut_off_condition()
+    :ask_if(_) if is_after_gap or @is_after_answer() => fail @cut_off_condition()
     :ask_if(text) => @add_condition(AskIf { line: number, text })
     :note(text) | :write_in(text) if is_on_cover => @cover.push(text)
     :note(text) => @entries[@extend_question(number)].notes.push(text)
@@ -112,7 +112,12 @@ fn Draft.add(edit self, number: Size, line: Line, is_after_gap: Bool) {
 }
 
 fn Draft.cut_off_condition(self) -> Refusal {
-  advice = "Put “ask if” under its question or heading, with no blank line between."
+  advice = if @is_after_answer() {
+    "Put “ask if” just under the question that it’s for, above any answers."
+  } else {
+    "Put “ask if” under its question or heading, with no blank line between."
+  }
+
   if not @is_under_heading() and @entries.last()?.stray_line is some(line) {
     return refusal("{advice} Line {line + 1} isn’t a question such as “age: How old are you?”.")
   }
@@ -163,6 +168,11 @@ fn Draft.add_answer(edit self, take answer: Answer) {
 
 // Whether the latest heading has no question yet.
 fn Draft.is_under_heading(self) -> Bool { @sections.last()?.start == @entries.size }
+
+// Whether the question that's being read has an answer yet.
+fn Draft.is_after_answer(self) -> Bool {
+  not @is_under_heading() and @entries.last() is some(entry) and not entry.answers.is_empty()
+}
 
 // Makes a line part of the question that's being read, and returns that question's position.
 fn Draft.extend_question(edit self, line: Size) -> Size {

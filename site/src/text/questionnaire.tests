@@ -84,14 +84,16 @@ test "wherever a test is put, it's refused just if its question isn't above or l
   shapes = ["TEST", "not (TEST)", "FINE or FINE and TEST", "(TEST or FINE) and FINE"]
   fine = "{plan.questions()[0].name} asked"
   for at, part in plan.parts {
-    lines = part.typed.lines().filter(line => not line.contains("sk if ")).join("\n")
+    lines = part.typed.lines().filter(line => not line.contains("sk if "))
+    top = if lines[0].starts_with("//") { 2 } else { 1 }
+    (above, below) = (lines[..top].join("\n"), lines[top..].join("\n"))
     var changed = copy plan
     for named, question in plan.parts {
       if question.is_heading() { continue }
       for i, code in [0, 1, 2, 9, 10, 96] {
         test = "{question.name} {if (at + i) % 2 == 0 { "=" } else { "!=" }} {code}"
         ask_if = shapes[(named + i) % 4].replace("FINE", fine).replace("TEST", test)
-        changed.parts[at].typed = "{lines}\nASK IF {ask_if}"
+        changed.parts[at].typed = "{above}\nASK IF {ask_if}\n{below}"
         text = changed.text()
         refused_lines = match read_questionnaire(text) {
           :accepted(_) => List<Text>()

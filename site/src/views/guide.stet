@@ -18,7 +18,8 @@ pub view Guide() {
     <h2>"Who is asked"</h2>
     <dl>
       <Tip typed="ask if nets = 1">
-        "Put this under a question. It can rely on any earlier question, and the codes that it offers."
+        "Put this under a question, above its answers. "
+        "It can rely on any earlier question, and the codes that it offers."
       </Tip>
       <Tip typed="ask if source = 1, 3-4">"Any of several codes."</Tip>
       <Tip typed="ask if source != 1">"They were asked, and gave some other answer."</Tip>
