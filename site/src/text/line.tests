@@ -12,3 +12,4 @@ expect read_line("Village: ___") == :write_in("Village: ___")
 expect read_line("  [__] nets") == :write_in("[__] nets")
 expect read_line("5-9 years") == :unknown
 expect read_line("What is this: a net?") == :unknown
+expect read_line("1 Yes // check") == :answer("1", "Yes")

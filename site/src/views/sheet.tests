@@ -93,3 +93,20 @@ test "the words on the page itself ask the right questions" {
     _ = expect_interview(paper, plan, plan.random_interview(respondent))
   }
 }
+
+test "a comment at the end of a line isn't printed, and changes no skip" {
+  tab = open_with("""
+    # Survey // draft
+    nets: Any nets? // reword
+    1 Yes // check
+    2 No
+    who: Did ___ sleep under one?
+    ask if nets = 1 // or nets = 2
+    > Write yes//no.
+    """)
+  expect tab.texts(css(".problem")) == []
+  expect tab.texts(css(".sheet h2")) == ["Survey"]
+  expect tab.texts(css(".lead")) == ["1 Any nets?", "2 Did ___ sleep under one?"]
+  expect tab.texts(css("#stop-1 .answer")) == ["1 Yes", "2 No End interview"]
+  expect tab.texts(css(".sheet .note")) == ["Write yes//no."]
+}
