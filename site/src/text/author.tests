@@ -70,6 +70,28 @@ pub fn plain_plan(rules: [Rule?], codes: Size) -> Plan {
   Plan { cover: "", parts, gaps: List.filled(parts.size, "\n") }
 }
 
+// Each of these would mean something if it were read.
+const remarks: List<Text> = [
+  "", " check", " or nets = 2", "age: How old?", " [__] ___", "/ eŋŋoma // twice", " ask if (",
+]
+
+// The same plan, with a comment at the end of most of its lines.
+pub fn with_end_comments(plan: Plan, seed: Int) -> Plan {
+  var rng = random.new(seed), commented = copy plan
+  commented.cover = comment_on_lines(edit rng, plan.cover)
+  for edit part in commented.parts { part.typed = comment_on_lines(edit rng, part.typed) }
+  commented
+}
+
+fn comment_on_lines(edit rng: Rng, text: Str) -> Text {
+  lines = text.split('\n').list().map(line => {
+    if line.is_blank() or rng.below(4) == 0 { return Text(line) }
+    "{line}{pick(edit rng, [" ", "\t", "   ", "\u{a0}"])}//{pick(edit rng, remarks)}"
+  })
+
+  lines.join("\n")
+}
+
 pub fn gave(question: Size, code: Int) -> Rule {
   :one_of("q{question}", [Span { low: code, high: code }])
 }

@@ -13,3 +13,11 @@ expect read_line("  [__] nets") == :write_in("[__] nets")
 expect read_line("5-9 years") == :unknown
 expect read_line("What is this: a net?") == :unknown
 expect read_line("1 Yes // check") == :answer("1", "Yes")
+
+test "any line reads the same with any comment after it" (rest: Text, comment: Text) {
+  for start in ["#", "## ", "###", ">", "a:", "ask if", "1", "1 ", "[__]", "Why", "//"] {
+    for space in [" ", "\t", "\u{a0}"] {
+      expect read_line("{start}{rest}{space}//{comment}") == read_line("{start}{rest}")
+    }
+  }
+}

@@ -1,4 +1,4 @@
-import ./author { random_plan }
+import ./author { random_plan, with_end_comments }
 import ./example
 import ./fixtures { accepted, sheet_of }
 import ./plans { Plan }
@@ -187,4 +187,12 @@ test "a condition is its question's on any line above the answers, and is refuse
       }
     }
   }
+}
+
+// The paper is drawn from the questionnaire alone.
+test "comments at the ends of any lines leave the whole questionnaire as it was" {
+  seed = each(0..200)
+  plan = random_plan(seed, 8)
+  expect read_questionnaire(with_end_comments(plan, seed).text())
+    == :accepted(accepted(plan.text()))
 }
