@@ -72,7 +72,7 @@ pub fn plain_plan(rules: [Rule?], codes: Size) -> Plan {
 
 // Each of these would mean something if it were read.
 const remarks: List<Text> = [
-  "", " check", " or nets = 2", "age: How old?", " [__] ___", "/ eŋŋoma // twice", " ask if (",
+  "", " check", " or nets = 2", "age: How old?", " [__] ___", "/ eŋŋoma // twice", " ASK IF (",
 ]
 
 // The same plan, with a comment at the end of most of its lines.

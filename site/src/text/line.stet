@@ -21,10 +21,15 @@ pub fn is_name_letter(letter: Char) -> Bool {
     or (letter >= 'À' and letter is not '\u{2000}'..='\u{2bff}')
 }
 
+// A comment needs a space before it, so that a web address isn't taken for one.
+pub fn before_comment(typed: Str) -> Str {
+  typed.cut_text(" //").0.cut_text("\t//").0.cut_text("\u{a0}//").0
+}
+
 pub fn read_line(typed: Str) -> Line {
   // Text that's pasted from a word processor often has spaces that don't break.
   spaced = typed.replace("\u{a0}", " ")
-  text = spaced.trim()
+  text = before_comment(spaced.trim()).trim()
   if text.is_empty() { return :empty }
   if text.starts_with("//") { return :comment }
   if text.starts_with("###") { return :subheading }

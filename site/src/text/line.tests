@@ -13,6 +13,8 @@ expect read_line("  [__] nets") == :write_in("[__] nets")
 expect read_line("5-9 years") == :unknown
 expect read_line("What is this: a net?") == :unknown
 expect read_line("1 Yes // check") == :answer("1", "Yes")
+expect read_line("> See https://example.com // old") == :note("See https://example.com")
+expect read_line("\u{a0} // 1 Yes") == :comment
 
 test "any line reads the same with any comment after it" (rest: Text, comment: Text) {
   for start in ["#", "## ", "###", ">", "a:", "ask if", "1", "1 ", "[__]", "Why", "//"] {

@@ -1,20 +1,26 @@
 // The author's text as the editor shows it, line by line.
-import ./line { Line, read_line }
+import ./line { Line, before_comment, read_line }
 
 pub type Style = plain | comment | heading | note | question | condition | answer
 
-// `start` is the line's name, code or "ask if", and `rest` is all that follows it. `question` is a
-// question's position, and is only given on its first line.
-pub data Listed { style: Style, start: Text, rest: Text, question: Size? }
+// `start` is the line's name, code or "ask if", and `rest` is what follows it, up to any `comment`.
+// `question` is a question's position, and is only given on its first line.
+pub data Listed { style: Style, start: Text, rest: Text, comment: Text, question: Size? }
 
 pub fn listing(text: Str) -> List<Listed> {
   var listed = List<Listed>(), questions = 0
   for typed in text.split('\n') {
     line = read_line(typed)
-    cut = start_size(typed, line)
+    (cut, end) = (start_size(typed, line), before_comment(typed).size)
     question = if line is :question(_, _) { some(questions) } else { none }
     if question is not none { questions += 1 }
-    listed.push(Listed { style: style_of(line), start: typed[..cut], rest: typed[cut..], question })
+    listed.push(Listed {
+      style: style_of(line),
+      start: typed[..cut],
+      rest: typed[cut..end],
+      comment: typed[end..],
+      question,
+    })
   }
 
   listed
@@ -69,6 +75,6 @@ expect text_through_change("1 Yes\n2 No", "1 Yes, é\n2 No") == "1 Yes, é"
 expect text_through_change("1 Yes, é\n2 No", "1 Yes\n2 No") == "1 Yes"
 
 test "the listing has every character, so that it lines up with the field above it" (rest: Text) {
-  text = "a: {rest}\n  Ask if {rest}\n\n 1. {rest}\n{rest}"
-  expect listing(text).map(line => line.start + line.rest).join("\n") == text
+  text = "a: {rest}\n  Ask if {rest}\n\n 1. {rest}\n{rest}\n2 //{rest}\n{rest}\u{a0}// é"
+  expect listing(text).map(line => line.start + line.rest + line.comment).join("\n") == text
 }

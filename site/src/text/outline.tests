@@ -1,5 +1,5 @@
 import random
-import ./author { random_plan }
+import ./author { random_plan, with_end_comments }
 import ./example
 import ./fixtures { accepted }
 import ./plans { Part, Plan }
@@ -81,7 +81,7 @@ fn after_moving(plan: Plan, from: Size, to: Size) -> (Plan, Size)? {
 
 fn section_ask_if(plan: Plan, at: Size) -> Text? {
   heading = try plan.parts[..at].last_where(part => part.is_heading())
-  Text(try heading.typed.cut_text("sk if ").1)
+  Text((try heading.typed.cut_text("sk if ").1).cut_text("//").0.replace("\u{a0}", "").trim())
 }
 
 // Makes a move in both the text and the plan, and returns the plan as it then is.
@@ -123,7 +123,8 @@ fn expect_move(plan: Plan, from: Size, to: Size) -> Plan {
 
 test "a move keeps each question whole, and is refused just when it would break a condition" {
   seed = each(0..120)
-  plan = random_plan(seed, 2 + seed % 7)
+  bare = random_plan(seed, 2 + seed % 7)
+  plan = each(bare, with_end_comments(bare, seed))
   for from in 0..plan.parts.size {
     for to in 0..plan.parts.size { _ = expect_move(plan, from, to) }
   }

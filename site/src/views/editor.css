@@ -52,7 +52,7 @@ textarea::selection { color: transparent; background: #3b82f640; }
 .as-question b { color: var(--name-color); }
 .as-answer b { color: var(--code-color); }
 .as-condition { color: var(--condition-color); }
-.as-note, .as-comment { color: var(--muted-foreground); }
+.as-note, .as-comment { color: var(--muted-foreground); font-weight: 400; }
 
 .visited { background: light-dark(#1d4ed80d, #6b93ff14); box-shadow: inset 3px 0 var(--pen); }
 .visited .gutter { background: var(--pen); color: white; }

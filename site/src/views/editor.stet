@@ -55,6 +55,7 @@ view ListedLine(number: Size, line: Listed, traced: TracedLine) {
   >
     if line.question is some(at) { <span class="gutter">{at + 1}</span> }
     <span class="typed"><b>{line.start}</b>{line.rest}</span>
+    if not line.comment.is_empty() { <span class="as-comment">{line.comment}</span> }
   </div>
 }
 

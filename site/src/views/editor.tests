@@ -67,3 +67,9 @@ test "clicking in a question's text brings it into view on the form" {
   wait(1s)
   expect 0.0 < tab.bounding_box(css("#stop-5")).y < 750.0
 }
+
+test "a comment at the end of a line looks like one" {
+  tab = open_tab("/")
+  tab.type("Questionnaire text", "// Old\n## Nets // draft\na: Yes//no?\n1 Yes // check // twice")
+  expect tab.texts(css(".as-comment")) == ["// Old", "// draft", "// check // twice"]
+}

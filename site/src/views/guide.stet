@@ -40,7 +40,9 @@ pub view Guide() {
         "A section. Its condition applies to every question in it, along with the question’s own. "
         "It ends at the next heading. There are no subsections, so ### is refused."
       </Tip>
-      <Tip typed="// Ask Grace about this">"A comment, which isn’t printed."</Tip>
+      <Tip typed={"// Ask Grace about this\n1 Yes // check"}>
+        "A comment, which isn’t printed. At the end of a line, it needs a space before it."
+      </Tip>
     </dl>
     <p>
       "To move the question that you’re typing in, press "
