@@ -196,3 +196,10 @@ test "comments at the ends of any lines leave the whole questionnaire as it was"
   expect read_questionnaire(with_end_comments(plan, seed).text())
     == :accepted(accepted(plan.text()))
 }
+
+const boxes_below = "Digit boxes can’t go in a question’s wording. Put them on the next line."
+
+test "digit boxes in a question's wording are refused" {
+  expect refusals("age: How old? [__] years") == [(1, boxes_below)]
+  expect refusals("age: How old?\n[__] years") == []
+}
