@@ -2,6 +2,7 @@ import ./author { random_plan, with_end_comments }
 import ./example
 import ./fixtures { accepted, sheet_of }
 import ./plans { Plan }
+import ../paper/blanks { pieces }
 import ../rules/condition { Test, answered }
 import ../rules/samples { all_interviews }
 
@@ -202,4 +203,15 @@ const boxes_below = "Digit boxes can’t go in a question’s wording. Put them 
 test "digit boxes in a question's wording are refused" {
   expect refusals("age: How old? [__] years") == [(1, boxes_below)]
   expect refusals("age: How old?\n[__] years") == []
+}
+
+test "a wording is refused if it would make boxes on an answer's line, and is otherwise kept" {
+  signs = ["", "[", "]", "_", "___", "é "]
+  wording = "A{List.filled_by(5, _ => signs[each(0..6)]).join("")}"
+  text = "a: {wording}\n1 Yes"
+  if pieces(wording).any(piece => piece is :boxes(_)) {
+    expect refusals(text) == [(1, boxes_below)]
+  } else {
+    expect accepted(text).draft.entries[0].wording == wording.trim()
+  }
 }
