@@ -77,6 +77,7 @@ Page breaks were only checked by eye, in PDFs of the example and of a question w
 - A condition has at most 50 parts, and no blank line may come between it and its question. An answer or a note that comes after a blank line is part of the question above, and gets a warning.
 - An "ask if" that comes after one of its question's answers, coded or written in, is refused. It may follow a note.
 - On any line, `//` after a space or a tab begins a comment, which moves with its line and is never printed. A space that doesn't break counts too. With no space before it, as in a web address, it's ordinary text.
+- Digit boxes, such as `[__]`, are refused in a question's wording. `___` there is printed as it's typed.
 - The browser keeps one questionnaire at a time.
 
 The form is worked out at each keystroke. That took about 25 ms for the example's 19 questions, 75 ms for 95 and 170 ms for 304, and longer where conditions were nested dozens deep.

@@ -33,6 +33,14 @@ fn blank_at(bytes: [u8], at: Size) -> (Piece, Size)? {
   if end - at >= 3 { (:line, end) } else { none }
 }
 
+pub fn has_boxes(text: Str) -> Bool {
+  for at, byte in text.bytes {
+    if byte == '[' and blank_at(text, at) is some((:boxes(_), _)) { return true }
+  }
+
+  false
+}
+
 pub fn without_blanks(text: Str) -> Text {
   pieces(text)
     .filter_map(piece => if piece is :words(words) { some(words) } else { none })

@@ -1,5 +1,6 @@
 // Gathers the author's lines into a cover, sections and questions. Lines are counted from 0.
 import ./line { Line, read_line }
+import ../paper/blanks { has_boxes }
 import ../rules/condition { Code }
 
 // A question with no coded answers is routed as if it had just this one, which can't be typed.
@@ -137,6 +138,9 @@ fn Draft.add_question(edit self, line: Size, name: Str, wording: Str) {
   }
 
   if wording.is_empty() { fail refusal("Type the question after “{name}:”.") }
+  if has_boxes(wording) {
+    fail refusal("Digit boxes can’t go in a question’s wording. Put them on the next line.")
+  }
 }
 
 fn Draft.add_condition(edit self, take ask_if: AskIf) {

@@ -1,4 +1,5 @@
 import test_tabs { css, open_tab, wait }
+import ./fixtures { open_with }
 
 with test_tabs
 
@@ -72,4 +73,13 @@ test "a comment at the end of a line looks like one" {
   tab = open_tab("/")
   tab.type("Questionnaire text", "// Old\n## Nets // draft\na: Yes//no?\n1 Yes // check // twice")
   expect tab.texts(css(".as-comment")) == ["// Old", "// draft", "// check // twice"]
+}
+
+test "a saved text with a line that's refused still opens, shows its problem and can't be printed" {
+  text = "{nets}\n{each("### Old nets", "1 Ann\nask if has = 1", "size: How big? [__] feet")}"
+  tab = open_with(text)
+  tab.reload()
+  expect tab.value("Questionnaire text") == text
+  expect tab.texts(css(".refused .typed")) == [Text(text.cut_last('\n').1 else "")]
+  expect tab.count(css(".problem")) == 1 and tab.is_disabled("Print")
 }

@@ -12,7 +12,8 @@ pub view Guide() {
       <Tip typed={"  > Ask to see it."}>"A note for the interviewer, under its question."</Tip>
       <Tip typed={"  6 Other ___"}>"Three underscores make a line to write on."</Tip>
       <Tip typed={"age: How old is it?\n  [__] months"}>
-        "With no codes, the answer is written in. Brackets make a box for each digit."
+        "With no codes, the answer is written in. Brackets make a box for each digit, "
+        "and go on the line below the question."
       </Tip>
     </dl>
     <h2>"Who is asked"</h2>
