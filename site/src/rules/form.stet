@@ -31,7 +31,7 @@ pub type Form { pub readonly survey: Survey, pub readonly rows: List<Row> }
 pub fn Form.new(take survey: Survey) -> Form {
   claim result.survey == survey
   claim terminates
-  claim never panics except ["deep recursion", "deep values"]
+  claim never panics except ["deep recursion"]
 
   var rows = List<Row>()
   for at in 0..survey.questions.size {

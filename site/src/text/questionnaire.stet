@@ -20,7 +20,7 @@ pub type Reading = accepted(Questionnaire) | refused(List<Problem>)
 
 pub fn read_questionnaire(text: Str) -> Reading {
   claim terminates
-  claim never panics except ["deep recursion", "deep values"]
+  claim never panics except ["deep recursion"]
 
   draft = Draft(text)
   var problems = copy draft.problems
@@ -100,7 +100,7 @@ fn read_or_report(
 // These break no rule, but are likely to be slips.
 pub fn Questionnaire.warnings(self) -> List<Problem> {
   claim terminates
-  claim never panics except ["deep recursion", "deep values"]
+  claim never panics except ["deep recursion"]
 
   var warnings = List<Problem>()
   for at, entry in @draft.entries {
