@@ -211,6 +211,14 @@ test "a run of questions for homes where any child had no net gets one check box
   expect check_boxes(plain_plan(rules, 2)) == ["20a"]
 }
 
+test "a section for those homes gets one check box too" {
+  people = List.filled_by(10, i => "child{i}: Under five?\n1\n2\nnet{i}: Under a net?\n1\n2\n")
+  no_net = List.filled_by(10, i => "child{i} = 1 and net{i} = 2").join(" or ")
+  text = "{people.join("")}## No net\nask if {no_net}\na: A?\n1\n2\nb: B?\n1\n2\nc: C?"
+  checks = lay_out(accepted(text)).filter(block => block.stop is :check(_))
+  expect checks.map(block => number(block.stop)) == ["20a"]
+}
+
 // Has 48 questions for `shared` to rely on, one that it doesn't, and then some that make use of it.
 fn plan_around(shared: Rule, seed: Int) -> Plan {
   var rng = random.new(seed), rules = List<Rule?>.filled(49, none) + [some(shared)]

@@ -50,6 +50,21 @@ pub spec fn Condition.is_before(self, at: Size) -> Bool {
   }
 }
 
+// Used in place of `==`, so that the claims never to panic needn't excuse every deep comparison.
+pub fn Condition.is_same_as(self, other: Condition) -> Bool {
+  claim result == (self == other)
+
+  match self {
+    :settled(is_true) => other is :settled(theirs) and is_true == theirs
+    :answer(test) => other is :answer(theirs) and test == theirs
+    :opposite(inner) => other is :opposite(theirs) and inner.is_same_as(theirs)
+    :both(left, right) =>
+      other is :both(first, second) and left.is_same_as(first) and right.is_same_as(second)
+    :either(left, right) =>
+      other is :either(first, second) and left.is_same_as(first) and right.is_same_as(second)
+  }
+}
+
 pub fn answered(question: Size, take codes: List<Code>) -> Condition {
   :answer(Test { question, codes })
 }

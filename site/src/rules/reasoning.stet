@@ -122,7 +122,7 @@ fn demands(goal: Condition, wanted: Bool, part: Condition, outcome: Bool) -> Boo
     if result and goal.holds(sheet) == wanted { part.holds(sheet) == outcome }
   }
 
-  (wanted == outcome and goal == part) or match goal {
+  (wanted == outcome and goal.is_same_as(part)) or match goal {
     :opposite(inner) => demands(inner, not wanted, part, outcome)
     :both(left, right) | :either(left, right) if (goal is :both(_, _)) == wanted =>
       demands(left, wanted, part, outcome) or demands(right, wanted, part, outcome)
