@@ -86,3 +86,108 @@ test "from any line of a question or of its comments, it's that question that mo
     tab.click("Undo")
   }
 }
+
+const field = "Questionnaire text"
+
+const visit = """
+  consent: May I begin?
+    1 Yes
+    2 No
+
+  ## Nets
+    ask if consent = 1
+
+  nets: Any nets?
+    1 Yes
+    2 No
+
+  count: How many?
+    ask if nets = 1
+    [__] nets
+
+  children: Any children under five?
+    1 Yes
+    2 No
+
+  ## Children
+    ask if children = 1
+
+  fever: Any fever?
+    1 Yes
+    2 No
+
+  ## Close
+
+  result: Result of the visit.
+  """
+
+// A question that's dragged down lands below the other, and one that's dragged up lands above it.
+fn drag_question(tab: BrowserTab, name: Str, other: Str) {
+  tab.click("Reorder")
+  tab.drag(css(".name", text: name), css(".name", text: other))
+  tab.click("Write")
+}
+
+test "a question that's moved out of its section keeps the condition, once, and Undo takes it back" {
+  set_time_limit(120s)
+  tab = open_with(visit)
+  tab.press_in(field, "ctrl+end")
+  for _ in 0..5 { tab.press("up") }
+  tab.press("alt+down")
+  moved = visit.cut_text("fever:").0
+    + "## Close\n\nfever: Any fever?\n  ask if children = 1\n  1 Yes\n  2 No\n\n"
+    + "result: Result of the visit."
+  expect tab.value(field) == moved
+  expect tab.has_text(css(".toast"), "“children = 1” was added to its “ask if”")
+  expect tab.texts(css("#stop-1 .answer, #stop-4 .answer"))
+    == ["1 Yes", "2 No Go to 6", "1 Yes", "2 No Go to 6"]
+
+  tab.press("alt+up")
+  expect tab.value(field).ends_with("2 No\n\n## Close\n\nresult: Result of the visit.")
+  tab.press("alt+down")
+  expect tab.value(field) == moved
+
+  for _ in 0..2 { tab.click("Undo") }
+  expect tab.value(field) == moved
+  tab.click("Undo")
+  expect tab.value(field) == visit
+}
+
+test "a dragged question's own condition is joined to its section's, and keeps its comment" {
+  set_time_limit(120s)
+  tab = open_with(visit.replace("nets = 1", "nets = 1 or nets skipped // check"))
+  drag_question(tab, "count", "result")
+  expect tab.value(field).cut_text("count: How many?\n").1
+    == "  ask if consent = 1 and (nets = 1 or nets skipped) // check\n  [__] nets"
+}
+
+test "a question only goes into a section that's for everyone who is asked it" {
+  set_time_limit(120s)
+  tab = open_with(visit)
+  drag_question(tab, "count", "fever")
+  expect tab.has_text(css(".toast"), "only asked if children = 1")
+  expect tab.has_text(css(".toast"), "cut and paste") and tab.value(field) == visit
+
+  drag_question(tab, "count", "result")
+  expect tab.value(field).ends_with("visit.\n\ncount: How many?\n  ask if nets = 1\n  [__] nets")
+
+  tab.press_in(field, "ctrl+end")
+  for key in ["up", "end"] { tab.press(key) }
+  for letter in " and children = 1".chars {
+    tab.press(if letter == ' ' { "space" } else { "{letter}" })
+  }
+
+  tab.click("Reorder")
+  tab.drag(css(".name", text: "count"), css(".section .wording", text: "Close"))
+  tab.click("Write")
+  expect tab.value(field).cut_text("fever: Any fever?\n  1 Yes\n  2 No\n\n").1
+    == "count: How many?\n  ask if nets = 1 and children = 1\n  [__] nets\n\n"
+      + "## Close\n\nresult: Result of the visit."
+}
+
+test "a question can't be dragged above one that its section relies on" {
+  set_time_limit(120s)
+  tab = open_with(visit)
+  drag_question(tab, "nets", "consent")
+  expect tab.has_text(css(".toast"), "“nets” relies on “consent”") and tab.value(field) == visit
+}
