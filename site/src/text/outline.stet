@@ -3,6 +3,7 @@ import ./ask_if { names_in }
 import ./draft { Draft, Refusal, refusal }
 import ./line { read_line }
 import ./questionnaire { read_questionnaire }
+import ../rules/reordering { ask_the_same_people }
 
 // A question, or a heading if `question` is none. Its id stays the same when it moves.
 pub data Item { id: Text, line: Size, name: Text, wording: Text, ask_if: Text?, question: Size? }
@@ -50,6 +51,8 @@ pub data Moved { text: Text, line: Size, report: Text }
 
 // `from` and `to` are positions in the outline of a text that's accepted.
 pub fn move(text: Str, from: Size, to: Size) -> Moved fails Refusal {
+  claim if succeeds { keeps_who_is_asked(text, result.text) }
+
   before = Draft(text)
   items = outline(before)
   order = new_order(items, from, to)
@@ -59,6 +62,21 @@ pub fn move(text: Str, from: Size, to: Size) -> Moved fails Refusal {
 
   landed = outline(after)[order.find(from) else panic("an order has every item")]
   Moved { text: rearranged, line: landed.line, report: report(before, after, landed) }
+}
+
+// An accepted text stays so, and each question is put to just those who were asked its namesake.
+spec fn keeps_who_is_asked(text: Str, moved: Str) -> Bool {
+  :accepted(before) = read_questionnaire(text) else return true
+  read_questionnaire(moved) is :accepted(after) and any origins: List<Size> {
+    are_namesakes(before.draft, after.draft, origins)
+      and ask_the_same_people(before.form.survey, after.form.survey, origins)
+  }
+}
+
+spec fn are_namesakes(before: Draft, after: Draft, origins: [Size]) -> Bool {
+  origins.size == after.entries.size and every at, origin in origins {
+    origin < before.entries.size and before.entries[origin].name == after.entries[at].name
+  }
 }
 
 // Lists the items' old positions in their new order.

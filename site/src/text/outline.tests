@@ -1,10 +1,11 @@
 import random
 import ./author { random_plan, with_end_comments }
 import ./example
-import ./fixtures { accepted }
+import ./fixtures { accepted, sheet_of }
 import ./plans { Part, Plan }
 import ../paper/interviewer { expect_interview, printed }
 import ../paper/layout { lay_out }
+import ../rules/route { follow }
 
 fn names(text: Str) -> Text { outline(Draft(text)).map(item => item.name).join(" ") }
 
@@ -140,6 +141,24 @@ test "the printed form still asks the right questions after each of many moves" 
     paper = printed(lay_out(accepted(plan.text())))
     for respondent in 0..10 {
       _ = expect_interview(paper, plan, plan.random_interview(respondent))
+    }
+  }
+}
+
+test "after any move, the skips take every respondent through the same questions as before" {
+  set_time_limit(120s)
+  seed = each(0..300)
+  plan = with_end_comments(random_plan(seed, 2 + seed % 5), seed)
+  interviews = plan.every_interview()
+  for from in 0..plan.parts.size {
+    for to in 0..plan.parts.size {
+      moved = move(plan.text(), from, to) catch _ { continue }
+      (reordered, _) = after_moving(plan, from, to) else panic("it should have been refused")
+      form = accepted(moved.text).form
+      for interview in interviews {
+        sheet = sheet_of(reordered, interview)
+        expect follow(form, sheet).sheet == sheet
+      }
     }
   }
 }
