@@ -48,6 +48,19 @@ pub fn implies(survey: Survey, known: Condition, conclusion: Condition) -> Bool 
   not can_happen(survey, both(opposite(conclusion), known))
 }
 
+// The same, for conditions that share most of their parts. A shared part needs no search, however
+// tangled it is.
+pub fn implies_each_part(survey: Survey, known: Condition, conclusion: Condition) -> Bool {
+  proved require survey.covers(known) and survey.covers(conclusion)
+  claim every sheet: List<Mark> {
+    if result and survey.is_interview(sheet) and known.holds(sheet) { conclusion.holds(sheet) }
+  }
+
+  if demands(known, true, conclusion, true) { return true }
+  :both(left, right) = conclusion else return implies(survey, known, conclusion)
+  implies_each_part(survey, known, left) and implies_each_part(survey, known, right)
+}
+
 fn search(survey: Survey, goal: Condition, take facts: Facts, edit budget: Int) -> Bool {
   proved require survey.covers(goal)
   decreases max(budget, 0)
