@@ -69,9 +69,12 @@ Page breaks were only checked by eye, in PDFs of the example and of a question w
 - A jump depends on a "much earlier" answer whenever the answer just given, with all that it implies, doesn't settle it. A check box is numbered after the question above it, as 4a.
 - A jump may also lead to a check box, or end the interview.
 - `nets != 1` means that they were asked and gave another answer. `not nets = 1` also includes those who weren't asked.
-- A section's condition applies to every question in it. So moving a question to another section can change who is asked it, and the page says so when it does.
+- A section's condition applies to every question in it.
 - There are no subsections. A line that begins with three or more # is refused.
-- A move that would put a condition before what it relies on is refused.
+- A move changes only the order, and one Undo takes back all of it.
+  - Where a question would reach more people in its new place, its old section's condition is joined to its own "ask if", and the message says so. Nothing is added otherwise, and nothing is ever taken away.
+  - It's refused if the new section would keep the question from someone who's asked it now. To do that, cut and paste the question.
+  - It's refused if it would put a condition, including the one to be kept, before what it relies on, or if the joined condition would be too long.
 - A text with any problem is refused as a whole, and can't be printed. A question that nobody could be asked only gets a warning.
 - A question takes one code, or else is written in. There's no "circle all that apply", and a condition can't compare a number that's written in.
 - A condition has at most 50 parts, and no blank line may come between it and its question. An answer or a note that comes after a blank line is part of the question above, and gets a warning.

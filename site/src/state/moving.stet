@@ -5,18 +5,25 @@ import ../paper/layout { number }
 import ../text/listing { line_at, text_through }
 import ../text/outline { Item, item_at, move, outline }
 
+// A message may quote a condition, and needs longer to read than most.
+const reading_time = 10s
+
 pub live items: List<Item> = script.accepted.map(it => outline(it.draft)) else []
 
 // Returns the line on which the item now begins, or none if the move is refused.
 pub fn move_item(from: Size, to: Size) -> Size? {
   if from == to { return none }
   moved = move(script.text, from, to) catch refused {
-    toasts.show("That can’t be moved there. {refused.message}", kind: :error)
+    toasts.show(
+      "That can’t be moved there. {refused.message}",
+      kind: :error,
+      duration: reading_time,
+    )
     return none
   }
 
   script.replace_text(moved.text)
-  toasts.show(moved.report, kind: :success)
+  toasts.show(moved.report, kind: :success, duration: reading_time)
   show_on_form(moved.line)
   moved.line
 }

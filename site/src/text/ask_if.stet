@@ -53,6 +53,21 @@ pub fn names_in(text: Str) -> List<Text> {
   names
 }
 
+// The words for a condition that needs both of these.
+pub fn joined(first: Str, second: Str) -> Text { "{bracketed(first)} and {bracketed(second)}" }
+
+// Brackets are only needed if there's an "or" outside any that it has.
+fn bracketed(text: Str) -> Text {
+  var depth = 0
+  for word in split_words(text) {
+    if word == "(" { depth += 1 }
+    if word == ")" { depth -= 1 }
+    if depth == 0 and word.equals_no_case_ascii("or") { return "({text})" }
+  }
+
+  text
+}
+
 // A word is a name, a number or one sign.
 fn split_words(text: Str) -> List<Text> {
   var spaced = ""

@@ -1,9 +1,11 @@
-// Moves a question or a section, by moving its lines in the author's text.
-import ./ask_if { names_in }
-import ./draft { Draft, Refusal, refusal }
+// Moves a question or a section, by moving its lines in the author's text. A move changes only
+// the order, and never who is asked.
+import ./ask_if { joined, names_in }
+import ./draft { Draft, Entry, Refusal, refusal }
 import ./line { read_line }
-import ./questionnaire { read_questionnaire }
-import ../rules/reordering { ask_the_same_people }
+import ./listing { listing }
+import ./questionnaire { RefusedDraft, read_questionnaire, read_survey }
+import ../rules/reordering { Reach, ask_the_same_people, compare_reach }
 
 // A question, or a heading if `question` is none. Its id stays the same when it moves.
 pub data Item { id: Text, line: Size, name: Text, wording: Text, ask_if: Text?, question: Size? }
@@ -58,10 +60,65 @@ pub fn move(text: Str, from: Size, to: Size) -> Moved fails Refusal {
   order = new_order(items, from, to)
   rearranged = rearrange(text, items, order)
   after = Draft(rearranged)
-  if read_questionnaire(rearranged) is :refused(problems) { fail explain(after, problems[0].line) }
+  reach = reach_after(text, rearranged) catch refused {
+    fail explain(after, refused.problems[0].line)
+  }
 
   landed = outline(after)[order.find(from) else panic("an order has every item")]
-  Moved { text: rearranged, line: landed.line, report: report(before, after, landed) }
+  moved = Moved { text: rearranged, line: landed.line, report: report(landed) }
+  match reach {
+    :same_people => moved
+    :more_people => keeping_old_condition(text, moved, landed.name)
+    :loses_people => fail refusal(
+      "Its new section is only asked if {section_condition(after, landed.name)}, which could keep “{landed.name}” from people who are asked it now. If that’s what you mean, cut and paste the question."
+    )
+  }
+}
+
+// Gives a question that has moved the condition of the section that it was in.
+fn keeping_old_condition(original: Str, moved: Moved, name: Str) -> Moved fails Refusal {
+  claim if succeeds { keeps_who_is_asked(original, result.text) }
+
+  kept = section_condition(Draft(original), name)
+  after = Draft(moved.text)
+  (entry, needed) = (after.entries[position_of(after, name)], latest_named(after, kept))
+  if needed.line > entry.line {
+    fail refusal(
+      "“{name}” relies on “{needed.name}” through its section, so it has to come after it."
+    )
+  }
+
+  text = with_condition(moved.text, entry, kept)
+  needs = "“{name}” would have to keep its section’s condition"
+  reach = reach_after(original, text) catch refused {
+    fail refusal("{needs}, and its own would then be too long. {refused.problems[0].message}")
+  }
+
+  if reach != :same_people { fail refusal("{needs}, which is too tangled to check.") }
+  report = "{moved.report} “{kept}” was added to its “ask if”, so the same people are asked."
+  Moved { text, line: moved.line, report }
+}
+
+fn with_condition(text: Str, entry: Entry, added: Str) -> Text {
+  var lines = text.split('\n').list().map(line => Text(line))
+  if entry.ask_if is some(own) {
+    typed = listing(lines[own.line])[0]
+    spacing = typed.rest[typed.rest.trim_end().size..]
+    lines[own.line] = "{typed.start} {joined(added, own.text)}{spacing}{typed.comment}"
+  } else {
+    lines.insert(entry.line + 1, "  ask if {added}")
+  }
+
+  lines.join("\n")
+}
+
+// Reads both texts afresh, so that no slip in moving or joining their lines can get past it.
+fn reach_after(text: Str, moved: Str) -> Reach fails RefusedDraft {
+  claim if succeeds and result == :same_people { keeps_who_is_asked(text, moved) }
+
+  (before, after) = (Draft(text), Draft(moved))
+  origins = after.entries.map(entry => position_of(before, entry.name))
+  compare_reach(read_survey(before), read_survey(after), origins)
 }
 
 // An accepted text stays so, and each question is put to just those who were asked its namesake.
@@ -135,23 +192,25 @@ fn back_over(lines: [Str], from: Size, kind: line.Line) -> Size {
 // All that a move can break is the order of a condition and a question that it names.
 fn explain(after: Draft, refused_line: Size) -> Refusal {
   owner = outline(after).last_where(item => item.line < refused_line) else panic("it has an owner")
-  named = names_in(owner.ask_if else "").filter_map(name => after.find(name))
-  needed = after.entries[named.max() else panic("a condition names a question")]
+  needed = latest_named(after, owner.ask_if else "")
   refusal("“{owner.name}” relies on “{needed.name}”, so it has to come after it.")
 }
 
-fn report(before: Draft, after: Draft, landed: Item) -> Text {
-  at = landed.question else return "“{landed.name}” has moved, with its questions."
-  done = "“{landed.name}” is now question {at + 1}."
-  inherited = section_condition(after, landed.name)
-  if inherited == section_condition(before, landed.name) { return done }
-  match inherited {
-    some(ask_if) => "{done} Its new section is only asked if {ask_if}."
-    none => "{done} Its old section’s condition no longer applies."
-  }
+fn latest_named(draft: Draft, ask_if: Str) -> Entry {
+  named = names_in(ask_if).filter_map(name => draft.find(name))
+  draft.entries[named.max() else panic("a condition names a question")]
 }
 
-fn section_condition(draft: Draft, name: Str) -> Text? {
-  entry = draft.entries[try draft.find(name)]
-  draft.sections[try entry.section].ask_if?.text
+fn report(landed: Item) -> Text {
+  at = landed.question else return "“{landed.name}” has moved, with its questions."
+  "“{landed.name}” is now question {at + 1}."
+}
+
+fn section_condition(draft: Draft, name: Str) -> Text {
+  section = draft.entries[position_of(draft, name)].section.map(at => draft.sections[at])
+  section?.ask_if?.text else panic("only a section's condition can make a move change who is asked")
+}
+
+fn position_of(draft: Draft, name: Str) -> Size {
+  draft.entries.find_where(entry => entry.name == name) else panic("a move keeps every name")
 }

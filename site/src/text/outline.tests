@@ -2,7 +2,7 @@ import random
 import ./author { random_plan, with_end_comments }
 import ./example
 import ./fixtures { accepted, sheet_of }
-import ./plans { Part, Plan }
+import ./plans { Interview, Part, Plan, Rule }
 import ../paper/interviewer { expect_interview, printed }
 import ../paper/layout { lay_out }
 import ../rules/route { follow }
@@ -39,23 +39,42 @@ test "a section moves whole, and takes in no other question" {
   expect move(sections, 1, each(0, 2)) fails Refusal { .. }
 }
 
-test "the author is told when a move changes who is asked" {
-  expect move(sections, 5, 4).report
-    == "“d” is now question 4. Its new section is only asked if a = 1."
-  expect move(sections, 3, 6).report
-    == "“c” is now question 5. Its old section’s condition no longer applies."
+test "the author is told what was added, and nothing is added where it isn't needed" {
+  text = "a: A?\n1\n2\n## S\nask if a = 1 // Why\nb: B?\nc: C?\nask if b asked\nd: D?\n## T"
+  expect move(text, 3, 5).report == "“c” is now question 4."
+  expect move("{text}\nask if a != 2", 4, 5).report == "“d” is now question 4."
+
+  moved = move(text, 4, 5)
+  expect moved.text.ends_with("## T\nd: D?\n  ask if a = 1")
+  expect moved.report
+    == "“d” is now question 4. “a = 1” was added to its “ask if”, so the same people are asked."
 }
 
-test "no move loses a line, and a question lands where it's dropped" {
+test "no move loses a line, a question lands where it's dropped, and conditions don't pile up" {
   text = example.water_and_nets
   (from, to) = (each(0..22), each(0..22))
   moved = move(text, from, to) catch _ { return }
-  expect moved.text.lines().sorted() == text.lines().sorted()
-
   item = outline(Draft(text))[from]
+  is_added_to = moved.report.contains("was added")
+  if not is_added_to { expect moved.text.lines().sorted() == text.lines().sorted() }
   if item.question is none { return }
   expect outline(Draft(moved.text))[to].id == item.id
-  expect move(moved.text, to, from).text == text
+
+  back = move(moved.text, to, from).text
+  expect back.lines().sorted() == moved.text.lines().sorted()
+  expect move(back, from, to).text == moved.text
+  if is_added_to {
+    expect without_condition(back, item.name) == without_condition(text, item.name)
+  } else {
+    expect back == text
+  }
+}
+
+fn without_condition(text: Str, name: Str) -> Text {
+  draft = Draft(text)
+  var lines = text.lines()
+  if draft.entries[position_of(draft, name)].ask_if is some(own) { _ = lines.remove(own.line) }
+  lines.join("\n")
 }
 
 // The plan that a move should give, and where the part lands. It's none if a section stays put.
@@ -80,14 +99,39 @@ fn after_moving(plan: Plan, from: Size, to: Size) -> (Plan, Size)? {
   (Plan { ..plan, parts: groups.flat_map(group => group) }, groups[..other].sum(it => it.size))
 }
 
-fn section_ask_if(plan: Plan, at: Size) -> Text? {
+// The heading above a part, if it has a rule.
+fn ruling_heading(plan: Plan, at: Size) -> Part? {
   heading = try plan.parts[..at].last_where(part => part.is_heading())
-  Text((try heading.typed.cut_text("sk if ").1).cut_text("//").0.replace("\u{a0}", "").trim())
+  if heading.rule is none or plan.parts[at].is_heading() { none } else { heading }
 }
 
+fn typed_rule(part: Part) -> Text {
+  line = (part.typed.cut_text("sk if ").1 else "").cut('\n').0
+  line.cut_text("//").0.replace("\u{a0}", "").trim()
+}
+
+// The part once it has a heading's rule too. Where brackets go is left to the test of who is asked.
+fn expect_rule_added(part: Part, heading: Part, lines: [Str]) -> Part {
+  added = heading.rule else panic("there's nothing to add")
+  expected = if part.rule is none {
+    (above, rest) = part.typed.cut_text(part.wording)
+    first_line = "{above}{part.wording}{(rest else "").cut('\n').0}"
+    "{first_line}\n  ask if {typed_rule(heading)}{part.typed[first_line.size..]}"
+  } else {
+    part.typed.replace("sk if ", "sk if {typed_rule(heading)} and ")
+  }
+
+  typed = lines[..expected.count("\n") + 1].join("\n")
+  expect typed.replace("(", "").replace(")", "") == expected.replace("(", "").replace(")", "")
+  Part { ..part, typed, rule: part.rule.map(own => Rule.all_of([added, own])) else added }
+}
+
+// Every interview that a plan allows or, where that's too many, a sample.
+type People { interviews: List<Interview>, is_sample: Bool = false }
+
 // Makes a move in both the text and the plan, and returns the plan as it then is.
-fn expect_move(plan: Plan, from: Size, to: Size) -> Plan {
-  (meant, landed) = after_moving(plan, from, to) else {
+fn expect_move(plan: Plan, from: Size, to: Size, people: People) -> Plan {
+  (reordered, landed) = after_moving(plan, from, to) else {
     expect move(plan.text(), from, to) fails Refusal {
       message: "A section moves as a whole, so take it past another heading.",
     }
@@ -95,39 +139,74 @@ fn expect_move(plan: Plan, from: Size, to: Size) -> Plan {
     return plan
   }
 
-  reasons = meant.out_of_order()
+  part = plan.parts[from]
+  (left, entered) = (ruling_heading(plan, from), ruling_heading(reordered, landed))
+  affected = people.interviews.filter(it => {
+    not part.is_heading() and it.has(part.name) != part.is_for(reordered.parts[..landed], it)
+  })
+
+  loses = affected.any(it => it.has(part.name))
+  may_differ = people.is_sample and left != entered
+  may_gain = affected.any(it => not it.has(part.name)) or may_differ
+  reasons = reordered.out_of_order()
     .map(((owner, needed)) => "“{owner}” relies on “{needed}”, so it has to come after it.")
+  obstacles = left.map(heading => obstacles_to_keeping(heading, reordered, landed)) else []
   moved = move(plan.text(), from, to) catch refused {
-    expect reasons.has(refused.message)
+    if not reasons.is_empty() {
+      expect reasons.has(refused.message)
+    } else if refused.message.contains("cut and paste") and entered is some(heading) {
+      expect (loses or may_differ) and refused.message.contains("if {typed_rule(heading)}, which")
+    } else {
+      expect may_gain and not loses and obstacles.any(it => refused.message.contains(it))
+    }
+
     return plan
   }
 
-  expect reasons == []
+  expect reasons == [] and not loses
+  var meant = copy reordered, news = ""
+  if moved.text == reordered.text() {
+    expect affected == []
+  } else {
+    heading = left else panic("there was no condition to keep")
+    expect may_gain and obstacles == []
+    start = Plan { ..meant, parts: meant.parts[..landed] }.text().size
+    meant.parts[landed] = expect_rule_added(part, heading, moved.text[start..].split('\n').list())
+    news = " “{typed_rule(heading)}” was added to its “ask if”, so the same people are asked."
+  }
+
   expect moved.text == meant.text()
 
-  part = plan.parts[from]
   above = Plan { ..meant, parts: meant.parts[..landed] }.text()
   comments = if part.typed.starts_with("//") { 1 } else { 0 }
   expect moved.line == above.bytes.count(byte => byte == '\n') + comments
   if part.is_heading() { return meant }
 
   number = meant.parts[..landed + 1].count(it => not it.is_heading())
-  warning = match section_ask_if(meant, landed) {
-    now if now == section_ask_if(plan, from) => ""
-    some(now) => " Its new section is only asked if {now}."
-    none => " Its old section’s condition no longer applies."
-  }
-
-  expect moved.report == "“{part.name}” is now question {number}.{warning}"
+  expect moved.report == "“{part.name}” is now question {number}.{news}"
   meant
 }
 
-test "a move keeps each question whole, and is refused just when it would break a condition" {
+// The reasons, in a refusal's words, that the question at `at` can't be given a heading's rule.
+fn obstacles_to_keeping(heading: Part, plan: Plan, at: Size) -> List<Text> {
+  needed = heading.rule?.relies_on() else []
+  above = Plan { ..plan, parts: plan.parts[..at] }.questions().map(it => it.name)
+  var obstacles = needed.filter(name => not above.has(name)).map(name => "relies on “{name}”")
+  if needed.size + (plan.parts[at].rule?.relies_on() else []).size > 50 {
+    obstacles.push("too long")
+  }
+
+  obstacles
+}
+
+test "a move keeps each question whole, and adds a condition or is refused just when it has to" {
+  set_time_limit(120s)
   seed = each(0..120)
   bare = random_plan(seed, 2 + seed % 7)
   plan = each(bare, with_end_comments(bare, seed))
+  everyone = People { interviews: plan.every_interview() }
   for from in 0..plan.parts.size {
-    for to in 0..plan.parts.size { _ = expect_move(plan, from, to) }
+    for to in 0..plan.parts.size { _ = expect_move(plan, from, to, everyone) }
   }
 }
 
@@ -135,9 +214,14 @@ test "the printed form still asks the right questions after each of many moves" 
   set_time_limit(120s)
   seed = each(0..20)
   var rng = random.new(-seed), plan = random_plan(seed, if seed == 0 { 120 } else { 20 })
+  sample = People {
+    interviews: List.filled_by(200, i => plan.random_interview(i)),
+    is_sample: true,
+  }
+
   for _ in 0..25 {
     from = rng.below(plan.parts.size)
-    plan = expect_move(plan, from, (from + rng.below(13) - 6).floor_mod(plan.parts.size))
+    plan = expect_move(plan, from, (from + rng.below(13) - 6).floor_mod(plan.parts.size), sample)
     paper = printed(lay_out(accepted(plan.text())))
     for respondent in 0..10 {
       _ = expect_interview(paper, plan, plan.random_interview(respondent))
@@ -161,4 +245,51 @@ test "after any move, the skips take every respondent through the same questions
       }
     }
   }
+}
+
+// Moves c out of its section, and returns its condition.
+fn moved_out(section: Str, own: Str) -> Text {
+  text = "a: A?\n1\n2\n3\nb: B?\n1\n2\n## S\nask if {section}\nc: C?\nask if {own}\n## T"
+  move(text, 3, 4).text.cut_last_text("ask if ").1 else ""
+}
+
+test "conditions are joined with brackets only where an “or” needs them" {
+  expect moved_out("a = 1 OR 2", "not b = 1") == "(a = 1 OR 2) and not b = 1"
+  expect moved_out("(a = 1) or (a = 2)", "(b = 1 or a = 3)")
+    == "((a = 1) or (a = 2)) and (b = 1 or a = 3)"
+}
+
+test "a move is refused if the joined condition would have too many parts, or be too deep" {
+  half = "b = 1{" and b = 1".repeat(24)}"
+  expect moved_out(half.replace("b", "a"), half).count("=") == 50
+  too_long = "“c” would have to keep its section’s condition, and its own would then be too long."
+  expect moved_out("a = 1 and {half}", half) fails Refusal {
+    message: "{too_long} A condition can have at most 50 parts.",
+  }
+
+  expect moved_out("a = 1", "b = 1 or {"not ".repeat(29)}a = 2") fails Refusal {
+    message: "{too_long} This condition is nested too deeply.",
+  }
+}
+
+test "a question with a tangled condition can go to and fro, and gets its section's just once" {
+  set_time_limit(120s)
+  var rng = random.new(each(0..10))
+  questions = List.filled_by(24, at => "q{at}: Well?\n1\n2\n3\n").join("")
+  tangles = List.filled_by(2, _ => {
+    groups = List.filled_by(8, _ => List.filled_by(3, _ => "q{rng.below(24)} = {1 + rng.below(3)}"))
+    groups.map(group => group.join(" and ")).join(" or ")
+  })
+
+  out = move("{questions}## S\nask if {tangles[0]}\nc: C?\nask if {tangles[1]}\n## T", 25, 26).text
+  expect out.ends_with("## T\nc: C?\nask if ({tangles[0]}) and ({tangles[1]})")
+  expect move(move(out, 26, 25).text, 25, 26).text == out
+}
+
+test "where it's too tangled to tell that two sections ask the same people, a move is refused" {
+  questions = List.filled_by(48, at => "q{at}: Well?\n1\n2\n").join("")
+  first = List.filled_by(24, at => "q{at} = 1 and q{at + 24} = 1").join(" or ")
+  text = "{questions}## S\nask if {first}\nc: C?\n## T\nask if "
+  expect move("{text}{first}", 49, 50).report == "“c” is now question 49."
+  expect move("{text}{first.replace("= 1", "!= 2")}", 49, 50) fails Refusal { .. }
 }

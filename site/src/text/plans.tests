@@ -99,7 +99,7 @@ pub fn Plan.random_interview(self, seed: Int) -> Interview {
   so_far
 }
 
-fn Rule.relies_on(self) -> List<Text> {
+pub fn Rule.relies_on(self) -> List<Text> {
   match self {
     :one_of(name, _) | :other_than(name, _) | :asked(name) | :skipped(name) => [name]
     :negation(rule) => rule.relies_on()

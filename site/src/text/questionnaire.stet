@@ -23,12 +23,21 @@ pub fn read_questionnaire(text: Str) -> Reading {
   claim never panics except ["deep recursion"]
 
   draft = Draft(text)
+  survey = read_survey(draft) catch refused { return :refused(refused.problems) }
+  :accepted(Questionnaire { draft, form: Form(survey) })
+}
+
+pub data RefusedDraft { problems: List<Problem> }
+
+// Stops short of working out the skips, which is the slow part.
+pub fn read_survey(draft: Draft) -> Survey fails RefusedDraft {
   var problems = copy draft.problems
   questions = read_questions(draft, edit problems)
-  if not problems.is_empty() { return :refused(problems.sorted_by(problem => problem.line)) }
+  if not problems.is_empty() {
+    fail RefusedDraft { problems: problems.sorted_by(problem => problem.line) }
+  }
 
-  survey = Survey.from(questions) else panic("each test was checked as it was read")
-  :accepted(Questionnaire { draft, form: Form(survey) })
+  Survey.from(questions) else panic("each test was checked as it was read")
 }
 
 // A question is asked if both its section's condition and its own hold.

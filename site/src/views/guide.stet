@@ -50,8 +50,11 @@ pub view Guide() {
       <KeyCaps keys="alt+up"/>
       " or "
       <KeyCaps keys="alt+down"/>
-      ". Your text is kept in this browser, and is never sent anywhere."
+      ". A move never changes who is asked. "
+      "A question that leaves a section takes that section’s condition with it, if it needs to. "
+      "To put it in a section that’s for fewer people, cut and paste it."
     </p>
+    <p>"Your text is kept in this browser, and is never sent anywhere."</p>
   </div>
 }
 
