@@ -5,7 +5,7 @@ import ../paper/layout { number }
 import ../text/listing { line_at, text_through }
 import ../text/outline { Item, item_at, move, outline }
 
-// A message may quote a condition, and needs longer to read than most.
+// A refusal may quote a condition and give advice, so it takes longer to read than most toasts.
 const reading_time = 10s
 
 pub live items: List<Item> = script.accepted.map(it => outline(it.draft)) else []
@@ -23,7 +23,7 @@ pub fn move_item(from: Size, to: Size) -> Size? {
   }
 
   script.replace_text(moved.text)
-  toasts.show(moved.report, kind: :success, duration: reading_time)
+  toasts.show(moved.report, kind: :success)
   show_on_form(moved.line)
   moved.line
 }
