@@ -12,7 +12,7 @@ Type a survey's questions, their coded answers and who should be asked each one.
 
 - **Write** on the left, and the form follows on the right. **Guide** lists all that you can type.
 - **Click any answer** on the form to trace an interview through both the form and the text. If the route doesn't reach that answer, earlier ones are chosen so that it does.
-- **Reorder** questions or whole sections by dragging, or press Alt+↑ or Alt+↓ in a question's text. Drag `animals` to just below `source`, and check box 4a turns into a plain skip.
+- **Reorder** questions or whole sections by dragging, or press Alt+↑ or Alt+↓ in a question's text. That never changes who is asked. Drag `animals` to just below `source`, and check box 4a turns into a plain skip.
 - **Print** gives the blank form alone. The text is kept in your browser, and can be downloaded and opened as a .txt file.
 
 It's written in Stet, whose pages are experimental, and has only been tried in Chromium. It has no server.
@@ -20,20 +20,6 @@ It's written in Stet, whose pages are experimental, and has only been tried in C
     stet run --watch    # serves it locally, with Node 22.15 or later
     stet prove --thorough && stet test --thorough --scripts    # needs Chromium and Python 3.10
     stet release        # writes the site to site/dist
-
-## Questions for the owner
-
-The first three can change who is asked a question, so they should be settled before a release.
-
-1. **Should a moved question keep its old section's condition?** It takes the new section's, and only a passing message says so. A question that's dragged out from under `ask if consent = 1` can be asked of people who refused. The page could copy the condition onto it, or ask first.
-2. **Should there be subsections?** Any heading ends the section above it, and its condition. So `### Nets` begins a section for everyone, titled "# Nets". It could keep the outer condition, or be refused.
-3. **May "ask if" come after a question's answers?** It may, and belongs to that question. In a text with no blank lines, its author might have meant it for the next one. It could be refused there.
-4. **Does the page have to open from a file, or offline?** It runs no code on a server, but has to be loaded from a web host.
-5. **Should a comment work at the end of a line, and `[__]` in a question's wording?** Both are printed as they're typed.
-6. **Will any form be as extreme as these?**
-   - The margin stops widening at eight arrows side by side. Thirty are hard to follow, and sixty merge into a band. The "Go to" words are still right, and the arrows could be left out.
-   - A question that's taller than a page (about 40 codes) starts a new one, which can leave the last nearly empty, and runs on with no "continued". Its codes could go in columns.
-   - A chain of questions that each hang on the last takes 0.3 s a keystroke at 100 questions, 1.5 s at 200 and 10 s at 400. Ten tangled conditions of 48 parts take 2 s. The form could wait for a pause in the typing.
 
 ## The rules, and what's proved
 
@@ -45,17 +31,19 @@ These are proved for every survey, of any size. They begin with its conditions o
 4. **The form has each question and check box once, in order,** beginning with question 1. Each code, and each check box's Yes and No, has a line with just the skip that was worked out for it (`lay_out`, `starts_at_the_top` and `carries_on` in paper/layout.stet).
 5. **Each "Go to" has an arrow that runs unbroken to the question or check box that it names.** No other arrow shares its lane on the way, and each arrow starts at a "Go to" (paper/finger.stet, and `arrows` in paper/arrows.stet).
 6. **Any text is either refused or made into a form.** Reading it, working out its skips, looking for warnings, and laying out its lines and arrows all finish without a panic.
+7. **A move never changes who is asked any question,** whatever the answers are. This is checked on every move, by reading the new text and comparing it with the old. What's proved is that no move is returned without passing that check, and that after one which passes, the text is accepted and each of its questions is put to just those who were asked it before (`move` in text/outline.stet, and rules/reordering.stet).
 
-Rule 6 doesn't say how long that takes, or that the browser has enough stack and memory for it. The proofs take `Condition.holds` as what a condition means, and `stet prove` notes that it assumes that the code in two of `Form`'s claims returns.
+Rule 6 doesn't say how long that takes, or that the browser has enough memory for it, or enough stack for its recursive functions. The proofs take `Condition.holds` as what a condition means, and `stet prove` notes that it assumes that the code in two of `Form`'s claims returns.
 
 ## What's only tested
 
 Most of these tests use generated surveys that are typed as a person would (text/author.tests). They have sections, ranges, "skipped", written-in answers, labels, codes such as 0, 01 and 96 in any order, and few brackets. Who should be asked comes from a model that shares no code with the page (text/plans.tests).
 
-- **Reading the text:** that names, codes, ranges and sections mean what their author meant, that a good text is accepted, and that a refused condition stops the form and points at the right line.
+- **Reading the text:** that names, codes, ranges and sections mean what their author meant, that a good text is accepted, and that a refused condition, subsection or digit box stops the form and points at the right line.
 - **The printed numbers, and the words of the questions and check boxes.** A test follows nothing but those, through every possible interview of 800 small surveys, and through 100 interviews each of a dozen that have 100 to 300 questions. It also tries very deep and very tangled conditions, and two forms that it reads back from the page itself.
 - **That an answer only leads to a check box when it leaves the question in doubt,** on small surveys, and where several questions share a long condition. The search behind this gives up on very tangled conditions. That can add a needless box (about 11 in 2,000 generated forms of 300 questions), or wrongly say that a clicked answer can't be reached. The rules above still hold.
-- **Moving.** A move rearranges the text, and the form is made afresh from that, so the rules above cover its skips. Every possible move in 120 small surveys is tested, and runs of moves in longer ones. Each question has to keep its own answers and condition, and a move has to be refused exactly when it would put a condition before what it relies on, or leave a section where it is.
+- **That nothing in a comment reaches the paper or changes a skip.** Surveys with comments on most of their lines have to be read just as they are without them.
+- **The rest of moving:** that no question or line is lost, that a condition is added or a move refused just when it has to be, and that a refused move leaves the text as it was. Every possible move in 120 small surveys is compared with the model, over all of their interviews. Runs of moves in longer ones use a sample of interviews, which can't show that an addition or a refusal was needed. The form is made afresh after a move, so the rules above cover its skips.
 - **The arrows as they're drawn.** A test follows each line that Chromium lays out for printing, from its "Go to" to the number, on five forms of up to 120 questions.
 - **The trace:** that it marks just what an interviewer would, in the form and the text.
 - **That the trace stays off the paper.** test/printing.py prints the example to PDF, blank and then traced by pointer, by keyboard and at random, and the files have to be the same.
@@ -83,13 +71,20 @@ Page breaks were only checked by eye, in PDFs of the example and of a question w
 - Digit boxes, such as `[__]`, are refused in a question's wording. `___` there is printed as it's typed.
 - The browser keeps one questionnaire at a time.
 
-The form is worked out at each keystroke. That took about 25 ms for the example's 19 questions, 75 ms for 95 and 170 ms for 304, and longer where conditions were nested dozens deep.
+## Limits
+
+- **Conditions can be too tangled to compare.** The search gives up after supposing 1,000 answers. A move then adds a condition that may not be needed, or is refused though it might be safe. That can happen between two sections whose 48-part conditions mean the same but are written differently.
+- **Under a question with no answer lines, an "ask if" belongs to that question,** even if it was meant for the one below. With no blank line above it, the two can't be told apart.
+- **The page needs a web host.** It runs no code on a server, but won't open from a file.
+- **Dozens of arrows merge.** The margin stops widening at eight side by side. Thirty are hard to follow, and sixty merge into a band. The "Go to" words are still right.
+- **A question can be taller than a page,** at about 40 codes. It starts a new one, which can leave the last nearly empty, and runs on with no "continued".
+- **Long chains are slow,** since the form is worked out at each keystroke. That took about 25 ms for the example's 19 questions, 75 ms for 95 and 170 ms for 304. But a chain of questions that each hang on the last takes 0.3 s at 100 questions, 1.5 s at 200 and 10 s at 400. Ten tangled conditions of 48 parts take 2 s.
 
 ## The code
 
 | In site/src | |
 |-|-|
-| rules/ | Conditions, the reasoning about them, and the form's routing, with their proofs |
+| rules/ | Conditions, the reasoning about them, the form's routing and the check on a move, with their proofs |
 | text/ | Reading the author's text, and moving its questions |
 | paper/ | The form's lines, words and arrows, with their proofs |
 | trace/ | Finding a sample interview, and marking its route |
