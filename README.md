@@ -31,7 +31,7 @@ These are proved for every survey, of any size. They begin with its conditions o
 4. **The form has each question and check box once, in order,** beginning with question 1. Each code, and each check box's Yes and No, has a line with just the skip that was worked out for it (`lay_out`, `starts_at_the_top` and `carries_on` in paper/layout.stet).
 5. **Each "Go to" has an arrow that runs unbroken to the question or check box that it names.** No other arrow shares its lane on the way, and each arrow starts at a "Go to" (paper/finger.stet, and `arrows` in paper/arrows.stet).
 6. **Any text is either refused or made into a form.** Reading it, working out its skips, looking for warnings, and laying out its lines and arrows all finish without a panic.
-7. **A move never changes who is asked any question,** whatever the answers are. This is checked on every move, by reading the new text and comparing it with the old. What's proved is that no move is returned without passing that check, and that after one which passes, the text is accepted and each of its questions is put to just those who were asked it before (`move` in text/outline.stet, and rules/reordering.stet).
+7. **A move never changes who is asked any question,** whatever the answers are. This is checked on every move, by reading the new text and comparing it with the old. What's proved is that after any move that's made, the text is accepted and each of its questions is put to just those who were asked it before (`move` in text/outline.stet, and rules/reordering.stet).
 
 Rule 6 doesn't say how long that takes, or that the browser has enough memory for it, or enough stack for its recursive functions. The proofs take `Condition.holds` as what a condition means, and `stet prove` notes that it assumes that the code in two of `Form`'s claims returns.
 
