@@ -21,6 +21,28 @@ It's written in Stet, whose pages are experimental, and has only been tried in C
     stet prove --thorough && stet test --thorough --scripts    # needs Chromium and Python 3.10
     stet release        # writes the site to site/dist
 
+## Numbers
+
+    age: How old are you?
+      [__] years
+      allow 12-95
+      98 Don't know
+
+    married: Are you married?
+      ask if age >= 18
+
+An uncoded answer with one group of up to nine digit boxes, and no other blank, is a whole number, from 0 to the most that fits.
+
+- **`allow 12-95`** narrows that range, and is printed beside the boxes as "12 to 95". It's refused if it runs backwards, doesn't fit the boxes, or isn't just under them. Only a comment may come between.
+- **Codes may follow,** and have to be above the whole range. The interviewer writes a number or circles one code, and a code never counts as a number.
+- **`=` and `!=`** take numbers, ranges and codes, as in `age = 15-49, 98`. `!=` means asked, with any other answer, a code included.
+- **`<`, `<=`, `>` and `>=`** take one number. They're false if the question was skipped or a code was circled.
+- **A condition is refused** for a value that's neither in the range nor a code, a comparison with a code, or a range from a number to a code. On a number question, so is a comma with no space after it, so that `5,000` is never read as 5 or 0.
+- **On paper,** where all numbers lead to one place, any skip stands beside the boxes. Otherwise each run of numbers that lead to one place has a line, such as "If 15 to 49", lowest first and as long as it can be. With no `allow` line, a last run of several numbers reads "If 5001 or more". The codes follow.
+- **A check box** has a statement for each run that it looks for, such as "The number written at question 2 is 15 to 49." The opposite is "No number from 15 to 49 is written at question 2.", which is plainly true if that question was skipped or has a code circled.
+- **To trace a number,** click the boxes or a run, which takes its lowest, and type another if you like. One outside the range isn't taken: the answer from before you typed stays, and the page says what's allowed. Enter goes on to the next question. Clicking a later answer keeps your number if it can lead there, even if an earlier code has to change, and otherwise takes the lowest that does. Where one of two numbers has to change, the earlier is kept.
+- **Moves and the "Nobody will be asked" warning** go by what the numbers mean, so `age > 17` is the same as `age >= 18`.
+
 ## The rules, and what's proved
 
 These are proved for every survey, of any size. They begin with its conditions once they've been read, and end with the form's lines and the pieces of its arrows, before those are put into words or drawn.
@@ -63,8 +85,9 @@ Page breaks were only checked by eye, in PDFs of the example and of a question w
   - Where a question would reach more people in its new place, its old section's condition is joined to its own "ask if", and the message says so. Nothing is added otherwise, and nothing is ever taken away.
   - It's refused if the new section would keep the question from someone who's asked it now. To do that, cut and paste the question.
   - It's refused if it would put a condition, including the one to be kept, before what it relies on, or if the joined condition would be too long.
+  - After Alt+↑ or Alt+↓, just the latest message shows, under the text, and the question is kept in sight.
 - A text with any problem is refused as a whole, and can't be printed. A question that nobody could be asked only gets a warning.
-- A question takes one code, or else is written in. There's no "circle all that apply", and a condition can't compare a number that's written in.
+- A question takes one code, or else is written in. There's no "circle all that apply".
 - A condition has at most 50 parts, and no blank line may come between it and its question. An answer or a note that comes after a blank line is part of the question above, and gets a warning.
 - An "ask if" that comes after one of its question's answers, coded or written in, is refused. It may follow a note.
 - On any line, `//` after a space or a tab begins a comment, which moves with its line and is never printed. A space that doesn't break counts too. With no space before it, as in a web address, it's ordinary text.
@@ -73,6 +96,7 @@ Page breaks were only checked by eye, in PDFs of the example and of a question w
 
 ## Limits
 
+- **Only a whole number can be compared, and only with a number that's typed in the condition.** Dates, decimals, sums and comparing two answers are left out. Of any other answer that's written in, a condition can only say "asked" or "skipped".
 - **Conditions can be too tangled to compare.** The search gives up after supposing 1,000 answers. A move then adds a condition that may not be needed, or is refused though it might be safe. That can happen between two sections whose 48-part conditions mean the same but are written differently.
 - **Under a question with no answer lines, an "ask if" belongs to that question,** even if it was meant for the one below. With no blank line above it, the two can't be told apart.
 - **The page needs a web host.** It runs no code on a server, but won't open from a file.
