@@ -114,7 +114,7 @@ Page breaks were only checked by eye, in PDFs of the example and of a question w
 | trace/ | Finding a sample interview, and marking its route |
 | state/, views/ | The page |
 
-The page uses Stet's look, panes, sortable, undo, uploads, icons, tabs, menus, dialog, toasts, tooltips and shortcuts. It leaves out two parts that might have fitted:
+The page uses Stet's look, panes, sortable, undo, uploads, icons, tabs, menus, dialog, toasts, tooltips and shortcuts. Toasts aren't used for Alt+↑ and Alt+↓, since one can't take another's place, and they covered the text. It leaves out two parts that might have fitted:
 
 - **extra/code_view's `CodeField`** doesn't wrap lines, colors only the languages that it knows, and has one kind of mark. Questions are prose, and the trace has to show lines as asked, skipped, current or chosen.
 - **filters** has no way to write a range of codes or "skipped", and its `!=` would count someone who was never asked.

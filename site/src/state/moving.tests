@@ -1,5 +1,5 @@
 import random
-import test_tabs { BrowserTab, css, open_tab }
+import test_tabs { BrowserTab, css, open_tab, wait }
 import ../views/fixtures { open_with }
 
 with test_tabs
@@ -138,7 +138,7 @@ test "a question that's moved out of its section keeps the condition, once, and 
     + "## Close\n\nfever: Any fever?\n  ask if children = 1\n  1 Yes\n  2 No\n\n"
     + "result: Result of the visit."
   expect tab.value(field) == moved
-  expect tab.has_text(css(".toast"), "“children = 1” was added to its “ask if”")
+  expect tab.has_text(css(".notice"), "“children = 1” was added to its “ask if”")
   expect tab.texts(css("#stop-1 .answer, #stop-4 .answer"))
     == ["1 Yes", "2 No Go to 6", "1 Yes", "2 No Go to 6"]
 
@@ -190,4 +190,50 @@ test "a question can't be dragged above one that its section relies on" {
   tab = open_with(visit)
   drag_question(tab, "nets", "consent")
   expect tab.has_text(css(".toast"), "“nets” relies on “consent”") and tab.value(field) == visit
+}
+
+// Whether all of a question's lines are in the part of the text that shows, above any message.
+fn is_in_sight(tab: BrowserTab, name: Str, lines: Size) -> Bool {
+  first = tab.value(field).cut_text("{name}:").0.count("\n")
+  [top, bottom, window, message] = [
+    "#line-{first}",
+    "#line-{first + lines - 1}",
+    ".scroller",
+    ".notice",
+  ].map(it => tab.bounding_box(css(it))) else panic("there are four")
+
+  tab.count(css(".toast")) == 0 and window.y <= top.y and bottom.y + bottom.height <= message.y
+}
+
+test "a question stays in sight as it's nudged down, and so does the refusal that stops it" {
+  set_time_limit(120s)
+  tab = open_tab("/")
+  tab.resize(1366, 800)
+  tab.press_in(field, "ctrl+home")
+  for _ in 0..tab.value(field).cut_text("jerrycans:").0.count("\n") { tab.press("down") }
+  for _ in 0..16 {
+    tab.press("alt+down")
+    wait(333ms)
+    expect is_in_sight(tab, "jerrycans", 2)
+  }
+
+  expect tab.has_text(css(".notice"), "That can’t be moved there. Its new section is only asked")
+  refusal = tab.bounding_box(css(".notice"))
+  expect refusal.y + refusal.height <= 800.0
+  wait(9s)
+  expect tab.count(css(".notice")) == 1
+  wait(1s)
+  expect tab.count(css(".notice")) == 0
+}
+
+test "all of a long question is brought into sight" {
+  set_time_limit(120s)
+  codes = List.filled_by(15, code => "\n{code}").join("")
+  tab = open_with("long: Which?{codes}\nb: B?{codes}\nc: C?{codes}")
+  tab.resize(each(1366, 390), 800)
+  tab.press_in(field, "ctrl+home")
+  for key in ["alt+down", "alt+down", "alt+up", "alt+up"] {
+    tab.press(key)
+    expect is_in_sight(tab, "long", 16)
+  }
 }

@@ -1,4 +1,4 @@
-.editor { display: grid; grid-template: minmax(0, 1fr) auto / minmax(0, 1fr); height: 100%; }
+.editor { display: grid; grid-template: minmax(0, 1fr) auto auto / minmax(0, 1fr); height: 100%; }
 .scroller { overflow-y: auto; }
 .layers { position: relative; min-height: 100%; --gutter: 3.1rem; }
 
@@ -66,8 +66,9 @@ textarea::selection { color: transparent; background: #3b82f640; }
 .doubtful { --flag: #c98a04; }
 .refused, .doubtful { background: color-mix(in srgb, var(--flag) 12%, transparent); box-shadow: inset 4px 0 var(--flag); }
 
+.notice { max-height: 11rem; margin: 0; padding: 0.6rem 1rem; overflow-y: auto; border-top: 1px solid var(--border); background: var(--muted); }
 .problems { max-height: 11rem; overflow-y: auto; background: light-dark(#fdf4d8, #3a3012); color: var(--foreground); }
-.problems.danger { background: light-dark(#fde9e6, #42201d); }
+.problems.danger, .notice.refusal { background: light-dark(#fde9e6, #42201d); }
 .problem { display: flex; gap: 0.6rem; align-items: start; justify-content: start; width: 100%; padding: 0.6rem 1rem; border-top: 1px solid var(--border); border-radius: 0; text-align: start; }
 .problem :global(svg) { flex: none; margin-top: 0.15rem; }
 

@@ -39,6 +39,11 @@ pub view Editor() {
         ></textarea>
       </div>
     </div>
+    <div role="status">
+      if moving.notice is some(notice) {
+        <p class="notice" class.refusal={notice.is_refusal}>{notice.text}</p>
+      }
+    </div>
     <Problems/>
   </div>
 }

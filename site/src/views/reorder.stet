@@ -17,7 +17,7 @@ pub view Reorder() {
         id={item => item.id}
         name={item => item.name}
         label="Order of the questions"
-        on.move={_ = moving.move_item(value.from.index, value.to.index)}
+        on.move={moving.drop_item(value.from.index, value.to.index)}
       >
         view row(item) { <ItemRow item={item}/> }
       </Sortable>
