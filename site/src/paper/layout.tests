@@ -14,9 +14,9 @@ import ../text/plans { Plan, Rule }
 fn typed_condition(ask_if: Condition) -> Text {
   match ask_if {
     :settled(_) => panic("a settled condition isn't typed")
-    :answer(test) if test.codes.is_empty() => "q{test.question} asked"
+    :answer(test) if test.values.is_empty() => "q{test.question} asked"
     :answer(test) => {
-      codes = test.codes.map(code => "{code}").join(",")
+      codes = test.values.map(code => "{code.low}").join(",")
       "q{test.question} {if test.is_excluding { "!=" } else { "=" }} {codes}"
     }
     :opposite(inner) => "not {typed_condition(inner)}"

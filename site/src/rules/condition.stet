@@ -1,22 +1,35 @@
 // Who should be asked a question, as a condition on what has been recorded so far.
+import ./span { Span, is_among, single }
 
 // The number that an interviewer circles.
 pub type Code = Int
 
+// A code that's circled, or a number that's written. A question's codes are above all its numbers.
+pub type Value = Int
+
 // What's recorded for one question. It's none if the question wasn't asked. A *sheet* is a list of
 // these, with one for each question in order.
-pub type Mark = Code?
+pub type Mark = Value?
 
 pub fn mark_at(sheet: [Mark], question: Size) -> Mark {
   if question < sheet.size { sheet[question] } else { none }
 }
 
-// Says that a question was answered with one of the codes or, if `is_excluding`, with any other.
+// Says that a question was answered with one of the values or, if `is_excluding`, with any other.
 // A question that wasn't asked passes no test.
-pub data Test { question: Size, codes: List<Code>, is_excluding: Bool = false }
+pub data Test { question: Size, values: List<Span>, is_excluding: Bool = false }
 
 pub fn Test.passes(self, mark: Mark) -> Bool {
-  mark is some(code) and @codes.has(code) != @is_excluding
+  mark is some(value) and is_among(value, @values) != @is_excluding
+}
+
+// The values for which a test has this outcome.
+pub fn Test.sift(self, values: [Span], passes: Bool) -> List<Span> {
+  claim every value: Value {
+    is_among(value, result) == (is_among(value, values) and @passes(value) == passes)
+  }
+
+  values.flat_map(span => span.cut_by(@values)).filter(piece => @passes(piece.low) == passes)
 }
 
 pub type Condition =
@@ -65,12 +78,27 @@ pub fn Condition.is_same_as(self, other: Condition) -> Bool {
   }
 }
 
-pub fn answered(question: Size, take codes: List<Code>) -> Condition {
-  :answer(Test { question, codes })
+// The values of one question that a condition singles out.
+pub fn Condition.values_tested(self, question: Size) -> List<Span> {
+  match self {
+    :answer(test) if test.question == question => test.values
+    :settled(_) | :answer(_) => []
+    :opposite(inner) => inner.values_tested(question)
+    :both(left, right) | :either(left, right) =>
+      left.values_tested(question) + right.values_tested(question)
+  }
+}
+
+pub fn answered(question: Size, values: [Value]) -> Condition {
+  answered_within(question, values.map(single))
+}
+
+pub fn answered_within(question: Size, take values: List<Span>) -> Condition {
+  :answer(Test { question, values })
 }
 
 pub fn asked(question: Size) -> Condition {
-  :answer(Test { question, codes: [], is_excluding: true })
+  :answer(Test { question, values: [], is_excluding: true })
 }
 
 // The next three build a condition, and leave out any part of it that's settled.

@@ -1,5 +1,5 @@
 test "a question that wasn't asked has neither that answer nor another" {
-  other_than_one: Condition = :answer(Test { question: 0, codes: [1], is_excluding: true })
+  other_than_one: Condition = :answer(Test { question: 0, values: [single(1)], is_excluding: true })
   expect other_than_one.holds([2]) and not other_than_one.holds([1])
   expect not other_than_one.holds([none])
   expect not answered(0, [1]).holds([none])

@@ -1,6 +1,7 @@
 // The skips and check boxes that stand for a survey's conditions on paper.
-import ./condition { Code, Condition, Mark, answered, both, either, nobody, opposite }
+import ./condition { Condition, Mark, Value, answered_within, both, either, nobody, opposite }
 import ./reasoning { implies, shortened }
+import ./span { Span }
 import ./survey { Survey }
 
 part routing
@@ -8,7 +9,8 @@ part routing
 // A place to which an interviewer can be sent. `:check(at)` is printed just above `:question(at)`.
 pub type Stop = question(Size) | check(Size) | end
 
-pub data Exit { code: Code, to: Stop }
+// Where a code leads, or a span of numbers.
+pub data Exit { values: Span, to: Stop }
 
 // A box in which the interviewer looks back at earlier answers. They go on to its question if
 // `looks_for` holds. `reached_by` isn't printed, and describes the interviews that get this far.
@@ -68,11 +70,11 @@ pub fn Form.printed_below(self, at: Size) -> Stop {
 }
 
 // The go-to instruction beside an answer. There's none if the interviewer just carries on.
-pub fn Form.printed_skip(self, at: Size, code: Code) -> Stop? {
+pub fn Form.printed_skip(self, at: Size, value: Value) -> Stop? {
   require at < @rows.size
   claim if result is some(to) { @rows[at].leads_to(to) }
 
-  exit = try @rows[at].exits.first_where(exit => exit.code == code)
+  exit = try @rows[at].exits.first_where(exit => exit.values.has(value))
   if exit.to == @printed_below(at) { none } else { exit.to }
 }
 
@@ -116,12 +118,16 @@ pub spec fn Row.is_before(self, end: Size) -> Bool {
 pub spec fn are_exits_right(survey: Survey, at: Size, exits: [Exit]) -> Bool {
   require at < survey.questions.size
 
-  codes = survey.questions[at].codes
-  exits.size == codes.size and every i, exit in exits {
-    exit.code == codes[i] and is_ahead(survey, at, exit.to) and every sheet: List<Mark> {
-      if survey.is_interview(sheet) and sheet[at] == exit.code { is_right_jump(sheet, at, exit.to) }
+  (every value: Value {
+    survey.questions[at].offers(value) == any exit in exits { exit.values.has(value) }
+  })
+    and every exit in exits {
+      is_ahead(survey, at, exit.to) and every sheet: List<Mark> {
+        if survey.is_interview(sheet) and sheet[at] is some(value) and exit.values.has(value) {
+          is_right_jump(sheet, at, exit.to)
+        }
+      }
     }
-  }
 }
 
 pub spec fn is_check_right(survey: Survey, at: Size, check: Check) -> Bool {
@@ -170,7 +176,7 @@ pub spec fn receives(row: Row, at: Size, earlier: Row, earlier_at: Size) -> Bool
 
 pub spec fn Row.sends(self, at: Size, sheet: [Mark], stop: Stop) -> Bool {
   (any exit in @exits {
-    exit.to == stop and condition.mark_at(sheet, at) == exit.code
+    exit.to == stop and condition.mark_at(sheet, at) is some(value) and exit.values.has(value)
   })
     or (@check is some(check)
       and check.otherwise == stop

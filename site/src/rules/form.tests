@@ -1,4 +1,4 @@
-import ./condition { everyone }
+import ./condition { answered, everyone }
 import ./samples { all_interviews, random_survey, yes_or_no }
 
 fn Form.stops_after(self, at: Size) -> List<Stop> { @rows[at].exits.map(exit => exit.to) }
@@ -27,13 +27,15 @@ test "an answer that settles the matter goes round the check box, which doesn't 
 }
 
 test "an answer only leads to a check box if it leaves that question in doubt" {
-  form = Form(random_survey(each(0..300)))
+  form = Form(random_survey(each(0..300), has_numbers: each(false, true)))
   interviews = all_interviews(form.survey)
   for from, row in form.rows {
     for exit in row.exits {
       :check(at) = exit.to else continue
-      arriving = interviews.filter(sheet => sheet[from] == exit.code)
-      expect 0 < arriving.count(sheet => sheet[at] is none) < arriving.size
+      for value in exit.values.low..=exit.values.high {
+        arriving = interviews.filter(sheet => sheet[from] == value)
+        expect 0 < arriving.count(sheet => sheet[at] is none) < arriving.size
+      }
     }
   }
 }

@@ -2,9 +2,8 @@
 // settles. Someone who was asked how old their net is, for example, must have said they have one.
 //
 // It supposes one test at a time to be true and then false, and looks for a contradiction.
-import ./condition {
-  Code, Condition, Mark, Test, both, either, everyone, mark_at, nobody, opposite,
-}
+import ./condition { Condition, Mark, Test, both, either, everyone, mark_at, nobody, opposite }
+import ./span { Span, is_among, single }
 import ./survey { Survey }
 
 // The search can take exponential time, so it gives up after this many suppositions. That can cost
@@ -12,7 +11,22 @@ import ./survey { Survey }
 const max_suppositions = 1000
 
 // The marks that are still possible for each question about which something has been supposed.
-type Facts = Map<Size, List<Mark>>
+type Facts = Map<Size, Marks>
+
+type Marks { may_be_blank: Bool, values: List<Span> }
+
+spec fn Marks.has(self, mark: Mark) -> Bool {
+  if mark is some(value) { is_among(value, @values) } else { @may_be_blank }
+}
+
+// Whether a test has this outcome for any of the marks.
+fn Marks.can_give(self, test: Test, passes: Bool) -> Bool {
+  claim every mark: Mark {
+    if @has(mark) and test.passes(mark) == passes { result }
+  }
+
+  (@may_be_blank and not passes) or not test.sift(@values, passes).is_empty()
+}
 
 spec fn agrees(facts: Facts, sheet: [Mark]) -> Bool {
   every question, marks in facts { marks.has(mark_at(sheet, question)) }
@@ -34,7 +48,11 @@ pub fn can_happen_after(survey: Survey, start: [Mark], goal: Condition) -> Bool 
   proved require survey.covers(goal)
 
   var facts = Facts(), budget = max_suppositions
-  for at, mark in start { facts[at] = [mark] }
+  for at, mark in start {
+    values: List<Span> = if mark is some(value) { [single(value)] } else { [] }
+    facts[at] = Marks { may_be_blank: mark is none, values }
+  }
+
   search(survey, goal, facts, edit budget)
 }
 
@@ -179,8 +197,8 @@ fn still_open(goal: Condition, facts: Facts) -> Condition {
     :settled(_) => goal
     :answer(test) => {
       marks = facts.get(test.question) else return goal
-      if marks.all(mark => test.passes(mark)) { return :settled(true) }
-      if marks.any(mark => test.passes(mark)) { goal } else { :settled(false) }
+      if not marks.can_give(test, false) { return :settled(true) }
+      if marks.can_give(test, true) { goal } else { :settled(false) }
     }
     :opposite(inner) => opposite(still_open(inner, facts))
     :both(left, right) => both(still_open(left, facts), still_open(right, facts))
@@ -203,22 +221,18 @@ fn suppose(survey: Survey, edit facts: Facts, test: Test, passes: Bool) -> Condi
 
   question = survey.questions[test.question]
   proof survey.looks_back(test.question)
-  before = facts.get(test.question) else all_marks(question.codes)
-  was_in_doubt = before.has(none)
-  after = before.filter(mark => test.passes(mark) == passes)
-  facts[test.question] = after
+  before = facts.get(test.question) else Marks { may_be_blank: true, values: question.values([]) }
+  was_in_doubt = before.may_be_blank
+  may_be_blank = was_in_doubt and not passes
+  values = test.sift(before.values, passes)
+  is_blank = values.is_empty()
+  facts[test.question] = Marks { may_be_blank, values }
 
-  if after.is_empty() { return nobody }
-  if after.all(mark => mark is none) { return opposite(question.ask_if) }
-  if was_in_doubt and not after.has(none) { question.ask_if } else { everyone }
-}
+  if is_blank {
+    return if may_be_blank { opposite(question.ask_if) } else { nobody }
+  }
 
-fn all_marks(codes: [Code]) -> List<Mark> {
-  claim result.has(none) and every code in codes { result.has(some(code)) }
-
-  var marks: List<Mark> = [none]
-  for code in codes { marks.push(code) }
-  marks
+  if was_in_doubt and not may_be_blank { question.ask_if } else { everyone }
 }
 
 // Shortens a condition for an interviewer who only reads it when `known` holds.

@@ -25,7 +25,7 @@ test "a search that gives up says that the goal can happen" {
 
 test "a goal can happen exactly when some interview meets it" {
   seed = each(0..500)
-  survey = random_survey(seed)
+  survey = random_survey(seed, has_numbers: each(false, true))
   var rng = random.new(-seed)
   goal = random_condition(edit rng, survey.questions, 3)
   expect can_happen(survey, goal) == all_interviews(survey).any(sheet => goal.holds(sheet))

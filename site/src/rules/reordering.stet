@@ -76,6 +76,6 @@ spec fn are_of_one_person(
   origins: [Size],
 ) -> Bool {
   before.is_interview(first) and after.is_interview(second) and every at, origin in origins {
-    if mark_at(second, at) is some(code) and mark_at(first, origin) is some(other) { code == other }
+    if mark_at(second, at) is some(one) and mark_at(first, origin) is some(other) { one == other }
   }
 }

@@ -1,7 +1,7 @@
 // Follows a form as an interviewer would, who sees its skips and check boxes but no conditions.
-import ./condition { Code, Condition, Mark, mark_at }
+import ./condition { Condition, Mark, Value, mark_at }
 import ./form { Form, Stop, is_blank_between }
-import ./survey { Survey }
+import ./survey { Question, Survey }
 
 part proofs/route
 
@@ -60,9 +60,9 @@ pub fn follow(form: Form, replies: [Mark]) -> Route {
         stop = if check.looks_for.holds(sheet) { :question(at) } else { check.otherwise }
       }
       :question(at) => {
-        code = usable_reply(form.survey, replies, at) else break
-        sheet.push(code)
-        stop = form.printed_skip(at, code) else form.printed_below(at)
+        value = usable_reply(form.survey, replies, at) else break
+        sheet.push(value)
+        stop = form.printed_skip(at, value) else form.printed_below(at)
       }
     }
   }
@@ -80,9 +80,9 @@ pub fn follow(form: Form, replies: [Mark]) -> Route {
   Route { stops, sheet }
 }
 
-pub fn usable_reply(survey: Survey, replies: [Mark], at: Size) -> Code? {
+pub fn usable_reply(survey: Survey, replies: [Mark], at: Size) -> Value? {
   require at < survey.questions.size
 
-  code = try mark_at(replies, at)
-  if survey.questions[at].codes.has(code) { code } else { none }
+  value = try mark_at(replies, at)
+  if survey.questions[at].offers(value) { value } else { none }
 }

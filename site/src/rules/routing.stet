@@ -18,10 +18,8 @@ fn plan_exits(survey: Survey, at: Size) -> List<Exit> {
   require at < survey.questions.size
   claim are_exits_right(survey, at, result)
 
-  survey.questions[at].codes.map(code => Exit {
-    code,
-    to: next_stop(survey, at, answered(at, [code])),
-  })
+  survey.cases(at)
+    .map(values => Exit { values, to: next_stop(survey, at, answered_within(at, [values])) })
 }
 
 fn plan_check(survey: Survey, at: Size, take reached_by: Condition) -> Check {
@@ -133,8 +131,8 @@ fn Row.departures(self, at: Size, stop: Stop) -> Condition {
     if @sends(at, sheet, stop) { result.holds(sheet) }
   }
 
-  codes = @exits.filter(exit => exit.to == stop).map(exit => exit.code)
-  by_answer = if codes.is_empty() { nobody } else { answered(at, codes) }
+  values = @exits.filter(exit => exit.to == stop).map(exit => exit.values)
+  by_answer = if values.is_empty() { nobody } else { answered_within(at, values) }
   if @check is some(check) and check.otherwise == stop {
     return either(by_answer, both(opposite(check.looks_for), check.reached_by))
   }

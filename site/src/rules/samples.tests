@@ -1,9 +1,10 @@
 // Generated surveys, and a slow, plain account of their interviews to compare the rules with.
 import random
 import ./condition { Condition, Mark, Test, everyone }
+import ./span { Span, single }
 import ./survey { Question, Survey }
 
-pub fn random_survey(seed: Int) -> Survey {
+pub fn random_survey(seed: Int, has_numbers: Bool = false) -> Survey {
   var rng = random.new(seed)
   var questions = List<Question>()
 
@@ -14,6 +15,14 @@ pub fn random_survey(seed: Int) -> Survey {
       everyone
     } else {
       random_condition(edit rng, questions, 2)
+    }
+
+    if has_numbers and rng.below(3) == 0 {
+      low = rng.below(2)
+      range = Span { low, high: low + 1 + rng.below(4) }
+      codes = List.filled_by(rng.below(3), i => range.high + 1 + 2 * i)
+      questions.push(Question { codes, range, ask_if })
+      continue
     }
 
     questions.push(Question {
@@ -32,13 +41,26 @@ pub fn random_condition(edit rng: random.Rng, earlier: [Question], depth: Int) -
     offered = earlier[question].codes
     is_excluding = rng.below(3) == 0
     count = min([if is_excluding { 0 } else { 2 }, 1, 1, 1][rng.below(4)], offered.size)
-    return :answer(Test { question, codes: rng.sample(offered, count), is_excluding })
+    var values = rng.sample(offered, count).map(single)
+    if earlier[question].range is some(range) {
+      for _ in 0..rng.below(3) {
+        low = range.low + rng.below(range.high - range.low + 1)
+        values.push(Span { low, high: low + rng.below(range.high - low + 1) })
+      }
+    }
+
+    return :answer(Test { question, values, is_excluding })
   }
 
   first = random_condition(edit rng, earlier, depth - 1)
   if kind == 0 { return :opposite(first) }
   second = random_condition(edit rng, earlier, depth - 1)
   if kind == 1 { :both(first, second) } else { :either(first, second) }
+}
+
+pub fn each_value(question: Question) -> List<Int> {
+  range = question.range else return question.codes
+  List.filled_by(range.high - range.low + 1, i => range.low + i) + question.codes
 }
 
 // Lists every interview that could take place, by reading each condition in turn.
@@ -48,7 +70,7 @@ pub fn all_interviews(survey: Survey) -> List<List<Mark>> {
     var longer = List<List<Mark>>()
     for sheet in sheets {
       if question.ask_if.holds(sheet) {
-        for code in question.codes { longer.push(sheet + [some(code)]) }
+        for value in each_value(question) { longer.push(sheet + [some(value)]) }
       } else {
         longer.push(sheet + [none])
       }

@@ -1,15 +1,41 @@
 // The logic of a questionnaire without its words, and the conditions that are refused.
-import ./condition { Code, Condition, Mark, Test, everyone, mark_at }
+import ./condition { Code, Condition, Mark, Test, Value, everyone, mark_at }
+import ./span { Span, is_among, single }
 
-pub data Question { codes: List<Code>, ask_if: Condition = everyone } where codes.size > 0
+// `range` has the numbers that may be written, if it's a number question.
+pub data Question { codes: List<Code>, range: Span? = none, ask_if: Condition = everyone }
+  where are_distinct_answers(codes, range)
+
+// There's some answer to give, and no code could be taken for a number.
+pub fn are_distinct_answers(codes: [Code], range: Span?) -> Bool {
+  numbers = range else return codes.size > 0
+  codes.all(code => code > numbers.high)
+}
+
+pub fn Question.has_number(self, value: Value) -> Bool {
+  @range is some(range) and range.has(value)
+}
+
+pub fn Question.offers(self, value: Value) -> Bool { @has_number(value) or @codes.has(value) }
+
+// All that a question offers, numbers first, with its range cut at the ends of the other spans.
+pub fn Question.values(self, others: [Span]) -> List<Span> {
+  claim every value: Value { is_among(value, result) == @offers(value) }
+
+  codes = @codes.map(single)
+  if @range is some(range) { range.cut_by(others) + codes } else { codes }
+}
 
 // Why a test is refused.
-pub type Flaw = not_earlier | not_offered(Code)
+pub type Flaw = not_earlier | not_offered(Value) | runs_into_code(Code)
 
-// Whether the question at `at` may rely on this test.
+// Whether the question at `at` may rely on this test. Each span is one code, or else all numbers.
 pub spec fn is_allowed(test: Test, questions: [Question], at: Size) -> Bool {
-  test.question < min(at, questions.size)
-    and every code in test.codes { questions[test.question].codes.has(code) }
+  test.question < min(at, questions.size) and every span in test.values {
+    question = questions[test.question]
+    (span.low == span.high and question.codes.has(span.low))
+      or (question.has_number(span.low) and question.has_number(span.high))
+  }
 }
 
 pub spec fn are_all_allowed(condition: Condition, questions: [Question], at: Size) -> Bool {
@@ -26,8 +52,16 @@ pub fn find_flaw(test: Test, questions: [Question], at: Size) -> Flaw? {
   claim (result is none) == is_allowed(test, questions, at)
 
   if test.question >= min(at, questions.size) { return :not_earlier }
-  offered = questions[test.question].codes
-  :not_offered(try test.codes.first_where(code => not offered.has(code)))
+  question = questions[test.question]
+  for span in test.values {
+    if not question.offers(span.low) { return :not_offered(span.low) }
+    if not question.offers(span.high) { return :not_offered(span.high) }
+    if span.low < span.high and not question.has_number(span.high) {
+      return :runs_into_code(span.high)
+    }
+  }
+
+  none
 }
 
 fn is_flawless(condition: Condition, questions: [Question], at: Size) -> Bool {
@@ -42,7 +76,7 @@ fn is_flawless(condition: Condition, questions: [Question], at: Size) -> Bool {
   }
 }
 
-// No condition relies on a later question, on its own, or on a code that isn't offered.
+// No condition relies on a later question, on its own, or on a value that isn't offered.
 pub type Survey { pub readonly questions: List<Question> }
   claim every at, question in @questions { are_all_allowed(question.ask_if, @questions, at) }
   // An interviewer starts at the top, so nothing can skip the first question.
@@ -69,12 +103,22 @@ pub fn Survey.from(questions: [Question]) -> Survey? {
   Survey { questions }
 }
 
+// A question's values, in spans within which no condition tells one from another.
+pub fn Survey.cases(self, at: Size) -> List<Span> {
+  require at < @questions.size
+  claim every value: Value { is_among(value, result) == @questions[at].offers(value) }
+
+  question = @questions[at]
+  if question.range is none { return question.values([]) }
+  question.values(@questions[at..].flat_map(later => later.ask_if.values_tested(at)))
+}
+
 // Whether a sheet records a whole interview as the author meant it: each question whose condition
-// holds has one of its codes, and the others are blank.
+// holds has one of its codes or numbers, and the others are blank.
 pub spec fn Survey.is_interview(self, sheet: [Mark]) -> Bool {
   sheet.size == @questions.size and every at, question in @questions {
     match sheet[at] {
-      some(code) => question.ask_if.holds(sheet) and question.codes.has(code)
+      some(value) => question.ask_if.holds(sheet) and question.offers(value)
       none => not question.ask_if.holds(sheet)
     }
   }
@@ -102,7 +146,10 @@ pub proof fn stays_allowed(
   later: Size,
 ) {
   require at <= later and others.size == questions.size
-  require every i, question in questions { others[i].codes == question.codes }
+  require every i, question in questions {
+    others[i].codes == question.codes and others[i].range == question.range
+  }
+
   claim if are_all_allowed(condition, questions, at) { are_all_allowed(condition, others, later) }
 }
 

@@ -45,7 +45,8 @@ pub fn choose_at_random() {
   for at, entry in questionnaire.draft.entries {
     // Half of all interviews would otherwise be refused at the door, which shows very little.
     exits = questionnaire.form.rows[at].exits
-    weighted = exits.flat_map(exit => List.filled(if exit.to is :end { 1 } else { 8 }, exit.code))
+    weighted =
+      exits.flat_map(exit => List.filled(if exit.to is :end { 1 } else { 8 }, exit.values.low))
     @answers[entry.name] = weighted[Random.below(weighted.size)]
   }
 }

@@ -2,6 +2,7 @@
 import ./draft { Draft, Entry, Refusal, refusal }
 import ./line { is_name_letter }
 import ../rules/condition { Code, Condition, Test }
+import ../rules/span { single }
 import ../rules/survey { Question, are_all_allowed, find_flaw }
 
 // No interviewer could work through more, and the limit keeps the reasoning about it shallow.
@@ -124,14 +125,14 @@ fn Reader.comparison(edit self) -> Condition {
 
   @tests += 1
   question = @question_name()
-  any_answer = @allowed(Test { question, codes: [], is_excluding: true })
+  any_answer = @allowed(Test { question, values: [], is_excluding: true })
   if @accept("asked") { return any_answer }
   if @accept("skipped") { return :opposite(any_answer) }
 
   is_excluding = @accept("≠")
   if not is_excluding and not @accept("=") { fail @expected("=, !=, “asked” or “skipped”") }
-  codes = @codes(question)
-  @allowed(Test { question, codes, is_excluding })
+  values = @codes(question).map(single)
+  @allowed(Test { question, values, is_excluding })
 }
 
 fn Reader.question_name(edit self) -> Size {
@@ -182,7 +183,7 @@ fn Reader.allowed(self, take test: Test) -> Condition {
     some(:not_earlier) => fail refusal(
       "“{entry.name}” is question {test.question + 1}, which hasn’t been answered yet. A condition can only rely on an earlier question."
     )
-    some(:not_offered(code)) =>
+    some(:not_offered(code) | :runs_into_code(code)) =>
       fail refusal("“{entry.name}” doesn’t offer the code {code}. {describe_codes(entry)}")
   }
 }

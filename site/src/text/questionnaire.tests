@@ -5,6 +5,7 @@ import ./plans { Plan }
 import ../paper/blanks { pieces }
 import ../rules/condition { Test, answered }
 import ../rules/samples { all_interviews }
+import ../rules/span { single }
 
 // The condition is on c, the third of four questions.
 fn text_with(ask_if: Str) -> Text {
@@ -22,7 +23,8 @@ fn refusal_of(ask_if: Str) -> Text {
 
 test "codes can be listed, given as a range or ruled out" {
   expect meaning_of(each("a = 1, 2, 5", "A=1-5", "a == 1 or 02 OR 5")) == answered(0, [1, 2, 5])
-  expect meaning_of("a != 9") == :answer(Test { question: 0, codes: [9], is_excluding: true })
+  expect meaning_of("a != 9")
+    == :answer(Test { question: 0, values: [single(9)], is_excluding: true })
   expect meaning_of("b skipped") == :opposite(asked(1))
 }
 

@@ -2,11 +2,11 @@
 // one that the conditions would give.
 part of route
 
-// The interview that the author intends. It takes a question's first code where there's no reply.
+// The interview that the author intends. It takes a question's first value where there's no reply.
 fn interview_for(survey: Survey, replies: [Mark]) -> List<Mark> {
   claim survey.is_interview(result)
   claim every at, mark in result {
-    if mark is not none and usable_reply(survey, replies, at) is some(code) { mark == code }
+    if mark is not none and usable_reply(survey, replies, at) is some(value) { mark == value }
   }
 
   var sheet = List<Mark>()
@@ -17,11 +17,12 @@ fn interview_for(survey: Survey, replies: [Mark]) -> List<Mark> {
     }
 
     invariant every i, mark in sheet {
-      mark is none or mark == (usable_reply(survey, replies, i) else survey.questions[i].codes[0])
+      mark is none
+        or mark == (usable_reply(survey, replies, i) else first_value(survey.questions[i]))
     }
 
-    code = usable_reply(survey, replies, at) else question.codes[0]
-    sheet.push(if question.ask_if.holds(sheet) { code } else { none })
+    value = usable_reply(survey, replies, at) else first_value(question)
+    sheet.push(if question.ask_if.holds(sheet) { value } else { none })
   }
 
   prove every at, question in survey.questions {
@@ -32,6 +33,12 @@ fn interview_for(survey: Survey, replies: [Mark]) -> List<Mark> {
   }
 
   sheet
+}
+
+fn first_value(question: Question) -> Value {
+  claim question.offers(result)
+
+  question.range?.low else question.codes[0]
 }
 
 // An interviewer who has dealt with `done` questions has been sent to a stop that's right for them.
