@@ -33,6 +33,12 @@ fn blank_at(bytes: [u8], at: Size) -> (Piece, Size)? {
   if end - at >= 3 { (:line, end) } else { none }
 }
 
+// How many boxes a text has, if they're in one group and it has no other blank.
+pub fn lone_boxes(text: Str) -> Size? {
+  [:boxes(count)] = pieces(text).filter(piece => piece is not :words(_)) else return none
+  count
+}
+
 pub fn has_boxes(text: Str) -> Bool {
   for at, byte in text.bytes {
     if byte == '[' and blank_at(text, at) is some((:boxes(_), _)) { return true }

@@ -22,6 +22,7 @@ pub fn printed(blocks: [Block]) -> List<Printed> {
       if strip.content is :question(wording) { item.wording = wording }
       if strip.content is :clause(clause) { item.clauses.push(clause) }
       choice = match strip.content {
+        :boxes(_, boxes, _) => Choice { digits: "", words: without_blanks(boxes.label) }
         :answer(_, answer) => Choice { digits: answer.digits, words: without_blanks(answer.label) }
         :outcome(_, is_yes) => Choice { digits: "", words: if is_yes { "Yes" } else { "No" } }
         else => continue
@@ -53,7 +54,8 @@ pub fn expect_interview(paper: [Printed], plan: Plan, meant: Interview) -> Marks
       Choice { digits: "", words: if is_ticked(item.clauses, paper, marks) { "Yes" } else { "No" } }
     }
 
-    option = item.options.first_where(it => it.choice == reply) else panic("it isn't offered")
+    option = item.options.first_where(it => it.choice == Choice { ..reply, number: none })
+      else panic("it isn't offered")
     marks[item.number] = option
     looking_for = option.instruction
   }

@@ -1,13 +1,17 @@
 // Lays a questionnaire out as the numbered lines of a paper form.
-import ./wording { Clause, clauses }
+import ./wording { Clause, clauses, numbers_in_words }
 import ../rules/form { Check, Form, Stop }
-import ../text/draft { Answer }
+import ../rules/span { Span }
+import ../rules/survey { Question }
+import ../text/draft { Answer, Boxes }
 import ../text/questionnaire { Questionnaire }
 
 pub type Content =
   | heading(Text)
   | question(Text)
   | note(Text)
+  | boxes(at: Size, boxes: Boxes, has_runs: Bool)
+  | run(at: Size, numbers: Span, text: Text)
   | answer(at: Size, answer: Answer)
   | check
   | clause(Clause)
@@ -19,6 +23,16 @@ pub data Strip { content: Content, skip: Stop? = none }
 
 // Whether this is the line that has a question's or a check box's number.
 pub fn Strip.is_numbered(self) -> Bool { @content is :question(_) | :check }
+
+// Whether this line is the one that says where to go after a code or a number.
+pub spec fn Strip.is_way_on_from(self, value: Int) -> Bool {
+  match @content {
+    :answer(_, answer) => answer.code == value
+    :boxes(_, boxes, has_runs) => not has_runs and boxes.range.has(value)
+    :run(_, numbers, _) => numbers.has(value)
+    else => false
+  }
+}
 
 // The lines of a question or a check box, with any heading above it. They're kept on one page.
 pub data Block { stop: Stop, strips: List<Strip> }
@@ -88,12 +102,27 @@ fn question_block(questionnaire: Questionnaire, at: Size) -> Block {
   entry = questionnaire.draft.entries[at]
   var strips: List<Strip> = [Strip { content: :question(entry.wording) }]
   for note in entry.notes { strips.push(Strip { content: :note(note) }) }
+  if entry.boxes is some(boxes) { strips.append(number_strips(questionnaire.form, at, boxes)) }
   for answer in entry.answers {
     skip = questionnaire.form.printed_skip(at, answer.code)
     strips.push(Strip { content: :answer(at, answer), skip })
   }
 
   Block { stop: :question(at), strips }
+}
+
+fn number_strips(form: Form, at: Size, boxes: Boxes) -> List<Strip> {
+  require at < form.rows.size
+
+  runs = form.runs(at, boxes.range)
+  if runs.size == 1 {
+    return [Strip { content: :boxes(at, boxes, false), skip: form.printed_skip(at, runs[0].low) }]
+  }
+
+  [Strip { content: :boxes(at, boxes, true) }] + runs.map(run => Strip {
+    content: :run(at, run, "If {numbers_in_words(boxes, run)}"),
+    skip: form.printed_skip(at, run.low),
+  })
 }
 
 fn check_block(questionnaire: Questionnaire, at: Size, check: Check) -> Block {
@@ -171,9 +200,7 @@ pub spec fn is_faithful(form: Form, block: Block) -> Bool {
   (block.stop is :end or any strip in block.strips { strip.is_numbered() })
     and (every strip in block.strips { has_right_skip(form, block.stop, strip) })
     and match block.stop {
-      :question(at) => at < form.rows.size and every code in form.survey.questions[at].codes {
-        any strip in block.strips { strip.content is :answer(_, answer) and answer.code == code }
-      }
+      :question(at) => at < form.rows.size and has_ways_on(form.survey.questions[at], block.strips)
       :check(at) => every is_yes: Bool {
         any strip in block.strips { strip.content == :outcome(at, is_yes) }
       }
@@ -181,11 +208,27 @@ pub spec fn is_faithful(form: Form, block: Block) -> Bool {
     }
 }
 
+// Each code and each allowed number has exactly one way on, and nothing else has any. A code's is a
+// line to circle, and a number's never is.
+pub spec fn has_ways_on(question: Question, strips: [Strip]) -> Bool {
+  every value: Int {
+    (question.offers(value) == any strip in strips { strip.is_way_on_from(value) })
+      and every j, strip in strips {
+        if strip.is_way_on_from(value) {
+          (strip.content is :answer(_, _)) == question.codes.has(value)
+            and every i in 0..j { not strips[i].is_way_on_from(value) }
+        }
+      }
+  }
+}
+
 pub spec fn has_right_skip(form: Form, stop: Stop, strip: Strip) -> Bool {
   match strip.content {
-    :answer(at, answer) => stop == :question(at)
+    :answer(at, _) | :boxes(at, _, false) | :run(at, _, _) => stop == :question(at)
       and at < form.rows.size
-      and strip.skip == form.printed_skip(at, answer.code)
+      and every value: Int {
+        if strip.is_way_on_from(value) { strip.skip == form.printed_skip(at, value) }
+      }
     :outcome(at, false) =>
       stop == :check(at) and at < form.rows.size and strip.skip == form.rows[at].check?.otherwise
     else => strip.skip is none

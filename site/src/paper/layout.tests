@@ -174,7 +174,11 @@ test "each heading, question, note and answer is printed once, in the order type
     if not part.is_heading() { count += 1 }
     meant.push(if part.is_heading() { part.wording } else { "{count}. {part.wording}" })
     if part.typed.contains("> Probe") { meant.push("Probe about {part.name}.") }
-    for choice in part.choices { meant.push("{choice.digits} {choice.words}") }
+
+    // All of a question's numbers share its boxes.
+    var answers = part.choices.map(choice => "{choice.digits} {choice.words}")
+    answers.dedup()
+    meant.append(answers)
   }
 
   var lines = List<Text>()
@@ -183,6 +187,7 @@ test "each heading, question, note and answer is printed once, in the order type
       match strip.content {
         :heading(text) | :note(text) => lines.push(text)
         :question(wording) => lines.push("{number(block.stop)}. {wording}")
+        :boxes(_, boxes, _) => lines.push(" {without_blanks(boxes.label)}")
         :answer(_, answer) => lines.push("{answer.digits} {without_blanks(answer.label)}")
         else => {}
       }

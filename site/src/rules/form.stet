@@ -1,7 +1,7 @@
 // The skips and check boxes that stand for a survey's conditions on paper.
 import ./condition { Condition, Mark, Value, answered_within, both, either, nobody, opposite }
 import ./reasoning { implies, shortened }
-import ./span { Span }
+import ./span { Span, joined_by }
 import ./survey { Survey }
 
 part routing
@@ -76,6 +76,22 @@ pub fn Form.printed_skip(self, at: Size, value: Value) -> Stop? {
 
   exit = try @rows[at].exits.first_where(exit => exit.values.has(value))
   if exit.to == @printed_below(at) { none } else { exit.to }
+}
+
+// Divides a question's range into the longest runs of numbers that lead to one place.
+pub fn Form.runs(self, at: Size, range: Span) -> List<Span> {
+  require at < @rows.size
+  claim range.is_tiled_by(result)
+  claim every run in result {
+    every value in run.low..=run.high { @printed_skip(at, value) == @printed_skip(at, run.low) }
+  }
+
+  claim every i in 1..result.size {
+    @printed_skip(at, result[i - 1].low) != @printed_skip(at, result[i].low)
+  }
+
+  pieces = range.cut_by(@rows[at].exits.map(exit => exit.values))
+  joined_by(pieces, value => @printed_skip(at, value))
 }
 
 // Every jump goes forward, to a question or a check box that's on the form, or else to its end.

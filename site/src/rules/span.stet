@@ -32,6 +32,20 @@ pub fn Span.cut_by(self, others: [Span]) -> List<Span> {
   }
 }
 
+// Joins each piece of a span to the one before it, if their lowest numbers have the same outcome.
+pub fn joined_by<T: Equal>(pieces: [Span], outcome: fn(Int) -> T) -> List<Span> {
+  var runs = List<Span>()
+  for piece in pieces {
+    if edit runs.last() is some(run) and outcome(run.low) == outcome(piece.low) {
+      run.high = piece.high
+    } else {
+      runs.push(piece)
+    }
+  }
+
+  runs
+}
+
 // Whether a span is partly inside another, and partly outside.
 pub spec fn Span.straddles(self, other: Span) -> Bool {
   @low < other.low <= @high or @low <= other.high < @high

@@ -1,8 +1,8 @@
-// Reads the words after "ask if", such as `nets = 1 and (source != 1, 3-5 or treat skipped)`.
+// Reads the words after "ask if", such as `nets = 1 and (source != 1, 3-5 or age > 17)`.
 import ./draft { Draft, Entry, Refusal, refusal }
 import ./line { is_name_letter }
-import ../rules/condition { Code, Condition, Test }
-import ../rules/span { single }
+import ../rules/condition { Condition, Test, Value }
+import ../rules/span { Span, single }
 import ../rules/survey { Question, are_all_allowed, find_flaw }
 
 // No interviewer could work through more, and the limit keeps the reasoning about it shallow.
@@ -48,7 +48,9 @@ pub fn names_in(text: Str) -> List<Text> {
   words = split_words(text)
   var names = List<Text>()
   for at in 1..words.size {
-    if words[at].lower_ascii() is "=" | "≠" | "asked" | "skipped" { names.push(words[at - 1]) }
+    if words[at].lower_ascii() is "=" | "≠" | "<" | "≤" | ">" | "≥" | "asked" | "skipped" {
+      names.push(words[at - 1])
+    }
   }
 
   names
@@ -69,14 +71,29 @@ fn bracketed(text: Str) -> Text {
   text
 }
 
-// A word is a name, a number or one sign.
+// A word is a name, a number or one sign. A comma keeps a space after it, to tell 5, 0 from 5,000.
 fn split_words(text: Str) -> List<Text> {
-  var spaced = ""
-  for letter in text.replace("!=", "≠").replace("<>", "≠").replace("==", "=").chars {
-    spaced.add(if is_name_letter(letter) { "{letter}" } else { " {letter} " })
+  signed = text
+    .replace("!=", "≠")
+    .replace("<>", "≠")
+    .replace("==", "=")
+    .replace("<=", "≤")
+    .replace(">=", "≥")
+  var words = List<Text>()
+  for at, part in signed.split(',').list() {
+    if at > 0 {
+      words.push(if part.bytes.first()?.is_space() == true { ", " } else { "," })
+    }
+
+    var spaced = ""
+    for letter in part.chars {
+      spaced.add(if is_name_letter(letter) { "{letter}" } else { " {letter} " })
+    }
+
+    for word in spaced.words() { words.push(word) }
   }
 
-  spaced.words().list().map(word => Text(word))
+  words
 }
 
 fn Reader.any_of(edit self) -> Condition {
@@ -128,10 +145,18 @@ fn Reader.comparison(edit self) -> Condition {
   any_answer = @allowed(Test { question, values: [], is_excluding: true })
   if @accept("asked") { return any_answer }
   if @accept("skipped") { return :opposite(any_answer) }
+  if @peek() is "<" | "≤" | ">" | "≥" {
+    values = @compared_numbers(question)
+    return @allowed(Test { question, values })
+  }
 
   is_excluding = @accept("≠")
-  if not is_excluding and not @accept("=") { fail @expected("=, !=, “asked” or “skipped”") }
-  values = @codes(question).map(single)
+  if not is_excluding and not @accept("=") {
+    signs = if @is_number(question) { "=, !=, <, <=, >, >=" } else { "=, !=" }
+    fail @expected("{signs}, “asked” or “skipped”")
+  }
+
+  values = @listed_values(question)
   @allowed(Test { question, values, is_excluding })
 }
 
@@ -142,38 +167,90 @@ fn Reader.question_name(edit self) -> Size {
   @draft.find(name) else fail refusal("No question is named “{name}”.")
 }
 
-// Reads a list such as "1, 3-5 or 9". A range has its two ends, and whatever is offered between
-// them.
-fn Reader.codes(edit self, question: Size) -> List<Code> {
+// Reads a sign and a number, such as "< 18", and returns the numbers that it's true of.
+fn Reader.compared_numbers(edit self, question: Size) -> List<Span> {
+  require question < @questions.size and @next < @words.size
+  claim @follows(old self)
+
+  (entry, sign) = (@draft.entries[question], Text(@peek()))
+  range = @questions[question].range else fail refusal(
+    "“{entry.name}” can’t be compared, since it isn’t a number in one group of up to nine boxes."
+  )
+
+  @next += 1
+  limit = @value(question)
+  if @questions[question].codes.has(limit) {
+    fail not_a_number(entry, limit, "be used in a comparison")
+  }
+
+  if not range.has(limit) { fail not_offered(entry, limit) }
+  if @peek() is ", " | "-" | "–" {
+    fail refusal("Compare with one number. A list needs = or !=.")
+  }
+
+  (low, high) = match sign {
+    "<" => (range.low, limit - 1)
+    "≤" => (range.low, limit)
+    ">" => (limit + 1, range.high)
+    else => (limit, range.high)
+  }
+
+  if low <= high { [Span { low, high }] } else { [] }
+}
+
+// Reads a list such as "1, 3-5 or 9".
+fn Reader.listed_values(edit self, question: Size) -> List<Span> {
   require question < @questions.size
   claim @follows(old self)
 
-  var codes = List<Code>()
+  var values = List<Span>()
   loop {
     decreases @words.size - @next
 
-    first = @code()
-    codes.push(first)
+    first = @value(question)
     if @accept("-") or @accept("–") {
-      last = @code()
-      if last <= first {
-        fail refusal("Write a range with its lower code first, as in 1-3.")
-      }
-
-      codes.extend(@questions[question].codes.filter(code => first < code < last))
-      codes.push(last)
+      last = @value(question)
+      values.append(values_between(@questions[question], first, last))
+    } else {
+      values.push(single(first))
     }
 
-    has_more = @accept(",") or (@peek(ahead: 1).to_int() is not none and @accept("or"))
-    if not has_more { return codes }
+    has_more =
+      @accept(", ") or @accept(",") or (@peek(ahead: 1).to_int() is not none and @accept("or"))
+    if not has_more { return values }
   }
 }
 
-fn Reader.code(edit self) -> Code {
-  code = @peek().to_int() else fail @expected("an answer’s code")
-  @next += 1
-  code
+// A range of codes has its two ends, and whatever is offered between them.
+fn values_between(question: Question, first: Value, last: Value) -> List<Span> {
+  is_of_numbers = question.has_number(first)
+  if last <= first {
+    kind = if is_of_numbers { "number" } else { "code" }
+    fail refusal("Write a range with its lower {kind} first, as in 1-3.")
+  }
+
+  if is_of_numbers { return [Span { low: first, high: last }] }
+  ([first] + question.codes.filter(code => first < code < last) + [last]).map(single)
 }
+
+fn Reader.value(edit self, question: Size) -> Value {
+  require question < @questions.size
+
+  is_number = @is_number(question)
+  value =
+    @peek().to_int() else fail @expected(if is_number { "a number" } else { "an answer’s code" })
+  @next += 1
+  if is_number and @peek() == "." { fail refusal("A condition can only use whole numbers.") }
+  if is_number and @peek() == "," {
+    fail refusal(
+      "Write a number with no commas, as in 5000. In a list, put a space after each comma."
+    )
+  }
+
+  value
+}
+
+fn Reader.is_number(self, question: Size) -> Bool { @questions[question].range is not none }
 
 // The survey's own rule decides whether a test is refused. This only puts its reason into words.
 fn Reader.allowed(self, take test: Test) -> Condition {
@@ -183,14 +260,26 @@ fn Reader.allowed(self, take test: Test) -> Condition {
     some(:not_earlier) => fail refusal(
       "“{entry.name}” is question {test.question + 1}, which hasn’t been answered yet. A condition can only rely on an earlier question."
     )
-    some(:not_offered(code) | :runs_into_code(code)) =>
-      fail refusal("“{entry.name}” doesn’t offer the code {code}. {describe_codes(entry)}")
+    some(:not_offered(value)) => fail not_offered(entry, value)
+    some(:runs_into_code(code)) => fail not_a_number(entry, code, "end a range of numbers")
   }
 }
 
-fn describe_codes(entry: Entry) -> Text {
+fn not_offered(entry: Entry, value: Value) -> Refusal {
+  lack = if entry.boxes is none { "doesn’t offer the code" } else { "can’t be" }
+  refusal("“{entry.name}” {lack} {value}. {describe_values(entry)}")
+}
+
+fn not_a_number(entry: Entry, code: Value, use: Str) -> Refusal {
+  refusal("{code} is a code of “{entry.name}”, so it can’t {use}. {describe_values(entry)}")
+}
+
+fn describe_values(entry: Entry) -> Text {
   if entry.is_written_in() { return "Its answer is written in, so it has no codes." }
-  "It offers {entry.answers.map(answer => answer.digits).join(", ")}."
+  codes = entry.answers.map(answer => answer.digits).join(", ")
+  boxes = entry.boxes else return "It offers {codes}."
+  numbers = "It takes a number from {boxes.range.low} to {boxes.range.high}"
+  if codes.is_empty() { "{numbers}." } else { "{numbers}, or a code: {codes}." }
 }
 
 // Returns an empty word past the end.
@@ -209,5 +298,5 @@ fn Reader.expected(self, wanted: Str) -> Refusal {
     return refusal("This condition isn’t finished. Next comes {wanted}.")
   }
 
-  refusal("In place of “{@peek()}”, this needs {wanted}.")
+  refusal("In place of “{@peek().trim()}”, this needs {wanted}.")
 }

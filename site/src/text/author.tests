@@ -21,7 +21,7 @@ const labels: List<(Text, Text)> = [
   ("Well (open), 1", "Well (open), 1"), ("Other: ___", "Other:"), ("[__] days ago", "days ago"),
 ]
 
-const write_ins: List<(Text, Text)> = [("", ""), ("[___] litres", "litres"), ("Who: ___", "Who:")]
+const write_ins: List<(Text, Text)> = [("", ""), ("[_] litres", "litres"), ("Who: ___", "Who:")]
 
 pub fn random_plan(seed: Int, questions: Size) -> Plan {
   var rng = random.new(seed), parts = List<Part>(), earlier = List<Part>()
@@ -120,7 +120,11 @@ fn random_question(edit rng: Rng, name: Str, earlier: [Part]) -> Part {
   if choices.is_empty() {
     (blank, words) = pick(edit rng, write_ins)
     if blank != "" { lines.push("  {blank}") }
-    choices.push(Choice { digits: "", words })
+    choices = if blank.has('[') {
+      List.filled_by(10, number => Choice { digits: "", words, number })
+    } else {
+      [Choice { digits: "", words }]
+    }
   }
 
   rule = sometimes_a_rule(edit rng, earlier)
@@ -159,7 +163,7 @@ fn random_rule(edit rng: Rng, earlier: [Part], depth: Int) -> Rule {
     return if rng.below(3) == 0 { :skipped(question.name) } else { :asked(question.name) }
   }
 
-  spans = random_spans(edit rng, question.choices.map(choice => choice.code()))
+  spans = random_spans(edit rng, question.choices.filter_map(choice => choice.value()))
   if rng.below(5) < 2 { :other_than(question.name, spans) } else { :one_of(question.name, spans) }
 }
 

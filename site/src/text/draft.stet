@@ -1,10 +1,14 @@
 // Gathers the author's lines into a cover, sections and questions. Lines are counted from 0.
 import ./line { Line, read_line }
-import ../paper/blanks { has_boxes }
+import ../paper/blanks { has_boxes, lone_boxes }
 import ../rules/condition { Code }
+import ../rules/span { Span }
+import ../rules/survey { Question, are_distinct_answers }
 
-// A question with no coded answers is routed as if it had just this one, which can't be typed.
+// A question with no codes or number is routed as if it had just this code, which can't be typed.
 pub const written_in: Code = -1
+
+const max_boxes = 9
 
 pub data Problem { line: Size, message: Text }
 
@@ -13,6 +17,9 @@ pub data AskIf { line: Size, text: Text }
 
 // `digits` is the code as it was typed, so that "01" prints as "01".
 pub data Answer { line: Size, code: Code, digits: Text, label: Text }
+
+// Where a number is written. `label` is the whole line, and `range` is what may be written there.
+pub data Boxes { line: Size, label: Text, range: Span, allow_line: Size? = none }
 
 // `stray_line` is the first note or answer that a blank line cuts off from the question.
 pub data Entry {
@@ -23,6 +30,7 @@ pub data Entry {
   section: Size?,
   ask_if: AskIf? = none,
   notes: List<Text> = [],
+  boxes: Boxes? = none,
   answers: List<Answer> = [],
   stray_line: Size? = none,
 }
@@ -44,6 +52,12 @@ pub type Draft {
     }
   }
   claim every section in @sections { section.start <= @entries.size }
+  // No code is also a number that could be written.
+  claim every entry in @entries {
+    if entry.boxes is some(boxes) {
+      every answer in entry.answers { answer.code > boxes.range.high }
+    }
+  }
 
 // Why a line can't be accepted, in words for its author.
 pub data Refusal { message: Text }
@@ -51,21 +65,24 @@ pub data Refusal { message: Text }
 pub fn refusal(message: Str) -> Refusal { Refusal { message } }
 
 pub fn Draft.new(text: Str) -> Draft {
-  claim every entry in result.entries { not entry.answers.is_empty() }
+  claim every entry in result.entries { entry.has_answer() }
 
   var draft = Draft {}
   var is_after_gap = false  // Whether there's been a blank line since the last question or heading.
+  var above = Line.empty    // The last line that wasn't a comment.
   for number, typed in text.split('\n').list() {
     line = read_line(typed)
     if line is :empty { is_after_gap = true }
     if line is :question(_, _) | :heading(_) { is_after_gap = false }
-    draft.add(number, line, is_after_gap) catch refused {
+    draft.add(number, line, above, is_after_gap) catch refused {
       draft.problems.push(Problem { line: number, message: refused.message })
     }
+
+    if line is not :comment { above = line }
   }
 
   for edit entry in draft.entries {
-    if entry.answers.is_empty() { entry.answers.push(blank_answer(entry.line, "___")) }
+    if not entry.has_answer() { entry.answers.push(blank_answer(entry.line, "___")) }
   }
 
   draft
@@ -77,11 +94,18 @@ pub fn Draft.find(self, name: Str) -> Size? {
 
 pub fn Entry.is_written_in(self) -> Bool { @answers.any(answer => answer.code == written_in) }
 
+pub fn Entry.has_answer(self) -> Bool { @boxes is not none or not @answers.is_empty() }
+
+// What a question offers, without its condition.
+pub fn Entry.offered(self) -> Question {
+  Question { codes: @answers.map(answer => answer.code), range: @boxes?.range }
+}
+
 fn blank_answer(line: Size, label: Str) -> Answer {
   Answer { line, code: written_in, digits: "", label }
 }
 
-fn Draft.add(edit self, number: Size, line: Line, is_after_gap: Bool) {
+fn Draft.add(edit self, number: Size, line: Line, above: Line, is_after_gap: Bool) {
   is_on_cover = @entries.is_empty() and @sections.is_empty()
   match line {
     :empty | :comment => {}
@@ -97,7 +121,11 @@ fn Draft.add(edit self, number: Size, line: Line, is_after_gap: Bool) {
     :ask_if(text) => @add_condition(AskIf { line: number, text })
     :note(text) | :write_in(text) if is_on_cover => @cover.push(text)
     :note(text) => @entries[@extend_question(number)].notes.push(text)
-    :write_in(text) => @add_answer(blank_answer(number, text))
+    :write_in(text) => @add_write_in(number, text)
+    :allow(text) if above is :write_in(_) and @is_under_boxes() => @add_allow(number, text)
+    :allow(_) => fail refusal(
+      "Put “allow” just under a number’s boxes. A number has one group of up to nine, and no other blank."
+    )
     :answer(digits, label) => {
       code = digits.to_int() else fail refusal("That code is too long.")
       @add_answer(Answer { line: number, code, digits, label })
@@ -157,9 +185,43 @@ fn Draft.add_condition(edit self, take ask_if: AskIf) {
   }
 }
 
+fn Draft.add_write_in(edit self, line: Size, label: Str) {
+  at = @extend_question(line)
+  if not @entries[at].has_answer() and lone_boxes(label) is some(count) and count <= max_boxes {
+    @entries[at].boxes = Boxes { line, label, range: Span { low: 0, high: 10.pow(count) - 1 } }
+  } else {
+    @add_answer(blank_answer(line, label))
+  }
+}
+
+fn Draft.add_allow(edit self, line: Size, text: Str) {
+  edit entry = @entries[@extend_question(line)]
+  if edit entry.boxes is some(boxes) {
+    boxes.allow_line = line
+    boxes.range = read_range(text, boxes.range.high)
+  }
+}
+
+fn read_range(text: Str, most: Int) -> Span {
+  [some(low), some(high)] = text.replace("–", "-")
+      .split('-')
+      .list()
+      .map(end => end.trim().bytes.parse_digits(10))
+    else fail refusal("Give the lowest and highest numbers, as in “allow 1-{most}”.")
+  if high < low {
+    fail refusal("Put the lower number first, as in “allow {high}-{low}”.")
+  }
+
+  if high > most {
+    fail refusal("{high} doesn’t fit the boxes, which hold up to {most}.")
+  }
+
+  Span { low, high }
+}
+
 fn Draft.add_answer(edit self, take answer: Answer) {
   edit entry = @entries[@extend_question(answer.line)]
-  if entry.is_written_in() or (answer.code == written_in and not entry.answers.is_empty()) {
+  if entry.is_written_in() or (answer.code == written_in and entry.has_answer()) {
     fail refusal("When a question has several answers, each needs a code, as in “96 Other: ___”.")
   }
 
@@ -167,7 +229,26 @@ fn Draft.add_answer(edit self, take answer: Answer) {
     fail refusal("“{entry.name}” already has an answer with the code {answer.code}.")
   }
 
+  if entry.boxes is some(boxes) and answer.code <= boxes.range.high {
+    // The range isn't known until a refused "allow" is mended, so the code isn't blamed as well.
+    if @problems.any(problem => problem.line == boxes.allow_line) { return }
+    fail code_too_low(answer, boxes.range)
+  }
+
   entry.answers.push(answer)
+}
+
+fn code_too_low(answer: Answer, range: Span) -> Refusal {
+  rule = "A code has to be above all the numbers, which here are {range.low} to {range.high}."
+  if answer.code <= range.low { return refusal("{rule} Use a code above {range.high}.") }
+  refusal(
+    "{rule} Use a code above {range.high}, or narrow them with a line such as “allow {range.low}-{answer.code - 1}” just under the boxes."
+  )
+}
+
+// Whether the question that's being read has had nothing since a number's boxes.
+fn Draft.is_under_boxes(self) -> Bool {
+  @entries.last() is some(entry) and entry.boxes?.line == entry.last_line
 }
 
 // Whether the latest heading has no question yet.
@@ -175,7 +256,7 @@ fn Draft.is_under_heading(self) -> Bool { @sections.last()?.start == @entries.si
 
 // Whether the question that's being read has an answer yet.
 fn Draft.is_after_answer(self) -> Bool {
-  not @is_under_heading() and @entries.last() is some(entry) and not entry.answers.is_empty()
+  not @is_under_heading() and @entries.last() is some(entry) and entry.has_answer()
 }
 
 // Makes a line part of the question that's being read, and returns that question's position.

@@ -13,5 +13,39 @@ pub fn accepted(text: Str) -> Questionnaire {
 // An interview as the rules record it.
 pub fn sheet_of(plan: Plan, interview: Interview) -> List<Mark> {
   plan.questions()
-    .map(question => interview.get(question.name).map(it => it.digits.to_int() else written_in))
+    .map(question => interview.get(question.name).map(it => it.value() else written_in))
 }
+
+// The text that the owner's cases for number questions begin with.
+pub const ages_and_prices: Str = """
+  sex: Record the respondent's sex.
+    1 Male
+    2 Female
+
+  age: How old are you?
+    [__] years
+    allow 12-95
+    98 Don't know
+
+  married: Are you married?
+    ask if age >= 18
+    1 Yes
+    2 No
+
+  pregnant: Are you pregnant?
+    ask if sex = 2 and age = 15-49
+    1 Yes
+    2 No
+
+  nets: How many nets do you have?
+    [__] nets
+
+  price: What did the newest one cost?
+    ask if nets > 0
+    [______] shillings
+
+  loan: Did you borrow to pay for it?
+    ask if price > 5000
+    1 Yes
+    2 No
+  """

@@ -11,6 +11,7 @@ pub type Line =
   | ask_if(Text)
   | answer(digits: Text, label: Text)
   | write_in(Text)
+  | allow(Text)
   | unknown
 
 pub const digits = ascii_set("0123456789")
@@ -41,7 +42,9 @@ pub fn read_line(typed: Str) -> Line {
 
   // "Village: ___" is a blank to fill in, though it begins as a question does.
   if read_question(text) is some(question) { return question }
-  if text.contains("___") or text.contains("[_") { :write_in(text) } else { :unknown }
+  if text.contains("___") or text.contains("[_") { return :write_in(text) }
+  is_allow = text.words().list().first() is some(word) and word.equals_no_case_ascii("allow")
+  if is_allow { :allow(text.words().list()[1..].join(" ")) } else { :unknown }
 }
 
 fn read_answer(text: Str) -> Line? {

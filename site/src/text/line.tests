@@ -10,6 +10,9 @@ expect read_line("96 Other: ___") == :answer("96", "Other: ___")
 expect read_line("5") == :answer("5", "")
 expect read_line("Village: ___") == :write_in("Village: ___")
 expect read_line("  [__] nets") == :write_in("[__] nets")
+expect read_line("  Allow 12-95") == :allow("12-95")
+expect read_line("allow [__] days") == :write_in("allow [__] days")
+expect read_line("allow : Do you?") == :question("allow", "Do you?")
 expect read_line("5-9 years") == :unknown
 expect read_line("What is this: a net?") == :unknown
 expect read_line("1 Yes // check") == :answer("1", "Yes")
@@ -17,7 +20,7 @@ expect read_line("> See https://example.com // old") == :note("See https://examp
 expect read_line("\u{a0} // 1 Yes") == :comment
 
 test "any line reads the same with any comment after it" (rest: Text, comment: Text) {
-  for start in ["#", "## ", "###", ">", "a:", "ask if", "1", "1 ", "[__]", "Why", "//"] {
+  for start in ["#", "## ", "###", ">", "a:", "ask if", "1", "1 ", "[__]", "allow", "Why", "//"] {
     for space in [" ", "\t", "\u{a0}"] {
       expect read_line("{start}{rest}{space}//{comment}") == read_line("{start}{rest}")
     }

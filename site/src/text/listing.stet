@@ -3,7 +3,7 @@ import ./line { Line, before_comment, read_line }
 
 pub type Style = plain | comment | heading | note | question | condition | answer
 
-// `start` is the line's name, code or "ask if", and `rest` is what follows it, up to any `comment`.
+// `start` is the line's name, code or keyword, and `rest` is what follows it, up to any `comment`.
 // `question` is a question's position, and is only given on its first line.
 pub data Listed { style: Style, start: Text, rest: Text, comment: Text, question: Size? }
 
@@ -33,7 +33,7 @@ fn style_of(line: Line) -> Style {
     :note(_) => :note
     :question(_, _) => :question
     :ask_if(_) => :condition
-    :answer(_, _) => :answer
+    :answer(_, _) | :allow(_) => :answer
     :empty | :write_in(_) | :unknown => :plain
   }
 }
@@ -43,6 +43,7 @@ fn start_size(typed: Str, line: Line) -> Size {
     :question(_, _) => ":"
     :ask_if(_) => "ask if"
     :answer(digits, _) => digits
+    :allow(_) => "allow"
     else => return 0
   }
 

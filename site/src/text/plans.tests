@@ -14,10 +14,11 @@ pub type Rule =
   | all_of(List<Rule>)
   | any_of(List<Rule>)
 
-// An answer that's written in has no digits. `words` is the label without its blanks.
-pub data Choice { digits: Text, words: Text }
+// An answer that's written in has no digits, and may be a number. `words` is the label without its
+// blanks.
+pub data Choice { digits: Text, words: Text, number: Int? = none }
 
-pub fn Choice.code(self) -> Int { @digits.to_int() else panic("it's written in") }
+pub fn Choice.value(self) -> Int? { @number else @digits.to_int() }
 
 // A question, or a heading if it has no choices. `typed` is all of its lines.
 pub data Part { name: Text, wording: Text, rule: Rule?, choices: List<Choice>, typed: Text }
@@ -51,7 +52,7 @@ fn Rule.is_met(self, so_far: Interview) -> Bool {
 }
 
 fn is_among(given: Choice, spans: [Span]) -> Bool {
-  spans.any(span => span.low <= given.code() <= span.high)
+  given.value() is some(value) and spans.any(span => span.low <= value <= span.high)
 }
 
 // A question is for those who meet both its own rule and that of the heading above it.

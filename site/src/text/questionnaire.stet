@@ -10,9 +10,10 @@ import ../rules/survey { Question, Survey, are_all_allowed, opens_for_everyone, 
 pub type Questionnaire { pub readonly draft: Draft, pub readonly form: Form }
   claim @draft.entries.size == @form.rows.size
   claim @draft.problems.is_empty()
-  // The codes that a condition may rely on, and that are routed, are those that are printed.
+  // The values that a condition may rely on, and that are routed, are those that are printed.
   claim every at, entry in @draft.entries {
     @form.survey.questions[at].codes == entry.answers.map(answer => answer.code)
+      and @form.survey.questions[at].range == entry.boxes?.range
   }
 
 // A text with any problem is refused as a whole, so that no form is printed from a guess.
@@ -45,10 +46,11 @@ fn read_questions(draft: Draft, edit problems: List<Problem>) -> List<Question> 
   claim result.size == draft.entries.size and opens_for_everyone(result)
   claim every at, question in result {
     question.codes == draft.entries[at].answers.map(answer => answer.code)
+      and question.range == draft.entries[at].boxes?.range
       and are_all_allowed(question.ask_if, result, at)
   }
 
-  offered = draft.entries.map(entry => Question { codes: entry.answers.map(answer => answer.code) })
+  offered = draft.entries.map(entry => entry.offered())
   var by_section = List<Condition>()
   for at, section in draft.sections {
     invariant by_section.size == at
@@ -63,7 +65,9 @@ fn read_questions(draft: Draft, edit problems: List<Problem>) -> List<Question> 
   for at, entry in draft.entries {
     invariant questions.size == offered.size and opens_for_everyone(questions)
     invariant every i, question in questions {
-      question.codes == offered[i].codes and are_all_allowed(question.ask_if, offered, i)
+      question.codes == offered[i].codes
+        and question.range == offered[i].range
+        and are_all_allowed(question.ask_if, offered, i)
     }
 
     inherited = entry.section.map(section => by_section[section]) else everyone

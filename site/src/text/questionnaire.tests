@@ -1,6 +1,6 @@
 import ./author { random_plan, with_end_comments }
 import ./example
-import ./fixtures { accepted, sheet_of }
+import ./fixtures { accepted, ages_and_prices, sheet_of }
 import ./plans { Plan }
 import ../paper/blanks { pieces }
 import ../rules/condition { Test, answered }
@@ -103,7 +103,7 @@ test "wherever a test is put, it's refused just if its question isn't above or l
           :refused(problems) => problems.map(problem => Text(text.lines()[problem.line]))
         }
 
-        is_allowed = named < at and question.choices.any(choice => choice.digits.to_int() == code)
+        is_allowed = named < at and question.choices.any(choice => choice.value() == code)
         expect refused_lines == if is_allowed { [] } else { ["ASK IF {ask_if}"] }
       }
     }
@@ -216,4 +216,61 @@ test "a wording is refused if it would make boxes on an answer's line, and is ot
   } else {
     expect accepted(text).draft.entries[0].wording == wording.trim()
   }
+}
+
+const ages = "It takes a number from 12 to 95, or a code: 98."
+
+const no_commas =
+  "Write a number with no commas, as in 5000. In a list, put a space after each comma."
+
+// Why a condition is refused at line 11, which is under `married`.
+fn refusal_for_married(ask_if: Str) -> Text {
+  [(11, message)] = refusals(ages_and_prices.replace("age >= 18", ask_if)) else panic("it isn't")
+  message
+}
+
+test refusal_for_married {
+  "age < 98"        => "98 is a code of “age”, so it can’t be used in a comparison. {ages}"
+  "age = 50-98"     => "98 is a code of “age”, so it can’t end a range of numbers. {ages}"
+  "age = 96"        => "“age” can’t be 96. {ages}"
+  "age != 5-20"     => "“age” can’t be 5. {ages}"
+  "age >= 11"       => "“age” can’t be 11. {ages}"
+  "age > 17.5"      => "A condition can only use whole numbers."
+  "age > 17, 20"    => "Compare with one number. A list needs = or !=."
+  "age = 49-15"     => "Write a range with its lower number first, as in 1-3."
+  "age = 15-49 ,98" => no_commas
+  "sex > 1"         => "“sex” can’t be compared, since it isn’t a number in one group of up to nine boxes."
+}
+
+test "a number can't be compared before it's asked, with another answer, or with commas in it" {
+  expect refusal_for_married("nets > 0").starts_with("“nets” is question 5, which hasn’t")
+  expect refusals(ages_and_prices.replace("> 5000", each("= 5,000", "> 5,000")))
+    == [(28, no_commas)]
+  expect refusals(ages_and_prices.replace("5000", "nets"))
+    == [(28, "In place of “nets”, this needs a number.")]
+}
+
+test "a condition that no number meets gets a warning" {
+  ask_if = each("age > 95", "age < 12", "age < 18 and age >= 18", "age != 12-40, 41-95, 98")
+  expect accepted(ages_and_prices.replace("age >= 18", ask_if)).warnings().map(it => it.message)
+    == ["Nobody will be asked “married”, because its condition can never hold."]
+}
+
+fn lines_refused_with(original: Str, changed: Str) -> List<Int> {
+  refusals(ages_and_prices.replace(original, changed)).map(it => it.0)
+}
+
+test lines_refused_with {
+  "  allow 12-95\n", ""             => [7]
+  "12-95", "12-98"                  => [8]
+  "12-95", "95-12"                  => [7]
+  "12-95", "12-100"                 => [7]
+  "2 Female", "2 Female\nallow 1-2" => [4]
+}
+
+test "a date, a decimal or ten boxes can't be compared, though they can have been asked" {
+  answer = each("[__] / [__] / [____]", "[__].[_] kg", "[__________]")
+  text = ages_and_prices.replace("[__] nets", answer)
+  expect refusals(text).map(it => it.0) == [24]
+  expect refusals(text.replace("nets > 0", "nets asked")) == []
 }

@@ -4,6 +4,7 @@ import ../paper/layout { Block, Content, number }
 import ../rules/condition { mark_at }
 import ../rules/form { Stop }
 import ../rules/route { Route }
+import ../rules/span { Span }
 import ../text/draft { Draft }
 
 pub type Standing = ahead | current | visited | skipped
@@ -21,13 +22,21 @@ pub fn standing_of(route: Route, stop: Stop) -> Standing {
   :ahead
 }
 
-// Whether the interviewer has circled or ticked this line of the form.
+// Whether the interviewer has circled, ticked or written on this line of the form.
 pub fn is_chosen(route: Route, content: Content) -> Bool {
   match content {
+    :run(at, numbers, _) => written_within(route, at, numbers) is not none
+    :boxes(at, boxes, _) => written_within(route, at, boxes.range) is not none
     :answer(at, answer) => mark_at(route.sheet, at) == answer.code
     :outcome(at, is_yes) => route.stops.has(:check(at)) and route.stops.has(:question(at)) == is_yes
     else => false
   }
+}
+
+// The number that's written at a question, if it's one of these.
+pub fn written_within(route: Route, at: Size, numbers: Span) -> Int? {
+  value = try mark_at(route.sheet, at)
+  if numbers.has(value) { value } else { none }
 }
 
 // For each skip that was taken, where it leads and the line that it's on.
@@ -55,9 +64,14 @@ pub fn traced_lines(route: Route, draft: Draft) -> Map<Size, TracedLine> {
   var lines = Map<Size, TracedLine>()
   for at, entry in draft.entries {
     standing = standing_of(route, :question(at))
-    chosen = entry.answers.first_where(answer => mark_at(route.sheet, at) == answer.code)
+    chosen = if entry.boxes is some(boxes) and written_within(route, at, boxes.range) is not none {
+      some(boxes.line)
+    } else {
+      entry.answers.first_where(answer => mark_at(route.sheet, at) == answer.code)?.line
+    }
+
     for line in entry.line..=entry.last_line {
-      lines[line] = TracedLine { standing, is_chosen: chosen?.line == line }
+      lines[line] = TracedLine { standing, is_chosen: chosen == line }
     }
   }
 

@@ -1,12 +1,15 @@
 // Finds an interview that gets to a given answer, so that any answer on the form can be clicked.
-import ../rules/condition { Code, Mark, answered, mark_at }
+import ../rules/condition { Mark, Value, answered, mark_at }
 import ../rules/reasoning { can_happen_after }
+import ../rules/route { usable_reply }
 import ../rules/survey { Survey }
 
 // Returns the sheet as far as that answer, or none if nobody is asked its question. Each earlier
 // reply is kept unless it would lead elsewhere.
-pub fn steer(survey: Survey, replies: [Mark], target: Size, code: Code) -> List<Mark>? {
-  goal = answered(target, [code])
+pub fn steer(survey: Survey, replies: [Mark], target: Size, value: Value) -> List<Mark>? {
+  require survey.questions[target].offers(value)
+
+  goal = answered(target, [value])
   var sheet = List<Mark>()
   for at, question in survey.questions[..target + 1] {
     if not question.ask_if.holds(sheet) {
@@ -14,7 +17,9 @@ pub fn steer(survey: Survey, replies: [Mark], target: Size, code: Code) -> List<
       continue
     }
 
-    preferred_first = question.codes.sorted_by(offered => mark_at(replies, at) != offered)
+    preferred = if at == target { some(value) } else { usable_reply(survey, replies, at) }
+    var preferred_first = survey.cases(at).map(case => case.low).filter(other => other != preferred)
+    if preferred is some(first) { preferred_first.insert(0, first) }
     chosen = try preferred_first.first_where(
       next => can_happen_after(survey, (copy sheet) + [some(next)], goal)
     )

@@ -80,6 +80,10 @@ h3 {
 .digits { display: flex; flex-wrap: wrap; margin: 0.15rem 0; }
 .digits span { width: 1.4rem; height: 1.6rem; margin-right: -1px; border: 1px solid; }
 
+/* These look like a note for the interviewer, and not like a code to circle. */
+.allowed, .run { font-size: 0.85rem; font-style: italic; }
+.run { margin-left: 1.6rem; }
+
 .boxed { border: solid var(--ink); border-width: 0 1.5px; font: 0.85rem/1.4 var(--font-sans); }
 .lead.boxed { margin-bottom: 0; border-top-width: 1.5px; background: none; line-height: 1.3rem; }
 .clause { padding: 0.1rem 0.5rem 0.1rem var(--indent); }

@@ -4,9 +4,10 @@ import ../paper/arrows { arrows, segments }
 import ../paper/blanks { pieces, without_blanks }
 import ../paper/layout { Strip, instruction, lay_out, number }
 import ../rules/form { Stop }
+import ../rules/span { Span }
 import ../state/sample
-import ../trace/standing { is_chosen, skips_taken, standing_of }
-import ../text/draft { Answer, Draft, written_in }
+import ../trace/standing { is_chosen, skips_taken, standing_of, written_within }
+import ../text/draft { Answer, Boxes, Draft, written_in }
 import ../text/questionnaire { Questionnaire }
 
 pub view Sheet(questionnaire: Questionnaire) {
@@ -61,6 +62,8 @@ view StripLine(stop: Stop, strip: Strip) {
       <b class="numeral">{number(stop)}</b><span>{wording}</span>
     </p>
     :note(text) => <p class="note fill"><WithBlanks text={text}/></p>
+    :run(at, numbers, text) => <RunLine at={at} numbers={numbers} text={text} skip={strip.skip}/>
+    :boxes(at, boxes, _) => <BoxesLine at={at} boxes={boxes} skip={strip.skip}/>
     :answer(at, answer) => <AnswerLine at={at} answer={answer} skip={strip.skip}/>
     :check => {
       <p class="lead boxed">
@@ -102,6 +105,34 @@ view AnswerLine(at: Size, answer: Answer, skip: Stop?) {
   >
     if answer.code != written_in { <span class="code">{answer.digits}</span> }
     <span class="fill"><WithBlanks text={answer.label}/></span>
+    <Instruction skip={skip}/>
+  </button>
+}
+
+view BoxesLine(at: Size, boxes: Boxes, skip: Stop?) {
+  <button
+    class="plain answer"
+    aria-label="Question {at + 1}: write in"
+    aria-description={skip.map(instruction)}
+    on.click={sample.choose(at, boxes.range.low)}
+  >
+    <span class="fill"><WithBlanks text={boxes.label}/></span>
+    if boxes.allow_line is not none {
+      <span class="allowed">"{boxes.range.low} to {boxes.range.high}"</span>
+    }
+    <Instruction skip={skip}/>
+  </button>
+}
+
+view RunLine(at: Size, numbers: Span, text: Str, skip: Stop?) {
+  <button
+    class="plain answer"
+    aria-label="Question {at + 1}: {text}"
+    aria-description={skip.map(instruction)}
+    aria-pressed={written_within(sample.route, at, numbers) is not none}
+    on.click={sample.choose(at, numbers.low)}
+  >
+    <span class="run">{text}</span>
     <Instruction skip={skip}/>
   </button>
 }

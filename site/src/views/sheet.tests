@@ -3,6 +3,7 @@ import ./fixtures { open_with }
 import ../paper/interviewer { Option, Printed, expect_interview }
 import ../paper/wording { Clause }
 import ../text/author { random_plan }
+import ../text/fixtures as texts { ages_and_prices }
 import ../text/plans { Choice }
 
 with test_tabs
@@ -109,4 +110,69 @@ test "a comment at the end of a line isn't printed, and changes no skip" {
   expect tab.texts(css(".lead")) == ["1 Any nets?", "2 Did ___ sleep under one?"]
   expect tab.texts(css("#stop-1 .answer")) == ["1 Yes", "2 No End interview"]
   expect tab.texts(css(".sheet .note")) == ["Write yes//no."]
+}
+
+test "an “allow” line is printed beside the boxes, and the codes follow" {
+  tab = open_with(
+    "age: How old?\n[__] years\nallow 12-95\n98 Don't know\nnets: How many?\n[__] nets"
+  )
+  expect tab.texts(css(".answer")) == ["years 12 to 95", "98 Don't know", "nets"]
+}
+
+// The lines under a question's or a check box's number.
+fn lines_of(tab: BrowserTab, number: Str) -> List<Text> {
+  tab.texts(css("#stop-{number} .answer, #stop-{number} .clause, #stop-{number} .outcome"))
+}
+
+const runs_of_age: List<Text> = [
+  "years 12 to 95",
+  "If 12 to 14 Go to 5",
+  "If 15 to 17 Go to 3a",
+  "If 18 to 95",
+]
+
+test "each run of numbers has a line with its skip and arrow, and nothing to circle" {
+  tab = open_with(ages_and_prices)
+  expect tab.texts(css(".numeral")).join(" ") == "1 2 3 3a 4 5 6 7"
+  expect lines_of(tab, "2") == runs_of_age + ["98 Don't know Go to 5"]
+  expect tab.texts(css("#stop-2 .code")) == ["98"] and tab.count(css("#stop-2 .leaving")) == 3
+  expect lines_of(tab, "3a") == [
+    "All of these:",
+    "Code 2 (Female) is circled at question 1.",
+    "The number written at question 2 is 15 to 49.",
+    "Yes",
+    "No Go to 5",
+  ]
+  expect lines_of(tab, "5") == ["nets", "If 0 End interview", "If 1 or more"]
+  expect lines_of(tab, "6") == ["shillings", "If 0 to 5000 End interview", "If 5001 or more"]
+}
+
+test "a check box doesn't ask about a number that the way there has settled" {
+  tab = open_with(ages_and_prices.replace("age >= 18", "age > 49"))
+  expect lines_of(tab, "2")[1..]
+    == ["If 12 to 14 Go to 5", "If 15 to 49 Go to 3a", "If 50 to 95", "98 Don't know Go to 5"]
+  expect lines_of(tab, "3") == ["1 Yes Go to 5", "2 No Go to 5"]
+  expect tab.texts(css(".clause")) == ["Code 2 (Female) is circled at question 1."]
+}
+
+test "a code is another answer for != and for “not”" {
+  tab = open_with(ages_and_prices.replace("age >= 18", each("age != 12-17", "not age < 18")))
+  expect lines_of(tab, "2") == runs_of_age + ["98 Don't know"]
+}
+
+test "runs are as long as they can be, in nine boxes too" {
+  text = ages_and_prices.replace("[______]", "[_________]")
+  tab = open_with(text.replace("> 5000", "= 5000, 20000-25000, 25001-30000"))
+  expect lines_of(tab, "6")[1..] == [
+    "If 0 to 4999 End interview",
+    "If 5000",
+    "If 5001 to 19999 End interview",
+    "If 20000 to 30000",
+    "If 30001 or more End interview",
+  ]
+}
+
+test "where all numbers lead to one place, their skip stands beside the boxes" {
+  tab = open_with("age: Age?\n[_] years\n98 Unsure\nguess: Roughly?\nask if age = 98\nname: Name?")
+  expect lines_of(tab, "1") == ["years Go to 3", "98 Unsure"]
 }
