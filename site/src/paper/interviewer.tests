@@ -4,7 +4,7 @@ import ./layout { Block, instruction, number }
 import ./wording { Clause }
 import ../text/plans { Choice, Interview, Plan }
 
-// An answer, or a check box's Yes or No, with any instruction that's beside it.
+// An answer, a run, or a check box's Yes or No, with any instruction that's beside it.
 pub data Option { choice: Choice, instruction: Text? }
 
 // A question, or a check box if it has clauses.
@@ -23,6 +23,7 @@ pub fn printed(blocks: [Block]) -> List<Printed> {
       if strip.content is :clause(clause) { item.clauses.push(clause) }
       choice = match strip.content {
         :boxes(_, boxes, _) => Choice { digits: "", words: without_blanks(boxes.label) }
+        :run(_, _, text) => Choice { digits: "", words: text }
         :answer(_, answer) => Choice { digits: answer.digits, words: without_blanks(answer.label) }
         :outcome(_, is_yes) => Choice { digits: "", words: if is_yes { "Yes" } else { "No" } }
         else => continue
@@ -54,15 +55,42 @@ pub fn expect_interview(paper: [Printed], plan: Plan, meant: Interview) -> Marks
       Choice { digits: "", words: if is_ticked(item.clauses, paper, marks) { "Yes" } else { "No" } }
     }
 
-    option = item.options.first_where(it => it.choice == Choice { ..reply, number: none })
-      else panic("it isn't offered")
-    marks[item.number] = option
+    option = way_on(item, reply)
+    marks[item.number] = Option {
+      ..option,
+      choice: Choice { ..option.choice, number: reply.number },
+    }
+
     looking_for = option.instruction
   }
 
   expect looking_for is none | some("End interview")
   expect asked == meant.keys()
   marks
+}
+
+// The one line that says where to go after a reply.
+fn way_on(item: Printed, reply: Choice) -> Option {
+  own = item.options.first_where(it => it.choice == Choice { ..reply, number: none })
+    else panic("it isn't offered")
+  number = reply.number else return own
+  runs = item.options.filter(it => it.choice.words.starts_with("If "))
+  if runs.is_empty() { return own }
+
+  expect own.instruction is none and runs.size > 1
+  for i in 1..runs.size { expect runs[i - 1].instruction != runs[i].instruction }
+  [run] = runs.filter(it => is_named(number, it.choice.words["If ".size..]))
+    else panic("{number} isn't in just one run")
+  run
+}
+
+// Reads "5", "15 to 49" or "5001 or more".
+fn is_named(number: Int, words: Str) -> Bool {
+  ends = words.words().list().filter_map(word => word.to_int())
+  if words == "{ends[0]}" { return number == ends[0] }
+  if words == "{ends[0]} or more" { return number >= ends[0] }
+  expect words == "{ends[0]} to {ends[1]}"
+  ends[0] <= number <= ends[1]
 }
 
 fn is_ticked(lines: [Clause], paper: [Printed], marks: Marks) -> Bool {
@@ -90,6 +118,7 @@ fn judge(lines: [Clause], depth: Int, paper: [Printed], marks: Marks) -> List<Bo
 fn is_true(sentence: Str, paper: [Printed], marks: Marks) -> Bool {
   if between("Question ", sentence, " was asked.") is some(it) { return marks.has(it) }
   if between("Question ", sentence, " was skipped.") is some(it) { return not marks.has(it) }
+  if sentence.contains(" written at ") { return is_true_of_number(sentence, marks) }
 
   (subject, some(ending)) = sentence.cut_text(" circled at question ") else panic("{sentence}")
   question = paper.first_where(it => between("", ending, ".") == it.number) else panic("{sentence}")
@@ -101,6 +130,21 @@ fn is_true(sentence: Str, paper: [Printed], marks: Marks) -> Bool {
   }
 
   panic("{sentence}")
+}
+
+fn is_true_of_number(sentence: Str, marks: Marks) -> Bool {
+  (subject, some(ending)) = sentence.cut_text(" written at question ") else panic("{sentence}")
+  (question, numbers) = ending.cut('.').0.cut_text(" is ")
+  written = marks.get(question)?.choice.number
+  if subject == "The number" { return written is some(it) and is_named(it, numbers else "") }
+  if subject == "A number is" { return written is not none }
+  if subject == "No number is" { return written is none }
+
+  denied = between("The number ", subject, " is not")
+    else between("No number from ", subject, " is")
+    else between("No number of ", subject, " is")
+    else panic("{sentence}")
+  not (written is some(it) and is_named(it, denied))
 }
 
 // The words around a list, whether they're about its codes or the others, and whether they say that

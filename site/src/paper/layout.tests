@@ -105,10 +105,18 @@ test "the same goes for a survey with sections, ranges, labels and any codes" {
   for meant in plan.every_interview() { _ = expect_interview(paper, plan, meant) }
 }
 
+test "the same goes for a survey with numbers, on either side of each one that it names" {
+  set_time_limit(120s)
+  seed = each(0..400)
+  plan = random_plan(seed, 2 + seed % 5, has_numbers: true)
+  paper = printed(lay_out(accepted(plan.text())))
+  for meant in plan.every_interview() { _ = expect_interview(paper, plan, meant) }
+}
+
 test "the printed words of a full-sized form ask the right questions" {
   set_time_limit(120s)
   (seed, size) = (each(0..4), each(100, 150, 300))
-  plan = random_plan(seed + size, size)
+  plan = random_plan(seed + size, size, has_numbers: each(false, true))
   paper = printed(lay_out(accepted(plan.text())))
   for respondent in 0..50 {
     _ = expect_interview(paper, plan, plan.random_interview(respondent))
@@ -157,12 +165,17 @@ test "conditions that are tangled enough for the search to give up are still fol
 
 test "the generated forms have every kind of sentence that a check box uses" {
   sentences = List
-    .filled_by(400, seed => random_plan(seed, 2 + seed % 6))
+    .filled_by(400, seed => [
+      random_plan(seed, 2 + seed % 6),
+      random_plan(seed, 2 + seed % 5, has_numbers: true),
+    ])
+    .flat_map(pair => pair)
     .flat_map(plan => printed(lay_out(accepted(plan.text()))))
     .flat_map(item => item.clauses.map(clause => clause.text))
   kinds = [
     "All of", "At least", "was asked", "was skipped", "is not circled", "None of", "A code other",
-    "No code other", "Code 0 ", "Code 01", " or 96",
+    "No code other", "Code 0 ", "Code 01", " or 96", "The number written", "is not written",
+    "No number from", "No number of", "A number is", "No number is",
   ]
   expect kinds.filter(kind => not sentences.any(sentence => sentence.contains(kind))) == []
 }

@@ -1,6 +1,6 @@
 // Makes up plans that have all that a real form has, and types them in the ways that people do.
 import random { Rng }
-import ./plans { Choice, Interview, Part, Plan, Rule, Span }
+import ./plans { Choice, Interview, Part, Plan, Rule, Sign, Span }
 
 // Some of these are words of a condition, or begin with one.
 const names: List<Text> = [
@@ -23,7 +23,16 @@ const labels: List<(Text, Text)> = [
 
 const write_ins: List<(Text, Text)> = [("", ""), ("[_] litres", "litres"), ("Who: ___", "Who:")]
 
-pub fn random_plan(seed: Int, questions: Size) -> Plan {
+// A number's lines, its landmarks from one end of its range to the other, and codes that may
+// follow.
+const numbers: List<(Text, List<Int>, List<Text>)> = [
+  ("  [_] nets", [0, 1, 9], ["10", "98"]),
+  ("  [__] years\n  allow 12-95", [12, 17, 18, 95], ["98", "96"]),
+  ("  Floor [__]\n  Allow 01 – 3", [1, 2, 3], ["04", "9", "7"]),
+  ("  [_________] shillings", [0, 5000, 999_999_999], []),
+]
+
+pub fn random_plan(seed: Int, questions: Size, has_numbers: Bool = false) -> Plan {
   var rng = random.new(seed), parts = List<Part>(), earlier = List<Part>()
   first_names = rng.sample(names, names.size)
 
@@ -33,10 +42,13 @@ pub fn random_plan(seed: Int, questions: Size) -> Plan {
     // A section may be empty, and may come first or last.
     is_heading = rng.below(if questions > 20 { 10 } else { 5 }) == 0
     if not is_heading and earlier.size == questions { break }
+    name = first_names.get(earlier.size) else "q{earlier.size}"
     part = if is_heading {
       random_heading(edit rng, earlier)
+    } else if has_numbers and rng.below(2) == 0 {
+      random_number_question(edit rng, name, earlier)
     } else {
-      random_question(edit rng, first_names.get(earlier.size) else "q{earlier.size}", earlier)
+      random_question(edit rng, name, earlier)
     }
 
     if not respondents.any(so_far => part.is_for(parts, so_far)) and rng.below(5) > 0 { continue }
@@ -47,7 +59,14 @@ pub fn random_plan(seed: Int, questions: Size) -> Plan {
       }
     }
 
-    parts.push(part)
+    // A list of numbers needs a space after each comma.
+    parts.push(
+      if has_numbers {
+        Part { ..part, typed: part.typed.replace(", ", ",").replace(",", ", ") }
+      } else {
+        part
+      }
+    )
   }
 
   cover = pick(edit rng, ["", "# Nets\n", "// Draft 2\n# Nets\nVillage: ___\n> Greet them.\n\n"])
@@ -135,6 +154,28 @@ fn random_question(edit rng: Rng, name: Str, earlier: [Part]) -> Part {
   Part { name, wording, rule, choices, typed: with_comment(edit rng, lines) }
 }
 
+fn random_number_question(edit rng: Rng, name: Str, earlier: [Part]) -> Part {
+  (wording, rule) = ("How much {name}?", sometimes_a_rule(edit rng, earlier))
+  var lines: List<Text> = ["{name}: {wording}"]
+  if rule is some(it) { lines.push(typed_ask_if(edit rng, it)) }
+
+  (boxes, landmarks, codes) = pick(edit rng, numbers)
+  lines.push(boxes)
+  words = boxes.words().list().first_where(word => not word.has('[')) else ""
+  var choices = landmarks
+    .flat_map(it => [it - 1, it, it + 1])
+    .filter(it => landmarks[0] <= it <= landmarks[landmarks.size - 1])
+    .sorted()
+    .map(number => Choice { digits: "", words, number })
+  choices.dedup()
+  for digits in codes[..rng.below(codes.size + 1)] {
+    lines.push("  {digits} Unsure")
+    choices.push(Choice { digits, words: "Unsure" })
+  }
+
+  Part { name, wording, rule, choices, typed: with_comment(edit rng, lines), landmarks }
+}
+
 fn with_comment(edit rng: Rng, take lines: List<Text>) -> Text {
   if rng.below(4) == 0 {
     lines.insert(rng.below(min(lines.size, 2)), "// See {rng.below(999)}")
@@ -159,11 +200,30 @@ fn random_rule(edit rng: Rng, earlier: [Part], depth: Int) -> Rule {
   // Most conditions are about a question just above.
   reach = min(earlier.size, pick(edit rng, [1, 4, earlier.size]))
   question = earlier[earlier.size - 1 - rng.below(reach)]
+  if not question.landmarks.is_empty() and rng.below(8) > 0 {
+    return random_number_rule(edit rng, question)
+  }
+
   if question.choices[0].digits == "" or rng.below(8) == 0 {
     return if rng.below(3) == 0 { :skipped(question.name) } else { :asked(question.name) }
   }
 
   spans = random_spans(edit rng, question.choices.filter_map(choice => choice.value()))
+  if rng.below(5) < 2 { :other_than(question.name, spans) } else { :one_of(question.name, spans) }
+}
+
+fn random_number_rule(edit rng: Rng, question: Part) -> Rule {
+  if rng.below(2) == 0 {
+    return :compared(question.name, pick(edit rng, Sign.all), pick(edit rng, question.landmarks))
+  }
+
+  var spans = random_spans(edit rng, question.landmarks)
+  codes = question.choices.filter_map(choice => choice.digits.to_int())
+  if not codes.is_empty() and rng.below(2) == 0 {
+    spans.truncate(rng.below(3))
+    spans.append(random_spans(edit rng, codes))
+  }
+
   if rng.below(5) < 2 { :other_than(question.name, spans) } else { :one_of(question.name, spans) }
 }
 
@@ -186,6 +246,10 @@ fn typed_rule(edit rng: Rng, rule: Rule, outer_binding: Int) -> Text {
     :all_of(rules) =>
       (2, rules.map(it => typed_rule(edit rng, it, 2)).join(pick(edit rng, [" and ", " And "])))
     :negation(inner) => (3, "not {typed_rule(edit rng, inner, 3)}")
+    :compared(name, sign, limit) => {
+      space = pick(edit rng, [" ", ""])
+      (3, "{name}{space}{sign.typed}{space}{limit}")
+    }
     :asked(name) => (3, "{name} asked")
     :skipped(name) => (3, "{name.upper_ascii()} skipped")
     :one_of(name, spans) =>

@@ -1,7 +1,7 @@
 import random
 import ./author { random_plan, with_end_comments }
 import ./example
-import ./fixtures { accepted, sheet_of }
+import ./fixtures { accepted, ages_and_prices, sheet_of }
 import ./plans { Interview, Part, Plan, Rule }
 import ../paper/interviewer { expect_interview, printed }
 import ../paper/layout { lay_out }
@@ -210,10 +210,41 @@ test "a move keeps each question whole, and adds a condition or is refused just 
   }
 }
 
+test "a move goes by what the numbers mean, however its conditions are written" {
+  set_time_limit(120s)
+  seed = each(0..120)
+  plan = random_plan(seed, 2 + seed % 4, has_numbers: true)
+  everyone = People { interviews: plan.every_interview() }
+  for from in 0..plan.parts.size {
+    for to in 0..plan.parts.size { _ = expect_move(plan, from, to, everyone) }
+  }
+}
+
+test "a section for those over 17 takes a question for those who are 18 or more, and no wider one" {
+  adults = "## Adults\nask if age > 17\nwork: What work do you do?"
+  text = "{ages_and_prices}\n{adults}\n## Close\nresult: Result of the visit."
+  (married, pregnant, work, last) = (2, 3, 8, 10)
+  expect move(text, pregnant, work) fails Refusal { .. }
+  expect move(text, married, 0) fails Refusal {
+    message: "“married” relies on “age”, so it has to come after it.",
+  }
+
+  expect move(text, work, last).text.ends_with("work: What work do you do?\n  ask if age > 17")
+
+  moved = move(text, married, work).text
+  expect moved.lines().sorted() == text.lines().sorted()
+  [_, age, check, ..] = printed(lay_out(accepted(moved))) else panic("it's longer")
+  expect age.options[1..].map(it => "{it.choice.words}: {it.instruction else "on"}")
+    == ["If 12 to 14: Go to 4", "If 15 to 49: on", "If 50 to 95: Go to 4", "Don't know: Go to 4"]
+  expect check.number == "2a"
+  expect check.clauses.map(it => it.text) == ["Code 2 (Female) is circled at question 1."]
+}
+
 test "the printed form still asks the right questions after each of many moves" {
   set_time_limit(120s)
-  seed = each(0..20)
-  var rng = random.new(-seed), plan = random_plan(seed, if seed == 0 { 120 } else { 20 })
+  seed = each(0..30)
+  var rng = random.new(-seed)
+  var plan = random_plan(seed, if seed == 0 { 120 } else { 20 }, has_numbers: seed >= 20)
   sample = People {
     interviews: List.filled_by(200, i => plan.random_interview(i)),
     is_sample: true,

@@ -5,9 +5,17 @@ import random
 // A single code is a span whose ends are the same.
 pub data Span { low: Int, high: Int }
 
+pub table Sign | typed: Str {
+  below        | "<"
+  at_most      | "<="
+  above        | ">"
+  at_least     | ">="
+}
+
 pub type Rule =
   | one_of(name: Text, spans: List<Span>)
   | other_than(name: Text, spans: List<Span>)
+  | compared(name: Text, sign: Sign, limit: Int)
   | asked(Text)
   | skipped(Text)
   | negation(Rule)
@@ -20,8 +28,16 @@ pub data Choice { digits: Text, words: Text, number: Int? = none }
 
 pub fn Choice.value(self) -> Int? { @number else @digits.to_int() }
 
-// A question, or a heading if it has no choices. `typed` is all of its lines.
-pub data Part { name: Text, wording: Text, rule: Rule?, choices: List<Choice>, typed: Text }
+// A question, or a heading if it has no choices. `typed` is all of its lines. A wide range of
+// numbers only has choices for its `landmarks`, which rules may name, and the numbers next to them.
+pub data Part {
+  name: Text,
+  wording: Text,
+  rule: Rule?,
+  choices: List<Choice>,
+  typed: Text,
+  landmarks: List<Int> = [],
+}
 
 pub fn Part.is_heading(self) -> Bool { @choices.is_empty() }
 
@@ -43,6 +59,12 @@ fn Rule.is_met(self, so_far: Interview) -> Bool {
   match self {
     :one_of(name, spans) => so_far.get(name) is some(given) and is_among(given, spans)
     :other_than(name, spans) => so_far.get(name) is some(given) and not is_among(given, spans)
+    :compared(name, sign, limit) => so_far.get(name)?.number is some(number) and match sign {
+      :below => number < limit
+      :at_most => number <= limit
+      :above => number > limit
+      :at_least => number >= limit
+    }
     :asked(name) => so_far.has(name)
     :skipped(name) => not so_far.has(name)
     :negation(rule) => not rule.is_met(so_far)
@@ -102,7 +124,8 @@ pub fn Plan.random_interview(self, seed: Int) -> Interview {
 
 pub fn Rule.relies_on(self) -> List<Text> {
   match self {
-    :one_of(name, _) | :other_than(name, _) | :asked(name) | :skipped(name) => [name]
+    :one_of(name, _) | :other_than(name, _) | :compared(name, _, _) => [name]
+    :asked(name) | :skipped(name) => [name]
     :negation(rule) => rule.relies_on()
     :all_of(rules) | :any_of(rules) => rules.flat_map(rule => rule.relies_on())
   }

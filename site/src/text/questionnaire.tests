@@ -274,3 +274,19 @@ test "a date, a decimal or ten boxes can't be compared, though they can have bee
   expect refusals(text).map(it => it.0) == [24]
   expect refusals(text.replace("nets > 0", "nets asked")) == []
 }
+
+test "with numbers, just the questions that no interview has get the warning" {
+  plan = random_plan(each(0..200), 4, has_numbers: true)
+  interviews = plan.every_interview()
+  unasked = plan.questions().filter(question => not interviews.any(it => it.has(question.name)))
+  expect accepted(plan.text()).warnings().map(warning => warning.message)
+    == unasked.map(it => "Nobody will be asked “{it.name}”, because its condition can never hold.")
+}
+
+test "no jumble of numbers and signs makes the reader panic" (picks: List<u8>) {
+  words = [
+    "age", "=", "!", "<", ">", "12", "95", "98", "9223372036854775807", ",", "-", " or ", " ",
+  ]
+  ask_if = "age{picks.map(pick => words[pick % 13]).join("")}"
+  _ = refusals(ages_and_prices.replace("age >= 18", ask_if))
+}

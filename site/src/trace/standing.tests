@@ -1,13 +1,14 @@
 import ../paper/arrows { arrows, segments }
-import ../paper/interviewer { expect_interview, printed }
+import ../paper/interviewer { Option, expect_interview, printed }
 import ../paper/layout { lay_out }
 import ../rules/route { follow }
 import ../text/author { random_plan }
 import ../text/fixtures { accepted, sheet_of }
+import ../text/plans { Choice }
 
 test "a trace marks just what an interviewer would, on the form and in the text" {
   (seed, respondent) = (each(0..40), each(0..5))
-  plan = random_plan(seed, 15)
+  plan = random_plan(seed, 15, has_numbers: each(false, true))
   (text, meant) = (plan.text(), plan.random_interview(respondent))
   questionnaire = accepted(text)
   blocks = lay_out(questionnaire)
@@ -18,8 +19,11 @@ test "a trace marks just what an interviewer would, on the form and in the text"
     mark = marks.get(item.number)
     expect standing_of(route, blocks[i].stop) == if mark is none { :skipped } else { :visited }
     strips = blocks[i].strips.filter(strip => is_chosen(route, strip.content))
+    line = mark.map(it => Option { ..it, choice: Choice { ..it.choice, number: none } })
+
+    // A number marks its boxes as well as its run.
     expect printed([Block { stop: blocks[i].stop, strips }])[0].options
-      == item.options.filter(option => mark == option)
+      == item.options.filter(it => it == line or (it == item.options[0] and mark != line))
   }
 
   // An arrow is lit from the skip that's taken down to the next number that's visited.

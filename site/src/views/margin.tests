@@ -42,8 +42,8 @@ fn expect_arrows_to_match(text: Str) {
 
 test "on paper, each line runs from its skip to an arrowhead at the number that it names" {
   set_time_limit(5m)
-  size = each(20, 30, 40, 120)
-  expect_arrows_to_match(random_plan(size, size).text())
+  size = each(20, 25, 30, 40, 120)
+  expect_arrows_to_match(random_plan(size, size, has_numbers: size == 25).text())
 }
 
 test "a dozen arrows side by side can each be followed" {

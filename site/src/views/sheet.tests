@@ -73,7 +73,7 @@ fn read_block(tab: BrowserTab, number: Str) -> Printed {
       depth = style.bytes.filter(it => it.is_digit()).to_int() else panic("it has no indent")
       item.clauses.push(Clause { depth, text })
     } else if tab.count(css("{strip} .answer, {strip} .outcome")) == 1 {
-      words = tab.texts(css("{strip} .fill, {strip} .tick + span")).join("")
+      words = tab.texts(css("{strip} .fill, {strip} .run, {strip} .tick + span")).join("")
       item.options.push(Option {
         choice: Choice { digits: tab.texts(css("{strip} .code")).join(""), words },
         instruction: tab.texts(css("{strip} .skip")).first(),
@@ -86,8 +86,8 @@ fn read_block(tab: BrowserTab, number: Str) -> Printed {
 
 test "the words on the page itself ask the right questions" {
   set_time_limit(5m)
-  size = each(20, 40)
-  plan = random_plan(size, size)
+  size = each(20, 30, 40)
+  plan = random_plan(size, size, has_numbers: size == 30)
   tab = open_with(plan.text())
   paper = tab.texts(css(".numeral")).map(number => read_block(tab, number))
   for respondent in 0..100 {
