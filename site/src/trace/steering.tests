@@ -1,6 +1,7 @@
+import random
 import ../rules/condition { everyone }
 import ../rules/route { follow }
-import ../rules/samples { all_interviews, random_survey, yes_or_no }
+import ../rules/samples { all_interviews, each_value, random_survey, yes_or_no }
 import ../text/author { random_plan }
 import ../text/fixtures { accepted, sheet_of }
 
@@ -10,12 +11,12 @@ test "only the replies that are in the way are changed" {
 }
 
 test "any answer that someone could give is reached, by a real interview" {
-  survey = random_survey(each(0..200))
+  survey = random_survey(each(0..200), has_numbers: each(false, true))
   interviews = all_interviews(survey)
   for at, question in survey.questions {
-    for code in question.codes {
-      wanted = interviews.filter(whole => whole[at] == code)
-      match steer(survey, [], at, code) {
+    for value in each_value(question) {
+      wanted = interviews.filter(whole => whole[at] == value)
+      match steer(survey, [], at, value) {
         some(sheet) => expect wanted.any(whole => whole[..at + 1] == sheet)
         none => expect wanted.is_empty()
       }
@@ -25,12 +26,44 @@ test "any answer that someone could give is reached, by a real interview" {
 
 test "on a full-sized form, one respondent's route can be steered to each of another's answers" {
   set_time_limit(120s)
-  plan = random_plan(each(0..6), 120)
+  plan = random_plan(each(0..6), 120, has_numbers: each(false, true))
   form = accepted(plan.text()).form
   replies = sheet_of(plan, plan.random_interview(0))
   for at, mark in sheet_of(plan, plan.random_interview(1)) {
     code = mark else continue
     sheet = steer(form.survey, replies, at, code) else panic("question {at + 1} wasn't reached")
     expect mark_at(follow(form, sheet).sheet, at) == code
+  }
+}
+
+// Steers a man of 20 with 3 nets to a question that has this condition.
+fn steered_for(ask_if: Str) -> List<Int> {
+  text =
+    "sex: Sex?\n1\n2\nage: Age?\n[__]\nallow 12-95\n98\nnets: Nets?\n[_]\nd: D?\nask if {ask_if}\n1"
+  sheet = steer(accepted(text).form.survey, [1, 20, 3], 3, 1) else panic("it wasn't reached")
+  sheet[..3].filter_map(mark => mark)
+}
+
+test steered_for {
+  "age > 17"             => [1, 20, 3]
+  "age > 60"             => [1, 61, 3]
+  "not age >= 12"        => [1, 98, 3]
+  "age > 60 or sex = 2"  => [2, 20, 3]
+  "age > 60 or nets = 0" => [1, 20, 0]
+}
+
+test "a number is kept whenever some interview with it has the clicked answer" {
+  seed = each(0..300)
+  survey = random_survey(seed, has_numbers: true)
+  interviews = all_interviews(survey)
+  var rng = random.new(-seed)
+  (mine, theirs) = (interviews[rng.below(interviews.size)], interviews[rng.below(interviews.size)])
+  at = survey.questions.find_where(question => question.range is not none) else return
+  for target in at + 1..theirs.size {
+    value = theirs[target] else continue
+    sheet = steer(survey, mine[..at + 1], target, value) else panic("it wasn't reached")
+    if mine[at] is none or sheet[at] is none { continue }
+    expect (sheet[at] == mine[at])
+      == interviews.any(it => it[at] == mine[at] and it[target] == value)
   }
 }
