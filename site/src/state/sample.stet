@@ -2,17 +2,24 @@
 import widgets/toasts
 import ./script
 import ../paper/layout { number }
-import ../rules/condition { Code, Mark }
+import ../rules/condition { Mark, Value }
 import ../rules/form { Stop }
 import ../rules/route { Route, follow }
 import ../trace/standing { no_route }
 import ../trace/steering { steer }
 
+// The text may be edited so that a code's value is a number's, and it's then another answer.
+type Answer { value: Value, is_number: Bool }
+
 // The answers are kept by their questions' names, so that they follow a question that's moved.
-var answers = Map<Text, Code>()
+var answers = Map<Text, Answer>()
 
 live replies: List<Mark> = match script.accepted {
-  some(questionnaire) => questionnaire.draft.entries.map(entry => @answers.get(entry.name))
+  some(questionnaire) => List.filled_by(questionnaire.draft.entries.size, at => {
+    answer = try @answers.get(questionnaire.draft.entries[at].name)
+    is_number = questionnaire.form.survey.questions[at].has_number(answer.value)
+    if is_number == answer.is_number { some(answer.value) } else { none }
+  })
   none => []
 }
 
@@ -22,32 +29,48 @@ pub live route: Route = match script.accepted {
   else => no_route
 }
 
-pub fn choose(at: Size, code: Code) {
-  questionnaire = script.accepted else return
-  sheet = steer(questionnaire.form.survey, @replies, at, code) else {
+pub fn choose(at: Size, value: Value, moves_on: Bool = true) {
+  if not reply(at, value) {
     toasts.show("No interview reaches question {at + 1}.", kind: :warning)
     return
   }
 
+  next = @route.stops.first_where(stop => stop is :question(later) and later > at) else :end
+  scroll_to(if moves_on { next } else { :question(at) })
+}
+
+// Gives an answer, and any earlier ones that it needs. Returns false if no interview has it.
+pub fn reply(at: Size, value: Value) -> Bool {
+  questionnaire = script.accepted else return false
+  sheet = steer(questionnaire.form.survey, @replies, at, value) else return false
   if not @route.stops.has(:question(at)) and at > 0 {
     toasts.show("Earlier answers were chosen for you, to reach question {at + 1}.")
   }
 
   for i, mark in sheet {
-    if mark is some(chosen) { @answers[questionnaire.draft.entries[i].name] = chosen }
+    if mark is not none { set_answer(i, mark) }
   }
 
-  scroll_to(@route.stops.first_where(stop => stop is :question(next) and next > at) else :end)
+  true
+}
+
+pub fn set_answer(at: Size, mark: Mark) {
+  questionnaire = script.accepted else return
+  (name, question) = (questionnaire.draft.entries[at].name, questionnaire.form.survey.questions[at])
+  match mark {
+    some(value) => @answers[name] = Answer { value, is_number: question.has_number(value) }
+    none => _ = @answers.swap_remove(name)
+  }
 }
 
 pub fn choose_at_random() {
   questionnaire = script.accepted else return
-  for at, entry in questionnaire.draft.entries {
+  for at, row in questionnaire.form.rows {
     // Half of all interviews would otherwise be refused at the door, which shows very little.
-    exits = questionnaire.form.rows[at].exits
     weighted =
-      exits.flat_map(exit => List.filled(if exit.to is :end { 1 } else { 8 }, exit.values.low))
-    @answers[entry.name] = weighted[Random.below(weighted.size)]
+      row.exits.flat_map(exit => List.filled(if exit.to is :end { 1 } else { 8 }, exit.values))
+    values = weighted[Random.below(weighted.size)]
+    set_answer(at, values.low + Random.below(values.high - values.low + 1))
   }
 }
 

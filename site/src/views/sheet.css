@@ -3,6 +3,7 @@
   --ink: #1b1b19;
   --band: #eeedea;
   --indent: 2.9rem;
+  --box-width: 1.4rem;
   max-width: 46rem;
   margin: 0 auto;
   background: white;
@@ -78,7 +79,7 @@ h3 {
 .fill:has(.blank) { flex-grow: 6; }
 .blank { flex: 1 0 3.5rem; height: 1.4rem; border-bottom: 1px solid; }
 .digits { display: flex; flex-wrap: wrap; margin: 0.15rem 0; }
-.digits span { width: 1.4rem; height: 1.6rem; margin-right: -1px; border: 1px solid; }
+.digits span { width: var(--box-width); height: 1.6rem; margin-right: -1px; border: 1px solid; }
 
 /* These look like a note for the interviewer, and not like a code to circle. */
 .allowed, .run { font-size: 0.85rem; font-style: italic; }
@@ -108,7 +109,9 @@ h3 {
 
   /* A sample interview is drawn as if in ballpoint, and is never printed. */
   .block { scroll-margin-block: 1.5rem 3rem; }
-  .answer:hover { background: #1d4ed80f; }
+  .answer:hover { background: #1d4ed80f; cursor: pointer; }
+  label .digits { position: relative; flex-wrap: nowrap; }
+  .digits:focus-within { outline: 2px solid var(--pen); outline-offset: 2px; }
   .code { border-radius: 52% 48% 55% 45% / 48% 55% 45% 52%; }
   .answer:hover .code { border-color: #1d4ed855; }
   .visited .lead { background: #dfe8fd; }
@@ -120,7 +123,7 @@ h3 {
   .chosen .skip { border-color: var(--pen); background: var(--pen); color: white; }
   .chosen .tick::after, .chosen .digits span::after { display: block; font: 700 1.3rem/0.6 var(--font-sans); }
   .chosen .tick::after { content: "✓"; }
-  .chosen .digits span::after { content: "~"; line-height: 1.4rem; text-align: center; }
+  .chosen button .digits span::after { content: "~"; line-height: 1.4rem; text-align: center; }
   .chosen .blank { border-bottom-width: 3px; }
 }
 

@@ -1,5 +1,6 @@
 // The paper form, as it's previewed and printed.
 import ./margin { Margin }
+import ./number_field { NumberField }
 import ../paper/arrows { arrows, segments }
 import ../paper/blanks { pieces, without_blanks }
 import ../paper/layout { Strip, instruction, lay_out, number }
@@ -110,18 +111,17 @@ view AnswerLine(at: Size, answer: Answer, skip: Stop?) {
 }
 
 view BoxesLine(at: Size, boxes: Boxes, skip: Stop?) {
-  <button
-    class="plain answer"
-    aria-label="Question {at + 1}: write in"
-    aria-description={skip.map(instruction)}
-    on.click={sample.choose(at, boxes.range.low)}
-  >
-    <span class="fill"><WithBlanks text={boxes.label}/></span>
+  <label class="answer" for="number-{at}">
+    <span class="fill">
+      <WithBlanks text={boxes.label}>
+        <NumberField at={at} range={boxes.range} instruction={skip.map(instruction)}/>
+      </WithBlanks>
+    </span>
     if boxes.allow_line is not none {
       <span class="allowed">"{boxes.range.low} to {boxes.range.high}"</span>
     }
     <Instruction skip={skip}/>
-  </button>
+  </label>
 }
 
 view RunLine(at: Size, numbers: Span, text: Str, skip: Stop?) {
@@ -130,7 +130,7 @@ view RunLine(at: Size, numbers: Span, text: Str, skip: Stop?) {
     aria-label="Question {at + 1}: {text}"
     aria-description={skip.map(instruction)}
     aria-pressed={written_within(sample.route, at, numbers) is not none}
-    on.click={sample.choose(at, numbers.low)}
+    on.click={number_field.begin_with(at, numbers.low)}
   >
     <span class="run">{text}</span>
     <Instruction skip={skip}/>
@@ -144,13 +144,15 @@ view Instruction(skip: Stop?) {
   }
 }
 
-view WithBlanks(text: Str) {
+// Any children lie over the boxes.
+view WithBlanks(text: Str, children: view()) {
   for i, piece in pieces(text) key i {
     match piece {
       :words(words) => <span>{words}</span>
       :line => <span class="blank"></span>
       :boxes(count) => <span class="digits">
         for _ in 0..count { <span></span> }
+        children()
       </span>
     }
   }
