@@ -144,6 +144,19 @@ def by_keyboard(tab):
     tab.find(".chosen .answer:focus-visible .blank")
 
 
+def by_typing(tab):
+    tab.click('[aria-label="Question 10: If 1 or more"]')
+    tab.find(".sheet input:focus")
+    tab.call("Input.insertText", text="3")
+    tab.wait_until("document.activeElement.value.includes('3')")
+
+
+def by_mistyping(tab):
+    by_typing(tab)
+    tab.call("Input.insertText", text="000")
+    tab.find(".sheet .rule")
+
+
 def at_random(tab):
     tab.click(".route-bar > button")
     tab.find(".current .closing")
@@ -162,7 +175,7 @@ def main():
             if tab.printed() == blank:
                 faults.append(f"{window}: this script can't see a circled code.")
 
-            for trace in [by_pointer, by_keyboard, at_random]:
+            for trace in [by_pointer, by_keyboard, by_typing, by_mistyping, at_random]:
                 tab.open_form(address, *window)
                 trace(tab)
                 if tab.printed() != blank:

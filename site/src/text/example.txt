@@ -52,17 +52,19 @@ children: Did a child under five sleep here last night?
   1 Yes
   2 No
 
-nets: Does your household have any mosquito nets?
-  1 Yes
-  2 No
-
-how_many: How many nets do you have?
-  ask if nets = 1
+nets: How many mosquito nets does your household have?
   > Ask to see them.
   [__] nets
 
+age: How old is the newest one?
+  ask if nets > 0
+  [__] months
+  allow 0-60
+  95 More than five years
+  98 Don’t know
+
 origin: Where did you get the newest one?
-  ask if nets = 1
+  ask if nets > 0
   1 Government campaign
   2 Antenatal or immunisation visit
   3 Shop or market
@@ -72,7 +74,7 @@ price: How much did you pay for it?
   [______] shillings
 
 hung: Did anyone sleep under a net last night?
-  ask if nets = 1
+  ask if nets > 0
   1 Yes
   2 No
 
@@ -102,6 +104,6 @@ tested: Was the child’s blood tested for malaria?
   2 No
 
 visit: May the village health team visit you?
-  ask if tested = 2 or nets = 2 or (source = 3, 4 and treat != 1)
+  ask if tested = 2 or nets = 0 or age = 36-60, 95 or (source = 3, 4 and treat != 1)
   1 Yes
   2 No

@@ -11,7 +11,7 @@ pub view Guide() {
       </Tip>
       <Tip typed={"  > Ask to see it."}>"A note for the interviewer, under its question."</Tip>
       <Tip typed={"  6 Other ___"}>"Three underscores make a line to write on."</Tip>
-      <Tip typed={"age: How old is it?\n  [__] months"}>
+      <Tip typed={"born: When were you born?\n  [__] / [__] / [____]"}>
         "With no codes, the answer is written in. Brackets make a box for each digit, "
         "and go on the line below the question."
       </Tip>
@@ -20,7 +20,7 @@ pub view Guide() {
     <dl>
       <Tip typed="ask if nets = 1">
         "Put this under a question, above its answers. "
-        "It can rely on any earlier question, and the codes that it offers."
+        "It can rely on any earlier question, and the codes or numbers that it offers."
       </Tip>
       <Tip typed="ask if source = 1, 3-4">"Any of several codes."</Tip>
       <Tip typed="ask if source != 1">"They were asked, and gave some other answer."</Tip>
@@ -32,6 +32,7 @@ pub view Guide() {
         "Unlike !=, “not” includes people who skipped the question."
       </Tip>
     </dl>
+    <Numbers/>
     <h2>"The whole form"</h2>
     <dl>
       <Tip typed={"# Water survey\nVillage ___ Date ___"}>
@@ -56,6 +57,32 @@ pub view Guide() {
     </p>
     <p>"Your text is kept in this browser, and is never sent anywhere."</p>
   </div>
+}
+
+view Numbers() {
+  <h2>"Numbers"</h2>
+  <dl>
+    <Tip typed={"age: How old is it?\n  [__] months"}>
+      "One group of up to nine boxes, with no other blank, is a whole number from 0 up. "
+      "Dates and decimals can’t be compared."
+    </Tip>
+    <Tip typed={"  allow 0-60\n  98 Don’t know"}>
+      "“allow” goes just under the boxes, and narrows the range. "
+      "Codes may follow, if they’re above all of it. A code never counts as a number."
+    </Tip>
+    <Tip typed={"ask if age = 0, 24-60, 98\nask if age != 0-11"}>
+      "Numbers, ranges and codes, with a space after each comma. Write 5000, and not 5,000. "
+      "With !=, a code counts as another answer."
+    </Tip>
+    <Tip typed="ask if age >= 36">
+      "<, <=, > and >= take one number. "
+      "They’re false if the question was skipped or a code was circled."
+    </Tip>
+  </dl>
+  <p>
+    "Where numbers lead to different places, the form has a line for each run, such as “If 0 to 35”. "
+    "To trace one, click the boxes or a run, which takes its lowest number, and type another if you like."
+  </p>
 }
 
 view Tip(typed: Str, children: view()) {

@@ -7,7 +7,7 @@ test "each condition in the guide is accepted at the end of the example" with te
   tab.click("Guide")
   tips = tab.texts(css("dt")).filter(tip => tip.starts_with("ask if"))
   conditions = tips.join(" ").split_text("ask if").list()[1..].map(words => Text(words))
-  expect conditions.size == 6
+  expect conditions.size == 9
   for words in conditions {
     expect read_questionnaire("{example.water_and_nets}last: Well?\nask if{words}") is :accepted(_)
   }

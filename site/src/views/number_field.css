@@ -19,11 +19,12 @@ input, input:is(:hover, :focus, [aria-invalid]) {
 }
 
 input[aria-invalid="true"] { color: var(--destructive); }
+input::selection { background: #3b82f640; color: inherit; }
 
 .rule {
   position: absolute;
   z-index: 1;
-  top: calc(100% + 5px);
+  bottom: calc(100% + 5px);
   left: 0;
   width: max-content;
   max-width: 14rem;

@@ -17,7 +17,9 @@ test "the example is numbered, with a check box wherever a jump depends on an ea
     "Code 1 (Yes) is circled at question 9.",
     "Code 1 (Yes) is circled at question 9.",
     "At least one of these:",
-    "Code 2 (No) is circled at question 10.",
+    "The number written at question 10 is 0.",
+    "The number written at question 11 is 36 to 60.",
+    "Code 95 (More than five years) is circled at question 11.",
     "All of these:",
     "Code 3 (Open well or spring) or 4 (River, lake or swamp) is circled at question 2.",
     "Code 2 (No) or 8 (Don’t know) is circled at question 6.",
