@@ -29,7 +29,16 @@ pub fn Test.sift(self, values: [Span], passes: Bool) -> List<Span> {
     is_among(value, result) == (is_among(value, values) and @passes(value) == passes)
   }
 
-  values.flat_map(span => span.cut_by(@values)).filter(piece => @passes(piece.low) == passes)
+  var kept = List<Span>()
+  for span in values {
+    if span.low < span.high {
+      kept.append(span.cut_by(@values).filter(piece => @passes(piece.low) == passes))
+    } else if @passes(span.low) == passes {
+      kept.push(span)
+    }
+  }
+
+  kept
 }
 
 pub type Condition =

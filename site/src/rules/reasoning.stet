@@ -25,7 +25,10 @@ fn Marks.can_give(self, test: Test, passes: Bool) -> Bool {
     if @has(mark) and test.passes(mark) == passes { result }
   }
 
-  (@may_be_blank and not passes) or not test.sift(@values, passes).is_empty()
+  (@may_be_blank and not passes) or @values.any(span => {
+    test.passes(span.low) == passes
+      or (span.low < span.high and not test.sift([span], passes).is_empty())
+  })
 }
 
 spec fn agrees(facts: Facts, sheet: [Mark]) -> Bool {
