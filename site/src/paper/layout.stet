@@ -99,20 +99,54 @@ fn question_block(questionnaire: Questionnaire, at: Size) -> Block {
   require at < questionnaire.form.rows.size
   claim result.stop == :question(at) and is_faithful(questionnaire.form, result)
 
-  entry = questionnaire.draft.entries[at]
+  (entry, form) = (questionnaire.draft.entries[at], questionnaire.form)
   var strips: List<Strip> = [Strip { content: :question(entry.wording) }]
   for note in entry.notes { strips.push(Strip { content: :note(note) }) }
-  if entry.boxes is some(boxes) { strips.append(number_strips(questionnaire.form, at, boxes)) }
-  for answer in entry.answers {
-    skip = questionnaire.form.printed_skip(at, answer.code)
-    strips.push(Strip { content: :answer(at, answer), skip })
+  spec lead = strips
+  numbers: List<Strip> = if entry.boxes is some(boxes) {
+    number_strips(form, at, boxes)
+  } else {
+    []
   }
 
+  codes = entry.answers.map(answer => Strip {
+    content: :answer(at, answer),
+    skip: form.printed_skip(at, answer.code),
+  })
+
+  strips.extend(numbers)
+  strips.extend(codes)
+  proof have_ways_on(form.survey.questions[at], lead, numbers, codes, strips)
   Block { stop: :question(at), strips }
+}
+
+proof fn have_ways_on(
+  question: Question,
+  lead: [Strip],
+  numbers: [Strip],
+  codes: [Strip],
+  all: [Strip],
+) {
+  require all == lead + numbers + codes
+  require every strip in lead { strip.content is :question(_) | :note(_) }
+  require are_number_lines(question.range, numbers)
+  require codes.size == question.codes.size and every j, strip in codes {
+    strip.content is :answer(_, answer)
+      and answer.code == question.codes[j]
+      and every i in 0..j { question.codes[i] != answer.code }
+  }
+
+  claim has_ways_on(question, all)
+
+  prove every value: Int {
+    question.codes.has(value) == any strip in codes { strip.is_way_on_from(value) }
+  }
 }
 
 fn number_strips(form: Form, at: Size, boxes: Boxes) -> List<Strip> {
   require at < form.rows.size
+  claim every strip in result { has_right_skip(form, :question(at), strip) }
+  claim are_number_lines(boxes.range, result)
 
   runs = form.runs(at, boxes.range)
   if runs.size == 1 {
@@ -222,10 +256,23 @@ pub spec fn has_ways_on(question: Question, strips: [Strip]) -> Bool {
   }
 }
 
+spec fn are_number_lines(range: Span?, strips: [Strip]) -> Bool {
+  (every strip in strips { strip.content is not :answer(_, _) }) and every value: Int {
+    (range is some(numbers) and numbers.has(value))
+        == (any strip in strips { strip.is_way_on_from(value) })
+      and every j, strip in strips {
+        every i in 0..j {
+          not (strip.is_way_on_from(value) and strips[i].is_way_on_from(value))
+        }
+      }
+  }
+}
+
 pub spec fn has_right_skip(form: Form, stop: Stop, strip: Strip) -> Bool {
   match strip.content {
     :answer(at, _) | :boxes(at, _, false) | :run(at, _, _) => stop == :question(at)
       and at < form.rows.size
+      and (if strip.skip is some(to) { form.rows[at].leads_to(to) })
       and every value: Int {
         if strip.is_way_on_from(value) { strip.skip == form.printed_skip(at, value) }
       }

@@ -2,7 +2,7 @@
 // plainly true or false even of a question that was skipped.
 import ./blanks { without_blanks }
 import ../rules/condition { Condition, Test }
-import ../rules/span { Span, joined_by }
+import ../rules/span { Span }
 import ../text/draft { Answer, Boxes, Draft }
 
 // A line of a check box. The lines under "All of these:" or "At least one of these:" are deeper.
@@ -42,6 +42,8 @@ fn spell_out(draft: Draft, part: Condition, is_wanted: Bool, within: Join?) -> L
 }
 
 fn headed(take lines: List<Clause>, join: Join, within: Join?) -> List<Clause> {
+  proved require every line in lines { line.depth < lines.size }
+
   if within == join or lines.size == 1 { return lines }
   [Clause { depth: 0, text: join.text }] + lines.map(it => Clause { ..it, depth: it.depth + 1 })
 }
@@ -59,7 +61,8 @@ fn statements(draft: Draft, test: Test, is_wanted: Bool) -> List<Text> {
   }
 
   boxes = entry.boxes else return [code_statement(passing, failing, number, is_wanted)]
-  var lines = joined_by(boxes.range.cut_by(test.values), value => test.passes(value))
+  var lines = boxes.range
+    .runs(test.values, value => test.passes(value))
     .filter(run => test.passes(run.low))
     .map(run => number_statement(boxes, run, number, is_wanted))
   if not passing.is_empty() {

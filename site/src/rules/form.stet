@@ -1,7 +1,7 @@
 // The skips and check boxes that stand for a survey's conditions on paper.
 import ./condition { Condition, Mark, Value, answered_within, both, either, nobody, opposite }
 import ./reasoning { implies, shortened }
-import ./span { Span, joined_by }
+import ./span { Span, are_tiles }
 import ./survey { Survey }
 
 part routing
@@ -80,8 +80,10 @@ pub fn Form.printed_skip(self, at: Size, value: Value) -> Stop? {
 
 // Divides a question's range into the longest runs of numbers that lead to one place.
 pub fn Form.runs(self, at: Size, range: Span) -> List<Span> {
-  require at < @rows.size
-  claim range.is_tiled_by(result)
+  proved require at < @rows.size
+  claim terminates
+  claim never panics
+  claim are_tiles(result, range.low, range.high)
   claim every run in result {
     every value in run.low..=run.high { @printed_skip(at, value) == @printed_skip(at, run.low) }
   }
@@ -90,8 +92,7 @@ pub fn Form.runs(self, at: Size, range: Span) -> List<Span> {
     @printed_skip(at, result[i - 1].low) != @printed_skip(at, result[i].low)
   }
 
-  pieces = range.cut_by(@rows[at].exits.map(exit => exit.values))
-  joined_by(pieces, value => @printed_skip(at, value))
+  range.runs(@rows[at].exits.map(exit => exit.values), value => @printed_skip(at, value))
 }
 
 // Every jump goes forward, to a question or a check box that's on the form, or else to its end.

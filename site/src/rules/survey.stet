@@ -7,7 +7,7 @@ pub data Question { codes: List<Code>, range: Span? = none, ask_if: Condition = 
   where are_distinct_answers(codes, range)
 
 // There's some answer to give, and no code could be taken for a number.
-pub fn are_distinct_answers(codes: [Code], range: Span?) -> Bool {
+fn are_distinct_answers(codes: [Code], range: Span?) -> Bool {
   numbers = range else return codes.size > 0
   codes.all(code => code > numbers.high)
 }
@@ -24,6 +24,32 @@ pub fn Question.values(self, others: [Span]) -> List<Span> {
 
   codes = @codes.map(single)
   if @range is some(range) { range.cut_by(others) + codes } else { codes }
+}
+
+pub type Sign = below | at_most | above | at_least
+
+pub fn Question.numbers_that_are(self, sign: Sign, limit: Int) -> List<Span> {
+  require @has_number(limit)
+  claim every value: Value {
+    is_among(value, result)
+      == (@has_number(value) and match sign {
+        :below => value < limit
+        :at_most => value <= limit
+        :above => value > limit
+        :at_least => value >= limit
+      })
+  }
+
+  // "98 Don't know" is never taken for an age over 17.
+  claim every code in @codes { not is_among(code, result) }
+
+  Span { low, high } = @range else panic("it has a number")
+  match sign {
+    :below => if limit == low { [] } else { [Span { low, high: limit - 1 }] }
+    :at_most => [Span { low, high: limit }]
+    :above => if limit == high { [] } else { [Span { low: limit + 1, high }] }
+    :at_least => [Span { low: limit, high }]
+  }
 }
 
 // Why a test is refused.

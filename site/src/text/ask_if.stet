@@ -3,7 +3,7 @@ import ./draft { Draft, Entry, Refusal, refusal }
 import ./line { is_name_letter }
 import ../rules/condition { Condition, Test, Value }
 import ../rules/span { Span, single }
-import ../rules/survey { Question, are_all_allowed, find_flaw }
+import ../rules/survey { Question, Sign, are_all_allowed, find_flaw }
 
 // No interviewer could work through more, and the limit keeps the reasoning about it shallow.
 const max_tests = 50
@@ -145,8 +145,9 @@ fn Reader.comparison(edit self) -> Condition {
   any_answer = @allowed(Test { question, values: [], is_excluding: true })
   if @accept("asked") { return any_answer }
   if @accept("skipped") { return :opposite(any_answer) }
-  if @peek() is "<" | "≤" | ">" | "≥" {
-    values = @compared_numbers(question)
+  if read_sign(@peek()) is some(sign) {
+    @next += 1
+    values = @compared_numbers(question, sign)
     return @allowed(Test { question, values })
   }
 
@@ -167,17 +168,24 @@ fn Reader.question_name(edit self) -> Size {
   @draft.find(name) else fail refusal("No question is named “{name}”.")
 }
 
-// Reads a sign and a number, such as "< 18", and returns the numbers that it's true of.
-fn Reader.compared_numbers(edit self, question: Size) -> List<Span> {
-  require question < @questions.size and @next < @words.size
+table read_sign(word: Str) -> Sign? {
+  "<"  => :below
+  "≤"  => :at_most
+  ">"  => :above
+  "≥"  => :at_least
+  else => none
+}
+
+// Reads the number after a sign, and returns the numbers that the comparison is true of.
+fn Reader.compared_numbers(edit self, question: Size, sign: Sign) -> List<Span> {
+  require question < @questions.size
   claim @follows(old self)
 
-  (entry, sign) = (@draft.entries[question], Text(@peek()))
+  entry = @draft.entries[question]
   range = @questions[question].range else fail refusal(
     "“{entry.name}” can’t be compared, since it isn’t a number in one group of up to nine boxes."
   )
 
-  @next += 1
   limit = @value(question)
   if @questions[question].codes.has(limit) {
     fail not_a_number(entry, limit, "be used in a comparison")
@@ -188,14 +196,7 @@ fn Reader.compared_numbers(edit self, question: Size) -> List<Span> {
     fail refusal("Compare with one number. A list needs = or !=.")
   }
 
-  (low, high) = match sign {
-    "<" => (range.low, limit - 1)
-    "≤" => (range.low, limit)
-    ">" => (limit + 1, range.high)
-    else => (limit, range.high)
-  }
-
-  if low <= high { [Span { low, high }] } else { [] }
+  @questions[question].numbers_that_are(sign, limit)
 }
 
 // Reads a list such as "1, 3-5 or 9".

@@ -3,7 +3,7 @@ import ./line { Line, read_line }
 import ../paper/blanks { has_boxes, lone_boxes }
 import ../rules/condition { Code }
 import ../rules/span { Span }
-import ../rules/survey { Question, are_distinct_answers }
+import ../rules/survey { Question }
 
 // A question with no codes or number is routed as if it had just this code, which can't be typed.
 pub const written_in: Code = -1
@@ -52,12 +52,7 @@ pub type Draft {
     }
   }
   claim every section in @sections { section.start <= @entries.size }
-  // No code is also a number that could be written.
-  claim every entry in @entries {
-    if entry.boxes is some(boxes) {
-      every answer in entry.answers { answer.code > boxes.range.high }
-    }
-  }
+  claim every entry in @entries { entry.has_distinct_codes() }
 
 // Why a line can't be accepted, in words for its author.
 pub data Refusal { message: Text }
@@ -96,8 +91,19 @@ pub fn Entry.is_written_in(self) -> Bool { @answers.any(answer => answer.code ==
 
 pub fn Entry.has_answer(self) -> Bool { @boxes is not none or not @answers.is_empty() }
 
+// No code is used twice, or is also a number that could be written.
+pub spec fn Entry.has_distinct_codes(self) -> Bool {
+  every j, answer in @answers {
+    (every i in 0..j { @answers[i].code != answer.code })
+      and if @boxes is some(boxes) { answer.code > boxes.range.high }
+  }
+}
+
 // What a question offers, without its condition.
 pub fn Entry.offered(self) -> Question {
+  require @has_answer()
+  proved require @has_distinct_codes()
+
   Question { codes: @answers.map(answer => answer.code), range: @boxes?.range }
 }
 
