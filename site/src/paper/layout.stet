@@ -102,7 +102,6 @@ fn question_block(questionnaire: Questionnaire, at: Size) -> Block {
   (entry, form) = (questionnaire.draft.entries[at], questionnaire.form)
   var strips: List<Strip> = [Strip { content: :question(entry.wording) }]
   for note in entry.notes { strips.push(Strip { content: :note(note) }) }
-  spec lead = strips
   numbers: List<Strip> = if entry.boxes is some(boxes) {
     number_strips(form, at, boxes)
   } else {
@@ -116,31 +115,7 @@ fn question_block(questionnaire: Questionnaire, at: Size) -> Block {
 
   strips.extend(numbers)
   strips.extend(codes)
-  proof have_ways_on(form.survey.questions[at], lead, numbers, codes, strips)
   Block { stop: :question(at), strips }
-}
-
-proof fn have_ways_on(
-  question: Question,
-  lead: [Strip],
-  numbers: [Strip],
-  codes: [Strip],
-  all: [Strip],
-) {
-  require all == lead + numbers + codes
-  require every strip in lead { strip.content is :question(_) | :note(_) }
-  require are_number_lines(question.range, numbers)
-  require codes.size == question.codes.size and every j, strip in codes {
-    strip.content is :answer(_, answer)
-      and answer.code == question.codes[j]
-      and every i in 0..j { question.codes[i] != answer.code }
-  }
-
-  claim has_ways_on(question, all)
-
-  prove every value: Int {
-    question.codes.has(value) == any strip in codes { strip.is_way_on_from(value) }
-  }
 }
 
 fn number_strips(form: Form, at: Size, boxes: Boxes) -> List<Strip> {

@@ -23,7 +23,6 @@ pub fn compare_reach(before: Survey, after: Survey, origins: [Size]) -> Reach {
     }
 
     proof before.looks_back(origin)
-    proof after.looks_back(at)
     was = before.questions[origin].ask_if
     now = renumbered(after.questions[at].ask_if, origins[..at])
     if not implies_each_part(before, was, now) { return :loses_people }

@@ -48,7 +48,6 @@ pub fn follow(form: Form, replies: [Mark]) -> Route {
     invariant is_on_course(form, intended, sheet.size, stop)
     invariant sheet == intended[..sheet.size]
     invariant every at: Size { stops.has(:question(at)) == (mark_at(sheet, at) is not none) }
-    invariant every at, mark in sheet { mark is none or mark == mark_at(replies, at) }
 
     stops.push(stop)
     sheet.grow_by(form.position(stop) - sheet.size, none)

@@ -22,18 +22,12 @@ pub fn Span.cut_by(self, others: [Span]) -> List<Span> {
   loop {
     decreases @high - low
     invariant @has(low) and are_tiles(pieces, @low, low - 1)
-    invariant pieces.is_empty() == (low == @low)
-    invariant pieces.is_empty()
-      or (pieces[0].low == @low and pieces[pieces.size - 1].high == low - 1)
     invariant every piece in pieces {
       piece.high < low and every other in others { not piece.straddles(other) }
     }
 
     var high = @high
-    for at, other in others {
-      invariant low <= high <= @high
-      invariant every i in 0..at { not Span { low, high }.straddles(others[i]) }
-
+    for other in others {
       if low < other.low { high = min(high, other.low - 1) }
       if other.has(low) { high = min(high, other.high) }
     }

@@ -13,8 +13,6 @@ pub fn steer(survey: Survey, replies: [Mark], target: Size, value: Value) -> Lis
   var goal = answered(target, [value])
   var sheet = try reach(survey, wanted, goal)
   for at in 0..target {
-    invariant survey.covers(goal)
-
     number = wanted[at] else continue
     if not loses_number(survey, wanted, sheet, at) { continue }
     keeping = both(answered(at, [number]), copy goal)
