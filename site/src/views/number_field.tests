@@ -78,3 +78,12 @@ test "undoing a typed number leaves the questionnaire alone" {
   tab.press("ctrl+z")
   expect tab.value("Questionnaire text") == ages_and_prices
 }
+
+test "Enter takes the lowest number in empty boxes, and otherwise keeps what's typed" {
+  tab = open_with(ages_and_prices)
+  tab.press_in(age, "enter")
+  expect tab.value(age) == "12" and tab.texts(css(".current .numeral")) == ["5"]
+  tab.type(age, "095")
+  tab.press("enter")
+  expect tab.value(age) == "95" and tab.texts(css(".current .numeral")) == ["3"]
+}
