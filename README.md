@@ -38,10 +38,23 @@ An uncoded answer with one group of up to nine digit boxes, and no other blank, 
 - **`=` and `!=`** take numbers, ranges and codes, as in `age = 15-49, 98`. `!=` means asked, with any other answer, a code included.
 - **`<`, `<=`, `>` and `>=`** take one number. They're false if the question was skipped or a code was circled.
 - **A condition is refused** for a value that's neither in the range nor a code, a comparison with a code, or a range from a number to a code. On a number question, so is a comma with no space after it, so that `5,000` is never read as 5 or 0.
-- **On paper,** where all numbers lead to one place, any skip stands beside the boxes. Otherwise each run of numbers that lead to one place has a line, such as "If 15 to 49", lowest first and as long as it can be. With no `allow` line, a last run of several numbers reads "If 5001 or more". The codes follow.
+- **On paper,** where all numbers lead to one place, any skip stands beside the boxes. Otherwise each run of numbers that lead to one place has a line, such as "If 15 to 49", lowest first and as long as it can be. With no `allow` line, a last run of several numbers reads "If 5001 or more". The codes follow. Just the forms that have such lines end their directions with "Where a number has “If” lines under it, follow the one that fits."
 - **A check box** has a statement for each run that it looks for, such as "The number written at question 2 is 15 to 49." The opposite is "No number from 15 to 49 is written at question 2.", which is plainly true if that question was skipped or has a code circled.
 - **To trace a number,** click the boxes or a run, which takes its lowest, and type another if you like. One outside the range isn't taken: the answer from before you typed stays, and the page says what's allowed. Enter goes on to the next question. Clicking a later answer keeps your number if it can lead there, even if an earlier code has to change, and otherwise takes the lowest that does. Where one of two numbers has to change, the earlier is kept.
 - **Moves and the "Nobody will be asked" warning** go by what the numbers mean, so `age > 17` is the same as `age >= 18`.
+
+## Ending the interview
+
+    consent: May I begin?
+      1 Yes
+      2 No -> end
+
+Nobody who gives a marked answer is asked any later question. The form, the trace and the warnings are just as if each later question also had `not consent = 2` in its condition. That uses none of a condition's 50 parts, and your text isn't rewritten.
+
+- **The mark** is `->` or `→`, then `end` in any case, with or without spaces around the arrow. It comes last on its line, before any comment. Typed twice over, it counts as one. An arrow followed by anything else is ordinary text, and a mark inside a comment means nothing.
+- **Any number of codes may have it,** including those under a number's boxes. Any other line that ends with it is refused.
+- **On paper,** the code has "End interview" beside it, unless it's on the last question. That's so even on a question that nobody will be asked. The mark is never printed, there or in a check box.
+- **A move still never changes who is asked.** So a question can only pass one that has a mark, or be passed by it, if nobody who gives the marked answer would be asked that question. Otherwise the move is refused, and names the two. To do it anyway, cut and paste.
 
 ## The rules, and what's proved
 
