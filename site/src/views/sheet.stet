@@ -16,9 +16,10 @@ pub view Sheet(questionnaire: Questionnaire) {
   live all_arrows = arrows(@blocks)
   live lanes = @all_arrows.map(arrow => arrow.lane + 1).max() else 0
   live taken = skips_taken(sample.route, @blocks)
+  live has_runs = @blocks.any(block => block.strips.any(strip => strip.content is :run(_, _, _)))
 
   <article class="sheet light" aria-label="The paper form">
-    <Cover draft={questionnaire.draft}/>
+    <Cover draft={questionnaire.draft} has_runs={@has_runs}/>
     if questionnaire.draft.entries.is_empty() {
       <p class="empty">
         "There are no questions yet. Type one, such as “nets: Do you have a net?”"
@@ -45,13 +46,16 @@ pub view Sheet(questionnaire: Questionnaire) {
   </article>
 }
 
-view Cover(draft: Draft) {
+view Cover(draft: Draft, has_runs: Bool) {
   <header class="cover">
     <h2>{draft.title else "Untitled questionnaire"}</h2>
     for i, text in draft.cover key i { <p class="fill"><WithBlanks text={text}/></p> }
     <p class="directions">
       "Circle one code, or write in the answer. If there is an instruction beside it, follow that. "
       "Otherwise carry on down the page."
+      if has_runs {
+        " Where a number has “If” lines under it, follow the one that fits."
+      }
     </p>
   </header>
 }

@@ -178,3 +178,15 @@ test "where all numbers lead to one place, their skip stands beside the boxes" {
   tab = open_with("age: Age?\n[_] years\n98 Unsure\nguess: Roughly?\nask if age = 98\nname: Name?")
   expect lines_of(tab, "1") == ["years Go to 3", "98 Unsure"]
 }
+
+const directions = "Circle one code, or write in the answer. If there is an instruction beside it, follow that. Otherwise carry on down the page."
+
+const about_runs = "Where a number has “If” lines under it, follow the one that fits."
+
+test "the directions mention “If” lines just while the form has some" {
+  text = "nets: How many?\n[_]\n98 If unsure\nhung: Hung?\nask if nets > 0"
+  tab = open_with(text)
+  expect tab.texts(css(".directions")) == ["{directions} {about_runs}"]
+  tab.type("Questionnaire text", text.replace("> 0", ">= 0"))
+  expect tab.texts(css(".directions")) == [directions]
+}
