@@ -110,6 +110,22 @@ pub fn asked(question: Size) -> Condition {
   :answer(Test { question, values: [], is_excluding: true })
 }
 
+// The last test comes first, so that two of these that differ are told apart at once.
+pub fn none_of(tests: [Test]) -> Condition {
+  claim every sheet: List<Mark> {
+    result.holds(sheet) == not any test in tests { test.passes(mark_at(sheet, test.question)) }
+  }
+
+  claim every at: Size {
+    if every test in tests { test.question < at } { result.is_before(at) }
+  }
+
+  var whole = everyone
+  for test in tests { whole = both(:opposite(:answer(test)), whole) }
+
+  whole
+}
+
 // The next three build a condition, and leave out any part of it that's settled.
 
 pub fn opposite(take inner: Condition) -> Condition {

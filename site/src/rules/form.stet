@@ -141,8 +141,13 @@ pub spec fn are_exits_right(survey: Survey, at: Size, exits: [Exit]) -> Bool {
     and every exit in exits {
       is_ahead(survey, at, exit.to) and every sheet: List<Mark> {
         if survey.is_interview(sheet) and sheet[at] is some(value) and exit.values.has(value) {
-          is_right_jump(sheet, at, exit.to)
+          is_right_jump(survey, sheet, at, exit.to)
         }
+      }
+    }
+    and every exit in exits {
+      every code in survey.questions[at].endings {
+        if exit.values.has(code) { exit.to == :end }
       }
     }
 }
@@ -153,9 +158,9 @@ pub spec fn is_check_right(survey: Survey, at: Size, check: Check) -> Bool {
   check.looks_for.is_before(at)
     and is_ahead(survey, at, check.otherwise)
     and every sheet: List<Mark> {
-      if survey.is_interview(sheet) and check.reached_by.holds(sheet) {
+      if survey.gets_to(sheet, at) and check.reached_by.holds(sheet) {
         check.looks_for.holds(sheet) == (sheet[at] is not none)
-          and if sheet[at] is none { is_right_jump(sheet, at, check.otherwise) }
+          and if sheet[at] is none { is_right_jump(survey, sheet, at, check.otherwise) }
       }
     }
 }
@@ -168,10 +173,10 @@ pub spec fn is_ahead(survey: Survey, from: Size, to: Stop) -> Bool {
 }
 
 // A jump passes over no question that should be asked, and lands on none that shouldn't.
-pub spec fn is_right_jump(sheet: [Mark], from: Size, to: Stop) -> Bool {
+pub spec fn is_right_jump(survey: Survey, sheet: [Mark], from: Size, to: Stop) -> Bool {
   match to {
     :question(at) => is_blank_between(sheet, from, at) and at < sheet.size and sheet[at] is not none
-    :check(at) => is_blank_between(sheet, from, at)
+    :check(at) => is_blank_between(sheet, from, at) and not survey.has_ended(sheet, at)
     :end => is_blank_between(sheet, from, sheet.size)
   }
 }

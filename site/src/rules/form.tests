@@ -27,7 +27,9 @@ test "an answer that settles the matter goes round the check box, which doesn't 
 }
 
 test "an answer only leads to a check box if it leaves that question in doubt" {
-  form = Form(random_survey(each(0..300), has_numbers: each(false, true)))
+  form = Form(
+    random_survey(each(0..300), has_numbers: each(false, true), has_endings: each(false, true))
+  )
   interviews = all_interviews(form.survey)
   for from, row in form.rows {
     for exit in row.exits {
@@ -36,6 +38,15 @@ test "an answer only leads to a check box if it leaves that question in doubt" {
         arriving = interviews.filter(sheet => sheet[from] == value)
         expect 0 < arriving.count(sheet => sheet[at] is none) < arriving.size
       }
+    }
+  }
+}
+
+test "an answer that ends the interview leads to the end, even if nobody could give it" {
+  form = Form(random_survey(each(0..300), has_numbers: true, has_endings: true))
+  for at, question in form.survey.questions {
+    for code in question.endings {
+      expect form.printed_skip(at, code) == if at + 1 < form.rows.size { some(:end) } else { none }
     }
   }
 }

@@ -2,6 +2,9 @@
 // settles. Someone who was asked how old their net is, for example, must have said they have one.
 //
 // It supposes one test at a time to be true and then false, and looks for a contradiction.
+//
+// `reached` keeps it to the interviews that get as far as that question. The answers above it that
+// would have ended one then count as not offered, so they cost nothing however many there are.
 import ./condition { Condition, Mark, Test, both, either, everyone, mark_at, nobody, opposite }
 import ./span { Span, is_among, single }
 import ./survey { Survey }
@@ -36,37 +39,69 @@ spec fn agrees(facts: Facts, sheet: [Mark]) -> Bool {
 }
 
 // Returns false only if no interview meets the goal.
-pub fn can_happen(survey: Survey, goal: Condition) -> Bool {
+pub fn can_happen(survey: Survey, goal: Condition, reached: Size = 0) -> Bool {
   proved require survey.covers(goal)
   claim every sheet: List<Mark> {
-    if survey.is_interview(sheet) and goal.holds(sheet) { result }
+    if survey.gets_to(sheet, reached) and goal.holds(sheet) { result }
   }
 
-  var budget = max_suppositions
-  search(survey, goal, Facts(), edit budget)
+  can_happen_given(survey, goal, Facts(), reached)
 }
 
 // The same, for an interview that has begun with these marks.
-pub fn can_happen_after(survey: Survey, start: [Mark], goal: Condition) -> Bool {
+pub fn can_happen_after(survey: Survey, start: [Mark], goal: Condition, reached: Size) -> Bool {
   proved require survey.covers(goal)
 
-  var facts = Facts(), budget = max_suppositions
+  var facts = Facts()
   for at, mark in start {
+    if at < reached and survey.questions[at].ends_on(mark) { return false }
     values: List<Span> = if mark is some(value) { [single(value)] } else { [] }
     facts[at] = Marks { may_be_blank: mark is none, values }
   }
 
-  search(survey, goal, facts, edit budget)
+  can_happen_given(survey, goal, facts, reached)
+}
+
+// The search only looks at the questions that a goal leads it to, and would miss a dead end on the
+// way. Those are added afterwards, so that they can't use up the budget of an easy search.
+fn can_happen_given(survey: Survey, goal: Condition, take facts: Facts, reached: Size) -> Bool {
+  proved require survey.covers(goal)
+  claim every sheet: List<Mark> {
+    if survey.gets_to(sheet, reached) and agrees(old facts, sheet) and goal.holds(sheet) { result }
+  }
+
+  var budget = max_suppositions
+  if not search(survey, goal, copy facts, edit budget, reached: reached) { return false }
+  clear = avoids_dead_ends(survey, reached)
+  clear is :settled(true)
+    or search(survey, both(copy goal, clear), facts, edit budget, reached: reached)
+}
+
+// To get as far as `reached`, an interview has to skip each dead end above it.
+fn avoids_dead_ends(survey: Survey, reached: Size) -> Condition {
+  claim survey.covers(result)
+  claim every sheet: List<Mark> {
+    if survey.gets_to(sheet, reached) { result.holds(sheet) }
+  }
+
+  var clear = everyone
+  for at in 0..min(reached, survey.questions.size) {
+    question = survey.questions[at]
+    proof survey.looks_back(at)
+    if question.is_dead_end() { clear = both(opposite(copy question.ask_if), clear) }
+  }
+
+  clear
 }
 
 // Returns true only if every interview that meets `known` also meets `conclusion`.
-pub fn implies(survey: Survey, known: Condition, conclusion: Condition) -> Bool {
+pub fn implies(survey: Survey, known: Condition, conclusion: Condition, reached: Size = 0) -> Bool {
   proved require survey.covers(known) and survey.covers(conclusion)
   claim every sheet: List<Mark> {
-    if result and survey.is_interview(sheet) and known.holds(sheet) { conclusion.holds(sheet) }
+    if result and survey.gets_to(sheet, reached) and known.holds(sheet) { conclusion.holds(sheet) }
   }
 
-  not can_happen(survey, both(opposite(conclusion), known))
+  not can_happen(survey, both(opposite(conclusion), known), reached: reached)
 }
 
 // The same, for conditions that share most of their parts. A shared part needs no search, however
@@ -82,12 +117,18 @@ pub fn implies_each_part(survey: Survey, known: Condition, conclusion: Condition
   implies_each_part(survey, known, left) and implies_each_part(survey, known, right)
 }
 
-fn search(survey: Survey, goal: Condition, take facts: Facts, edit budget: Int) -> Bool {
+fn search(
+  survey: Survey,
+  goal: Condition,
+  take facts: Facts,
+  edit budget: Int,
+  reached: Size = 0,
+) -> Bool {
   proved require survey.covers(goal)
   decreases max(budget, 0)
   claim budget <= old budget
   claim every sheet: List<Mark> {
-    if survey.is_interview(sheet) and agrees(old facts, sheet) and goal.holds(sheet) { result }
+    if survey.gets_to(sheet, reached) and agrees(old facts, sheet) and goal.holds(sheet) { result }
   }
 
   rest = still_open(goal, facts)
@@ -96,18 +137,20 @@ fn search(survey: Survey, goal: Condition, take facts: Facts, edit budget: Int) 
   budget -= 1
 
   if forced_outcome(rest, true) is some((test, passes)) {
-    consequence = suppose(survey, edit facts, test, passes)
-    return search(survey, both(consequence, rest), facts, edit budget)
+    consequence = suppose(survey, edit facts, test, passes, reached)
+    return search(survey, both(consequence, rest), facts, edit budget, reached: reached)
   }
 
   if rules_out(rest, rest, true) { return false }
 
   var passing = copy facts
-  if_passed = suppose(survey, edit passing, latest, true)
-  if search(survey, both(if_passed, copy rest), passing, edit budget) { return true }
+  if_passed = suppose(survey, edit passing, latest, true, reached)
+  if search(survey, both(if_passed, copy rest), passing, edit budget, reached: reached) {
+    return true
+  }
 
-  if_failed = suppose(survey, edit facts, latest, false)
-  search(survey, both(if_failed, rest), facts, edit budget)
+  if_failed = suppose(survey, edit facts, latest, false, reached)
+  search(survey, both(if_failed, rest), facts, edit budget, reached: reached)
 }
 
 // Finds a test that has to pass, or has to fail, if the goal is to come out as wanted. Supposing
@@ -211,38 +254,64 @@ fn still_open(goal: Condition, facts: Facts) -> Condition {
 
 // Adds a test's outcome to the facts, and returns what follows from it. Once it's known whether a
 // question was asked, it's also known whether its condition held.
-fn suppose(survey: Survey, edit facts: Facts, test: Test, passes: Bool) -> Condition {
+fn suppose(
+  survey: Survey,
+  edit facts: Facts,
+  test: Test,
+  passes: Bool,
+  reached: Size,
+) -> Condition {
   proved require test.question < survey.questions.size
   claim survey.covers(result)
   claim every sheet: List<Mark> {
-    if survey.is_interview(sheet)
+    if survey.gets_to(sheet, reached)
         and agrees(old facts, sheet)
         and test.passes(mark_at(sheet, test.question)) == passes {
       result.holds(sheet) and agrees(facts, sheet)
     }
   }
 
-  question = survey.questions[test.question]
-  proof survey.looks_back(test.question)
-  before = facts.get(test.question) else Marks { may_be_blank: true, values: question.values([]) }
+  at = test.question
+  before = facts.get(at) else possible_marks(survey, at, reached)
   was_in_doubt = before.may_be_blank
   may_be_blank = was_in_doubt and not passes
   values = test.sift(before.values, passes)
   is_blank = values.is_empty()
-  facts[test.question] = Marks { may_be_blank, values }
+  facts[at] = Marks { may_be_blank, values }
 
   if is_blank {
-    return if may_be_blank { opposite(question.ask_if) } else { nobody }
+    return if may_be_blank { opposite(survey.full_condition(at, reached: reached)) } else { nobody }
   }
 
-  if was_in_doubt and not may_be_blank { question.ask_if } else { everyone }
+  if was_in_doubt and not may_be_blank {
+    survey.full_condition(at, reached: reached)
+  } else {
+    everyone
+  }
+}
+
+fn possible_marks(survey: Survey, at: Size, reached: Size) -> Marks {
+  proved require at < survey.questions.size
+  claim every sheet: List<Mark> {
+    if survey.gets_to(sheet, reached) { result.has(sheet[at]) }
+  }
+
+  question = survey.questions[at]
+  var values = question.values([])
+  if at < reached { values.retain(span => not question.ends_on(span.low)) }
+  Marks { may_be_blank: true, values }
 }
 
 // Shortens a condition for an interviewer who only reads it when `known` holds.
-pub fn shortened(survey: Survey, whole: Condition, known: Condition) -> Condition {
+pub fn shortened(
+  survey: Survey,
+  whole: Condition,
+  known: Condition,
+  reached: Size = 0,
+) -> Condition {
   proved require survey.covers(whole) and survey.covers(known)
   claim every sheet: List<Mark> {
-    if survey.is_interview(sheet) and known.holds(sheet) {
+    if survey.gets_to(sheet, reached) and known.holds(sheet) {
       result.holds(sheet) == whole.holds(sheet)
     }
   }
@@ -254,20 +323,20 @@ pub fn shortened(survey: Survey, whole: Condition, known: Condition) -> Conditio
   // What isn't settled still looks at some question.
   claim result is :settled(_) or not result.is_before(0)
 
-  if implies(survey, known, whole) { return :settled(true) }
-  if implies(survey, known, opposite(whole)) { return :settled(false) }
+  if implies(survey, known, whole, reached: reached) { return :settled(true) }
+  if implies(survey, known, opposite(whole), reached: reached) { return :settled(false) }
 
   // One side only matters when the other hasn't already decided the outcome.
   match whole {
     :settled(_) | :answer(_) => whole
-    :opposite(inner) => opposite(shortened(survey, inner, known))
+    :opposite(inner) => opposite(shortened(survey, inner, known, reached: reached))
     :both(left, right) => {
-      first = shortened(survey, left, both(copy right, copy known))
-      both(first, shortened(survey, right, both(first, copy known)))
+      first = shortened(survey, left, both(copy right, copy known), reached: reached)
+      both(first, shortened(survey, right, both(first, copy known), reached: reached))
     }
     :either(left, right) => {
-      first = shortened(survey, left, both(opposite(copy right), copy known))
-      either(first, shortened(survey, right, both(opposite(first), copy known)))
+      first = shortened(survey, left, both(opposite(copy right), copy known), reached: reached)
+      either(first, shortened(survey, right, both(opposite(first), copy known), reached: reached))
     }
   }
 }

@@ -1,6 +1,6 @@
 import random
 import ./condition { answered, asked }
-import ./samples { all_interviews, random_condition, random_survey, yes_or_no }
+import ./samples { all_interviews, is_over, random_condition, random_survey, yes_or_no }
 
 test "being asked a question implies each condition that led to it" {
   chain = yes_or_no([everyone, answered(0, [1]), answered(1, [1])])
@@ -29,4 +29,16 @@ test "a goal can happen exactly when some interview meets it" {
   var rng = random.new(-seed)
   goal = random_condition(edit rng, survey.questions, 3)
   expect can_happen(survey, goal) == all_interviews(survey).any(sheet => goal.holds(sheet))
+}
+
+test "where answers can end an interview, the same goes for those that get to any question" {
+  seed = each(0..500)
+  survey = random_survey(seed, has_numbers: each(false, true), has_endings: true)
+  var rng = random.new(-seed)
+  goal = random_condition(edit rng, survey.questions, 3)
+  meeting = all_interviews(survey).filter(sheet => goal.holds(sheet))
+  for reached in 0..survey.questions.size {
+    expect can_happen(survey, goal, reached: reached)
+      == meeting.any(sheet => not is_over(survey, sheet[..reached]))
+  }
 }

@@ -19,10 +19,10 @@ pub fn follow(form: Form, replies: [Mark]) -> Route {
   claim terminates
   claim never panics except ["deep recursion"]
 
-  // As far as the interview has got, it asks exactly the questions whose conditions hold.
-  claim every at, question in questions {
+  // As far as the interview has got, it asks exactly the questions that it should.
+  claim every at in 0..questions.size {
     result.stops.has(:question(at))
-      == (at <= result.sheet.size and question.ask_if.holds(result.sheet))
+      == (at <= result.sheet.size and form.survey.asks(result.sheet, at))
   }
 
   // It records the reply to each of those, and nothing for the others.

@@ -13,7 +13,9 @@ test "a form with no questions ends at once" {
 }
 
 test "the skips lead to every interview that the conditions allow" {
-  form = Form(random_survey(each(0..300), has_numbers: each(false, true)))
+  form = Form(
+    random_survey(each(0..300), has_numbers: each(false, true), has_endings: each(false, true))
+  )
   for sheet in all_interviews(form.survey) {
     // This respondent would also answer the questions that they shouldn't be asked.
     route = follow(form, sheet.map(mark => some(mark else 1)))

@@ -18,8 +18,11 @@ fn plan_exits(survey: Survey, at: Size) -> List<Exit> {
   require at < survey.questions.size
   claim are_exits_right(survey, at, result)
 
-  survey.cases(at)
-    .map(values => Exit { values, to: next_stop(survey, at, answered_within(at, [values])) })
+  survey.cases(at).map(values => {
+    // This isn't left to the search, which may give up.
+    if survey.questions[at].ends_on(values.low) { return Exit { values, to: :end } }
+    Exit { values, to: next_stop(survey, at, answered_within(at, [values])) }
+  })
 }
 
 fn plan_check(survey: Survey, at: Size, take reached_by: Condition) -> Check {
@@ -32,7 +35,7 @@ fn plan_check(survey: Survey, at: Size, take reached_by: Condition) -> Check {
   ask_if = survey.questions[at].ask_if
   proof survey.looks_back(at)
   Check {
-    looks_for: shortened(survey, ask_if, reached_by),
+    looks_for: shortened(survey, ask_if, reached_by, reached: at),
     otherwise: next_stop(survey, at, both(opposite(ask_if), reached_by)),
     reached_by,
   }
@@ -86,18 +89,22 @@ fn next_stop(survey: Survey, from: Size, known: Condition) -> Stop {
   proved require survey.covers(known)
   claim is_ahead(survey, from, result)
   claim every sheet: List<Mark> {
-    if survey.is_interview(sheet) and known.holds(sheet) { is_right_jump(sheet, from, result) }
+    if survey.gets_to(sheet, from + 1) and known.holds(sheet) {
+      is_right_jump(survey, sheet, from, result)
+    }
   }
 
   for at in from + 1..survey.questions.size {
     invariant every sheet: List<Mark> {
-      if survey.is_interview(sheet) and known.holds(sheet) { is_blank_between(sheet, from, at) }
+      if survey.gets_to(sheet, from + 1) and known.holds(sheet) {
+        is_blank_between(sheet, from, at)
+      }
     }
 
     ask_if = survey.questions[at].ask_if
     proof survey.looks_back(at)
-    if implies(survey, known, ask_if) { return :question(at) }
-    if not implies(survey, known, opposite(ask_if)) { return :check(at) }
+    if implies(survey, known, ask_if, reached: at) { return :question(at) }
+    if not implies(survey, known, opposite(ask_if), reached: at) { return :check(at) }
   }
 
   :end

@@ -4,7 +4,7 @@ import ./condition { Condition, Mark, Test, everyone }
 import ./span { Span, single }
 import ./survey { Question, Survey }
 
-pub fn random_survey(seed: Int, has_numbers: Bool = false) -> Survey {
+pub fn random_survey(seed: Int, has_numbers: Bool = false, has_endings: Bool = false) -> Survey {
   var rng = random.new(seed)
   var questions = List<Question>()
 
@@ -29,6 +29,12 @@ pub fn random_survey(seed: Int, has_numbers: Bool = false) -> Survey {
       codes: List.filled_by([1, 2, 2, 2, 3, 3][rng.below(6)], i => i + 1),
       ask_if,
     })
+  }
+
+  if has_endings {
+    for edit question in questions {
+      question.endings = question.codes.filter(_ => rng.below(4) == 0)
+    }
   }
 
   Survey.from(questions) else panic("a generated condition only looks back")
@@ -69,7 +75,7 @@ pub fn all_interviews(survey: Survey) -> List<List<Mark>> {
   for question in survey.questions {
     var longer = List<List<Mark>>()
     for sheet in sheets {
-      if question.ask_if.holds(sheet) {
+      if question.ask_if.holds(sheet) and not is_over(survey, sheet) {
         for value in each_value(question) { longer.push(sheet + [some(value)]) }
       } else {
         longer.push(sheet + [none])
@@ -80,6 +86,14 @@ pub fn all_interviews(survey: Survey) -> List<List<Mark>> {
   }
 
   sheets
+}
+
+pub fn is_over(survey: Survey, sheet: [Mark]) -> Bool {
+  for at, mark in sheet {
+    if mark is some(code) and survey.questions[at].endings.has(code) { return true }
+  }
+
+  false
 }
 
 // A survey whose questions all have the codes 1 and 2.

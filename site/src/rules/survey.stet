@@ -1,10 +1,15 @@
 // The logic of a questionnaire without its words, and the conditions that are refused.
-import ./condition { Code, Condition, Mark, Test, Value, everyone, mark_at }
+import ./condition { Code, Condition, Mark, Test, Value, both, everyone, mark_at, none_of }
 import ./span { Span, is_among, single }
 
-// `range` has the numbers that may be written, if it's a number question.
-pub data Question { codes: List<Code>, range: Span? = none, ask_if: Condition = everyone }
-  where are_distinct_answers(codes, range)
+// `range` has the numbers that may be written, if it's a number question. `endings` has the codes
+// that end the interview.
+pub data Question {
+  codes: List<Code>,
+  range: Span? = none,
+  endings: List<Code> = [],
+  ask_if: Condition = everyone,
+} where are_distinct_answers(codes, range) and endings.all(code => codes.has(code))
 
 // There's some answer to give, and no code could be taken for a number.
 fn are_distinct_answers(codes: [Code], range: Span?) -> Bool {
@@ -18,12 +23,29 @@ pub fn Question.has_number(self, value: Value) -> Bool {
 
 pub fn Question.offers(self, value: Value) -> Bool { @has_number(value) or @codes.has(value) }
 
+pub fn Question.ends_on(self, mark: Mark) -> Bool { mark is some(value) and @endings.has(value) }
+
+// Whether every answer to a question ends the interview.
+pub fn Question.is_dead_end(self) -> Bool {
+  @range is none and @codes.all(code => @endings.has(code))
+}
+
 // All that a question offers, numbers first, with its range cut at the ends of the other spans.
 pub fn Question.values(self, others: [Span]) -> List<Span> {
   claim every value: Value { is_among(value, result) == @offers(value) }
+  claim @are_codes_apart(result)
 
   codes = @codes.map(single)
   if @range is some(range) { range.cut_by(others) + codes } else { codes }
+}
+
+// Whether no span has both a code and some other value.
+pub spec fn Question.are_codes_apart(self, spans: [Span]) -> Bool {
+  every span in spans {
+    every code in @codes {
+      if span.has(code) { span.low == span.high }
+    }
+  }
 }
 
 pub type Sign = below | at_most | above | at_least
@@ -133,21 +155,70 @@ pub fn Survey.from(questions: [Question]) -> Survey? {
 pub fn Survey.cases(self, at: Size) -> List<Span> {
   require at < @questions.size
   claim every value: Value { is_among(value, result) == @questions[at].offers(value) }
+  claim @questions[at].are_codes_apart(result)
 
   question = @questions[at]
   if question.range is none { return question.values([]) }
   question.values(@questions[at..].flat_map(later => later.ask_if.values_tested(at)))
 }
 
-// Whether a sheet records a whole interview as the author meant it: each question whose condition
-// holds has one of its codes or numbers, and the others are blank.
+// A test for each question from `from` up to `to` that can end the interview, which passes if it
+// has.
+pub fn Survey.endings(self, from: Size, to: Size) -> List<Test> {
+  require to <= @questions.size
+  claim every test in result { test.question < to }
+  claim every sheet: List<Mark> {
+    (any test in result { test.passes(mark_at(sheet, test.question)) })
+      == any at in from..to { @questions[at].ends_on(mark_at(sheet, at)) }
+  }
+
+  var tests = List<Test>()
+  for at in from..to {
+    codes = @questions[at].endings
+    if not codes.is_empty() { tests.push(Test { question: at, values: codes.map(single) }) }
+  }
+
+  tests
+}
+
+// Who is asked the question at `at`, of those whose interview gets as far as `reached`.
+pub fn Survey.full_condition(self, at: Size, reached: Size = 0) -> Condition {
+  require at < @questions.size
+  claim result.is_before(at) and @covers(result)
+  claim every sheet: List<Mark> {
+    if @gets_to(sheet, reached) { result.holds(sheet) == (sheet[at] is not none) }
+  }
+
+  proof @looks_back(at)
+  both(copy @questions[at].ask_if, none_of(@endings(reached, at)))
+}
+
+// Whether an answer above the question at `at` has ended the interview.
+pub spec fn Survey.has_ended(self, sheet: [Mark], at: Size) -> Bool {
+  any earlier, question in @questions { earlier < at and question.ends_on(mark_at(sheet, earlier)) }
+}
+
+// This is who should be asked a question. All that's proved about a form is in terms of it.
+pub spec fn Survey.asks(self, sheet: [Mark], at: Size) -> Bool {
+  require at < @questions.size
+
+  @questions[at].ask_if.holds(sheet) and not @has_ended(sheet, at)
+}
+
+// Whether a sheet records a whole interview as the author meant it: each question that should be
+// asked has one of its codes or numbers, and the others are blank.
 pub spec fn Survey.is_interview(self, sheet: [Mark]) -> Bool {
   sheet.size == @questions.size and every at, question in @questions {
     match sheet[at] {
-      some(value) => question.ask_if.holds(sheet) and question.offers(value)
-      none => not question.ask_if.holds(sheet)
+      some(value) => @asks(sheet, at) and question.offers(value)
+      none => not @asks(sheet, at)
     }
   }
+}
+
+// Whether a sheet is of an interview that gets as far as a question, if only to skip it.
+pub spec fn Survey.gets_to(self, sheet: [Mark], at: Size) -> Bool {
+  @is_interview(sheet) and not @has_ended(sheet, at)
 }
 
 // Whether all the questions that a condition looks at are in the survey.

@@ -117,7 +117,7 @@ pub fn Questionnaire.warnings(self) -> List<Problem> {
 
   var warnings = List<Problem>()
   for at, entry in @draft.entries {
-    if not can_happen(@form.survey, asked(at)) {
+    if not can_happen(@form.survey, asked(at), reached: at) {
       message = "Nobody will be asked “{entry.name}”, because its condition can never hold."
       warnings.push(Problem { line: entry.ask_if?.line else entry.line, message })
     }

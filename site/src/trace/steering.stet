@@ -40,7 +40,7 @@ fn reach(survey: Survey, wanted: [Mark], goal: Condition) -> List<Mark>? {
     var wanted_first = survey.cases(at).map(case => case.low).filter(other => other != reply)
     if reply is some(first) { wanted_first.insert(0, first) }
     chosen = try wanted_first.first_where(
-      next => can_happen_after(survey, (copy sheet) + [some(next)], goal)
+      next => can_happen_after(survey, (copy sheet) + [some(next)], goal, wanted.size - 1)
     )
     sheet.push(chosen)
   }

@@ -11,7 +11,8 @@ test "only the replies that are in the way are changed" {
 }
 
 test "any answer that someone could give is reached, by a real interview" {
-  survey = random_survey(each(0..200), has_numbers: each(false, true))
+  survey =
+    random_survey(each(0..200), has_numbers: each(false, true), has_endings: each(false, true))
   interviews = all_interviews(survey)
   for at, question in survey.questions {
     for value in each_value(question) {
@@ -54,7 +55,7 @@ test steered_for {
 
 test "a number is kept whenever some interview with it has the clicked answer" {
   seed = each(0..300)
-  survey = random_survey(seed, has_numbers: true)
+  survey = random_survey(seed, has_numbers: true, has_endings: each(false, true))
   interviews = all_interviews(survey)
   var rng = random.new(-seed)
   (mine, theirs) = (interviews[rng.below(interviews.size)], interviews[rng.below(interviews.size)])
