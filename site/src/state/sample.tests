@@ -1,4 +1,6 @@
 import test_tabs { BrowserTab, css, open_tab }
+import ../text/fixtures as texts { consent_and_parent }
+import ../views/fixtures { open_with }
 
 with test_tabs
 
@@ -84,4 +86,27 @@ test "a new questionnaire starts with no sample answers" {
   tab.click("New")
   tab.click("The water and nets example")
   expect tab.texts(css(".progress")) == ["Click any answer to trace an interview."]
+}
+
+test "a marked answer finishes the trace, and gives way to a later click" {
+  set_time_limit(120s)
+  tab = open_with(consent_and_parent)
+  answer(tab, ["1: 2 No"])
+  expect tab.texts(css(".progress")) == ["Finished (1 answered, 5 skipped)"]
+  expect tab.texts(css(".skipped .numeral")) == ["2", "3", "3a", "4", "5", "6"]
+  expect tab.texts(css(".skipped.as-question b"))
+    == ["age:", "source:", "parent:", "nets:", "hung:"]
+  expect tab.texts(css(".line.chosen")) == ["2 No -> end"]
+
+  answer(tab, ["1: 1 Yes"])
+  tab.type("Question 2: write in", "15")
+  answer(tab, ["3: 1 Tap", "4: 2 No"])
+  expect tab.texts(css(".skipped .numeral")) == ["5", "6"]
+  expect tab.texts(css(".skipped.as-question b")) == ["nets:", "hung:"]
+
+  answer(tab, ["6: 1 Yes"])
+  expect tab.value("Question 2: write in") == "15"
+  expect tab.texts(css("#stop-4 .chosen")) == ["1 Yes"]
+  expect tab.texts(css(".progress")) == ["Finished (6 answered, 0 skipped)"]
+  expect tab.value("Questionnaire text") == consent_and_parent
 }

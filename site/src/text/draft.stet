@@ -1,5 +1,5 @@
 // Gathers the author's lines into a cover, sections and questions. Lines are counted from 0.
-import ./line { Line, read_line }
+import ./line { Line, Marked, read_marked }
 import ../paper/blanks { has_boxes, lone_boxes }
 import ../rules/condition { Code }
 import ../rules/span { Span }
@@ -16,7 +16,7 @@ pub data Problem { line: Size, message: Text }
 pub data AskIf { line: Size, text: Text }
 
 // `digits` is the code as it was typed, so that "01" prints as "01".
-pub data Answer { line: Size, code: Code, digits: Text, label: Text }
+pub data Answer { line: Size, code: Code, digits: Text, label: Text, is_ending: Bool = false }
 
 // Where a number is written. `label` is the whole line, and `range` is what may be written there.
 pub data Boxes { line: Size, label: Text, range: Span, allow_line: Size? = none }
@@ -66,12 +66,19 @@ pub fn Draft.new(text: Str) -> Draft {
   var is_after_gap = false  // Whether there's been a blank line since the last question or heading.
   var above = Line.empty    // The last line that wasn't a comment.
   for number, typed in text.split('\n').list() {
-    line = read_line(typed)
+    marked = read_marked(typed)
+    line = marked.line
     if line is :empty { is_after_gap = true }
     if line is :question(_, _) | :heading(_) { is_after_gap = false }
-    draft.add(number, line, above, is_after_gap) catch refused {
-      draft.problems.push(Problem { line: number, message: refused.message })
+    var problem: Text? = none
+    draft.add(number, marked, above, is_after_gap) catch refused { problem = refused.message }
+
+    // The rest of such a line has still been read, so that no other line is blamed for its loss.
+    if marked.has_end_mark and line is not :answer(_, _) {
+      problem = "Only a code can have “-> end”, as in “2 No -> end”."
     }
+
+    if problem is some(message) { draft.problems.push(Problem { line: number, message }) }
 
     if line is not :comment { above = line }
   }
@@ -104,16 +111,20 @@ pub fn Entry.offered(self) -> Question {
   require @has_answer()
   proved require @has_distinct_codes()
 
-  Question { codes: @answers.map(answer => answer.code), range: @boxes?.range }
+  Question { codes: @answers.map(answer => answer.code), range: @boxes?.range, endings: @endings() }
+}
+
+pub fn Entry.endings(self) -> List<Code> {
+  @answers.filter(answer => answer.is_ending).map(answer => answer.code)
 }
 
 fn blank_answer(line: Size, label: Str) -> Answer {
   Answer { line, code: written_in, digits: "", label }
 }
 
-fn Draft.add(edit self, number: Size, line: Line, above: Line, is_after_gap: Bool) {
+fn Draft.add(edit self, number: Size, marked: Marked, above: Line, is_after_gap: Bool) {
   is_on_cover = @entries.is_empty() and @sections.is_empty()
-  match line {
+  match marked.line {
     :empty | :comment => {}
     :title(title) if is_on_cover and @title is none => @title = title
     :title(_) => fail refusal("A form has one title, at the top. Begin a section with ## instead.")
@@ -134,7 +145,7 @@ fn Draft.add(edit self, number: Size, line: Line, above: Line, is_after_gap: Boo
     )
     :answer(digits, label) => {
       code = digits.to_int() else fail refusal("That code is too long.")
-      @add_answer(Answer { line: number, code, digits, label })
+      @add_answer(Answer { line: number, code, digits, label, is_ending: marked.has_end_mark })
     }
     :unknown => fail refusal(
       "Begin a question with a short name, as in “age: How old are you?”, and an answer with its code, as in “1 Yes”."

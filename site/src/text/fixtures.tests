@@ -49,3 +49,37 @@ pub const ages_and_prices: Str = """
     1 Yes
     2 No
   """
+
+// The text that the owner's cases for ending the interview begin with.
+pub const consent_and_parent: Str = """
+  consent: May I begin?
+    1 Yes
+    2 No -> end
+
+  age: How old are you?
+    [__] years
+    allow 12-95
+    98 Don't know
+
+  ## Water
+
+  source: Where do you get drinking water?
+    1 Tap
+    2 Borehole
+    3 River
+
+  parent: Does your parent agree to more questions?
+    ask if age < 18
+    1 Yes
+    2 No -> end
+
+  ## Nets
+
+  nets: How many nets do you have?
+    [__] nets
+
+  hung: Did anyone sleep under one last night?
+    ask if nets > 0
+    1 Yes
+    2 No
+  """

@@ -27,12 +27,36 @@ pub fn before_comment(typed: Str) -> Str {
   typed.cut_text(" //").0.cut_text("\t//").0.cut_text("\u{a0}//").0
 }
 
-pub fn read_line(typed: Str) -> Line {
+// `has_end_mark` says that the line ends with "-> end", which is left out of `line`.
+pub data Marked { line: Line, has_end_mark: Bool = false }
+
+pub fn read_line(typed: Str) -> Line { read_marked(typed).line }
+
+pub fn read_marked(typed: Str) -> Marked {
   // Text that's pasted from a word processor often has spaces that don't break.
   spaced = typed.replace("\u{a0}", " ")
   text = before_comment(spaced.trim()).trim()
-  if text.is_empty() { return :empty }
-  if text.starts_with("//") { return :comment }
+  if text.is_empty() { return Marked { line: :empty } }
+  if text.starts_with("//") { return Marked { line: :comment } }
+
+  // A mark that's typed twice mustn't be printed once.
+  var bare = text
+  while before_end_mark(bare) is some(rest) {
+    decreases bare.size
+
+    bare = rest
+  }
+
+  Marked { line: read_bare(bare), has_end_mark: bare.size < text.size }
+}
+
+fn before_end_mark(text: Str) -> Str? {
+  if text.size < 3 or not text.bytes[text.size - 3..].equals_no_case_ascii("end") { return none }
+  arrowed = text.first_bytes(text.size - 3).trim_end()
+  (try (arrowed.strip_suffix("->") else arrowed.strip_suffix("→"))).trim_end()
+}
+
+fn read_bare(text: Str) -> Line {
   if text.starts_with("###") { return :subheading }
   if text.strip_prefix("##") is some(rest) { return :heading(rest.trim()) }
   if text.strip_prefix("#") is some(rest) { return :title(rest.trim()) }

@@ -14,6 +14,7 @@ pub type Questionnaire { pub readonly draft: Draft, pub readonly form: Form }
   claim every at, entry in @draft.entries {
     @form.survey.questions[at].codes == entry.answers.map(answer => answer.code)
       and @form.survey.questions[at].range == entry.boxes?.range
+      and @form.survey.questions[at].endings == entry.endings()
   }
 
 // A text with any problem is refused as a whole, so that no form is printed from a guess.
@@ -47,6 +48,7 @@ fn read_questions(draft: Draft, edit problems: List<Problem>) -> List<Question> 
   claim every at, question in result {
     question.codes == draft.entries[at].answers.map(answer => answer.code)
       and question.range == draft.entries[at].boxes?.range
+      and question.endings == draft.entries[at].endings()
       and are_all_allowed(question.ask_if, result, at)
   }
 
@@ -67,6 +69,7 @@ fn read_questions(draft: Draft, edit problems: List<Problem>) -> List<Question> 
     invariant every i, question in questions {
       question.codes == offered[i].codes
         and question.range == offered[i].range
+        and question.endings == offered[i].endings
         and are_all_allowed(question.ask_if, offered, i)
     }
 

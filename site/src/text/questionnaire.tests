@@ -1,6 +1,6 @@
 import ./author { random_plan, with_end_comments }
 import ./example
-import ./fixtures { accepted, ages_and_prices, sheet_of }
+import ./fixtures { accepted, ages_and_prices, consent_and_parent, sheet_of }
 import ./plans { Plan }
 import ../paper/blanks { pieces }
 import ../rules/condition { Test, answered }
@@ -289,4 +289,31 @@ test "no jumble of numbers and signs makes the reader panic" (picks: List<u8>) {
   ]
   ask_if = "age{picks.map(pick => words[pick % 13]).join("")}"
   _ = refusals(ages_and_prices.replace("age >= 18", ask_if))
+}
+
+const only_a_code = "Only a code can have “-> end”, as in “2 No -> end”."
+
+test "a mark on any line but a code's is refused, and no other line is blamed" {
+  (line, number) = each(
+    ("[__] nets", 25),
+    ("allow 12-95", 7),
+    ("## Nets", 22),
+    ("ask if age < 18", 18),
+    ("drinking water?", 12),
+  )
+  expect refusals(consent_and_parent.replace(line, "{line} -> end")) == [(number, only_a_code)]
+}
+
+test "so is one on a note, on the cover, by itself, or on a line that's wrong anyway" {
+  line = each("> If no -> end", "-> end", "Why not→END // Ask", "### Old -> end")
+  expect refusals(consent_and_parent.replace("night?", "night?\n{line}")) == [(28, only_a_code)]
+  expect refusals("{each("# Nets", "Village ___")} -> end\n{consent_and_parent}")
+    == [(1, only_a_code)]
+}
+
+test "marks use up none of a condition's parts" {
+  marked = List.filled_by(60, at => "q{at}: Well?\n1\n2 -> end\n3\n").join("")
+  ask_if = List.filled_by(50, at => "q{at} = 1").join(" or ")
+  form = accepted("{marked}last: Well?\nask if {ask_if}").form
+  expect form.rows.count(row => row.check is not none) == 1
 }

@@ -3,7 +3,7 @@ import ./fixtures { open_with }
 import ../paper/interviewer { Option, Printed, expect_interview }
 import ../paper/wording { Clause }
 import ../text/author { random_plan }
-import ../text/fixtures as texts { ages_and_prices }
+import ../text/fixtures as texts { ages_and_prices, consent_and_parent }
 import ../text/plans { Choice }
 
 with test_tabs
@@ -189,4 +189,55 @@ test "the directions mention “If” lines just while the form has some" {
   expect tab.texts(css(".directions")) == ["{directions} {about_runs}"]
   tab.type("Questionnaire text", text.replace("> 0", ">= 0"))
   expect tab.texts(css(".directions")) == [directions]
+}
+
+// Each question's and check box's number, with its lines.
+fn whole_form(tab: BrowserTab) -> List<Text> {
+  tab.texts(css(".numeral")).map(number => "{number}: {lines_of(tab, number).join(" | ")}")
+}
+
+const with_endings: List<Text> = [
+  "1: 1 Yes | 2 No End interview",
+  "2: years 12 to 95 | 98 Don't know",
+  "3: 1 Tap | 2 Borehole | 3 River",
+  "3a: The number written at question 2 is 12 to 17. | Yes | No Go to 5",
+  "4: 1 Yes | 2 No End interview",
+  "5: nets | If 0 End interview | If 1 or more",
+  "6: 1 Yes | 2 No",
+]
+
+test "a marked code says “End interview”, unless it's on the last question" {
+  tab = open_with("{consent_and_parent}{each("", " -> end")}")
+  expect whole_form(tab) == with_endings
+  expect tab.texts(css(".problem")) == []
+  expect tab.texts(css(".directions")) == ["{directions} {about_runs}"]
+}
+
+test "a code under a number's boxes may be marked, and so may one with a blank" {
+  text = consent_and_parent.replace("know", "know → END // not eligible")
+  tab = open_with(text.replace("River", "River ___->end"))
+  var expected = with_endings
+  for at in [1, 2] { expected[at].add(" End interview") }
+  expect whole_form(tab) == expected
+  expect tab.count(css("#stop-3 .blank")) == 1 and tab.texts(css(".problem")) == []
+}
+
+test "a question that's only for those whose interview has ended is for nobody" {
+  tab = open_with(consent_and_parent.replace("nets > 0", "parent = 2"))
+  expect tab.texts(css(".problem"))
+    == ["Line 28. Nobody will be asked “hung”, because its condition can never hold."]
+  expect lines_of(tab, "5") == ["nets End interview"]
+  expect tab.texts(css(".directions")) == [directions]
+}
+
+test "other arrows are printed as they're typed, and a mark in a comment ends nothing" {
+  text = consent_and_parent.replace("Tap", "Tap -> tank").replace("hole", "hole -> end of road")
+  tab = open_with(text.replace("River", "River // -> end"))
+  expect lines_of(tab, "3") == ["1 Tap -> tank", "2 Borehole -> end of road", "3 River"]
+}
+
+test "a check box names a marked code without its mark" {
+  tab = open_with("a: A?\n1 Yes\n2 No -> end\n3\n4\n5\n6\n7\nb: B?\nc: C?\nask if a != 1, 2")
+  expect tab.texts(css(".clause"))
+    == ["A code other than 1 (Yes) or 2 (No) is circled at question 1."]
 }
