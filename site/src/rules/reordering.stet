@@ -1,11 +1,19 @@
 // Compares who is asked by two surveys that have the same questions in different orders. For each
 // question in `after`, `origins` has its position in `before`.
-import ./condition { Condition, Mark, Test, mark_at }
+import ./condition { Condition, Mark, Test, both, mark_at, none_of }
 import ./reasoning { implies_each_part }
 import ./survey { Survey }
 
 // Only `same_people` is certain. The others may just mean that it's too tangled to tell.
-pub type Reach = same_people | more_people | loses_people
+pub type Reach =
+  | same_people
+  | more_people
+  | loses_people
+  | cut_off(Crossing)      // The question has come to be below an answer that ends the interview.
+  | let_through(Crossing)  // It's no longer below one.
+
+// A question, and one that can end the interview, by their positions in `before`.
+pub data Crossing { question: Size, ending: Size }
 
 // Tells of the first question whose people may differ.
 pub fn compare_reach(before: Survey, after: Survey, origins: [Size]) -> Reach {
@@ -23,13 +31,42 @@ pub fn compare_reach(before: Survey, after: Survey, origins: [Size]) -> Reach {
     }
 
     proof before.looks_back(origin)
-    was = before.questions[origin].ask_if
-    now = renumbered(after.questions[at].ask_if, origins[..at])
-    if not implies_each_part(before, was, now) { return :loses_people }
-    if not implies_each_part(before, now, was) { return :more_people }
+    old_rule = before.questions[origin].ask_if
+    new_rule = renumbered(after.questions[at].ask_if, origins[..at])
+    old_endings = before.endings(0, origin)
+    new_endings =
+      after.endings(0, at).map(test => Test { ..test, question: origins[test.question] })
+    was = both(copy old_rule, none_of(old_endings))
+    now = both(copy new_rule, none_of(new_endings))
+
+    if not implies_each_part(before, was, new_rule) { return :loses_people }
+    if ending_met(before, was, new_endings) is some(ending) {
+      return :cut_off(Crossing { question: origin, ending })
+    }
+
+    if not implies_each_part(before, now, old_rule) { return :more_people }
+    if ending_met(before, now, old_endings) is some(ending) {
+      return :let_through(Crossing { question: origin, ending })
+    }
   }
 
   :same_people
+}
+
+// Finds a question at which someone who meets `known` may have ended the interview.
+fn ending_met(survey: Survey, known: Condition, endings: [Test]) -> Size? {
+  proved require survey.covers(known)
+  proved require every test in endings { test.question < survey.questions.size }
+  claim every sheet: List<Mark> {
+    if result is none and survey.is_interview(sheet) and known.holds(sheet) {
+      every test in endings { not test.passes(mark_at(sheet, test.question)) }
+    }
+  }
+
+  if implies_each_part(survey, known, none_of(endings)) { return none }
+  endings.first_where(
+    test => not implies_each_part(survey, known, :opposite(:answer(test)))
+  )?.question
 }
 
 fn renumbered(condition: Condition, origins: [Size]) -> Condition {

@@ -5,7 +5,7 @@ import ./draft { Draft, Entry, Refusal, refusal }
 import ./line { read_line }
 import ./listing { listing }
 import ./questionnaire { RefusedDraft, read_questionnaire, read_survey }
-import ../rules/reordering { Reach, ask_the_same_people, compare_reach }
+import ../rules/reordering { Crossing, Reach, ask_the_same_people, compare_reach }
 
 // A question, or a heading if `question` is none. Its id stays the same when it moves.
 pub data Item { id: Text, line: Size, name: Text, wording: Text, ask_if: Text?, question: Size? }
@@ -72,6 +72,8 @@ pub fn move(text: Str, from: Size, to: Size) -> Moved fails Refusal {
     :loses_people => fail refusal(
       "Its new section is only asked if {section_condition(after, landed.name)}, which could keep “{landed.name}” from people who are asked it now. If that’s what you mean, cut and paste the question."
     )
+    :cut_off(crossing) => fail cut_off(before, crossing)
+    :let_through(crossing) => fail let_through(before, crossing)
   }
 }
 
@@ -79,8 +81,8 @@ pub fn move(text: Str, from: Size, to: Size) -> Moved fails Refusal {
 fn keeping_old_condition(original: Str, moved: Moved, name: Str) -> Moved fails Refusal {
   claim if succeeds { keeps_who_is_asked(original, result.text) }
 
-  kept = section_condition(Draft(original), name)
-  after = Draft(moved.text)
+  (before, after) = (Draft(original), Draft(moved.text))
+  kept = section_condition(before, name)
   (entry, needed) = (after.entries[position_of(after, name)], latest_named(after, kept))
   if needed.line > entry.line {
     fail refusal(
@@ -94,7 +96,13 @@ fn keeping_old_condition(original: Str, moved: Moved, name: Str) -> Moved fails 
     fail refusal("{needs}, and its own would then be too long. {refused.problems[0].message}")
   }
 
-  if reach != :same_people { fail refusal("{needs}, which is too tangled to check.") }
+  match reach {
+    :same_people => {}
+    :more_people | :loses_people => fail refusal("{needs}, which is too tangled to check.")
+    :cut_off(crossing) => fail cut_off(before, crossing)
+    :let_through(crossing) => fail let_through(before, crossing)
+  }
+
   report = "{moved.report} “{kept}” was added to its “ask if”, so the same people are asked."
   Moved { text, line: moved.line, report }
 }
@@ -194,6 +202,20 @@ fn explain(after: Draft, refused_line: Size) -> Refusal {
   owner = outline(after).last_where(item => item.line < refused_line) else panic("it has an owner")
   needed = latest_named(after, owner.ask_if else "")
   refusal("“{owner.name}” relies on “{needed.name}”, so it has to come after it.")
+}
+
+fn cut_off(before: Draft, crossing: Crossing) -> Refusal {
+  (name, ending) = (before.entries[crossing.question].name, before.entries[crossing.ending].name)
+  refusal(
+    "“{ending}” can end the interview, which could then keep “{name}” from people who are asked it now. If that’s what you mean, cut and paste."
+  )
+}
+
+fn let_through(before: Draft, crossing: Crossing) -> Refusal {
+  (name, ending) = (before.entries[crossing.question].name, before.entries[crossing.ending].name)
+  refusal(
+    "“{ending}” can end the interview, and “{name}” could then be put to people who aren’t asked it now. If that’s what you mean, cut and paste."
+  )
 }
 
 fn latest_named(draft: Draft, ask_if: Str) -> Entry {

@@ -1,7 +1,7 @@
 import random
 import ./author { random_plan, with_end_comments }
 import ./example
-import ./fixtures { accepted, ages_and_prices, sheet_of }
+import ./fixtures { accepted, ages_and_prices, consent_and_parent, sheet_of }
 import ./plans { Interview, Part, Plan, Rule }
 import ../paper/interviewer { expect_interview, printed }
 import ../paper/layout { lay_out }
@@ -323,4 +323,42 @@ test "where it's too tangled to tell that two sections ask the same people, a mo
   text = "{questions}## S\nask if {first}\nc: C?\n## T\nask if "
   expect move("{text}{first}", 49, 50).report == "“c” is now question 49."
   expect move("{text}{first.replace("= 1", "!= 2")}", 49, 50) fails Refusal { .. }
+}
+
+fn cuts_off(ending: Str, name: Str) -> Text {
+  "“{ending}” can end the interview, which could then keep “{name}” from people who are asked it now. If that’s what you mean, cut and paste."
+}
+
+fn lets_through(ending: Str, name: Str) -> Text {
+  "“{ending}” can end the interview, and “{name}” could then be put to people who aren’t asked it now. If that’s what you mean, cut and paste."
+}
+
+fn outcome(text: Str, from: Size, to: Size) -> Text {
+  move(text, from, to).report catch refused { refused.message }
+}
+
+test "a move past a mark is refused if it would change who is asked, whichever of the two moves" {
+  (consent, age, water, source, parent, nets) = (0, 1, 2, 3, 4, 6)
+  text = consent_and_parent
+  for (from, to, message) in [
+    (age, consent, lets_through("consent", "age")),
+    (consent, age, lets_through("consent", "age")),
+    (source, parent, cuts_off("parent", "source")),
+    (parent, source, cuts_off("parent", "source")),
+    (nets, parent, lets_through("parent", "nets")),
+    (water, nets, lets_through("parent", "nets")),
+  ] {
+    expect outcome(text, from, to) == message
+  }
+
+  expect outcome(text, source, age) == "“source” is now question 2."
+  expect outcome(text, parent, parent + 1) == "“parent” is now question 4."
+}
+
+test "a question may pass a mark that's only for other people, and keeps its section's condition" {
+  text = "{consent_and_parent}\n## Adults\nask if age >= 18\nwork: What work do you do?"
+  (parent, work) = (4, 9)
+  moved = move(text, work, parent).text
+  expect moved.contains("work: What work do you do?\n  ask if age >= 18\n\nparent:")
+  expect outcome(text.replace(">= 18", ">= 17"), work, parent) == lets_through("parent", "work")
 }
