@@ -7,7 +7,9 @@ import ./interviewer { expect_interview, printed }
 import ../rules/condition { Condition, Mark }
 import ../rules/samples { all_interviews, random_survey }
 import ../rules/survey { Survey }
-import ../text/author { gave, plain_plan, random_plan }
+import ../text/author {
+  gave, plain_plan, random_plan, spelled_out, with_end_comments, with_endings,
+}
 import ../text/fixtures { accepted }
 import ../text/plans { Plan, Rule }
 
@@ -111,6 +113,53 @@ test "the same goes for a survey with numbers, on either side of each one that i
   plan = random_plan(seed, 2 + seed % 5, has_numbers: true)
   paper = printed(lay_out(accepted(plan.text())))
   for meant in plan.every_interview() { _ = expect_interview(paper, plan, meant) }
+}
+
+test "the same goes for a survey with answers that end the interview, whose marks aren't printed" {
+  set_time_limit(120s)
+  seed = each(0..400)
+  marked = with_endings(random_plan(seed, 2 + seed % 5, has_numbers: seed % 2 == 0), seed)
+  plan = with_end_comments(marked, seed)
+  paper = printed(lay_out(accepted(plan.text())))
+  for meant in plan.every_interview() { _ = expect_interview(paper, plan, meant) }
+  for item in paper {
+    words = item.options.map(it => it.choice.words) + item.clauses.map(it => it.text)
+    expect not words.any(it => it.contains("->") or it.contains("→"))
+  }
+}
+
+test "marks give the form and the warnings that a condition on each later question would" {
+  set_time_limit(120s)
+  seed = each(0..400)
+  plan = with_endings(random_plan(seed, 3 + seed % 10, has_numbers: seed % 3 == 0), seed, one_in: 6)
+  (marked, spelled) = (accepted(plan.text()), accepted(spelled_out(plan)))
+  warnings = spelled.warnings().map(it => it.message)
+  expect marked.warnings().map(it => it.message) == warnings
+
+  // A marked code says “End interview” even on a question that's for nobody.
+  var expected = printed(lay_out(spelled))
+  for question in plan.questions()[..plan.questions().size - 1] {
+    if not warnings.any(it => it.contains("“{question.name}”")) { continue }
+    for edit item in expected {
+      if item.wording != question.wording { continue }
+      for edit option in item.options {
+        if question.endings.has(option.choice) { option.instruction = "End interview" }
+      }
+    }
+  }
+
+  expect printed(lay_out(marked)) == expected
+}
+
+test "three hundred questions that can each end the interview need no check box" {
+  set_time_limit(120s)
+  plan = with_endings(plain_plan(List.filled(300, none), 2), 0, one_in: 1)
+  paper = printed(lay_out(accepted(plan.text().replace("?\n", "?\n0\n"))))
+  expect paper.size == 300
+  for item in paper[..299] {
+    expect item.options.map(it => it.instruction)
+      == [none, some("End interview"), some("End interview")]
+  }
 }
 
 test "the printed words of a full-sized form ask the right questions" {

@@ -89,6 +89,49 @@ pub fn plain_plan(rules: [Rule?], codes: Size) -> Plan {
   Plan { cover: "", parts, gaps: List.filled(parts.size, "\n") }
 }
 
+const end_marks: List<Text> = [" -> end", "->end", " → END", "\t→End ", "\u{a0}->\u{a0}end"]
+
+// The same plan, in which about one code in `one_in` ends the interview.
+pub fn with_endings(plan: Plan, seed: Int, one_in: Int = 4) -> Plan {
+  var rng = random.new(seed), marked = copy plan
+  for edit part in marked.parts {
+    var lines = part.typed.lines().map(line => Text(line))
+    for edit line in lines {
+      digits = line.trim().bytes[..line.trim().bytes.skip(0, ascii_set("0123456789"))]
+      choice = part.choices.first_where(it => it.digits != "" and it.digits.bytes == digits) else continue
+      if rng.below(one_in) > 0 { continue }
+      line.add(pick(edit rng, end_marks))
+      part.endings.push(choice)
+    }
+
+    part.typed = lines.join("\n")
+  }
+
+  marked
+}
+
+// A plan's text with no marks, as it had to be typed before there were any.
+pub fn spelled_out(plan: Plan) -> Text {
+  var spelled = copy plan, going_on = List<Text>()
+  for edit part in spelled.parts {
+    if part.is_heading() { continue }
+    for mark in end_marks { part.typed = part.typed.replace(mark, "") }
+    if not going_on.is_empty() {
+      part.typed = match part.typed.cut_text("sk if ") {
+        (above, some(rest)) => {
+          (own, below) = rest.cut('\n')
+          "{above}sk if ({own}) and {going_on.join(" and ")}{below.map(it => "\n{it}") else ""}"
+        }
+        _ => part.typed.replace(part.wording, "{part.wording}\nask if {going_on.join(" and ")}")
+      }
+    }
+
+    for choice in part.endings { going_on.push("not {part.name} = {choice.digits}") }
+  }
+
+  spelled.text()
+}
+
 // Each of these would mean something if it were read.
 const remarks: List<Text> = [
   "", " check", " or nets = 2", "age: How old?", " [__] ___", "/ eŋŋoma // twice", " ASK IF (",

@@ -1,5 +1,5 @@
 import random
-import ./author { random_plan, with_end_comments }
+import ./author { random_plan, with_end_comments, with_endings }
 import ./example
 import ./fixtures { accepted, ages_and_prices, consent_and_parent, sheet_of }
 import ./plans { Interview, Part, Plan, Rule }
@@ -361,4 +361,64 @@ test "a question may pass a mark that's only for other people, and keeps its sec
   moved = move(text, work, parent).text
   expect moved.contains("work: What work do you do?\n  ask if age >= 18\n\nparent:")
   expect outcome(text.replace(">= 18", ">= 17"), work, parent) == lets_through("parent", "work")
+}
+
+fn asks_the_same(plan: Plan, interviews: [Interview]) -> Bool {
+  if not plan.out_of_order().is_empty() { return false }
+  for at, part in plan.parts {
+    if part.is_heading() { continue }
+    if interviews.any(it => it.has(part.name) != part.is_for(plan.parts[..at], it)) { return false }
+  }
+
+  true
+}
+
+test "with marks too, a move adds a condition or is refused just when it has to" {
+  set_time_limit(120s)
+  seed = each(0..200)
+  plan = with_endings(random_plan(seed, 2 + seed % 5, has_numbers: seed % 4 == 0), seed)
+  interviews = plan.every_interview()
+  for from in 0..plan.parts.size {
+    for to in 0..plan.parts.size {
+      (reordered, landed) = after_moving(plan, from, to) else continue
+      var keeping = copy reordered
+      if ruling_heading(plan, from)?.rule is some(kept) {
+        own = keeping.parts[landed].rule
+        keeping.parts[landed].rule = own.map(it => Rule.all_of([kept, it])) else kept
+      }
+
+      is_safe = asks_the_same(reordered, interviews)
+      moved = move(plan.text(), from, to) catch refused {
+        expect not is_safe and not asks_the_same(keeping, interviews)
+        expect_true_of_marks(refused.message, plan, interviews, reordered)
+        continue
+      }
+
+      expect (moved.text == reordered.text()) == is_safe
+      form = accepted(moved.text).form
+      for interview in interviews {
+        // This respondent would also answer the questions that they shouldn't be asked.
+        sheet = sheet_of(reordered, interview)
+        replies =
+          List.filled_by(sheet.size, at => some(sheet[at] else form.rows[at].exits[0].values.low))
+        expect follow(form, replies).sheet == sheet
+      }
+    }
+  }
+}
+
+// A refusal that blames a mark names two questions that would swap, and someone is affected.
+fn expect_true_of_marks(message: Str, plan: Plan, interviews: [Interview], reordered: Plan) {
+  if not message.contains("can end the interview") { return }
+  [_, ending, _, name, ..] =
+    message.replace("”", "“").split_text("“").list().map(it => Text(it)) else panic("it names two")
+  is_cut_off = message == cuts_off(ending, name)
+  for (order, is_ending_first) in [(plan, not is_cut_off), (reordered, is_cut_off)] {
+    [first, _] =
+      order.questions().filter(it => it.name == ending or it.name == name) else panic("they differ")
+    expect (first.name == ending) == is_ending_first
+  }
+
+  [part] = plan.questions().filter(it => it.name == ending) else panic("it's there")
+  expect interviews.any(it => part.has_ended(it) and it.has(name) == is_cut_off)
 }

@@ -30,6 +30,7 @@ pub fn Choice.value(self) -> Int? { @number else @digits.to_int() }
 
 // A question, or a heading if it has no choices. `typed` is all of its lines. A wide range of
 // numbers only has choices for its `landmarks`, which rules may name, and the numbers next to them.
+// `endings` has the choices that end the interview.
 pub data Part {
   name: Text,
   wording: Text,
@@ -37,6 +38,7 @@ pub data Part {
   choices: List<Choice>,
   typed: Text,
   landmarks: List<Int> = [],
+  endings: List<Choice> = [],
 }
 
 pub fn Part.is_heading(self) -> Bool { @choices.is_empty() }
@@ -77,8 +79,14 @@ fn is_among(given: Choice, spans: [Span]) -> Bool {
   given.value() is some(value) and spans.any(span => span.low <= value <= span.high)
 }
 
-// A question is for those who meet both its own rule and that of the heading above it.
+pub fn Part.has_ended(self, so_far: Interview) -> Bool {
+  not @endings.is_empty() and so_far.get(@name) is some(given) and @endings.has(given)
+}
+
+// A question is for those who meet both its own rule and that of the heading above it, unless an
+// answer above it has ended their interview.
 pub fn Part.is_for(self, above: [Part], so_far: Interview) -> Bool {
+  if above.any(part => part.has_ended(so_far)) { return false }
   if @rule is some(rule) and not rule.is_met(so_far) { return false }
   heading = above.last_where(part => part.is_heading()) else return true
   @is_heading() or heading.is_for([], so_far)

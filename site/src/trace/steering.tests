@@ -2,7 +2,7 @@ import random
 import ../rules/condition { everyone }
 import ../rules/route { follow }
 import ../rules/samples { all_interviews, each_value, random_survey, yes_or_no }
-import ../text/author { random_plan }
+import ../text/author { random_plan, spelled_out, with_endings }
 import ../text/fixtures { accepted, sheet_of }
 
 test "only the replies that are in the way are changed" {
@@ -66,5 +66,18 @@ test "a number is kept whenever some interview with it has the clicked answer" {
     if mine[at] is none or sheet[at] is none { continue }
     expect (sheet[at] == mine[at])
       == interviews.any(it => it[at] == mine[at] and it[target] == value)
+  }
+}
+
+test "a click is steered round marks just as it would be round conditions" {
+  set_time_limit(120s)
+  seed = each(0..100)
+  plan = with_endings(random_plan(seed, 8, has_numbers: true), seed)
+  (marked, spelled) = (accepted(plan.text()).form, accepted(spelled_out(plan)).form)
+  replies = sheet_of(plan, plan.random_interview(seed))
+  for at, row in marked.rows {
+    for value in row.exits.map(exit => exit.values.low) {
+      expect steer(marked.survey, replies, at, value) == steer(spelled.survey, replies, at, value)
+    }
   }
 }
