@@ -7,7 +7,7 @@ pub view Guide() {
     <dl>
       <Tip typed={"nets: Do you have a net?\n  1 Yes\n  2 No"}>
         "Give each question a short name, which isn’t printed, and each answer a code. "
-        "You never type a question’s number or a skip."
+        "You never type a question’s number or a “Go to”."
       </Tip>
       <Tip typed={"  > Ask to see it."}>"A note for the interviewer, under its question."</Tip>
       <Tip typed={"  6 Other ___"}>"Three underscores make a line to write on."</Tip>
@@ -33,6 +33,7 @@ pub view Guide() {
       </Tip>
     </dl>
     <Numbers/>
+    <Ending/>
     <h2>"The whole form"</h2>
     <dl>
       <Tip typed={"# Water survey\nVillage ___ Date ___"}>
@@ -82,6 +83,21 @@ view Numbers() {
   <p>
     "Where numbers lead to different places, the form has a line for each run, such as “If 0 to 35”. "
     "To trace one, click the boxes or a run, which takes its lowest number, and type another if you like."
+  </p>
+}
+
+view Ending() {
+  <h2>"Ending the interview"</h2>
+  <dl>
+    <Tip typed={"consent: May I begin?\n  1 Yes\n  2 No -> end"}>
+      "Nobody who gives this answer is asked any later question. "
+      "The form says “End interview” beside it, and the mark isn’t printed. "
+      "Any code can have it, and no other line. It comes last, before any comment. “→ end” works too."
+    </Tip>
+  </dl>
+  <p>
+    "A question can’t be moved past a mark if that would change who is asked. "
+    "To do that, cut and paste it."
   </p>
 }
 
