@@ -298,7 +298,10 @@ fn possible_marks(survey: Survey, at: Size, reached: Size) -> Marks {
 
   question = survey.questions[at]
   var values = question.values([])
-  if at < reached { values.retain(span => not question.ends_on(span.low)) }
+  if at < reached and not question.endings.is_empty() {
+    values.retain(span => not question.ends_on(span.low))
+  }
+
   Marks { may_be_blank: true, values }
 }
 

@@ -190,6 +190,7 @@ pub fn Survey.full_condition(self, at: Size, reached: Size = 0) -> Condition {
   }
 
   proof @looks_back(at)
+  if at <= reached { return @questions[at].ask_if }
   both(copy @questions[at].ask_if, none_of(@endings(reached, at)))
 }
 

@@ -98,7 +98,8 @@ pub fn with_endings(plan: Plan, seed: Int, one_in: Int = 4) -> Plan {
     var lines = part.typed.lines().map(line => Text(line))
     for edit line in lines {
       digits = line.trim().bytes[..line.trim().bytes.skip(0, ascii_set("0123456789"))]
-      choice = part.choices.first_where(it => it.digits != "" and it.digits.bytes == digits) else continue
+      choice =
+        part.choices.first_where(it => it.digits != "" and it.digits.bytes == digits) else continue
       if rng.below(one_in) > 0 { continue }
       line.add(pick(edit rng, end_marks))
       part.endings.push(choice)
