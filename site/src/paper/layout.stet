@@ -164,6 +164,27 @@ pub proof fn carries_on(form: Form, blocks: [Block], i: Size) {
   prove has_block(blocks, stop_below(form, blocks[i].stop))
 }
 
+// A marked code's line says “End interview”, unless the end is next anyway.
+pub proof fn marks_lead_to_the_end(
+  questionnaire: Questionnaire,
+  blocks: [Block],
+  at: Size,
+  marked: Answer,
+) {
+  spec entries = questionnaire.draft.entries
+
+  require is_layout_of(questionnaire.form, blocks)
+  require at < entries.size and entries[at].answers.has(marked) and marked.is_ending
+
+  claim every block in blocks {
+    every strip in block.strips {
+      if block.stop == :question(at) and strip.is_way_on_from(marked.code) {
+        strip.skip == if at + 1 < entries.size { some(:end) } else { none }
+      }
+    }
+  }
+}
+
 pub spec fn stop_below(form: Form, stop: Stop) -> Stop {
   match stop {
     :question(at) => form.printed_below(at)

@@ -34,6 +34,14 @@ pub fn follow(form: Form, replies: [Mark]) -> Route {
     }
   }
 
+  // Whoever gives an answer that ends the interview is sent on to no other question.
+  claim every at, mark in result.sheet {
+    if mark is some(code) and questions[at].endings.has(code) {
+      result.sheet.size == questions.size
+        and every later in at + 1..questions.size { not result.stops.has(:question(later)) }
+    }
+  }
+
   // It only stops short of the end for want of a reply.
   claim if result.sheet.size < questions.size {
     result.stops.has(:question(result.sheet.size))
@@ -67,13 +75,12 @@ pub fn follow(form: Form, replies: [Mark]) -> Route {
   }
 
   // A condition only looks back, so the part of the sheet that's filled in is enough to decide it.
-  prove every at, question in questions {
+  prove every at in 0..questions.size {
     if at <= sheet.size {
-      question.ask_if.holds(sheet) == question.ask_if.holds(intended)
+      form.survey.asks(sheet, at) == form.survey.asks(intended, at)
     }
   } by {
-    form.survey.looks_back(at)
-    ignores_the_rest(question.ask_if, sheet, intended, at)
+    asks_by_the_start(form.survey, sheet, intended, at)
   }
 
   Route { stops, sheet }

@@ -9,12 +9,10 @@ fn interview_for(survey: Survey, replies: [Mark]) -> List<Mark> {
     if mark is not none and usable_reply(survey, replies, at) is some(value) { mark == value }
   }
 
-  var sheet = List<Mark>()
+  var sheet = List<Mark>(), is_over = false
   for at, question in survey.questions {
-    invariant sheet.size == at
-    invariant every i, mark in sheet {
-      (mark is not none) == survey.questions[i].ask_if.holds(sheet[..i])
-    }
+    invariant sheet.size == at and is_over == survey.has_ended(sheet, at)
+    invariant every i, mark in sheet { (mark is not none) == survey.asks(sheet[..i], i) }
 
     invariant every i, mark in sheet {
       mark is none
@@ -22,14 +20,14 @@ fn interview_for(survey: Survey, replies: [Mark]) -> List<Mark> {
     }
 
     value = usable_reply(survey, replies, at) else first_value(question)
-    sheet.push(if question.ask_if.holds(sheet) { value } else { none })
+    sheet.push(if question.ask_if.holds(sheet) and not is_over { value } else { none })
+    if question.ends_on(sheet[at]) { is_over = true }
   }
 
-  prove every at, question in survey.questions {
-    question.ask_if.holds(sheet[..at]) == question.ask_if.holds(sheet)
+  prove every at in 0..survey.questions.size {
+    survey.asks(sheet[..at], at) == survey.asks(sheet, at)
   } by {
-    survey.looks_back(at)
-    ignores_the_rest(question.ask_if, sheet[..at], sheet, at)
+    asks_by_the_start(survey, sheet[..at], sheet, at)
   }
 
   sheet
@@ -52,8 +50,18 @@ spec fn is_on_course(form: Form, intended: [Mark], done: Size, stop: Stop) -> Bo
       :check(at) => at < form.rows.size
         and form.rows[at].check is some(check)
         and check.reached_by.holds(intended)
+        and not form.survey.has_ended(intended, at)
       :end => true
     }
+}
+
+proof fn asks_by_the_start(survey: Survey, start: [Mark], whole: [Mark], at: Size) {
+  require at < survey.questions.size and at <= start.size <= whole.size
+  require start == whole[..start.size]
+  claim survey.asks(start, at) == survey.asks(whole, at)
+
+  survey.looks_back(at)
+  ignores_the_rest(survey.questions[at].ask_if, start, whole, at)
 }
 
 proof fn ignores_the_rest(condition: Condition, start: [Mark], whole: [Mark], at: Size) {
