@@ -95,6 +95,7 @@ fn next_stop(survey: Survey, from: Size, known: Condition) -> Stop {
   }
 
   for at in from + 1..survey.questions.size {
+    // They've given no answer since, so their interview can't have ended before `at` either.
     invariant every sheet: List<Mark> {
       if survey.gets_to(sheet, from + 1) and known.holds(sheet) {
         is_blank_between(sheet, from, at)
