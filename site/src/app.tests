@@ -1,5 +1,5 @@
 import test_tabs { css, open_tab }
-import ./text/author { gave, plain_plan, random_plan }
+import ./text/author { gave, plain_plan, random_plan, with_endings }
 import ./views/fixtures { open_with }
 
 with test_tabs
@@ -26,6 +26,7 @@ test "Chromium makes, traces and prints a form of hundreds of questions" {
     random_plan(0, 300),
     plain_plan(List.filled_by(400, at => if at < 200 { none } else { some(gave(at - 200, 1)) }), 2),
     plain_plan([none] + List.filled_by(100, at => some(gave(at, 1))), 2),
+    with_endings(plain_plan(List.filled(300, none), 6), 0),
   )
   tab = open_with(plan.text())
   tab.click(css(".route-bar > button", text: "Random"))

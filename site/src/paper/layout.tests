@@ -179,6 +179,12 @@ fn expect_some_interviews(plan: Plan) {
   }
 }
 
+test "so do those of a full-sized form with marks" {
+  set_time_limit(120s)
+  seed = each(0..6)
+  expect_some_interviews(with_endings(random_plan(seed, 150, has_numbers: true), seed, one_in: 60))
+}
+
 test "a hundred questions that each hang on the last need no check box" {
   set_time_limit(120s)
   plan = plain_plan([none] + List.filled_by(100, at => some(gave(at, 1))) + [none], 2)

@@ -237,3 +237,12 @@ test "all of a long question is brought into sight" {
     expect is_in_sight(tab, "long", 16)
   }
 }
+
+test "a question isn't nudged above the answer that would have ended its interview" {
+  text = "consent: May I?\n1 Yes\n2 No -> end\nage: How old?"
+  tab = open_tab("/")
+  tab.type(field, text)
+  tab.press("alt+up")
+  expect tab.has_text(css(".notice.refusal"), "“consent” can end the interview, and “age” could")
+  expect tab.value(field) == text
+}
