@@ -58,9 +58,9 @@ Nobody who gives a marked answer is asked any later question. The form, the trac
 
 ## The rules, and what's proved
 
-These are proved for every survey, of any size. They begin with its conditions once they've been read, and end with the form's lines and the pieces of its arrows, before those are put into words or drawn.
+These are proved for every survey, of any size. They begin with its conditions and marks once they've been read, and end with the form's lines and the pieces of its arrows, before those are put into words or drawn.
 
-1. **Following the skips asks exactly the questions whose conditions hold,** whatever codes are circled and numbers written. An interviewer who gets an answer to each of them always reaches the end (`follow` in rules/route.stet).
+1. **Following the skips asks exactly the questions whose conditions hold,** until a marked code is circled, whatever codes are circled and numbers written. An interviewer who gets an answer to each of them always reaches the end (`follow` in rules/route.stet).
 2. **Every jump goes forward,** to a question or a check box that's on the form, or to the end of the interview (`jumps_go_forward` in rules/form.stet). No check box just says "Always." or "Never." (`Form`).
 3. **A condition is refused if it relies on a later question, on its own question, or on a code or a number that isn't offered,** or if a range runs from a number to a code. A survey with no such condition is accepted, if its first question is for everyone (`Survey.from` in rules/survey.stet).
 4. **The form has each question and check box once, in order,** beginning with question 1. Each code and number, and each check box's Yes and No, has a line with just the skip that was worked out for it (`lay_out`, `starts_at_the_top` and `carries_on` in paper/layout.stet).
@@ -69,8 +69,9 @@ These are proved for every survey, of any size. They begin with its conditions o
 7. **A move never changes who is asked any question,** whatever the answers are. This is checked on every move, by reading the new text and comparing it with the old. What's proved is that after any move that's made, the text is accepted and each of its questions is put to just those who were asked it before (`move` in text/outline.stet, and rules/reordering.stet).
 8. **Every allowed number has exactly one printed way on,** at its boxes or on a run's line, and each code has just its own line (`has_ways_on` in paper/layout.stet). The runs are worked out lowest first, each as long as it can be (`Form.runs`).
 9. **A code never counts as a number.** Each is above its question's range (`Question`). A comparison picks just the allowed numbers that it's true of, and no code (`Question.numbers_that_are`).
+10. **An interviewer who circles a marked code is never sent on to another question** (`follow`). Its line has the skip to the end, or no skip if it's on the last question (`marks_lead_to_the_end` in paper/layout.stet). Finding the marks in the text, and keeping them off the paper, are only tested.
 
-Rule 6 doesn't say how long that takes, or that the browser has enough memory for it, or enough stack for its recursive functions. The proofs take `Condition.holds` as what a condition means, and `stet prove` notes that it assumes that the code in two of `Form`'s claims returns. It assumes the same of `Form.runs`, which has its own claims that it ends and never panics.
+Rule 6 doesn't say how long that takes, or that the browser has enough memory for it, or enough stack for its recursive functions. The proofs take `Condition.holds` as what a condition means and `Survey.asks` as who should be asked, and `stet prove` notes that it assumes that the code in two of `Form`'s claims returns. It assumes the same of `Form.runs`, which has its own claims that it ends and never panics.
 
 ## What's only tested
 
@@ -80,12 +81,14 @@ Most of these tests use generated surveys that are typed as a person would (text
 - **The printed numbers, and the words of the questions, runs and check boxes.** A test follows nothing but those, through every possible interview of 800 small surveys, through 400 more that have numbers, and through 50 interviews each of two dozen that have 100 to 300 questions. It also tries very deep and very tangled conditions, and three forms that it reads back from the page itself.
 - **That an answer only leads to a check box when it leaves the question in doubt,** on small surveys, and where several questions share a long condition. The search behind this gives up on very tangled conditions. That can add a needless box (about 11 in 2,000 generated forms of 300 questions), or wrongly say that a clicked answer can't be reached. The rules above still hold.
 - **That nothing in a comment reaches the paper or changes a skip.** Surveys with comments on most of their lines have to be read just as they are without them.
+- **The end mark:** that it's read however it's typed, refused on any other line, and never printed. The printed words are followed through every interview of 400 small surveys with marks, and some of six long ones. In 400 more, the form and the warnings have to be those of the same survey with a condition on each later question, and in 100 so does the trace's choice of earlier answers. Every possible move in 200 is compared with the model.
+- **That the directions mention "If" lines** just when the form has some.
 - **The rest of moving:** that no question or line is lost, that a condition is added or a move refused just when it has to be, and that a refused move leaves the text as it was. Every possible move in 240 small surveys, half of them with numbers, is compared with the model, over all of their interviews. Runs of moves in longer ones use a sample of interviews, which can't show that an addition or a refusal was needed. The form is made afresh after a move, so the rules above cover its skips.
 - **The arrows as they're drawn.** A test follows each line that Chromium lays out for printing, from its "Go to" to the number, on six forms of up to 120 questions.
 - **The trace:** that it marks just what an interviewer would, in the form and the text, that only an allowed number is taken, and that a later click keeps a number if it can.
 - **The "Nobody will be asked" warning:** that it's given for just those questions, in 200 small surveys with numbers.
 - **That the trace stays off the paper.** test/printing.py prints the example to PDF, blank and then traced by pointer, by keyboard, by typing a number and at random, and the files have to be the same.
-- **That Chromium copes with a long form:** 300 varied questions, 200 check boxes in a row, and 100 questions that each hang on the last.
+- **That Chromium copes with a long form:** 300 varied questions, 200 check boxes in a row, 100 questions that each hang on the last, and 300 with hundreds of marks.
 - **The rest of the page:** Undo, saving, files, and that only an accepted form is printed.
 
 Page breaks were only checked by eye, in PDFs of the example and of a question with 59 codes.
@@ -101,6 +104,7 @@ Page breaks were only checked by eye, in PDFs of the example and of a question w
   - Where a question would reach more people in its new place, its old section's condition is joined to its own "ask if", and the message says so. Nothing is added otherwise, and nothing is ever taken away.
   - It's refused if the new section would keep the question from someone who's asked it now. To do that, cut and paste the question.
   - It's refused if it would put a condition, including the one to be kept, before what it relies on, or if the joined condition would be too long.
+  - It's refused if passing a marked answer would change who is asked.
   - After Alt+↑ or Alt+↓, just the latest message shows, under the text, and the question is kept in sight.
 - A text with any problem is refused as a whole, and can't be printed. A question that nobody could be asked only gets a warning.
 - A question takes one code, or else is written in. There's no "circle all that apply".
@@ -118,7 +122,7 @@ Page breaks were only checked by eye, in PDFs of the example and of a question w
 - **The page needs a web host.** It runs no code on a server, but won't open from a file.
 - **Dozens of arrows merge.** The margin stops widening at eight side by side. Thirty are hard to follow, and sixty merge into a band. The "Go to" words are still right.
 - **A question can be taller than a page,** at about 40 codes. It starts a new one, which can leave the last nearly empty, and runs on with no "continued".
-- **Long chains are slow,** since the form is worked out at each keystroke. That took about 25 ms for the example's 19 questions, 75 ms for 95 and 170 ms for 304. But a chain of questions that each hang on the last takes 0.3 s at 100 questions, 1.5 s at 200 and 10 s at 400. Ten tangled conditions of 48 parts take 2 s. Nine digit boxes take no longer than two.
+- **Long chains are slow,** since the form is worked out at each keystroke. That took about 25 ms for the example's 19 questions, 75 ms for 95 and 170 ms for 304. But a chain of questions that each hang on the last takes 0.3 s at 100 questions, 1.5 s at 200 and 10 s at 400. Ten tangled conditions of 48 parts take 2 s. Nine digit boxes take no longer than two. Marks add no time, unless all of a question's codes have one: 150 such questions among 300 take 0.7 s. A move among 300 marked questions takes up to 3 s.
 
 ## The code
 
