@@ -58,20 +58,20 @@ Nobody who gives a marked answer is asked any later question. The form, the trac
 
 ## The rules, and what's proved
 
-These are proved for every survey, of any size. They begin with its conditions and marks once they've been read, and end with the form's lines and the pieces of its arrows, before those are put into words or drawn.
+These are proved for every survey, of any size. The proofs start from the questions, conditions and marks as the page has read them, and stop at a list of the form's lines and arrows. So two jobs are only tested: **reading what you typed,** which includes finding the marks and applying a section's condition, and **wording and drawing the form,** which includes what a check box says and keeping the marks off the paper.
 
 1. **Following the skips asks exactly the questions whose conditions hold,** until a marked code is circled, whatever codes are circled and numbers written. An interviewer who gets an answer to each of them always reaches the end (`follow` in rules/route.stet).
 2. **Every jump goes forward,** to a question or a check box that's on the form, or to the end of the interview (`jumps_go_forward` in rules/form.stet). No check box just says "Always." or "Never." (`Form`).
-3. **A condition is refused if it relies on a later question, on its own question, or on a code or a number that isn't offered,** or if a range runs from a number to a code. A survey with no such condition is accepted, if its first question is for everyone (`Survey.from` in rules/survey.stet).
+3. **A condition is refused if it relies on a later question, on its own question, or on a code or a number that isn't offered,** or if a range runs from a number to a code. What's proved is that no form is worked out from such a condition (`Survey` in rules/survey.stet). It's only tested that the page then refuses the text, rather than leave the condition out, and that it accepts a good text.
 4. **The form has each question and check box once, in order,** beginning with question 1. Each code and number, and each check box's Yes and No, has a line with just the skip that was worked out for it (`lay_out`, `starts_at_the_top` and `carries_on` in paper/layout.stet).
-5. **Each "Go to" has an arrow that runs unbroken to the question or check box that it names.** No other arrow shares its lane on the way, and each arrow starts at a "Go to" (paper/finger.stet, and `arrows` in paper/arrows.stet).
-6. **Any text is either refused or made into a form.** Reading it, working out its skips, looking for warnings, and laying out its lines and arrows all finish without a panic.
-7. **A move never changes who is asked any question,** whatever the answers are. This is checked on every move, by reading the new text and comparing it with the old. What's proved is that after any move that's made, the text is accepted and each of its questions is put to just those who were asked it before (`move` in text/outline.stet, and rules/reordering.stet).
-8. **Every allowed number has exactly one printed way on,** at its boxes or on a run's line, and each code has just its own line (`has_ways_on` in paper/layout.stet). The runs are worked out lowest first, each as long as it can be (`Form.runs`).
+5. **Each "Go to" has an arrow that runs unbroken to the question or check box that it names.** No other arrow shares its lane in the margin on the way, and each arrow starts at a "Go to" (paper/finger.stet, and `arrows` in paper/arrows.stet).
+6. **Any text is either refused or made into a form.** Reading it, working out its skips, looking for warnings, and laying out its lines and arrows all finish without crashing, given enough time, memory and stack. That isn't proved of the rest of the page, such as showing the text in the editor, moving a question or choosing a trace's answers.
+7. **A move never changes who is asked any question,** whatever the answers are. This is checked on every move, by reading the new text and comparing it with the old. What's proved is that after any move that's made, the text is accepted and each of its questions is put to just those who were asked it before (`move` in text/outline.stet, and rules/reordering.stet). It's only tested that a move loses no question, and isn't refused without need.
+8. **Every allowed number has exactly one line that says where to go next,** at its boxes or on an "If" line, and so has each code (`has_ways_on` in paper/layout.stet). The runs of numbers for the "If" lines are worked out lowest first, each as long as it can be (`Form.runs`).
 9. **A code never counts as a number.** Each is above its question's range (`Question`). A comparison picks just the allowed numbers that it's true of, and no code (`Question.numbers_that_are`).
-10. **An interviewer who circles a marked code is never sent on to another question** (`follow`). Its line has the skip to the end, or no skip if it's on the last question (`marks_lead_to_the_end` in paper/layout.stet). Finding the marks in the text, and keeping them off the paper, are only tested.
+10. **An interviewer who circles a marked code is never sent on to another question** (`follow`). Its line has the skip to the end, or no skip if it's on the last question (`marks_lead_to_the_end` in paper/layout.stet).
 
-Rule 6 doesn't say how long that takes, or that the browser has enough memory for it, or enough stack for its recursive functions. The proofs take `Condition.holds` as what a condition means and `Survey.asks` as who should be asked, and `stet prove` notes that it assumes that the code in two of `Form`'s claims returns. It assumes the same of `Form.runs`, which has its own claims that it ends and never panics.
+The proofs take `Condition.holds` as what a condition means, and `Survey.asks` as who should be asked, so a mistake in either wouldn't be caught by them. `stet prove` notes that it assumes that `Form.runs` returns. That function's own claims prove that it does.
 
 ## What's only tested
 
