@@ -83,3 +83,20 @@ test "a saved text with a line that's refused still opens, shows its problem and
   expect tab.texts(css(".refused .typed")) == [Text(text.cut_last('\n').1 else "")]
   expect tab.count(css(".problem")) == 1 and tab.is_disabled("Print")
 }
+
+test "a condition that's pasted with a space that doesn't break shows, and can be edited" {
+  comment = each("", " // ask if unsure")
+  text = "nets: Do you have a net?\n  1 Yes\n  2 No\n\nhung: Is it hung?\n  ask\u{a0}if nets = 1{comment}\n  1 Yes\n  2 No"
+  tab = open_tab("/")
+  tab.type("Questionnaire text", "")
+  tab.paste("Questionnaire text", text)
+  for _ in 0..2 {
+    expect tab.value("Questionnaire text") == text and tab.count(css(".line")) == 8
+    expect tab.count(css(".as-condition b")) == 1 and tab.count(css(".problem, .toast")) == 0
+    expect tab.texts(css("#stop-1 .answer")) == ["1 Yes", "2 No End interview"]
+    tab.reload()
+  }
+
+  tab.type("Questionnaire text", text.replace("= 1", "= 2"))
+  expect tab.texts(css("#stop-1 .answer")) == ["1 Yes End interview", "2 No"]
+}
