@@ -8,8 +8,16 @@ pub type Style = plain | comment | heading | note | question | condition | answe
 pub data Listed { style: Style, start: Text, rest: Text, comment: Text, question: Size? }
 
 pub fn listing(text: Str) -> List<Listed> {
+  spec typed_lines = text.split('\n').list()
+
+  // The field's own letters are clear, so this is all that the author sees of their text.
+  claim terminates
+  claim never panics
+  claim result.size == typed_lines.size
+    and every at, line in result { line.start + line.rest + line.comment == typed_lines[at] }
+
   var listed = List<Listed>(), questions = 0
-  for typed in text.split('\n') {
+  for typed in text.split('\n').list() {
     line = read_line(typed)
     (cut, end) = (start_size(typed, line), before_comment(typed).size)
     question = if line is :question(_, _) { some(questions) } else { none }
