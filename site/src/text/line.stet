@@ -22,6 +22,9 @@ pub fn is_name_letter(letter: Char) -> Bool {
     or (letter >= 'À' and letter is not '\u{2000}'..='\u{2bff}')
 }
 
+// Text that's pasted from a word processor often has spaces that don't break.
+pub fn with_plain_spaces(typed: Str) -> Text { typed.replace("\u{a0}", " ") }
+
 // A comment needs a space before it, so that a web address isn't taken for one.
 pub fn before_comment(typed: Str) -> Str {
   typed.cut_text(" //").0.cut_text("\t//").0.cut_text("\u{a0}//").0
@@ -33,8 +36,7 @@ pub data Marked { line: Line, has_end_mark: Bool = false }
 pub fn read_line(typed: Str) -> Line { read_marked(typed).line }
 
 pub fn read_marked(typed: Str) -> Marked {
-  // Text that's pasted from a word processor often has spaces that don't break.
-  spaced = typed.replace("\u{a0}", " ")
+  spaced = with_plain_spaces(typed)
   text = before_comment(spaced.trim()).trim()
   if text.is_empty() { return Marked { line: :empty } }
   if text.starts_with("//") { return Marked { line: :comment } }

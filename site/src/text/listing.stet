@@ -1,5 +1,5 @@
 // The author's text as the editor shows it, line by line.
-import ./line { Line, before_comment, read_line }
+import ./line { Line, before_comment, read_line, with_plain_spaces }
 
 pub type Style = plain | comment | heading | note | question | condition | answer
 
@@ -19,14 +19,15 @@ pub fn listing(text: Str) -> List<Listed> {
   var listed = List<Listed>(), questions = 0
   for typed in text.split('\n').list() {
     line = read_line(typed)
-    (cut, end) = (start_size(typed, line), before_comment(typed).size)
+    body = before_comment(typed)
+    start = start_of(body, line)
     question = if line is :question(_, _) { some(questions) } else { none }
     if question is not none { questions += 1 }
     listed.push(Listed {
       style: style_of(line),
-      start: typed[..cut],
-      rest: typed[cut..end],
-      comment: typed[end..],
+      start,
+      rest: body[start.size..],
+      comment: typed[body.size..],
       question,
     })
   }
@@ -46,16 +47,19 @@ fn style_of(line: Line) -> Style {
   }
 }
 
-fn start_size(typed: Str, line: Line) -> Size {
-  ending: Str = match line {
-    :question(_, _) => ":"
-    :ask_if(_) => "ask if"
-    :answer(digits, _) => digits
-    :allow(_) => "allow"
-    else => return 0
+// It's measured in characters, since the kinds of space differ in their bytes.
+fn start_of(typed: Str, line: Line) -> Str {
+  spaced = with_plain_spaces(typed)
+  indent = spaced.size - spaced.trim_start().size
+  length = match line {
+    :question(_, _) => typed.cut(':').0.char_count() + 1
+    :ask_if(_) => indent + "ask if".size
+    :answer(digits, _) => indent + digits.size
+    :allow(_) => indent + "allow".size
+    else => 0
   }
 
-  (typed.lower_ascii().find_bytes(ending) else panic("the line was told by this")) + ending.size
+  typed.first_chars(length)
 }
 
 pub fn line_at(text: Str, caret: Size) -> Size {
@@ -86,4 +90,15 @@ expect text_through_change("1 Yes, é\n2 No", "1 Yes\n2 No") == "1 Yes"
 test "the listing has every character, so that it lines up with the field above it" (rest: Text) {
   text = "a: {rest}\n  Ask if {rest}\n\n 1. {rest}\n{rest}\n2 //{rest}\n{rest}\u{a0}// é"
   expect listing(text).map(line => line.start + line.rest + line.comment).join("\n") == text
+}
+
+test "a line's name, code or keyword is picked out, whatever spaces come before it or in it" {
+  space = each(" ", "\u{a0}")
+  for (start, rest) in [
+    ("eŋŋoma :", " é: A?"), ("Ask if", " a = 1"), ("01", ". é"), ("allow", " 1-5"),
+  ] {
+    parts = ["\t {start}", "{rest}", " // ask if"].map(part => part.replace(" ", space))
+    listed = listing(parts.join(""))[0]
+    expect [listed.start, listed.rest, listed.comment] == parts
+  }
 }
