@@ -241,3 +241,12 @@ test "a check box names a marked code without its mark" {
   expect tab.texts(css(".clause"))
     == ["A code other than 1 (Yes) or 2 (No) is circled at question 1."]
 }
+
+test "a narrow or a wide space sets off a mark or a comment as any other does" {
+  code = each("2 No\u{202f}→\u{202f}end", "2 No -> end\u{3000}")
+  tab = open_with(
+    "consent: May I begin?\n  1 Yes\u{202f}// secret\n  {code}\n\nage: How old are you?"
+  )
+  expect lines_of(tab, "1") == ["1 Yes", "2 No End interview"]
+  expect tab.texts(css(".problem")) == [] and tab.texts(css(".as-comment")) == ["// secret"]
+}
