@@ -1,5 +1,6 @@
 import random
 import test_tabs { BrowserTab, css, open_tab, wait }
+import ../text/example
 import ../views/fixtures { open_with }
 
 with test_tabs
@@ -245,4 +246,23 @@ test "a question isn't nudged above the answer that would have ended its intervi
   tab.press("alt+up")
   expect tab.has_text(css(".notice.refusal"), "“consent” can end the interview, and “age” could")
   expect tab.value(field) == text
+}
+
+test "with another kind of space throughout, the example has its own form, before a drag and after" {
+  set_time_limit(5m)
+  space = each("\u{202f}", "\u{a0}", "\u{2009}", "\u{3000}")
+  text = example.water_and_nets.replace("\n\n", "\n \n").replace(" ", space)
+  (tab, plain) = (open_with(text), open_tab("/", browser: "other"))
+  expect tab.count(css(".line")) == plain.count(css(".line")) and tab.count(css(".problem")) == 0
+  expect tab.texts(css(".sheet")) == plain.texts(css(".sheet"))
+
+  for either in [tab, plain] {
+    either.click("Reorder")
+    either.drag(css(".name", text: "animals"), css(".name", text: "trip"))
+    expect either.texts(css(".name"))[1..4] == ["source", "animals", "trip"]
+  }
+
+  expect tab.texts(css(".sheet")) == plain.texts(css(".sheet"))
+  tab.click("Write")
+  expect tab.value(field).lines().sorted() == text.lines().sorted()
 }

@@ -155,6 +155,30 @@ fn comment_on_lines(edit rng: Rng, text: Str) -> Text {
   lines.join("\n")
 }
 
+// The characters that the owner wants treated as an ordinary space.
+pub const other_spaces: List<Text> = [
+  "\u{a0}", "\u{1680}", "\u{2000}", "\u{2001}", "\u{2002}", "\u{2003}", "\u{2004}", "\u{2005}",
+  "\u{2006}", "\u{2007}", "\u{2008}", "\u{2009}", "\u{200a}", "\u{202f}", "\u{205f}", "\u{3000}",
+]
+
+// The same text, in which each space is of any kind.
+pub fn with_mixed_spaces(text: Str, seed: Int) -> Text {
+  var rng = random.new(seed), mixed = ""
+  for letter in text.chars {
+    mixed.add(
+      if letter == ' ' and rng.below(4) > 0 { pick(edit rng, other_spaces) } else { "{letter}" }
+    )
+  }
+
+  mixed
+}
+
+pub fn without_other_spaces(text: Str) -> Text {
+  var plain = Text(text)
+  for space in other_spaces { plain = plain.replace(space, " ") }
+  plain
+}
+
 pub fn gave(question: Size, code: Int) -> Rule {
   :one_of("q{question}", [Span { low: code, high: code }])
 }

@@ -1,3 +1,5 @@
+import ./author { other_spaces, with_mixed_spaces }
+
 expect read_line("  ") == :empty
 expect read_line("# Water") == :title("Water")
 expect read_line("## Nets: use") == :heading("Nets: use")
@@ -50,4 +52,20 @@ expect read_marked("// 2 No -> end") == Marked { line: :comment }
 test "whatever a code's label is, the mark changes none of it" (rest: Text) {
   typed = "1 {rest.replace("/", "")}"
   expect read_marked("{typed} -> end") == Marked { line: read_line(typed), has_end_mark: true }
+}
+
+test "any line reads the same with any kinds of space" (picks: List<u8>, seed: Int) {
+  words = [" ", " ", " ", "\t", "é", "1", ":", "#", ">", "//", "->", "end", "___", "ask if"]
+  rest = picks.map(pick => words[pick % 14]).join("")
+  for start in ["", "# ", "## ", " > ", "a : ", " ask if ", "1 ", "[__] ", "allow "] {
+    expect read_marked(with_mixed_spaces(start + rest, seed)) == read_marked(start + rest)
+  }
+}
+
+test "no other character is taken for a space" {
+  for code in 0x21..0x3100 {
+    letter = "{Char(code)}"
+    label = if other_spaces.has(letter) { "a b" } else { "a{letter}b" }
+    expect read_line("1 a{letter}b") == :answer("1", label)
+  }
 }

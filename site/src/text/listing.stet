@@ -93,7 +93,7 @@ test "the listing has every character, so that it lines up with the field above 
 }
 
 test "a line's name, code or keyword is picked out, whatever spaces come before it or in it" {
-  space = each(" ", "\u{a0}")
+  space = each(" ", "\u{a0}", "\u{202f}", "\u{3000}")
   for (start, rest) in [
     ("eŋŋoma :", " é: A?"), ("Ask if", " a = 1"), ("01", ". é"), ("allow", " 1-5"),
   ] {

@@ -1,5 +1,7 @@
 import random
-import ./author { random_plan, with_end_comments, with_endings }
+import ./author {
+  random_plan, with_end_comments, with_endings, with_mixed_spaces, without_other_spaces,
+}
 import ./example
 import ./fixtures { accepted, ages_and_prices, consent_and_parent, sheet_of }
 import ./plans { Interview, Part, Plan, Rule }
@@ -421,4 +423,23 @@ fn expect_true_of_marks(message: Str, plan: Plan, interviews: [Interview], reord
 
   [part] = plan.questions().filter(it => it.name == ending) else panic("it's there")
   expect interviews.any(it => part.has_ended(it) and it.has(name) == is_cut_off)
+}
+
+fn outcome_of_move(text: Str, from: Size, to: Size) -> Text {
+  moved = move(text, from, to) catch refused { return refused.message }
+  "{moved.report}\n{moved.text}"
+}
+
+test "a move does the same with any kinds of space" {
+  set_time_limit(120s)
+  seed = each(0..40)
+  plan = with_end_comments(with_endings(random_plan(seed, 5), seed, one_in: 8), seed)
+  text = without_other_spaces(plan.text().replace("\n", " \n"))
+  mixed = with_mixed_spaces(text, seed)
+  for from in 0..plan.parts.size {
+    for to in 0..plan.parts.size {
+      expect without_other_spaces(outcome_of_move(mixed, from, to))
+        == outcome_of_move(text, from, to)
+    }
+  }
 }

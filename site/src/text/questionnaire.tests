@@ -1,4 +1,6 @@
-import ./author { random_plan, with_end_comments }
+import ./author {
+  random_plan, with_end_comments, with_endings, with_mixed_spaces, without_other_spaces,
+}
 import ./example
 import ./fixtures { accepted, ages_and_prices, consent_and_parent, sheet_of }
 import ./plans { Plan }
@@ -198,6 +200,13 @@ test "comments at the ends of any lines leave the whole questionnaire as it was"
   plan = random_plan(seed, 8)
   expect read_questionnaire(with_end_comments(plan, seed).text())
     == :accepted(accepted(plan.text()))
+}
+
+test "the kinds of space leave the whole questionnaire as it was" {
+  seed = each(0..200)
+  plan = with_endings(random_plan(seed, 8, has_numbers: seed % 2 == 0), seed)
+  text = without_other_spaces(with_end_comments(plan, seed).text().replace("\n", " \n"))
+  expect read_questionnaire(with_mixed_spaces(text, seed)) == :accepted(accepted(text))
 }
 
 const boxes_below = "Digit boxes can’t go in a question’s wording. Put them on the next line."
