@@ -110,7 +110,8 @@ Page breaks were only checked by eye, in PDFs of the example and of a question w
 - A question takes one code, or else is written in. There's no "circle all that apply".
 - A condition has at most 50 parts, and no blank line may come between it and its question. An answer or a note that comes after a blank line is part of the question above, and gets a warning.
 - An "ask if" that comes after one of its question's answers, coded or written in, is refused. It may follow a note.
-- On any line, `//` after a space or a tab begins a comment, which moves with its line and is never printed. A space that doesn't break counts too. With no space before it, as in a web address, it's ordinary text.
+- Anywhere on any line, U+00A0, U+1680, U+2000 to U+200A, U+202F, U+205F and U+3000 count as an ordinary space, and are printed as one. They stay in your text, except in a condition that a move adds to.
+- On any line, `//` after a space or a tab begins a comment, which moves with its line and is never printed. With no space before it, as in a web address, it's ordinary text.
 - Digit boxes, such as `[__]`, are refused in a question's wording. `___` there is printed as it's typed.
 - The browser keeps one questionnaire at a time.
 

@@ -22,12 +22,26 @@ pub fn is_name_letter(letter: Char) -> Bool {
     or (letter >= 'À' and letter is not '\u{2000}'..='\u{2bff}')
 }
 
-// Text that's pasted from a word processor often has spaces that don't break.
-pub fn with_plain_spaces(typed: Str) -> Text { typed.replace("\u{a0}", " ") }
+// Text that's pasted from a word processor often has spaces that only look like ordinary ones.
+fn is_other_space(letter: Char) -> Bool {
+  letter is '\u{a0}' | '\u{1680}' | '\u{2000}'..='\u{200a}' | '\u{202f}' | '\u{205f}' | '\u{3000}'
+}
+
+// Each character keeps its position, though its bytes may not.
+pub fn with_plain_spaces(typed: Str) -> Text {
+  if not typed.chars.any(is_other_space) { return typed }
+  var spaced = ""
+  for letter in typed.chars {
+    spaced.push_char(if is_other_space(letter) { ' ' } else { letter })
+  }
+
+  spaced
+}
 
 // A comment needs a space before it, so that a web address isn't taken for one.
 pub fn before_comment(typed: Str) -> Str {
-  typed.cut_text(" //").0.cut_text("\t//").0.cut_text("\u{a0}//").0
+  if not typed.contains("//") { return typed }
+  typed.first_chars(with_plain_spaces(typed).cut_text(" //").0.cut_text("\t//").0.char_count())
 }
 
 // `has_end_mark` says that the line ends with "-> end", which is left out of `line`.

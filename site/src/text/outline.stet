@@ -2,7 +2,7 @@
 // the order, and never who is asked.
 import ./ask_if { joined, names_in }
 import ./draft { Draft, Entry, Refusal, refusal }
-import ./line { read_line }
+import ./line { read_line, with_plain_spaces }
 import ./listing { listing }
 import ./questionnaire { RefusedDraft, read_questionnaire, read_survey }
 import ../rules/reordering { Crossing, Reach, ask_the_same_people, compare_reach }
@@ -111,7 +111,8 @@ fn with_condition(text: Str, entry: Entry, added: Str) -> Text {
   var lines = text.split('\n').list().map(line => Text(line))
   if entry.ask_if is some(own) {
     typed = listing(lines[own.line])[0]
-    spacing = typed.rest[typed.rest.trim_end().size..]
+    rest = with_plain_spaces(typed.rest)
+    spacing = rest[rest.trim_end().size..]
     lines[own.line] = "{typed.start} {joined(added, own.text)}{spacing}{typed.comment}"
   } else {
     lines.insert(entry.line + 1, "  ask if {added}")
