@@ -83,3 +83,19 @@ pub const consent_and_parent: Str = """
     1 Yes
     2 No
   """
+
+// The owner's text in which a section has a condition, at line 6, and no questions.
+pub const empty_part_b: Str = """
+  consent: May I begin?
+    1 Yes
+    2 No
+
+  ## Part B
+    ask if consent = 1
+
+  ## Nets
+
+  nets: Do you have a net?
+    1 Yes
+    2 No
+  """

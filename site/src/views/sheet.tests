@@ -3,7 +3,7 @@ import ./fixtures { open_with }
 import ../paper/interviewer { Option, Printed, expect_interview }
 import ../paper/wording { Clause }
 import ../text/author { random_plan }
-import ../text/fixtures as texts { ages_and_prices, consent_and_parent }
+import ../text/fixtures as texts { ages_and_prices, consent_and_parent, empty_part_b }
 import ../text/plans { Choice }
 
 with test_tabs
@@ -249,4 +249,21 @@ test "a narrow or a wide space sets off a mark or a comment as any other does" {
   )
   expect lines_of(tab, "1") == ["1 Yes", "2 No End interview"]
   expect tab.texts(css(".problem")) == [] and tab.texts(css(".as-comment")) == ["// secret"]
+}
+
+const for_no_question =
+  "This “ask if” applies to no question, since a section ends at the next heading."
+
+test "a condition on a section with no questions gets a warning, and the form stays as it is" {
+  tab = open_with(empty_part_b)
+  expect tab.texts(css(".problem")) == ["Line 6. {for_no_question}"]
+  expect tab.texts(css(".line.doubtful")) == ["ask if consent = 1"]
+  expect tab.texts(css(".sheet h3")) == ["Part B", "Nets"] and tab.count(css(".skip")) == 0
+  form = tab.texts(css(".sheet"))
+
+  tab.type("Questionnaire text", empty_part_b.replace("  ask if consent = 1\n", ""))
+  expect tab.count(css(".problem")) == 0 and tab.texts(css(".sheet")) == form
+
+  tab.type("Questionnaire text", empty_part_b.replace("## Nets\n", ""))
+  expect tab.count(css(".problem")) == 0 and lines_of(tab, "1") == ["1 Yes", "2 No End interview"]
 }
