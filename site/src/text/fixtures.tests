@@ -99,3 +99,6 @@ pub const empty_part_b: Str = """
     1 Yes
     2 No
   """
+
+pub const for_no_question =
+  "This “ask if” applies to no question, since a section ends at the next heading."

@@ -118,6 +118,14 @@ pub fn Questionnaire.warnings(self) -> List<Problem> {
   claim terminates
   claim never panics except ["deep recursion"]
 
+  // No section's condition is silently lost.
+  claim every at, section in @draft.sections {
+    if section.ask_if is some(ask_if) {
+      (any entry in @draft.entries { entry.section == at })
+        or any warning in result { warning.line == ask_if.line }
+    }
+  }
+
   var warnings = List<Problem>()
   for at, entry in @draft.entries {
     if not can_happen(@form.survey, asked(at), reached: at) {

@@ -2,7 +2,7 @@ import ./author {
   random_plan, with_end_comments, with_endings, with_mixed_spaces, without_other_spaces,
 }
 import ./example
-import ./fixtures { accepted, ages_and_prices, consent_and_parent, sheet_of }
+import ./fixtures { accepted, ages_and_prices, consent_and_parent, for_no_question, sheet_of }
 import ./plans { Plan }
 import ../paper/blanks { pieces }
 import ../rules/condition { Test, answered }
@@ -284,12 +284,39 @@ test "a date, a decimal or ten boxes can't be compared, though they can have bee
   expect refusals(text.replace("nets > 0", "nets asked")) == []
 }
 
+// Whether a part is a heading that has a rule, and no question under it.
+fn has_idle_rule(plan: Plan, at: Size) -> Bool {
+  plan.parts[at].is_heading()
+    and plan.parts[at].rule is not none
+    and plan.parts.get(at + 1)?.is_heading() != false
+}
+
+test "just the conditions that apply to no question get a warning that says so, at their lines" {
+  seed = each(0..300)
+  plan = with_end_comments(random_plan(seed, 2 + seed % 12), seed)
+  var expected = List<Int>()
+  for at, part in plan.parts {
+    if not has_idle_rule(plan, at) { continue }
+    above = Plan { ..plan, parts: plan.parts[..at] }.text() + part.typed.cut_text("sk if ").0
+    expected.push(above.count("\n"))
+  }
+
+  warnings = accepted(plan.text()).warnings()
+  expect warnings.filter(it => it.message == for_no_question).map(it => it.line) == expected
+}
+
 test "with numbers, just the questions that no interview has get the warning" {
   plan = random_plan(each(0..200), 4, has_numbers: true)
   interviews = plan.every_interview()
-  unasked = plan.questions().filter(question => not interviews.any(it => it.has(question.name)))
-  expect accepted(plan.text()).warnings().map(warning => warning.message)
-    == unasked.map(it => "Nobody will be asked “{it.name}”, because its condition can never hold.")
+  var expected = List<Text>()
+  for at, part in plan.parts {
+    if has_idle_rule(plan, at) { expected.push(for_no_question) }
+    if not part.is_heading() and not interviews.any(it => it.has(part.name)) {
+      expected.push("Nobody will be asked “{part.name}”, because its condition can never hold.")
+    }
+  }
+
+  expect accepted(plan.text()).warnings().map(warning => warning.message) == expected
 }
 
 test "no jumble of numbers and signs makes the reader panic" (picks: List<u8>) {

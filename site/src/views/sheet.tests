@@ -3,7 +3,7 @@ import ./fixtures { open_with }
 import ../paper/interviewer { Option, Printed, expect_interview }
 import ../paper/wording { Clause }
 import ../text/author { random_plan }
-import ../text/fixtures as texts { ages_and_prices, consent_and_parent, empty_part_b }
+import ../text/fixtures as texts { ages_and_prices, consent_and_parent, empty_part_b, for_no_question }
 import ../text/plans { Choice }
 
 with test_tabs
@@ -250,9 +250,6 @@ test "a narrow or a wide space sets off a mark or a comment as any other does" {
   expect lines_of(tab, "1") == ["1 Yes", "2 No End interview"]
   expect tab.texts(css(".problem")) == [] and tab.texts(css(".as-comment")) == ["// secret"]
 }
-
-const for_no_question =
-  "This “ask if” applies to no question, since a section ends at the next heading."
 
 test "a condition on a section with no questions gets a warning, and the form stays as it is" {
   tab = open_with(empty_part_b)
