@@ -98,7 +98,7 @@ Page breaks were only checked by eye, in PDFs of the example and of a question w
 - A jump depends on a "much earlier" answer whenever the answer just given, with all that it implies, doesn't settle it. A check box is numbered after the question above it, as 4a.
 - A jump may also lead to a check box, or end the interview.
 - `nets != 1` means that they were asked and gave another answer. `not nets = 1` also includes those who weren't asked.
-- A section's condition applies to every question in it.
+- A section's condition applies to every question in it, and a section ends at the next heading. If it has no questions, its "ask if" gets a warning. A move that empties a section is still made, and then gets that warning.
 - There are no subsections. A line that begins with three or more # is refused.
 - A move changes only the order, and one Undo takes back all of it.
   - Where a question would reach more people in its new place, its old section's condition is joined to its own "ask if", and the message says so. Nothing is added otherwise, and nothing is ever taken away.

@@ -127,6 +127,13 @@ pub fn Questionnaire.warnings(self) -> List<Problem> {
   }
 
   var warnings = List<Problem>()
+  for at, section in @draft.sections {
+    if section.ask_if is some(ask_if) and not @draft.entries.any(entry => entry.section == at) {
+      message = "This “ask if” applies to no question, since a section ends at the next heading."
+      warnings.push(Problem { line: ask_if.line, message })
+    }
+  }
+
   for at, entry in @draft.entries {
     if not can_happen(@form.survey, asked(at), reached: at) {
       message = "Nobody will be asked “{entry.name}”, because its condition can never hold."
@@ -139,5 +146,5 @@ pub fn Questionnaire.warnings(self) -> List<Problem> {
     }
   }
 
-  warnings
+  warnings.sorted_by(warning => warning.line)
 }

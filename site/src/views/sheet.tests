@@ -3,7 +3,9 @@ import ./fixtures { open_with }
 import ../paper/interviewer { Option, Printed, expect_interview }
 import ../paper/wording { Clause }
 import ../text/author { random_plan }
-import ../text/fixtures as texts { ages_and_prices, consent_and_parent, empty_part_b, for_no_question }
+import ../text/fixtures as texts {
+  ages_and_prices, consent_and_parent, empty_part_b, for_no_question,
+}
 import ../text/plans { Choice }
 
 with test_tabs
