@@ -4,7 +4,7 @@ import ../paper/interviewer { Option, Printed, expect_interview }
 import ../paper/wording { Clause }
 import ../text/author { random_plan }
 import ../text/fixtures as texts {
-  ages_and_prices, consent_and_parent, empty_part_b, for_no_question,
+  ages_and_prices, consent_and_parent, empty_part_b, for_no_question, skips_nothing,
 }
 import ../text/plans { Choice }
 
@@ -265,4 +265,32 @@ test "a condition on a section with no questions gets a warning, and the form st
 
   tab.type("Questionnaire text", empty_part_b.replace("## Nets\n", ""))
   expect tab.count(css(".problem")) == 0 and lines_of(tab, "1") == ["1 Yes", "2 No End interview"]
+}
+
+fn open_with_second_code(line: Str) -> BrowserTab {
+  open_with("consent: May I begin?\n  1 Yes // secret\n  {line}\n\nage: How old are you?")
+}
+
+test "a skip that's typed in a label gets a warning, and is printed as typed" {
+  line =
+    each("2 No -> go to 3", "2 No -> End interview", "2 No → end.", "2 No => end", "2 Tap -> tank")
+  tab = open_with_second_code(line)
+  expect tab.texts(css(".problem")) == ["Line 3. {skips_nothing}"]
+  expect lines_of(tab, "1") == ["1 Yes", Text(line)] and tab.count(css(".skip")) == 0
+}
+
+test "a mark, an arrow in a comment and a skip in words get no warning" {
+  tab = open_with_second_code(each("2 No -> end", "2 No // -> go to 3", "2 Go to the clinic"))
+  expect tab.count(css(".problem")) == 0
+}
+
+test "a form with warnings can be printed, and they stay off the paper" {
+  set_time_limit(120s)
+  tab = open_with(empty_part_b.replace("2 No", "2 No -> go to 3"))
+  tab.resize(each(1200, 390), 800)
+  expect tab.texts(css(".problem b")) == ["Line 3.", "Line 6.", "Line 12."]
+  expect not tab.is_disabled("Print") and tab.screen().contains("“ask if”")
+
+  tab.set_printing(true)
+  expect tab.screen().contains("No -> go to 3") and not tab.screen().contains("ask if")
 }
