@@ -1,6 +1,6 @@
 // Everything that follows from the author's text.
 import ./ask_if { read_condition }
-import ./draft { AskIf, Draft, Problem }
+import ./draft { AskIf, Draft, Problem, written_in }
 import ../rules/condition { Condition, asked, both, everyone }
 import ../rules/form { Form }
 import ../rules/reasoning { can_happen }
@@ -123,6 +123,17 @@ pub fn Questionnaire.warnings(self) -> List<Problem> {
     if section.ask_if is some(ask_if) {
       (any entry in @draft.entries { entry.section == at })
         or any warning in result { warning.line == ask_if.line }
+    }
+  }
+
+  // No code is printed with an arrow that could be taken for a skip, unless its author is told.
+  claim every entry in @draft.entries {
+    every answer in entry.answers {
+      label = answer.label
+      if answer.code != written_in
+          and (label.contains("->") or label.contains("→") or label.contains("=>")) {
+        any warning in result { warning.line == answer.line }
+      }
     }
   }
 

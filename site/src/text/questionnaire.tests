@@ -2,7 +2,9 @@ import ./author {
   random_plan, with_end_comments, with_endings, with_mixed_spaces, without_other_spaces,
 }
 import ./example
-import ./fixtures { accepted, ages_and_prices, consent_and_parent, for_no_question, sheet_of }
+import ./fixtures {
+  accepted, ages_and_prices, consent_and_parent, for_no_question, sheet_of, skips_nothing,
+}
 import ./plans { Plan }
 import ../paper/blanks { pieces }
 import ../rules/condition { Test, answered }
@@ -352,4 +354,21 @@ test "marks use up none of a condition's parts" {
   ask_if = List.filled_by(50, at => "q{at} = 1").join(" or ")
   form = accepted("{marked}last: Well?\nask if {ask_if}").form
   expect form.rows.count(row => row.check is not none) == 1
+}
+
+test "a code gets one warning just if its label has an arrow, whatever mark or comment follows" {
+  signs = ["", "-", "=", ">", "→", " é"]
+  label = List.filled_by(4, _ => signs[each(0..6)]).join("")
+  has_arrow = label.replace("=>", "→").replace("->", "→").contains("→")
+  for above in ["1 Yes", "[_] nets"] {
+    for rest in ["", " -> end", " // -> go to 3", "→END // =>"] {
+      expect accepted("a: A?\n{above}\n98 {label}{rest}").warnings()
+        == if has_arrow { [Problem { line: 2, message: skips_nothing }] } else { [] }
+    }
+  }
+}
+
+test "an arrow on any line but a code's gets no warning" {
+  text = "# A -> B\n## C -> D\na: E -> F?\n> G -> H\n___ -> I\nb: B?\n[_] -> J"
+  expect accepted(text).warnings() == []
 }
