@@ -51,7 +51,8 @@ An uncoded answer with one group of up to nine digit boxes, and no other blank, 
 
 Nobody who gives a marked answer is asked any later question. The form, the trace and the warnings are just as if each later question also had `not consent = 2` in its condition. That uses none of a condition's 50 parts, and your text isn't rewritten.
 
-- **The mark** is `->` or `→`, then `end` in any case, with or without spaces around the arrow. It comes last on its line, before any comment. Typed twice over, it counts as one. An arrow followed by anything else is ordinary text, and a mark inside a comment means nothing.
+- **The mark** is `->` or `→`, then `end` in any case, with or without spaces around the arrow. It comes last on its line, before any comment. Typed twice over, it counts as one. A mark inside a comment means nothing.
+- **Any other arrow is ordinary text.** A code whose label still has `->`, `→` or `=>`, once its mark and comment are taken off, gets a warning that it's printed as typed and skips nothing.
 - **Any number of codes may have it,** including those under a number's boxes. Any other line that ends with it is refused.
 - **On paper,** the code has "End interview" beside it, unless it's on the last question. That's so even on a question that nobody will be asked. The mark is never printed, there or in a check box.
 - **A move still never changes who is asked.** So a question can only pass one that has a mark, or be passed by it, if nobody who gives the marked answer would be asked that question. Otherwise the move is refused, and names the two. To do it anyway, cut and paste.
@@ -106,7 +107,7 @@ Page breaks were only checked by eye, in PDFs of the example and of a question w
   - It's refused if it would put a condition, including the one to be kept, before what it relies on, or if the joined condition would be too long.
   - It's refused if passing a marked answer would change who is asked.
   - After Alt+↑ or Alt+↓, just the latest message shows, under the text, and the question is kept in sight.
-- A text with any problem is refused as a whole, and can't be printed. A question that nobody could be asked only gets a warning.
+- A text with any problem is refused as a whole, and can't be printed. A question that nobody could be asked only gets a warning. Warnings show once the text is accepted. They change nothing on the form, don't stop it printing, and never reach the paper.
 - A question takes one code, or else is written in. There's no "circle all that apply".
 - A condition has at most 50 parts, and no blank line may come between it and its question. An answer or a note that comes after a blank line is part of the question above, and gets a warning.
 - An "ask if" that comes after one of its question's answers, coded or written in, is refused. It may follow a note.
@@ -120,6 +121,7 @@ Page breaks were only checked by eye, in PDFs of the example and of a question w
 - **Only a whole number can be compared, and only with a number that's typed in the condition.** Dates, decimals, sums and comparing two answers are left out. Of any other answer that's written in, a condition can only say "asked" or "skipped".
 - **Conditions can be too tangled to compare.** The search gives up after supposing 1,000 answers. A move then adds a condition that may not be needed, or is refused though it might be safe. That can happen between two sections whose 48-part conditions mean the same but are written differently.
 - **Under a question with no answer lines, an "ask if" belongs to that question,** even if it was meant for the one below. With no blank line above it, the two can't be told apart.
+- **A skip that's typed only in words isn't noticed,** as in `2 No, go to 3`. Nor is an arrow on any line but a code's. Both are printed, and skip nothing.
 - **The page needs a web host.** It runs no code on a server, but won't open from a file.
 - **Dozens of arrows merge.** The margin stops widening at eight side by side. Thirty are hard to follow, and sixty merge into a band. The "Go to" words are still right.
 - **A question can be taller than a page,** at about 40 codes. It starts a new one, which can leave the last nearly empty, and runs on with no "continued".

@@ -103,5 +103,4 @@ pub const empty_part_b: Str = """
 pub const for_no_question =
   "This “ask if” applies to no question, since a section ends at the next heading."
 
-pub const skips_nothing =
-  "This arrow is printed as typed, and skips nothing. To skip a question, give it an “ask if”. To end the interview, finish the line with “-> end”."
+pub const skips_nothing = "This arrow is printed as typed, and skips nothing. To skip a question, give it an “ask if”. To end the interview, finish the line with “-> end”."

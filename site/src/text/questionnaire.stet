@@ -155,7 +155,16 @@ pub fn Questionnaire.warnings(self) -> List<Problem> {
       message = "This is printed as part of “{entry.name}”. If that’s right, remove the blank line."
       warnings.push(Problem { line, message })
     }
+
+    for answer in entry.answers {
+      if answer.code != written_in and has_arrow(answer.label) {
+        message = "This arrow is printed as typed, and skips nothing. To skip a question, give it an “ask if”. To end the interview, finish the line with “-> end”."
+        warnings.push(Problem { line: answer.line, message })
+      }
+    }
   }
 
   warnings.sorted_by(warning => warning.line)
 }
+
+fn has_arrow(label: Str) -> Bool { ["->", "→", "=>"].any(arrow => label.contains(arrow)) }

@@ -359,11 +359,11 @@ test "marks use up none of a condition's parts" {
 test "a code gets one warning just if its label has an arrow, whatever mark or comment follows" {
   signs = ["", "-", "=", ">", "→", " é"]
   label = List.filled_by(4, _ => signs[each(0..6)]).join("")
-  has_arrow = label.replace("=>", "→").replace("->", "→").contains("→")
+  is_arrowed = label.replace("=>", "→").replace("->", "→").contains("→")
   for above in ["1 Yes", "[_] nets"] {
     for rest in ["", " -> end", " // -> go to 3", "→END // =>"] {
       expect accepted("a: A?\n{above}\n98 {label}{rest}").warnings()
-        == if has_arrow { [Problem { line: 2, message: skips_nothing }] } else { [] }
+        == if is_arrowed { [Problem { line: 2, message: skips_nothing }] } else { [] }
     }
   }
 }

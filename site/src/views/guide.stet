@@ -92,7 +92,8 @@ view Ending() {
     <Tip typed={"consent: May I begin?\n  1 Yes\n  2 No -> end"}>
       "Nobody who gives this answer is asked any later question. "
       "The form says “End interview” beside it, and the mark isn’t printed. "
-      "Any code can have it, and no other line. It comes last, before any comment. “→ end” works too."
+      "Any code can have it, and no other line. It comes last, before any comment. “→ end” works too. "
+      "Any other arrow in a code’s label is printed as typed, skips nothing, and gets a warning."
     </Tip>
   </dl>
   <p>
