@@ -110,3 +110,58 @@ test "a marked answer finishes the trace, and gives way to a later click" {
   expect tab.texts(css(".progress")) == ["Finished (6 answered, 0 skipped)"]
   expect tab.value("Questionnaire text") == consent_and_parent
 }
+
+const trip_for_water = """
+  source: Where from?
+    1 Tap
+    2 Borehole
+    3 River
+
+  trip: How long?
+    ask if source != 1
+    [___] minutes
+
+  boil: Do you boil it?
+    ask if source != 2
+    1 Yes
+    2 No
+  """
+
+test "a later click changes a code so that a traced number's question is still asked" {
+  tab = open_with(trip_for_water)
+  answer(tab, ["1: 2 Borehole"])
+  tab.type("Question 2: write in", "25")
+  answer(tab, ["3: 1 Yes"])
+  expect tab.texts(css(".chosen .answer")) == ["3 River", "minutes", "1 Yes"]
+  expect tab.value("Question 2: write in") == "25"
+}
+
+const household = """
+  head: Who heads the household?
+    1 A man
+    2 A woman
+    3 A child
+
+  age: How old are you?
+    [__] years
+
+  kids: How many children live here?
+    [__] children
+
+  visit: May we visit?
+    ask if (head = 1 and age >= 60) or (head = 2 and kids >= 3) or head = 3
+    1 Yes
+    2 No
+  """
+
+test "a later click keeps two traced numbers if it can, and otherwise the earlier" {
+  (text, head, kids) =
+    each((household, "3", "1"), (household.replace(" or head = 3", ""), "2", "3"))
+  tab = open_with(text)
+  answer(tab, ["1: 1 A man"])
+  tab.type("Question 2: write in", "25")
+  tab.type("Question 3: write in", "1")
+  answer(tab, ["4: 1 Yes"])
+  expect tab.texts(css(".chosen .code")) == [head, "1"]
+  expect [2, 3].map(at => tab.value("Question {at}: write in")) == ["25", kids]
+}
