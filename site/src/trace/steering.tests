@@ -69,6 +69,39 @@ test "a number is kept whenever some interview with it has the clicked answer" {
   }
 }
 
+// The owner's rule for a click, applied to all the interviews that have the clicked answer, lowest
+// first. `traced` has the marks above that answer.
+fn best_interview(survey: Survey, take left: List<List<Mark>>, traced: [Mark]) -> List<Mark> {
+  for at, mark in traced {
+    is_number = mark is some(value) and not survey.questions[at].codes.has(value)
+    if is_number and left.any(it => it[at] == mark) { left.retain(it => it[at] == mark) }
+  }
+
+  for at, mark in traced {
+    chosen = if left.any(it => it[at] == mark) { mark } else { left[0][at] }
+    left.retain(it => it[at] == chosen)
+  }
+
+  left[0]
+}
+
+test "a click keeps each traced number that can stay with the earlier ones, and then the codes" {
+  set_time_limit(120s)
+  seed = each(0..600)
+  survey = random_survey(seed, has_numbers: true, has_endings: seed % 3 == 0)
+  interviews = all_interviews(survey)
+  var rng = random.new(-seed)
+  for target, question in survey.questions {
+    for value in each_value(question) {
+      reaching = interviews.filter(it => it[target] == value)
+      if reaching.is_empty() { continue }
+      mine = interviews[rng.below(interviews.size)]
+      expect steer(survey, mine, target, value)
+        == best_interview(survey, reaching, mine[..target])[..target + 1]
+    }
+  }
+}
+
 test "a click is steered round marks just as it would be round conditions" {
   set_time_limit(120s)
   seed = each(0..100)
