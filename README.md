@@ -40,7 +40,8 @@ An uncoded answer with one group of up to nine digit boxes, and no other blank, 
 - **A condition is refused** for a value that's neither in the range nor a code, a comparison with a code, or a range from a number to a code. On a number question, so is a comma with no space after it, so that `5,000` is never read as 5 or 0.
 - **On paper,** where all numbers lead to one place, any skip stands beside the boxes. Otherwise each run of numbers that lead to one place has a line, such as "If 15 to 49", lowest first and as long as it can be. With no `allow` line, a last run of several numbers reads "If 5001 or more". The codes follow. Just the forms that have such lines end their directions with "Where a number has “If” lines under it, follow the one that fits."
 - **A check box** has a statement for each run that it looks for, such as "The number written at question 2 is 15 to 49." The opposite is "No number from 15 to 49 is written at question 2.", which is plainly true if that question was skipped or has a code circled.
-- **To trace a number,** click the boxes or a run, which takes its lowest, and type another if you like. One outside the range isn't taken: the answer from before you typed stays, and the page says what's allowed. Enter goes on to the next question. Clicking a later answer keeps your number if it can lead there, even if an earlier code has to change, and otherwise takes the lowest that does. Where one of two numbers has to change, the earlier is kept.
+- **To trace a number,** click the boxes or a run, which takes its lowest, and type another if you like. One outside the range isn't taken: the answer from before you typed stays, and the page says what's allowed. Enter goes on to the next question.
+- **Clicking a later answer keeps your numbers.** It takes the traced numbers above that answer, earliest first, and keeps each, with its question still asked, if some interview reaches the answer with it and with those already kept. Only then does it prefer your earlier codes. A number that has to change becomes the lowest that leads there. One that no longer shows on the form isn't traced: it comes back if its question does and it fits, but no traced answer is changed for it.
 - **Moves and the "Nobody will be asked" warning** go by what the numbers mean, so `age > 17` is the same as `age >= 18`.
 
 ## Ending the interview

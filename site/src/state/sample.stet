@@ -42,7 +42,7 @@ pub fn choose(at: Size, value: Value, moves_on: Bool = true) {
 // Gives an answer, and any earlier ones that it needs. Returns false if no interview has it.
 pub fn reply(at: Size, value: Value) -> Bool {
   questionnaire = script.accepted else return false
-  sheet = steer(questionnaire.form.survey, @replies, at, value) else return false
+  sheet = steer(questionnaire.form, @replies, at, value) else return false
   if not @route.stops.has(:question(at)) and at > 0 {
     toasts.show("Earlier answers were chosen for you, to reach question {at + 1}.")
   }

@@ -136,6 +136,13 @@ test "a later click changes a code so that a traced number's question is still a
   expect tab.value("Question 2: write in") == "25"
 }
 
+test "a number whose question the author has since skipped doesn't change their code" {
+  tab = open_with(trip_for_water)
+  tab.type("Question 2: write in", "25")
+  answer(tab, ["1: 1 Tap", "3: 1 Yes"])
+  expect tab.texts(css(".chosen .answer")) == ["1 Tap Go to 3", "1 Yes"]
+}
+
 const household = """
   head: Who heads the household?
     1 A man

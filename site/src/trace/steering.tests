@@ -7,17 +7,17 @@ import ../text/fixtures { accepted, sheet_of }
 
 test "only the replies that are in the way are changed" {
   survey = yes_or_no([everyone, everyone, everyone, answered(1, [2])])
-  expect steer(survey, [2, 1, 2], 3, 1) == some([2, 2, 2, 1])
+  expect steer(Form(survey), [2, 1, 2], 3, 1) == some([2, 2, 2, 1])
 }
 
 test "any answer that someone could give is reached, by a real interview" {
   survey =
     random_survey(each(0..200), has_numbers: each(false, true), has_endings: each(false, true))
-  interviews = all_interviews(survey)
+  (form, interviews) = (Form(survey), all_interviews(survey))
   for at, question in survey.questions {
     for value in each_value(question) {
       wanted = interviews.filter(whole => whole[at] == value)
-      match steer(survey, [], at, value) {
+      match steer(form, [], at, value) {
         some(sheet) => expect wanted.any(whole => whole[..at + 1] == sheet)
         none => expect wanted.is_empty()
       }
@@ -32,7 +32,7 @@ test "on a full-sized form, one respondent's route can be steered to each of ano
   replies = sheet_of(plan, plan.random_interview(0))
   for at, mark in sheet_of(plan, plan.random_interview(1)) {
     code = mark else continue
-    sheet = steer(form.survey, replies, at, code) else panic("question {at + 1} wasn't reached")
+    sheet = steer(form, replies, at, code) else panic("question {at + 1} wasn't reached")
     expect mark_at(follow(form, sheet).sheet, at) == code
   }
 }
@@ -41,7 +41,7 @@ test "on a full-sized form, one respondent's route can be steered to each of ano
 fn steered_for(ask_if: Str) -> List<Int> {
   text =
     "sex: Sex?\n1\n2\nage: Age?\n[__]\nallow 12-95\n98\nnets: Nets?\n[_]\nd: D?\nask if {ask_if}\n1"
-  sheet = steer(accepted(text).form.survey, [1, 20, 3], 3, 1) else panic("it wasn't reached")
+  sheet = steer(accepted(text).form, [1, 20, 3], 3, 1) else panic("it wasn't reached")
   sheet[..3].filter_map(mark => mark)
 }
 
@@ -56,13 +56,13 @@ test steered_for {
 test "a number is kept whenever some interview with it has the clicked answer" {
   seed = each(0..300)
   survey = random_survey(seed, has_numbers: true, has_endings: each(false, true))
-  interviews = all_interviews(survey)
+  (form, interviews) = (Form(survey), all_interviews(survey))
   var rng = random.new(-seed)
   (mine, theirs) = (interviews[rng.below(interviews.size)], interviews[rng.below(interviews.size)])
   at = survey.questions.find_where(question => question.range is not none) else return
   for target in at + 1..theirs.size {
     value = theirs[target] else continue
-    sheet = steer(survey, mine[..at + 1], target, value) else panic("it wasn't reached")
+    sheet = steer(form, mine[..at + 1], target, value) else panic("it wasn't reached")
     if mine[at] is none or sheet[at] is none { continue }
     expect (sheet[at] == mine[at])
       == interviews.any(it => it[at] == mine[at] and it[target] == value)
@@ -89,17 +89,87 @@ test "a click keeps each traced number that can stay with the earlier ones, and 
   set_time_limit(120s)
   seed = each(0..600)
   survey = random_survey(seed, has_numbers: true, has_endings: seed % 3 == 0)
-  interviews = all_interviews(survey)
+  (form, interviews) = (Form(survey), all_interviews(survey))
   var rng = random.new(-seed)
   for target, question in survey.questions {
     for value in each_value(question) {
       reaching = interviews.filter(it => it[target] == value)
       if reaching.is_empty() { continue }
       mine = interviews[rng.below(interviews.size)]
-      expect steer(survey, mine, target, value)
+      expect steer(form, mine, target, value)
         == best_interview(survey, reaching, mine[..target])[..target + 1]
     }
   }
+}
+
+test "a reply that's off the route never costs a traced number, or moves a route that gets there" {
+  set_time_limit(120s)
+  seed = each(0..300)
+  survey = random_survey(seed, has_numbers: true, has_endings: seed % 3 == 0)
+  (form, interviews) = (Form(survey), all_interviews(survey))
+  var rng = random.new(-seed), replies = List<Mark>()
+  for question in survey.questions {
+    replies.push(if rng.below(8) == 0 { none } else { rng.sample(each_value(question), 1)[0] })
+  }
+
+  route = follow(form, replies)
+  for target, value in interviews[rng.below(interviews.size)] {
+    sheet = steer(form, replies, target, value else continue) else panic("it wasn't reached")
+    traced = route.sheet[..min(target, route.sheet.size)]
+    best = best_interview(survey, interviews.filter(it => it[target] == value), traced)
+    expect numbers_kept(survey, traced, sheet) == numbers_kept(survey, traced, best)
+    if route.stops.has(:question(target)) { expect sheet[..target] == traced }
+  }
+}
+
+// For each traced number in turn, whether a sheet still has it.
+fn numbers_kept(survey: Survey, traced: [Mark], sheet: [Mark]) -> List<Bool> {
+  List
+    .filled_by(traced.size, at => at)
+    .filter(at => traced[at] is some(value) and not survey.questions[at].codes.has(value))
+    .map(at => sheet[at] == traced[at])
+}
+
+test "a number that's off the route comes back if it can, but changes nothing that's traced" {
+  text = "a: A?\n1\n2\nage: Age?\n[__]\nc: C?\nask if age > 60 or a = 2\n1"
+  expect steer(accepted(text).form, [none, 25], 2, 1) == some([2, 25, 1])
+
+  // The route now stops at a question between the code and the number.
+  later = accepted(text.replace("age: ", "b: B?\n1\nage: ")).form
+  expect steer(later, [1, none, 25], 3, 1) == some([1, 1, 61, 1])
+}
+
+test "on a full-sized form, a click keeps the numbers of a respondent who gives that answer" {
+  set_time_limit(120s)
+  seed = each(0..10)
+  plan = random_plan(seed, 120, has_numbers: true)
+  form = accepted(plan.text()).form
+  (theirs, other) =
+    (sheet_of(plan, plan.random_interview(0)), sheet_of(plan, plan.random_interview(1)))
+
+  // The trace has that respondent's numbers, and someone else's codes.
+  replies = List.filled_by(theirs.size, at => {
+    question = form.survey.questions[at]
+    own = if question.range is none { other[at] } else { theirs[at] }
+    some(own else form.rows[at].exits[0].values.low)
+  })
+
+  traced = follow(form, replies).sheet
+  for at, mark in theirs {
+    sheet = steer(form, replies, at, mark else continue) else panic("it wasn't reached")
+    expect numbers_kept(form.survey, traced[..at], sheet)
+      >= numbers_kept(form.survey, traced[..at], theirs)
+  }
+}
+
+test "a click keeps 150 numbers, though each needs a code of its own to change" {
+  set_time_limit(120s)
+  roster =
+    List.filled_by(150, at => "c{at}: C?\n1\n2\nn{at}: N?\nask if a = 1 or c{at} = 2\n[__]\n")
+  form = accepted("a: A?\n1\n2\n{roster.join("")}last: Well?\nask if a = 2\n1").form
+  replies = List.filled_by(301, at => some(if at > 0 and at % 2 == 0 { 25 } else { 1 }))
+  expect steer(form, replies, 301, 1)
+    == replies.map(it => if it == 1 { some(2) } else { it }) + [some(1)]
 }
 
 test "a click is steered round marks just as it would be round conditions" {
@@ -110,7 +180,7 @@ test "a click is steered round marks just as it would be round conditions" {
   replies = sheet_of(plan, plan.random_interview(seed))
   for at, row in marked.rows {
     for value in row.exits.map(exit => exit.values.low) {
-      expect steer(marked.survey, replies, at, value) == steer(spelled.survey, replies, at, value)
+      expect steer(marked, replies, at, value) == steer(spelled, replies, at, value)
     }
   }
 }
