@@ -67,11 +67,12 @@ These are proved for every survey, of any size. The proofs start from the questi
 3. **A condition is refused if it relies on a later question, on its own question, or on a code or a number that isn't offered,** or if a range runs from a number to a code. What's proved is that no form is worked out from such a condition (`Survey` in rules/survey.stet). It's only tested that the page then refuses the text, rather than leave the condition out, and that it accepts a good text.
 4. **The form has each question and check box once, in order,** beginning with question 1. Each code and number, and each check box's Yes and No, has a line with just the skip that was worked out for it (`lay_out`, `starts_at_the_top` and `carries_on` in paper/layout.stet).
 5. **Each "Go to" has an arrow that runs unbroken to the question or check box that it names.** No other arrow shares its lane in the margin on the way, and each arrow starts at a "Go to" (paper/finger.stet, and `arrows` in paper/arrows.stet).
-6. **Any text is either refused or made into a form.** Reading it, working out its skips, looking for warnings, and laying out its lines and arrows all finish without crashing, given enough time, memory and stack. That isn't proved of the rest of the page, such as showing the text in the editor, moving a question or choosing a trace's answers.
+6. **Any text is either refused or made into a form.** Reading it, working out its skips, looking for warnings, and laying out its lines and arrows all finish without crashing, given enough time, memory and stack. Splitting it into the editor's colored lines also finishes without crashing, and loses no character (`listing` in text/listing.stet). That isn't proved of the rest of the page, such as drawing those lines, moving a question or choosing a trace's answers.
 7. **A move never changes who is asked any question,** whatever the answers are. This is checked on every move, by reading the new text and comparing it with the old. What's proved is that after any move that's made, the text is accepted and each of its questions is put to just those who were asked it before (`move` in text/outline.stet, and rules/reordering.stet). It's only tested that a move loses no question, and isn't refused without need.
 8. **Every allowed number has exactly one line that says where to go next,** at its boxes or on an "If" line, and so has each code (`has_ways_on` in paper/layout.stet). The runs of numbers for the "If" lines are worked out lowest first, each as long as it can be (`Form.runs`).
 9. **A code never counts as a number.** Each is above its question's range (`Question`). A comparison picks just the allowed numbers that it's true of, and no code (`Question.numbers_that_are`).
 10. **An interviewer who circles a marked code is never sent on to another question** (`follow`). Its line has the skip to the end, or no skip if it's on the last question (`marks_lead_to_the_end` in paper/layout.stet).
+11. **In an accepted text, a section's condition that applies to no question has a warning at its line, and so has each code whose label has `->`, `→` or `=>`** (`warnings` in text/questionnaire.stet). It's only tested that they say the right thing, that no other line gets them, and that the page shows them.
 
 The proofs take `Condition.holds` as what a condition means, and `Survey.asks` as who should be asked, so a mistake in either wouldn't be caught by them. `stet prove` notes that it assumes that `Form.runs` returns. That function's own claims prove that it does.
 
@@ -83,12 +84,14 @@ Most of these tests use generated surveys that are typed as a person would (text
 - **The printed numbers, and the words of the questions, runs and check boxes.** A test follows nothing but those, through every possible interview of 800 small surveys, through 400 more that have numbers, and through 50 interviews each of two dozen that have 100 to 300 questions. It also tries very deep and very tangled conditions, and three forms that it reads back from the page itself.
 - **That an answer only leads to a check box when it leaves the question in doubt,** on small surveys, and where several questions share a long condition. The search behind this gives up on very tangled conditions. That can add a needless box (about 11 in 2,000 generated forms of 300 questions), or wrongly say that a clicked answer can't be reached. The rules above still hold.
 - **That nothing in a comment reaches the paper or changes a skip.** Surveys with comments on most of their lines have to be read just as they are without them.
+- **That the kind of space changes nothing.** 200 surveys with a mix of all the kinds have to be read just as they are with ordinary ones, and every possible move in 40 has to do the same.
 - **The end mark:** that it's read however it's typed, refused on any other line, and never printed. The printed words are followed through every interview of 400 small surveys with marks, and some of six long ones. In 400 more, the form and the warnings have to be those of the same survey with a condition on each later question, and in 100 so does the trace's choice of earlier answers. Every possible move in 200 is compared with the model.
 - **That the directions mention "If" lines** just when the form has some.
 - **The rest of moving:** that no question or line is lost, that a condition is added or a move refused just when it has to be, and that a refused move leaves the text as it was. Every possible move in 240 small surveys, half of them with numbers, is compared with the model, over all of their interviews. Runs of moves in longer ones use a sample of interviews, which can't show that an addition or a refusal was needed. The form is made afresh after a move, so the rules above cover its skips.
 - **The arrows as they're drawn.** A test follows each line that Chromium lays out for printing, from its "Go to" to the number, on six forms of up to 120 questions.
-- **The trace:** that it marks just what an interviewer would, in the form and the text, that only an allowed number is taken, and that a later click keeps a number if it can.
+- **The trace:** that it marks just what an interviewer would, in the form and the text, that only an allowed number is taken, and that a later click keeps each traced number that it can. A click on every answer of 600 small surveys is compared with a model that lists all their interviews. Ten forms of 120 questions are only compared with one respondent each.
 - **The "Nobody will be asked" warning:** that it's given for just those questions, in 200 small surveys with numbers.
+- **That warnings stay off the paper,** and don't stop it printing.
 - **That the trace stays off the paper.** test/printing.py prints the example to PDF, blank and then traced by pointer, by keyboard, by typing a number and at random, and the files have to be the same.
 - **That Chromium copes with a long form:** 300 varied questions, 200 check boxes in a row, 100 questions that each hang on the last, and 300 with hundreds of marks.
 - **The rest of the page:** Undo, saving, files, and that only an accepted form is printed.
@@ -120,13 +123,18 @@ Page breaks were only checked by eye, in PDFs of the example and of a question w
 ## Limits
 
 - **Only a whole number can be compared, and only with a number that's typed in the condition.** Dates, decimals, sums and comparing two answers are left out. Of any other answer that's written in, a condition can only say "asked" or "skipped".
-- **Conditions can be too tangled to compare.** The search gives up after supposing 1,000 answers. A move then adds a condition that may not be needed, or is refused though it might be safe. That can happen between two sections whose 48-part conditions mean the same but are written differently.
+- **Conditions can be too tangled to compare.** The search gives up after supposing 1,000 answers. A move then adds a condition that may not be needed, or is refused though it might be safe. That can happen between two sections whose 48-part conditions mean the same but are written differently. Under such conditions, a click may also lose a traced number that could have stayed.
 - **Under a question with no answer lines, an "ask if" belongs to that question,** even if it was meant for the one below. With no blank line above it, the two can't be told apart.
+- **A line that begins with one word and a colon is a question,** even `Date: __/__/____`, unless `___` or digit boxes come next.
+- **"ask if" inside a wording is only wording,** and a line holds one code, so `1 Yes 2 No` is one.
+- **Notes print above the codes,** wherever they're typed.
+- **A comment just above a question moves with it,** even a commented-out code.
 - **A skip that's typed only in words isn't noticed,** as in `2 No, go to 3`. Nor is an arrow on any line but a code's. Both are printed, and skip nothing.
 - **The page needs a web host.** It runs no code on a server, but won't open from a file.
 - **Dozens of arrows merge.** The margin stops widening at eight side by side. Thirty are hard to follow, and sixty merge into a band. The "Go to" words are still right.
 - **A question can be taller than a page,** at about 40 codes. It starts a new one, which can leave the last nearly empty, and runs on with no "continued".
-- **Long chains are slow,** since the form is worked out at each keystroke. That took about 25 ms for the example's 19 questions, 75 ms for 95 and 170 ms for 304. But a chain of questions that each hang on the last takes 0.3 s at 100 questions, 1.5 s at 200 and 10 s at 400. Ten tangled conditions of 48 parts take 2 s. Nine digit boxes take no longer than two. Marks add no time, unless all of a question's codes have one: 150 such questions among 300 take 0.7 s. A move among 300 marked questions takes up to 3 s.
+- **Long chains are slow,** since the form is worked out at each keystroke. That took about 25 ms for the example's 19 questions, 75 ms for 95 and 170 ms for 304. But a chain of questions that each hang on the last takes 0.3 s at 100 questions, 1.5 s at 200 and 10 s at 400. Ten tangled conditions of 48 parts take 2 s. Nine digit boxes take no longer than two. Marks add no time, unless all of a question's codes have one: 150 such questions among 300 take 0.7 s. A move among 300 marked questions takes up to 3 s, and a click that changes 150 codes to keep 150 numbers takes about 1 s.
+- **A branch for each of 146 districts takes seconds for a keystroke,** and a huge pasted file freezes the page.
 
 ## The code
 

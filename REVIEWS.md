@@ -1,5 +1,7 @@
 # Reviews
 
+The four bugs below have been fixed. Of the questions, 1, 7 and 8 now get a warning. The owner has settled the rest as they stand, and README.md's limits give them.
+
 ## 2027-01-08, of 820cba8
 
 I tried the built page in Chromium, and found three bugs. `<U+00A0>` and the like stand for that one character.
