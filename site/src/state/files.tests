@@ -52,3 +52,12 @@ test "the text downloads under its title" {
   expect tab.downloads().map(it => (it.name, it.text()))
     == [("gulu-lira-nets.txt", tab.value(field))]
 }
+
+test "a text with no title has an untitled form, and Ctrl+S downloads it as questionnaire.txt" {
+  tab = open_tab("/")
+  tab.type(field, "nets: Any nets?")
+  expect tab.texts(css(".sheet h2")) == ["Untitled questionnaire"]
+  tab.press("ctrl+s")
+  expect tab.downloads().map(it => (it.name, it.text()))
+    == [("questionnaire.txt", "nets: Any nets?")]
+}

@@ -281,3 +281,39 @@ test "a move that empties a section is made, and its condition then gets a warni
     == ["consent:", "## Part B", "## Nets", "name:", "nets:"]
   expect tab.texts(css(".problem b")) == ["Line 6."]
 }
+
+const two_called_use = """
+  nets: Any nets?
+    1 Yes
+    2 No
+  ## Use
+    ask if nets = 1
+  hung: Is it hung?
+  ## Use
+  fever: Any fever?
+  """
+
+test "a section isn't nudged, but can be dragged past one with the same title, and back by Undo" {
+  set_time_limit(120s)
+  tab = open_with(two_called_use)
+  expect tab.texts(css("#stop-1 .answer")) == ["1 Yes", "2 No Go to 3"]
+  tab.press_in(field, "ctrl+home")
+  for _ in 0..3 { tab.press("down") }
+  tab.press("alt+down")
+  expect tab.value(field) == two_called_use and tab.count(css(".notice, .toast")) == 0
+
+  tab.click("Reorder")
+  tab.drag(css(".section:has(.condition) .wording"), css(".name", text: "fever"))
+  expect tab.has_text(css(".toast"), "“Use” has moved, with its questions.")
+  expect tab.texts(css("#stop-2 .lead")) == ["2 Any fever?"]
+    and tab.count(css("#stop-1 .skip")) == 0
+  expect tab.texts(css("#stop-2a .outcome")) == ["Yes", "No End interview"]
+
+  tab.click("Write")
+  moved = "nets: Any nets?\n  1 Yes\n  2 No\n## Use\nfever: Any fever?\n## Use\n  ask if nets = 1\nhung: Is it hung?"
+  expect tab.value(field) == moved
+  tab.press_in(field, "ctrl+z")
+  expect tab.value(field) == two_called_use
+  tab.press("ctrl+y")
+  expect tab.value(field) == moved
+}

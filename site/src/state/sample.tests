@@ -1,4 +1,4 @@
-import test_tabs { BrowserTab, css, open_tab }
+import test_tabs { BrowserTab, css, open_tab, wait }
 import ../text/fixtures as texts { consent_and_parent }
 import ../views/fixtures { open_with }
 
@@ -171,4 +171,25 @@ test "a later click keeps two traced numbers if it can, and otherwise the earlie
   answer(tab, ["4: 1 Yes"])
   expect tab.texts(css(".chosen .code")) == [head, "1"]
   expect [2, 3].map(at => tab.value("Question {at}: write in")) == ["25", kids]
+}
+
+// Whether all of something is in the part of its pane that shows.
+fn is_within(tab: BrowserTab, target: Str, pane: Str) -> Bool {
+  (box, window) = (tab.bounding_box(target), tab.bounding_box(css(pane)))
+  window.y <= box.y and box.y + box.height <= window.y + window.height
+}
+
+test "a number in the bar brings its question into sight in the form and the text, and traces nothing" {
+  set_time_limit(120s)
+  tab = open_tab("/")
+  tab.set_reduced_motion(true)
+  tab.resize(1366, 800)
+  (on_form, in_text) = (css("#stop-13"), css(".as-question b", text: "price:"))
+  expect not is_within(tab, on_form, ".desk") and not is_within(tab, in_text, ".scroller")
+
+  tab.click(css(".station", text: "13"))
+  wait(1s)
+  expect is_within(tab, on_form, ".desk") and is_within(tab, in_text, ".scroller")
+  expect tab.has_text(on_form, "How much did you pay for it?")
+  expect tab.texts(css(".progress")) == ["Click any answer to trace an interview."]
 }

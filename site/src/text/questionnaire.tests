@@ -372,3 +372,11 @@ test "an arrow on any line but a code's gets no warning" {
   text = "# A -> B\n## C -> D\na: E -> F?\n> G -> H\n___ -> I\nb: B?\n[_] -> J"
   expect accepted(text).warnings() == []
 }
+
+test "a word in place of a sign is refused, with the signs that suit its question" {
+  text = "age: How old?\n  [__]\nnets: Any?\n  1 Yes\nhung: Hung?\n  ask if"
+  expect refusals("{text} age is 5")
+    == [(6, "In place of “is”, this needs =, !=, <, <=, >, >=, “asked” or “skipped”.")]
+  expect refusals("{text} nets is 1")
+    == [(6, "In place of “is”, this needs =, !=, “asked” or “skipped”.")]
+}

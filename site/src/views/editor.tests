@@ -100,3 +100,23 @@ test "a condition that's pasted with a space that doesn't break shows, and can b
   tab.type("Questionnaire text", text.replace("= 1", "= 2"))
   expect tab.texts(css("#stop-1 .answer")) == ["1 Yes End interview", "2 No"]
 }
+
+test "a refused text has its problems counted, and listed in the order of their lines" {
+  tab = open_with("""
+    # Nets
+    # Water
+    not: Why not?
+    age:
+    nets: Any nets?
+      1 Yes
+      Why? ___
+    """)
+  expect tab.texts(css(".refusal"))
+    == ["This text is refused. Fix 4 problems in it to get a form that you can print."]
+  expect tab.texts(css(".problem")) == [
+    "Line 2. A form has one title, at the top. Begin a section with ## instead.",
+    "Line 3. Conditions use the word “not”, so choose another name.",
+    "Line 4. Type the question after “age:”.",
+    "Line 7. When a question has several answers, each needs a code, as in “96 Other: ___”.",
+  ]
+}

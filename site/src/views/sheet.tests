@@ -294,3 +294,34 @@ test "a form with warnings can be printed, and they stay off the paper" {
   tab.set_printing(true)
   expect tab.screen().contains("No -> go to 3") and not tab.screen().contains("ask if")
 }
+
+test "warnings of every kind are listed in the order of their lines, and one line may have two" {
+  tab = open_with("""
+    nets: Any nets?
+      1 Yes
+
+      2 No -> go to 3
+    ## Old
+      ask if nets = 2
+    ## Use
+    hung: Is it hung?
+      ask if nets skipped
+    """)
+  expect tab.texts(css(".problem")) == [
+    "Line 4. This is printed as part of “nets”. If that’s right, remove the blank line.",
+    "Line 4. {skips_nothing}",
+    "Line 6. {for_no_question}",
+    "Line 9. Nobody will be asked “hung”, because its condition can never hold.",
+  ]
+  expect lines_of(tab, "1") == ["1 Yes End interview", "2 No -> go to 3 End interview"]
+  expect not tab.is_disabled("Print")
+}
+
+test "the cover has its title, and then its blanks and notes, above the directions" {
+  tab = open_with("# Nets\nVillage ___ House [___]\n> Greet the household.\nnets: Any nets?")
+  expect tab.texts(css(".cover > *"))
+    == ["Nets", "Village House", "Greet the household.", directions]
+  expect tab.texts(css(".cover span:has(+ .blank)")) == ["Village"]
+  expect tab.texts(css(".cover span:has(+ .digits)")) == ["House"]
+  expect tab.count(css(".cover .blank")) == 1 and tab.count(css(".cover .digits span")) == 3
+}
