@@ -37,13 +37,13 @@ pub fn printed(blocks: [Block]) -> List<Printed> {
 }
 
 // What has been circled, written in or ticked, by the number that's printed above it.
-pub type Marks = Map<Text, Option>
+pub type FilledIn = Map<Text, Option>
 
 // The respondent knows a question only by its wording. They have to be asked all of those that the
 // author meant them to be, and no other.
-pub fn expect_interview(paper: [Printed], plan: Plan, meant: Interview) -> Marks {
+pub fn expect_interview(paper: [Printed], plan: Plan, meant: Interview) -> FilledIn {
   names = Map.of(plan.parts, part => (part.wording, part.name))
-  var marks = Marks(), asked = List<Text>(), looking_for: Text? = none
+  var filled_in = FilledIn(), asked = List<Text>(), looking_for: Text? = none
 
   // The interviewer only leafs forward.
   for item in paper {
@@ -52,11 +52,14 @@ pub fn expect_interview(paper: [Printed], plan: Plan, meant: Interview) -> Marks
       asked.push(names[item.wording])
       meant.get(names[item.wording]) else panic("question {item.number} isn't for them")
     } else {
-      Choice { digits: "", words: if is_ticked(item.clauses, paper, marks) { "Yes" } else { "No" } }
+      Choice {
+        digits: "",
+        words: if is_ticked(item.clauses, paper, filled_in) { "Yes" } else { "No" },
+      }
     }
 
     option = way_on(item, reply)
-    marks[item.number] = Option {
+    filled_in[item.number] = Option {
       ..option,
       choice: Choice { ..option.choice, number: reply.number },
     }
@@ -66,7 +69,7 @@ pub fn expect_interview(paper: [Printed], plan: Plan, meant: Interview) -> Marks
 
   expect looking_for is none | some("End interview")
   expect asked == meant.keys()
-  marks
+  filled_in
 }
 
 // The one line that says where to go after a reply.
@@ -93,21 +96,21 @@ fn is_named(number: Int, words: Str) -> Bool {
   ends[0] <= number <= ends[1]
 }
 
-fn is_ticked(lines: [Clause], paper: [Printed], marks: Marks) -> Bool {
-  [outcome] = judge(lines, 0, paper, marks) else panic("a check box asks one thing")
+fn is_ticked(lines: [Clause], paper: [Printed], filled_in: FilledIn) -> Bool {
+  [outcome] = judge(lines, 0, paper, filled_in) else panic("a check box asks one thing")
   outcome
 }
 
 // Whether each line of a list is true. A line may head a list of deeper ones.
-fn judge(lines: [Clause], depth: Int, paper: [Printed], marks: Marks) -> List<Bool> {
+fn judge(lines: [Clause], depth: Int, paper: [Printed], filled_in: FilledIn) -> List<Bool> {
   var outcomes = List<Bool>()
   for at, line in lines {
     if line.depth < depth { break }
     if line.depth > depth { continue }
     outcomes.push(match line.text {
-      "All of these:" => not judge(lines[at + 1..], depth + 1, paper, marks).has(false)
-      "At least one of these:" => judge(lines[at + 1..], depth + 1, paper, marks).has(true)
-      else => is_true(line.text, paper, marks)
+      "All of these:" => not judge(lines[at + 1..], depth + 1, paper, filled_in).has(false)
+      "At least one of these:" => judge(lines[at + 1..], depth + 1, paper, filled_in).has(true)
+      else => is_true(line.text, paper, filled_in)
     })
   }
 
@@ -115,14 +118,14 @@ fn judge(lines: [Clause], depth: Int, paper: [Printed], marks: Marks) -> List<Bo
   outcomes
 }
 
-fn is_true(sentence: Str, paper: [Printed], marks: Marks) -> Bool {
-  if between("Question ", sentence, " was asked.") is some(it) { return marks.has(it) }
-  if between("Question ", sentence, " was skipped.") is some(it) { return not marks.has(it) }
-  if sentence.contains(" written at ") { return is_true_of_number(sentence, marks) }
+fn is_true(sentence: Str, paper: [Printed], filled_in: FilledIn) -> Bool {
+  if between("Question ", sentence, " was asked.") is some(it) { return filled_in.has(it) }
+  if between("Question ", sentence, " was skipped.") is some(it) { return not filled_in.has(it) }
+  if sentence.contains(" written at ") { return is_true_of_number(sentence, filled_in) }
 
   (subject, some(ending)) = sentence.cut_text(" circled at question ") else panic("{sentence}")
   question = paper.first_where(it => between("", ending, ".") == it.number) else panic("{sentence}")
-  circled = marks.get(question.number)?.choice
+  circled = filled_in.get(question.number)?.choice
   for (start, end, is_listed, is_circled) in phrases {
     list = between(start, subject, end) else continue
     listed = choices_named(list, question)
@@ -132,10 +135,10 @@ fn is_true(sentence: Str, paper: [Printed], marks: Marks) -> Bool {
   panic("{sentence}")
 }
 
-fn is_true_of_number(sentence: Str, marks: Marks) -> Bool {
+fn is_true_of_number(sentence: Str, filled_in: FilledIn) -> Bool {
   (subject, some(ending)) = sentence.cut_text(" written at question ") else panic("{sentence}")
   (question, numbers) = ending.cut('.').0.cut_text(" is ")
-  written = marks.get(question)?.choice.number
+  written = filled_in.get(question)?.choice.number
   if subject == "The number" { return written is some(it) and is_named(it, numbers else "") }
   if subject == "A number is" { return written is not none }
   if subject == "No number is" { return written is none }

@@ -4,7 +4,7 @@
 import random
 import ./blanks { without_blanks }
 import ./interviewer { expect_interview, printed }
-import ../rules/condition { Condition, Mark }
+import ../rules/condition { Condition, Reply }
 import ../rules/samples { all_interviews, random_survey }
 import ../rules/survey { Survey }
 import ../text/author {
@@ -42,36 +42,36 @@ fn typed_survey(survey: Survey) -> Text {
 }
 
 // Judges the first line, which may head a list of deeper ones.
-fn is_true(lines: [Clause], sheet: [Mark]) -> Bool {
+fn is_true(lines: [Clause], record: [Reply]) -> Bool {
   first = lines[0]
-  if not first.text.ends_with(":") { return is_statement_true(first.text, sheet) }
+  if not first.text.ends_with(":") { return is_statement_true(first.text, record) }
 
   var parts = List<Bool>()
   for at in 1..lines.size {
     if lines[at].depth <= first.depth { break }
-    if lines[at].depth == first.depth + 1 { parts.push(is_true(lines[at..], sheet)) }
+    if lines[at].depth == first.depth + 1 { parts.push(is_true(lines[at..], record)) }
   }
 
   if first.text.starts_with("All") { not parts.has(false) } else { parts.has(true) }
 }
 
-fn is_statement_true(text: Str, sheet: [Mark]) -> Bool {
+fn is_statement_true(text: Str, record: [Reply]) -> Bool {
   var numbers =
     text.replace(",", "").replace(".", "").words().list().filter_map(word => word.to_int())
-  mark = sheet[(numbers.pop() else panic("it names no question")) - 1]
-  if text.ends_with("was asked.") { return mark is not none }
-  if text.ends_with("was skipped.") { return mark is none }
-  is_circled = mark is some(code) and numbers.has(code) != text.contains("other than")
+  reply = record[(numbers.pop() else panic("it names no question")) - 1]
+  if text.ends_with("was asked.") { return reply is not none }
+  if text.ends_with("was skipped.") { return reply is none }
+  is_circled = reply is some(code) and numbers.has(code) != text.contains("other than")
   is_circled != (text.starts_with("No") or text.contains("is not"))
 }
 
-fn line_chosen(block: Block, replies: [Mark], edit sheet: List<Mark>) -> Strip {
+fn line_chosen(block: Block, replies: [Reply], edit record: List<Reply>) -> Strip {
   lines =
     block.strips.filter_map(strip => if strip.content is :clause(line) { some(line) } else { none })
   for strip in block.strips {
-    if strip.content is :outcome(_, is_yes) and is_yes == is_true(lines, sheet) { return strip }
+    if strip.content is :outcome(_, is_yes) and is_yes == is_true(lines, record) { return strip }
     if strip.content is :answer(at, answer) and answer.code == (replies[at] else 1) {
-      sheet[at] = answer.code
+      record[at] = answer.code
       return strip
     }
   }
@@ -79,11 +79,11 @@ fn line_chosen(block: Block, replies: [Mark], edit sheet: List<Mark>) -> Strip {
   panic("nothing applies")
 }
 
-fn interview(blocks: [Block], replies: [Mark]) -> List<Mark> {
-  var sheet: List<Mark> = replies.map(_ => none)
+fn interview(blocks: [Block], replies: [Reply]) -> List<Reply> {
+  var record: List<Reply> = replies.map(_ => none)
   var at = 0
   while number(blocks[at].stop) != "End" {
-    said = line_chosen(blocks[at], replies, edit sheet).skip.map(instruction)
+    said = line_chosen(blocks[at], replies, edit record).skip.map(instruction)
     if said == "End interview" { break }
 
     // The interviewer only leafs forward.
@@ -91,13 +91,13 @@ fn interview(blocks: [Block], replies: [Mark]) -> List<Mark> {
     while said is some(words) and words != "Go to {number(blocks[at].stop)}" { at += 1 }
   }
 
-  sheet
+  record
 }
 
 test "the printed words lead to every interview that the conditions allow" {
   survey = random_survey(each(0..400))
   blocks = lay_out(accepted(typed_survey(survey)))
-  for sheet in all_interviews(survey) { expect interview(blocks, sheet) == sheet }
+  for record in all_interviews(survey) { expect interview(blocks, record) == record }
 }
 
 test "the same goes for a survey with sections, ranges, labels and any codes" {

@@ -7,20 +7,20 @@ pub type Code = Int
 // A code that's circled, or a number that's written. A question's codes are above all its numbers.
 pub type Value = Int
 
-// What's recorded for one question. It's none if the question wasn't asked. A *sheet* is a list of
-// these, with one for each question in order.
-pub type Mark = Value?
+// What's said to one question. It's none if the question wasn't asked. An interview's *record* is a
+// list of these, with one for each question in order.
+pub type Reply = Value?
 
-pub fn mark_at(sheet: [Mark], question: Size) -> Mark {
-  if question < sheet.size { sheet[question] } else { none }
+pub fn reply_at(record: [Reply], question: Size) -> Reply {
+  if question < record.size { record[question] } else { none }
 }
 
 // Says that a question was answered with one of the values or, if `is_excluding`, with any other.
 // A question that wasn't asked passes no test.
 pub data Test { question: Size, values: List<Span>, is_excluding: Bool = false }
 
-pub fn Test.passes(self, mark: Mark) -> Bool {
-  mark is some(value) and is_among(value, @values) != @is_excluding
+pub fn Test.passes(self, reply: Reply) -> Bool {
+  reply is some(value) and is_among(value, @values) != @is_excluding
 }
 
 // The values for which a test has this outcome.
@@ -52,13 +52,13 @@ pub const everyone: Condition = :settled(true)
 pub const nobody: Condition = :settled(false)
 
 // This is what a condition means. All that's proved about a form is in terms of it.
-pub fn Condition.holds(self, sheet: [Mark]) -> Bool {
+pub fn Condition.holds(self, record: [Reply]) -> Bool {
   match self {
     :settled(is_true) => is_true
-    :answer(test) => test.passes(mark_at(sheet, test.question))
-    :opposite(inner) => not inner.holds(sheet)
-    :both(left, right) => left.holds(sheet) and right.holds(sheet)
-    :either(left, right) => left.holds(sheet) or right.holds(sheet)
+    :answer(test) => test.passes(reply_at(record, test.question))
+    :opposite(inner) => not inner.holds(record)
+    :both(left, right) => left.holds(record) and right.holds(record)
+    :either(left, right) => left.holds(record) or right.holds(record)
   }
 }
 
@@ -112,8 +112,8 @@ pub fn asked(question: Size) -> Condition {
 
 // The last test comes first, so that two of these that differ are told apart at once.
 pub fn none_of(tests: [Test]) -> Condition {
-  claim every sheet: List<Mark> {
-    result.holds(sheet) == not any test in tests { test.passes(mark_at(sheet, test.question)) }
+  claim every record: List<Reply> {
+    result.holds(record) == not any test in tests { test.passes(reply_at(record, test.question)) }
   }
 
   claim every at: Size {
@@ -129,7 +129,7 @@ pub fn none_of(tests: [Test]) -> Condition {
 // The next three build a condition, and leave out any part of it that's settled.
 
 pub fn opposite(take inner: Condition) -> Condition {
-  claim every sheet: List<Mark> { result.holds(sheet) == not inner.holds(sheet) }
+  claim every record: List<Reply> { result.holds(record) == not inner.holds(record) }
   claim every at: Size { result.is_before(at) == inner.is_before(at) }
 
   match inner {
@@ -140,8 +140,8 @@ pub fn opposite(take inner: Condition) -> Condition {
 }
 
 pub fn both(take left: Condition, take right: Condition) -> Condition {
-  claim every sheet: List<Mark> {
-    result.holds(sheet) == (left.holds(sheet) and right.holds(sheet))
+  claim every record: List<Reply> {
+    result.holds(record) == (left.holds(record) and right.holds(record))
   }
 
   claim every at: Size {
@@ -160,8 +160,8 @@ pub fn both(take left: Condition, take right: Condition) -> Condition {
 }
 
 pub fn either(take left: Condition, take right: Condition) -> Condition {
-  claim every sheet: List<Mark> {
-    result.holds(sheet) == (left.holds(sheet) or right.holds(sheet))
+  claim every record: List<Reply> {
+    result.holds(record) == (left.holds(record) or right.holds(record))
   }
 
   claim every at: Size {

@@ -1,5 +1,5 @@
 // The skips and check boxes that stand for a survey's conditions on paper.
-import ./condition { Condition, Mark, Value, answered_within, both, either, nobody, opposite }
+import ./condition { Condition, Reply, Value, answered_within, both, either, nobody, opposite }
 import ./reasoning { implies, shortened }
 import ./span { Span, are_tiles }
 import ./survey { Survey }
@@ -139,9 +139,9 @@ pub spec fn are_exits_right(survey: Survey, at: Size, exits: [Exit]) -> Bool {
     survey.questions[at].offers(value) == any exit in exits { exit.values.has(value) }
   })
     and every exit in exits {
-      is_ahead(survey, at, exit.to) and every sheet: List<Mark> {
-        if survey.is_interview(sheet) and sheet[at] is some(value) and exit.values.has(value) {
-          is_right_jump(survey, sheet, at, exit.to)
+      is_ahead(survey, at, exit.to) and every record: List<Reply> {
+        if survey.is_interview(record) and record[at] is some(value) and exit.values.has(value) {
+          is_right_jump(survey, record, at, exit.to)
         }
       }
     }
@@ -157,10 +157,10 @@ pub spec fn is_check_right(survey: Survey, at: Size, check: Check) -> Bool {
 
   check.looks_for.is_before(at)
     and is_ahead(survey, at, check.otherwise)
-    and every sheet: List<Mark> {
-      if survey.gets_to(sheet, at) and check.reached_by.holds(sheet) {
-        check.looks_for.holds(sheet) == (sheet[at] is not none)
-          and if sheet[at] is none { is_right_jump(survey, sheet, at, check.otherwise) }
+    and every record: List<Reply> {
+      if survey.gets_to(record, at) and check.reached_by.holds(record) {
+        check.looks_for.holds(record) == (record[at] is not none)
+          and if record[at] is none { is_right_jump(survey, record, at, check.otherwise) }
       }
     }
 }
@@ -173,35 +173,36 @@ pub spec fn is_ahead(survey: Survey, from: Size, to: Stop) -> Bool {
 }
 
 // A jump passes over no question that should be asked, and lands on none that shouldn't.
-pub spec fn is_right_jump(survey: Survey, sheet: [Mark], from: Size, to: Stop) -> Bool {
+pub spec fn is_right_jump(survey: Survey, record: [Reply], from: Size, to: Stop) -> Bool {
   match to {
-    :question(at) => is_blank_between(sheet, from, at) and at < sheet.size and sheet[at] is not none
-    :check(at) => is_blank_between(sheet, from, at) and not survey.has_ended(sheet, at)
-    :end => is_blank_between(sheet, from, sheet.size)
+    :question(at) =>
+      is_blank_between(record, from, at) and at < record.size and record[at] is not none
+    :check(at) => is_blank_between(record, from, at) and not survey.has_ended(record, at)
+    :end => is_blank_between(record, from, record.size)
   }
 }
 
-pub spec fn is_blank_between(sheet: [Mark], after: Size, before: Size) -> Bool {
-  every at, mark in sheet {
-    if after < at < before { mark is none }
+pub spec fn is_blank_between(record: [Reply], after: Size, before: Size) -> Bool {
+  every at, reply in record {
+    if after < at < before { reply is none }
   }
 }
 
 // If an earlier row leads to this row's check box, the box exists and expects whoever is sent.
 pub spec fn receives(row: Row, at: Size, earlier: Row, earlier_at: Size) -> Bool {
   if earlier.leads_to(:check(at)) {
-    row.check is some(check) and every sheet: List<Mark> {
-      if earlier.sends(earlier_at, sheet, :check(at)) { check.reached_by.holds(sheet) }
+    row.check is some(check) and every record: List<Reply> {
+      if earlier.sends(earlier_at, record, :check(at)) { check.reached_by.holds(record) }
     }
   }
 }
 
-pub spec fn Row.sends(self, at: Size, sheet: [Mark], stop: Stop) -> Bool {
+pub spec fn Row.sends(self, at: Size, record: [Reply], stop: Stop) -> Bool {
   (any exit in @exits {
-    exit.to == stop and condition.mark_at(sheet, at) is some(value) and exit.values.has(value)
+    exit.to == stop and condition.reply_at(record, at) is some(value) and exit.values.has(value)
   })
     or (@check is some(check)
       and check.otherwise == stop
-      and check.reached_by.holds(sheet)
-      and not check.looks_for.holds(sheet))
+      and check.reached_by.holds(record)
+      and not check.looks_for.holds(record))
 }

@@ -35,8 +35,8 @@ test "an answer only leads to a check box if it leaves that question in doubt" {
     for exit in row.exits {
       :check(at) = exit.to else continue
       for value in exit.values.low..=exit.values.high {
-        arriving = interviews.filter(sheet => sheet[from] == value)
-        expect 0 < arriving.count(sheet => sheet[at] is none) < arriving.size
+        arriving = interviews.filter(record => record[from] == value)
+        expect 0 < arriving.count(record => record[at] is none) < arriving.size
       }
     }
   }

@@ -5,7 +5,7 @@
 //
 // `reached` keeps it to the interviews that get as far as that question. The answers above it that
 // would have ended one then count as not offered, so they cost nothing however many there are.
-import ./condition { Condition, Mark, Test, both, either, everyone, mark_at, nobody, opposite }
+import ./condition { Condition, Reply, Test, both, either, everyone, reply_at, nobody, opposite }
 import ./span { Span, is_among, single }
 import ./survey { Survey }
 
@@ -13,19 +13,19 @@ import ./survey { Survey }
 // a check box that wasn't needed, but it can't make a skip wrong.
 const max_suppositions = 1000
 
-// The marks that are still possible for each question about which something has been supposed.
-type Facts = Map<Size, Marks>
+// The replies that are still possible for each question about which something has been supposed.
+type Facts = Map<Size, Possible>
 
-type Marks { may_be_blank: Bool, values: List<Span> }
+type Possible { may_be_blank: Bool, values: List<Span> }
 
-spec fn Marks.has(self, mark: Mark) -> Bool {
-  if mark is some(value) { is_among(value, @values) } else { @may_be_blank }
+spec fn Possible.has(self, reply: Reply) -> Bool {
+  if reply is some(value) { is_among(value, @values) } else { @may_be_blank }
 }
 
-// Whether a test has this outcome for any of the marks.
-fn Marks.can_give(self, test: Test, passes: Bool) -> Bool {
-  claim every mark: Mark {
-    if @has(mark) and test.passes(mark) == passes { result }
+// Whether a test has this outcome for any of the replies.
+fn Possible.can_give(self, test: Test, passes: Bool) -> Bool {
+  claim every reply: Reply {
+    if @has(reply) and test.passes(reply) == passes { result }
   }
 
   (@may_be_blank and not passes) or @values.any(span => {
@@ -34,29 +34,29 @@ fn Marks.can_give(self, test: Test, passes: Bool) -> Bool {
   })
 }
 
-spec fn agrees(facts: Facts, sheet: [Mark]) -> Bool {
-  every question, marks in facts { marks.has(mark_at(sheet, question)) }
+spec fn agrees(facts: Facts, record: [Reply]) -> Bool {
+  every question, possible in facts { possible.has(reply_at(record, question)) }
 }
 
 // Returns false only if no interview meets the goal.
 pub fn can_happen(survey: Survey, goal: Condition, reached: Size = 0) -> Bool {
   proved require survey.covers(goal)
-  claim every sheet: List<Mark> {
-    if survey.gets_to(sheet, reached) and goal.holds(sheet) { result }
+  claim every record: List<Reply> {
+    if survey.gets_to(record, reached) and goal.holds(record) { result }
   }
 
   can_happen_given(survey, goal, Facts(), reached)
 }
 
-// The same, for an interview that has begun with these marks.
-pub fn can_happen_after(survey: Survey, start: [Mark], goal: Condition, reached: Size) -> Bool {
+// The same, for an interview that has begun with these replies.
+pub fn can_happen_after(survey: Survey, start: [Reply], goal: Condition, reached: Size) -> Bool {
   proved require survey.covers(goal)
 
   var facts = Facts()
-  for at, mark in start {
-    if at < reached and survey.questions[at].ends_on(mark) { return false }
-    values: List<Span> = if mark is some(value) { [single(value)] } else { [] }
-    facts[at] = Marks { may_be_blank: mark is none, values }
+  for at, reply in start {
+    if at < reached and survey.questions[at].ends_on(reply) { return false }
+    values: List<Span> = if reply is some(value) { [single(value)] } else { [] }
+    facts[at] = Possible { may_be_blank: reply is none, values }
   }
 
   can_happen_given(survey, goal, facts, reached)
@@ -66,8 +66,10 @@ pub fn can_happen_after(survey: Survey, start: [Mark], goal: Condition, reached:
 // way. Those are added afterwards, so that they can't use up the budget of an easy search.
 fn can_happen_given(survey: Survey, goal: Condition, take facts: Facts, reached: Size) -> Bool {
   proved require survey.covers(goal)
-  claim every sheet: List<Mark> {
-    if survey.gets_to(sheet, reached) and agrees(old facts, sheet) and goal.holds(sheet) { result }
+  claim every record: List<Reply> {
+    if survey.gets_to(record, reached) and agrees(old facts, record) and goal.holds(record) {
+      result
+    }
   }
 
   var budget = max_suppositions
@@ -80,8 +82,8 @@ fn can_happen_given(survey: Survey, goal: Condition, take facts: Facts, reached:
 // To get as far as `reached`, an interview has to skip each dead end above it.
 fn avoids_dead_ends(survey: Survey, reached: Size) -> Condition {
   claim survey.covers(result)
-  claim every sheet: List<Mark> {
-    if survey.gets_to(sheet, reached) { result.holds(sheet) }
+  claim every record: List<Reply> {
+    if survey.gets_to(record, reached) { result.holds(record) }
   }
 
   var clear = everyone
@@ -97,8 +99,10 @@ fn avoids_dead_ends(survey: Survey, reached: Size) -> Condition {
 // Returns true only if every interview that meets `known` also meets `conclusion`.
 pub fn implies(survey: Survey, known: Condition, conclusion: Condition, reached: Size = 0) -> Bool {
   proved require survey.covers(known) and survey.covers(conclusion)
-  claim every sheet: List<Mark> {
-    if result and survey.gets_to(sheet, reached) and known.holds(sheet) { conclusion.holds(sheet) }
+  claim every record: List<Reply> {
+    if result and survey.gets_to(record, reached) and known.holds(record) {
+      conclusion.holds(record)
+    }
   }
 
   not can_happen(survey, both(opposite(conclusion), known), reached: reached)
@@ -108,8 +112,8 @@ pub fn implies(survey: Survey, known: Condition, conclusion: Condition, reached:
 // tangled it is.
 pub fn implies_each_part(survey: Survey, known: Condition, conclusion: Condition) -> Bool {
   proved require survey.covers(known) and survey.covers(conclusion)
-  claim every sheet: List<Mark> {
-    if result and survey.is_interview(sheet) and known.holds(sheet) { conclusion.holds(sheet) }
+  claim every record: List<Reply> {
+    if result and survey.is_interview(record) and known.holds(record) { conclusion.holds(record) }
   }
 
   if demands(known, true, conclusion, true) { return true }
@@ -127,8 +131,10 @@ fn search(
   proved require survey.covers(goal)
   decreases max(budget, 0)
   claim budget <= old budget
-  claim every sheet: List<Mark> {
-    if survey.gets_to(sheet, reached) and agrees(old facts, sheet) and goal.holds(sheet) { result }
+  claim every record: List<Reply> {
+    if survey.gets_to(record, reached) and agrees(old facts, record) and goal.holds(record) {
+      result
+    }
   }
 
   rest = still_open(goal, facts)
@@ -160,9 +166,9 @@ fn forced_outcome(goal: Condition, wanted: Bool) -> (Test, Bool)? {
     if result is some((test, _)) and goal.is_before(at) { test.question < at }
   }
 
-  claim every sheet: List<Mark> {
-    if result is some((test, passes)) and goal.holds(sheet) == wanted {
-      test.passes(mark_at(sheet, test.question)) == passes
+  claim every record: List<Reply> {
+    if result is some((test, passes)) and goal.holds(record) == wanted {
+      test.passes(reply_at(record, test.question)) == passes
     }
   }
 
@@ -179,8 +185,8 @@ fn forced_outcome(goal: Condition, wanted: Bool) -> (Test, Bool)? {
 // Whether the shape of `goal` keeps a part from having an outcome. The questions of a section share
 // a condition, and going through a long one test by test would never show that it implies itself.
 fn rules_out(goal: Condition, part: Condition, outcome: Bool) -> Bool {
-  claim every sheet: List<Mark> {
-    if result and goal.holds(sheet) { part.holds(sheet) != outcome }
+  claim every record: List<Reply> {
+    if result and goal.holds(record) { part.holds(record) != outcome }
   }
 
   demands(goal, true, part, not outcome) or match part {
@@ -195,8 +201,8 @@ fn rules_out(goal: Condition, part: Condition, outcome: Bool) -> Bool {
 
 // Whether the goal has this very part, and only comes out as wanted if the part has this outcome.
 fn demands(goal: Condition, wanted: Bool, part: Condition, outcome: Bool) -> Bool {
-  claim every sheet: List<Mark> {
-    if result and goal.holds(sheet) == wanted { part.holds(sheet) == outcome }
+  claim every record: List<Reply> {
+    if result and goal.holds(record) == wanted { part.holds(record) == outcome }
   }
 
   (wanted == outcome and goal.is_same_as(part)) or match goal {
@@ -235,16 +241,16 @@ fn still_open(goal: Condition, facts: Facts) -> Condition {
     if goal.is_before(at) { result.is_before(at) }
   }
 
-  claim every sheet: List<Mark> {
-    if agrees(facts, sheet) { result.holds(sheet) == goal.holds(sheet) }
+  claim every record: List<Reply> {
+    if agrees(facts, record) { result.holds(record) == goal.holds(record) }
   }
 
   match goal {
     :settled(_) => goal
     :answer(test) => {
-      marks = facts.get(test.question) else return goal
-      if not marks.can_give(test, false) { return :settled(true) }
-      if marks.can_give(test, true) { goal } else { :settled(false) }
+      possible = facts.get(test.question) else return goal
+      if not possible.can_give(test, false) { return :settled(true) }
+      if possible.can_give(test, true) { goal } else { :settled(false) }
     }
     :opposite(inner) => opposite(still_open(inner, facts))
     :both(left, right) => both(still_open(left, facts), still_open(right, facts))
@@ -263,21 +269,21 @@ fn suppose(
 ) -> Condition {
   proved require test.question < survey.questions.size
   claim survey.covers(result)
-  claim every sheet: List<Mark> {
-    if survey.gets_to(sheet, reached)
-        and agrees(old facts, sheet)
-        and test.passes(mark_at(sheet, test.question)) == passes {
-      result.holds(sheet) and agrees(facts, sheet)
+  claim every record: List<Reply> {
+    if survey.gets_to(record, reached)
+        and agrees(old facts, record)
+        and test.passes(reply_at(record, test.question)) == passes {
+      result.holds(record) and agrees(facts, record)
     }
   }
 
   at = test.question
-  before = facts.get(at) else possible_marks(survey, at, reached)
+  before = facts.get(at) else possible_replies(survey, at, reached)
   was_in_doubt = before.may_be_blank
   may_be_blank = was_in_doubt and not passes
   values = test.sift(before.values, passes)
   is_blank = values.is_empty()
-  facts[at] = Marks { may_be_blank, values }
+  facts[at] = Possible { may_be_blank, values }
 
   if is_blank {
     return if may_be_blank { opposite(survey.full_condition(at, reached: reached)) } else { nobody }
@@ -290,10 +296,10 @@ fn suppose(
   }
 }
 
-fn possible_marks(survey: Survey, at: Size, reached: Size) -> Marks {
+fn possible_replies(survey: Survey, at: Size, reached: Size) -> Possible {
   proved require at < survey.questions.size
-  claim every sheet: List<Mark> {
-    if survey.gets_to(sheet, reached) { result.has(sheet[at]) }
+  claim every record: List<Reply> {
+    if survey.gets_to(record, reached) { result.has(record[at]) }
   }
 
   question = survey.questions[at]
@@ -302,7 +308,7 @@ fn possible_marks(survey: Survey, at: Size, reached: Size) -> Marks {
     values.retain(span => not question.ends_on(span.low))
   }
 
-  Marks { may_be_blank: true, values }
+  Possible { may_be_blank: true, values }
 }
 
 // Shortens a condition for an interviewer who only reads it when `known` holds.
@@ -313,9 +319,9 @@ pub fn shortened(
   reached: Size = 0,
 ) -> Condition {
   proved require survey.covers(whole) and survey.covers(known)
-  claim every sheet: List<Mark> {
-    if survey.gets_to(sheet, reached) and known.holds(sheet) {
-      result.holds(sheet) == whole.holds(sheet)
+  claim every record: List<Reply> {
+    if survey.gets_to(record, reached) and known.holds(record) {
+      result.holds(record) == whole.holds(record)
     }
   }
 

@@ -28,7 +28,7 @@ test "a goal can happen exactly when some interview meets it" {
   survey = random_survey(seed, has_numbers: each(false, true))
   var rng = random.new(-seed)
   goal = random_condition(edit rng, survey.questions, 3)
-  expect can_happen(survey, goal) == all_interviews(survey).any(sheet => goal.holds(sheet))
+  expect can_happen(survey, goal) == all_interviews(survey).any(record => goal.holds(record))
 }
 
 test "where answers can end an interview, the same goes for those that get to any question" {
@@ -36,9 +36,9 @@ test "where answers can end an interview, the same goes for those that get to an
   survey = random_survey(seed, has_numbers: each(false, true), has_endings: true)
   var rng = random.new(-seed)
   goal = random_condition(edit rng, survey.questions, 3)
-  meeting = all_interviews(survey).filter(sheet => goal.holds(sheet))
+  meeting = all_interviews(survey).filter(record => goal.holds(record))
   for reached in 0..survey.questions.size {
     expect can_happen(survey, goal, reached: reached)
-      == meeting.any(sheet => not is_over(survey, sheet[..reached]))
+      == meeting.any(record => not is_over(survey, record[..reached]))
   }
 }

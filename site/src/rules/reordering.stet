@@ -1,6 +1,6 @@
 // Compares who is asked by two surveys that have the same questions in different orders. For each
 // question in `after`, `origins` has its position in `before`.
-import ./condition { Condition, Mark, Test, both, mark_at, none_of }
+import ./condition { Condition, Reply, Test, both, reply_at, none_of }
 import ./reasoning { implies_each_part }
 import ./survey { Survey }
 
@@ -22,10 +22,10 @@ pub fn compare_reach(before: Survey, after: Survey, origins: [Size]) -> Reach {
   claim if result == :same_people { ask_the_same_people(before, after, origins) }
 
   for at, origin in origins {
-    invariant every first: List<Mark> {
-      every second: List<Mark> {
+    invariant every first: List<Reply> {
+      every second: List<Reply> {
         if are_of_one_person(before, first, after, second, origins) {
-          every i in 0..at { mark_at(second, i) == mark_at(first, origins[i]) }
+          every i in 0..at { reply_at(second, i) == reply_at(first, origins[i]) }
         }
       }
     }
@@ -57,9 +57,9 @@ pub fn compare_reach(before: Survey, after: Survey, origins: [Size]) -> Reach {
 fn ending_met(survey: Survey, known: Condition, endings: [Test]) -> Size? {
   proved require survey.covers(known)
   proved require every test in endings { test.question < survey.questions.size }
-  claim every sheet: List<Mark> {
-    if result is none and survey.is_interview(sheet) and known.holds(sheet) {
-      every test in endings { not test.passes(mark_at(sheet, test.question)) }
+  claim every record: List<Reply> {
+    if result is none and survey.is_interview(record) and known.holds(record) {
+      every test in endings { not test.passes(reply_at(record, test.question)) }
     }
   }
 
@@ -75,9 +75,9 @@ fn renumbered(condition: Condition, origins: [Size]) -> Condition {
     if every origin in origins { origin < end } { result.is_before(end) }
   }
 
-  claim every first: List<Mark> {
-    every second: List<Mark> {
-      if every at, origin in origins { mark_at(second, at) == mark_at(first, origin) } {
+  claim every first: List<Reply> {
+    every second: List<Reply> {
+      if every at, origin in origins { reply_at(second, at) == reply_at(first, origin) } {
         result.holds(first) == condition.holds(second)
       }
     }
@@ -94,10 +94,10 @@ fn renumbered(condition: Condition, origins: [Size]) -> Condition {
 
 // Whoever is interviewed with both, each question is put to them both times or neither time.
 pub spec fn ask_the_same_people(before: Survey, after: Survey, origins: [Size]) -> Bool {
-  every first: List<Mark> {
-    every second: List<Mark> {
+  every first: List<Reply> {
+    every second: List<Reply> {
       if are_of_one_person(before, first, after, second, origins) {
-        every at, origin in origins { mark_at(second, at) == mark_at(first, origin) }
+        every at, origin in origins { reply_at(second, at) == reply_at(first, origin) }
       }
     }
   }
@@ -106,12 +106,12 @@ pub spec fn ask_the_same_people(before: Survey, after: Survey, origins: [Size]) 
 // Whether two whole interviews have the same answer to any question that's asked in both.
 spec fn are_of_one_person(
   before: Survey,
-  first: [Mark],
+  first: [Reply],
   after: Survey,
-  second: [Mark],
+  second: [Reply],
   origins: [Size],
 ) -> Bool {
   before.is_interview(first) and after.is_interview(second) and every at, origin in origins {
-    if mark_at(second, at) is some(one) and mark_at(first, origin) is some(other) { one == other }
+    if reply_at(second, at) is some(one) and reply_at(first, origin) is some(other) { one == other }
   }
 }

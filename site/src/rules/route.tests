@@ -5,7 +5,7 @@ test "a route passes through a check box, and waits at the first question that h
   form = Form(yes_or_no([everyone, everyone, answered(0, [1]), everyone, everyone]))
   route = follow(form, [2, 1, 1, each(none, some(7)), 1])
   expect route.stops == [:question(0), :question(1), :check(2), :question(3)]
-  expect route.sheet == [2, 1, none]
+  expect route.record == [2, 1, none]
 }
 
 test "a form with no questions ends at once" {
@@ -16,9 +16,9 @@ test "the skips lead to every interview that the conditions allow" {
   form = Form(
     random_survey(each(0..300), has_numbers: each(false, true), has_endings: each(false, true))
   )
-  for sheet in all_interviews(form.survey) {
+  for record in all_interviews(form.survey) {
     // This respondent would also answer the questions that they shouldn't be asked.
-    route = follow(form, sheet.map(mark => some(mark else 1)))
-    expect route.sheet == sheet and route.stops.last() == :end
+    route = follow(form, record.map(reply => some(reply else 1)))
+    expect route.record == record and route.stops.last() == :end
   }
 }

@@ -76,8 +76,8 @@ spec fn Row.is_like(self, original: Row, at: Size, dropped: Size) -> Bool {
     and @check?.looks_for == original.check?.looks_for
     and @check?.reached_by == original.check?.reached_by
     and every above in 0..dropped {
-      @leads_to(:check(above)) == original.leads_to(:check(above)) and every sheet: List<Mark> {
-        @sends(at, sheet, :check(above)) == original.sends(at, sheet, :check(above))
+      @leads_to(:check(above)) == original.leads_to(:check(above)) and every record: List<Reply> {
+        @sends(at, record, :check(above)) == original.sends(at, record, :check(above))
       }
     }
 }
@@ -88,17 +88,17 @@ fn next_stop(survey: Survey, from: Size, known: Condition) -> Stop {
   require from < survey.questions.size
   proved require survey.covers(known)
   claim is_ahead(survey, from, result)
-  claim every sheet: List<Mark> {
-    if survey.gets_to(sheet, from + 1) and known.holds(sheet) {
-      is_right_jump(survey, sheet, from, result)
+  claim every record: List<Reply> {
+    if survey.gets_to(record, from + 1) and known.holds(record) {
+      is_right_jump(survey, record, from, result)
     }
   }
 
   for at in from + 1..survey.questions.size {
     // They've given no answer since, so their interview can't have ended before `at` either.
-    invariant every sheet: List<Mark> {
-      if survey.gets_to(sheet, from + 1) and known.holds(sheet) {
-        is_blank_between(sheet, from, at)
+    invariant every record: List<Reply> {
+      if survey.gets_to(record, from + 1) and known.holds(record) {
+        is_blank_between(record, from, at)
       }
     }
 
@@ -118,9 +118,9 @@ fn arrivals(rows: [Row], stop: Stop) -> Condition {
     if rows.size <= end and every row in rows { row.is_before(end) } { result.is_before(end) }
   }
 
-  claim every sheet: List<Mark> {
+  claim every record: List<Reply> {
     every at, row in rows {
-      if row.sends(at, sheet, stop) { result.holds(sheet) }
+      if row.sends(at, record, stop) { result.holds(record) }
     }
   }
 
@@ -135,8 +135,8 @@ fn Row.departures(self, at: Size, stop: Stop) -> Condition {
     if at < end and @is_before(end) { result.is_before(end) }
   }
 
-  claim every sheet: List<Mark> {
-    if @sends(at, sheet, stop) { result.holds(sheet) }
+  claim every record: List<Reply> {
+    if @sends(at, record, stop) { result.holds(record) }
   }
 
   values = @exits.filter(exit => exit.to == stop).map(exit => exit.values)

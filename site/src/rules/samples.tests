@@ -1,6 +1,6 @@
 // Generated surveys, and a slow, plain account of their interviews to compare the rules with.
 import random
-import ./condition { Condition, Mark, Test, everyone }
+import ./condition { Condition, Reply, Test, everyone }
 import ./span { Span, single }
 import ./survey { Question, Survey }
 
@@ -70,27 +70,27 @@ pub fn each_value(question: Question) -> List<Int> {
 }
 
 // Lists every interview that could take place, by reading each condition in turn.
-pub fn all_interviews(survey: Survey) -> List<List<Mark>> {
-  var sheets: List<List<Mark>> = [[]]
+pub fn all_interviews(survey: Survey) -> List<List<Reply>> {
+  var records: List<List<Reply>> = [[]]
   for question in survey.questions {
-    var longer = List<List<Mark>>()
-    for sheet in sheets {
-      if question.ask_if.holds(sheet) and not is_over(survey, sheet) {
-        for value in each_value(question) { longer.push(sheet + [some(value)]) }
+    var longer = List<List<Reply>>()
+    for record in records {
+      if question.ask_if.holds(record) and not is_over(survey, record) {
+        for value in each_value(question) { longer.push(record + [some(value)]) }
       } else {
-        longer.push(sheet + [none])
+        longer.push(record + [none])
       }
     }
 
-    sheets = longer
+    records = longer
   }
 
-  sheets
+  records
 }
 
-pub fn is_over(survey: Survey, sheet: [Mark]) -> Bool {
-  for at, mark in sheet {
-    if mark is some(code) and survey.questions[at].endings.has(code) { return true }
+pub fn is_over(survey: Survey, record: [Reply]) -> Bool {
+  for at, reply in record {
+    if reply is some(code) and survey.questions[at].endings.has(code) { return true }
   }
 
   false

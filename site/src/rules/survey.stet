@@ -1,5 +1,5 @@
 // The logic of a questionnaire without its words, and the conditions that are refused.
-import ./condition { Code, Condition, Mark, Test, Value, both, everyone, mark_at, none_of }
+import ./condition { Code, Condition, Reply, Test, Value, both, everyone, reply_at, none_of }
 import ./span { Span, is_among, single }
 
 // `range` has the numbers that may be written, if it's a number question. `endings` has the codes
@@ -23,7 +23,7 @@ pub fn Question.has_number(self, value: Value) -> Bool {
 
 pub fn Question.offers(self, value: Value) -> Bool { @has_number(value) or @codes.has(value) }
 
-pub fn Question.ends_on(self, mark: Mark) -> Bool { mark is some(value) and @endings.has(value) }
+pub fn Question.ends_on(self, reply: Reply) -> Bool { reply is some(value) and @endings.has(value) }
 
 // Whether every answer to a question ends the interview.
 pub fn Question.is_dead_end(self) -> Bool {
@@ -167,9 +167,9 @@ pub fn Survey.cases(self, at: Size) -> List<Span> {
 pub fn Survey.endings(self, from: Size, to: Size) -> List<Test> {
   require to <= @questions.size
   claim every test in result { test.question < to }
-  claim every sheet: List<Mark> {
-    (any test in result { test.passes(mark_at(sheet, test.question)) })
-      == any at in from..to { @questions[at].ends_on(mark_at(sheet, at)) }
+  claim every record: List<Reply> {
+    (any test in result { test.passes(reply_at(record, test.question)) })
+      == any at in from..to { @questions[at].ends_on(reply_at(record, at)) }
   }
 
   var tests = List<Test>()
@@ -185,8 +185,8 @@ pub fn Survey.endings(self, from: Size, to: Size) -> List<Test> {
 pub fn Survey.full_condition(self, at: Size, reached: Size = 0) -> Condition {
   require at < @questions.size
   claim result.is_before(at) and @covers(result)
-  claim every sheet: List<Mark> {
-    if @gets_to(sheet, reached) { result.holds(sheet) == (sheet[at] is not none) }
+  claim every record: List<Reply> {
+    if @gets_to(record, reached) { result.holds(record) == (record[at] is not none) }
   }
 
   proof @looks_back(at)
@@ -195,31 +195,33 @@ pub fn Survey.full_condition(self, at: Size, reached: Size = 0) -> Condition {
 }
 
 // Whether an answer above the question at `at` has ended the interview.
-pub spec fn Survey.has_ended(self, sheet: [Mark], at: Size) -> Bool {
-  any earlier, question in @questions { earlier < at and question.ends_on(mark_at(sheet, earlier)) }
+pub spec fn Survey.has_ended(self, record: [Reply], at: Size) -> Bool {
+  any earlier, question in @questions {
+    earlier < at and question.ends_on(reply_at(record, earlier))
+  }
 }
 
 // This is who should be asked a question. All that's proved about a form is in terms of it.
-pub spec fn Survey.asks(self, sheet: [Mark], at: Size) -> Bool {
+pub spec fn Survey.asks(self, record: [Reply], at: Size) -> Bool {
   require at < @questions.size
 
-  @questions[at].ask_if.holds(sheet) and not @has_ended(sheet, at)
+  @questions[at].ask_if.holds(record) and not @has_ended(record, at)
 }
 
-// Whether a sheet records a whole interview as the author meant it: each question that should be
+// Whether a record is of a whole interview as the author meant it: each question that should be
 // asked has one of its codes or numbers, and the others are blank.
-pub spec fn Survey.is_interview(self, sheet: [Mark]) -> Bool {
-  sheet.size == @questions.size and every at, question in @questions {
-    match sheet[at] {
-      some(value) => @asks(sheet, at) and question.offers(value)
-      none => not @asks(sheet, at)
+pub spec fn Survey.is_interview(self, record: [Reply]) -> Bool {
+  record.size == @questions.size and every at, question in @questions {
+    match record[at] {
+      some(value) => @asks(record, at) and question.offers(value)
+      none => not @asks(record, at)
     }
   }
 }
 
-// Whether a sheet is of an interview that gets as far as a question, if only to skip it.
-pub spec fn Survey.gets_to(self, sheet: [Mark], at: Size) -> Bool {
-  @is_interview(sheet) and not @has_ended(sheet, at)
+// Whether a record is of an interview that gets as far as a question, if only to skip it.
+pub spec fn Survey.gets_to(self, record: [Reply], at: Size) -> Bool {
+  @is_interview(record) and not @has_ended(record, at)
 }
 
 // Whether all the questions that a condition looks at are in the survey.

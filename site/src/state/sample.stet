@@ -2,23 +2,23 @@
 import widgets/toasts
 import ./script
 import ../paper/layout { number }
-import ../rules/condition { Mark, Value }
+import ../rules/condition { Reply, Value }
 import ../rules/form { Stop }
 import ../rules/route { Route, follow }
 import ../trace/standing { no_route }
 import ../trace/steering { steer }
 
 // The text may be edited so that a code's value is a number's, and it's then another answer.
-type Answer { value: Value, is_number: Bool }
+type Remembered { value: Value, is_number: Bool }
 
-// The answers are kept by their questions' names, so that they follow a question that's moved.
-var answers = Map<Text, Answer>()
+// The replies are kept by their questions' names, so that they follow a question that's moved.
+var remembered = Map<Text, Remembered>()
 
-live replies: List<Mark> = match script.accepted {
+live replies: List<Reply> = match script.accepted {
   some(questionnaire) => List.filled_by(questionnaire.draft.entries.size, at => {
-    answer = try @answers.get(questionnaire.draft.entries[at].name)
-    is_number = questionnaire.form.survey.questions[at].has_number(answer.value)
-    if is_number == answer.is_number { some(answer.value) } else { none }
+    given = try @remembered.get(questionnaire.draft.entries[at].name)
+    is_number = questionnaire.form.survey.questions[at].has_number(given.value)
+    if is_number == given.is_number { some(given.value) } else { none }
   })
   none => []
 }
@@ -30,7 +30,7 @@ pub live route: Route = match script.accepted {
 }
 
 pub fn choose(at: Size, value: Value, moves_on: Bool = true) {
-  if not reply(at, value) {
+  if not give_reply(at, value) {
     toasts.show("No interview reaches question {at + 1}.", kind: :warning)
     return
   }
@@ -40,26 +40,26 @@ pub fn choose(at: Size, value: Value, moves_on: Bool = true) {
 }
 
 // Gives an answer, and any earlier ones that it needs. Returns false if no interview has it.
-pub fn reply(at: Size, value: Value) -> Bool {
+pub fn give_reply(at: Size, value: Value) -> Bool {
   questionnaire = script.accepted else return false
-  sheet = steer(questionnaire.form, @replies, at, value) else return false
+  record = steer(questionnaire.form, @replies, at, value) else return false
   if not @route.stops.has(:question(at)) and at > 0 {
     toasts.show("Earlier answers were chosen for you, to reach question {at + 1}.")
   }
 
-  for i, mark in sheet {
-    if mark is not none { set_answer(i, mark) }
+  for i, reply in record {
+    if reply is not none { set_reply(i, reply) }
   }
 
   true
 }
 
-pub fn set_answer(at: Size, mark: Mark) {
+pub fn set_reply(at: Size, reply: Reply) {
   questionnaire = script.accepted else return
   (name, question) = (questionnaire.draft.entries[at].name, questionnaire.form.survey.questions[at])
-  match mark {
-    some(value) => @answers[name] = Answer { value, is_number: question.has_number(value) }
-    none => _ = @answers.swap_remove(name)
+  match reply {
+    some(value) => @remembered[name] = Remembered { value, is_number: question.has_number(value) }
+    none => _ = @remembered.swap_remove(name)
   }
 }
 
@@ -70,11 +70,11 @@ pub fn choose_at_random() {
     weighted =
       row.exits.flat_map(exit => List.filled(if exit.to is :end { 1 } else { 8 }, exit.values))
     values = weighted[Random.below(weighted.size)]
-    set_answer(at, values.low + Random.below(values.high - values.low + 1))
+    set_reply(at, values.low + Random.below(values.high - values.low + 1))
   }
 }
 
-pub fn clear() { @answers.clear() }
+pub fn clear() { @remembered.clear() }
 
 // Shows a stop in both the text and the form.
 pub fn scroll_to(stop: Stop) {

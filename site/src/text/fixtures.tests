@@ -1,7 +1,7 @@
 import ./draft { written_in }
 import ./plans { Interview, Plan }
 import ./questionnaire { Questionnaire, read_questionnaire }
-import ../rules/condition { Mark }
+import ../rules/condition { Reply }
 
 pub fn accepted(text: Str) -> Questionnaire {
   match read_questionnaire(text) {
@@ -11,7 +11,7 @@ pub fn accepted(text: Str) -> Questionnaire {
 }
 
 // An interview as the rules record it.
-pub fn sheet_of(plan: Plan, interview: Interview) -> List<Mark> {
+pub fn record_of(plan: Plan, interview: Interview) -> List<Reply> {
   plan.questions()
     .map(question => interview.get(question.name).map(it => it.value() else written_in))
 }

@@ -3,7 +3,7 @@ import ./author {
   random_plan, with_end_comments, with_endings, with_mixed_spaces, without_other_spaces,
 }
 import ./example
-import ./fixtures { accepted, ages_and_prices, consent_and_parent, sheet_of }
+import ./fixtures { accepted, ages_and_prices, consent_and_parent, record_of }
 import ./plans { Interview, Part, Plan, Rule }
 import ../paper/interviewer { expect_interview, printed }
 import ../paper/layout { lay_out }
@@ -273,8 +273,8 @@ test "after any move, the skips take every respondent through the same questions
       (reordered, _) = after_moving(plan, from, to) else panic("it should have been refused")
       form = accepted(moved.text).form
       for interview in interviews {
-        sheet = sheet_of(reordered, interview)
-        expect follow(form, sheet).sheet == sheet
+        record = record_of(reordered, interview)
+        expect follow(form, record).record == record
       }
     }
   }
@@ -400,10 +400,10 @@ test "with marks too, a move adds a condition or is refused just when it has to"
       form = accepted(moved.text).form
       for interview in interviews {
         // This respondent would also answer the questions that they shouldn't be asked.
-        sheet = sheet_of(reordered, interview)
+        record = record_of(reordered, interview)
         replies =
-          List.filled_by(sheet.size, at => some(sheet[at] else form.rows[at].exits[0].values.low))
-        expect follow(form, replies).sheet == sheet
+          List.filled_by(record.size, at => some(record[at] else form.rows[at].exits[0].values.low))
+        expect follow(form, replies).record == record
       }
     }
   }

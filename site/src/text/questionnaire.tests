@@ -3,7 +3,7 @@ import ./author {
 }
 import ./example
 import ./fixtures {
-  accepted, ages_and_prices, consent_and_parent, for_no_question, sheet_of, skips_nothing,
+  accepted, ages_and_prices, consent_and_parent, for_no_question, record_of, skips_nothing,
 }
 import ./plans { Plan }
 import ../paper/blanks { pieces }
@@ -82,7 +82,7 @@ test "no jumble of words makes the reader panic" (picks: List<u8>) {
 test "a typed plan is read as allowing just the interviews that its author meant" {
   seed = each(0..300)
   plan = random_plan(seed, 2 + seed % 6)
-  meant = plan.every_interview().map(interview => sheet_of(plan, interview))
+  meant = plan.every_interview().map(interview => record_of(plan, interview))
   expect all_interviews(accepted(plan.text()).form.survey) == meant
 }
 

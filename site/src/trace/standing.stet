@@ -1,7 +1,7 @@
 // How a sample interview's route shows on the form and in the text.
 import ../paper/arrows { Place, Segment }
 import ../paper/layout { Block, Content, number }
-import ../rules/condition { mark_at }
+import ../rules/condition { reply_at }
 import ../rules/form { Stop }
 import ../rules/route { Route }
 import ../rules/span { Span }
@@ -10,12 +10,12 @@ import ../text/draft { Draft }
 pub type Standing = ahead | current | visited | skipped
 
 // No interview is being traced.
-pub const no_route = Route { stops: [], sheet: [] }
+pub const no_route = Route { stops: [], record: [] }
 
 pub fn standing_of(route: Route, stop: Stop) -> Standing {
   if route.stops.last() == stop { return :current }
   if route.stops.has(stop) { return :visited }
-  if stop is :question(at) | :check(at) and not route.stops.is_empty() and at <= route.sheet.size {
+  if stop is :question(at) | :check(at) and not route.stops.is_empty() and at <= route.record.size {
     return :skipped
   }
 
@@ -27,7 +27,7 @@ pub fn is_chosen(route: Route, content: Content) -> Bool {
   match content {
     :run(at, numbers, _) => written_within(route, at, numbers) is not none
     :boxes(at, boxes, _) => written_within(route, at, boxes.range) is not none
-    :answer(at, answer) => mark_at(route.sheet, at) == answer.code
+    :answer(at, answer) => reply_at(route.record, at) == answer.code
     :outcome(at, is_yes) => route.stops.has(:check(at)) and route.stops.has(:question(at)) == is_yes
     else => false
   }
@@ -35,7 +35,7 @@ pub fn is_chosen(route: Route, content: Content) -> Bool {
 
 // The number that's written at a question, if it's one of these.
 pub fn written_within(route: Route, at: Size, numbers: Span) -> Int? {
-  value = try mark_at(route.sheet, at)
+  value = try reply_at(route.record, at)
   if numbers.has(value) { value } else { none }
 }
 
@@ -67,7 +67,7 @@ pub fn traced_lines(route: Route, draft: Draft) -> Map<Size, TracedLine> {
     chosen = if entry.boxes is some(boxes) and written_within(route, at, boxes.range) is not none {
       some(boxes.line)
     } else {
-      entry.answers.first_where(answer => mark_at(route.sheet, at) == answer.code)?.line
+      entry.answers.first_where(answer => reply_at(route.record, at) == answer.code)?.line
     }
 
     for line in entry.line..=entry.last_line {
@@ -80,7 +80,7 @@ pub fn traced_lines(route: Route, draft: Draft) -> Map<Size, TracedLine> {
 
 pub fn progress(route: Route) -> Text {
   now = route.stops.last() else return "Click any answer to trace an interview."
-  answered = route.sheet.count(mark => mark is not none)
-  tally = "({answered} answered, {route.sheet.size - answered} skipped)"
+  answered = route.record.count(reply => reply is not none)
+  tally = "({answered} answered, {route.record.size - answered} skipped)"
   if now is :end { "Finished {tally}" } else { "Now ask question {number(now)} {tally}" }
 }

@@ -3,27 +3,27 @@ import ../paper/interviewer { Option, expect_interview, printed }
 import ../paper/layout { lay_out }
 import ../rules/route { follow }
 import ../text/author { random_plan }
-import ../text/fixtures { accepted, sheet_of }
+import ../text/fixtures { accepted, record_of }
 import ../text/plans { Choice }
 
-test "a trace marks just what an interviewer would, on the form and in the text" {
+test "a trace highlights just what an interviewer would, on the form and in the text" {
   (seed, respondent) = (each(0..40), each(0..5))
   plan = random_plan(seed, 15, has_numbers: each(false, true))
   (text, meant) = (plan.text(), plan.random_interview(respondent))
   questionnaire = accepted(text)
   blocks = lay_out(questionnaire)
-  marks = expect_interview(printed(blocks), plan, meant)
-  route = follow(questionnaire.form, sheet_of(plan, meant))
+  filled_in = expect_interview(printed(blocks), plan, meant)
+  route = follow(questionnaire.form, record_of(plan, meant))
 
   for i, item in printed(blocks) {
-    mark = marks.get(item.number)
-    expect standing_of(route, blocks[i].stop) == if mark is none { :skipped } else { :visited }
+    filled = filled_in.get(item.number)
+    expect standing_of(route, blocks[i].stop) == if filled is none { :skipped } else { :visited }
     strips = blocks[i].strips.filter(strip => is_chosen(route, strip.content))
-    line = mark.map(it => Option { ..it, choice: Choice { ..it.choice, number: none } })
+    line = filled.map(it => Option { ..it, choice: Choice { ..it.choice, number: none } })
 
-    // A number marks its boxes as well as its run.
+    // A number highlights its boxes as well as its run.
     expect printed([Block { stop: blocks[i].stop, strips }])[0].options
-      == item.options.filter(it => it == line or (it == item.options[0] and mark != line))
+      == item.options.filter(it => it == line or (it == item.options[0] and filled != line))
   }
 
   // An arrow is lit from the skip that's taken down to the next number that's visited.
@@ -34,7 +34,7 @@ test "a trace marks just what an interviewer would, on the form and in the text"
       if is_chosen(route, strip.content) and strip.skip != :end { heading_for = strip.skip }
       lit = segments(all, (i, j), strip.skip).filter(segment => is_followed(segment, (i, j), taken))
       expect lit.size <= 1 and lit.first()?.to == heading_for
-      if strip.is_numbered() and marks.has(number(block.stop)) { heading_for = none }
+      if strip.is_numbered() and filled_in.has(number(block.stop)) { heading_for = none }
     }
   }
 

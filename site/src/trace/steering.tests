@@ -3,7 +3,7 @@ import ../rules/condition { everyone }
 import ../rules/route { follow }
 import ../rules/samples { all_interviews, each_value, random_survey, yes_or_no }
 import ../text/author { random_plan, spelled_out, with_endings }
-import ../text/fixtures { accepted, sheet_of }
+import ../text/fixtures { accepted, record_of }
 
 test "only the replies that are in the way are changed" {
   survey = yes_or_no([everyone, everyone, everyone, answered(1, [2])])
@@ -18,7 +18,7 @@ test "any answer that someone could give is reached, by a real interview" {
     for value in each_value(question) {
       wanted = interviews.filter(whole => whole[at] == value)
       match steer(form, [], at, value) {
-        some(sheet) => expect wanted.any(whole => whole[..at + 1] == sheet)
+        some(record) => expect wanted.any(whole => whole[..at + 1] == record)
         none => expect wanted.is_empty()
       }
     }
@@ -29,11 +29,11 @@ test "on a full-sized form, one respondent's route can be steered to each of ano
   set_time_limit(120s)
   plan = random_plan(each(0..6), 120, has_numbers: each(false, true))
   form = accepted(plan.text()).form
-  replies = sheet_of(plan, plan.random_interview(0))
-  for at, mark in sheet_of(plan, plan.random_interview(1)) {
-    code = mark else continue
-    sheet = steer(form, replies, at, code) else panic("question {at + 1} wasn't reached")
-    expect mark_at(follow(form, sheet).sheet, at) == code
+  replies = record_of(plan, plan.random_interview(0))
+  for at, reply in record_of(plan, plan.random_interview(1)) {
+    code = reply else continue
+    record = steer(form, replies, at, code) else panic("question {at + 1} wasn't reached")
+    expect reply_at(follow(form, record).record, at) == code
   }
 }
 
@@ -41,8 +41,8 @@ test "on a full-sized form, one respondent's route can be steered to each of ano
 fn steered_for(ask_if: Str) -> List<Int> {
   text =
     "sex: Sex?\n1\n2\nage: Age?\n[__]\nallow 12-95\n98\nnets: Nets?\n[_]\nd: D?\nask if {ask_if}\n1"
-  sheet = steer(accepted(text).form, [1, 20, 3], 3, 1) else panic("it wasn't reached")
-  sheet[..3].filter_map(mark => mark)
+  record = steer(accepted(text).form, [1, 20, 3], 3, 1) else panic("it wasn't reached")
+  record[..3].filter_map(reply => reply)
 }
 
 test steered_for {
@@ -62,23 +62,23 @@ test "a number is kept whenever some interview with it has the clicked answer" {
   at = survey.questions.find_where(question => question.range is not none) else return
   for target in at + 1..theirs.size {
     value = theirs[target] else continue
-    sheet = steer(form, mine[..at + 1], target, value) else panic("it wasn't reached")
-    if mine[at] is none or sheet[at] is none { continue }
-    expect (sheet[at] == mine[at])
+    record = steer(form, mine[..at + 1], target, value) else panic("it wasn't reached")
+    if mine[at] is none or record[at] is none { continue }
+    expect (record[at] == mine[at])
       == interviews.any(it => it[at] == mine[at] and it[target] == value)
   }
 }
 
 // The owner's rule for a click, applied to all the interviews that have the clicked answer, lowest
-// first. `traced` has the marks above that answer.
-fn best_interview(survey: Survey, take left: List<List<Mark>>, traced: [Mark]) -> List<Mark> {
-  for at, mark in traced {
-    is_number = mark is some(value) and not survey.questions[at].codes.has(value)
-    if is_number and left.any(it => it[at] == mark) { left.retain(it => it[at] == mark) }
+// first. `traced` has the replies above that answer.
+fn best_interview(survey: Survey, take left: List<List<Reply>>, traced: [Reply]) -> List<Reply> {
+  for at, reply in traced {
+    is_number = reply is some(value) and not survey.questions[at].codes.has(value)
+    if is_number and left.any(it => it[at] == reply) { left.retain(it => it[at] == reply) }
   }
 
-  for at, mark in traced {
-    chosen = if left.any(it => it[at] == mark) { mark } else { left[0][at] }
+  for at, reply in traced {
+    chosen = if left.any(it => it[at] == reply) { reply } else { left[0][at] }
     left.retain(it => it[at] == chosen)
   }
 
@@ -107,27 +107,27 @@ test "a reply that's off the route never costs a traced number, or moves a route
   seed = each(0..300)
   survey = random_survey(seed, has_numbers: true, has_endings: seed % 3 == 0)
   (form, interviews) = (Form(survey), all_interviews(survey))
-  var rng = random.new(-seed), replies = List<Mark>()
+  var rng = random.new(-seed), replies = List<Reply>()
   for question in survey.questions {
     replies.push(if rng.below(8) == 0 { none } else { rng.sample(each_value(question), 1)[0] })
   }
 
   route = follow(form, replies)
   for target, value in interviews[rng.below(interviews.size)] {
-    sheet = steer(form, replies, target, value else continue) else panic("it wasn't reached")
-    traced = route.sheet[..min(target, route.sheet.size)]
+    record = steer(form, replies, target, value else continue) else panic("it wasn't reached")
+    traced = route.record[..min(target, route.record.size)]
     best = best_interview(survey, interviews.filter(it => it[target] == value), traced)
-    expect numbers_kept(survey, traced, sheet) == numbers_kept(survey, traced, best)
-    if route.stops.has(:question(target)) { expect sheet[..target] == traced }
+    expect numbers_kept(survey, traced, record) == numbers_kept(survey, traced, best)
+    if route.stops.has(:question(target)) { expect record[..target] == traced }
   }
 }
 
-// For each traced number in turn, whether a sheet still has it.
-fn numbers_kept(survey: Survey, traced: [Mark], sheet: [Mark]) -> List<Bool> {
+// For each traced number in turn, whether a record still has it.
+fn numbers_kept(survey: Survey, traced: [Reply], record: [Reply]) -> List<Bool> {
   List
     .filled_by(traced.size, at => at)
     .filter(at => traced[at] is some(value) and not survey.questions[at].codes.has(value))
-    .map(at => sheet[at] == traced[at])
+    .map(at => record[at] == traced[at])
 }
 
 test "a number that's off the route comes back if it can, but changes nothing that's traced" {
@@ -145,7 +145,7 @@ test "on a full-sized form, a click keeps the numbers of a respondent who gives 
   plan = random_plan(seed, 120, has_numbers: true)
   form = accepted(plan.text()).form
   (theirs, other) =
-    (sheet_of(plan, plan.random_interview(0)), sheet_of(plan, plan.random_interview(1)))
+    (record_of(plan, plan.random_interview(0)), record_of(plan, plan.random_interview(1)))
 
   // The trace has that respondent's numbers, and someone else's codes.
   replies = List.filled_by(theirs.size, at => {
@@ -154,10 +154,10 @@ test "on a full-sized form, a click keeps the numbers of a respondent who gives 
     some(own else form.rows[at].exits[0].values.low)
   })
 
-  traced = follow(form, replies).sheet
-  for at, mark in theirs {
-    sheet = steer(form, replies, at, mark else continue) else panic("it wasn't reached")
-    expect numbers_kept(form.survey, traced[..at], sheet)
+  traced = follow(form, replies).record
+  for at, reply in theirs {
+    record = steer(form, replies, at, reply else continue) else panic("it wasn't reached")
+    expect numbers_kept(form.survey, traced[..at], record)
       >= numbers_kept(form.survey, traced[..at], theirs)
   }
 }
@@ -177,7 +177,7 @@ test "a click is steered round marks just as it would be round conditions" {
   seed = each(0..100)
   plan = with_endings(random_plan(seed, 8, has_numbers: true), seed)
   (marked, spelled) = (accepted(plan.text()).form, accepted(spelled_out(plan)).form)
-  replies = sheet_of(plan, plan.random_interview(seed))
+  replies = record_of(plan, plan.random_interview(seed))
   for at, row in marked.rows {
     for value in row.exits.map(exit => exit.values.low) {
       expect steer(marked, replies, at, value) == steer(spelled, replies, at, value)

@@ -1,13 +1,13 @@
 // The field that lies over a number's boxes on screen, for typing a sample interview's number.
 import browser
 import widgets/toasts
-import ../rules/condition { Mark, mark_at }
+import ../rules/condition { Reply, reply_at }
 import ../rules/span { Span }
 import ../state/sample
 import ../trace/standing { written_within }
 
 // `before` is the answer to go back to, so that typing 25 where 20 is the most doesn't leave a 2.
-type Typing { text: Text, before: Mark }
+type Typing { text: Text, before: Reply }
 
 pub view NumberField(at: Size, range: Span, instruction: Text?) {
   var typing: Typing? = none
@@ -19,11 +19,11 @@ pub view NumberField(at: Size, range: Span, instruction: Text?) {
   live rule = "Question {at + 1} takes a whole number from {range.low} to {range.high}."
 
   fn type_text(text: Str) {
-    before = if @typing is some(typing) { typing.before } else { mark_at(sample.route.sheet, at) }
+    before = if @typing is some(typing) { typing.before } else { reply_at(sample.route.record, at) }
     @typing = Typing { text, before }
     match read_number(text, range) {
-      some(number) => _ = sample.reply(at, number)
-      none => sample.set_answer(at, before)
+      some(number) => _ = sample.give_reply(at, number)
+      none => sample.set_reply(at, before)
     }
   }
 
