@@ -71,7 +71,7 @@ These are proved for every survey, of any size. The proofs start from the questi
 7. **A move never changes who is asked any question,** whatever the answers are. This is checked on every move, by reading the new text and comparing it with the old. What's proved is that after any move that's made, the text is accepted and each of its questions is put to just those who were asked it before (`move` in text/outline.stet, and rules/reordering.stet). It's only tested that a move loses no question, and isn't refused without need.
 8. **Every allowed number has exactly one line that says where to go next,** at its boxes or on an "If" line, and so has each code (`has_ways_on` in paper/layout.stet). The runs of numbers for the "If" lines are worked out lowest first, each as long as it can be (`Form.runs`).
 9. **A code never counts as a number.** Each is above its question's range (`Question`). A comparison picks just the allowed numbers that it's true of, and no code (`Question.numbers_that_are`).
-10. **An interviewer who circles a marked code is never sent on to another question** (`follow`). Its line has the skip to the end, or no skip if it's on the last question (`marks_lead_to_the_end` in paper/layout.stet).
+10. **An interviewer who circles a marked code is never sent on to another question** (`follow`). Its line has the skip to the end, or no skip if it's on the last question (`endings_lead_to_the_end` in paper/layout.stet).
 11. **In an accepted text, a section's condition that applies to no question has a warning at its line, and so has each code whose label has `->`, `→` or `=>`** (`warnings` in text/questionnaire.stet). It's only tested that they say the right thing, that no other line gets them, and that the page shows them.
 
 The proofs take `Condition.holds` as what a condition means, and `Survey.asks` as who should be asked, so a mistake in either wouldn't be caught by them. `stet prove` notes that it assumes that `Form.runs` returns. That function's own claims prove that it does.

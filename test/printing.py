@@ -1,5 +1,5 @@
 #!/usr/bin/env python3
-"""A traced sample interview leaves no mark on the printed form.
+"""A traced sample interview leaves nothing on the printed form.
 
 A page test can't see colors, so this has Chromium print the built site to PDF, and compares the
 form that's printed after each way of tracing with the blank one, byte for byte.
@@ -104,7 +104,7 @@ class Tab:
             self.click("[role=tab]:nth-of-type(3)")
 
     def printed(self):
-        # Fading has to have finished, or a mark that's on its way wouldn't show.
+        # Fading has to have finished, or ink that's on its way wouldn't show.
         self.wait_until("!document.querySelector('.sheet').getAnimations({subtree: true}).length")
         pdf = self.call("Page.printToPDF", printBackground=True, generateTaggedPDF=False)
         return re.sub(rb"/(CreationDate|ModDate) \(.*?\)", b"", base64.b64decode(pdf["data"]))
@@ -134,9 +134,9 @@ ANSWER = '[aria-label="Question 15: 2 Only some"]'
 
 def by_pointer(tab):
     tab.click(ANSWER)
-    for mark in [".visited", ".skipped", ".current", ".followed", ".chosen .code", ".chosen .tick",
+    for traced in [".visited", ".skipped", ".current", ".followed", ".chosen .code", ".chosen .tick",
                  ".chosen .digits", ".chosen .skip"]:
-        tab.find(f".sheet {mark}")
+        tab.find(f".sheet {traced}")
 
 
 def by_keyboard(tab):

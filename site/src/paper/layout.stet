@@ -164,21 +164,21 @@ pub proof fn carries_on(form: Form, blocks: [Block], i: Size) {
   prove has_block(blocks, stop_below(form, blocks[i].stop))
 }
 
-// A marked code's line says “End interview”, unless the end is next anyway.
-pub proof fn marks_lead_to_the_end(
+// An ending's line says “End interview”, unless the end is next anyway.
+pub proof fn endings_lead_to_the_end(
   questionnaire: Questionnaire,
   blocks: [Block],
   at: Size,
-  marked: Answer,
+  ending: Answer,
 ) {
   spec entries = questionnaire.draft.entries
 
   require is_layout_of(questionnaire.form, blocks)
-  require at < entries.size and entries[at].answers.has(marked) and marked.is_ending
+  require at < entries.size and entries[at].answers.has(ending) and ending.is_ending
 
   claim every block in blocks {
     every strip in block.strips {
-      if block.stop == :question(at) and strip.is_way_on_from(marked.code) {
+      if block.stop == :question(at) and strip.is_way_on_from(ending.code) {
         strip.skip == if at + 1 < entries.size { some(:end) } else { none }
       }
     }

@@ -115,11 +115,11 @@ test "the same goes for a survey with numbers, on either side of each one that i
   for meant in plan.every_interview() { _ = expect_interview(paper, plan, meant) }
 }
 
-test "the same goes for a survey with answers that end the interview, whose marks aren't printed" {
+test "the same goes for a survey with answers that end the interview, whose arrows aren't printed" {
   set_time_limit(120s)
   seed = each(0..400)
-  marked = with_endings(random_plan(seed, 2 + seed % 5, has_numbers: seed % 2 == 0), seed)
-  plan = with_end_comments(marked, seed)
+  ended = with_endings(random_plan(seed, 2 + seed % 5, has_numbers: seed % 2 == 0), seed)
+  plan = with_end_comments(ended, seed)
   paper = printed(lay_out(accepted(plan.text())))
   for meant in plan.every_interview() { _ = expect_interview(paper, plan, meant) }
   for item in paper {
@@ -128,15 +128,15 @@ test "the same goes for a survey with answers that end the interview, whose mark
   }
 }
 
-test "marks give the form and the warnings that a condition on each later question would" {
+test "endings give the form and the warnings that a condition on each later question would" {
   set_time_limit(120s)
   seed = each(0..400)
   plan = with_endings(random_plan(seed, 3 + seed % 10, has_numbers: seed % 3 == 0), seed, one_in: 6)
-  (marked, spelled) = (accepted(plan.text()), accepted(spelled_out(plan)))
+  (ended, spelled) = (accepted(plan.text()), accepted(spelled_out(plan)))
   warnings = spelled.warnings().map(it => it.message)
-  expect marked.warnings().map(it => it.message) == warnings
+  expect ended.warnings().map(it => it.message) == warnings
 
-  // A marked code says “End interview” even on a question that's for nobody.
+  // An ending says “End interview” even on a question that's for nobody.
   var expected = printed(lay_out(spelled))
   for question in plan.questions()[..plan.questions().size - 1] {
     if not warnings.any(it => it.contains("“{question.name}”")) { continue }
@@ -148,7 +148,7 @@ test "marks give the form and the warnings that a condition on each later questi
     }
   }
 
-  expect printed(lay_out(marked)) == expected
+  expect printed(lay_out(ended)) == expected
 }
 
 test "three hundred questions that can each end the interview need no check box" {
@@ -179,7 +179,7 @@ fn expect_some_interviews(plan: Plan) {
   }
 }
 
-test "so do those of a full-sized form with marks" {
+test "so do those of a full-sized form with endings" {
   set_time_limit(120s)
   seed = each(0..6)
   expect_some_interviews(with_endings(random_plan(seed, 150, has_numbers: true), seed, one_in: 60))

@@ -45,11 +45,16 @@ pub fn can_happen(survey: Survey, goal: Condition, reached: Size = 0) -> Bool {
     if survey.gets_to(record, reached) and goal.holds(record) { result }
   }
 
-  can_happen_given(survey, goal, Facts(), reached)
+  search_past_dead_ends(survey, goal, Facts(), reached)
 }
 
-// The same, for an interview that has begun with these replies.
-pub fn can_happen_after(survey: Survey, start: [Reply], goal: Condition, reached: Size) -> Bool {
+// Returns false only if no interview that begins with the replies in `start` meets the goal.
+pub fn can_happen_after_replies(
+  survey: Survey,
+  start: [Reply],
+  goal: Condition,
+  reached: Size,
+) -> Bool {
   proved require survey.covers(goal)
 
   var facts = Facts()
@@ -59,12 +64,17 @@ pub fn can_happen_after(survey: Survey, start: [Reply], goal: Condition, reached
     facts[at] = Possible { may_be_blank: reply is none, values }
   }
 
-  can_happen_given(survey, goal, facts, reached)
+  search_past_dead_ends(survey, goal, facts, reached)
 }
 
 // The search only looks at the questions that a goal leads it to, and would miss a dead end on the
 // way. Those are added afterwards, so that they can't use up the budget of an easy search.
-fn can_happen_given(survey: Survey, goal: Condition, take facts: Facts, reached: Size) -> Bool {
+fn search_past_dead_ends(
+  survey: Survey,
+  goal: Condition,
+  take facts: Facts,
+  reached: Size,
+) -> Bool {
   proved require survey.covers(goal)
   claim every record: List<Reply> {
     if survey.gets_to(record, reached) and agrees(old facts, record) and goal.holds(record) {

@@ -5,7 +5,7 @@ import ./reasoning { implies_each_part }
 import ./survey { Survey }
 
 // Only `same_people` is certain. The others may just mean that it's too tangled to tell.
-pub type Reach =
+pub type Effect =
   | same_people
   | more_people
   | loses_people
@@ -16,7 +16,7 @@ pub type Reach =
 pub data Crossing { question: Size, ending: Size }
 
 // Tells of the first question whose people may differ.
-pub fn compare_reach(before: Survey, after: Survey, origins: [Size]) -> Reach {
+pub fn effect_of_reordering(before: Survey, after: Survey, origins: [Size]) -> Effect {
   proved require origins.size == after.questions.size
   proved require every origin in origins { origin < before.questions.size }
   claim if result == :same_people { ask_the_same_people(before, after, origins) }

@@ -23,8 +23,8 @@ pub action open_file(file: File) {
   }
 
   // A textarea would change these line endings, and its caret would then be counted wrongly.
-  unmarked = text.strip_prefix("\u{feff}") else text
-  await replace_after_asking(unmarked.replace("\r\n", "\n").replace("\r", "\n"))
+  without_bom = text.strip_prefix("\u{feff}") else text
+  await replace_after_asking(without_bom.replace("\r\n", "\n").replace("\r", "\n"))
 }
 
 pub fn download() { Files.download(File([script.text], file_name(script.text))) }

@@ -88,7 +88,7 @@ test "a new questionnaire starts with no sample answers" {
   expect tab.texts(css(".progress")) == ["Click any answer to trace an interview."]
 }
 
-test "a marked answer finishes the trace, and gives way to a later click" {
+test "an ending finishes the trace, and gives way to a later click" {
   set_time_limit(120s)
   tab = open_with(consent_and_parent)
   answer(tab, ["1: 2 No"])

@@ -89,34 +89,34 @@ pub fn plain_plan(rules: [Rule?], codes: Size) -> Plan {
   Plan { cover: "", parts, gaps: List.filled(parts.size, "\n") }
 }
 
-const end_marks: List<Text> = [" -> end", "->end", " → END", "\t→End ", "\u{a0}->\u{a0}end"]
+const typed_endings: List<Text> = [" -> end", "->end", " → END", "\t→End ", "\u{a0}->\u{a0}end"]
 
 // The same plan, in which about one code in `one_in` ends the interview.
 pub fn with_endings(plan: Plan, seed: Int, one_in: Int = 4) -> Plan {
-  var rng = random.new(seed), marked = copy plan
-  for edit part in marked.parts {
+  var rng = random.new(seed), ended = copy plan
+  for edit part in ended.parts {
     var lines = part.typed.lines().map(line => Text(line))
     for edit line in lines {
       digits = line.trim().bytes[..line.trim().bytes.skip(0, ascii_set("0123456789"))]
       choice =
         part.choices.first_where(it => it.digits != "" and it.digits.bytes == digits) else continue
       if rng.below(one_in) > 0 { continue }
-      line.add(pick(edit rng, end_marks))
+      line.add(pick(edit rng, typed_endings))
       part.endings.push(choice)
     }
 
     part.typed = lines.join("\n")
   }
 
-  marked
+  ended
 }
 
-// A plan's text with no marks, as it had to be typed before there were any.
+// A plan's text with no endings, and a condition on each later question in their place.
 pub fn spelled_out(plan: Plan) -> Text {
   var spelled = copy plan, going_on = List<Text>()
   for edit part in spelled.parts {
     if part.is_heading() { continue }
-    for mark in end_marks { part.typed = part.typed.replace(mark, "") }
+    for ending in typed_endings { part.typed = part.typed.replace(ending, "") }
     if not going_on.is_empty() {
       part.typed = match part.typed.cut_text("sk if ") {
         (above, some(rest)) => {
@@ -266,8 +266,8 @@ fn random_rule(edit rng: Rng, earlier: [Part], depth: Int) -> Rule {
   }
 
   // Most conditions are about a question just above.
-  reach = min(earlier.size, pick(edit rng, [1, 4, earlier.size]))
-  question = earlier[earlier.size - 1 - rng.below(reach)]
+  how_far_back = min(earlier.size, pick(edit rng, [1, 4, earlier.size]))
+  question = earlier[earlier.size - 1 - rng.below(how_far_back)]
   if not question.landmarks.is_empty() and rng.below(8) > 0 {
     return random_number_rule(edit rng, question)
   }

@@ -74,7 +74,7 @@ pub fn Draft.new(text: Str) -> Draft {
     draft.add(number, marked, above, is_after_gap) catch refused { problem = refused.message }
 
     // The rest of such a line has still been read, so that no other line is blamed for its loss.
-    if marked.has_end_mark and line is not :answer(_, _) {
+    if marked.has_ending and line is not :answer(_, _) {
       problem = "Only a code can have “-> end”, as in “2 No -> end”."
     }
 
@@ -145,7 +145,7 @@ fn Draft.add(edit self, number: Size, marked: Marked, above: Line, is_after_gap:
     )
     :answer(digits, label) => {
       code = digits.to_int() else fail refusal("That code is too long.")
-      @add_answer(Answer { line: number, code, digits, label, is_ending: marked.has_end_mark })
+      @add_answer(Answer { line: number, code, digits, label, is_ending: marked.has_ending })
     }
     :unknown => fail refusal(
       "Begin a question with a short name, as in “age: How old are you?”, and an answer with its code, as in “1 Yes”."

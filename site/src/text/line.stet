@@ -44,8 +44,8 @@ pub fn before_comment(typed: Str) -> Str {
   typed.first_chars(with_plain_spaces(typed).cut_text(" //").0.cut_text("\t//").0.char_count())
 }
 
-// `has_end_mark` says that the line ends with "-> end", which is left out of `line`.
-pub data Marked { line: Line, has_end_mark: Bool = false }
+// `has_ending` says that the line ends with "-> end", which is left out of `line`.
+pub data Marked { line: Line, has_ending: Bool = false }
 
 pub fn read_line(typed: Str) -> Line { read_marked(typed).line }
 
@@ -55,18 +55,18 @@ pub fn read_marked(typed: Str) -> Marked {
   if text.is_empty() { return Marked { line: :empty } }
   if text.starts_with("//") { return Marked { line: :comment } }
 
-  // A mark that's typed twice mustn't be printed once.
+  // An ending that's typed twice mustn't be printed once.
   var bare = text
-  while before_end_mark(bare) is some(rest) {
+  while before_ending(bare) is some(rest) {
     decreases bare.size
 
     bare = rest
   }
 
-  Marked { line: read_bare(bare), has_end_mark: bare.size < text.size }
+  Marked { line: read_bare(bare), has_ending: bare.size < text.size }
 }
 
-fn before_end_mark(text: Str) -> Str? {
+fn before_ending(text: Str) -> Str? {
   if text.size < 3 or not text.bytes[text.size - 3..].equals_no_case_ascii("end") { return none }
   arrowed = text.first_bytes(text.size - 3).trim_end()
   (try (arrowed.strip_suffix("->") else arrowed.strip_suffix("→"))).trim_end()

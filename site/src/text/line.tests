@@ -29,13 +29,13 @@ test "any line reads the same with any comment after it" (rest: Text, comment: T
   }
 }
 
-test "the end mark is read with either arrow, in any case and with any spaces, and is left out" {
+test "an ending is read with either arrow, in any case and with any spaces, and is left out" {
   spaces = ["", " ", "\t ", "\u{a0}"]
-  mark = "{spaces[each(0..4)]}{each("->", "→")}{spaces[each(0..4)]}{each("end", "END", "eNd")}"
+  ending = "{spaces[each(0..4)]}{each("->", "→")}{spaces[each(0..4)]}{each("end", "END", "eNd")}"
   for (start, label) in [("2 No", "No"), ("2", ""), ("2. é ___", "é ___"), ("2 a -> b", "a -> b")] {
-    for rest in ["", " \r", " // why", mark] {
-      expect read_marked("{start}{mark}{rest}")
-        == Marked { line: :answer("2", label), has_end_mark: true }
+    for rest in ["", " \r", " // why", ending] {
+      expect read_marked("{start}{ending}{rest}")
+        == Marked { line: :answer("2", label), has_ending: true }
     }
   }
 }
@@ -49,9 +49,9 @@ test "an arrow that's followed by anything else is ordinary text" {
 expect read_marked("3 River // -> end") == Marked { line: :answer("3", "River") }
 expect read_marked("// 2 No -> end") == Marked { line: :comment }
 
-test "whatever a code's label is, the mark changes none of it" (rest: Text) {
+test "whatever a code's label is, an ending changes none of it" (rest: Text) {
   typed = "1 {rest.replace("/", "")}"
-  expect read_marked("{typed} -> end") == Marked { line: read_line(typed), has_end_mark: true }
+  expect read_marked("{typed} -> end") == Marked { line: read_line(typed), has_ending: true }
 }
 
 test "any line reads the same with any kinds of space" (picks: List<u8>, seed: Int) {

@@ -5,7 +5,7 @@ import ./draft { Draft, Entry, Refusal, refusal }
 import ./line { read_line, with_plain_spaces }
 import ./listing { listing }
 import ./questionnaire { RefusedDraft, read_questionnaire, read_survey }
-import ../rules/reordering { Crossing, Reach, ask_the_same_people, compare_reach }
+import ../rules/reordering { Crossing, Effect, ask_the_same_people, effect_of_reordering }
 
 // A question, or a heading if `question` is none. Its id stays the same when it moves.
 pub data Item { id: Text, line: Size, name: Text, wording: Text, ask_if: Text?, question: Size? }
@@ -60,13 +60,13 @@ pub fn move(text: Str, from: Size, to: Size) -> Moved fails Refusal {
   order = new_order(items, from, to)
   rearranged = rearrange(text, items, order)
   after = Draft(rearranged)
-  reach = reach_after(text, rearranged) catch refused {
+  effect = effect_of_move(text, rearranged) catch refused {
     fail explain(after, refused.problems[0].line)
   }
 
   landed = outline(after)[order.find(from) else panic("an order has every item")]
   moved = Moved { text: rearranged, line: landed.line, report: report(landed) }
-  match reach {
+  match effect {
     :same_people => moved
     :more_people => keeping_old_condition(text, moved, landed.name)
     :loses_people => fail refusal(
@@ -92,11 +92,11 @@ fn keeping_old_condition(original: Str, moved: Moved, name: Str) -> Moved fails 
 
   text = with_condition(moved.text, entry, kept)
   needs = "“{name}” would have to keep its section’s condition"
-  reach = reach_after(original, text) catch refused {
+  effect = effect_of_move(original, text) catch refused {
     fail refusal("{needs}, and its own would then be too long. {refused.problems[0].message}")
   }
 
-  match reach {
+  match effect {
     :same_people => {}
     :more_people | :loses_people => fail refusal("{needs}, which is too tangled to check.")
     :cut_off(crossing) => fail cut_off(before, crossing)
@@ -122,12 +122,12 @@ fn with_condition(text: Str, entry: Entry, added: Str) -> Text {
 }
 
 // Reads both texts afresh, so that no slip in moving or joining their lines can get past it.
-fn reach_after(text: Str, moved: Str) -> Reach fails RefusedDraft {
+fn effect_of_move(text: Str, moved: Str) -> Effect fails RefusedDraft {
   claim if succeeds and result == :same_people { keeps_who_is_asked(text, moved) }
 
   (before, after) = (Draft(text), Draft(moved))
   origins = after.entries.map(entry => position_of(before, entry.name))
-  compare_reach(read_survey(before), read_survey(after), origins)
+  effect_of_reordering(read_survey(before), read_survey(after), origins)
 }
 
 // An accepted text stays so, and each question is put to just those who were asked its namesake.

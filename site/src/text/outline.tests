@@ -339,7 +339,7 @@ fn outcome(text: Str, from: Size, to: Size) -> Text {
   move(text, from, to).report catch refused { refused.message }
 }
 
-test "a move past a mark is refused if it would change who is asked, whichever of the two moves" {
+test "a move past an ending is refused if it would change who is asked, whichever of the two moves" {
   (consent, age, water, source, parent, nets) = (0, 1, 2, 3, 4, 6)
   text = consent_and_parent
   for (from, to, message) in [
@@ -357,7 +357,7 @@ test "a move past a mark is refused if it would change who is asked, whichever o
   expect outcome(text, parent, parent + 1) == "“parent” is now question 4."
 }
 
-test "a question may pass a mark that's only for other people, and keeps its section's condition" {
+test "a question may pass an ending that's only for other people, and keeps its section's condition" {
   text = "{consent_and_parent}\n## Adults\nask if age >= 18\nwork: What work do you do?"
   (parent, work) = (4, 9)
   moved = move(text, work, parent).text
@@ -375,7 +375,7 @@ fn asks_the_same(plan: Plan, interviews: [Interview]) -> Bool {
   true
 }
 
-test "with marks too, a move adds a condition or is refused just when it has to" {
+test "with endings too, a move adds a condition or is refused just when it has to" {
   set_time_limit(120s)
   seed = each(0..200)
   plan = with_endings(random_plan(seed, 2 + seed % 5, has_numbers: seed % 4 == 0), seed)
@@ -392,7 +392,7 @@ test "with marks too, a move adds a condition or is refused just when it has to"
       is_safe = asks_the_same(reordered, interviews)
       moved = move(plan.text(), from, to) catch refused {
         expect not is_safe and not asks_the_same(keeping, interviews)
-        expect_true_of_marks(refused.message, plan, interviews, reordered)
+        expect_true_of_endings(refused.message, plan, interviews, reordered)
         continue
       }
 
@@ -409,8 +409,8 @@ test "with marks too, a move adds a condition or is refused just when it has to"
   }
 }
 
-// A refusal that blames a mark names two questions that would swap, and someone is affected.
-fn expect_true_of_marks(message: Str, plan: Plan, interviews: [Interview], reordered: Plan) {
+// A refusal that blames an ending names two questions that would swap, and someone is affected.
+fn expect_true_of_endings(message: Str, plan: Plan, interviews: [Interview], reordered: Plan) {
   if not message.contains("can end the interview") { return }
   [_, ending, _, name, ..] =
     message.replace("”", "“").split_text("“").list().map(it => Text(it)) else panic("it names two")

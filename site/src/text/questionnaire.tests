@@ -153,10 +153,10 @@ test "wherever it is, a line of two # begins a section, and one with more is ref
   (indent, rest) = (each("", "\u{a0}\t"), each("", "Old", " Old: #2", " Old ###"))
   for at in 0..plan.parts.size {
     line = Plan { ..plan, parts: plan.parts[..at] }.text().count("\n") + 1
-    for marks in 2..=6 {
+    for hashes in 2..=6 {
       var changed = copy plan
-      changed.parts[at].typed = "{indent}{"#".repeat(marks)}{rest}\n{plan.parts[at].typed}"
-      expect refusals(changed.text()).map(it => it.0) == if marks == 2 { [] } else { [line] }
+      changed.parts[at].typed = "{indent}{"#".repeat(hashes)}{rest}\n{plan.parts[at].typed}"
+      expect refusals(changed.text()).map(it => it.0) == if hashes == 2 { [] } else { [line] }
     }
   }
 }
@@ -331,7 +331,7 @@ test "no jumble of numbers and signs makes the reader panic" (picks: List<u8>) {
 
 const only_a_code = "Only a code can have “-> end”, as in “2 No -> end”."
 
-test "a mark on any line but a code's is refused, and no other line is blamed" {
+test "an ending on any line but a code's is refused, and no other line is blamed" {
   (line, number) = each(
     ("[__] nets", 25),
     ("allow 12-95", 7),
@@ -349,14 +349,14 @@ test "so is one on a note, on the cover, by itself, or on a line that's wrong an
     == [(1, only_a_code)]
 }
 
-test "marks use up none of a condition's parts" {
-  marked = List.filled_by(60, at => "q{at}: Well?\n1\n2 -> end\n3\n").join("")
+test "endings use up none of a condition's parts" {
+  above = List.filled_by(60, at => "q{at}: Well?\n1\n2 -> end\n3\n").join("")
   ask_if = List.filled_by(50, at => "q{at} = 1").join(" or ")
-  form = accepted("{marked}last: Well?\nask if {ask_if}").form
+  form = accepted("{above}last: Well?\nask if {ask_if}").form
   expect form.rows.count(row => row.check is not none) == 1
 }
 
-test "a code gets one warning just if its label has an arrow, whatever mark or comment follows" {
+test "a code gets one warning just if its label has an arrow, whatever ending or comment follows" {
   signs = ["", "-", "=", ">", "→", " é"]
   label = List.filled_by(4, _ => signs[each(0..6)]).join("")
   is_arrowed = label.replace("=>", "→").replace("->", "→").contains("→")

@@ -1,7 +1,7 @@
 // Finds an interview that gets to a given answer, so that any answer on the form can be clicked.
 import ../rules/condition { Condition, Reply, Value, answered, both, reply_at }
 import ../rules/form { Form }
-import ../rules/reasoning { can_happen_after }
+import ../rules/reasoning { can_happen_after_replies }
 import ../rules/route { follow, usable_reply }
 import ../rules/survey { Survey }
 
@@ -16,7 +16,7 @@ pub fn steer(form: Form, replies: [Reply], target: Size, value: Value) -> List<R
   (survey, traced) = (form.survey, follow(form, replies).record)
   wanted = List.filled_by(target, at => usable_reply(survey, replies, at)) + [some(value)]
   goal = answered(target, [value])
-  var way = Way { goal, record: try reach(survey, wanted, goal, []) }
+  var way = Way { goal, record: try fill_in(survey, wanted, goal, []) }
 
   above = List.filled_by(target, at => at)
   numbers = above.filter(at => wanted[at] is some(it) and survey.questions[at].has_number(it))
@@ -48,9 +48,10 @@ fn Way.keep(edit self, survey: Survey, wanted: [Reply], at: Size) {
 
     // The top of the record needn't be worked out again, as far as it still leads to the goal.
     sizes = List.filled_by(lost, it => it + 1)
-    settled =
-      sizes.partition_point(it => can_happen_after(survey, way.record[..it], way.goal, target))
-    way.record = reach(survey, wanted, way.goal, way.record[..settled]) else return
+    settled = sizes.partition_point(
+      it => can_happen_after_replies(survey, way.record[..it], way.goal, target)
+    )
+    way.record = fill_in(survey, wanted, way.goal, way.record[..settled]) else return
   }
 
   self = way
@@ -58,7 +59,7 @@ fn Way.keep(edit self, survey: Survey, wanted: [Reply], at: Size) {
 
 // Goes on down the form from `start`, and takes each wanted reply if the goal can still be met
 // after it.
-fn reach(survey: Survey, wanted: [Reply], goal: Condition, start: [Reply]) -> List<Reply>? {
+fn fill_in(survey: Survey, wanted: [Reply], goal: Condition, start: [Reply]) -> List<Reply>? {
   proved require survey.covers(goal)
 
   var record: List<Reply> = start
@@ -72,7 +73,7 @@ fn reach(survey: Survey, wanted: [Reply], goal: Condition, start: [Reply]) -> Li
     var wanted_first = survey.cases(at).map(case => case.low).filter(other => other != reply)
     if reply is some(first) { wanted_first.insert(0, first) }
     chosen = try wanted_first.first_where(
-      next => can_happen_after(survey, (copy record) + [some(next)], goal, wanted.size - 1)
+      next => can_happen_after_replies(survey, (copy record) + [some(next)], goal, wanted.size - 1)
     )
     record.push(chosen)
   }

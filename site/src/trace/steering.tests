@@ -172,15 +172,15 @@ test "a click keeps 150 numbers, though each needs a code of its own to change" 
     == replies.map(it => if it == 1 { some(2) } else { it }) + [some(1)]
 }
 
-test "a click is steered round marks just as it would be round conditions" {
+test "a click is steered round endings just as it would be round conditions" {
   set_time_limit(120s)
   seed = each(0..100)
   plan = with_endings(random_plan(seed, 8, has_numbers: true), seed)
-  (marked, spelled) = (accepted(plan.text()).form, accepted(spelled_out(plan)).form)
+  (ended, spelled) = (accepted(plan.text()).form, accepted(spelled_out(plan)).form)
   replies = record_of(plan, plan.random_interview(seed))
-  for at, row in marked.rows {
+  for at, row in ended.rows {
     for value in row.exits.map(exit => exit.values.low) {
-      expect steer(marked, replies, at, value) == steer(spelled, replies, at, value)
+      expect steer(ended, replies, at, value) == steer(spelled, replies, at, value)
     }
   }
 }

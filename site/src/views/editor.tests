@@ -14,7 +14,7 @@ test "what's typed becomes a form, and is still there after a reload" {
   expect tab.texts(css(".skip")) == ["Go to 3"]
 }
 
-test "a refused condition is marked and explained, and the form fades until it's mended" {
+test "a refused condition is highlighted and explained, and the form fades until it's mended" {
   tab = open_tab("/")
   tab.type("Questionnaire text", nets.replace("= 1", "= 3"))
   expect tab.texts(css(".problem")) == ["Line 5. “has” doesn’t offer the code 3. It offers 1, 2."]

@@ -14,7 +14,7 @@ test "each condition in the guide is accepted at the end of the example" with te
   }
 }
 
-test "the guide's mark, typed as it's shown, ends the interview" with test_tabs {
+test "the guide's ending, typed as it's shown, ends the interview" with test_tabs {
   tab = open_tab("/")
   tab.click("Guide")
   [tip] = tab.texts(css("dt")).filter(it => it.contains("->")) else panic("there's one")

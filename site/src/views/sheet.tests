@@ -208,14 +208,14 @@ const with_endings: List<Text> = [
   "6: 1 Yes | 2 No",
 ]
 
-test "a marked code says “End interview”, unless it's on the last question" {
+test "an ending says “End interview”, unless it's on the last question" {
   tab = open_with("{consent_and_parent}{each("", " -> end")}")
   expect whole_form(tab) == with_endings
   expect tab.texts(css(".problem")) == []
   expect tab.texts(css(".directions")) == ["{directions} {about_runs}"]
 }
 
-test "a code under a number's boxes may be marked, and so may one with a blank" {
+test "a code under a number's boxes may end the interview, and so may one with a blank" {
   text = consent_and_parent.replace("know", "know → END // not eligible")
   tab = open_with(text.replace("River", "River ___->end"))
   var expected = with_endings
@@ -232,19 +232,19 @@ test "a question that's only for those whose interview has ended is for nobody" 
   expect tab.texts(css(".directions")) == [directions]
 }
 
-test "other arrows are printed as they're typed, and a mark in a comment ends nothing" {
+test "other arrows are printed as they're typed, and “-> end” in a comment ends nothing" {
   text = consent_and_parent.replace("Tap", "Tap -> tank").replace("hole", "hole -> end of road")
   tab = open_with(text.replace("River", "River // -> end"))
   expect lines_of(tab, "3") == ["1 Tap -> tank", "2 Borehole -> end of road", "3 River"]
 }
 
-test "a check box names a marked code without its mark" {
+test "a check box names an ending without its “-> end”" {
   tab = open_with("a: A?\n1 Yes\n2 No -> end\n3\n4\n5\n6\n7\nb: B?\nc: C?\nask if a != 1, 2")
   expect tab.texts(css(".clause"))
     == ["A code other than 1 (Yes) or 2 (No) is circled at question 1."]
 }
 
-test "a narrow or a wide space sets off a mark or a comment as any other does" {
+test "a narrow or a wide space sets off an ending or a comment as any other does" {
   code = each("2 No\u{202f}→\u{202f}end", "2 No -> end\u{3000}")
   tab = open_with(
     "consent: May I begin?\n  1 Yes\u{202f}// secret\n  {code}\n\nage: How old are you?"
@@ -279,7 +279,7 @@ test "a skip that's typed in a label gets a warning, and is printed as typed" {
   expect lines_of(tab, "1") == ["1 Yes", Text(line)] and tab.count(css(".skip")) == 0
 }
 
-test "a mark, an arrow in a comment and a skip in words get no warning" {
+test "an ending, an arrow in a comment and a skip in words get no warning" {
   tab = open_with_second_code(each("2 No -> end", "2 No // -> go to 3", "2 Go to the clinic"))
   expect tab.count(css(".problem")) == 0
 }
