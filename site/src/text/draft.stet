@@ -1,5 +1,5 @@
 // Gathers the author's lines into a cover, sections and questions. Lines are counted from 0.
-import ./line { Line, Marked, read_marked }
+import ./line { Kind, Line, read_line }
 import ../paper/blanks { has_boxes, lone_boxes }
 import ../rules/condition { Code }
 import ../rules/span { Span }
@@ -64,23 +64,22 @@ pub fn Draft.new(text: Str) -> Draft {
 
   var draft = Draft {}
   var is_after_gap = false  // Whether there's been a blank line since the last question or heading.
-  var above = Line.empty    // The last line that wasn't a comment.
+  var above = Kind.empty    // The last line that wasn't a comment.
   for number, typed in text.split('\n').list() {
-    marked = read_marked(typed)
-    line = marked.line
-    if line is :empty { is_after_gap = true }
-    if line is :question(_, _) | :heading(_) { is_after_gap = false }
+    line = read_line(typed)
+    if line.kind is :empty { is_after_gap = true }
+    if line.kind is :question(_, _) | :heading(_) { is_after_gap = false }
     var problem: Text? = none
-    draft.add(number, marked, above, is_after_gap) catch refused { problem = refused.message }
+    draft.add(number, line, above, is_after_gap) catch refused { problem = refused.message }
 
     // The rest of such a line has still been read, so that no other line is blamed for its loss.
-    if marked.has_ending and line is not :answer(_, _) {
+    if line.has_ending and line.kind is not :answer(_, _) {
       problem = "Only a code can have “-> end”, as in “2 No -> end”."
     }
 
     if problem is some(message) { draft.problems.push(Problem { line: number, message }) }
 
-    if line is not :comment { above = line }
+    if line.kind is not :comment { above = line.kind }
   }
 
   for edit entry in draft.entries {
@@ -122,9 +121,9 @@ fn blank_answer(line: Size, label: Str) -> Answer {
   Answer { line, code: written_in, digits: "", label }
 }
 
-fn Draft.add(edit self, number: Size, marked: Marked, above: Line, is_after_gap: Bool) {
+fn Draft.add(edit self, number: Size, line: Line, above: Kind, is_after_gap: Bool) {
   is_on_cover = @entries.is_empty() and @sections.is_empty()
-  match marked.line {
+  match line.kind {
     :empty | :comment => {}
     :title(title) if is_on_cover and @title is none => @title = title
     :title(_) => fail refusal("A form has one title, at the top. Begin a section with ## instead.")
@@ -145,7 +144,7 @@ fn Draft.add(edit self, number: Size, marked: Marked, above: Line, is_after_gap:
     )
     :answer(digits, label) => {
       code = digits.to_int() else fail refusal("That code is too long.")
-      @add_answer(Answer { line: number, code, digits, label, is_ending: marked.has_ending })
+      @add_answer(Answer { line: number, code, digits, label, is_ending: line.has_ending })
     }
     :unknown => fail refusal(
       "Begin a question with a short name, as in “age: How old are you?”, and an answer with its code, as in “1 Yes”."

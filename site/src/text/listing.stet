@@ -1,5 +1,5 @@
 // The author's text as the editor shows it, line by line.
-import ./line { Line, before_comment, read_line, with_plain_spaces }
+import ./line { Kind, Line, read_line }
 
 pub type Style = plain | comment | heading | note | question | condition | answer
 
@@ -18,25 +18,17 @@ pub fn listing(text: Str) -> List<Listed> {
 
   var listed = List<Listed>(), questions = 0
   for typed in text.split('\n').list() {
-    line = read_line(typed)
-    body = before_comment(typed)
-    start = start_of(body, line)
-    question = if line is :question(_, _) { some(questions) } else { none }
+    Line { kind, start, rest, comment, .. } = read_line(typed)
+    question = if kind is :question(_, _) { some(questions) } else { none }
     if question is not none { questions += 1 }
-    listed.push(Listed {
-      style: style_of(line),
-      start,
-      rest: body[start.size..],
-      comment: typed[body.size..],
-      question,
-    })
+    listed.push(Listed { style: style_of(kind), start, rest, comment, question })
   }
 
   listed
 }
 
-fn style_of(line: Line) -> Style {
-  match line {
+fn style_of(kind: Kind) -> Style {
+  match kind {
     :comment => :comment
     :title(_) | :heading(_) | :subheading => :heading
     :note(_) => :note
@@ -45,21 +37,6 @@ fn style_of(line: Line) -> Style {
     :answer(_, _) | :allow(_) => :answer
     :empty | :write_in(_) | :unknown => :plain
   }
-}
-
-// It's measured in characters, since the kinds of space differ in their bytes.
-fn start_of(typed: Str, line: Line) -> Str {
-  spaced = with_plain_spaces(typed)
-  indent = spaced.size - spaced.trim_start().size
-  length = match line {
-    :question(_, _) => typed.cut(':').0.char_count() + 1
-    :ask_if(_) => indent + "ask if".size
-    :answer(digits, _) => indent + digits.size
-    :allow(_) => indent + "allow".size
-    else => 0
-  }
-
-  typed.first_chars(length)
 }
 
 pub fn line_at(text: Str, caret: Size) -> Size {

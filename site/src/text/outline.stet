@@ -2,8 +2,7 @@
 // the order, and never who is asked.
 import ./ask_if { joined, names_in }
 import ./draft { Draft, Entry, Refusal, refusal }
-import ./line { read_line, with_plain_spaces }
-import ./listing { listing }
+import ./line { Kind, read_line }
 import ./questionnaire { RefusedDraft, read_questionnaire, read_survey }
 import ../rules/reordering { Crossing, Effect, ask_the_same_people, effect_of_reordering }
 
@@ -110,10 +109,8 @@ fn keeping_old_condition(original: Str, moved: Moved, name: Str) -> Moved fails 
 fn with_condition(text: Str, entry: Entry, added: Str) -> Text {
   var lines = text.split('\n').list().map(line => Text(line))
   if entry.ask_if is some(own) {
-    typed = listing(lines[own.line])[0]
-    rest = with_plain_spaces(typed.rest)
-    spacing = rest[rest.trim_end().size..]
-    lines[own.line] = "{typed.start} {joined(added, own.text)}{spacing}{typed.comment}"
+    line = read_line(lines[own.line])
+    lines[own.line] = "{line.start} {joined(added, own.text)}{line.padding}{line.comment}"
   } else {
     lines.insert(entry.line + 1, "  ask if {added}")
   }
@@ -194,8 +191,8 @@ fn rearrange(text: Str, items: [Item], order: [Int]) -> Text {
 }
 
 // Where the run of such lines just above `from` begins.
-fn back_over(lines: [Str], from: Size, kind: line.Line) -> Size {
-  lines[..from].find_last_where(typed => read_line(typed) != kind).map(at => at + 1) else 0
+fn back_over(lines: [Str], from: Size, kind: Kind) -> Size {
+  lines[..from].find_last_where(typed => read_line(typed).kind != kind).map(at => at + 1) else 0
 }
 
 // All that a move can break is the order of a condition and a question that it names.
