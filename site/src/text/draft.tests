@@ -123,3 +123,8 @@ test "a code that isn't above the whole range is refused, with what to do about 
   expect problems_in("a: Age?\n[__]\nallow 12-95\n8 Don't know")
     == ["3: {rule} 12 to 95. Use a code above 95."]
 }
+
+test "a line that's refused is never taken for a question that was mistyped" {
+  expect problems_in("a: A?\n1 Yes\n\n1 No\nask if a = 1")[1]
+    == "4: Put “ask if” just under the question that it’s for, above any answers."
+}
