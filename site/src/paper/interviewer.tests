@@ -23,6 +23,7 @@ pub fn printed(blocks: [Block]) -> List<Printed> {
       if strip.content is :clause(clause) { item.clauses.push(clause) }
       choice = match strip.content {
         :boxes(_, boxes, _) => Choice { digits: "", words: without_blanks(boxes.label) }
+        :write_in(_, write_in) => Choice { digits: "", words: without_blanks(write_in.label) }
         :run(_, _, text) => Choice { digits: "", words: text }
         :answer(_, answer) => Choice { digits: answer.digits, words: without_blanks(answer.label) }
         :outcome(_, is_yes) => Choice { digits: "", words: if is_yes { "Yes" } else { "No" } }

@@ -3,7 +3,7 @@ import ./wording { Clause, clauses, numbers_in_words }
 import ../rules/form { Check, Form, Stop }
 import ../rules/span { Span }
 import ../rules/survey { Question }
-import ../text/draft { Answer, Boxes }
+import ../text/draft { Answer, Boxes, WriteIn, written_in }
 import ../text/questionnaire { Questionnaire }
 
 pub type Content =
@@ -13,6 +13,7 @@ pub type Content =
   | boxes(at: Size, boxes: Boxes, has_runs: Bool)
   | run(at: Size, numbers: Span, text: Text)
   | answer(at: Size, answer: Answer)
+  | write_in(at: Size, write_in: WriteIn)
   | check
   | clause(Clause)
   | outcome(at: Size, is_yes: Bool)
@@ -24,10 +25,11 @@ pub data Strip { content: Content, skip: Stop? = none }
 // Whether this is the line that has a question's or a check box's number.
 pub fn Strip.is_numbered(self) -> Bool { @content is :question(_) | :check }
 
-// Whether this line is the one that says where to go after a code or a number.
+// Whether this line is the one that says where to go after a code, a number or a write-in.
 pub spec fn Strip.is_way_on_from(self, value: Int) -> Bool {
   match @content {
     :answer(_, answer) => answer.code == value
+    :write_in(_, _) => value == written_in
     :boxes(_, boxes, has_runs) => not has_runs and boxes.range.has(value)
     :run(_, numbers, _) => numbers.has(value)
     else => false
@@ -115,6 +117,10 @@ fn question_block(questionnaire: Questionnaire, at: Size) -> Block {
 
   strips.extend(numbers)
   strips.extend(codes)
+  if entry.write_in is some(write_in) {
+    strips.push(Strip { content: :write_in(at, write_in), skip: form.printed_skip(at, written_in) })
+  }
+
   Block { stop: :question(at), strips }
 }
 
@@ -239,13 +245,13 @@ pub spec fn is_faithful(form: Form, block: Block) -> Bool {
 }
 
 // Each code and each allowed number has exactly one way on, and nothing else has any. A code's is a
-// line to circle, and a number's never is.
+// line to circle or a write-in, and a number's never is.
 pub spec fn has_ways_on(question: Question, strips: [Strip]) -> Bool {
   every value: Int {
     (question.offers(value) == any strip in strips { strip.is_way_on_from(value) })
       and every j, strip in strips {
         if strip.is_way_on_from(value) {
-          (strip.content is :answer(_, _)) == question.codes.has(value)
+          (strip.content is :answer(_, _) | :write_in(_, _)) == question.codes.has(value)
             and every i in 0..j { not strips[i].is_way_on_from(value) }
         }
       }
@@ -253,20 +259,22 @@ pub spec fn has_ways_on(question: Question, strips: [Strip]) -> Bool {
 }
 
 spec fn are_number_lines(range: Span?, strips: [Strip]) -> Bool {
-  (every strip in strips { strip.content is not :answer(_, _) }) and every value: Int {
-    (range is some(numbers) and numbers.has(value))
-        == (any strip in strips { strip.is_way_on_from(value) })
-      and every j, strip in strips {
-        every i in 0..j {
-          not (strip.is_way_on_from(value) and strips[i].is_way_on_from(value))
+  (every strip in strips { strip.content is not :answer(_, _) | :write_in(_, _) })
+    and every value: Int {
+      (range is some(numbers) and numbers.has(value))
+          == (any strip in strips { strip.is_way_on_from(value) })
+        and every j, strip in strips {
+          every i in 0..j {
+            not (strip.is_way_on_from(value) and strips[i].is_way_on_from(value))
+          }
         }
-      }
-  }
+    }
 }
 
 pub spec fn has_right_skip(form: Form, stop: Stop, strip: Strip) -> Bool {
   match strip.content {
-    :answer(at, _) | :boxes(at, _, false) | :run(at, _, _) => stop == :question(at)
+    :answer(at, _) | :write_in(at, _) | :boxes(at, _, false) | :run(at, _, _) => stop
+        == :question(at)
       and at < form.rows.size
       and (if strip.skip is some(to) { form.rows[at].leads_to(to) })
       and every value: Int {

@@ -256,6 +256,7 @@ test "each heading, question, note and answer is printed once, in the order type
         :heading(text) | :note(text) => lines.push(text)
         :question(wording) => lines.push("{number(block.stop)}. {wording}")
         :boxes(_, boxes, _) => lines.push(" {without_blanks(boxes.label)}")
+        :write_in(_, write_in) => lines.push(" {without_blanks(write_in.label)}")
         :answer(_, answer) => lines.push("{answer.digits} {without_blanks(answer.label)}")
         else => {}
       }

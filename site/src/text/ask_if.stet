@@ -276,7 +276,7 @@ fn not_a_number(entry: Entry, code: Value, use: Str) -> Refusal {
 }
 
 fn describe_values(entry: Entry) -> Text {
-  if entry.is_written_in() { return "Its answer is written in, so it has no codes." }
+  if entry.write_in is not none { return "Its answer is written in, so it has no codes." }
   codes = entry.answers.map(answer => answer.digits).join(", ")
   boxes = entry.boxes else return "It offers {codes}."
   numbers = "It takes a number from {boxes.range.low} to {boxes.range.high}"

@@ -1,26 +1,30 @@
 // The author's text as a cover, sections and questions. Lines are counted from 0.
 import ./line { Line, read_line }
 import ../paper/blanks { has_boxes, lone_boxes }
-import ../rules/condition { Code }
+import ../rules/condition { Code, Value }
 import ../rules/span { Span }
 import ../rules/survey { Question }
 
 part gathering
 
-// A question with no codes or number is routed as if it had just this code, which can't be typed.
-pub const written_in: Code = -1
+// What's recorded for an answer that's written in, unless it's a number. No code can be typed so.
+pub const written_in: Value = -1
 
 pub data Problem { line: Size, message: Text }
 
 // The words that follow "ask if".
 pub data AskIf { line: Size, text: Text }
 
-// `digits` is the code as it was typed, so that "01" prints as "01".
+// An answer to circle. `digits` is its code as it was typed, so that "01" prints as "01".
 pub data Answer { line: Size, code: Code, digits: Text, label: Text, is_ending: Bool = false }
 
 // Where a number is written. `label` is the whole line, and `range` is what may be written there.
 pub data Boxes { line: Size, label: Text, range: Span, allow_line: Size? = none }
 
+// Where any other answer is written. `label` is the whole line.
+pub data WriteIn { line: Size, label: Text }
+
+// A question has a `write_in`, or else boxes, coded answers or both.
 // `stray_line` is the first note or answer that a blank line cuts off from the question.
 pub data Entry {
   line: Size,
@@ -32,6 +36,7 @@ pub data Entry {
   notes: List<Text> = [],
   boxes: Boxes? = none,
   answers: List<Answer> = [],
+  write_in: WriteIn? = none,
   stray_line: Size? = none,
 }
 
@@ -67,7 +72,7 @@ pub fn Draft.new(text: Str) -> Draft {
 
   var draft = take gatherer.draft
   for edit entry in draft.entries {
-    if not entry.has_answer() { entry.answers.push(blank_answer(entry.line, "___")) }
+    if not entry.has_answer() { entry.write_in = WriteIn { line: entry.line, label: "___" } }
   }
 
   draft
@@ -77,16 +82,16 @@ pub fn Draft.find(self, name: Str) -> Size? {
   @entries.find_where(entry => entry.name.equals_no_case_ascii(name))
 }
 
-pub fn Entry.is_written_in(self) -> Bool { @answers.any(answer => answer.code == written_in) }
+pub fn Entry.has_answer(self) -> Bool {
+  @boxes is not none or not @answers.is_empty() or @write_in is not none
+}
 
-pub fn Entry.has_answer(self) -> Bool { @boxes is not none or not @answers.is_empty() }
-
-// No code is used twice, or is also a number that could be written.
+// No code is used twice, or is also a number that could be written. A write-in stands alone.
 pub spec fn Entry.has_distinct_codes(self) -> Bool {
-  every j, answer in @answers {
+  (every j, answer in @answers {
     (every i in 0..j { @answers[i].code != answer.code })
       and if @boxes is some(boxes) { answer.code > boxes.range.high }
-  }
+  }) and if @write_in is not none { @boxes is none and @answers.is_empty() }
 }
 
 // What a question offers, without its condition.
@@ -94,13 +99,14 @@ pub fn Entry.offered(self) -> Question {
   require @has_answer()
   proved require @has_distinct_codes()
 
-  Question { codes: @answers.map(answer => answer.code), range: @boxes?.range, endings: @endings() }
+  Question { codes: @routed_codes(), range: @boxes?.range, endings: @endings() }
+}
+
+// A question that's written in is routed as if it had a single code.
+pub fn Entry.routed_codes(self) -> List<Code> {
+  if @write_in is none { @answers.map(answer => answer.code) } else { [written_in] }
 }
 
 pub fn Entry.endings(self) -> List<Code> {
   @answers.filter(answer => answer.is_ending).map(answer => answer.code)
-}
-
-fn blank_answer(line: Size, label: Str) -> Answer {
-  Answer { line, code: written_in, digits: "", label }
 }

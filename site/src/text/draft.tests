@@ -20,7 +20,7 @@ test "lines are gathered into a cover, sections and questions" {
   [has, who] = draft.entries else panic("there are two questions")
   expect has.answers[1] == Answer { line: 4, code: 2, digits: "02", label: "No" }
   expect (has.line, has.last_line, has.section) == (2, 4, none)
-  expect who.section == 0 and who.is_written_in() and who.notes == ["Write every name."]
+  expect who.section == 0 and who.write_in is not none and who.notes == ["Write every name."]
   expect draft.sections[0].ask_if == AskIf { line: 7, text: "has = 1" } and who.ask_if is none
 }
 

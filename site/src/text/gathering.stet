@@ -3,6 +3,9 @@ part of draft
 
 const max_boxes = 9
 
+const each_needs_a_code =
+  "When a question has several answers, each needs a code, as in “96 Other: ___”."
+
 type Gatherer {
   draft: Draft = Draft {},
   is_after_gap: Bool = false,       // There's been a blank line since the last question or heading.
@@ -124,10 +127,12 @@ fn Draft.add_condition(edit self, take ask_if: AskIf) {
 }
 
 fn Draft.add_write_in(edit self, at: Size, line: Size, label: Str) {
-  if not @entries[at].has_answer() and lone_boxes(label) is some(count) and count <= max_boxes {
-    @entries[at].boxes = Boxes { line, label, range: Span { low: 0, high: 10.pow(count) - 1 } }
+  edit entry = @entries[at]
+  if entry.has_answer() { fail refusal(each_needs_a_code) }
+  if lone_boxes(label) is some(count) and count <= max_boxes {
+    entry.boxes = Boxes { line, label, range: Span { low: 0, high: 10.pow(count) - 1 } }
   } else {
-    @add_answer(at, blank_answer(line, label))
+    entry.write_in = WriteIn { line, label }
   }
 }
 
@@ -158,10 +163,7 @@ fn read_range(text: Str, most: Int) -> Span {
 
 fn Draft.add_answer(edit self, at: Size, take answer: Answer) {
   edit entry = @entries[at]
-  if entry.is_written_in() or (answer.code == written_in and entry.has_answer()) {
-    fail refusal("When a question has several answers, each needs a code, as in “96 Other: ___”.")
-  }
-
+  if entry.write_in is not none { fail refusal(each_needs_a_code) }
   if entry.answers.any(other => other.code == answer.code) {
     fail refusal("“{entry.name}” already has an answer with the code {answer.code}.")
   }

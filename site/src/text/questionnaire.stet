@@ -1,6 +1,6 @@
 // Everything that follows from the author's text.
 import ./ask_if { read_condition }
-import ./draft { AskIf, Draft, Problem, written_in }
+import ./draft { AskIf, Draft, Problem }
 import ../rules/condition { Condition, asked, both, everyone }
 import ../rules/form { Form }
 import ../rules/reasoning { can_happen }
@@ -12,7 +12,7 @@ pub type Questionnaire { pub readonly draft: Draft, pub readonly form: Form }
   claim @draft.problems.is_empty()
   // The values that a condition may rely on, and that are routed, are those that are printed.
   claim every at, entry in @draft.entries {
-    @form.survey.questions[at].codes == entry.answers.map(answer => answer.code)
+    @form.survey.questions[at].codes == entry.routed_codes()
       and @form.survey.questions[at].range == entry.boxes?.range
       and @form.survey.questions[at].endings == entry.endings()
   }
@@ -46,7 +46,7 @@ pub fn read_survey(draft: Draft) -> Survey fails RefusedDraft {
 fn read_questions(draft: Draft, edit problems: List<Problem>) -> List<Question> {
   claim result.size == draft.entries.size and opens_for_everyone(result)
   claim every at, question in result {
-    question.codes == draft.entries[at].answers.map(answer => answer.code)
+    question.codes == draft.entries[at].routed_codes()
       and question.range == draft.entries[at].boxes?.range
       and question.endings == draft.entries[at].endings()
       and are_all_allowed(question.ask_if, result, at)
@@ -130,8 +130,7 @@ pub fn Questionnaire.warnings(self) -> List<Problem> {
   claim every entry in @draft.entries {
     every answer in entry.answers {
       label = answer.label
-      if answer.code != written_in
-          and (label.contains("->") or label.contains("→") or label.contains("=>")) {
+      if label.contains("->") or label.contains("→") or label.contains("=>") {
         any warning in result { warning.line == answer.line }
       }
     }
@@ -157,7 +156,7 @@ pub fn Questionnaire.warnings(self) -> List<Problem> {
     }
 
     for answer in entry.answers {
-      if answer.code != written_in and has_arrow(answer.label) {
+      if has_arrow(answer.label) {
         message = "This arrow is printed as typed, and skips nothing. To skip a question, give it an “ask if”. To end the interview, finish the line with “-> end”."
         warnings.push(Problem { line: answer.line, message })
       }

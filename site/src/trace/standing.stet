@@ -1,11 +1,11 @@
 // How a sample interview's route shows on the form and in the text.
 import ../paper/arrows { Place, Segment }
 import ../paper/layout { Block, Content, number }
-import ../rules/condition { reply_at }
+import ../rules/condition { Reply, reply_at }
 import ../rules/form { Stop }
 import ../rules/route { Route }
 import ../rules/span { Span }
-import ../text/draft { Draft }
+import ../text/draft { Draft, Entry, written_in }
 
 pub type Standing = ahead | current | visited | skipped
 
@@ -28,6 +28,7 @@ pub fn is_chosen(route: Route, content: Content) -> Bool {
     :run(at, numbers, _) => written_within(route, at, numbers) is not none
     :boxes(at, boxes, _) => written_within(route, at, boxes.range) is not none
     :answer(at, answer) => reply_at(route.record, at) == answer.code
+    :write_in(at, _) => reply_at(route.record, at) == written_in
     :outcome(at, is_yes) => route.stops.has(:check(at)) and route.stops.has(:question(at)) == is_yes
     else => false
   }
@@ -64,18 +65,20 @@ pub fn traced_lines(route: Route, draft: Draft) -> Map<Size, TracedLine> {
   var lines = Map<Size, TracedLine>()
   for at, entry in draft.entries {
     standing = standing_of(route, :question(at))
-    chosen = if entry.boxes is some(boxes) and written_within(route, at, boxes.range) is not none {
-      some(boxes.line)
-    } else {
-      entry.answers.first_where(answer => reply_at(route.record, at) == answer.code)?.line
-    }
-
+    chosen = chosen_line(entry, reply_at(route.record, at))
     for line in entry.line..=entry.last_line {
       lines[line] = TracedLine { standing, is_chosen: chosen == line }
     }
   }
 
   lines
+}
+
+// The line of the text on which a reply is circled or written.
+fn chosen_line(entry: Entry, reply: Reply) -> Size? {
+  value = try reply
+  if entry.boxes is some(boxes) and boxes.range.has(value) { return boxes.line }
+  entry.write_in?.line else entry.answers.first_where(answer => answer.code == value)?.line
 }
 
 pub fn progress(route: Route) -> Text {

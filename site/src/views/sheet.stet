@@ -4,6 +4,7 @@ import ./number_field { NumberField }
 import ../paper/arrows { arrows, segments }
 import ../paper/blanks { pieces, without_blanks }
 import ../paper/layout { Strip, instruction, lay_out, number }
+import ../rules/condition { Value, reply_at }
 import ../rules/form { Stop }
 import ../rules/span { Span }
 import ../state/sample
@@ -70,6 +71,7 @@ view StripLine(stop: Stop, strip: Strip) {
     :run(at, numbers, text) => <RunLine at={at} numbers={numbers} text={text} skip={strip.skip}/>
     :boxes(at, boxes, _) => <BoxesLine at={at} boxes={boxes} skip={strip.skip}/>
     :answer(at, answer) => <AnswerLine at={at} answer={answer} skip={strip.skip}/>
+    :write_in(at, write_in) => <WriteInLine at={at} label={write_in.label} skip={strip.skip}/>
     :check => {
       <p class="lead boxed">
         <b class="numeral">{number(stop)}</b>
@@ -95,21 +97,30 @@ view StripLine(stop: Stop, strip: Strip) {
 }
 
 view AnswerLine(at: Size, answer: Answer, skip: Stop?) {
-  live name = if answer.code == written_in {
-    "write in"
-  } else {
-    "{answer.digits} {without_blanks(answer.label)}"
-  }
+  live name = "{answer.digits} {without_blanks(answer.label)}"
 
+  <ReplyButton at={at} value={answer.code} name={@name} skip={skip}>
+    <span class="code">{answer.digits}</span>
+    <span class="fill"><WithBlanks text={answer.label}/></span>
+  </ReplyButton>
+}
+
+view WriteInLine(at: Size, label: Str, skip: Stop?) {
+  <ReplyButton at={at} value={written_in} name="write in" skip={skip}>
+    <span class="fill"><WithBlanks text={label}/></span>
+  </ReplyButton>
+}
+
+// A line that gives a reply in the trace when it's clicked.
+view ReplyButton(at: Size, value: Value, name: Str, skip: Stop?, children: view()) {
   <button
     class="plain answer"
-    aria-label="Question {at + 1}: {@name}"
+    aria-label="Question {at + 1}: {name}"
     aria-description={skip.map(instruction)}
-    aria-pressed={is_chosen(sample.route, :answer(at, answer))}
-    on.click={sample.choose(at, answer.code)}
+    aria-pressed={reply_at(sample.route.record, at) == value}
+    on.click={sample.choose(at, value)}
   >
-    if answer.code != written_in { <span class="code">{answer.digits}</span> }
-    <span class="fill"><WithBlanks text={answer.label}/></span>
+    children()
     <Instruction skip={skip}/>
   </button>
 }
