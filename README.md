@@ -68,7 +68,7 @@ These are proved for every survey, of any size. The proofs start from the questi
 4. **The form has each question and check box once, in order,** beginning with question 1. Each code and number, and each check box's Yes and No, has a line with just the skip that was worked out for it (`lay_out`, `starts_at_the_top` and `carries_on` in paper/layout.stet).
 5. **Each "Go to" has an arrow that runs unbroken to the question or check box that it names.** No other arrow shares its lane in the margin on the way, and each arrow starts at a "Go to" (paper/finger.stet, and `arrows` in paper/arrows.stet).
 6. **Any text is either refused or made into a form.** Reading it, working out its skips, looking for warnings, and laying out its lines and arrows all finish without crashing, given enough time, memory and stack. Splitting it into the editor's colored lines also finishes without crashing, and loses no character (`listing` in text/listing.stet). That isn't proved of the rest of the page, such as drawing those lines, moving a question or choosing a trace's answers.
-7. **A move never changes who is asked any question,** whatever the answers are. This is checked on every move, by reading the new text and comparing it with the old. What's proved is that after any move that's made, the text is accepted and each of its questions is put to just those who were asked it before (`move` in text/outline.stet, and rules/reordering.stet). It's only tested that a move loses no question, and isn't refused without need.
+7. **A move never changes who is asked any question,** whatever the answers are. This is checked on every move, by reading the new text and comparing it with the old. What's proved is that after any move that's made, the text is accepted and each of its questions is put to just those who were asked it before (`move` in moves/move.stet, and rules/reordering.stet). It's only tested that a move loses no question, and isn't refused without need.
 8. **Every allowed number has exactly one line that says where to go next,** at its boxes or on an "If" line, and so has each code (`has_ways_on` in paper/layout.stet). The runs of numbers for the "If" lines are worked out lowest first, each as long as it can be (`Form.runs`).
 9. **A code never counts as a number.** Each is above its question's range (`Question`). A comparison picks just the allowed numbers that it's true of, and no code (`Question.numbers_that_are`).
 10. **An interviewer who circles a marked code is never sent on to another question** (`follow`). Its line has the skip to the end, or no skip if it's on the last question (`endings_lead_to_the_end` in paper/layout.stet).

@@ -1,9 +1,10 @@
 // Makes a move, or says why it's refused.
 import widgets/toasts
 import ./script
+import ../moves/move { move }
+import ../moves/outline { Item, item_at, outline }
 import ../paper/layout { number }
 import ../text/listing { line_at, text_through }
-import ../text/outline { Item, item_at, move, outline }
 
 const report_time = 5s
 

@@ -1,8 +1,8 @@
 // The questions and sections as a list to drag into order.
 import extra/sortable { Sortable }
+import ../moves/outline { Item }
 import ../state/moving
 import ../state/script
-import ../text/outline { Item }
 
 pub view Reorder() {
   <div class="reorder">

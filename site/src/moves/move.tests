@@ -1,10 +1,10 @@
 import random
-import ./author {
+import ../text/author {
   random_plan, with_end_comments, with_endings, with_mixed_spaces, without_other_spaces,
 }
-import ./example
-import ./fixtures { accepted, ages_and_prices, consent_and_parent, record_of }
-import ./plans { Interview, Part, Plan, Rule }
+import ../text/example
+import ../text/fixtures { accepted, ages_and_prices, consent_and_parent, record_of }
+import ../text/plans { Interview, Part, Plan, Rule }
 import ../paper/interviewer { expect_interview, printed }
 import ../paper/layout { lay_out }
 import ../rules/route { follow }
