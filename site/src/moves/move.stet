@@ -1,12 +1,12 @@
 // Moves a question or a section, by moving its lines in the author's text. A move changes only
 // the order, and never who is asked.
-import ./outline { Item, outline }
-import ./shuffle { shuffle }
-import ../text/ask_if { joined, names_in }
-import ../text/draft { Draft, Entry, Refusal, refusal }
-import ../text/line { read_line }
-import ../text/questionnaire { RefusedDraft, read_questionnaire, read_survey }
-import ../rules/reordering { Crossing, Effect, ask_the_same_people, effect_of_reordering }
+import ./check { effect_of_move, keeps_who_is_asked }
+import ./joining { with_condition }
+import ./messages
+import ./outline { Item, needed_below, outline, section_condition }
+import ./shuffle { Shuffled, shuffle }
+import ../text/draft { Draft, Problem, Refusal }
+import ../text/questionnaire { RefusedDraft }
 
 // `line` is where the item now begins, and `report` tells the author what the move did.
 pub data Moved { text: Text, line: Size, report: Text }
@@ -15,129 +15,49 @@ pub data Moved { text: Text, line: Size, report: Text }
 pub fn move(text: Str, from: Size, to: Size) -> Moved fails Refusal {
   claim if succeeds { keeps_who_is_asked(text, result.text) }
 
-  before = Draft(text)
-  shuffled = shuffle(text, outline(before), from, to)
-    else fail refusal("A section moves as a whole, so take it past another heading.")
-  after = Draft(shuffled.text)
-  effect = effect_of_move(text, shuffled.text) catch refused {
-    fail explain(after, refused.problems[0].line)
+  items = outline(Draft(text))
+  shuffled = shuffle(text, items, from, to) else fail messages.splits_section()
+  effect = effect_of_move(text, shuffled.text) catch RefusedDraft(refused) {
+    fail out_of_order(shuffled.items, refused.problems[0])
   }
 
-  landed = outline(after)[shuffled.landed]
-  moved = Moved { text: shuffled.text, line: landed.line, report: report(landed) }
+  item = shuffled.items[shuffled.landed]
   match effect {
-    :same_people => moved
-    :more_people => keeping_old_condition(text, moved, landed.name)
-    :loses_people => fail refusal(
-      "Its new section is only asked if {section_condition(after, landed.name)}, which could keep “{landed.name}” from people who are asked it now. If that’s what you mean, cut and paste the question."
-    )
-    :cut_off(crossing) => fail cut_off(before, crossing)
-    :let_through(crossing) => fail let_through(before, crossing)
+    :same_people => Moved { text: shuffled.text, line: item.line, report: messages.has_moved(item) }
+    :more_people if section_condition(items, from) is some(kept) => keeping(kept, text, shuffled)
+    :loses_people if section_condition(shuffled.items, shuffled.landed) is some(narrower) =>
+      fail messages.loses_people(item, narrower)
+    else => panic("only a section's condition can make a move change who is asked")
   }
 }
 
-// Gives a question that has moved the condition of the section that it was in.
-fn keeping_old_condition(original: Str, moved: Moved, name: Str) -> Moved fails Refusal {
+// Finishes a move by giving the question the condition of the section that it was in.
+fn keeping(kept: Str, original: Str, shuffled: Shuffled) -> Moved fails Refusal {
   claim if succeeds { keeps_who_is_asked(original, result.text) }
 
-  (before, after) = (Draft(original), Draft(moved.text))
-  kept = section_condition(before, name)
-  (entry, needed) = (after.entries[position_of(after, name)], latest_named(after, kept))
-  if needed.line > entry.line {
-    fail refusal(
-      "“{name}” relies on “{needed.name}” through its section, so it has to come after it."
-    )
+  question = shuffled.items[shuffled.landed]
+  if needed_below(shuffled.items, shuffled.landed, kept) is some(needed) {
+    fail messages.relies_through_section(question, needed)
   }
 
-  text = with_condition(moved.text, entry, kept)
-  needs = "“{name}” would have to keep its section’s condition"
-  effect = effect_of_move(original, text) catch refused {
-    fail refusal("{needs}, and its own would then be too long. {refused.problems[0].message}")
+  text = with_condition(shuffled.text, question, kept)
+  effect = effect_of_move(original, text) catch RefusedDraft(refused) {
+    fail messages.too_long_to_keep(question, refused.problems[0])
   }
 
-  match effect {
-    :same_people => {}
-    :more_people | :loses_people => fail refusal("{needs}, which is too tangled to check.")
-    :cut_off(crossing) => fail cut_off(before, crossing)
-    :let_through(crossing) => fail let_through(before, crossing)
+  if effect != :same_people { fail messages.too_tangled_to_keep(question) }
+  Moved { text, line: question.line, report: messages.has_moved_keeping(question, kept) }
+}
+
+// Says why a shuffled text is refused, in terms of the move.
+fn out_of_order(items: [Item], problem: Problem) -> Refusal {
+  for at, item in items {
+    if item.ask_if is some(ask_if)
+        and ask_if.line == problem.line
+        and needed_below(items, at, ask_if.text) is some(needed) {
+      return messages.relies_on(item, needed)
+    }
   }
 
-  report = "{moved.report} “{kept}” was added to its “ask if”, so the same people are asked."
-  Moved { text, line: moved.line, report }
-}
-
-fn with_condition(text: Str, entry: Entry, added: Str) -> Text {
-  var lines = text.split('\n').list().map(line => Text(line))
-  if entry.ask_if is some(own) {
-    line = read_line(lines[own.line])
-    lines[own.line] = "{line.start} {joined(added, own.text)}{line.padding}{line.comment}"
-  } else {
-    lines.insert(entry.line + 1, "  ask if {added}")
-  }
-
-  lines.join("\n")
-}
-
-// Reads both texts afresh, so that no slip in moving or joining their lines can get past it.
-fn effect_of_move(text: Str, moved: Str) -> Effect fails RefusedDraft {
-  claim if succeeds and result == :same_people { keeps_who_is_asked(text, moved) }
-
-  (before, after) = (Draft(text), Draft(moved))
-  origins = after.entries.map(entry => position_of(before, entry.name))
-  effect_of_reordering(read_survey(before), read_survey(after), origins)
-}
-
-// An accepted text stays so, and each question is put to just those who were asked its namesake.
-spec fn keeps_who_is_asked(text: Str, moved: Str) -> Bool {
-  :accepted(before) = read_questionnaire(text) else return true
-  read_questionnaire(moved) is :accepted(after) and any origins: List<Size> {
-    are_namesakes(before.draft, after.draft, origins)
-      and ask_the_same_people(before.form.survey, after.form.survey, origins)
-  }
-}
-
-spec fn are_namesakes(before: Draft, after: Draft, origins: [Size]) -> Bool {
-  origins.size == after.entries.size and every at, origin in origins {
-    origin < before.entries.size and before.entries[origin].name == after.entries[at].name
-  }
-}
-
-// All that a move can break is the order of a condition and a question that it names.
-fn explain(after: Draft, refused_line: Size) -> Refusal {
-  owner = outline(after).last_where(item => item.line < refused_line) else panic("it has an owner")
-  needed = latest_named(after, owner.ask_if else "")
-  refusal("“{owner.name}” relies on “{needed.name}”, so it has to come after it.")
-}
-
-fn cut_off(before: Draft, crossing: Crossing) -> Refusal {
-  (name, ending) = (before.entries[crossing.question].name, before.entries[crossing.ending].name)
-  refusal(
-    "“{ending}” can end the interview, which could then keep “{name}” from people who are asked it now. If that’s what you mean, cut and paste."
-  )
-}
-
-fn let_through(before: Draft, crossing: Crossing) -> Refusal {
-  (name, ending) = (before.entries[crossing.question].name, before.entries[crossing.ending].name)
-  refusal(
-    "“{ending}” can end the interview, and “{name}” could then be put to people who aren’t asked it now. If that’s what you mean, cut and paste."
-  )
-}
-
-fn latest_named(draft: Draft, ask_if: Str) -> Entry {
-  named = names_in(ask_if).filter_map(name => draft.find(name))
-  draft.entries[named.max() else panic("a condition names a question")]
-}
-
-fn report(landed: Item) -> Text {
-  at = landed.question else return "“{landed.name}” has moved, with its questions."
-  "“{landed.name}” is now question {at + 1}."
-}
-
-fn section_condition(draft: Draft, name: Str) -> Text {
-  section = draft.entries[position_of(draft, name)].section.map(at => draft.sections[at])
-  section?.ask_if?.text else panic("only a section's condition can make a move change who is asked")
-}
-
-fn position_of(draft: Draft, name: Str) -> Size {
-  draft.entries.find_where(entry => entry.name == name) else panic("a move keeps every name")
+  panic("all that a shuffle can break is the order of a condition and a question that it names")
 }

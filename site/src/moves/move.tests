@@ -73,9 +73,11 @@ test "no move loses a line, a question lands where it's dropped, and conditions 
 }
 
 fn without_condition(text: Str, name: Str) -> Text {
-  draft = Draft(text)
   var lines = text.lines()
-  if draft.entries[position_of(draft, name)].ask_if is some(own) { _ = lines.remove(own.line) }
+  if outline(Draft(text)).first_where(item => item.id == name)?.ask_if is some(own) {
+    _ = lines.remove(own.line)
+  }
+
   lines.join("\n")
 }
 

@@ -1,8 +1,9 @@
 // Puts a text's lines in a new order, with no thought for what they mean.
-import ./outline { Item, back_over, first_lines }
+import ./outline { Item, back_over, first_lines, outline }
+import ../text/draft { Draft }
 
-// `landed` is the moved item's position in the new text's outline.
-pub data Shuffled { text: Text, landed: Size }
+// `items` is the new text's outline, and `landed` is the moved item's position in it.
+pub data Shuffled { text: Text, items: List<Item>, landed: Size }
 
 // Returns none if a section isn't taken past another heading.
 pub fn shuffle(text: Str, items: [Item], from: Size, to: Size) -> Shuffled? {
@@ -12,7 +13,8 @@ pub fn shuffle(text: Str, items: [Item], from: Size, to: Size) -> Shuffled? {
     Shift { start: from, end: from + 1, gap: if to > from { to + 1 } else { to } }
   }
 
-  Shuffled { text: rearrange(text, items, shift.order(items.size)), landed: shift.new_start() }
+  rearranged = rearrange(text, items, shift.order(items.size))
+  Shuffled { text: rearranged, items: outline(Draft(rearranged)), landed: shift.new_start() }
 }
 
 // The items from `start` up to `end` go to just before the one at `gap`.

@@ -5,21 +5,21 @@ import ./reasoning { implies_each_part }
 import ./survey { Survey }
 
 // Only `same_people` is certain. The others may just mean that it's too tangled to tell.
-pub type Effect =
-  | same_people
-  | more_people
-  | loses_people
-  | cut_off(Crossing)      // The question has come to be below an answer that ends the interview.
-  | let_through(Crossing)  // It's no longer below one.
+pub type Effect = same_people | more_people | loses_people
 
-// A question, and one that can end the interview, by their positions in `before`.
-pub data Crossing { question: Size, ending: Size }
+// A question has passed one that can end the interview, and that may change who is asked it. Both
+// are given by their positions in `before`.
+pub data Crossing { question: Size, ending: Size, harm: Harm }
 
-// Tells of the first question whose people may differ.
-pub fn effect_of_reordering(before: Survey, after: Survey, origins: [Size]) -> Effect {
+pub type Harm =
+  | cut_off      // The question has come to be below the ending.
+  | let_through  // It's no longer below it.
+
+// Tells of the first question whose people may differ, and fails if an ending is the cause.
+pub fn effect_of_reordering(before: Survey, after: Survey, origins: [Size]) -> Effect fails Crossing {
   proved require origins.size == after.questions.size
   proved require every origin in origins { origin < before.questions.size }
-  claim if result == :same_people { ask_the_same_people(before, after, origins) }
+  claim if succeeds and result == :same_people { ask_the_same_people(before, after, origins) }
 
   for at, origin in origins {
     invariant every first: List<Reply> {
@@ -41,12 +41,12 @@ pub fn effect_of_reordering(before: Survey, after: Survey, origins: [Size]) -> E
 
     if not implies_each_part(before, was, new_rule) { return :loses_people }
     if ending_met(before, was, new_endings) is some(ending) {
-      return :cut_off(Crossing { question: origin, ending })
+      fail Crossing { question: origin, ending, harm: :cut_off }
     }
 
     if not implies_each_part(before, now, old_rule) { return :more_people }
     if ending_met(before, now, old_endings) is some(ending) {
-      return :let_through(Crossing { question: origin, ending })
+      fail Crossing { question: origin, ending, harm: :let_through }
     }
   }
 

@@ -32,6 +32,6 @@ view ItemRow(item: Item) {
       <span class="name">{item.name}</span>
     }
     <span class="wording">{item.wording}</span>
-    if item.ask_if is some(ask_if) { <span class="condition">"if {ask_if}"</span> }
+    if item.ask_if is some(ask_if) { <span class="condition">"if {ask_if.text}"</span> }
   </div>
 }
