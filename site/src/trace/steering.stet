@@ -5,78 +5,131 @@ import ../rules/reasoning { can_happen_after_replies }
 import ../rules/route { follow, usable_reply }
 import ../rules/survey { Survey }
 
-// `record` meets the goal, and has the wanted reply to each question in `kept`.
-type Way { goal: Condition, record: List<Reply>, kept: List<Int> = [] }
+// `wanted` has the remembered reply to each question above the clicked answer, and then that
+// answer. `traced` has just those that show on the form.
+type Click { survey: read Survey, wanted: List<Reply>, traced: List<Reply> }
+  claim 0 < @wanted.size <= @survey.questions.size
 
-// Returns the record as far as that answer, or none if nobody is asked its question. Each traced
-// number is kept if it can be, earliest first, and then each reply unless it would lead elsewhere.
+// An interview as far as the clicked answer. `goal` is what it was made to meet.
+type Way { goal: Condition, record: List<Reply> }
+
+// Returns the record as far as the clicked answer, or none if nobody is asked its question. It goes
+// by README.md's order of preference:
+//
+// 1. The clicked answer is reached.
+// 2. Each traced number is kept, earliest first.
+// 3. Each earlier code is kept, earliest first. This takes no pass of its own, since `fill_in` does
+//    it for every way that's tried.
+// 4. A number that's only remembered comes back, if no traced answer has to change for it.
 pub fn steer(form: Form, replies: [Reply], target: Size, value: Value) -> List<Reply>? {
   require form.survey.questions[target].offers(value)
 
-  (survey, traced) = (form.survey, follow(form, replies).record)
-  wanted = List.filled_by(target, at => usable_reply(survey, replies, at)) + [some(value)]
-  goal = answered(target, [value])
-  var way = Way { goal, record: try fill_in(survey, wanted, goal, []) }
-
-  above = List.filled_by(target, at => at)
-  numbers = above.filter(at => wanted[at] is some(it) and survey.questions[at].has_number(it))
-  for at in numbers {
-    if reply_at(traced, at) is not none { way.keep(survey, wanted, at) }
+  click = Click {
+    survey: form.survey,
+    wanted: List.filled_by(target, at => usable_reply(form.survey, replies, at)) + [some(value)],
+    traced: follow(form, replies).record,
   }
 
-  // A number that's off the route can't be seen, so nothing that can be is changed for its sake.
-  way.kept = above.filter(at => way.record[at] is some(it) and reply_at(traced, at) == it)
-  for at in numbers {
-    if reply_at(traced, at) is none and way.record[at] is not none { way.keep(survey, wanted, at) }
-  }
-
+  var way = try click.fill_in(answered(target, [value]), [])
+  click.keep_traced_numbers(edit way)
+  click.bring_back_remembered_numbers(edit way)
   way.record
 }
 
-// Keeps one more reply, unless no interview has it along with the others. A reply only joins the
-// goal once a record has lost it, so that a form with hundreds of numbers is still a short search.
-fn Way.keep(edit self, survey: Survey, wanted: [Reply], at: Size) {
-  proved require survey.covers(@goal) and wanted.size <= survey.questions.size
-  claim survey.covers(@goal)
+fn Click.keep_traced_numbers(self, edit way: Way) {
+  proved require @survey.covers(way.goal)
+  claim @survey.covers(way.goal)
 
-  target = wanted.size - 1
-  var way = copy self
-  way.kept.push(at)
-  while way.kept.first_where(it => way.record[it] != wanted[it]) is some(lost) {
-    reply = wanted[lost] else panic("only a reply that was given is kept")
-    way.goal = both(answered(lost, [reply]), way.goal)
-
-    // The top of the record needn't be worked out again, as far as it still leads to the goal.
-    sizes = List.filled_by(lost, it => it + 1)
-    settled = sizes.partition_point(
-      it => can_happen_after_replies(survey, way.record[..it], way.goal, target)
-    )
-    way.record = fill_in(survey, wanted, way.goal, way.record[..settled]) else return
+  var kept = List<Int>()
+  for at in 0..@target() {
+    if @wants_number(at) and @is_traced(at) { @keep_if_possible(edit way, edit kept, at) }
   }
-
-  self = way
 }
 
-// Goes on down the form from `start`, and takes each wanted reply if the goal can still be met
-// after it.
-fn fill_in(survey: Survey, wanted: [Reply], goal: Condition, start: [Reply]) -> List<Reply>? {
-  proved require survey.covers(goal)
+// Such a number can't be seen, so nothing that can be is changed for its sake.
+fn Click.bring_back_remembered_numbers(self, edit way: Way) {
+  proved require @survey.covers(way.goal)
+
+  var kept = List
+    .filled_by(@target(), at => at)
+    .filter(at => @is_traced(at) and way.record[at] == @traced[at])
+  for at in 0..@target() {
+    is_asked = way.record[at] is not none
+    if @wants_number(at) and not @is_traced(at) and is_asked {
+      @keep_if_possible(edit way, edit kept, at)
+    }
+  }
+}
+
+// Keeps one more wanted reply, unless no interview has it along with those that are already kept.
+fn Click.keep_if_possible(self, edit way: Way, edit kept: List<Int>, at: Size) {
+  proved require @survey.covers(way.goal)
+  claim @survey.covers(way.goal)
+
+  way = @way_keeping((copy kept) + [at], way) else return
+  kept.push(at)
+}
+
+// Goes on down the form from `start`. At each question that's asked, it takes the wanted reply if
+// the goal can still be met after it, and otherwise the lowest number or first code that will do.
+fn Click.fill_in(self, take goal: Condition, start: [Reply]) -> Way? {
+  proved require @survey.covers(goal)
+  claim if result is some(way) { way.goal == goal }
 
   var record: List<Reply> = start
-  for at in start.size..wanted.size {
-    reply = wanted[at]
-    if not survey.questions[at].ask_if.holds(record) {
+  for at in start.size..@wanted.size {
+    if not @survey.questions[at].ask_if.holds(record) {
       record.push(none)
       continue
     }
 
-    var wanted_first = survey.cases(at).map(case => case.low).filter(other => other != reply)
+    reply = @wanted[at]
+    var wanted_first = @survey.cases(at).map(case => case.low).filter(other => other != reply)
     if reply is some(first) { wanted_first.insert(0, first) }
-    chosen = try wanted_first.first_where(
-      next => can_happen_after_replies(survey, (copy record) + [some(next)], goal, wanted.size - 1)
-    )
-    record.push(chosen)
+    record.push(try wanted_first.first_where(next => @can_meet(goal, (copy record) + [some(next)])))
   }
 
-  if goal.holds(record) { record } else { none }
+  if goal.holds(record) { Way { goal, record } } else { none }
+}
+
+fn Click.can_meet(self, goal: Condition, start: [Reply]) -> Bool {
+  proved require @survey.covers(goal)
+
+  can_happen_after_replies(@survey, start, goal, @target())
+}
+
+fn Click.target(self) -> Size { @wanted.size - 1 }
+
+fn Click.is_traced(self, at: Size) -> Bool { reply_at(@traced, at) is not none }
+
+fn Click.wants_number(self, at: Size) -> Bool {
+  @wanted[at] is some(value) and @survey.questions[at].has_number(value)
+}
+
+// The rest of this file is for speed. It stands for filling in a new record from the top, with the
+// clicked answer and all of the kept replies as its goal.
+
+// A reply only joins the goal once a record has lost it, so that a form with hundreds of numbers is
+// still a short search.
+fn Click.way_keeping(self, kept: [Int], from: Way) -> Way? {
+  proved require @survey.covers(from.goal)
+  claim if result is some(way) { @survey.covers(way.goal) }
+
+  var way = copy from
+  while kept.first_where(at => way.record[at] != @wanted[at]) is some(lost) {
+    reply = @wanted[lost] else panic("only a reply that was given is kept")
+    goal = both(answered(lost, [reply]), way.goal)
+    top = @reusable_top(way.record[..lost], goal)
+    way = try @fill_in(goal, top)
+  }
+
+  way
+}
+
+// The top of a record needn't be filled in again, as far as it can still meet a stricter goal.
+fn Click.reusable_top(self, record: [Reply], goal: Condition) -> [Reply] {
+  proved require @survey.covers(goal)
+
+  sizes = List.filled_by(record.size, at => at + 1)
+  record[..sizes.partition_point(size => @can_meet(goal, record[..size]))]
 }
