@@ -109,25 +109,25 @@ fn ruling_heading(plan: Plan, at: Size) -> Part? {
   if heading.rule is none or plan.parts[at].is_heading() { none } else { heading }
 }
 
-fn typed_rule(part: Part) -> Text {
-  line = (part.typed.cut_text("sk if ").1 else "").cut('\n').0
-  line.cut_text("//").0.replace("\u{a0}", "").trim()
-}
-
-// The part once it has a heading's rule too. Where brackets go is left to the test of who is asked.
-fn expect_rule_added(part: Part, heading: Part, lines: [Str]) -> Part {
-  added = heading.rule else panic("there's nothing to add")
-  expected = if part.rule is none {
-    (above, rest) = part.typed.cut_text(part.wording)
-    first_line = "{above}{part.wording}{(rest else "").cut('\n').0}"
-    "{first_line}\n  ask if {typed_rule(heading)}{part.typed[first_line.size..]}"
-  } else {
-    part.typed.replace("sk if ", "sk if {typed_rule(heading)} and ")
+// Each way that a part may be typed once it has a heading's rule too. Where brackets go is left to
+// the test of who is asked.
+fn with_rule_added(part: Part, heading: Part) -> List<Part> {
+  (some(added), some(words)) = (heading.rule, heading.typed_rule()) else panic("it has no rule")
+  typings: List<Text> = match part.typed_rule() {
+    none => [words]
+    some(own) => [
+      "{words} and {own}",
+      "({words}) and {own}",
+      "{words} and ({own})",
+      "({words}) and ({own})",
+    ]
   }
 
-  typed = lines[..expected.count("\n") + 1].join("\n")
-  expect typed.replace("(", "").replace(")", "") == expected.replace("(", "").replace(")", "")
-  Part { ..part, typed, rule: part.rule.map(own => Rule.all_of([added, own])) else added }
+  typings.map(typing => {
+    var joined = Part { ..part, rule: part.rule.map(own => Rule.all_of([added, own])) else added }
+    joined.retype_rule(typing)
+    joined
+  })
 }
 
 // Every interview that a plan allows or, where that's too many, a sample.
@@ -159,7 +159,8 @@ fn expect_move(plan: Plan, from: Size, to: Size, people: People) -> Plan {
     if not reasons.is_empty() {
       expect reasons.has(refused.message)
     } else if refused.message.contains("cut and paste") and entered is some(heading) {
-      expect (loses or may_differ) and refused.message.contains("if {typed_rule(heading)}, which")
+      expect (loses or may_differ)
+        and refused.message.contains("if {heading.typed_rule() else ""}, which")
     } else {
       expect may_gain and not loses and obstacles.any(it => refused.message.contains(it))
     }
@@ -174,19 +175,18 @@ fn expect_move(plan: Plan, from: Size, to: Size, people: People) -> Plan {
   } else {
     heading = left else panic("there was no condition to keep")
     expect may_gain and obstacles == []
-    start = Plan { ..meant, parts: meant.parts[..landed] }.text().size
-    meant.parts[landed] = expect_rule_added(part, heading, moved.text[start..].split('\n').list())
-    news = " “{typed_rule(heading)}” was added to its “ask if”, so the same people are asked."
+    meant = with_rule_added(part, heading)
+        .map(joined => reordered.with_part(landed, joined))
+        .first_where(it => it.text() == moved.text)
+      else panic("more than a rule was added:\n{moved.text}")
+    news =
+      " “{heading.typed_rule() else ""}” was added to its “ask if”, so the same people are asked."
   }
 
-  expect moved.text == meant.text()
-
-  above = Plan { ..meant, parts: meant.parts[..landed] }.text()
-  comments = if part.typed.starts_with("//") { 1 } else { 0 }
-  expect moved.line == above.bytes.count(byte => byte == '\n') + comments
+  expect moved.line == meant.first_line_of(landed) + part.opening()
   if part.is_heading() { return meant }
 
-  number = meant.parts[..landed + 1].count(it => not it.is_heading())
+  number = meant.questions_above(landed).size + 1
   expect moved.report == "“{part.name}” is now question {number}.{news}"
   meant
 }
@@ -194,7 +194,7 @@ fn expect_move(plan: Plan, from: Size, to: Size, people: People) -> Plan {
 // The reasons, in a refusal's words, that the question at `at` can't be given a heading's rule.
 fn obstacles_to_keeping(heading: Part, plan: Plan, at: Size) -> List<Text> {
   needed = heading.rule?.relies_on() else []
-  above = Plan { ..plan, parts: plan.parts[..at] }.questions().map(it => it.name)
+  above = plan.questions_above(at).map(it => it.name)
   var obstacles = needed.filter(name => not above.has(name)).map(name => "relies on “{name}”")
   if needed.size + (plan.parts[at].rule?.relies_on() else []).size > 50 {
     obstacles.push("too long")

@@ -11,7 +11,7 @@ import ../text/author {
   gave, plain_plan, random_plan, spelled_out, with_end_comments, with_endings,
 }
 import ../text/fixtures { accepted }
-import ../text/plans { Plan, Rule }
+import ../text/plans { Plan, Rule, TypedLine }
 
 fn typed_condition(ask_if: Condition) -> Text {
   match ask_if {
@@ -153,8 +153,9 @@ test "endings give the form and the warnings that a condition on each later ques
 
 test "three hundred questions that can each end the interview need no check box" {
   set_time_limit(120s)
-  plan = with_endings(plain_plan(List.filled(300, none), 2), 0, one_in: 1)
-  paper = printed(lay_out(accepted(plan.text().replace("?\n", "?\n0\n"))))
+  var plan = with_endings(plain_plan(List.filled(300, none), 2), 0, one_in: 1)
+  for edit part in plan.parts { part.lines.insert(1, TypedLine { words: "0 Go on" }) }
+  paper = printed(lay_out(accepted(plan.text())))
   expect paper.size == 300
   for item in paper[..299] {
     expect item.options.map(it => it.instruction)
@@ -241,7 +242,7 @@ test "each heading, question, note and answer is printed once, in the order type
   for part in plan.parts {
     if not part.is_heading() { count += 1 }
     meant.push(if part.is_heading() { part.wording } else { "{count}. {part.wording}" })
-    if part.typed.contains("> Probe") { meant.push("Probe about {part.name}.") }
+    if part.find(:note) is not none { meant.push("Probe about {part.name}.") }
 
     // All of a question's numbers share its boxes.
     var answers = part.choices.map(choice => "{choice.digits} {choice.words}")

@@ -16,7 +16,8 @@ pub type Harm =
   | let_through  // It's no longer below it.
 
 // Tells of the first question whose people may differ, and fails if an ending is the cause.
-pub fn effect_of_reordering(before: Survey, after: Survey, origins: [Size]) -> Effect fails Crossing {
+pub fn effect_of_reordering(before: Survey, after: Survey, origins: [Size]) -> Effect
+    fails Crossing {
   proved require origins.size == after.questions.size
   proved require every origin in origins { origin < before.questions.size }
   claim if succeeds and result == :same_people { ask_the_same_people(before, after, origins) }

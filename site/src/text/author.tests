@@ -1,6 +1,6 @@
 // Makes up plans that have all that a real form has, and types them in the ways that people do.
 import random { Rng }
-import ./plans { Choice, Interview, Part, Plan, Rule, Sign, Span }
+import ./plans { Choice, Interview, Part, Plan, Rule, Sign, Span, TypedLine, ask_if_line }
 
 // Some of these are words of a condition, or begin with one.
 const names: List<Text> = [
@@ -21,69 +21,96 @@ const labels: List<(Text, Text)> = [
   ("Well (open), 1", "Well (open), 1"), ("Other: ___", "Other:"), ("[__] days ago", "days ago"),
 ]
 
+const covers: List<Text> = ["", "# Nets\n", "// Draft 2\n# Nets\nVillage: ___\n> Greet them.\n\n"]
+
 const write_ins: List<(Text, Text)> = [("", ""), ("[_] litres", "litres"), ("Who: ___", "Who:")]
 
-// A number's lines, its landmarks from one end of its range to the other, and codes that may
-// follow.
-const numbers: List<(Text, List<Int>, List<Text>)> = [
-  ("  [_] nets", [0, 1, 9], ["10", "98"]),
-  ("  [__] years\n  allow 12-95", [12, 17, 18, 95], ["98", "96"]),
-  ("  Floor [__]\n  Allow 01 – 3", [1, 2, 3], ["04", "9", "7"]),
-  ("  [_________] shillings", [0, 5000, 999_999_999], []),
+// `words` are those beside the boxes, the landmarks go from one end of the range to the other, and
+// the codes are those that may follow.
+data Number {
+  boxes: Text,
+  allow: Text? = none,
+  words: Text,
+  landmarks: List<Int>,
+  codes: List<Text> = [],
+}
+
+const numbers: List<Number> = [
+  Number { boxes: "  [_] nets", words: "nets", landmarks: [0, 1, 9], codes: ["10", "98"] },
+  Number {
+    boxes: "  [__] years",
+    allow: "  allow 12-95",
+    words: "years",
+    landmarks: [12, 17, 18, 95],
+    codes: ["98", "96"],
+  },
+  Number {
+    boxes: "  Floor [__]",
+    allow: "  Allow 01 – 3",
+    words: "Floor",
+    landmarks: [1, 2, 3],
+    codes: ["04", "9", "7"],
+  },
+  Number {
+    boxes: "  [_________] shillings",
+    words: "shillings",
+    landmarks: [0, 5000, 999_999_999],
+  },
 ]
 
+// `comma` is the most tightly that this author types one. A list of numbers needs a space after it.
+type Author { rng: Rng, comma: Text = "," }
+
 pub fn random_plan(seed: Int, questions: Size, has_numbers: Bool = false) -> Plan {
-  var rng = random.new(seed), parts = List<Part>(), earlier = List<Part>()
-  first_names = rng.sample(names, names.size)
+  var author = Author { rng: random.new(seed), comma: if has_numbers { ", " } else { "," } }
+  var parts = List<Part>(), earlier = List<Part>()
+  first_names = author.rng.sample(names, names.size)
 
   // Half of a long form would be for nobody, so a part is seldom kept unless it's for one of these.
   var respondents = List.filled(20, Interview())
   loop {
     // A section may be empty, and may come first or last.
-    is_heading = rng.below(if questions > 20 { 10 } else { 5 }) == 0
+    is_heading = author.rng.below(if questions > 20 { 10 } else { 5 }) == 0
     if not is_heading and earlier.size == questions { break }
     name = first_names.get(earlier.size) else "q{earlier.size}"
     part = if is_heading {
-      random_heading(edit rng, earlier)
-    } else if has_numbers and rng.below(2) == 0 {
-      random_number_question(edit rng, name, earlier)
+      author.heading(earlier)
+    } else if has_numbers and author.rng.below(2) == 0 {
+      author.number_question(name, earlier)
     } else {
-      random_question(edit rng, name, earlier)
+      author.question(name, earlier)
     }
 
-    if not respondents.any(so_far => part.is_for(parts, so_far)) and rng.below(5) > 0 { continue }
+    is_for_someone = respondents.any(so_far => part.is_for(parts, so_far))
+    if not is_for_someone and author.rng.below(5) > 0 { continue }
     if not is_heading {
       earlier.push(part)
       for edit so_far in respondents {
-        if part.is_for(parts, so_far) { so_far[part.name] = pick(edit rng, part.choices) }
+        if part.is_for(parts, so_far) { so_far[part.name] = pick(edit author.rng, part.choices) }
       }
     }
 
-    // A list of numbers needs a space after each comma.
-    parts.push(
-      if has_numbers {
-        Part { ..part, typed: part.typed.replace(", ", ",").replace(",", ", ") }
-      } else {
-        part
-      }
-    )
+    parts.push(part)
   }
 
-  cover = pick(edit rng, ["", "# Nets\n", "// Draft 2\n# Nets\nVillage: ___\n> Greet them.\n\n"])
-  var gaps = parts.map(_ => Text(pick(edit rng, ["\n", "\n\n", "\n \n\n"])))
-  if rng.below(2) == 0 { gaps[gaps.size - 1] = "" }
+  cover = pick(edit author.rng, covers)
+  var gaps = parts.map(_ => Text(pick(edit author.rng, ["\n", "\n\n", "\n \n\n"])))
+  if author.rng.below(2) == 0 { gaps[gaps.size - 1] = "" }
   Plan { cover, parts, gaps }
 }
 
 // The questions q0, q1 and so on, which have these rules, and the codes from 1 to `codes`.
 pub fn plain_plan(rules: [Rule?], codes: Size) -> Plan {
-  var rng = random.new(0), parts = List<Part>()
+  var author = Author { rng: random.new(0) }, parts = List<Part>()
   choices = List.filled_by(codes, i => Choice { digits: "{i + 1}", words: "" })
   for at, rule in rules {
-    var lines = choices.map(choice => choice.digits)
-    if rule is some(it) { lines.insert(0, typed_ask_if(edit rng, it)) }
-    typed = "q{at}: And {at}?\n{lines.join("\n")}"
-    parts.push(Part { name: "q{at}", wording: "And {at}?", rule, choices, typed })
+    (name, wording) = ("q{at}", "And {at}?")
+    var lines = author.opening_and_rule("{name}: {wording}", rule)
+    for choice in choices {
+      lines.push(TypedLine { role: :code(choice), words: choice.digits })
+    }
+
+    parts.push(Part { name, wording, rule, choices, lines })
   }
 
   Plan { cover: "", parts, gaps: List.filled(parts.size, "\n") }
@@ -95,17 +122,12 @@ const typed_endings: List<Text> = [" -> end", "->end", " → END", "\t→End ", 
 pub fn with_endings(plan: Plan, seed: Int, one_in: Int = 4) -> Plan {
   var rng = random.new(seed), ended = copy plan
   for edit part in ended.parts {
-    var lines = part.typed.lines().map(line => Text(line))
-    for edit line in lines {
-      digits = line.trim().bytes[..line.trim().bytes.skip(0, ascii_set("0123456789"))]
-      choice =
-        part.choices.first_where(it => it.digits != "" and it.digits.bytes == digits) else continue
+    for edit line in part.lines {
+      :code(choice) = copy line.role else continue
       if rng.below(one_in) > 0 { continue }
-      line.add(pick(edit rng, typed_endings))
+      line.ending = pick(edit rng, typed_endings)
       part.endings.push(choice)
     }
-
-    part.typed = lines.join("\n")
   }
 
   ended
@@ -116,15 +138,10 @@ pub fn spelled_out(plan: Plan) -> Text {
   var spelled = copy plan, going_on = List<Text>()
   for edit part in spelled.parts {
     if part.is_heading() { continue }
-    for ending in typed_endings { part.typed = part.typed.replace(ending, "") }
+    for edit line in part.lines { line.ending = "" }
     if not going_on.is_empty() {
-      part.typed = match part.typed.cut_text("sk if ") {
-        (above, some(rest)) => {
-          (own, below) = rest.cut('\n')
-          "{above}sk if ({own}) and {going_on.join(" and ")}{below.map(it => "\n{it}") else ""}"
-        }
-        _ => part.typed.replace(part.wording, "{part.wording}\nask if {going_on.join(" and ")}")
-      }
+      own = part.typed_rule().map(words => "({words}) and ") else ""
+      part.retype_rule(own + going_on.join(" and "))
     }
 
     for choice in part.endings { going_on.push("not {part.name} = {choice.digits}") }
@@ -141,21 +158,23 @@ const remarks: List<Text> = [
 // The same plan, with a comment at the end of most of its lines.
 pub fn with_end_comments(plan: Plan, seed: Int) -> Plan {
   var rng = random.new(seed), commented = copy plan
-  commented.cover = comment_on_lines(edit rng, plan.cover)
-  for edit part in commented.parts { part.typed = comment_on_lines(edit rng, part.typed) }
+  commented.cover = plan.cover.split('\n')
+    .list()
+    .map(line => if line.is_blank() { Text(line) } else { "{line}{sometimes_a_comment(edit rng)}" })
+    .join("\n")
+  for edit part in commented.parts {
+    for edit line in part.lines { line.comment = sometimes_a_comment(edit rng) }
+  }
+
   commented
 }
 
-fn comment_on_lines(edit rng: Rng, text: Str) -> Text {
-  lines = text.split('\n').list().map(line => {
-    if line.is_blank() or rng.below(4) == 0 { return Text(line) }
-    "{line}{pick(edit rng, [" ", "\t", "   ", "\u{a0}"])}//{pick(edit rng, remarks)}"
-  })
-
-  lines.join("\n")
+fn sometimes_a_comment(edit rng: Rng) -> Text {
+  if rng.below(4) == 0 { return "" }
+  "{pick(edit rng, [" ", "\t", "   ", "\u{a0}"])}//{pick(edit rng, remarks)}"
 }
 
-// The characters that the owner wants treated as an ordinary space.
+// The characters that count as an ordinary space.
 pub const other_spaces: List<Text> = [
   "\u{a0}", "\u{1680}", "\u{2000}", "\u{2001}", "\u{2002}", "\u{2003}", "\u{2004}", "\u{2005}",
   "\u{2006}", "\u{2007}", "\u{2008}", "\u{2009}", "\u{200a}", "\u{202f}", "\u{205f}", "\u{3000}",
@@ -185,28 +204,34 @@ pub fn gave(question: Size, code: Int) -> Rule {
 
 fn pick<T: Copy>(edit rng: Rng, options: [T]) -> T { options[rng.below(options.size)] }
 
-fn random_heading(edit rng: Rng, earlier: [Part]) -> Part {
-  title = pick(edit rng, ["Water", "Nets: use", "Child health"])
-  rule = sometimes_a_rule(edit rng, earlier)
-  var lines: List<Text> = ["## {title}"]
-  if rule is some(it) { lines.push(typed_ask_if(edit rng, it)) }
-  Part { name: title, wording: title, rule, choices: [], typed: with_comment(edit rng, lines) }
+fn Author.heading(edit self, earlier: [Part]) -> Part {
+  title = pick(edit @rng, ["Water", "Nets: use", "Child health"])
+  rule = sometimes_a_rule(edit @rng, earlier)
+  lines = @opening_and_rule("## {title}", rule)
+  Part { name: title, wording: title, rule, choices: [], lines: with_comment(edit @rng, lines) }
 }
 
-fn random_question(edit rng: Rng, name: Str, earlier: [Part]) -> Part {
+fn Author.question(edit self, name: Str, earlier: [Part]) -> Part {
   wording = "What about {name}: 1 or 2?"
-  var lines: List<Text> = ["{name}: {wording}"], choices = List<Choice>()
-  if rng.below(4) == 0 { lines.push("  > Probe about {name}.") }
+  var lines = @opening_and_rule("{name}: {wording}", none), choices = List<Choice>()
+  if @rng.below(4) == 0 {
+    lines.push(TypedLine { role: :note, words: "  > Probe about {name}." })
+  }
+
   first_answer = lines.size
-  for digits in pick(edit rng, code_lists) {
-    (label, words) = pick(edit rng, labels)
-    lines.push("  {digits}{pick(edit rng, ["", "", ".", ")", ":"])} {label}")
-    choices.push(Choice { digits, words })
+  for digits in pick(edit @rng, code_lists) {
+    (label, words) = pick(edit @rng, labels)
+    (choice, stop) = (Choice { digits, words }, pick(edit @rng, ["", "", ".", ")", ":"]))
+    lines.push(TypedLine { role: :code(choice), words: "  {digits}{stop} {label}" })
+    choices.push(choice)
   }
 
   if choices.is_empty() {
-    (blank, words) = pick(edit rng, write_ins)
-    if blank != "" { lines.push("  {blank}") }
+    (blank, words) = pick(edit @rng, write_ins)
+    if blank != "" {
+      lines.push(TypedLine { role: :write_in, words: "  {blank}" })
+    }
+
     choices = if blank.has('[') {
       List.filled_by(10, number => Choice { digits: "", words, number })
     } else {
@@ -214,42 +239,50 @@ fn random_question(edit rng: Rng, name: Str, earlier: [Part]) -> Part {
     }
   }
 
-  rule = sometimes_a_rule(edit rng, earlier)
+  rule = sometimes_a_rule(edit @rng, earlier)
   if rule is some(it) {
-    lines.insert(pick(edit rng, [1, first_answer]), typed_ask_if(edit rng, it))
+    lines.insert(pick(edit @rng, [1, first_answer]), @ask_if(it))
   }
 
-  Part { name, wording, rule, choices, typed: with_comment(edit rng, lines) }
+  Part { name, wording, rule, choices, lines: with_comment(edit @rng, lines) }
 }
 
-fn random_number_question(edit rng: Rng, name: Str, earlier: [Part]) -> Part {
-  (wording, rule) = ("How much {name}?", sometimes_a_rule(edit rng, earlier))
-  var lines: List<Text> = ["{name}: {wording}"]
-  if rule is some(it) { lines.push(typed_ask_if(edit rng, it)) }
+fn Author.number_question(edit self, name: Str, earlier: [Part]) -> Part {
+  (wording, rule) = ("How much {name}?", sometimes_a_rule(edit @rng, earlier))
+  var lines = @opening_and_rule("{name}: {wording}", rule)
+  Number { boxes, allow, words, landmarks, codes } = pick(edit @rng, numbers)
+  lines.push(TypedLine { role: :write_in, words: boxes })
+  if allow is some(it) { lines.push(TypedLine { words: it }) }
 
-  (boxes, landmarks, codes) = pick(edit rng, numbers)
-  lines.push(boxes)
-  words = boxes.words().list().first_where(word => not word.has('[')) else ""
   var choices = landmarks
     .flat_map(it => [it - 1, it, it + 1])
     .filter(it => landmarks[0] <= it <= landmarks[landmarks.size - 1])
     .sorted()
     .map(number => Choice { digits: "", words, number })
   choices.dedup()
-  for digits in codes[..rng.below(codes.size + 1)] {
-    lines.push("  {digits} Unsure")
-    choices.push(Choice { digits, words: "Unsure" })
+  for digits in codes[..@rng.below(codes.size + 1)] {
+    choice = Choice { digits, words: "Unsure" }
+    lines.push(TypedLine { role: :code(choice), words: "  {digits} Unsure" })
+    choices.push(choice)
   }
 
-  Part { name, wording, rule, choices, typed: with_comment(edit rng, lines), landmarks }
+  Part { name, wording, rule, choices, lines: with_comment(edit @rng, lines), landmarks }
 }
 
-fn with_comment(edit rng: Rng, take lines: List<Text>) -> Text {
+fn Author.opening_and_rule(edit self, opening: Str, rule: Rule?) -> List<TypedLine> {
+  var lines: List<TypedLine> = [TypedLine { role: :opening, words: opening }]
+  if rule is some(it) { lines.push(@ask_if(it)) }
+  lines
+}
+
+// Sometimes adds a comment, just above or just below the first line.
+fn with_comment(edit rng: Rng, take lines: List<TypedLine>) -> List<TypedLine> {
   if rng.below(4) == 0 {
-    lines.insert(rng.below(min(lines.size, 2)), "// See {rng.below(999)}")
+    place = rng.below(min(lines.size, 2))
+    lines.insert(place, TypedLine { role: :comment, words: "// See {rng.below(999)}" })
   }
 
-  lines.join("\n")
+  lines
 }
 
 fn sometimes_a_rule(edit rng: Rng, earlier: [Part]) -> Rule? {
@@ -302,38 +335,40 @@ fn random_spans(edit rng: Rng, codes: [Int]) -> List<Span> {
   })
 }
 
-fn typed_ask_if(edit rng: Rng, rule: Rule) -> Text {
-  "{pick(edit rng, ["  ask if", "Ask if", "\u{a0}\task if"])} {typed_rule(edit rng, rule, 0)}"
+fn Author.ask_if(edit self, rule: Rule) -> TypedLine {
+  lead = pick(edit @rng, ["  ask if ", "Ask if ", "\u{a0}\task if "])
+  ask_if_line(@typed_rule(rule, 0), lead: lead)
 }
 
 // A rule needs brackets if it binds less tightly than what it's in. It seldom gets them otherwise.
-fn typed_rule(edit rng: Rng, rule: Rule, outer_binding: Int) -> Text {
+fn Author.typed_rule(edit self, rule: Rule, outer_binding: Int) -> Text {
   (binding, text) = match rule {
     :any_of(rules) =>
-      (1, rules.map(it => typed_rule(edit rng, it, 1)).join(pick(edit rng, [" or ", " OR "])))
+      (1, rules.map(it => @typed_rule(it, 1)).join(pick(edit @rng, [" or ", " OR "])))
     :all_of(rules) =>
-      (2, rules.map(it => typed_rule(edit rng, it, 2)).join(pick(edit rng, [" and ", " And "])))
-    :negation(inner) => (3, "not {typed_rule(edit rng, inner, 3)}")
+      (2, rules.map(it => @typed_rule(it, 2)).join(pick(edit @rng, [" and ", " And "])))
+    :negation(inner) => (3, "not {@typed_rule(inner, 3)}")
     :compared(name, sign, limit) => {
-      space = pick(edit rng, [" ", ""])
+      space = pick(edit @rng, [" ", ""])
       (3, "{name}{space}{sign.typed}{space}{limit}")
     }
     :asked(name) => (3, "{name} asked")
     :skipped(name) => (3, "{name.upper_ascii()} skipped")
     :one_of(name, spans) =>
-      (3, "{name}{pick(edit rng, [" = ", "=", " == "])}{typed_spans(edit rng, spans)}")
+      (3, "{name}{pick(edit @rng, [" = ", "=", " == "])}{@typed_spans(spans)}")
     :other_than(name, spans) =>
-      (3, "{name}{pick(edit rng, [" != ", "<>", " ≠ "])}{typed_spans(edit rng, spans)}")
+      (3, "{name}{pick(edit @rng, [" != ", "<>", " ≠ "])}{@typed_spans(spans)}")
   }
 
-  if binding < outer_binding or rng.below(10) == 0 { "({text})" } else { text }
+  if binding < outer_binding or @rng.below(10) == 0 { "({text})" } else { text }
 }
 
-fn typed_spans(edit rng: Rng, spans: [Span]) -> Text {
+fn Author.typed_spans(edit self, spans: [Span]) -> Text {
   typed = spans.map(span => {
-    low = span.low.zero_pad(1 + rng.below(2))
-    if span.low == span.high { low } else { "{low}{pick(edit rng, ["-", " – "])}{span.high}" }
+    low = span.low.zero_pad(1 + @rng.below(2))
+    if span.low == span.high { low } else { "{low}{pick(edit @rng, ["-", " – "])}{span.high}" }
   })
 
-  typed.join(pick(edit rng, [", ", ",", " or "]))
+  separators: List<Text> = [", ", @comma, " or "]
+  typed.join(pick(edit @rng, separators))
 }

@@ -28,31 +28,96 @@ pub data Choice { digits: Text, words: Text, number: Int? = none }
 
 pub fn Choice.value(self) -> Int? { @number else @digits.to_int() }
 
-// A question, or a heading if it has no choices. `typed` is all of its lines. A wide range of
-// numbers only has choices for its `landmarks`, which rules may name, and the numbers next to them.
-// `endings` has the choices that end the interview.
+// What a typed line is there for, so that a test can find it without reading it.
+pub type Role = comment | opening | ask_if | note | code(Choice) | write_in | other
+
+// It's typed as `lead + words + ending + comment`. Only a condition has a lead, its "ask if".
+pub data TypedLine {
+  role: Role = :other,
+  lead: Text = "",
+  words: Text,
+  ending: Text = "",
+  comment: Text = "",
+}
+
+pub fn ask_if_line(words: Str, lead: Str = "ask if ") -> TypedLine {
+  TypedLine { role: :ask_if, lead, words }
+}
+
+// A question, or a heading if it has no choices. A wide range of numbers only has choices for its
+// `landmarks`, which rules may name, and the numbers next to them. `endings` has the choices that
+// end the interview.
 pub data Part {
   name: Text,
   wording: Text,
   rule: Rule?,
   choices: List<Choice>,
-  typed: Text,
+  lines: List<TypedLine>,
   landmarks: List<Int> = [],
   endings: List<Choice> = [],
 }
 
 pub fn Part.is_heading(self) -> Bool { @choices.is_empty() }
 
+// The position of a part's first line that has this role.
+pub fn Part.find(self, role: Role) -> Size? { @lines.find_where(line => line.role == role) }
+
+// The position of the line with its wording, which may have a comment above it.
+pub fn Part.opening(self) -> Size { @find(:opening) else panic("every part has one") }
+
+pub fn Part.typed_rule(self) -> Text? { @find(:ask_if).map(at => @lines[at].words) }
+
+// Types a rule in place of a part's own, or just under its wording if it has none.
+pub fn Part.retype_rule(edit self, words: Str) {
+  match @find(:ask_if) {
+    some(at) => @lines[at].words = words
+    none => @lines.insert(@opening() + 1, ask_if_line(words, lead: "  ask if "))
+  }
+}
+
 // Each of the gaps is the line breaks that follow a place in the text.
 pub data Plan { cover: Text, parts: List<Part>, gaps: List<Text> }
 
 pub fn Plan.text(self) -> Text {
   var text = copy @cover
-  for at, part in @parts { text.add(part.typed + @gaps[at]) }
+  for at, part in @parts {
+    text.add(part.lines.map(it => it.lead + it.words + it.ending + it.comment).join("\n"))
+    text.add(@gaps[at])
+  }
+
   text
 }
 
-pub fn Plan.questions(self) -> List<Part> { @parts.filter(part => not part.is_heading()) }
+// The line of the text at which a part begins, counted from 0.
+pub fn Plan.first_line_of(self, at: Size) -> Int {
+  @cover.count("\n") + @parts[..at].sum(it => it.lines.size - 1) + @gaps[..at].join("").count("\n")
+}
+
+pub fn Plan.with_part(self, at: Size, part: Part) -> Plan {
+  var changed = copy self
+  changed.parts[at] = part
+  changed
+}
+
+// The same plan, with one more line in a part.
+pub fn Plan.with_line(self, at: Size, place: Size, line: TypedLine) -> Plan {
+  var changed = copy self
+  changed.parts[at].lines.insert(place, line)
+  changed
+}
+
+// The same plan, in which a part's rule isn't typed.
+pub fn Plan.without_ask_if(self, at: Size) -> Plan {
+  var changed = copy self
+  changed.parts[at].lines.retain(line => line.role != :ask_if)
+  changed
+}
+
+pub fn Plan.questions(self) -> List<Part> { @questions_above(@parts.size) }
+
+pub fn Plan.questions_above(self, at: Size) -> List<Part> {
+  @parts[..at].filter(part => not part.is_heading())
+}
 
 // The questions that were asked, in order and by their names, with the answer to each.
 pub type Interview = Map<Text, Choice>

@@ -5,7 +5,7 @@ import ./example
 import ./fixtures {
   accepted, ages_and_prices, consent_and_parent, for_no_question, record_of, skips_nothing,
 }
-import ./plans { Plan }
+import ./plans { Plan, TypedLine, ask_if_line }
 import ../paper/blanks { pieces }
 import ../rules/condition { Test, answered }
 import ../rules/samples { all_interviews }
@@ -91,17 +91,13 @@ test "wherever a test is put, it's refused just if its question isn't above or l
   shapes = ["TEST", "not (TEST)", "FINE or FINE and TEST", "(TEST or FINE) and FINE"]
   fine = "{plan.questions()[0].name} asked"
   for at, part in plan.parts {
-    lines = part.typed.lines().filter(line => not line.contains("sk if "))
-    top = if lines[0].starts_with("//") { 2 } else { 1 }
-    (above, below) = (lines[..top].join("\n"), lines[top..].join("\n"))
-    var changed = copy plan
+    bare = plan.without_ask_if(at)
     for named, question in plan.parts {
       if question.is_heading() { continue }
       for i, code in [0, 1, 2, 9, 10, 96] {
         test = "{question.name} {if (at + i) % 2 == 0 { "=" } else { "!=" }} {code}"
         ask_if = shapes[(named + i) % 4].replace("FINE", fine).replace("TEST", test)
-        changed.parts[at].typed = "{above}\nASK IF {ask_if}\n{below}"
-        text = changed.text()
+        text = bare.with_line(at, part.opening() + 1, ask_if_line(ask_if, lead: "ASK IF ")).text()
         refused_lines = match read_questionnaire(text) {
           :accepted(_) => List<Text>()
           :refused(problems) => problems.map(problem => Text(text.lines()[problem.line]))
@@ -117,19 +113,16 @@ test "wherever a test is put, it's refused just if its question isn't above or l
 test "whatever a blank line cuts off from its question is pointed out, and a condition is refused" {
   plan = random_plan(each(0..60), 6)
   for at, part in plan.parts {
-    lines = part.typed.lines()
-    start = Plan { ..plan, parts: plan.parts[..at] }.text().bytes.count(byte => byte == '\n')
-    meaningful = List.filled_by(lines.size, i => i).filter(i => not lines[i].starts_with("//"))
-    for gap in meaningful[0] + 1..lines.size {
-      var changed = copy plan
-      changed.parts[at].typed = "{lines[..gap].join("\n")}\n\n{lines[gap..].join("\n")}"
-      cut_off = meaningful.filter(i => i >= gap)
-      if cut_off.first_where(i => lines[i].contains("sk if ")) is some(i) {
-        :refused(problems) = read_questionnaire(changed.text()) else panic("it was accepted")
-        expect problems.map(problem => problem.line) == [start + i + 1]
+    for gap in part.opening() + 1..part.lines.size {
+      text = plan.with_line(at, gap, TypedLine { words: "" }).text()
+      (cut_off, start) = (part.lines[gap..], plan.first_line_of(at) + gap + 1)
+      if cut_off.find_where(line => line.role == :ask_if) is some(i) {
+        :refused(problems) = read_questionnaire(text) else panic("it was accepted")
+        expect problems.map(problem => problem.line) == [start + i]
       } else {
-        warned = accepted(changed.text()).warnings().filter(it => it.message.contains("blank line"))
-        expect warned.size <= 1 and warned.first()?.line == cut_off.first().map(i => start + i + 1)
+        warned = accepted(text).warnings().filter(it => it.message.contains("blank line"))
+        stray = cut_off.find_where(line => line.role != :comment)
+        expect warned.size <= 1 and warned.first()?.line == stray.map(i => start + i)
       }
     }
   }
@@ -152,10 +145,9 @@ test "wherever it is, a line of two # begins a section, and one with more is ref
   plan = random_plan(each(0..10), 5)
   (indent, rest) = (each("", "\u{a0}\t"), each("", "Old", " Old: #2", " Old ###"))
   for at in 0..plan.parts.size {
-    line = Plan { ..plan, parts: plan.parts[..at] }.text().count("\n") + 1
+    line = plan.first_line_of(at) + 1
     for hashes in 2..=6 {
-      var changed = copy plan
-      changed.parts[at].typed = "{indent}{"#".repeat(hashes)}{rest}\n{plan.parts[at].typed}"
+      changed = plan.with_line(at, 0, TypedLine { words: "{indent}{"#".repeat(hashes)}{rest}" })
       expect refusals(changed.text()).map(it => it.0) == if hashes == 2 { [] } else { [line] }
     }
   }
@@ -178,19 +170,16 @@ test "a condition is its question's on any line above the answers, and is refuse
   plan = random_plan(each(0..60), 6)
   ask_if = "{plan.questions()[0].name} asked"
   for at, part in plan.parts {
-    above = Plan { ..plan, parts: plan.parts[..at] }
-    if part.is_heading() or above.questions().is_empty() { continue }
-    lines = part.typed.lines().filter(line => not line.contains("sk if "))
-    meaningful = List.filled_by(lines.size, i => i).filter(i => not lines[i].starts_with("//"))
-    answers = meaningful[1..].filter(i => not lines[i].starts_with("  >"))
-    for place in meaningful[0] + 1..=lines.size {
-      var changed = copy plan, typed = lines.map(line => Text(line))
-      typed.insert(place, "ask if {ask_if}")
-      changed.parts[at].typed = typed.join("\n")
-      if answers.any(i => i < place) {
-        expect refusals(changed.text()) == [(above.text().count("\n") + place + 1, above_answers)]
+    above = plan.questions_above(at).size
+    if part.is_heading() or above == 0 { continue }
+    bare = plan.without_ask_if(at)
+    lines = bare.parts[at].lines
+    for place in part.opening() + 1..=lines.size {
+      text = bare.with_line(at, place, ask_if_line(ask_if)).text()
+      if lines[..place].any(line => line.role is :code(_) | :write_in) {
+        expect refusals(text) == [(plan.first_line_of(at) + place + 1, above_answers)]
       } else {
-        expect accepted(changed.text()).draft.entries[above.questions().size].ask_if?.text == ask_if
+        expect accepted(text).draft.entries[above].ask_if?.text == ask_if
       }
     }
   }
@@ -298,9 +287,9 @@ test "just the conditions that apply to no question get a warning that says so, 
   plan = with_end_comments(random_plan(seed, 2 + seed % 12), seed)
   var expected = List<Int>()
   for at, part in plan.parts {
-    if not has_idle_rule(plan, at) { continue }
-    above = Plan { ..plan, parts: plan.parts[..at] }.text() + part.typed.cut_text("sk if ").0
-    expected.push(above.count("\n"))
+    if has_idle_rule(plan, at) and part.find(:ask_if) is some(line) {
+      expected.push(plan.first_line_of(at) + line)
+    }
   }
 
   warnings = accepted(plan.text()).warnings()

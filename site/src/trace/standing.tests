@@ -9,8 +9,7 @@ import ../text/plans { Choice }
 test "a trace highlights just what an interviewer would, on the form and in the text" {
   (seed, respondent) = (each(0..40), each(0..5))
   plan = random_plan(seed, 15, has_numbers: each(false, true))
-  (text, meant) = (plan.text(), plan.random_interview(respondent))
-  questionnaire = accepted(text)
+  (questionnaire, meant) = (accepted(plan.text()), plan.random_interview(respondent))
   blocks = lay_out(questionnaire)
   filled_in = expect_interview(printed(blocks), plan, meant)
   route = follow(questionnaire.form, record_of(plan, meant))
@@ -39,16 +38,17 @@ test "a trace highlights just what an interviewer would, on the form and in the 
   }
 
   traced = traced_lines(route, questionnaire.draft)
-  for question in plan.questions() {
-    above = text.cut_text(question.typed).0.bytes.count(byte => byte == '\n')
-    given = meant.get(question.name)
-    for i, line in question.typed.lines() {
-      if line.starts_with("//") { continue }
-      expect traced[above + i].standing == if given is none { :skipped } else { :visited }
-      if given?.digits == "" { continue }
+  for at, part in plan.parts {
+    if part.is_heading() { continue }
+    given = meant.get(part.name)
+    for i, line in part.lines {
+      if line.role == :comment { continue }
+      shown = traced[plan.first_line_of(at) + i]
+      expect shown.standing == if given is none { :skipped } else { :visited }
       is_given = given is some(it)
-        and [" ", ".", ")", ":"].any(end => line.starts_with("  {it.digits}{end}"))
-      expect traced[above + i].is_chosen == is_given
+        and line.role == if it.digits == "" { :write_in } else { :code(it) }
+      has_no_line = given is some(it) and it.digits == "" and part.find(:write_in) is none
+      expect shown.is_chosen == if has_no_line { line.role == :opening } else { is_given }
     }
   }
 }
