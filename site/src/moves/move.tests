@@ -5,8 +5,7 @@ import ../text/author {
 import ../text/example
 import ../text/fixtures { accepted, ages_and_prices, consent_and_parent, record_of }
 import ../text/plans { Interview, Part, Plan, Rule }
-import ../paper/interviewer { expect_interview, printed }
-import ../paper/layout { lay_out }
+import ../paper/interviewer { expect_interview, paper_of }
 import ../rules/route { follow }
 
 fn names(text: Str) -> Text { outline(Draft(text)).map(item => item.name).join(" ") }
@@ -237,7 +236,7 @@ test "a section for those over 17 takes a question for those who are 18 or more,
 
   moved = move(text, married, work).text
   expect moved.lines().sorted() == text.lines().sorted()
-  [_, age, check, ..] = printed(lay_out(accepted(moved))) else panic("it's longer")
+  [_, age, check, ..] = paper_of(moved) else panic("it's longer")
   expect age.options[1..].map(it => "{it.choice.words}: {it.instruction else "on"}")
     == ["If 12 to 14: Go to 4", "If 15 to 49: on", "If 50 to 95: Go to 4", "Don't know: Go to 4"]
   expect check.number == "2a"
@@ -257,7 +256,7 @@ test "the printed form still asks the right questions after each of many moves" 
   for _ in 0..25 {
     from = rng.below(plan.parts.size)
     plan = expect_move(plan, from, (from + rng.below(13) - 6).floor_mod(plan.parts.size), sample)
-    paper = printed(lay_out(accepted(plan.text())))
+    paper = paper_of(plan.text())
     for respondent in 0..10 {
       _ = expect_interview(paper, plan, plan.random_interview(respondent))
     }

@@ -1,7 +1,8 @@
 // An interviewer who has nothing but the words on the paper, and takes each one literally.
 import ./blanks { without_blanks }
-import ./layout { Block, instruction, number }
+import ./layout { Block, instruction, lay_out, number }
 import ./wording { Clause }
+import ../text/fixtures { accepted }
 import ../text/plans { Choice, Interview, Plan }
 
 // An answer, a run, or a check box's Yes or No, with any instruction that's beside it.
@@ -14,6 +15,8 @@ pub data Printed {
   clauses: List<Clause> = [],
   options: List<Option> = [],
 }
+
+pub fn paper_of(text: Str) -> List<Printed> { printed(lay_out(accepted(text))) }
 
 pub fn printed(blocks: [Block]) -> List<Printed> {
   blocks.filter(block => block.stop is not :end).map(block => {
@@ -40,18 +43,22 @@ pub fn printed(blocks: [Block]) -> List<Printed> {
 // What has been circled, written in or ticked, by the number that's printed above it.
 pub type FilledIn = Map<Text, Option>
 
-// The respondent knows a question only by its wording. They have to be asked all of those that the
-// author meant them to be, and no other.
 pub fn expect_interview(paper: [Printed], plan: Plan, meant: Interview) -> FilledIn {
-  names = Map.of(plan.parts, part => (part.wording, part.name))
+  wordings = Map.of(plan.questions(), part => (part.name, part.wording))
+  expect_asked(paper, Map.of(meant.keys(), name => (wordings[name], meant[name])))
+}
+
+// The respondent knows a question only by its wording. They have to be asked all of those that they
+// have a reply to, in order, and no other.
+pub fn expect_asked(paper: [Printed], meant: Map<Text, Choice>) -> FilledIn {
   var filled_in = FilledIn(), asked = List<Text>(), looking_for: Text? = none
 
   // The interviewer only leafs forward.
   for item in paper {
     if looking_for is some(words) and words != "Go to {item.number}" { continue }
     reply = if item.clauses.is_empty() {
-      asked.push(names[item.wording])
-      meant.get(names[item.wording]) else panic("question {item.number} isn't for them")
+      asked.push(item.wording)
+      meant.get(item.wording) else panic("question {item.number} isn't for them")
     } else {
       Choice {
         digits: "",

@@ -3,238 +3,29 @@
 // printed.
 import random
 import ./blanks { without_blanks }
-import ./interviewer { expect_interview, printed }
-import ../rules/condition { Condition, Reply }
+import ./interviewer { expect_asked, expect_interview, paper_of, printed }
+import ../rules/condition { Condition }
 import ../rules/samples { all_interviews, random_survey }
 import ../rules/survey { Survey }
 import ../text/author {
   gave, plain_plan, random_plan, spelled_out, with_end_comments, with_endings,
 }
 import ../text/fixtures { accepted }
-import ../text/plans { Plan, Rule, TypedLine }
+import ../text/plans { Choice, Plan, Rule, TypedLine }
 
-fn typed_condition(ask_if: Condition) -> Text {
-  match ask_if {
-    :settled(_) => panic("a settled condition isn't typed")
-    :answer(test) if test.values.is_empty() => "q{test.question} asked"
-    :answer(test) => {
-      codes = test.values.map(code => "{code.low}").join(",")
-      "q{test.question} {if test.is_excluding { "!=" } else { "=" }} {codes}"
-    }
-    :opposite(inner) => "not {typed_condition(inner)}"
-    :both(left, right) => "({typed_condition(left)} and {typed_condition(right)})"
-    :either(left, right) => "({typed_condition(left)} or {typed_condition(right)})"
-  }
-}
-
-fn typed_survey(survey: Survey) -> Text {
-  var text = ""
-  for at, question in survey.questions {
-    text.add("q{at}: Well?\n")
-    if question.ask_if is not :settled(_) {
-      text.add("ask if {typed_condition(question.ask_if)}\n")
-    }
-
-    for code in question.codes { text.add("{code}\n") }
-  }
-
-  text
-}
-
-// Judges the first line, which may head a list of deeper ones.
-fn is_true(lines: [Clause], record: [Reply]) -> Bool {
-  first = lines[0]
-  if not first.text.ends_with(":") { return is_statement_true(first.text, record) }
-
-  var parts = List<Bool>()
-  for at in 1..lines.size {
-    if lines[at].depth <= first.depth { break }
-    if lines[at].depth == first.depth + 1 { parts.push(is_true(lines[at..], record)) }
-  }
-
-  if first.text.starts_with("All") { not parts.has(false) } else { parts.has(true) }
-}
-
-fn is_statement_true(text: Str, record: [Reply]) -> Bool {
-  var numbers =
-    text.replace(",", "").replace(".", "").words().list().filter_map(word => word.to_int())
-  reply = record[(numbers.pop() else panic("it names no question")) - 1]
-  if text.ends_with("was asked.") { return reply is not none }
-  if text.ends_with("was skipped.") { return reply is none }
-  is_circled = reply is some(code) and numbers.has(code) != text.contains("other than")
-  is_circled != (text.starts_with("No") or text.contains("is not"))
-}
-
-fn line_chosen(block: Block, replies: [Reply], edit record: List<Reply>) -> Strip {
-  lines =
-    block.strips.filter_map(strip => if strip.content is :clause(line) { some(line) } else { none })
-  for strip in block.strips {
-    if strip.content is :outcome(_, is_yes) and is_yes == is_true(lines, record) { return strip }
-    if strip.content is :answer(at, answer) and answer.code == (replies[at] else 1) {
-      record[at] = answer.code
-      return strip
-    }
-  }
-
-  panic("nothing applies")
-}
-
-fn interview(blocks: [Block], replies: [Reply]) -> List<Reply> {
-  var record: List<Reply> = replies.map(_ => none)
-  var at = 0
-  while number(blocks[at].stop) != "End" {
-    said = line_chosen(blocks[at], replies, edit record).skip.map(instruction)
-    if said == "End interview" { break }
-
-    // The interviewer only leafs forward.
-    at += 1
-    while said is some(words) and words != "Go to {number(blocks[at].stop)}" { at += 1 }
-  }
-
-  record
-}
-
-test "the printed words lead to every interview that the conditions allow" {
-  survey = random_survey(each(0..400))
-  blocks = lay_out(accepted(typed_survey(survey)))
-  for record in all_interviews(survey) { expect interview(blocks, record) == record }
-}
-
-test "the same goes for a survey with sections, ranges, labels and any codes" {
-  seed = each(0..400)
-  plan = random_plan(seed, 2 + seed % 6)
-  paper = printed(lay_out(accepted(plan.text())))
+fn expect_every_interview(plan: Plan) {
+  paper = paper_of(plan.text())
   for meant in plan.every_interview() { _ = expect_interview(paper, plan, meant) }
 }
 
-test "the same goes for a survey with numbers, on either side of each one that it names" {
-  set_time_limit(120s)
-  seed = each(0..400)
-  plan = random_plan(seed, 2 + seed % 5, has_numbers: true)
-  paper = printed(lay_out(accepted(plan.text())))
-  for meant in plan.every_interview() { _ = expect_interview(paper, plan, meant) }
-}
-
-test "the same goes for a survey with answers that end the interview, whose arrows aren't printed" {
-  set_time_limit(120s)
-  seed = each(0..400)
-  ended = with_endings(random_plan(seed, 2 + seed % 5, has_numbers: seed % 2 == 0), seed)
-  plan = with_end_comments(ended, seed)
-  paper = printed(lay_out(accepted(plan.text())))
-  for meant in plan.every_interview() { _ = expect_interview(paper, plan, meant) }
-  for item in paper {
-    words = item.options.map(it => it.choice.words) + item.clauses.map(it => it.text)
-    expect not words.any(it => it.contains("->") or it.contains("→"))
-  }
-}
-
-test "endings give the form and the warnings that a condition on each later question would" {
-  set_time_limit(120s)
-  seed = each(0..400)
-  plan = with_endings(random_plan(seed, 3 + seed % 10, has_numbers: seed % 3 == 0), seed, one_in: 6)
-  (ended, spelled) = (accepted(plan.text()), accepted(spelled_out(plan)))
-  warnings = spelled.warnings().map(it => it.message)
-  expect ended.warnings().map(it => it.message) == warnings
-
-  // An ending says “End interview” even on a question that's for nobody.
-  var expected = printed(lay_out(spelled))
-  for question in plan.questions()[..plan.questions().size - 1] {
-    if not warnings.any(it => it.contains("“{question.name}”")) { continue }
-    for edit item in expected {
-      if item.wording != question.wording { continue }
-      for edit option in item.options {
-        if question.endings.has(option.choice) { option.instruction = "End interview" }
-      }
-    }
-  }
-
-  expect printed(lay_out(ended)) == expected
-}
-
-test "three hundred questions that can each end the interview need no check box" {
-  set_time_limit(120s)
-  var plan = with_endings(plain_plan(List.filled(300, none), 2), 0, one_in: 1)
-  for edit part in plan.parts { part.lines.insert(1, TypedLine { words: "0 Go on" }) }
-  paper = printed(lay_out(accepted(plan.text())))
-  expect paper.size == 300
-  for item in paper[..299] {
-    expect item.options.map(it => it.instruction)
-      == [none, some("End interview"), some("End interview")]
-  }
-}
-
-test "the printed words of a full-sized form ask the right questions" {
-  set_time_limit(120s)
-  (seed, size) = (each(0..4), each(100, 150, 300))
-  plan = random_plan(seed + size, size, has_numbers: each(false, true))
-  paper = printed(lay_out(accepted(plan.text())))
-  for respondent in 0..50 {
+fn expect_some_interviews(plan: Plan, count: Int = 100) {
+  paper = paper_of(plan.text())
+  for respondent in 0..count {
     _ = expect_interview(paper, plan, plan.random_interview(respondent))
   }
 }
 
-fn expect_some_interviews(plan: Plan) {
-  paper = printed(lay_out(accepted(plan.text())))
-  for respondent in 0..100 {
-    _ = expect_interview(paper, plan, plan.random_interview(respondent))
-  }
-}
-
-test "so do those of a full-sized form with endings" {
-  set_time_limit(120s)
-  seed = each(0..6)
-  expect_some_interviews(with_endings(random_plan(seed, 150, has_numbers: true), seed, one_in: 60))
-}
-
-test "a hundred questions that each hang on the last need no check box" {
-  set_time_limit(120s)
-  plan = plain_plan([none] + List.filled_by(100, at => some(gave(at, 1))) + [none], 2)
-  paper = printed(lay_out(accepted(plan.text())))
-  expect paper.size == 102
-  for meant in plan.every_interview() { _ = expect_interview(paper, plan, meant) }
-}
-
-test "two hundred check boxes in a row can be followed" {
-  set_time_limit(120s)
-  rules = List.filled_by(400, at => if at < 200 { none } else { some(gave(at - 200, 1)) })
-  expect_some_interviews(plain_plan(rules, 2))
-}
-
-test "a question can have a code for each of Uganda's districts" {
-  set_time_limit(120s)
-  northern: Rule = :any_of(List.filled_by(50, i => gave(0, 2 * i + 1)))
-  expect_some_interviews(plain_plan([none, northern, none, some(:negation(northern))], 146))
-}
-
-test "conditions that are tangled enough for the search to give up are still followed" {
-  set_time_limit(120s)
-  var rng = random.new(each(0..2))
-  rules = List.filled_by(34, at => {
-    if at < 24 { return none }
-    some(Rule.any_of(List.filled_by(16, _ => {
-      Rule.all_of(List.filled_by(3, _ => gave(rng.below(at), 1 + rng.below(3))))
-    })))
-  })
-
-  expect_some_interviews(plain_plan(rules, 3))
-}
-
-test "the generated forms have every kind of sentence that a check box uses" {
-  sentences = List
-    .filled_by(400, seed => [
-      random_plan(seed, 2 + seed % 6),
-      random_plan(seed, 2 + seed % 5, has_numbers: true),
-    ])
-    .flat_map(pair => pair)
-    .flat_map(plan => printed(lay_out(accepted(plan.text()))))
-    .flat_map(item => item.clauses.map(clause => clause.text))
-  kinds = [
-    "All of", "At least", "was asked", "was skipped", "is not circled", "None of", "A code other",
-    "No code other", "Code 0 ", "Code 01", " or 96", "The number written", "is not written",
-    "No number from", "No number of", "A number is", "No number is",
-  ]
-  expect kinds.filter(kind => not sentences.any(sentence => sentence.contains(kind))) == []
-}
+// What's printed.
 
 test "each heading, question, note and answer is printed once, in the order typed" {
   plan = random_plan(each(0..100), 12)
@@ -273,10 +64,174 @@ test "a section's heading goes above its check box" {
   expect blocks[2].strips[0].content == :heading("Nets")
 }
 
+test "the generated forms have every kind of sentence that a check box uses" {
+  sentences = List
+    .filled_by(400, seed => [
+      random_plan(seed, 2 + seed % 6),
+      random_plan(seed, 2 + seed % 5, has_numbers: true),
+    ])
+    .flat_map(pair => pair)
+    .flat_map(plan => paper_of(plan.text()))
+    .flat_map(item => item.clauses.map(clause => clause.text))
+  kinds = [
+    "All of", "At least", "was asked", "was skipped", "is not circled", "None of", "A code other",
+    "No code other", "Code 0 ", "Code 01", " or 96", "The number written", "is not written",
+    "No number from", "No number of", "A number is", "No number is",
+  ]
+  expect kinds.filter(kind => not sentences.any(sentence => sentence.contains(kind))) == []
+}
+
+// Following small forms through all of their interviews.
+
+fn typed_condition(ask_if: Condition) -> Text {
+  match ask_if {
+    :settled(_) => panic("a settled condition isn't typed")
+    :answer(test) if test.values.is_empty() => "q{test.question} asked"
+    :answer(test) => {
+      codes = test.values.map(code => "{code.low}").join(",")
+      "q{test.question} {if test.is_excluding { "!=" } else { "=" }} {codes}"
+    }
+    :opposite(inner) => "not {typed_condition(inner)}"
+    :both(left, right) => "({typed_condition(left)} and {typed_condition(right)})"
+    :either(left, right) => "({typed_condition(left)} or {typed_condition(right)})"
+  }
+}
+
+fn typed_survey(survey: Survey) -> Text {
+  var text = ""
+  for at, question in survey.questions {
+    text.add("q{at}: And {at}?\n")
+    if question.ask_if is not :settled(_) {
+      text.add("ask if {typed_condition(question.ask_if)}\n")
+    }
+
+    for code in question.codes { text.add("{code}\n") }
+  }
+
+  text
+}
+
+test "the printed words lead to every interview that the conditions allow" {
+  survey = random_survey(each(0..400))
+  paper = paper_of(typed_survey(survey))
+  for record in all_interviews(survey) {
+    var meant = Map<Text, Choice>()
+    for at, reply in record {
+      if reply is some(code) { meant["And {at}?"] = Choice { digits: "{code}", words: "" } }
+    }
+
+    _ = expect_asked(paper, meant)
+  }
+}
+
+test "the printed words ask the right questions with sections, ranges, labels and any codes" {
+  seed = each(0..400)
+  expect_every_interview(random_plan(seed, 2 + seed % 6))
+}
+
+test "the printed words ask the right questions on either side of each number that's named" {
+  set_time_limit(120s)
+  seed = each(0..400)
+  expect_every_interview(random_plan(seed, 2 + seed % 5, has_numbers: true))
+}
+
+test "the printed words ask the right questions with endings, whose “-> end” isn't printed" {
+  set_time_limit(120s)
+  seed = each(0..400)
+  ended = with_endings(random_plan(seed, 2 + seed % 5, has_numbers: seed % 2 == 0), seed)
+  plan = with_end_comments(ended, seed)
+  expect_every_interview(plan)
+  for item in paper_of(plan.text()) {
+    words = item.options.map(it => it.choice.words) + item.clauses.map(it => it.text)
+    expect not words.any(it => it.contains("->") or it.contains("→"))
+  }
+}
+
+test "endings give the form and the warnings that a condition on each later question would" {
+  set_time_limit(120s)
+  seed = each(0..400)
+  plan = with_endings(random_plan(seed, 3 + seed % 10, has_numbers: seed % 3 == 0), seed, one_in: 6)
+  (ended, spelled) = (accepted(plan.text()), accepted(spelled_out(plan)))
+  warnings = spelled.warnings().map(it => it.message)
+  expect ended.warnings().map(it => it.message) == warnings
+
+  // An ending says “End interview” even on a question that's for nobody.
+  var expected = printed(lay_out(spelled))
+  for question in plan.questions()[..plan.questions().size - 1] {
+    if not warnings.any(it => it.contains("“{question.name}”")) { continue }
+    for edit item in expected {
+      if item.wording != question.wording { continue }
+      for edit option in item.options {
+        if question.endings.has(option.choice) { option.instruction = "End interview" }
+      }
+    }
+  }
+
+  expect printed(lay_out(ended)) == expected
+}
+
+// Following long and tangled forms.
+
+test "the printed words of a full-sized form ask the right questions" {
+  set_time_limit(120s)
+  (seed, size) = (each(0..4), each(100, 150, 300))
+  expect_some_interviews(random_plan(seed + size, size, has_numbers: each(false, true)), count: 50)
+}
+
+test "the printed words of a full-sized form with endings ask the right questions" {
+  set_time_limit(120s)
+  seed = each(0..6)
+  expect_some_interviews(with_endings(random_plan(seed, 150, has_numbers: true), seed, one_in: 60))
+}
+
+test "two hundred check boxes in a row can be followed" {
+  set_time_limit(120s)
+  rules = List.filled_by(400, at => if at < 200 { none } else { some(gave(at - 200, 1)) })
+  expect_some_interviews(plain_plan(rules, 2))
+}
+
+test "a question can have a code for each of Uganda's districts" {
+  set_time_limit(120s)
+  northern: Rule = :any_of(List.filled_by(50, i => gave(0, 2 * i + 1)))
+  expect_some_interviews(plain_plan([none, northern, none, some(:negation(northern))], 146))
+}
+
+test "conditions that are tangled enough for the search to give up are still followed" {
+  set_time_limit(120s)
+  var rng = random.new(each(0..2))
+  rules = List.filled_by(34, at => {
+    if at < 24 { return none }
+    some(Rule.any_of(List.filled_by(16, _ => {
+      Rule.all_of(List.filled_by(3, _ => gave(rng.below(at), 1 + rng.below(3))))
+    })))
+  })
+
+  expect_some_interviews(plain_plan(rules, 3))
+}
+
+// No more check boxes than are needed.
+
+test "a hundred questions that each hang on the last need no check box" {
+  set_time_limit(120s)
+  plan = plain_plan([none] + List.filled_by(100, at => some(gave(at, 1))) + [none], 2)
+  expect paper_of(plan.text()).size == 102
+  expect_every_interview(plan)
+}
+
+test "three hundred questions that can each end the interview need no check box" {
+  set_time_limit(120s)
+  var plan = with_endings(plain_plan(List.filled(300, none), 2), 0, one_in: 1)
+  for edit part in plan.parts { part.lines.insert(1, TypedLine { words: "0 Go on" }) }
+  paper = paper_of(plan.text())
+  expect paper.size == 300
+  for item in paper[..299] {
+    expect item.options.map(it => it.instruction)
+      == [none, some("End interview"), some("End interview")]
+  }
+}
+
 fn check_boxes(plan: Plan) -> List<Text> {
-  printed(lay_out(accepted(plan.text())))
-    .filter(it => not it.clauses.is_empty())
-    .map(it => it.number)
+  paper_of(plan.text()).filter(it => not it.clauses.is_empty()).map(it => it.number)
 }
 
 // Each of ten people is asked whether they're under five, and whether they slept under a net.
@@ -286,7 +241,7 @@ test "a run of questions for homes where any child had no net gets one check box
   expect check_boxes(plain_plan(rules, 2)) == ["20a"]
 }
 
-test "a section for those homes gets one check box too" {
+test "a section for homes where any child had no net gets one check box" {
   people = List.filled_by(10, i => "child{i}: Under five?\n1\n2\nnet{i}: Under a net?\n1\n2\n")
   no_net = List.filled_by(10, i => "child{i} = 1 and net{i} = 2").join(" or ")
   text = "{people.join("")}## No net\nask if {no_net}\na: A?\n1\n2\nb: B?\n1\n2\nc: C?"
@@ -328,7 +283,7 @@ test "a long condition is routed just as a short one in its place would be" {
   }
 
   routings = [long, gave(0, 1)].map(shared => {
-    printed(lay_out(accepted(plan_around(shared, seed).text())))[48..]
+    paper_of(plan_around(shared, seed).text())[48..]
       .map(item => (item.number, item.options.map(option => option.instruction)))
   })
 
@@ -338,8 +293,7 @@ test "a long condition is routed just as a short one in its place would be" {
 test "no check box only says “Always.” or “Never.”, even where the search gives up" {
   set_time_limit(120s)
   plan = random_plan(each(184, 332, 501, 1217, 1943), 300)
-  sentences =
-    printed(lay_out(accepted(plan.text()))).flat_map(item => item.clauses.map(it => it.text))
+  sentences = paper_of(plan.text()).flat_map(item => item.clauses.map(it => it.text))
   expect sentences.filter(it => it is "Always." | "Never.") == []
   expect_some_interviews(plan)
 }

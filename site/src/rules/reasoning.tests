@@ -31,7 +31,7 @@ test "a goal can happen exactly when some interview meets it" {
   expect can_happen(survey, goal) == all_interviews(survey).any(record => goal.holds(record))
 }
 
-test "where answers can end an interview, the same goes for those that get to any question" {
+test "with endings, a goal can happen exactly when some interview that gets that far meets it" {
   seed = each(0..500)
   survey = random_survey(seed, has_numbers: each(false, true), has_endings: true)
   var rng = random.new(-seed)
