@@ -1,12 +1,11 @@
 import test_tabs { css, open_tab }
 import ./text/author { gave, plain_plan, random_plan, with_endings }
-import ./views/fixtures { open_with }
+import ./views/fixtures { open_and_type, open_with }
 
 with test_tabs
 
 test "an empty text says how to begin" {
-  tab = open_tab("/")
-  tab.type("Questionnaire text", "")
+  tab = open_and_type("")
   expect tab.has_text(css(".sheet"), "There are no questions yet.")
   tab.click("Random")
   tab.click("Reorder")

@@ -2,20 +2,12 @@ import random
 import test_tabs { BrowserTab, css, open_tab, wait }
 import ../text/example
 import ../text/fixtures as texts { empty_part_b }
-import ../views/fixtures { open_with }
+import ../views/fixtures { field, nets, open_and_type, open_with }
 
 with test_tabs
 
-const nets = "has: Any nets?\n1 Yes\n2 No\nage: How old?\nask if has = 1\nname: Your name?"
-
-fn open_nets() -> BrowserTab {
-  tab = open_tab("/")
-  tab.type("Questionnaire text", nets)
-  tab
-}
-
 test "a skip becomes a check box when a question is moved in between" {
-  tab = open_nets()
+  tab = open_and_type(nets)
   tab.press("alt+up")
   expect tab.texts(css(".numeral")) == ["1", "2", "2a", "3"]
   expect tab.texts(css(".clause")) == ["Code 1 (Yes) is circled at question 1."]
@@ -29,7 +21,7 @@ test "a skip becomes a check box when a question is moved in between" {
 
 test "a dragged question is renumbered, and keeps its sample answer" {
   set_time_limit(120s)
-  tab = open_nets()
+  tab = open_and_type(nets)
   tab.click("Question 1: 2 No")
   tab.click("Question 3: write in")
   tab.click("Reorder")
@@ -41,7 +33,7 @@ test "a dragged question is renumbered, and keeps its sample answer" {
 
 test "a question can't be dragged above one that it relies on" {
   set_time_limit(120s)
-  tab = open_nets()
+  tab = open_and_type(nets)
   tab.click("Reorder")
   tab.drag(css(".name", text: "age"), css(".name", text: "has"))
   expect tab.has_text(css(".toast"), "“age” relies on “has”, so it has to come after it.")
@@ -49,21 +41,19 @@ test "a question can't be dragged above one that it relies on" {
 }
 
 test "nothing moves while the text is refused" {
-  tab = open_tab("/")
-  tab.type("Questionnaire text", "a: A?\nb: B?\nask if")
+  tab = open_and_type("a: A?\nb: B?\nask if")
   tab.press("alt+up")
-  expect tab.value("Questionnaire text") == "a: A?\nb: B?\nask if"
+  expect tab.value(field) == "a: A?\nb: B?\nask if"
   tab.click("Reorder")
   expect tab.is_visible("Fix the problems under Write, and then you can move the questions.")
 }
 
 test "with the caret in the comment above a question, it's that question that moves" {
   set_time_limit(120s)
-  tab = open_tab("/")
-  tab.type("Questionnaire text", "a: A?\nb: B?\n\n// About c\nc: C?")
+  tab = open_and_type("a: A?\nb: B?\n\n// About c\nc: C?")
   for _ in 0..8 { tab.press("left") }
   tab.press("alt+up")
-  expect tab.value("Questionnaire text") == "a: A?\n// About c\nc: C?\n\nb: B?"
+  expect tab.value(field) == "a: A?\n// About c\nc: C?\n\nb: B?"
 }
 
 test "from any line of a question or of its comments, it's that question that moves" {
@@ -81,15 +71,13 @@ test "from any line of a question or of its comments, it's that question that mo
 
   tab = open_with(lines.join("\n"))
   for i, at in owners {
-    tab.press_in("Questionnaire text", "ctrl+home")
+    tab.press_in(field, "ctrl+home")
     for _ in 0..=i { tab.press("down") }
     tab.press("alt+up")
     expect tab.texts(css(".as-question b"))[at - 1] == "q{at}:"
     tab.click("Undo")
   }
 }
-
-const field = "Questionnaire text"
 
 const visit = """
   consent: May I begin?
@@ -242,8 +230,7 @@ test "all of a long question is brought into sight" {
 
 test "a question isn't nudged above the answer that would have ended its interview" {
   text = "consent: May I?\n1 Yes\n2 No -> end\nage: How old?"
-  tab = open_tab("/")
-  tab.type(field, text)
+  tab = open_and_type(text)
   tab.press("alt+up")
   expect tab.has_text(css(".notice.refusal"), "“consent” can end the interview, and “age” could")
   expect tab.value(field) == text

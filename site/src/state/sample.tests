@@ -1,6 +1,6 @@
 import test_tabs { BrowserTab, css, open_tab, wait }
 import ../text/fixtures as texts { consent_and_parent }
-import ../views/fixtures { open_with }
+import ../views/fixtures { field, open_with }
 
 with test_tabs
 
@@ -67,7 +67,7 @@ test "a random interview runs to the end" {
 test "an answer that's no longer offered is asked for again" {
   tab = open_tab("/")
   answer(tab, ["1: 2 No"])
-  tab.type("Questionnaire text", "consent: May I?\n1 Yes\nb: B?\nask if consent skipped")
+  tab.type(field, "consent: May I?\n1 Yes\nb: B?\nask if consent skipped")
   expect tab.texts(css(".progress")) == ["Now ask question 1 (0 answered, 0 skipped)"]
   answer(tab, ["2: write in"])
   expect tab.is_visible("No interview reaches question 2.")
@@ -108,7 +108,7 @@ test "an ending finishes the trace, and gives way to a later click" {
   expect tab.value("Question 2: write in") == "15"
   expect tab.texts(css("#stop-4 .chosen")) == ["1 Yes"]
   expect tab.texts(css(".progress")) == ["Finished (6 answered, 0 skipped)"]
-  expect tab.value("Questionnaire text") == consent_and_parent
+  expect tab.value(field) == consent_and_parent
 }
 
 const trip_for_water = """

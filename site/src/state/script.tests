@@ -1,8 +1,7 @@
 import test_tabs { open_tab, wait }
+import ../views/fixtures { field, open_and_type }
 
 with test_tabs
-
-const field = "Questionnaire text"
 
 test "Undo takes back a burst of typing or a move, and Redo brings it back" {
   tab = open_tab("/")
@@ -26,8 +25,7 @@ test "Undo takes back a burst of typing or a move, and Redo brings it back" {
 }
 
 test "typing straight after an Undo leaves nothing to redo" {
-  tab = open_tab("/")
-  tab.type(field, "a: A?")
+  tab = open_and_type("a: A?")
   tab.press("ctrl+z")
   tab.press("x")
   expect tab.is_disabled("Redo") and not tab.is_disabled("Undo")

@@ -1,22 +1,18 @@
 import test_tabs { css, open_tab, wait }
-import ./fixtures { open_with }
+import ./fixtures { field, nets, open_and_type, open_with }
 
 with test_tabs
 
-const nets = "has: Any nets?\n1 Yes\n2 No\nage: How old?\nask if has = 1\nname: Your name?"
-
 test "what's typed becomes a form, and is still there after a reload" {
-  tab = open_tab("/")
-  tab.type("Questionnaire text", nets)
+  tab = open_and_type(nets)
   expect tab.texts(css(".gutter")) == ["1", "2", "3"]
   tab.reload()
-  expect tab.value("Questionnaire text") == nets
+  expect tab.value(field) == nets
   expect tab.texts(css(".skip")) == ["Go to 3"]
 }
 
 test "a refused condition is highlighted and explained, and the form fades until it's mended" {
-  tab = open_tab("/")
-  tab.type("Questionnaire text", nets.replace("= 1", "= 3"))
+  tab = open_and_type(nets.replace("= 1", "= 3"))
   expect tab.texts(css(".problem")) == ["Line 5. “has” doesn’t offer the code 3. It offers 1, 2."]
   expect tab.texts(css(".line.refused")) == ["ask if has = 3"]
   expect tab.is_visible(css(".refusal"))
@@ -25,22 +21,20 @@ test "a refused condition is highlighted and explained, and the form fades until
   expect tab.texts(css(".stale .lead")) == ["1 Any nets?", "2 How old?"]
 
   tab.click(css(".problem"))
-  expect tab.is_focused("Questionnaire text")
-  tab.type("Questionnaire text", nets)
+  expect tab.is_focused(field)
+  tab.type(field, nets)
   expect tab.count(css(".problem, .stale, .refusal, .line.refused")) == 0
 }
 
 test "a refused text has no form when the page opens" {
-  tab = open_tab("/")
-  tab.type("Questionnaire text", nets.replace("has = 1", "name asked"))
+  tab = open_and_type(nets.replace("has = 1", "name asked"))
   tab.reload()
   expect tab.has_text(css(".problem"), "“name” is question 3, which hasn’t been answered yet.")
   expect tab.count(css(".sheet")) == 0
 }
 
 test "a question that nobody will be asked gets a warning, and is still on the form" {
-  tab = open_tab("/")
-  tab.type("Questionnaire text", nets.replace("= 1", "skipped"))
+  tab = open_and_type(nets.replace("= 1", "skipped"))
   expect tab.texts(css(".line.doubtful")) == ["ask if has skipped"]
   expect tab.texts(css(".skip")) == ["Go to 3", "Go to 3"] and tab.count(css(".stale")) == 0
 }
@@ -48,9 +42,9 @@ test "a question that nobody will be asked gets a warning, and is still on the f
 test "typing goes on when the browser's storage is full" {
   tab = open_tab("/")
   tab.set_storage_full(true)
-  tab.type("Questionnaire text", nets)
+  tab.type(field, nets)
   wait(1s)
-  expect tab.value("Questionnaire text") == nets and tab.texts(css(".skip")) == ["Go to 3"]
+  expect tab.value(field) == nets and tab.texts(css(".skip")) == ["Go to 3"]
 }
 
 test "clicking in a question's text brings it into view on the form" {
@@ -61,8 +55,8 @@ test "clicking in a question's text brings it into view on the form" {
   expect tab.bounding_box(css("#stop-5")).y > 800.0
 
   line = tab.bounding_box(css("#line-24"))
-  field = tab.bounding_box("Questionnaire text")
-  tab.point_at(css(".scroller"), 200.0, line.y - field.y + 5.0)
+  top = tab.bounding_box(field)
+  tab.point_at(css(".scroller"), 200.0, line.y - top.y + 5.0)
   tab.pointer_down()
   tab.pointer_up()
   wait(1s)
@@ -70,8 +64,7 @@ test "clicking in a question's text brings it into view on the form" {
 }
 
 test "a comment at the end of a line looks like one" {
-  tab = open_tab("/")
-  tab.type("Questionnaire text", "// Old\n## Nets // draft\na: Yes//no?\n1 Yes // check // twice")
+  tab = open_and_type("// Old\n## Nets // draft\na: Yes//no?\n1 Yes // check // twice")
   expect tab.texts(css(".as-comment")) == ["// Old", "// draft", "// check // twice"]
 }
 
@@ -79,7 +72,7 @@ test "a saved text with a line that's refused still opens, shows its problem and
   text = "{nets}\n{each("### Old nets", "1 Ann\nask if has = 1", "size: How big? [__] feet")}"
   tab = open_with(text)
   tab.reload()
-  expect tab.value("Questionnaire text") == text
+  expect tab.value(field) == text
   expect tab.texts(css(".refused .typed")) == [Text(text.cut_last('\n').1 else "")]
   expect tab.count(css(".problem")) == 1 and tab.is_disabled("Print")
 }
@@ -87,17 +80,16 @@ test "a saved text with a line that's refused still opens, shows its problem and
 test "a condition that's pasted with a space that doesn't break shows, and can be edited" {
   comment = each("", " // ask if unsure")
   text = "nets: Do you have a net?\n  1 Yes\n  2 No\n\nhung: Is it hung?\n  ask\u{a0}if nets = 1{comment}\n  1 Yes\n  2 No"
-  tab = open_tab("/")
-  tab.type("Questionnaire text", "")
-  tab.paste("Questionnaire text", text)
+  tab = open_and_type("")
+  tab.paste(field, text)
   for _ in 0..2 {
-    expect tab.value("Questionnaire text") == text and tab.count(css(".line")) == 8
+    expect tab.value(field) == text and tab.count(css(".line")) == 8
     expect tab.count(css(".as-condition b")) == 1 and tab.count(css(".problem, .toast")) == 0
     expect tab.texts(css("#stop-1 .answer")) == ["1 Yes", "2 No End interview"]
     tab.reload()
   }
 
-  tab.type("Questionnaire text", text.replace("= 1", "= 2"))
+  tab.type(field, text.replace("= 1", "= 2"))
   expect tab.texts(css("#stop-1 .answer")) == ["1 Yes End interview", "2 No"]
 }
 

@@ -1,5 +1,5 @@
 import test_tabs { BrowserTab, css }
-import ./fixtures { open_with }
+import ./fixtures { field, open_with }
 import ../text/fixtures as texts { ages_and_prices }
 
 with test_tabs
@@ -67,7 +67,7 @@ test "a circled code doesn't become a number when the range grows" {
   set_time_limit(120s)
   tab = open_with(ages_and_prices)
   tab.click("Question 2: 98 Don't know")
-  tab.type("Questionnaire text", "sex: Sex?\n1\nage: Age?\n[__]")
+  tab.type(field, "sex: Sex?\n1\nage: Age?\n[__]")
   expect tab.value(age) == "" and tab.texts(css(".current .numeral")) == ["2"]
 }
 
@@ -76,7 +76,7 @@ test "undoing a typed number leaves the questionnaire alone" {
   tab = open_with(ages_and_prices)
   tab.type(age, "50")
   tab.press("ctrl+z")
-  expect tab.value("Questionnaire text") == ages_and_prices
+  expect tab.value(field) == ages_and_prices
 }
 
 test "Enter takes the lowest number in empty boxes, and otherwise keeps what's typed" {

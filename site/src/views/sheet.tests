@@ -1,5 +1,5 @@
 import test_tabs { BrowserTab, css, open_tab }
-import ./fixtures { open_with }
+import ./fixtures { field, lines_of, open_with }
 import ../paper/interviewer { Option, Printed, expect_interview }
 import ../paper/wording { Clause }
 import ../text/author { random_plan }
@@ -123,11 +123,6 @@ test "an “allow” line is printed beside the boxes, and the codes follow" {
   expect tab.texts(css(".answer")) == ["years 12 to 95", "98 Don't know", "nets"]
 }
 
-// The lines under a question's or a check box's number.
-fn lines_of(tab: BrowserTab, number: Str) -> List<Text> {
-  tab.texts(css("#stop-{number} .answer, #stop-{number} .clause, #stop-{number} .outcome"))
-}
-
 const runs_of_age: List<Text> = [
   "years 12 to 95",
   "If 12 to 14 Go to 5",
@@ -189,7 +184,7 @@ test "the directions mention “If” lines just while the form has some" {
   text = "nets: How many?\n[_]\n98 If unsure\nhung: Hung?\nask if nets > 0"
   tab = open_with(text)
   expect tab.texts(css(".directions")) == ["{directions} {about_runs}"]
-  tab.type("Questionnaire text", text.replace("> 0", ">= 0"))
+  tab.type(field, text.replace("> 0", ">= 0"))
   expect tab.texts(css(".directions")) == [directions]
 }
 
@@ -260,10 +255,10 @@ test "a condition on a section with no questions gets a warning, and the form st
   expect tab.texts(css(".sheet h3")) == ["Part B", "Nets"] and tab.count(css(".skip")) == 0
   form = tab.texts(css(".sheet"))
 
-  tab.type("Questionnaire text", empty_part_b.replace("  ask if consent = 1\n", ""))
+  tab.type(field, empty_part_b.replace("  ask if consent = 1\n", ""))
   expect tab.count(css(".problem")) == 0 and tab.texts(css(".sheet")) == form
 
-  tab.type("Questionnaire text", empty_part_b.replace("## Nets\n", ""))
+  tab.type(field, empty_part_b.replace("## Nets\n", ""))
   expect tab.count(css(".problem")) == 0 and lines_of(tab, "1") == ["1 Yes", "2 No End interview"]
 }
 
