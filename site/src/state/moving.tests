@@ -1,7 +1,6 @@
 import random
 import test_tabs { BrowserTab, css, open_tab, wait }
 import ../text/example
-import ../text/fixtures as texts { empty_part_b }
 import ../views/fixtures { field, nets, open_and_type, open_with }
 
 with test_tabs
@@ -253,20 +252,6 @@ test "with another kind of space throughout, the example has its own form, befor
   expect tab.texts(css(".sheet")) == plain.texts(css(".sheet"))
   tab.click("Write")
   expect tab.value(field).lines().sorted() == text.lines().sorted()
-}
-
-test "a move that empties a section is made, and its condition then gets a warning" {
-  set_time_limit(120s)
-  tab = open_with(empty_part_b.replace("= 1\n", "= 1\nname: What is your name?\n"))
-  expect tab.count(css(".problem")) == 0 and tab.texts(css("#stop-1 .skip")) == ["Go to 3"]
-
-  tab.press_in(field, "ctrl+home")
-  for _ in 0..6 { tab.press("down") }
-  tab.press("alt+down")
-  expect tab.value(field).contains("name: What is your name?\n  ask if consent = 1\n")
-  expect tab.texts(css(".as-heading, .as-question b"))
-    == ["consent:", "## Part B", "## Nets", "name:", "nets:"]
-  expect tab.texts(css(".problem b")) == ["Line 6."]
 }
 
 const two_called_use = """

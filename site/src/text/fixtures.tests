@@ -16,7 +16,7 @@ pub fn record_of(plan: Plan, interview: Interview) -> List<Reply> {
     .map(question => interview.get(question.name).map(it => it.value() else written_in))
 }
 
-// The text that the owner's cases for number questions begin with.
+// Number questions, with and without a range and a code, and conditions that compare them.
 pub const ages_and_prices: Str = """
   sex: Record the respondent's sex.
     1 Male
@@ -50,7 +50,7 @@ pub const ages_and_prices: Str = """
     2 No
   """
 
-// The text that the owner's cases for ending the interview begin with.
+// Two endings: one that anyone may give, and one that's only offered to those under 18.
 pub const consent_and_parent: Str = """
   consent: May I begin?
     1 Yes
@@ -83,24 +83,3 @@ pub const consent_and_parent: Str = """
     1 Yes
     2 No
   """
-
-// The owner's text in which a section has a condition, at line 6, and no questions.
-pub const empty_part_b: Str = """
-  consent: May I begin?
-    1 Yes
-    2 No
-
-  ## Part B
-    ask if consent = 1
-
-  ## Nets
-
-  nets: Do you have a net?
-    1 Yes
-    2 No
-  """
-
-pub const for_no_question =
-  "This “ask if” applies to no question, since a section ends at the next heading."
-
-pub const skips_nothing = "This arrow is printed as typed, and skips nothing. To skip a question, give it an “ask if”. To end the interview, finish the line with “-> end”."

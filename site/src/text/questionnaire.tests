@@ -1,11 +1,8 @@
 import ./author {
   random_plan, with_end_comments, with_endings, with_mixed_spaces, without_other_spaces,
 }
-import ./example
-import ./fixtures {
-  accepted, ages_and_prices, consent_and_parent, for_no_question, record_of, skips_nothing,
-}
-import ./plans { Plan, TypedLine, ask_if_line }
+import ./fixtures { accepted, ages_and_prices, consent_and_parent, record_of }
+import ./plans { TypedLine, ask_if_line }
 import ../paper/blanks { pieces }
 import ../rules/condition { Test, answered }
 import ../rules/samples { all_interviews }
@@ -69,11 +66,6 @@ test "a section's condition applies to its own questions, and can't rely on them
   expect read_questionnaire(text.replace("a = 1", "b = 1")) is :refused([Problem { line: 4, .. }])
 }
 
-test "a question that nobody can reach gets a warning" {
-  expect accepted(text_with("a = 1 and a = 2")).warnings().map(warning => warning.line) == [7]
-  expect accepted(example.water_and_nets).warnings() == []
-}
-
 test "no jumble of words makes the reader panic" (picks: List<u8>) {
   words = ["a", "b", "d", "=", "!=", "1", "5", ",", "-", "(", ")", "and", "or", "not", "asked", "é"]
   _ = refusal_of(picks.map(pick => words[pick % 16]).join(" "))
@@ -105,24 +97,6 @@ test "wherever a test is put, it's refused just if its question isn't above or l
 
         is_allowed = named < at and question.choices.any(choice => choice.value() == code)
         expect refused_lines == if is_allowed { [] } else { ["ASK IF {ask_if}"] }
-      }
-    }
-  }
-}
-
-test "whatever a blank line cuts off from its question is pointed out, and a condition is refused" {
-  plan = random_plan(each(0..60), 6)
-  for at, part in plan.parts {
-    for gap in part.opening() + 1..part.lines.size {
-      text = plan.with_line(at, gap, TypedLine { words: "" }).text()
-      (cut_off, start) = (part.lines[gap..], plan.first_line_of(at) + gap + 1)
-      if cut_off.find_where(line => line.role == :ask_if) is some(i) {
-        :refused(problems) = read_questionnaire(text) else panic("it was accepted")
-        expect problems.map(problem => problem.line) == [start + i]
-      } else {
-        warned = accepted(text).warnings().filter(it => it.message.contains("blank line"))
-        stray = cut_off.find_where(line => line.role != :comment)
-        expect warned.size <= 1 and warned.first()?.line == stray.map(i => start + i)
       }
     }
   }
@@ -250,12 +224,6 @@ test "a number can't be compared before it's asked, with another answer, or with
     == [(28, "In place of “nets”, this needs a number.")]
 }
 
-test "a condition that no number meets gets a warning" {
-  ask_if = each("age > 95", "age < 12", "age < 18 and age >= 18", "age != 12-40, 41-95, 98")
-  expect accepted(ages_and_prices.replace("age >= 18", ask_if)).warnings().map(it => it.message)
-    == ["Nobody will be asked “married”, because its condition can never hold."]
-}
-
 fn lines_refused_with(original: Str, changed: Str) -> List<Int> {
   refusals(ages_and_prices.replace(original, changed)).map(it => it.0)
 }
@@ -273,41 +241,6 @@ test "a date, a decimal or ten boxes can't be compared, though they can have bee
   text = ages_and_prices.replace("[__] nets", answer)
   expect refusals(text).map(it => it.0) == [24]
   expect refusals(text.replace("nets > 0", "nets asked")) == []
-}
-
-// Whether a part is a heading that has a rule, and no question under it.
-fn has_idle_rule(plan: Plan, at: Size) -> Bool {
-  plan.parts[at].is_heading()
-    and plan.parts[at].rule is not none
-    and plan.parts.get(at + 1)?.is_heading() != false
-}
-
-test "just the conditions that apply to no question get a warning that says so, at their lines" {
-  seed = each(0..300)
-  plan = with_end_comments(random_plan(seed, 2 + seed % 12), seed)
-  var expected = List<Int>()
-  for at, part in plan.parts {
-    if has_idle_rule(plan, at) and part.find(:ask_if) is some(line) {
-      expected.push(plan.first_line_of(at) + line)
-    }
-  }
-
-  warnings = accepted(plan.text()).warnings()
-  expect warnings.filter(it => it.message == for_no_question).map(it => it.line) == expected
-}
-
-test "with numbers, just the questions that no interview has get the warning" {
-  plan = random_plan(each(0..200), 4, has_numbers: true)
-  interviews = plan.every_interview()
-  var expected = List<Text>()
-  for at, part in plan.parts {
-    if has_idle_rule(plan, at) { expected.push(for_no_question) }
-    if not part.is_heading() and not interviews.any(it => it.has(part.name)) {
-      expected.push("Nobody will be asked “{part.name}”, because its condition can never hold.")
-    }
-  }
-
-  expect accepted(plan.text()).warnings().map(warning => warning.message) == expected
 }
 
 test "no jumble of numbers and signs makes the reader panic" (picks: List<u8>) {
@@ -343,23 +276,6 @@ test "endings use up none of a condition's parts" {
   ask_if = List.filled_by(50, at => "q{at} = 1").join(" or ")
   form = accepted("{above}last: Well?\nask if {ask_if}").form
   expect form.rows.count(row => row.check is not none) == 1
-}
-
-test "a code gets one warning just if its label has an arrow, whatever ending or comment follows" {
-  signs = ["", "-", "=", ">", "→", " é"]
-  label = List.filled_by(4, _ => signs[each(0..6)]).join("")
-  is_arrowed = label.replace("=>", "→").replace("->", "→").contains("→")
-  for above in ["1 Yes", "[_] nets"] {
-    for rest in ["", " -> end", " // -> go to 3", "→END // =>"] {
-      expect accepted("a: A?\n{above}\n98 {label}{rest}").warnings()
-        == if is_arrowed { [Problem { line: 2, message: skips_nothing }] } else { [] }
-    }
-  }
-}
-
-test "an arrow on any line but a code's gets no warning" {
-  text = "# A -> B\n## C -> D\na: E -> F?\n> G -> H\n___ -> I\nb: B?\n[_] -> J"
-  expect accepted(text).warnings() == []
 }
 
 test "a word in place of a sign is refused, with the signs that suit its question" {

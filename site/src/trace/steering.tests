@@ -69,7 +69,7 @@ test "a number is kept whenever some interview with it has the clicked answer" {
   }
 }
 
-// The owner's rule for a click, applied to all the interviews that have the clicked answer, lowest
+// README.md's rule for a click, applied to all the interviews that have the clicked answer, lowest
 // first. `traced` has the replies above that answer.
 fn best_interview(survey: Survey, take left: List<List<Reply>>, traced: [Reply]) -> List<Reply> {
   for at, reply in traced {

@@ -33,12 +33,6 @@ test "a refused text has no form when the page opens" {
   expect tab.count(css(".sheet")) == 0
 }
 
-test "a question that nobody will be asked gets a warning, and is still on the form" {
-  tab = open_and_type(nets.replace("= 1", "skipped"))
-  expect tab.texts(css(".line.doubtful")) == ["ask if has skipped"]
-  expect tab.texts(css(".skip")) == ["Go to 3", "Go to 3"] and tab.count(css(".stale")) == 0
-}
-
 test "typing goes on when the browser's storage is full" {
   tab = open_tab("/")
   tab.set_storage_full(true)

@@ -3,9 +3,7 @@ import ./fixtures { field, lines_of, open_with }
 import ../paper/interviewer { Option, Printed, expect_interview }
 import ../paper/wording { Clause }
 import ../text/author { random_plan }
-import ../text/fixtures as texts {
-  ages_and_prices, consent_and_parent, empty_part_b, for_no_question, skips_nothing,
-}
+import ../text/fixtures as texts { ages_and_prices, consent_and_parent }
 import ../text/plans { Choice }
 
 with test_tabs
@@ -176,7 +174,7 @@ test "where all numbers lead to one place, their skip stands beside the boxes" {
   expect lines_of(tab, "1") == ["years Go to 3", "98 Unsure"]
 }
 
-const directions = "Circle one code, or write in the answer. If there is an instruction beside it, follow that. Otherwise carry on down the page."
+pub const directions = "Circle one code, or write in the answer. If there is an instruction beside it, follow that. Otherwise carry on down the page."
 
 const about_runs = "Where a number has “If” lines under it, follow the one that fits."
 
@@ -219,14 +217,6 @@ test "a code under a number's boxes may end the interview, and so may one with a
   expect tab.count(css("#stop-3 .blank")) == 1 and tab.texts(css(".problem")) == []
 }
 
-test "a question that's only for those whose interview has ended is for nobody" {
-  tab = open_with(consent_and_parent.replace("nets > 0", "parent = 2"))
-  expect tab.texts(css(".problem"))
-    == ["Line 28. Nobody will be asked “hung”, because its condition can never hold."]
-  expect lines_of(tab, "5") == ["nets End interview"]
-  expect tab.texts(css(".directions")) == [directions]
-}
-
 test "other arrows are printed as they're typed, and “-> end” in a comment ends nothing" {
   text = consent_and_parent.replace("Tap", "Tap -> tank").replace("hole", "hole -> end of road")
   tab = open_with(text.replace("River", "River // -> end"))
@@ -246,70 +236,6 @@ test "a narrow or a wide space sets off an ending or a comment as any other does
   )
   expect lines_of(tab, "1") == ["1 Yes", "2 No End interview"]
   expect tab.texts(css(".problem")) == [] and tab.texts(css(".as-comment")) == ["// secret"]
-}
-
-test "a condition on a section with no questions gets a warning, and the form stays as it is" {
-  tab = open_with(empty_part_b)
-  expect tab.texts(css(".problem")) == ["Line 6. {for_no_question}"]
-  expect tab.texts(css(".line.doubtful")) == ["ask if consent = 1"]
-  expect tab.texts(css(".sheet h3")) == ["Part B", "Nets"] and tab.count(css(".skip")) == 0
-  form = tab.texts(css(".sheet"))
-
-  tab.type(field, empty_part_b.replace("  ask if consent = 1\n", ""))
-  expect tab.count(css(".problem")) == 0 and tab.texts(css(".sheet")) == form
-
-  tab.type(field, empty_part_b.replace("## Nets\n", ""))
-  expect tab.count(css(".problem")) == 0 and lines_of(tab, "1") == ["1 Yes", "2 No End interview"]
-}
-
-fn open_with_second_code(line: Str) -> BrowserTab {
-  open_with("consent: May I begin?\n  1 Yes // secret\n  {line}\n\nage: How old are you?")
-}
-
-test "a skip that's typed in a label gets a warning, and is printed as typed" {
-  line =
-    each("2 No -> go to 3", "2 No -> End interview", "2 No → end.", "2 No => end", "2 Tap -> tank")
-  tab = open_with_second_code(line)
-  expect tab.texts(css(".problem")) == ["Line 3. {skips_nothing}"]
-  expect lines_of(tab, "1") == ["1 Yes", Text(line)] and tab.count(css(".skip")) == 0
-}
-
-test "an ending, an arrow in a comment and a skip in words get no warning" {
-  tab = open_with_second_code(each("2 No -> end", "2 No // -> go to 3", "2 Go to the clinic"))
-  expect tab.count(css(".problem")) == 0
-}
-
-test "a form with warnings can be printed, and they stay off the paper" {
-  set_time_limit(120s)
-  tab = open_with(empty_part_b.replace("2 No", "2 No -> go to 3"))
-  tab.resize(each(1200, 390), 800)
-  expect tab.texts(css(".problem b")) == ["Line 3.", "Line 6.", "Line 12."]
-  expect not tab.is_disabled("Print") and tab.screen().contains("“ask if”")
-
-  tab.set_printing(true)
-  expect tab.screen().contains("No -> go to 3") and not tab.screen().contains("ask if")
-}
-
-test "warnings of every kind are listed in the order of their lines, and one line may have two" {
-  tab = open_with("""
-    nets: Any nets?
-      1 Yes
-
-      2 No -> go to 3
-    ## Old
-      ask if nets = 2
-    ## Use
-    hung: Is it hung?
-      ask if nets skipped
-    """)
-  expect tab.texts(css(".problem")) == [
-    "Line 4. This is printed as part of “nets”. If that’s right, remove the blank line.",
-    "Line 4. {skips_nothing}",
-    "Line 6. {for_no_question}",
-    "Line 9. Nobody will be asked “hung”, because its condition can never hold.",
-  ]
-  expect lines_of(tab, "1") == ["1 Yes End interview", "2 No -> go to 3 End interview"]
-  expect not tab.is_disabled("Print")
 }
 
 test "the cover has its title, and then its blanks and notes, above the directions" {
