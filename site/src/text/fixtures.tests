@@ -10,6 +10,12 @@ pub fn accepted(text: Str) -> Questionnaire {
   }
 }
 
+// Each reason that a text is refused, after its line's number as the author sees it.
+pub fn refusals(text: Str) -> List<(Int, Text)> {
+  :refused(problems) = read_questionnaire(text) else return []
+  problems.map(problem => (problem.line + 1, problem.message))
+}
+
 // An interview as the rules record it.
 pub fn record_of(plan: Plan, interview: Interview) -> List<Reply> {
   plan.questions()
