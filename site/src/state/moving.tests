@@ -5,6 +5,8 @@ import ../views/fixtures { field, nets, open_and_type, open_with }
 
 with test_tabs
 
+// Nudging with Alt+↑ and Alt+↓.
+
 test "a skip becomes a check box when a question is moved in between" {
   tab = open_and_type(nets)
   tab.press("alt+up")
@@ -16,27 +18,6 @@ test "a skip becomes a check box when a question is moved in between" {
   // The caret has gone with the question, which stops at the top.
   for _ in 0..2 { tab.press("alt+up") }
   expect tab.texts(css(".lead")) == ["1 Your name?", "2 Any nets?", "3 How old?"]
-}
-
-test "a dragged question is renumbered, and keeps its sample answer" {
-  set_time_limit(120s)
-  tab = open_and_type(nets)
-  tab.click("Question 1: 2 No")
-  tab.click("Question 3: write in")
-  tab.click("Reorder")
-  tab.drag(css(".name", text: "name"), css(".name", text: "has"))
-  expect tab.texts(css(".item"))
-    == ["1 name Your name?", "2 has Any nets?", "3 age How old? if has = 1"]
-  expect tab.texts(css("#stop-2 .chosen")) == ["2 No End interview"]
-}
-
-test "a question can't be dragged above one that it relies on" {
-  set_time_limit(120s)
-  tab = open_and_type(nets)
-  tab.click("Reorder")
-  tab.drag(css(".name", text: "age"), css(".name", text: "has"))
-  expect tab.has_text(css(".toast"), "“age” relies on “has”, so it has to come after it.")
-  expect tab.texts(css(".name")) == ["has", "age", "name"]
 }
 
 test "nothing moves while the text is refused" {
@@ -77,6 +58,104 @@ test "from any line of a question or of its comments, it's that question that mo
     tab.click("Undo")
   }
 }
+
+test "a question isn't nudged above the answer that would have ended its interview" {
+  text = "consent: May I?\n1 Yes\n2 No -> end\nage: How old?"
+  tab = open_and_type(text)
+  tab.press("alt+up")
+  expect tab.has_text(css(".notice.refusal"), "“consent” can end the interview, and “age” could")
+  expect tab.value(field) == text
+}
+
+// Whether all of a question's lines are in the part of the text that shows, above any message.
+fn is_in_sight(tab: BrowserTab, name: Str, lines: Size) -> Bool {
+  first = tab.value(field).cut_text("{name}:").0.count("\n")
+  [top, bottom, window, message] = [
+    "#line-{first}",
+    "#line-{first + lines - 1}",
+    ".scroller",
+    ".notice",
+  ].map(it => tab.bounding_box(css(it))) else panic("there are four")
+
+  tab.count(css(".toast")) == 0 and window.y <= top.y and bottom.y + bottom.height <= message.y
+}
+
+test "a question stays in sight as it's nudged down, and so does the refusal that stops it" {
+  set_time_limit(120s)
+  tab = open_tab("/")
+  tab.resize(1366, 800)
+  tab.press_in(field, "ctrl+home")
+  for _ in 0..tab.value(field).cut_text("jerrycans:").0.count("\n") { tab.press("down") }
+  for _ in 0..16 {
+    tab.press("alt+down")
+    wait(333ms)
+    expect is_in_sight(tab, "jerrycans", 2)
+  }
+
+  expect tab.has_text(css(".notice"), "That can’t be moved there. Its new section is only asked")
+  refusal = tab.bounding_box(css(".notice"))
+  expect refusal.y + refusal.height <= 800.0
+  wait(9s)
+  expect tab.count(css(".notice")) == 1
+  wait(1s)
+  expect tab.count(css(".notice")) == 0
+}
+
+test "all of a long question is brought into sight" {
+  set_time_limit(120s)
+  codes = List.filled_by(15, code => "\n{code}").join("")
+  tab = open_with("long: Which?{codes}\nb: B?{codes}\nc: C?{codes}")
+  tab.resize(each(1366, 390), 800)
+  tab.press_in(field, "ctrl+home")
+  for key in ["alt+down", "alt+down", "alt+up", "alt+up"] {
+    tab.press(key)
+    expect is_in_sight(tab, "long", 16)
+  }
+}
+
+// Dragging.
+
+test "a dragged question is renumbered, and keeps its sample answer" {
+  set_time_limit(120s)
+  tab = open_and_type(nets)
+  tab.click("Question 1: 2 No")
+  tab.click("Question 3: write in")
+  tab.click("Reorder")
+  tab.drag(css(".name", text: "name"), css(".name", text: "has"))
+  expect tab.texts(css(".item"))
+    == ["1 name Your name?", "2 has Any nets?", "3 age How old? if has = 1"]
+  expect tab.texts(css("#stop-2 .chosen")) == ["2 No End interview"]
+}
+
+test "a question can't be dragged above one that it relies on" {
+  set_time_limit(120s)
+  tab = open_and_type(nets)
+  tab.click("Reorder")
+  tab.drag(css(".name", text: "age"), css(".name", text: "has"))
+  expect tab.has_text(css(".toast"), "“age” relies on “has”, so it has to come after it.")
+  expect tab.texts(css(".name")) == ["has", "age", "name"]
+}
+
+test "with another kind of space throughout, the example has its own form, before a drag and after" {
+  set_time_limit(5m)
+  space = each("\u{202f}", "\u{a0}", "\u{2009}", "\u{3000}")
+  text = example.water_and_nets.replace("\n\n", "\n \n").replace(" ", space)
+  (tab, plain) = (open_with(text), open_tab("/", browser: "other"))
+  expect tab.count(css(".line")) == plain.count(css(".line")) and tab.count(css(".problem")) == 0
+  expect tab.texts(css(".sheet")) == plain.texts(css(".sheet"))
+
+  for either in [tab, plain] {
+    either.click("Reorder")
+    either.drag(css(".name", text: "animals"), css(".name", text: "trip"))
+    expect either.texts(css(".name"))[1..4] == ["source", "animals", "trip"]
+  }
+
+  expect tab.texts(css(".sheet")) == plain.texts(css(".sheet"))
+  tab.click("Write")
+  expect tab.value(field).lines().sorted() == text.lines().sorted()
+}
+
+// Sections.
 
 const visit = """
   consent: May I begin?
@@ -179,79 +258,6 @@ test "a question can't be dragged above one that its section relies on" {
   tab = open_with(visit)
   drag_question(tab, "nets", "consent")
   expect tab.has_text(css(".toast"), "“nets” relies on “consent”") and tab.value(field) == visit
-}
-
-// Whether all of a question's lines are in the part of the text that shows, above any message.
-fn is_in_sight(tab: BrowserTab, name: Str, lines: Size) -> Bool {
-  first = tab.value(field).cut_text("{name}:").0.count("\n")
-  [top, bottom, window, message] = [
-    "#line-{first}",
-    "#line-{first + lines - 1}",
-    ".scroller",
-    ".notice",
-  ].map(it => tab.bounding_box(css(it))) else panic("there are four")
-
-  tab.count(css(".toast")) == 0 and window.y <= top.y and bottom.y + bottom.height <= message.y
-}
-
-test "a question stays in sight as it's nudged down, and so does the refusal that stops it" {
-  set_time_limit(120s)
-  tab = open_tab("/")
-  tab.resize(1366, 800)
-  tab.press_in(field, "ctrl+home")
-  for _ in 0..tab.value(field).cut_text("jerrycans:").0.count("\n") { tab.press("down") }
-  for _ in 0..16 {
-    tab.press("alt+down")
-    wait(333ms)
-    expect is_in_sight(tab, "jerrycans", 2)
-  }
-
-  expect tab.has_text(css(".notice"), "That can’t be moved there. Its new section is only asked")
-  refusal = tab.bounding_box(css(".notice"))
-  expect refusal.y + refusal.height <= 800.0
-  wait(9s)
-  expect tab.count(css(".notice")) == 1
-  wait(1s)
-  expect tab.count(css(".notice")) == 0
-}
-
-test "all of a long question is brought into sight" {
-  set_time_limit(120s)
-  codes = List.filled_by(15, code => "\n{code}").join("")
-  tab = open_with("long: Which?{codes}\nb: B?{codes}\nc: C?{codes}")
-  tab.resize(each(1366, 390), 800)
-  tab.press_in(field, "ctrl+home")
-  for key in ["alt+down", "alt+down", "alt+up", "alt+up"] {
-    tab.press(key)
-    expect is_in_sight(tab, "long", 16)
-  }
-}
-
-test "a question isn't nudged above the answer that would have ended its interview" {
-  text = "consent: May I?\n1 Yes\n2 No -> end\nage: How old?"
-  tab = open_and_type(text)
-  tab.press("alt+up")
-  expect tab.has_text(css(".notice.refusal"), "“consent” can end the interview, and “age” could")
-  expect tab.value(field) == text
-}
-
-test "with another kind of space throughout, the example has its own form, before a drag and after" {
-  set_time_limit(5m)
-  space = each("\u{202f}", "\u{a0}", "\u{2009}", "\u{3000}")
-  text = example.water_and_nets.replace("\n\n", "\n \n").replace(" ", space)
-  (tab, plain) = (open_with(text), open_tab("/", browser: "other"))
-  expect tab.count(css(".line")) == plain.count(css(".line")) and tab.count(css(".problem")) == 0
-  expect tab.texts(css(".sheet")) == plain.texts(css(".sheet"))
-
-  for either in [tab, plain] {
-    either.click("Reorder")
-    either.drag(css(".name", text: "animals"), css(".name", text: "trip"))
-    expect either.texts(css(".name"))[1..4] == ["source", "animals", "trip"]
-  }
-
-  expect tab.texts(css(".sheet")) == plain.texts(css(".sheet"))
-  tab.click("Write")
-  expect tab.value(field).lines().sorted() == text.lines().sorted()
 }
 
 const two_called_use = """

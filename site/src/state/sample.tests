@@ -10,6 +10,8 @@ fn answer(tab: BrowserTab, answers: [Str]) {
 
 const with_a_tap = ["1: 1 Yes", "2: 1 Tap in the home or yard", "4: write in"]
 
+// How a route shows.
+
 test "clicked answers trace a route through the form" {
   tab = open_tab("/")
   answer(tab, with_a_tap)
@@ -21,7 +23,7 @@ test "clicked answers trace a route through the form" {
   expect tab.texts(css(".chosen .outcome")) == ["No Go to 6"]
 }
 
-test "the same route shows in the text" {
+test "clicked answers trace a route through the text" {
   tab = open_tab("/")
   answer(tab, with_a_tap)
   expect tab.texts(css(".visited.as-question b")) == ["consent:", "source:", "jerrycans:"]
@@ -40,15 +42,14 @@ test "a shared arrow is only lit from the answer that was given" {
   expect tab.count(css("#stop-9 .landing.followed")) == 1
 }
 
-test "clicking a skipped question changes the answer that was in the way, and says so" {
+test "a check box that an answer goes round is skipped, and isn't ticked" {
   tab = open_tab("/")
-  answer(tab, with_a_tap)
-  expect tab.count(css(".toast")) == 0
-  answer(tab, ["5: 2 No"])
-  expect tab.texts(css(".chosen .code")) == ["1", "3", "2"]
-  expect tab.texts(css(".chosen .outcome")) == ["Yes"]
-  expect tab.is_visible("Earlier answers were chosen for you, to reach question 5.")
+  answer(tab, ["18: 2 No"])
+  expect tab.count(css("#stop-18a.skipped")) == 1 and tab.count(css("#stop-18a .chosen")) == 0
+  expect tab.texts(css(".current .numeral")) == ["19"]
 }
+
+// The bar above the form.
 
 test "an interview can end at once, and be cleared" {
   tab = open_tab("/")
@@ -64,28 +65,37 @@ test "a random interview runs to the end" {
   expect tab.texts(css(".station.current")) == ["End"]
 }
 
-test "an answer that's no longer offered is asked for again" {
-  tab = open_tab("/")
-  answer(tab, ["1: 2 No"])
-  tab.type(field, "consent: May I?\n1 Yes\nb: B?\nask if consent skipped")
-  expect tab.texts(css(".progress")) == ["Now ask question 1 (0 answered, 0 skipped)"]
-  answer(tab, ["2: write in"])
-  expect tab.is_visible("No interview reaches question 2.")
+// Whether all of something is in the part of its pane that shows.
+fn is_within(tab: BrowserTab, target: Str, pane: Str) -> Bool {
+  (box, window) = (tab.bounding_box(target), tab.bounding_box(css(pane)))
+  window.y <= box.y and box.y + box.height <= window.y + window.height
 }
 
-test "a check box that an answer goes round is skipped, and isn't ticked" {
+test "a number in the bar brings its question into sight in the form and the text, and traces nothing" {
+  set_time_limit(120s)
   tab = open_tab("/")
-  answer(tab, ["18: 2 No"])
-  expect tab.count(css("#stop-18a.skipped")) == 1 and tab.count(css("#stop-18a .chosen")) == 0
-  expect tab.texts(css(".current .numeral")) == ["19"]
-}
+  tab.set_reduced_motion(true)
+  tab.resize(1366, 800)
+  (on_form, in_text) = (css("#stop-13"), css(".as-question b", text: "price:"))
+  expect not is_within(tab, on_form, ".desk") and not is_within(tab, in_text, ".scroller")
 
-test "a new questionnaire starts with no sample answers" {
-  tab = open_tab("/")
-  tab.click("Random")
-  tab.click("New")
-  tab.click("The water and nets example")
+  tab.click(css(".station", text: "13"))
+  wait(1s)
+  expect is_within(tab, on_form, ".desk") and is_within(tab, in_text, ".scroller")
+  expect tab.has_text(on_form, "How much did you pay for it?")
   expect tab.texts(css(".progress")) == ["Click any answer to trace an interview."]
+}
+
+// Clicking an answer that the route doesn't reach.
+
+test "clicking a skipped question changes the answer that was in the way, and says so" {
+  tab = open_tab("/")
+  answer(tab, with_a_tap)
+  expect tab.count(css(".toast")) == 0
+  answer(tab, ["5: 2 No"])
+  expect tab.texts(css(".chosen .code")) == ["1", "3", "2"]
+  expect tab.texts(css(".chosen .outcome")) == ["Yes"]
+  expect tab.is_visible("Earlier answers were chosen for you, to reach question 5.")
 }
 
 test "an ending finishes the trace, and gives way to a later click" {
@@ -173,23 +183,21 @@ test "a later click keeps two traced numbers if it can, and otherwise the earlie
   expect [2, 3].map(at => tab.value("Question {at}: write in")) == ["25", kids]
 }
 
-// Whether all of something is in the part of its pane that shows.
-fn is_within(tab: BrowserTab, target: Str, pane: Str) -> Bool {
-  (box, window) = (tab.bounding_box(target), tab.bounding_box(css(pane)))
-  window.y <= box.y and box.y + box.height <= window.y + window.height
+// When the text changes.
+
+test "an answer that's no longer offered is asked for again" {
+  tab = open_tab("/")
+  answer(tab, ["1: 2 No"])
+  tab.type(field, "consent: May I?\n1 Yes\nb: B?\nask if consent skipped")
+  expect tab.texts(css(".progress")) == ["Now ask question 1 (0 answered, 0 skipped)"]
+  answer(tab, ["2: write in"])
+  expect tab.is_visible("No interview reaches question 2.")
 }
 
-test "a number in the bar brings its question into sight in the form and the text, and traces nothing" {
-  set_time_limit(120s)
+test "a new questionnaire starts with no sample answers" {
   tab = open_tab("/")
-  tab.set_reduced_motion(true)
-  tab.resize(1366, 800)
-  (on_form, in_text) = (css("#stop-13"), css(".as-question b", text: "price:"))
-  expect not is_within(tab, on_form, ".desk") and not is_within(tab, in_text, ".scroller")
-
-  tab.click(css(".station", text: "13"))
-  wait(1s)
-  expect is_within(tab, on_form, ".desk") and is_within(tab, in_text, ".scroller")
-  expect tab.has_text(on_form, "How much did you pay for it?")
+  tab.click("Random")
+  tab.click("New")
+  tab.click("The water and nets example")
   expect tab.texts(css(".progress")) == ["Click any answer to trace an interview."]
 }

@@ -24,6 +24,11 @@ test "lines are gathered into a cover, sections and questions" {
   expect draft.sections[0].ask_if == AskIf { line: 7, text: "has = 1" } and who.ask_if is none
 }
 
+test "any text can be read, and each of its questions can be answered" (lines: List<Text>) {
+  expect Draft(lines.join("\nq: ")).entries.all(entry => entry.has_answer())
+  _ = Draft(lines.join("\n"))
+}
+
 test "names and codes can't be used twice" {
   expect problems_in("a: One?\nA: Two?\n1 Yes\n01 No")
     == ["1: Question 1 is already named “A”.", "3: “A” already has an answer with the code 1."]
@@ -46,10 +51,7 @@ test "a line that's out of place is refused, and not dropped" {
   expect Draft(text).problems.map(problem => problem.line) == [text.lines().size - 1]
 }
 
-test "any text can be read, and each of its questions can be answered" (lines: List<Text>) {
-  expect Draft(lines.join("\nq: ")).entries.all(entry => entry.has_answer())
-  _ = Draft(lines.join("\n"))
-}
+// A condition that's cut off from its question.
 
 test "a condition that's typed above its question isn't given to the one before" {
   expect problems_in("a: A?\n1\nb: B?\n\nask if a = 1\nc: C?")
@@ -62,6 +64,13 @@ test "a condition under a line that only looks like a question isn't given to th
   expect Draft(text).problems.map(problem => problem.line) == [text.lines().size - 1]
   expect problems_in(text)[0].contains("Line {text.lines().size - 1} isn’t a question")
 }
+
+test "a line that's refused is never taken for a question that was mistyped" {
+  expect problems_in("a: A?\n1 Yes\n\n1 No\nask if a = 1")[1]
+    == "4: Put “ask if” just under the question that it’s for, above any answers."
+}
+
+// A number's boxes, range and codes.
 
 fn range_of(answer: Str) -> (Int, Int)? {
   draft = Draft("a: How many?\n{answer}")
@@ -122,9 +131,4 @@ test "a code that isn't above the whole range is refused, with what to do about 
   expect problems_in("a: Age?\n[__]\nallow 12-98\n98 Don't know")[0].contains("“allow 12-97”")
   expect problems_in("a: Age?\n[__]\nallow 12-95\n8 Don't know")
     == ["3: {rule} 12 to 95. Use a code above 95."]
-}
-
-test "a line that's refused is never taken for a question that was mistyped" {
-  expect problems_in("a: A?\n1 Yes\n\n1 No\nask if a = 1")[1]
-    == "4: Put “ask if” just under the question that it’s for, above any answers."
 }

@@ -5,10 +5,31 @@ import ../rules/samples { all_interviews, each_value, random_survey, yes_or_no }
 import ../text/author { random_plan, spelled_out, with_endings }
 import ../text/fixtures { accepted, record_of }
 
-test "only the replies that are in the way are changed" {
-  survey = yes_or_no([everyone, everyone, everyone, answered(1, [2])])
-  expect steer(Form(survey), [2, 1, 2], 3, 1) == some([2, 2, 2, 1])
+// README.md's rule for a click, applied to all the interviews that have the clicked answer, lowest
+// first. `traced` has the replies above that answer.
+fn best_interview(survey: Survey, take left: List<List<Reply>>, traced: [Reply]) -> List<Reply> {
+  for at, reply in traced {
+    is_number = reply is some(value) and not survey.questions[at].codes.has(value)
+    if is_number and left.any(it => it[at] == reply) { left.retain(it => it[at] == reply) }
+  }
+
+  for at, reply in traced {
+    chosen = if left.any(it => it[at] == reply) { reply } else { left[0][at] }
+    left.retain(it => it[at] == chosen)
+  }
+
+  left[0]
 }
+
+// For each traced number in turn, whether a record still has it.
+fn numbers_kept(survey: Survey, traced: [Reply], record: [Reply]) -> List<Bool> {
+  List
+    .filled_by(traced.size, at => at)
+    .filter(at => traced[at] is some(value) and not survey.questions[at].codes.has(value))
+    .map(at => record[at] == traced[at])
+}
+
+// The clicked answer is reached.
 
 test "any answer that someone could give is reached, by a real interview" {
   survey =
@@ -35,6 +56,26 @@ test "on a full-sized form, one respondent's route can be steered to each of ano
     record = steer(form, replies, at, code) else panic("question {at + 1} wasn't reached")
     expect reply_at(follow(form, record).record, at) == code
   }
+}
+
+test "a click is steered round endings just as it would be round conditions" {
+  set_time_limit(120s)
+  seed = each(0..100)
+  plan = with_endings(random_plan(seed, 8, has_numbers: true), seed)
+  (ended, spelled) = (accepted(plan.text()).form, accepted(spelled_out(plan)).form)
+  replies = record_of(plan, plan.random_interview(seed))
+  for at, row in ended.rows {
+    for value in row.exits.map(exit => exit.values.low) {
+      expect steer(ended, replies, at, value) == steer(spelled, replies, at, value)
+    }
+  }
+}
+
+// Traced numbers are kept, and then codes.
+
+test "only the replies that are in the way are changed" {
+  survey = yes_or_no([everyone, everyone, everyone, answered(1, [2])])
+  expect steer(Form(survey), [2, 1, 2], 3, 1) == some([2, 2, 2, 1])
 }
 
 // Steers a man of 20 with 3 nets to a question that has this condition.
@@ -69,22 +110,6 @@ test "a number is kept whenever some interview with it has the clicked answer" {
   }
 }
 
-// README.md's rule for a click, applied to all the interviews that have the clicked answer, lowest
-// first. `traced` has the replies above that answer.
-fn best_interview(survey: Survey, take left: List<List<Reply>>, traced: [Reply]) -> List<Reply> {
-  for at, reply in traced {
-    is_number = reply is some(value) and not survey.questions[at].codes.has(value)
-    if is_number and left.any(it => it[at] == reply) { left.retain(it => it[at] == reply) }
-  }
-
-  for at, reply in traced {
-    chosen = if left.any(it => it[at] == reply) { reply } else { left[0][at] }
-    left.retain(it => it[at] == chosen)
-  }
-
-  left[0]
-}
-
 test "a click keeps each traced number that can stay with the earlier ones, and then the codes" {
   set_time_limit(120s)
   seed = each(0..600)
@@ -100,43 +125,6 @@ test "a click keeps each traced number that can stay with the earlier ones, and 
         == best_interview(survey, reaching, mine[..target])[..target + 1]
     }
   }
-}
-
-test "a reply that's off the route never costs a traced number, or moves a route that gets there" {
-  set_time_limit(120s)
-  seed = each(0..300)
-  survey = random_survey(seed, has_numbers: true, has_endings: seed % 3 == 0)
-  (form, interviews) = (Form(survey), all_interviews(survey))
-  var rng = random.new(-seed), replies = List<Reply>()
-  for question in survey.questions {
-    replies.push(if rng.below(8) == 0 { none } else { rng.sample(each_value(question), 1)[0] })
-  }
-
-  route = follow(form, replies)
-  for target, value in interviews[rng.below(interviews.size)] {
-    record = steer(form, replies, target, value else continue) else panic("it wasn't reached")
-    traced = route.record[..min(target, route.record.size)]
-    best = best_interview(survey, interviews.filter(it => it[target] == value), traced)
-    expect numbers_kept(survey, traced, record) == numbers_kept(survey, traced, best)
-    if route.stops.has(:question(target)) { expect record[..target] == traced }
-  }
-}
-
-// For each traced number in turn, whether a record still has it.
-fn numbers_kept(survey: Survey, traced: [Reply], record: [Reply]) -> List<Bool> {
-  List
-    .filled_by(traced.size, at => at)
-    .filter(at => traced[at] is some(value) and not survey.questions[at].codes.has(value))
-    .map(at => record[at] == traced[at])
-}
-
-test "a number that's off the route comes back if it can, but changes nothing that's traced" {
-  text = "a: A?\n1\n2\nage: Age?\n[__]\nc: C?\nask if age > 60 or a = 2\n1"
-  expect steer(accepted(text).form, [none, 25], 2, 1) == some([2, 25, 1])
-
-  // The route now stops at a question between the code and the number.
-  later = accepted(text.replace("age: ", "b: B?\n1\nage: ")).form
-  expect steer(later, [1, none, 25], 3, 1) == some([1, 1, 61, 1])
 }
 
 test "on a full-sized form, a click keeps the numbers of a respondent who gives that answer" {
@@ -172,15 +160,33 @@ test "a click keeps 150 numbers, though each needs a code of its own to change" 
     == replies.map(it => if it == 1 { some(2) } else { it }) + [some(1)]
 }
 
-test "a click is steered round endings just as it would be round conditions" {
+// A reply that's only remembered comes last.
+
+test "a number that's off the route comes back if it can, but changes nothing that's traced" {
+  text = "a: A?\n1\n2\nage: Age?\n[__]\nc: C?\nask if age > 60 or a = 2\n1"
+  expect steer(accepted(text).form, [none, 25], 2, 1) == some([2, 25, 1])
+
+  // The route now stops at a question between the code and the number.
+  later = accepted(text.replace("age: ", "b: B?\n1\nage: ")).form
+  expect steer(later, [1, none, 25], 3, 1) == some([1, 1, 61, 1])
+}
+
+test "a reply that's off the route never costs a traced number, or moves a route that gets there" {
   set_time_limit(120s)
-  seed = each(0..100)
-  plan = with_endings(random_plan(seed, 8, has_numbers: true), seed)
-  (ended, spelled) = (accepted(plan.text()).form, accepted(spelled_out(plan)).form)
-  replies = record_of(plan, plan.random_interview(seed))
-  for at, row in ended.rows {
-    for value in row.exits.map(exit => exit.values.low) {
-      expect steer(ended, replies, at, value) == steer(spelled, replies, at, value)
-    }
+  seed = each(0..300)
+  survey = random_survey(seed, has_numbers: true, has_endings: seed % 3 == 0)
+  (form, interviews) = (Form(survey), all_interviews(survey))
+  var rng = random.new(-seed), replies = List<Reply>()
+  for question in survey.questions {
+    replies.push(if rng.below(8) == 0 { none } else { rng.sample(each_value(question), 1)[0] })
+  }
+
+  route = follow(form, replies)
+  for target, value in interviews[rng.below(interviews.size)] {
+    record = steer(form, replies, target, value else continue) else panic("it wasn't reached")
+    traced = route.record[..min(target, route.record.size)]
+    best = best_interview(survey, interviews.filter(it => it[target] == value), traced)
+    expect numbers_kept(survey, traced, record) == numbers_kept(survey, traced, best)
+    if route.stops.has(:question(target)) { expect record[..target] == traced }
   }
 }

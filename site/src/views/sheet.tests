@@ -8,6 +8,8 @@ import ../text/plans { Choice }
 
 with test_tabs
 
+// The example.
+
 test "the example is numbered, with a check box wherever a jump depends on an earlier answer" {
   tab = open_tab("/")
   expect tab.texts(css(".numeral")).join(" ")
@@ -65,6 +67,8 @@ test "a check box's lists are indented, and arrows that overlap are drawn apart"
   expect widths[0] + 8.0 < widths[1] and widths[1] + 8.0 < widths[2]
 }
 
+// Generated forms, read back from the page.
+
 // Reads a question or a check box back from the page.
 fn read_block(tab: BrowserTab, number: Str) -> Printed {
   var item = Printed { number, wording: tab.texts(css("#stop-{number} .lead > span"))[0] }
@@ -97,29 +101,30 @@ test "the words on the page itself ask the right questions" {
   }
 }
 
-test "a comment at the end of a line isn't printed, and changes no skip" {
-  tab = open_with("""
-    # Survey // draft
-    nets: Any nets? // reword
-    1 Yes // check
-    2 No
-    who: Did ___ sleep under one?
-    ask if nets = 1 // or nets = 2
-    > Write yes//no.
-    """)
-  expect tab.texts(css(".problem")) == []
-  expect tab.texts(css(".sheet h2")) == ["Survey"]
-  expect tab.texts(css(".lead")) == ["1 Any nets?", "2 Did ___ sleep under one?"]
-  expect tab.texts(css("#stop-1 .answer")) == ["1 Yes", "2 No End interview"]
-  expect tab.texts(css(".sheet .note")) == ["Write yes//no."]
+// The cover.
+
+pub const directions = "Circle one code, or write in the answer. If there is an instruction beside it, follow that. Otherwise carry on down the page."
+
+const about_runs = "Where a number has “If” lines under it, follow the one that fits."
+
+test "the cover has its title, and then its blanks and notes, above the directions" {
+  tab = open_with("# Nets\nVillage ___ House [___]\n> Greet the household.\nnets: Any nets?")
+  expect tab.texts(css(".cover > *"))
+    == ["Nets", "Village House", "Greet the household.", directions]
+  expect tab.texts(css(".cover span:has(+ .blank)")) == ["Village"]
+  expect tab.texts(css(".cover span:has(+ .digits)")) == ["House"]
+  expect tab.count(css(".cover .blank")) == 1 and tab.count(css(".cover .digits span")) == 3
 }
 
-test "an “allow” line is printed beside the boxes, and the codes follow" {
-  tab = open_with(
-    "age: How old?\n[__] years\nallow 12-95\n98 Don't know\nnets: How many?\n[__] nets"
-  )
-  expect tab.texts(css(".answer")) == ["years 12 to 95", "98 Don't know", "nets"]
+test "the directions mention “If” lines just while the form has some" {
+  text = "nets: How many?\n[_]\n98 If unsure\nhung: Hung?\nask if nets > 0"
+  tab = open_with(text)
+  expect tab.texts(css(".directions")) == ["{directions} {about_runs}"]
+  tab.type(field, text.replace("> 0", ">= 0"))
+  expect tab.texts(css(".directions")) == [directions]
 }
+
+// Numbers.
 
 const runs_of_age: List<Text> = [
   "years 12 to 95",
@@ -127,6 +132,13 @@ const runs_of_age: List<Text> = [
   "If 15 to 17 Go to 3a",
   "If 18 to 95",
 ]
+
+test "an “allow” line is printed beside the boxes, and the codes follow" {
+  tab = open_with(
+    "age: How old?\n[__] years\nallow 12-95\n98 Don't know\nnets: How many?\n[__] nets"
+  )
+  expect tab.texts(css(".answer")) == ["years 12 to 95", "98 Don't know", "nets"]
+}
 
 test "each run of numbers has a line with its skip and arrow, and nothing to circle" {
   tab = open_with(ages_and_prices)
@@ -142,19 +154,6 @@ test "each run of numbers has a line with its skip and arrow, and nothing to cir
   ]
   expect lines_of(tab, "5") == ["nets", "If 0 End interview", "If 1 or more"]
   expect lines_of(tab, "6") == ["shillings", "If 0 to 5000 End interview", "If 5001 or more"]
-}
-
-test "a check box doesn't ask about a number that the way there has settled" {
-  tab = open_with(ages_and_prices.replace("age >= 18", "age > 49"))
-  expect lines_of(tab, "2")[1..]
-    == ["If 12 to 14 Go to 5", "If 15 to 49 Go to 3a", "If 50 to 95", "98 Don't know Go to 5"]
-  expect lines_of(tab, "3") == ["1 Yes Go to 5", "2 No Go to 5"]
-  expect tab.texts(css(".clause")) == ["Code 2 (Female) is circled at question 1."]
-}
-
-test "a code is another answer for != and for “not”" {
-  tab = open_with(ages_and_prices.replace("age >= 18", each("age != 12-17", "not age < 18")))
-  expect lines_of(tab, "2") == runs_of_age + ["98 Don't know"]
 }
 
 test "runs are as long as they can be, in nine boxes too" {
@@ -174,24 +173,27 @@ test "where all numbers lead to one place, their skip stands beside the boxes" {
   expect lines_of(tab, "1") == ["years Go to 3", "98 Unsure"]
 }
 
-pub const directions = "Circle one code, or write in the answer. If there is an instruction beside it, follow that. Otherwise carry on down the page."
-
-const about_runs = "Where a number has “If” lines under it, follow the one that fits."
-
-test "the directions mention “If” lines just while the form has some" {
-  text = "nets: How many?\n[_]\n98 If unsure\nhung: Hung?\nask if nets > 0"
-  tab = open_with(text)
-  expect tab.texts(css(".directions")) == ["{directions} {about_runs}"]
-  tab.type(field, text.replace("> 0", ">= 0"))
-  expect tab.texts(css(".directions")) == [directions]
+test "a code is another answer for != and for “not”" {
+  tab = open_with(ages_and_prices.replace("age >= 18", each("age != 12-17", "not age < 18")))
+  expect lines_of(tab, "2") == runs_of_age + ["98 Don't know"]
 }
+
+test "a check box doesn't ask about a number that the way there has settled" {
+  tab = open_with(ages_and_prices.replace("age >= 18", "age > 49"))
+  expect lines_of(tab, "2")[1..]
+    == ["If 12 to 14 Go to 5", "If 15 to 49 Go to 3a", "If 50 to 95", "98 Don't know Go to 5"]
+  expect lines_of(tab, "3") == ["1 Yes Go to 5", "2 No Go to 5"]
+  expect tab.texts(css(".clause")) == ["Code 2 (Female) is circled at question 1."]
+}
+
+// Endings.
 
 // Each question's and check box's number, with its lines.
 fn whole_form(tab: BrowserTab) -> List<Text> {
   tab.texts(css(".numeral")).map(number => "{number}: {lines_of(tab, number).join(" | ")}")
 }
 
-const with_endings: List<Text> = [
+const form_with_endings: List<Text> = [
   "1: 1 Yes | 2 No End interview",
   "2: years 12 to 95 | 98 Don't know",
   "3: 1 Tap | 2 Borehole | 3 River",
@@ -203,7 +205,7 @@ const with_endings: List<Text> = [
 
 test "an ending says “End interview”, unless it's on the last question" {
   tab = open_with("{consent_and_parent}{each("", " -> end")}")
-  expect whole_form(tab) == with_endings
+  expect whole_form(tab) == form_with_endings
   expect tab.texts(css(".problem")) == []
   expect tab.texts(css(".directions")) == ["{directions} {about_runs}"]
 }
@@ -211,10 +213,16 @@ test "an ending says “End interview”, unless it's on the last question" {
 test "a code under a number's boxes may end the interview, and so may one with a blank" {
   text = consent_and_parent.replace("know", "know → END // not eligible")
   tab = open_with(text.replace("River", "River ___->end"))
-  var expected = with_endings
+  var expected = form_with_endings
   for at in [1, 2] { expected[at].add(" End interview") }
   expect whole_form(tab) == expected
   expect tab.count(css("#stop-3 .blank")) == 1 and tab.texts(css(".problem")) == []
+}
+
+test "a check box names an ending without its “-> end”" {
+  tab = open_with("a: A?\n1 Yes\n2 No -> end\n3\n4\n5\n6\n7\nb: B?\nc: C?\nask if a != 1, 2")
+  expect tab.texts(css(".clause"))
+    == ["A code other than 1 (Yes) or 2 (No) is circled at question 1."]
 }
 
 test "other arrows are printed as they're typed, and “-> end” in a comment ends nothing" {
@@ -223,10 +231,23 @@ test "other arrows are printed as they're typed, and “-> end” in a comment e
   expect lines_of(tab, "3") == ["1 Tap -> tank", "2 Borehole -> end of road", "3 River"]
 }
 
-test "a check box names an ending without its “-> end”" {
-  tab = open_with("a: A?\n1 Yes\n2 No -> end\n3\n4\n5\n6\n7\nb: B?\nc: C?\nask if a != 1, 2")
-  expect tab.texts(css(".clause"))
-    == ["A code other than 1 (Yes) or 2 (No) is circled at question 1."]
+// Comments and spaces.
+
+test "a comment at the end of a line isn't printed, and changes no skip" {
+  tab = open_with("""
+    # Survey // draft
+    nets: Any nets? // reword
+    1 Yes // check
+    2 No
+    who: Did ___ sleep under one?
+    ask if nets = 1 // or nets = 2
+    > Write yes//no.
+    """)
+  expect tab.texts(css(".problem")) == []
+  expect tab.texts(css(".sheet h2")) == ["Survey"]
+  expect tab.texts(css(".lead")) == ["1 Any nets?", "2 Did ___ sleep under one?"]
+  expect tab.texts(css("#stop-1 .answer")) == ["1 Yes", "2 No End interview"]
+  expect tab.texts(css(".sheet .note")) == ["Write yes//no."]
 }
 
 test "a narrow or a wide space sets off an ending or a comment as any other does" {
@@ -236,13 +257,4 @@ test "a narrow or a wide space sets off an ending or a comment as any other does
   )
   expect lines_of(tab, "1") == ["1 Yes", "2 No End interview"]
   expect tab.texts(css(".problem")) == [] and tab.texts(css(".as-comment")) == ["// secret"]
-}
-
-test "the cover has its title, and then its blanks and notes, above the directions" {
-  tab = open_with("# Nets\nVillage ___ House [___]\n> Greet the household.\nnets: Any nets?")
-  expect tab.texts(css(".cover > *"))
-    == ["Nets", "Village House", "Greet the household.", directions]
-  expect tab.texts(css(".cover span:has(+ .blank)")) == ["Village"]
-  expect tab.texts(css(".cover span:has(+ .digits)")) == ["House"]
-  expect tab.count(css(".cover .blank")) == 1 and tab.count(css(".cover .digits span")) == 3
 }
