@@ -1,152 +1,231 @@
 # Paper Questionnaire Writer
 
-Type a survey's questions, their coded answers and who should be asked each one. The page turns them into a form to print, with its numbers, skip arrows and interviewer's check boxes worked out, and works them out again whenever a question moves. It opens with a Ugandan household survey about water and mosquito nets.
+This page is for survey teams who interview on paper. You type each question, its coded answers and who should be asked it. The page makes a form to print, and works out its numbers, its "Go to" arrows and its interviewer's check boxes. They stay right when you move a question.
 
-    nets: How many mosquito nets does your household have?
-      [__] nets
+## Make a form
 
-    hung: Did anyone sleep under a net last night?
-      ask if nets > 0
+1. **Open the page.** Run `stet run --watch` in this folder, with Node 22.15 or later, and go to http://127.0.0.1:8080. It opens with a Ugandan survey about water and mosquito nets.
+2. **Type your survey** under **Write**, in place of that one. The form follows on the right, and **Guide** has a reminder of what you can type.
+3. **Try it out** by clicking answers on the form, which traces an interview.
+4. **Press Print.** That gives the blank form alone, with no trace or warning on it.
+
+If you type this:
+
+    # Mosquito nets
+    Village ___
+
+    nets: Does your household have a mosquito net?
       1 Yes
       2 No
 
-- **Write** on the left, and the form follows on the right. **Guide** lists all that you can type.
-- **Click any answer** on the form to trace an interview through both the form and the text. If the route doesn't reach that answer, earlier ones are chosen so that it does.
-- **Reorder** questions or whole sections by dragging, or press Alt+↑ or Alt+↓ in a question's text. That never changes who is asked. Drag `animals` to just below `source`, and check box 4a turns into a plain skip.
-- **Print** gives the blank form alone. The text is kept in your browser, and can be downloaded and opened as a .txt file.
+    count: How many does it have?
+      ask if nets = 1
+      > Ask to see them.
+      [__] nets
 
-It's written in Stet, whose pages are experimental, and has only been tried in Chromium. It has no server.
+    fever: Have you had a fever this week?
+      1 Yes
+      2 No
 
-    stet run --watch    # serves it locally, with Node 22.15 or later
-    stet prove --thorough && stet test --thorough --scripts    # needs Chromium and Python 3.10
-    stet release        # writes the site to site/dist
+    slept: Did you sleep under a net before it began?
+      ask if nets = 1 and fever = 1
+      1 Yes
+      2 No
 
-## Numbers
+you get this form:
+
+    Mosquito nets
+    Village ______________
+
+    Circle one code, or write in the answer. If there is an instruction
+    beside it, follow that. Otherwise carry on down the page.
+
+    1   Does your household have a mosquito net?
+        1 Yes
+        2 No ································· Go to 3 ──┐
+    2   How many does it have?                           │
+        Ask to see them.                                 │
+        □□ nets                                          │
+    3   Have you had a fever this week?  ◄───────────────┘
+        1 Yes
+        2 No ··························· End interview
+    3a  Interviewer’s check. Don’t read it aloud. Is this true?
+        Code 1 (Yes) is circled at question 1.
+        □ Yes
+        □ No ··························· End interview
+    4   Did you sleep under a net before it began?
+        1 Yes
+        2 No
+
+    End of interview. Thank the respondent.
+
+A household with no net skips question 2. A Yes at question 3 doesn't settle whether to ask question 4, so check box 3a has the interviewer look back. [The rules](#the-rules) say what else you can type.
+
+## What is proved
+
+These hold for every survey, of any size. The names in brackets say where to find the proofs, under site/src.
+
+1. **Following the skips asks exactly the questions whose conditions hold,** until a code ends the interview, and no question after that. An interviewer who gets an answer to each always reaches the end (`follow` in rules/route.stet).
+2. **Every jump goes forward,** to a question or a check box that's on the form, or to the end. No check box just says "Always." or "Never." (rules/form.stet).
+3. **No form is worked out from a condition that relies on a later question, on its own question, or on a code or a number that isn't offered,** or from a range that runs from a number to a code (`Survey` in rules/survey.stet).
+4. **A code never counts as a number.** A comparison picks just the allowed numbers that it's true of (`Question` in rules/survey.stet).
+5. **The form has each question and check box once, in order.** Each code and allowed number has exactly one line that says where to go next, and a check box has its Yes and its No. Each such line has just the skip that was worked out for it, which for an ending leads to the end (paper/layout.stet). Runs of numbers are lowest first, and as long as they can be (`Form.runs`).
+6. **Each "Go to" has an arrow that runs unbroken to the place that it names.** No other arrow shares its lane on the way, and each arrow starts at a "Go to" (paper/arrows.stet and paper/finger.stet).
+7. **After any move that's made, the text is accepted, and each of its questions is put to just those who were asked it before.** This is checked on every move, by reading both texts afresh, and the check is proved (moves/check.stet).
+8. **Any text is either refused or made into a form.** Reading it, looking for warnings and laying out its lines and arrows all finish without crashing, given enough time, memory and stack. So does splitting it into the editor's lines, which loses no character (text/listing.stet).
+9. **In an accepted text, there's a warning at each section's condition that applies to no question, and at each code whose label has an arrow** (`warnings` in text/questionnaire.stet).
+
+The proofs take `Condition.holds` as what a condition means, and `Survey.asks` as who should be asked, so they wouldn't catch a mistake in either. `stet prove` notes that it assumes that `Form.runs` returns, which that function's own claims prove.
+
+## What is only tested
+
+The proofs start from the survey as the page has read it, and stop at a list of the form's lines and arrows. The rest is only tested, mostly on generated surveys that are typed as a person would type them. Who should be asked comes from a model that shares no code with the page (text/plans.tests).
+
+- **Reading your text.** Tests check that each line means what its author meant, including sections and endings, and that comments and kinds of space change nothing. They check that a good text is accepted, and that a bad one is refused at the right line, and not made into a form without it.
+- **The printed words.** A test follows nothing but those, through every interview of 1,600 small surveys, and through samples of long and tangled ones. Others check that an answer only leads to a check box when it leaves the question in doubt.
+- **The form as it's drawn.** Tests follow the arrows that Chromium lays out, and open forms of up to 400 questions. test/printing.py checks that a trace leaves the PDF unchanged. Page breaks were only checked by eye.
+- **The rest of moving.** Every move in hundreds of small surveys is compared with the model, to check that no line is lost, and that a condition is added or a move refused just when it has to be.
+- **The trace.** It has to show just what an interviewer would fill in. A click on every answer of 600 small surveys is compared with a list of all their interviews.
+- **The rest of the warnings.** Tests check their words, the other two kinds, and that no other line gets one.
+- **The rest of the page,** such as Undo, saving and files. It isn't proved that drawing, moving or tracing never crashes.
+
+## The rules
+
+### Questions, answers and notes
+
+- **A question** is a one-word name, a colon and its wording. The name isn't printed, and can't be used twice or be "and", "or" or "not". Any line that begins with a word and a colon is a question, even `Date: __/__/____`, unless `___` or digit boxes come next.
+- **An answer** is a code and a label, as in `1 Yes`. A line holds one, so `1 Yes 2 No` is a single answer, and no code can be used twice. A question takes one code, or else is written in. There's no "circle all that apply".
+- **A blank** is `___` for a line to write on, or `[__]` for a box for each digit. In a question's wording, `___` is printed as typed, and boxes are refused.
+- **A note** begins with `>`, and is for the interviewer. It's printed above its question's answers, wherever among them it's typed.
+- **The title** begins with `#`. There's just one, at the top, and without it the form is headed "Untitled questionnaire". Blanks and notes above the first question or section are printed under it.
+- **A section** begins with `##`, and ends at the next heading. There are no subsections, so a line that begins with three or more # is refused.
+- **A comment** begins with `//`, at the start of a line or after a space or a tab, so a web address isn't one. It's never printed, and nothing in it means anything.
+- **Unusual spaces** count as ordinary ones anywhere, and are printed as such. They are U+00A0, U+1680, U+2000 to U+200A, U+202F, U+205F and U+3000.
+
+### Numbers
 
     age: How old are you?
       [__] years
       allow 12-95
       98 Don't know
 
-    married: Are you married?
-      ask if age >= 18
+An uncoded answer with one group of up to nine boxes, and no other blank, is a whole number from 0 to the most that fits. `allow` narrows that range, and is printed beside the boxes as "12 to 95". It has to run from low to high, fit the boxes and stand just under them, with at most a comment between. Codes may follow, and have to be above the whole range. The interviewer writes a number or circles one code.
 
-An uncoded answer with one group of up to nine digit boxes, and no other blank, is a whole number, from 0 to the most that fits.
+### Who is asked
 
-- **`allow 12-95`** narrows that range, and is printed beside the boxes as "12 to 95". It's refused if it runs backwards, doesn't fit the boxes, or isn't just under them. Only a comment may come between.
-- **Codes may follow,** and have to be above the whole range. The interviewer writes a number or circles one code, and a code never counts as a number.
-- **`=` and `!=`** take numbers, ranges and codes, as in `age = 15-49, 98`. `!=` means asked, with any other answer, a code included.
-- **`<`, `<=`, `>` and `>=`** take one number. They're false if the question was skipped or a code was circled.
-- **A condition is refused** for a value that's neither in the range nor a code, a comparison with a code, or a range from a number to a code. On a number question, so is a comma with no space after it, so that `5,000` is never read as 5 or 0.
-- **On paper,** where all numbers lead to one place, any skip stands beside the boxes. Otherwise each run of numbers that lead to one place has a line, such as "If 15 to 49", lowest first and as long as it can be. With no `allow` line, a last run of several numbers reads "If 5001 or more". The codes follow. Just the forms that have such lines end their directions with "Where a number has “If” lines under it, follow the one that fits."
-- **A check box** has a statement for each run that it looks for, such as "The number written at question 2 is 15 to 49." The opposite is "No number from 15 to 49 is written at question 2.", which is plainly true if that question was skipped or has a code circled.
-- **To trace a number,** click the boxes or a run, which takes its lowest, and type another if you like. One outside the range isn't taken: the answer from before you typed stays, and the page says what's allowed. Enter goes on to the next question.
-- **Clicking a later answer keeps your numbers.** It takes the traced numbers above that answer, earliest first, and keeps each, with its question still asked, if some interview reaches the answer with it and with those already kept. Only then does it prefer your earlier codes. A number that has to change becomes the lowest that leads there. One that no longer shows on the form isn't traced: it comes back if its question does and it fits, but no traced answer is changed for it.
-- **Moves and the "Nobody will be asked" warning** go by what the numbers mean, so `age > 17` is the same as `age >= 18`.
+A question is for everyone, unless it has a line that begins with `ask if`. That goes under the question and above its answers, and may follow a note, but not a blank line. Under a heading, it applies to every question in the section, along with the question's own. Under a question with no answer lines, it belongs to that question, even if it was meant for the one below. Inside a wording, "ask if" is only wording.
 
-## Ending the interview
+| After `ask if` | Who is asked |
+|-|-|
+| `source = 1, 3-4` | Those who gave one of these codes or numbers |
+| `source != 1` | Those who were asked and gave any other answer, whether a code or a number |
+| `age >= 18`, or `<`, `<=`, `>` | Those who gave such a number, and not those who gave a code or weren't asked |
+| `price asked`, `price skipped` | Those who were asked that question, or those who weren't |
+| `nets = 1 and fever = 1` | Those who meet both |
+| `nets = 1 or fever = 1` | Those who meet either, or both |
+| `not nets = 1` | Everyone else, including those who weren't asked |
+
+- `not` is taken first, then `and`, and then `or`. Brackets change that order. A condition has at most 50 parts.
+- A condition can only name earlier questions, and the codes and numbers that they offer. A range can't run from a number to a code.
+- A comparison takes one whole number, which can't be a code. Dates, decimals, sums and comparing two answers are left out. Of a written answer that isn't a number, a condition can only say `asked` or `skipped`.
+- On a number question, each comma needs a space after it, so that `5,000` is never read as 5 or 0.
+- The page goes by what a condition means, so `age > 17` is the same as `age >= 18`.
+
+### Ending the interview
 
     consent: May I begin?
       1 Yes
       2 No -> end
 
-Nobody who gives a marked answer is asked any later question. The form, the trace and the warnings are just as if each later question also had `not consent = 2` in its condition. That uses none of a condition's 50 parts, and your text isn't rewritten.
+Nobody who gives this answer is asked any later question. It's as if each of those also had `not consent = 2` in its condition, without using any of its 50 parts. Any code can be an ending, including one under a number's boxes, and no other line can.
 
-- **The mark** is `->` or `→`, then `end` in any case, with or without spaces around the arrow. It comes last on its line, before any comment. Typed twice over, it counts as one. A mark inside a comment means nothing.
-- **Any other arrow is ordinary text.** A code whose label still has `->`, `→` or `=>`, once its mark and comment are taken off, gets a warning that it's printed as typed and skips nothing.
-- **Any number of codes may have it,** including those under a number's boxes. Any other line that ends with it is refused.
-- **On paper,** the code has "End interview" beside it, unless it's on the last question. That's so even on a question that nobody will be asked. The mark is never printed, there or in a check box.
-- **A move still never changes who is asked.** So a question can only pass one that has a mark, or be passed by it, if nobody who gives the marked answer would be asked that question. Otherwise the move is refused, and names the two. To do it anyway, cut and paste.
+Type `->` or `→`, and then `end` in any case, with or without spaces. It comes last on its line, before any comment, and counts once if it's typed twice. It's never printed. The code has "End interview" beside it, even if nobody will be asked its question, unless that question is the last.
 
-## The rules, and what's proved
+Any other arrow is ordinary text, and so is a skip in words, as in `2 No, go to 3`. Both are printed, and skip nothing.
 
-These are proved for every survey, of any size. The proofs start from the questions, conditions and marks as the page has read them, and stop at a list of the form's lines and arrows. So two jobs are only tested: **reading what you typed,** which includes finding the marks and applying a section's condition, and **wording and drawing the form,** which includes what a check box says and keeping the marks off the paper.
+### Skips and check boxes
 
-1. **Following the skips asks exactly the questions whose conditions hold,** until a marked code is circled, whatever codes are circled and numbers written. An interviewer who gets an answer to each of them always reaches the end (`follow` in rules/route.stet).
-2. **Every jump goes forward,** to a question or a check box that's on the form, or to the end of the interview (`jumps_go_forward` in rules/form.stet). No check box just says "Always." or "Never." (`Form`).
-3. **A condition is refused if it relies on a later question, on its own question, or on a code or a number that isn't offered,** or if a range runs from a number to a code. What's proved is that no form is worked out from such a condition (`Survey` in rules/survey.stet). It's only tested that the page then refuses the text, rather than leave the condition out, and that it accepts a good text.
-4. **The form has each question and check box once, in order,** beginning with question 1. Each code and number, and each check box's Yes and No, has a line with just the skip that was worked out for it (`lay_out`, `starts_at_the_top` and `carries_on` in paper/layout.stet).
-5. **Each "Go to" has an arrow that runs unbroken to the question or check box that it names.** No other arrow shares its lane in the margin on the way, and each arrow starts at a "Go to" (paper/finger.stet, and `arrows` in paper/arrows.stet).
-6. **Any text is either refused or made into a form.** Reading it, working out its skips, looking for warnings, and laying out its lines and arrows all finish without crashing, given enough time, memory and stack. Splitting it into the editor's colored lines also finishes without crashing, and loses no character (`listing` in text/listing.stet). That isn't proved of the rest of the page, such as drawing those lines, moving a question or choosing a trace's answers.
-7. **A move never changes who is asked any question,** whatever the answers are. This is checked on every move, by reading the new text and comparing it with the old. What's proved is that after any move that's made, the text is accepted and each of its questions is put to just those who were asked it before (`move` in moves/move.stet, and rules/reordering.stet). It's only tested that a move loses no question, and isn't refused without need.
-8. **Every allowed number has exactly one line that says where to go next,** at its boxes or on an "If" line, and so has each code (`has_ways_on` in paper/layout.stet). The runs of numbers for the "If" lines are worked out lowest first, each as long as it can be (`Form.runs`).
-9. **A code never counts as a number.** Each is above its question's range (`Question`). A comparison picks just the allowed numbers that it's true of, and no code (`Question.numbers_that_are`).
-10. **An interviewer who circles a marked code is never sent on to another question** (`follow`). Its line has the skip to the end, or no skip if it's on the last question (`endings_lead_to_the_end` in paper/layout.stet).
-11. **In an accepted text, a section's condition that applies to no question has a warning at its line, and so has each code whose label has `->`, `→` or `=>`** (`warnings` in text/questionnaire.stet). It's only tested that they say the right thing, that no other line gets them, and that the page shows them.
+- A skip leads to a question, to a check box or to the end of the interview.
+- There's a check box wherever the answer just given, with all that it implies, doesn't settle whether a question is asked. It's numbered after the question above it.
+- Where all of a question's numbers lead to one place, any skip stands beside the boxes. Otherwise each run of numbers that lead to one place has a line, such as "If 15 to 49", above the codes. With no `allow`, a last run of several numbers reads "If 5001 or more". Only a form with such lines ends its directions with "Where a number has “If” lines under it, follow the one that fits."
+- A check box has a statement for each run that it looks for, such as "The number written at question 2 is 15 to 49." The opposite is "No number from 15 to 49 is written at question 2.", which is plainly true if that question was skipped or has a code circled.
 
-The proofs take `Condition.holds` as what a condition means, and `Survey.asks` as who should be asked, so a mistake in either wouldn't be caught by them. `stet prove` notes that it assumes that `Form.runs` returns. That function's own claims prove that it does.
+### Refusals and warnings
 
-## What's only tested
+A text that breaks any rule above is refused as a whole, and can't be printed. The page lists its problems by line.
 
-Most of these tests use generated surveys that are typed as a person would (text/author.tests). They have sections, ranges, "skipped", written-in answers, labels, codes such as 0, 01 and 96 in any order, and few brackets. Many have numbers, which are tried on and beside each one that a condition names. Who should be asked comes from a model that shares no code with the page (text/plans.tests).
+An accepted text may have warnings, which don't change the form or stop it printing. These get one:
 
-- **Reading the text:** that names, codes, digit boxes, `allow` lines, signs, ranges and sections mean what their author meant, that a good text is accepted, and that a refused condition, subsection, digit box, `allow` or code stops the form and points at the right line.
-- **The printed numbers, and the words of the questions, runs and check boxes.** A test follows nothing but those, through every possible interview of 800 small surveys, through 400 more that have numbers, and through 50 interviews each of two dozen that have 100 to 300 questions. It also tries very deep and very tangled conditions, and three forms that it reads back from the page itself.
-- **That an answer only leads to a check box when it leaves the question in doubt,** on small surveys, and where several questions share a long condition. The search behind this gives up on very tangled conditions. That can add a needless box (about 11 in 2,000 generated forms of 300 questions), or wrongly say that a clicked answer can't be reached. The rules above still hold.
-- **That nothing in a comment reaches the paper or changes a skip.** Surveys with comments on most of their lines have to be read just as they are without them.
-- **That the kind of space changes nothing.** 200 surveys with a mix of all the kinds have to be read just as they are with ordinary ones, and every possible move in 40 has to do the same.
-- **The end mark:** that it's read however it's typed, refused on any other line, and never printed. The printed words are followed through every interview of 400 small surveys with marks, and some of six long ones. In 400 more, the form and the warnings have to be those of the same survey with a condition on each later question, and in 100 so does the trace's choice of earlier answers. Every possible move in 200 is compared with the model.
-- **That the directions mention "If" lines** just when the form has some.
-- **The rest of moving:** that no question or line is lost, that a condition is added or a move refused just when it has to be, and that a refused move leaves the text as it was. Every possible move in 240 small surveys, half of them with numbers, is compared with the model, over all of their interviews. Runs of moves in longer ones use a sample of interviews, which can't show that an addition or a refusal was needed. The form is made afresh after a move, so the rules above cover its skips.
-- **The arrows as they're drawn.** A test follows each line that Chromium lays out for printing, from its "Go to" to the number, on six forms of up to 120 questions.
-- **The trace:** that it marks just what an interviewer would, in the form and the text, that only an allowed number is taken, and that a later click keeps each traced number that it can. A click on every answer of 600 small surveys is compared with a model that lists all their interviews. Ten forms of 120 questions are only compared with one respondent each.
-- **The "Nobody will be asked" warning:** that it's given for just those questions, in 200 small surveys with numbers.
-- **That warnings stay off the paper,** and don't stop it printing.
-- **That the trace stays off the paper.** test/printing.py prints the example to PDF, blank and then traced by pointer, by keyboard, by typing a number and at random, and the files have to be the same.
-- **That Chromium copes with a long form:** 300 varied questions, 200 check boxes in a row, 100 questions that each hang on the last, and 300 with hundreds of marks.
-- **The rest of the page:** Undo, saving, files, and that only an accepted form is printed.
+- A question that nobody will be asked, because its condition can never hold.
+- A section's condition, if the section has no questions.
+- An answer or a note that comes after a blank line. It's still part of the question above.
+- A code whose label has `->`, `→` or `=>`, apart from its ending and its comment. An arrow on any other line gets none.
 
-Page breaks were only checked by eye, in PDFs of the example and of a question with 59 codes.
+### Moving questions
 
-## What the brief left open
+Drag a question or a whole section under **Reorder**, or press Alt+↑ or Alt+↓ in a question's text. After those keys, the question is kept in sight, and just the latest message shows under the text. One Undo takes back all of a move.
 
-- A jump depends on a "much earlier" answer whenever the answer just given, with all that it implies, doesn't settle it. A check box is numbered after the question above it, as 4a.
-- A jump may also lead to a check box, or end the interview.
-- `nets != 1` means that they were asked and gave another answer. `not nets = 1` also includes those who weren't asked.
-- A section's condition applies to every question in it, and a section ends at the next heading. If it has no questions, its "ask if" gets a warning. A move that empties a section is still made, and then gets that warning.
-- There are no subsections. A line that begins with three or more # is refused.
-- A move changes only the order, and one Undo takes back all of it.
-  - Where a question would reach more people in its new place, its old section's condition is joined to its own "ask if", and the message says so. Nothing is added otherwise, and nothing is ever taken away.
-  - It's refused if the new section would keep the question from someone who's asked it now. To do that, cut and paste the question.
-  - It's refused if it would put a condition, including the one to be kept, before what it relies on, or if the joined condition would be too long.
-  - It's refused if passing a marked answer would change who is asked.
-  - After Alt+↑ or Alt+↓, just the latest message shows, under the text, and the question is kept in sight.
-- A text with any problem is refused as a whole, and can't be printed. A question that nobody could be asked only gets a warning. Warnings show once the text is accepted. They change nothing on the form, don't stop it printing, and never reach the paper.
-- A question takes one code, or else is written in. There's no "circle all that apply".
-- A condition has at most 50 parts, and no blank line may come between it and its question. An answer or a note that comes after a blank line is part of the question above, and gets a warning.
-- An "ask if" that comes after one of its question's answers, coded or written in, is refused. It may follow a note.
-- Anywhere on any line, U+00A0, U+1680, U+2000 to U+200A, U+202F, U+205F and U+3000 count as an ordinary space, and are printed as one. They stay in your text, except in a condition that a move adds to.
-- On any line, `//` after a space or a tab begins a comment, which moves with its line and is never printed. With no space before it, as in a web address, it's ordinary text.
-- Digit boxes, such as `[__]`, are refused in a question's wording. `___` there is printed as it's typed.
-- The browser keeps one questionnaire at a time.
+A move changes only the order, and never who is asked. A question takes its comments with it, including any just above it, even a commented-out code. If it would be put to more people in its new place, its old section's condition is joined to its own, and the message says so. The joined condition is written with ordinary spaces. Nothing is added otherwise, and nothing is taken away. A move may leave a section empty.
+
+A move is refused in these cases. Where you do mean to change who is asked, cut and paste.
+
+- It would put a condition, including one to be joined, before a question that it names.
+- The new section would keep the question from someone who is asked it now.
+- It would change the order of a question and an ending, and someone who gives that ending would be asked the question if it came first. The message names the two.
+- The joined condition would be too long.
+
+### Tracing an interview
+
+Click any answer on the form, and the route shows in both the form and the text. Clicking a number's boxes or one of its runs takes the lowest number, and you can type another. One outside the range isn't taken, so the answer from before you typed stays, and the page says what's allowed. Enter goes on to the next question.
+
+If the route doesn't reach the answer that you click, earlier answers are chosen in this order of preference:
+
+1. The clicked answer is reached, if any interview reaches it.
+2. Each traced number is kept, earliest first, with its question still asked, if some interview has it along with those already kept. A number that has to change becomes the lowest that leads there.
+3. Each earlier code is kept, if it can be.
+4. A number that no longer shows on the form is only remembered. It comes back if its question does and it fits, but no traced answer is changed for it.
+
+### Keeping your text
+
+The browser keeps one questionnaire at a time. **Download** saves its text as a .txt file, and **Open** reads one back.
 
 ## Limits
 
-- **Only a whole number can be compared, and only with a number that's typed in the condition.** Dates, decimals, sums and comparing two answers are left out. Of any other answer that's written in, a condition can only say "asked" or "skipped".
-- **Conditions can be too tangled to compare.** The search gives up after supposing 1,000 answers. A move then adds a condition that may not be needed, or is refused though it might be safe. That can happen between two sections whose 48-part conditions mean the same but are written differently. Under such conditions, a click may also lose a traced number that could have stayed.
-- **Under a question with no answer lines, an "ask if" belongs to that question,** even if it was meant for the one below. With no blank line above it, the two can't be told apart.
-- **A line that begins with one word and a colon is a question,** even `Date: __/__/____`, unless `___` or digit boxes come next.
-- **"ask if" inside a wording is only wording,** and a line holds one code, so `1 Yes 2 No` is one.
-- **Notes print above the codes,** wherever they're typed.
-- **A comment just above a question moves with it,** even a commented-out code.
-- **A skip that's typed only in words isn't noticed,** as in `2 No, go to 3`. Nor is an arrow on any line but a code's. Both are printed, and skip nothing.
-- **The page needs a web host.** It runs no code on a server, but won't open from a file.
+- **The page needs a web host.** It runs no code on a server, but won't open from a file. It has only been tried in Chromium.
+- **Conditions can be too tangled to work out,** since the search gives up after supposing 1,000 answers. What's proved still holds. But the form may get a needless check box, as about 11 of 2,000 generated forms of 300 questions did. A move may add a needless condition or be refused though it's safe, as between two sections whose 48-part conditions mean the same in different words. A click may lose a traced number, or wrongly say that its answer can't be reached.
 - **Dozens of arrows merge.** The margin stops widening at eight side by side. Thirty are hard to follow, and sixty merge into a band. The "Go to" words are still right.
-- **A question can be taller than a page,** at about 40 codes. It starts a new one, which can leave the last nearly empty, and runs on with no "continued".
-- **Long chains are slow,** since the form is worked out at each keystroke. That took about 25 ms for the example's 19 questions, 75 ms for 95 and 170 ms for 304. But a chain of questions that each hang on the last takes 0.3 s at 100 questions, 1.5 s at 200 and 10 s at 400. Ten tangled conditions of 48 parts take 2 s. Nine digit boxes take no longer than two. Marks add no time, unless all of a question's codes have one: 150 such questions among 300 take 0.7 s. A move among 300 marked questions takes up to 3 s, and a click that changes 150 codes to keep 150 numbers takes about 1 s.
-- **A branch for each of 146 districts takes seconds for a keystroke,** and a huge pasted file freezes the page.
+- **A question can be taller than a page,** at about 40 codes. It starts a new page, which can leave the last nearly empty, and runs on with no "continued".
+- **Some surveys are slow,** since the form is worked out at each keystroke. A huge pasted file freezes the page.
+
+| Work | Time |
+|-|-|
+| A keystroke in 19, 95 or 304 ordinary questions | 25, 75 or 170 ms |
+| A keystroke in 100, 200 or 400 questions that each hang on the last | 0.3, 1.5 or 10 s |
+| A keystroke with ten tangled conditions of 48 parts | 2 s |
+| A keystroke in 300 questions, of which 150 have only endings | 0.7 s |
+| A keystroke with a branch for each of 146 districts | Several seconds |
+| A move among 300 questions that have endings | Up to 3 s |
+| A click that changes 150 codes to keep 150 numbers | About 1 s |
 
 ## The code
 
+The page is written in Stet, whose pages are experimental.
+
+    stet prove --thorough && stet test --thorough --scripts    # needs Chromium and Python 3.10
+    stet release    # writes the site to site/dist, for any web host
+
 | In site/src | |
 |-|-|
-| rules/ | Conditions and spans of numbers, the reasoning about them, the form's routing and the check on a move, with their proofs |
-| text/ | Reading the author's text, and moving its questions |
-| paper/ | The form's lines, words and arrows, with their proofs |
-| trace/ | Finding a sample interview, and marking its route |
+| text/ | Reading the author's text |
+| rules/ | Conditions, the reasoning about them, and the form's skips |
+| paper/ | The form's lines, words and arrows |
+| moves/ | Moving a question or a section, and checking the move |
+| trace/ | Finding a sample interview, and showing its route |
 | state/, views/ | The page |
 
-The page uses Stet's look, panes, sortable, undo, uploads, icons, tabs, menus, dialog, toasts, tooltips and shortcuts. Toasts aren't used for Alt+↑ and Alt+↓, since one can't take another's place, and they covered the text. It leaves out two parts that might have fitted:
+In the code, a *reply* is what's said to one question, a *record* is an interview's replies, and the *sheet* is the paper. A code with `-> end` is an *ending*.
 
-- **extra/code_view's `CodeField`** doesn't wrap lines, colors only the languages that it knows, and has one kind of mark. Questions are prose, and the trace has to show lines as asked, skipped, current or chosen.
+The page uses Stet's look, panes, sortable, undo, uploads, icons, tabs, menus, dialog, toasts, tooltips and shortcuts. Toasts aren't used for Alt+↑ and Alt+↓, since they would pile up over the text. It leaves out two parts that might have fitted:
+
+- **extra/code_view's `CodeField`** doesn't wrap lines, colors only the languages that it knows, and has one kind of highlight. Questions are prose, and the trace has to show lines as asked, skipped, current or chosen.
 - **filters** has no way to write a range of codes or "skipped", and its `!=` would count someone who was never asked.

@@ -4,6 +4,22 @@ import ./views/fixtures { open_and_type, open_with }
 
 with test_tabs
 
+const readme: Str = embed "../../README.md"
+
+// The indented lines that README.md has between two phrases.
+fn shown_between(start: Str, end: Str) -> Text {
+  block = readme.cut_text(start).1 else panic("README.md doesn't say “{start}”")
+  block.cut_text(end).0.replace("\n    ", "\n").trim()
+}
+
+test "README.md's example gives the form that it shows" {
+  tab = open_with(shown_between("If you type this:", "you get this form:"))
+  var form = shown_between("you get this form:", "A household with no net")
+  for drawing in ["_", "·", "□", "─", "┐", "│", "┘", "◄"] { form = form.replace(drawing, "") }
+  expect tab.texts(css(".sheet")) == [form.words().list().join(" ")]
+  expect tab.count(css("#stop-3 .landing")) == 1 and tab.count(css(".problem")) == 0
+}
+
 test "an empty text says how to begin" {
   tab = open_and_type("")
   expect tab.has_text(css(".sheet"), "There are no questions yet.")
